@@ -6,7 +6,7 @@ The brief leaves these open. Each says what the app does until the owner decides
 - **Does a stranded pool lose water?** If it never did, every pool would suit every creature. So the keeper picks the weather, and pools sink by nothing, a quarter, a half or a whole rock's height each hour.
 - **Where is the sea?** On the left. A cliff closes the right-hand end, so no water leaves that way.
 - **Do creatures compete?** No. A spot is a home for every creature that can bear its longest dry spell, whether it's in a hollow or on an open slope.
-- **Do children have email?** We assume not. People sign in with a username, and the app sends no mail. So an admin hands out the link that replaces a forgotten password, and could use it to sign in as that person.
+- **Do children have email?** We assume not. People sign in with a username, and the app sends no mail. So an admin hands out the code that replaces a forgotten password, and could use it to sign in as that person.
 - **Who may be a keeper?** Whoever an admin makes one. Everyone else who joins is a player.
 
 ## Rules that always hold
@@ -27,7 +27,7 @@ The brief leaves these open. Each says what the app does until the owner decides
 - **A visitor** can create an account, sign in, and play on the practice shore, which saves nothing.
 - **A player** joins a shore with its code, takes a free stretch, moves rocks there, and can give it up or leave. They see all of the shores that they've joined, with the other players' names, and nothing of any other shore.
 - **A keeper** makes shores. Only a shore's own keeper sees its code, changes or pauses it, puts all its rocks back, frees a stretch, removes a player or deletes it. They can tend a stretch too, on the same terms as a player.
-- **An admin** is a keeper who also gives roles, disables accounts and replaces forgotten passwords. Only admins see usernames. Being an admin opens nobody else's shore.
+- **An admin** is a keeper who also gives roles, disables accounts and replaces forgotten passwords. Only admins see whose username is whose. Being an admin opens nobody else's shore.
 
 ## Other rules
 - The day repeats, so a pool or a dry spell carries on past midnight.

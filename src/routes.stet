@@ -2,7 +2,6 @@
 import server/backend
 import server/http
 import ./account
-import ./account_mail
 import ./shores
 import ./people
 import ./reset
@@ -22,8 +21,6 @@ pub fn add(edit router: backend.Router) {
   people.add_routes(edit router)
   reset.add_routes(edit router)
   backend.add_sign_out(edit router, database)
-  router.background(() => account_mail.send_codes(database))
-  router.background(() => account_mail.send_links(database))
 }
 
 // Says who sent each request.

@@ -27,13 +27,12 @@ pub State is store.Tables
 
 pub const database = saved_state.Database<State>.new()
 
-// Users sign in with an email address that they've shown is theirs. Their session is in a cookie.
+// People sign in with a username, and their session is in a cookie.
 pub const store_options: saved_state.Options = saved_state.Options {
   members: members.Options {
     token_transport: :cookie,
-    names: :confirmed_emails,
-    // So that an admin who leaves can be removed by another. Any admin can then demote or disable
-    // the rest, so say that in your README.
+    names: :words,
+    // So that an admin who leaves can be removed by another.
     top_role: Role.admin.rank(),
   },
 }
@@ -41,7 +40,7 @@ pub const store_options: saved_state.Options = saved_state.Options {
 pub State is saved_state.Stored {
   keeps_members = true
   keeps_jobs = true
-  staff_role = Role.staff.rank()  // The lowest rank for an export that takes `Staff`.
+  staff_role = Role.admin.rank()  // The lowest rank for an export that takes `Staff`.
 
   // This runs after every change, whichever mutation, job or sign-up made it. If a rule is broken,
   // nothing is saved. To add a rule, copy one of these, and test it in state.tests.
@@ -50,14 +49,11 @@ pub State is saved_state.Stored {
     State { names, shores } = after
 
     only_own_name = names.all_changes(before.names, (member_id, _, _) => member_id == tx.user_id)
-    tx.guard_rule(
-      "only staff can set someone else's name",
-      only_own_name or tx.role >= Role.staff.rank(),
-    )
+    tx.guard_rule("nobody can set someone else's name", only_own_name)
 
     is_by_keeper = shores.all_changes(before.shores, (_, old_row, new_row) => {
       match (old_row, new_row) {
-        (none, some(made)) => made.owner == tx.user_id and tx.role >= Role.staff.rank()
+        (none, some(made)) => made.owner == tx.user_id and tx.role >= Role.keeper.rank()
         (some(deleted), none) => deleted.owner == tx.user_id
         else => old_row?.owner == new_row?.owner
       }

@@ -12,16 +12,15 @@ fn is_allowed(user_id: Str, role: Int = 0, make_edit: fn(edit State)) -> Bool {
   tx.broken_rule is none  // It's an Error, whose text() is the rule's message, or else its name.
 }
 
-test "only staff can set someone else's name" {
+test "nobody can set someone else's name" {
   expect is_allowed("ann", current => current.names.put("ann", "Ann"))
   expect not is_allowed("bo", current => current.names.put("ann", "Ann"))
-  expect is_allowed("bo", Role.staff.rank(), current => current.names.put("ann", "Ann"))
 }
 
 fn kept_by(keeper_id: Str) -> Private<Shore> { Private(keeper_id, Shore { name: "Cove" }) }
 
 test "a shore has one keeper, who makes and deletes it" {
-  keeper = Role.staff.rank()
+  keeper = Role.keeper.rank()
   expect is_allowed("bo", keeper, current => current.shores.put("bay", kept_by("bo")))
   expect not is_allowed("bo", current => current.shores.put("bay", kept_by("bo")))
   expect not is_allowed("bo", keeper, current => current.shores.put("bay", kept_by("ann")))
