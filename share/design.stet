@@ -1,0 +1,60 @@
+// What a keeper decides about a shore. A form shows the message that follows each `where`.
+import ./water { Height, Loss, hours_in_day }
+
+pub const max_level = 12
+pub const min_spots = 8
+pub const max_spots = 48
+pub const max_creatures = 10
+
+pub type Ground = List<Height>
+  where min_spots <= it.size <= max_spots and it.all(height => height <= max_level)
+
+pub type Tides = List<Height> where it.size == hours_in_day and it.all(tide => tide <= max_level)
+
+pub table Weather | label: Str | effect: Str | loss: Loss {
+  misty     | "Misty"     | "pools keep all their water" | 0
+  mild      | "Mild"      | "pools sink ¼ rock an hour"  | 1
+  sunny     | "Sunny"     | "pools sink ½ rock an hour"  | 2
+  scorching | "Scorching" | "pools sink 1 rock an hour"  | 4
+}
+
+// The pictures that a keeper can give a creature.
+pub type Look = fish | urchin | anemone | starfish | crab | seaweed | mussel | limpet | snail
+
+pub type CreatureName = Text
+  where not it.is_blank() and it.char_count() <= 24, "Enter a name of up to 24 characters."
+
+pub type DryHours = Int where 0 <= it < hours_in_day, "Choose from 0 to 23 hours."
+pub type HomeCount = Int where 1 <= it <= max_spots, "Choose from 1 to 48 homes."
+
+// `dry_hours` is the longest dry spell that it can bear.
+pub data Creature { name: CreatureName, look: Look, dry_hours: DryHours, homes_wanted: HomeCount }
+
+pub type Creatures = List<Creature> where 1 <= it.size <= max_creatures
+pub type StretchCount = Int where 1 <= it <= 8, "Choose from 1 to 8 stretches."
+pub type Supply = Int where 1 <= it <= 20, "Choose from 1 to 20 rocks."
+
+pub data Design {
+  ground: Ground,
+  tides: Tides,
+  weather: Weather,
+  creatures: Creatures,
+  stretch_count: StretchCount,
+  rocks_each: Supply,
+}
+
+pub fn Design.has_spot(self, spot: Int) -> Bool { 0 <= spot < @ground.size }
+
+// The stretches share the shore as evenly as they can, and are numbered from the sea.
+pub fn Design.stretch_of(self, spot: Int) -> Int? {
+  claim (result is not none) == (0 <= spot < @ground.size)
+  claim if result is some(stretch) { 0 <= stretch < @stretch_count }
+
+  if @has_spot(spot) { spot * @stretch_count / @ground.size } else { none }
+}
+
+pub fn Design.spots(self) -> List<Int> { List.filled_by(@ground.size, spot => spot) }
+
+pub fn Design.spots_in(self, stretch: Int) -> List<Int> {
+  @spots().filter(spot => @stretch_of(spot) == stretch)
+}
