@@ -83,6 +83,12 @@ pub fn flood(heights: [Height], tides: [Height], loss: Loss, hour: Hour) -> Surf
   List.filled_by(heights.size, spot => surface_at(heights, tides, loss, hour, spot))
 }
 
+pub fn is_wet(heights: [Height], tides: [Height], loss: Loss, hour: Hour, spot: Int) -> Bool {
+  require tides.size == hours_in_day and 0 <= spot < heights.size
+
+  surface_at(heights, tides, loss, hour, spot) > in_quarters(heights[spot])
+}
+
 // ## The rules of the water
 
 // If all the ground on the way to a spot is lower than the tide, the water there is at the tide's

@@ -1,0 +1,106 @@
+// Who would live where, going by how long each spot stays wet.
+import ./board { Board }
+import ./design { Creature, Design }
+import ./water { Height, Hour, hours_in_day }
+
+// One spot's day. A `dry_spell` of 24 hours means that it's never wet.
+pub data Habitat { spot: Int, height: Height, wet_by_hour: List<Bool>, dry_spell: Int }
+
+pub fn survey(board: Board) -> List<Habitat> {
+  heights = board.heights()
+  List.filled_by(heights.size, spot => habitat_at(board.design, heights, spot))
+}
+
+fn habitat_at(design: Design, heights: [Height], spot: Int) -> Habitat {
+  require 0 <= spot < heights.size
+
+  wet_by_hour = List.filled_by(hours_in_day, hour => {
+    water.is_wet(heights, design.tides, design.weather.loss, Hour(hour), spot)
+  })
+
+  Habitat { spot, height: heights[spot], dry_spell: longest_dry_spell(wet_by_hour), wet_by_hour }
+}
+
+// The longest wait for water, from any hour of the day.
+fn longest_dry_spell(wet_by_hour: [Bool]) -> Int {
+  require wet_by_hour.size == hours_in_day
+  claim every start in 0..hours_in_day { wait_for_water(wet_by_hour, start) <= result }
+  claim any start in 0..hours_in_day { wait_for_water(wet_by_hour, start) == result }
+
+  List.filled_by(hours_in_day, start => wait_for_water(wet_by_hour, start)).max() else never
+}
+
+fn wait_for_water(wet_by_hour: [Bool], start: Hour) -> Int {
+  require wet_by_hour.size == hours_in_day
+  claim 0 <= result <= 24
+  claim result == 24 or wet_by_hour[(start + result) % 24]
+  claim every wait in 0..result { not wet_by_hour[(start + wait) % 24] }
+
+  for wait in 0..hours_in_day {
+    if wet_by_hour[(start + wait) % hours_in_day] { return wait }
+  }
+
+  hours_in_day
+}
+
+pub fn Habitat.wet_hours(self) -> Int { @wet_by_hour.count(is_wet => is_wet) }
+
+pub fn Habitat.suits(self, creature: Creature) -> Bool { @dry_spell <= creature.dry_hours }
+
+// Who lives here, starting with whoever needs water the most.
+pub fn Habitat.residents(self, creatures: [Creature]) -> List<Creature> {
+  creatures.filter(creature => @suits(creature)).sorted_by(creature => creature.dry_hours)
+}
+
+// At any hour, the water comes back to a creature's home before it has been dry for too long.
+pub proof fn nobody_dries_out(
+  design: Design,
+  heights: [Height],
+  spot: Int,
+  creature: Creature,
+  hour: Hour,
+) {
+  require 0 <= spot < heights.size
+
+  spec home = habitat_at(design, heights, spot)
+  spec wait = wait_for_water(home.wet_by_hour, hour)
+  claim if home.suits(creature) {
+    0 <= wait <= creature.dry_hours
+      and water.flood(heights, design.tides, design.weather.loss, (hour + wait) % 24)[spot]
+        > 4 * heights[spot]
+  }
+}
+
+// The spots where a creature lives.
+pub fn homes_of(habitats: [Habitat], creature: Creature) -> List<Int> {
+  habitats.filter(habitat => habitat.suits(creature)).map(habitat => habitat.spot)
+}
+
+// How many kinds of creature have all the homes that they want.
+pub fn happy_count(habitats: [Habitat], creatures: [Creature]) -> Int {
+  creatures.count(creature => homes_of(habitats, creature).size >= creature.homes_wanted)
+}
+
+// A spot counts once for each kind of creature that lives on it.
+pub fn homes_by_stretch(habitats: [Habitat], design: Design) -> List<Int> {
+  List.filled_by(design.stretch_count, stretch => {
+    habitats
+      .filter(habitat => design.stretch_of(habitat.spot) == stretch)
+      .sum(habitat => habitat.residents(design.creatures).size)
+  })
+}
+
+// Each hollow is a run of spots that have higher ground between them and the sea.
+pub fn hollows(habitats: [Habitat]) -> List<List<Habitat>> {
+  var found = List<List<Habitat>>(), sill = 0
+  for habitat in habitats {
+    if habitat.height >= sill {
+      sill = habitat.height
+      found.push([])
+    } else {
+      found[found.size - 1].push(habitat)
+    }
+  }
+
+  found.filter(hollow => not hollow.is_empty())
+}

@@ -1,0 +1,40 @@
+import ./board { little_cove }
+
+fn cove_with(rocks: List<Int>) -> List<Habitat> { survey(Board { design: little_cove(), rocks }) }
+
+// The first five spots are covered by both tides, and dry from 21:00 to 05:00. The sixth gets only
+// the morning's, and the hollow behind it keeps that water for four more hours.
+test "the bare cove is wet and dry for as long as its tides say" {
+  bare = cove_with([])
+  expect bare.map(it => it.wet_hours()) == [9, 9, 9, 9, 9, 6, 10, 0]
+  expect bare.map(it => it.dry_spell) == [9, 9, 9, 9, 9, 18, 14, 24]
+  expect little_cove().creatures.map(creature => homes_of(bare, creature).size) == [0, 0, 5]
+  expect happy_count(bare, little_cove().creatures) == 1
+}
+
+test "one player's wall can help a neighbor, or harm them" {
+  expect homes_by_stretch(cove_with([]), little_cove()) == [4, 1]
+
+  // A wall of 3 shuts out the evening tide, and its pool is too shallow to make up for that.
+  expect homes_by_stretch(cove_with([1, 1]), little_cove()) == [1, 0]
+
+  // A wall of 5 keeps the third spot wet until 03:00, and the next two until 23:00.
+  expect cove_with([1, 1, 1, 1]).map(it => it.dry_spell) == [9, 18, 2, 6, 6, 14, 10, 24]
+  expect homes_by_stretch(cove_with([1, 1, 1, 1]), little_cove()) == [5, 2]
+}
+
+test "a wall joins the hollows behind it into one" {
+  expect hollows(cove_with([1])).map(hollow => hollow.map(it => it.spot)) == [[2], [6]]
+  expect hollows(cove_with([1, 1, 1, 1])).map(hollow => hollow.map(it => it.spot))
+    == [[2, 3, 4, 5, 6]]
+}
+
+test "the longest dry spell is the longest run in two days end to end" (day: [Bool; 24]) {
+  var run = 0, longest = 0
+  for hour in 0..48 {
+    run = if day[hour % 24] { 0 } else { run + 1 }
+    longest = max(longest, run)
+  }
+
+  expect longest_dry_spell(day) == min(longest, 24)
+}
