@@ -11,11 +11,11 @@ pub type Ground = List<Height>
 
 pub type Tides = List<Height> where it.size == hours_in_day and it.all(tide => tide <= max_level)
 
-pub table Weather | label: Str | effect: Str | loss: Loss {
-  misty     | "Misty"     | "pools keep all their water" | 0
-  mild      | "Mild"      | "pools sink ¼ rock an hour"  | 1
-  sunny     | "Sunny"     | "pools sink ½ rock an hour"  | 2
-  scorching | "Scorching" | "pools sink 1 rock an hour"  | 4
+pub table Weather | label: Str  | effect: Str                  | loss: Loss {
+  misty           | "Misty"     | "pools keep all their water" | 0
+  mild            | "Mild"      | "pools sink ¼ rock an hour"  | 1
+  sunny           | "Sunny"     | "pools sink ½ rock an hour"  | 2
+  scorching       | "Scorching" | "pools sink 1 rock an hour"  | 4
 }
 
 // The pictures that a keeper can give a creature.

@@ -6,6 +6,7 @@ import ./layout { Layout }
 import ./account_screen
 import ./home_screen
 import ./people_screen
+import ./practice_screen
 import ./reset_screen
 import ./sign_in { SignInForm }
 
