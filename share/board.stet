@@ -92,6 +92,17 @@ pub fn Board.after(self, stretch: Int, move: Move) -> Board fails Refusal {
   Board { design: @design, rocks }
 }
 
+// The board as it would be after some moves that aren't saved yet, without any that are refused.
+pub fn Board.preview(self, own_stretch: Int?, moves: [Move]) -> Board {
+  stretch = own_stretch else return self
+  var board = self
+  for move in moves {
+    board = board.after(stretch, move) catch _ { continue }
+  }
+
+  board
+}
+
 spec fn one_if_at(place: Place, spot: Int) -> Int {
   if place is :spot(at) and at == spot { 1 } else { 0 }
 }

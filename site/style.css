@@ -14,6 +14,16 @@
 h1, h2, h3 { font-weight: 700 }
 .shell > main.flow:not(.narrow) { max-width: 82rem }
 
+/* Each stretch has a color that white letters can be read on. */
+.stretch-0 { --stretch: #c8432b }
+.stretch-1 { --stretch: #7a4bc2 }
+.stretch-2 { --stretch: #2a7d3f }
+.stretch-3 { --stretch: #b8327c }
+.stretch-4 { --stretch: #996200 }
+.stretch-5 { --stretch: #2f5fc4 }
+.stretch-6 { --stretch: #0a7a72 }
+.stretch-7 { --stretch: #6b5b4d }
+
 .sign-in { width: 100%; max-width: 24rem; margin-inline: auto }
 .signed-out { visibility: hidden }
 .sign-in-again { width: 26rem; border: 0; background: none; box-shadow: none }

@@ -10,7 +10,7 @@ const full_height = 400.0
 const rock_height = 22.0
 
 // The picture has columns of equal width: two of open sea, one for each spot, and the cliff.
-const sea_columns = 2
+pub const sea_columns = 2
 
 pub fn column_count(spot_count: Int) -> Int { sea_columns + spot_count + 1 }
 

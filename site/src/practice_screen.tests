@@ -31,3 +31,33 @@ test "the tide runs on past midnight until it's stopped" {
   wait(5s)
   expect tab.texts(css(".reading")) == ["01:00 Tide at 1"]
 }
+
+fn build_wall(tab: BrowserTab, spot: Int) {
+  for _ in 0..3 { tab.click("Put a rock on spot {spot}") }
+}
+
+test "a wall traps a pool, and empties the bucket" {
+  tab = open_tab("/practice")
+  build_wall(tab, 3)
+  expect tab.count(css(".rock")) == 3 and tab.is_visible("0 of 3 rocks in your bucket")
+  tab.type("Hour", "11")
+  expect drawn_water(tab)[..9] == [4.0, 4.0, 2.0, 5.0, 5.0, 5.0, 5.0, 5.0, 5.0]
+
+  tab.click("Put a rock on spot 4")
+  expect tab.is_visible("Your bucket is empty. Take a rock back first.")
+  tab.click("Take a rock from spot 3")
+  expect tab.count(css(".rock")) == 2 and tab.is_visible("1 of 3 rocks in your bucket")
+  tab.click("Start over")
+  expect tab.count(css(".rock")) == 0
+}
+
+test "a rock can be dragged along its stretch, but not into the next" {
+  set_time_limit(2m)
+  tab = open_tab("/practice")
+  tab.click("Put a rock on spot 3")
+  tab.drag("Look at spot 3", "Look at spot 8")
+  expect tab.is_disabled("Take a rock from spot 3") and tab.is_enabled("Take a rock from spot 8")
+  tab.drag("Look at spot 8", "Look at spot 9")
+  expect tab.is_visible("You can only move rocks in your own stretch.")
+  expect tab.is_enabled("Take a rock from spot 8")
+}

@@ -1,0 +1,125 @@
+// The picture with its controls: a button over each spot, buttons for a player's own rocks, and a
+// label under each stretch.
+import icons { Icon }
+import ../../share/board { Board, Move }
+import ../../share/water { Hour }
+import ./picture { ShorePicture }
+import ./words
+
+// `tenders` has the name of whoever tends each stretch.
+pub view Stage(
+  board: Board,
+  hour: Hour,
+  own_stretch: Int?,
+  tenders: [Text?],
+  edit selected: Int?,
+  on.move: Move,
+) {
+  // While a rock is being dragged, the picture shows the shore as if it had been dropped.
+  var dragged: Move? = none
+  live shown = if @dragged is some(move) { board.preview(own_stretch, [move]) } else { copy board }
+  live own_spots = if own_stretch is some(stretch) {
+    board.design.spots_in(stretch)
+  } else {
+    List<Int>()
+  }
+
+  task scroll_to_own_stretch {
+    restart on own_stretch
+
+    await next_draw()
+    if own_stretch is not none { Window.scroll_into_view("own-stretch") }
+  }
+
+  <div class="scroller">
+    <div class="stage" style.--columns={picture.column_count(board.design.ground.size)}>
+      <div class="scene"><ShorePicture board={@shown} hour={hour}/></div>
+      for stretch, tender in tenders key stretch {
+        <StretchMarks
+          stretch={stretch}
+          spots={board.design.spots_in(stretch)}
+          tender={tender}
+          is_own={stretch == own_stretch}
+        />
+      }
+      for spot in board.design.spots() {
+        <SpotButton
+          spot={spot}
+          is_selected={spot == @selected}
+          can_drag={@own_spots.has(spot) and board.pile(spot) > 0}
+          dragged={edit @dragged}
+          on.select={@selected = spot}
+          on.move={on.move(value)}
+        />
+      }
+      for spot in @own_spots {
+        <RockButtons spot={spot} pile={board.pile(spot)} on.move={on.move(value)}/>
+      }
+    </div>
+  </div>
+}
+
+// The grid counts its columns from 1, and starts in the open sea.
+fn grid_column(spot: Int) -> Int { picture.sea_columns + spot + 1 }
+
+view StretchMarks(stretch: Int, spots: [Int], tender: Text?, is_own: Bool) {
+  live first = grid_column(spots[0])
+
+  <div class="stretch stretch-{stretch}" style.--first={@first} style.--span={spots.size}>
+    <div class="bounds" class.own={is_own} id={if is_own { "own-stretch" }}></div>
+    <p class="tag"><b>{words.stretch_letter(stretch)}</b>" {tender else "Free"}"</p>
+  </div>
+}
+
+view SpotButton(
+  spot: Int,
+  is_selected: Bool,
+  can_drag: Bool,
+  edit dragged: Move?,
+  on.select,
+  on.move: Move,
+) {
+  fn drag_to(pointer: PointerEvent) {
+    offset = (pointer.x / pointer.width).floor().to_int_clamped(-99, 99)
+    @dragged = Move { from: :spot(spot), to: :spot(spot + offset) }
+  }
+
+  fn drop_rock() {
+    move = @dragged.take() else return
+    if move.from != move.to { on.move(move) }
+  }
+
+  <button
+    class="plain spot"
+    class.draggable={can_drag}
+    style.--first={grid_column(spot)}
+    aria-label="Look at spot {spot + 1}"
+    aria-pressed={is_selected}
+    on.click={on.select()}
+    on.pointerdown={if can_drag and event.button == 0 { drag_to(event) }}
+    on.pointermove={if @dragged is not none { drag_to(event) }}
+    on.pointerup={drop_rock()}
+    on.pointercancel={@dragged = none}
+  >
+    "{spot + 1}"
+  </button>
+}
+
+// Plus is never disabled, so that a child who presses it is told why nothing happened.
+view RockButtons(spot: Int, pile: Int, on.move: Move) {
+  <div class="rock-buttons" style.--first={grid_column(spot)}>
+    <button
+      aria-label="Put a rock on spot {spot + 1}"
+      on.click={on.move(Move { from: :bucket, to: :spot(spot) })}
+    >
+      <Icon name={icons.plus}/>
+    </button>
+    <button
+      aria-label="Take a rock from spot {spot + 1}"
+      disabled={pile == 0}
+      on.click={on.move(Move { from: :spot(spot), to: :bucket })}
+    >
+      <Icon name={icons.minus}/>
+    </button>
+  </div>
+}
