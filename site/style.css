@@ -12,7 +12,7 @@
 }
 
 h1, h2, h3 { font-weight: 700 }
-.shell > main.flow:not(.narrow) { max-width: 82rem }
+.shell > main.flow { gap: 1.25rem; padding-top: 1.25rem }
 
 /* Each stretch has a color that white letters can be read on. */
 .stretch-0 { --stretch: #c8432b }

@@ -1,10 +1,16 @@
 // What a shared shore and the practice shore have in common.
 import widgets/toasts
 import ../../share/board { Board, Move }
+import ../../share/design { Weather }
+import ../../share/habitat
+import ./findings { Findings, SpotCard }
+import ./goals { Goals }
 import ./stage { Stage }
 import ./tide_clock { TideClock }
 
-pub view Game(board: Board, own_stretch: Int?, tenders: [Text?], on.move: Move) {
+// `children` go beside the lists of who lives where.
+pub view Game(board: Board, own_stretch: Int?, tenders: [Text?], on.move: Move, children: view()) {
+  live habitats = habitat.survey(board)
   var hour = tide_clock.best_hour(board.design.tides)
   var selected: Int? = none
 
@@ -18,6 +24,7 @@ pub view Game(board: Board, own_stretch: Int?, tenders: [Text?], on.move: Move) 
   }
 
   <div class="card game">
+    <Goals habitats={@habitats} creatures={board.design.creatures}/>
     <Stage
       board={board}
       hour={@hour}
@@ -32,7 +39,29 @@ pub view Game(board: Board, own_stretch: Int?, tenders: [Text?], on.move: Move) 
         <Bucket left={board.in_bucket(stretch)} supply={board.design.rocks_each}/>
       }
     </div>
+    if @selected is some(spot) and @habitats.get(spot) is some(home) {
+      <SpotCard board={board} home={home} hour={@hour} on.close={@selected = none}/>
+    }
   </div>
+  <div class="below">
+    <div class="stack findings"><Findings shore={board.design} habitats={@habitats}/></div>
+    <aside class="stack">children()</aside>
+  </div>
+}
+
+pub view HowToPlay(weather: Weather) {
+  <ol class="how-to-play">
+    <li><b>"Build a wall."</b>" Press + under your stretch, or drag a rock to another spot."</li>
+    <li>
+      <b>"Trap the tide."</b>
+      " Water stays behind your wall as the sea goes out. It's {weather.name} here, so {weather.effect}."
+    </li>
+    <li><b>"Think of your neighbors."</b>" The sea has to get over your wall to reach them."</li>
+    <li>
+      <b>"Find everyone a home."</b>
+      " A creature settles on each spot that's never dry for too long. Press a spot to see who's there."
+    </li>
+  </ol>
 }
 
 view Bucket(left: Int, supply: Int) {

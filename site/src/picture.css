@@ -10,6 +10,9 @@
 .water { fill: var(--water); shape-rendering: crispEdges }
 .foam { fill: #b5ecf7 }
 .ground { fill: var(--sand); stroke: #b8955e; stroke-width: 2.5; stroke-linejoin: round }
+.stratum { fill: #a97c3a1c }
+.grass { stroke: #6db356; stroke-width: 14; stroke-linecap: round }
+.ruler { fill: #5d4519; font-size: 11px; text-anchor: end; dominant-baseline: middle }
 
 .rock rect { fill: #6c7683; stroke: #3f4752; stroke-width: 2 }
 .rock.pale rect { fill: #838d99 }

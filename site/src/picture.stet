@@ -40,7 +40,7 @@ pub view ShorePicture(board: Board, hour: Hour) {
       level = if home.wet_by_hour[hour] { @surface[spot] } else { in_quarters(@shore.ground[spot]) }
       <Water x={left_of(spot, @column)} width={@column} level={level}/>
     }
-    <path class="ground" d={outline(@shore.ground, @column)}/>
+    <Land ground={@shore.ground} column={@column}/>
     for spot, home in @habitats key spot {
       x = left_of(spot, @column)
       for level in @shore.ground[spot]..home.height {
@@ -91,6 +91,19 @@ view Water(x: F64, width: F64, level: Int) {
     <rect x={x} width={width + 0.5} height={full_height}/>
     <rect class="foam" x={x} width={width + 0.5} height="3"/>
   </g>
+}
+
+view Land(ground: [Height], column: F64) {
+  live edge = outline(ground, column)
+
+  <path class="ground" d={@edge}/>
+  for layer in 1..=3 {
+    <path class="stratum" d={@edge} transform="translate({layer * 9} {layer * 42})"/>
+  }
+  <path class="grass" d="M{left_of(ground.size, column) + 3.0} 20H{full_width}"/>
+  for level in 0..=12 by 2 {
+    <text class="ruler" x={full_width} y={top_of(F64(level))}>"{level} –"</text>
+  }
 }
 
 // The ground's steps, from the sea bed to the top of the cliff.

@@ -1,7 +1,7 @@
 // A shore that anyone can play on alone. It lives in the browser, and nothing is saved.
 import ../../share/board { Board }
 import ../../share/samples { Sample }
-import ./game { Game }
+import ./game { Game, HowToPlay }
 import ./layout { Brand, Layout }
 import ./words
 
@@ -40,7 +40,10 @@ view PracticeScreen() at "/practice" in Layout {
         own_stretch={@own_stretch}
         tenders={@tenders}
         on.move={@board = @board.preview(@own_stretch, [value])}
-      />
+      >
+        <h2>"How to play"</h2>
+        <HowToPlay weather={@board.design.weather}/>
+      </Game>
     </main>
   </div>
 }

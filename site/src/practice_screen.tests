@@ -61,3 +61,40 @@ test "a rock can be dragged along its stretch, but not into the next" {
   expect tab.is_visible("You can only move rocks in your own stretch.")
   expect tab.is_enabled("Take a rock from spot 8")
 }
+
+fn drawn_creatures(tab: BrowserTab) -> List<Int> {
+  ["fish", "anemone", "crab", "limpet"].map(look => Int(tab.count(css("image[href*={look}]"))))
+}
+
+test "creatures settle behind the walls, until the shore thrives" {
+  tab = open_tab("/practice")
+  expect tab.texts(css(".where")) == ["Spot 1", "Spots 1–2", "Spots 1–9, 11", "Spots 1–14"]
+  expect tab.texts(css(".creatures .badge"))
+    == ["Wants 4 more homes", "Wants 7 more homes", "Wants 2 more homes", "Happy"]
+  expect tab.is_visible("Happy creatures: 1 of 4") and drawn_creatures(tab) == [1, 1, 8, 4]
+
+  build_wall(tab, 3)
+  tab.click("Tend B")
+  build_wall(tab, 9)
+  expect tab.texts(css(".where"))
+    == ["Spots 1, 4–7, 11", "Spots 1–2, 4–8, 10–13", "Spots 1–8, 10–14", "Spots 1–8, 10–14"]
+  expect tab.texts(css(".goals li"))
+    == ["Blenny 6/5", "Anemone 11/9", "Shore crab 13/12", "Limpet 13/13"]
+  expect tab.is_visible("The shore is thriving!") and drawn_creatures(tab) == [6, 5, 2, 0]
+}
+
+// Its rim is 6 high, which the tide tops from 05:00 to 09:00 and from 18:00 to 21:00. The pool then
+// lasts for four hours.
+test "the hollow at spot 11 is described alike in its card and in the list" {
+  tab = open_tab("/practice")
+  tab.click("Look at spot 11")
+  expect tab.is_visible("Spot 11, height 5")
+  expect tab.texts(css(".spot-card b"))
+    == ["¼ rock deep", "17 hours", "4 hours", "Shore crab, Limpet"]
+  build_wall(tab, 3)
+  tab.click("Hollows")
+  expect tab.texts(css("td")).filter(text => text != "") == [
+    "Spots 4–8", "A", "24 hours", "Never dry", "Blenny, Anemone, Shore crab, Limpet",
+    "Spot 11", "B", "17 hours", "4 hours", "Shore crab, Limpet",
+  ]
+}

@@ -1,0 +1,167 @@
+// The lists of who would live where: by creature, by hollow and by spot.
+import fields
+import icons { Icon }
+import extra/data_table { column }
+import widgets/tabs
+import ../../share/board { Board }
+import ../../share/design { Creature, Design }
+import ../../share/habitat { Habitat }
+import ../../share/water { Hour, hours_in_day }
+import ./picture { Sprite }
+import ./words
+
+table Listing | label: Str {
+  creatures   | "Creatures"
+  hollows     | "Hollows"
+  spots       | "Every spot"
+}
+
+pub view Findings(shore: Design, habitats: [Habitat]) {
+  var listing = Listing.creatures
+
+  <h2>"Who lives where"</h2>
+  <tabs.Tabs
+    id="findings"
+    aria-label="Who lives where"
+    items={Listing.all}
+    selected={@listing}
+    on.select={@listing = value}
+  >
+    view label(choice) { {choice.label} }
+  </tabs.Tabs>
+  <tabs.Panel id="findings">
+    match @listing {
+      :creatures => <ul class="creatures">
+        for i, creature in shore.creatures key i {
+          <CreatureCard creature={creature} habitats={habitats}/>
+        }
+      </ul>
+      :hollows => <Places label="Hollows" shore={shore} places={habitat.hollows(habitats)}/>
+      :spots => <Places
+        label="Spots"
+        shore={shore}
+        places={habitats.map(it => List.filled(1, it))}
+      />
+    }
+  </tabs.Panel>
+}
+
+view CreatureCard(creature: Creature, habitats: [Habitat]) {
+  live homes = habitat.homes_of(habitats, creature)
+  live missing = creature.homes_wanted - @homes.size
+
+  <li class="card">
+    <div class="portrait"><Sprite look={creature.look}/></div>
+    <div class="about">
+      <div class="row">
+        <h3>{creature.name}</h3>
+        if @missing > 0 {
+          <span class="badge warning end">
+            "Wants {@missing.with_noun("more home", "more homes")}"
+          </span>
+        } else {
+          <span class="badge success end">"Happy"</span>
+        }
+      </div>
+      <p class="muted">
+        if creature.dry_hours == 0 {
+          "Must always be wet"
+        } else {
+          "Can be dry for {words.hours(creature.dry_hours)}"
+        }
+      </p>
+      <Strip cells={habitats.map(it => it.suits(creature))}/>
+      <p class="where">{words.spot_ranges(@homes)}</p>
+    </div>
+  </li>
+}
+
+view Strip(cells: [Bool]) {
+  <div class="strip" aria-hidden="true">
+    for i, is_filled in cells key i { <i class.filled={is_filled}></i> }
+  </div>
+}
+
+// A row of the table. A place is described by its wettest spot, which suits anyone the others do.
+data PlaceRow { spots: Text, stretches: Text, wet_hours: Int, dry_spell: Int, residents: Text }
+
+PlaceRow is fields.Fields
+
+fn place_row(shore: Design, place: [Habitat]) -> PlaceRow {
+  wettest = place.min_by(it => it.height) else panic("a place has at least one spot")
+  spots = place.map(it => it.spot)
+  stretches = Set.of(spots.filter_map(spot => shore.stretch_of(spot))).into_list()
+  PlaceRow {
+    spots: words.spot_ranges(spots),
+    stretches: stretches.map(words.stretch_letter).join(", "),
+    wet_hours: wettest.wet_hours(),
+    dry_spell: wettest.dry_spell,
+    residents: resident_names(wettest, shore),
+  }
+}
+
+fn resident_names(home: Habitat, shore: Design) -> Text {
+  names = home.residents(shore.creatures).map(creature => Text(creature.name))
+  if names.is_empty() { "Nobody" } else { names.join(", ") }
+}
+
+fn dry_spell_text(hours: Int) -> Text {
+  match hours {
+    0 => "Never dry"
+    water.hours_in_day => "Always dry"
+    else => words.hours(hours)
+  }
+}
+
+view Places(label: Str, shore: Design, places: [List<Habitat>]) {
+  live rows = places.map(place => place_row(shore, place))
+  live columns = [
+    column("spots", "Where", has_data: false),
+    column("stretches", "Stretch"),
+    column("wet_hours", "Wet each day"),
+    column("dry_spell", "Longest dry"),
+    column("residents", "Who lives here", sortable: false, cell_class: "wrap"),
+  ]
+  live table = data_table.table(@rows, row => row.spots, @columns, is_paged: false)
+
+  <data_table.Table
+    table={@table}
+    label={label}
+    style.max-height="32rem"
+    empty="There are no hollows yet. Build a wall to make one."
+  >
+    view cell(row, field) {
+      match field {
+        "spots" => "{row.spots}"
+        "wet_hours" => "{words.hours(row.wet_hours)}"
+        "dry_spell" => "{dry_spell_text(row.dry_spell)}"
+        else => "{@table.cell_text(row, field)}"
+      }
+    }
+  </data_table.Table>
+}
+
+// All about the spot that someone has pressed in the picture.
+pub view SpotCard(board: Board, home: Habitat, hour: Hour, on.close) {
+  live surface = water.flood(board.heights(), board.design.tides, board.design.weather.loss, hour)
+  live depth = @surface[home.spot] - water.in_quarters(home.height)
+
+  <div class="spot-card">
+    <div class="row">
+      <h3>"Spot {home.spot + 1}, height {home.height}"</h3>
+      <button class="ghost icon small end" aria-label="Close" on.click={on.close()}>
+        <Icon name={icons.x}/>
+      </button>
+    </div>
+    <p>
+      "At {words.clock_time(hour)}: "
+      <b>
+        if @depth > 0 { "{words.depth(@depth)} deep" } else { "Dry" }
+      </b>
+    </p>
+    <p>"Wet each day: " <b>{words.hours(home.wet_hours())}</b></p>
+    <Strip cells={home.wet_by_hour}/>
+    <p>"Longest dry spell: " <b>{dry_spell_text(home.dry_spell)}</b></p>
+    <p>"Home to: " <b>{resident_names(home, board.design)}</b></p>
+  </div>
+}
