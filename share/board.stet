@@ -86,10 +86,10 @@ pub fn Board.after(self, stretch: Int, move: Move) -> Board fails Refusal {
 
   if @refusal(stretch, move) is some(refusal) { fail refusal }
 
-  var rocks = @rocks
+  var rocks = copy @rocks
   if move.from is :spot(spot) { _ = rocks.remove(rocks.find(spot) else never) }
   if move.to is :spot(spot) { rocks.push(spot) }
-  Board { design: @design, rocks }
+  Board { design: copy @design, rocks }
 }
 
 // The board as it would be after some moves that aren't saved yet, without any that are refused.

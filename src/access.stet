@@ -1,20 +1,36 @@
 // Who may see and do what. Queries and mutations get their rows from these functions, and don't
 // test the user themselves.
-import server/private_rows
+import calls
+import server/private_rows { Private }
 import ./roles { Role }
-import ./state { Shore, State }
+import ./shore { Shore }
+import ./state { State }
 
 pub fn may_make_shores(rank: Int) -> Bool { rank >= Role.keeper.rank() }
 
 pub fn is_admin(rank: Int) -> Bool { rank >= Role.admin.rank() }
 
-// The shores that this user keeps, by id.
-pub fn shores(db: State, user_id: Str) -> Map<Text, Shore> {
+pub fn is_keeper(saved: Shore, user_id: Str) -> Bool { saved.keeper_id == user_id }
+
+pub fn open(stored: Private<Shore>, user_id: Str) -> Shore? {
+  claim if result is some(opened) { opened.keeper_id == user_id }
+
+  saved = try stored.read(private_rows.read_as(stored.owner))
+  if saved.admits(user_id) { saved } else { none }
+}
+
+// The shores that someone keeps or has joined, by id, starting with the newest.
+pub fn visible_shores(db: State, user_id: Str) -> Map<Text, Shore> {
   var found = Map<Text, Shore>()
-  for row in db.shores.all() {
-    stored = row.value()
-    if stored.read(private_rows.read_as(user_id)) is some(shore) { found[row.key()] = shore }
+  for row in db.shores.all_with_key(it => it.person, user_id).reversed() {
+    if open(row.value(), user_id) is some(saved) { found[row.key()] = saved }
   }
 
   found
+}
+
+// A stranger gets the same answer whether or not the shore exists.
+pub fn visible_shore(db: State, user_id: Str, id: Str) -> Shore {
+  if db.shores.get(id) is some(stored) and open(stored, user_id) is some(saved) { return saved }
+  fail calls.not_found("That shore is gone, or you aren't one of its players.")
 }

@@ -1,9 +1,13 @@
 import server/access_test { Customer }
 import server/scenarios { anonymous }
 import server/two_worlds
+import ../share/board { little_cove }
+import ../share/design { ShoreName }
+import ../share/plan { Plan }
 import ./account { joined, signed_in }
 import ./main { play }
 import ./people { id_of, new_keeper }
+import ./keeping
 
 // This fails if someone can see or change what's another's, or use what's only for admins. It finds
 // each export by itself.
@@ -38,6 +42,8 @@ test "only admins can tell what someone's username is" with scenarios {
 fn set_up_users(name: Str) -> Customer {
   (keeper, signed_out, admin) = (new_keeper(name), joined("old-{name}"), signed_in("admin"))
   expect signed_out.post("/_calls/sign_out", "").status() == 204
+  shore_name = ShoreName.of("{name} cove") else panic("that's short enough")
+  _ = keeper.send(Server.keeping.create(Plan(shore_name, little_cove())))
   leaver = new_keeper("left-{name}")
   Customer {
     people: [keeper],

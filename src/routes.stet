@@ -3,6 +3,7 @@ import server/backend
 import server/http
 import ./account
 import ./shores
+import ./keeping
 import ./people
 import ./reset
 import ./state { database }
@@ -18,6 +19,7 @@ pub fn config() -> http.Config {
 pub fn add(edit router: backend.Router) {
   account.add_routes(edit router)
   shores.add_routes(edit router)
+  keeping.add_routes(edit router)
   people.add_routes(edit router)
   reset.add_routes(edit router)
   backend.add_sign_out(edit router, database)

@@ -1,10 +1,44 @@
-import test_tabs
-import server/scenarios
-import ./account { joined }
+import test_tabs { css }
+import server/scenarios { TestClient, anonymous }
+import ../share/board { little_cove }
+import ../share/plan { Plan }
+import ./account { joined, signed_in }
+import ./keeping
 import ./main { play }
+import ./people { new_keeper }
 
-test "a newcomer has no shores" with scenarios, test_tabs {
+with scenarios
+
+pub fn make_cove(keeper: TestClient) -> Text {
+  keeper.send(Server.keeping.create(Plan("Little Cove", little_cove())))
+}
+
+test "a newcomer has no shores, and can't make one" with test_tabs {
   play(() => {
-    expect joined("ann").open_tab("/").is_visible("You aren't on a shore yet.")
+    ann = joined("ann")
+    expect make_cove(ann) fails e and e.message == "Only a keeper can make a shore."
+    expect ann.open_tab("/").is_visible("You aren't on a shore yet.")
+  })
+}
+
+test "a keeper finds their shore in the list, with its score" with test_tabs {
+  play(() => {
+    kim = new_keeper("kim")
+    _ = make_cove(kim)
+    tab = kim.open_tab("/")
+    expect tab.texts(css(".tile .badge")) == ["Happy creatures: 1 of 3"]
+    tab.click("Little Cove")
+    expect tab.texts(css(".where")) == ["Nowhere yet", "Nowhere yet", "Spots 1–5"]
+  })
+}
+
+test "a shore is closed to strangers, other keepers and admins" {
+  play(() => {
+    id = make_cove(new_keeper("kim"))
+    expect anonymous().send(Server.shores.one(id)) fails e and e.kind is :signed_out
+    for outsider in [joined("mal"), new_keeper("lee"), signed_in("admin")] {
+      expect outsider.send(Server.shores.one(id)) fails e and e.kind is :not_found
+      expect outsider.send(Server.shores.mine()).is_empty()
+    }
   })
 }

@@ -5,25 +5,34 @@ import server/private_rows { Private }
 import server/saved_state
 import server/store
 import ./roles { Role }
+import ./shore { Shore }
 
 // A form shows the message that follows each `where`.
 pub type UserName = Text
   where not it.is_blank() and it.char_count() <= 100, "Enter a name of up to 100 characters."
 
-pub type ShoreName = Text
-  where not it.is_blank() and it.char_count() <= 40, "Enter a name of up to 40 characters."
+pub data ShoreIndexes { person: store.Index<Text> }
 
-pub data Shore { name: ShoreName }
+pub ShoreIndexes is store.Indexes<Text, Private<Shore>> {
+  fn add_keys(edit self, _id: Text, stored: Private<Shore>) {
+    saved = stored.read_for_index(@person)
+    @person.add(saved.keeper_id)
+  }
+}
 
 pub type State {
-  // By user id. Show these to others, and not email addresses.
+  // By user id. Show these to others, and not usernames.
   pub names: store.Table<Text, UserName> = store.Table(),
 
-  // By id. A row's owner is the shore's keeper.
-  pub shores: store.Table<Text, Private<Shore>> = store.Table(),
+  // By id. A row's owner is its id too, since several people share it.
+  pub shores: store.Table<Text, Private<Shore>, store.InMemory, ShoreIndexes> = store.Table(),
 }
 
 pub State is store.Tables
+
+pub fn State.add(edit self, id: Str, take made: Shore) { @shores.insert(id, Private(id, made)) }
+
+pub fn State.save(edit self, id: Str, take saved: Shore) { @shores.put(id, Private(id, saved)) }
 
 pub const database = saved_state.Database<State>.new()
 
@@ -52,14 +61,20 @@ pub State is saved_state.Stored {
     tx.guard_rule("nobody can set someone else's name", only_own_name)
 
     is_by_keeper = shores.all_changes(before.shores, (_, old_row, new_row) => {
-      match (old_row, new_row) {
-        (none, some(made)) => made.owner == tx.user_id and tx.role >= Role.keeper.rank()
-        (some(deleted), none) => deleted.owner == tx.user_id
-        else => old_row?.owner == new_row?.owner
+      match (peek(old_row), peek(new_row)) {
+        (none, some(made)) => made.keeper_id == tx.user_id and tx.role >= Role.keeper.rank()
+        (some(deleted), none) => deleted.keeper_id == tx.user_id
+        (was, now) => was?.keeper_id == now?.keeper_id
       }
     })
 
     kept_keepers = tx.keeps_rule("a shore has one keeper, who makes and deletes it", is_by_keeper)
     proved require kept_keepers
   }
+}
+
+// The rules have to see every row. This stays private, so that no query can use it.
+fn peek(row: Private<Shore>?) -> Shore? {
+  stored = try row
+  stored.read(private_rows.read_as(stored.owner))
 }

@@ -1,5 +1,6 @@
 // These tests break each rule in `State.rules` on purpose. The mutations never do, so nothing else
-// would notice if a rule were weakened or removed. The same works for a rule that you add.
+// would notice if a rule were weakened or removed.
+import ../share/board { Board, little_cove }
 
 // Returns whether the rules let `user_id` make this edit, starting from a State in which Ann has
 // one shore.
@@ -17,7 +18,9 @@ test "nobody can set someone else's name" {
   expect not is_allowed("bo", current => current.names.put("ann", "Ann"))
 }
 
-fn kept_by(keeper_id: Str) -> Private<Shore> { Private(keeper_id, Shore { name: "Cove" }) }
+fn kept_by(keeper_id: Str) -> Private<Shore> {
+  Private("cove", Shore { keeper_id, name: "Cove", board: Board { design: little_cove() } })
+}
 
 test "a shore has one keeper, who makes and deletes it" {
   keeper = Role.keeper.rank()

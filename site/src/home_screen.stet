@@ -1,15 +1,49 @@
 // The first screen lists the shores that someone keeps or has joined.
-import ../../src/shores
+import ../../share/board { Board }
+import ../../share/habitat
+import ../../share/samples { Sample }
+import ../../src/shores { ShoreView }
+import ./goals
 import ./layout { Shell }
+import ./picture { ShorePicture }
+import ./tide_clock { best_hour }
 
 view HomeScreen() at "/" in Shell {
   live my_shores = await Server.shores.mine()
 
   <main class="flow">
-    <h1>"Your shores"</h1>
-    if @my_shores.is_empty() { <p class="empty">"You aren't on a shore yet."</p> }
-    <ul class="list">
-      for shore in @my_shores { <li>{shore.name}</li> }
+    <header>
+      <h1>"Your shores"</h1>
+    </header>
+    if @my_shores.is_empty() { <p class="muted">"You aren't on a shore yet."</p> }
+    <ul class="shores">
+      for shore in @my_shores { <ShoreCard shore={shore}/> }
+      <Tile board={Board { design: Sample.cove.design() }}>
+        <h2><a href="/practice">"Practice shore"</a></h2>
+        <p class="muted">"Try building on your own. Nothing is saved."</p>
+      </Tile>
     </ul>
   </main>
+}
+
+view ShoreCard(shore: ShoreView) {
+  live creatures = shore.board.design.creatures
+  live happy = habitat.happy_count(habitat.survey(shore.board), @creatures)
+
+  <Tile board={shore.board}>
+    <h2><a href="/shores/{shore.id}">{shore.name}</a></h2>
+    <p class="muted">"Kept by {if shore.is_keeper { "you" } else { shore.keeper }}"</p>
+    <div class="row">
+      <span class="badge" class.success={@happy == @creatures.size}>
+        {goals.score(@happy, @creatures.size)}
+      </span>
+    </div>
+  </Tile>
+}
+
+view Tile(board: Board, children: view()) {
+  <li class="card tile">
+    <ShorePicture board={board} hour={best_hour(board.design.tides)}/>
+    <div class="stack">children()</div>
+  </li>
 }

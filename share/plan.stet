@@ -1,0 +1,65 @@
+// A shore as its keeper types it, with the heights and the tides as rows of numbers.
+import ./design {
+  Creature, Creatures, Design, Ground, ShoreName, StretchCount, Supply, Tides, Weather,
+}
+import ./water { Height }
+
+pub type GroundText = Text
+  where read_ground(it) is not none, "Enter from 8 to 48 heights, each a whole number from 0 to 12."
+
+pub type TidesText = Text
+  where read_tides(it) is not none, "Enter 24 tide levels, each a whole number from 0 to 12."
+
+// The id only tells a form's rows apart.
+pub data CreatureRow { key id: Int, creature: Creature }
+
+pub data Plan {
+  name: ShoreName,
+  ground: GroundText,
+  tides: TidesText,
+  weather: Weather,
+  creatures: List<CreatureRow>,
+  stretch_count: StretchCount,
+  rocks_each: Supply,
+}
+
+pub fn Plan.new(name: ShoreName, shore: Design) -> Plan {
+  Plan {
+    name,
+    ground: GroundText.of(write_levels(shore.ground)) else panic("levels read back as written"),
+    tides: TidesText.of(write_levels(shore.tides)) else panic("levels read back as written"),
+    weather: shore.weather,
+    creatures: List.filled_by(shore.creatures.size, id => CreatureRow {
+      id,
+      creature: shore.creatures[id],
+    }),
+    stretch_count: shore.stretch_count,
+    rocks_each: shore.rocks_each,
+  }
+}
+
+// Returns none if the plan has no creatures, or too many.
+pub fn Plan.design(self) -> Design? {
+  Design {
+    ground: try read_ground(@ground),
+    tides: try read_tides(@tides),
+    weather: @weather,
+    creatures: try Creatures.of(@creatures.map(row => row.creature)),
+    stretch_count: @stretch_count,
+    rocks_each: @rocks_each,
+  }
+}
+
+pub fn read_ground(text: Str) -> Ground? { Ground.of(try read_levels(text)) }
+
+pub fn read_tides(text: Str) -> Tides? { Tides.of(try read_levels(text)) }
+
+// Commas, tabs and new lines count as spaces, so a row can be pasted from a spreadsheet.
+fn read_levels(text: Str) -> List<Height>? {
+  var levels = List<Height>()
+  for word in text.replace(",", " ").words() { levels.push(try Height.of(try word.to_int())) }
+
+  levels
+}
+
+pub fn write_levels(levels: [Height]) -> Text { levels.map(level => "{level}").join(" ") }
