@@ -2,6 +2,7 @@
 // test the user themselves.
 import calls
 import server/private_rows { Private }
+import ./codes
 import ./roles { Role }
 import ./shore { Shore }
 import ./state { State }
@@ -13,7 +14,7 @@ pub fn is_admin(rank: Int) -> Bool { rank >= Role.admin.rank() }
 pub fn is_keeper(saved: Shore, user_id: Str) -> Bool { saved.keeper_id == user_id }
 
 pub fn open(stored: Private<Shore>, user_id: Str) -> Shore? {
-  claim if result is some(opened) { opened.keeper_id == user_id }
+  claim if result is some(opened) { opened.keeper_id == user_id or opened.players.has(user_id) }
 
   saved = try stored.read(private_rows.read_as(stored.owner))
   if saved.admits(user_id) { saved } else { none }
@@ -33,4 +34,22 @@ pub fn visible_shores(db: State, user_id: Str) -> Map<Text, Shore> {
 pub fn visible_shore(db: State, user_id: Str, id: Str) -> Shore {
   if db.shores.get(id) is some(stored) and open(stored, user_id) is some(saved) { return saved }
   fail calls.not_found("That shore is gone, or you aren't one of its players.")
+}
+
+// A shore that someone joined, and so can leave.
+pub fn joined_shore(db: State, user_id: Str, id: Str) -> Shore {
+  saved = visible_shore(db, user_id, id)
+  if is_keeper(saved, user_id) {
+    fail calls.forbidden("A keeper can't leave their own shore.")
+  }
+
+  saved
+}
+
+// Knowing the code is what lets someone in. This gives the shore's id too.
+pub fn shore_with_code(db: State, code: Str) -> (Text, Shore) {
+  (id, stored) = db.shores.find(it => it.code, codes.index_key(code))
+    else fail calls.invalid("No shore has that code. Check it with your keeper.", field: "code")
+
+  (id, stored.read(private_rows.read_as(stored.owner)) else never)
 }

@@ -7,6 +7,7 @@ import ../share/plan { Plan }
 import ./account { joined, signed_in }
 import ./main { play }
 import ./people { id_of, new_keeper }
+import ./playing { watcher }
 import ./keeping
 
 // This fails if someone can see or change what's another's, or use what's only for admins. It finds
@@ -16,6 +17,7 @@ test "each route keeps users apart" with scenarios {
   access_test.run(play, set_up_users, [
     :shared("/_calls/account/join"),
     :shared("/_calls/reset/set_password"),
+    :shared_input("/_calls/playing/join", "code"),
   ])
 }
 
@@ -43,10 +45,11 @@ fn set_up_users(name: Str) -> Customer {
   (keeper, signed_out, admin) = (new_keeper(name), joined("old-{name}"), signed_in("admin"))
   expect signed_out.post("/_calls/sign_out", "").status() == 204
   shore_name = ShoreName.of("{name} cove") else panic("that's short enough")
-  _ = keeper.send(Server.keeping.create(Plan(shore_name, little_cove())))
-  leaver = new_keeper("left-{name}")
+  id = keeper.send(Server.keeping.create(Plan(shore_name, little_cove())))
+  (player, leaver) = (watcher(keeper, id, "player-{name}"), watcher(keeper, id, "left-{name}"))
+  player.send(Server.playing.take_stretch(id, 0))
   Customer {
-    people: [keeper],
+    people: [keeper, player],
     staff: [copy admin],
     staff_only: ["/_calls/people/*", "/_calls/reset/new_code"],
     refused: [(signed_out, "/_calls/account/me")],

@@ -5,6 +5,7 @@ import ./account
 import ./shores
 import ./keeping
 import ./people
+import ./playing
 import ./reset
 import ./state { database }
 
@@ -21,6 +22,7 @@ pub fn add(edit router: backend.Router) {
   shores.add_routes(edit router)
   keeping.add_routes(edit router)
   people.add_routes(edit router)
+  playing.add_routes(edit router)
   reset.add_routes(edit router)
   backend.add_sign_out(edit router, database)
 }

@@ -2,6 +2,40 @@
 import ../share/board { Board }
 import ../share/design { ShoreName }
 
-pub data Shore { keeper_id: Text, name: ShoreName, board: Board }
+pub const max_players = 40
 
-pub fn Shore.admits(self, user_id: Str) -> Bool { @keeper_id == user_id }
+pub data Shore {
+  keeper_id: Text,
+  name: ShoreName,
+  code: Text,
+  board: Board,
+  players: List<Text> = [],           // Those who have no stretch are watching.
+  stretches: Map<Text, Int> = Map(),  // by the id of whoever tends it
+} where are_separate(stretches, board.design.stretch_count)
+
+// Each stretch that's tended exists, and has just one player.
+fn are_separate(stretches: Map<Text, Int>, count: Int) -> Bool {
+  stretches.all((id, stretch) => {
+    0 <= stretch < count and stretches.all((other_id, other) => other_id == id or other != stretch)
+  })
+}
+
+pub fn Shore.admits(self, user_id: Str) -> Bool { @keeper_id == user_id or @players.has(user_id) }
+
+pub fn Shore.tender_of(self, stretch: Int) -> Text? {
+  for id, tended in @stretches {
+    if tended == stretch { return id }
+  }
+
+  none
+}
+
+// Their rocks stay where they are, for whoever tends the stretch next.
+pub fn Shore.free_stretch_of(edit self, user_id: Str) {
+  @stretches.retain((id, _) => id != user_id)
+}
+
+pub fn Shore.remove_player(edit self, user_id: Str) {
+  @free_stretch_of(user_id)
+  @players.retain(id => id != user_id)
+}

@@ -6,7 +6,20 @@ import ./account { name_of }
 import ./shore { Shore }
 import ./state { State }
 
-pub data ShoreView { key id: Text, name: Text, keeper: Text, is_keeper: Bool, board: Board }
+pub data Player { key id: Text, name: Text, stretch: Int?, is_keeper: Bool }
+
+pub data ShoreView {
+  key id: Text,
+  name: Text,
+  keeper: Text,
+  board: Board,
+  players: List<Player>,
+
+  // The rest depends on who is asking.
+  is_keeper: Bool,
+  own_stretch: Int?,
+  code: Text?,
+}
 
 export query mine(user: User, db: State) -> List<ShoreView> {
   access.visible_shores(db, user.id).map((id, saved) => shown(db, user.id, id, saved))
@@ -17,11 +30,27 @@ export query one(user: User, db: State, id: Text) -> ShoreView {
 }
 
 fn shown(db: State, user_id: Str, id: Str, saved: Shore) -> ShoreView {
+  is_keeper = access.is_keeper(saved, user_id)
   ShoreView {
     id,
     name: saved.name,
     keeper: name_of(db, saved.keeper_id),
-    is_keeper: access.is_keeper(saved, user_id),
     board: saved.board,
+    players: players_of(db, saved),
+    is_keeper,
+    own_stretch: saved.stretches.get(user_id),
+    code: if is_keeper { saved.code } else { none },
   }
+}
+
+// The keeper counts as a player while they tend a stretch.
+fn players_of(db: State, saved: Shore) -> List<Player> {
+  var ids = copy saved.players
+  if saved.stretches.has(saved.keeper_id) { ids.push(saved.keeper_id) }
+  ids.map(id => Player {
+    id,
+    name: name_of(db, id),
+    stretch: saved.stretches.get(id),
+    is_keeper: access.is_keeper(saved, id),
+  })
 }

@@ -26,7 +26,7 @@ test "a keeper finds their shore in the list, with its score" with test_tabs {
     kim = new_keeper("kim")
     _ = make_cove(kim)
     tab = kim.open_tab("/")
-    expect tab.texts(css(".tile .badge")) == ["Happy creatures: 1 of 3"]
+    expect tab.texts(css(".tile .badge")) == ["Happy creatures: 1 of 3", "0 players"]
     tab.click("Little Cove")
     expect tab.texts(css(".where")) == ["Nowhere yet", "Nowhere yet", "Spots 1–5"]
   })

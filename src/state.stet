@@ -4,6 +4,7 @@ import server/members
 import server/private_rows { Private }
 import server/saved_state
 import server/store
+import ./codes
 import ./roles { Role }
 import ./shore { Shore }
 
@@ -11,12 +12,14 @@ import ./shore { Shore }
 pub type UserName = Text
   where not it.is_blank() and it.char_count() <= 100, "Enter a name of up to 100 characters."
 
-pub data ShoreIndexes { person: store.Index<Text> }
+pub data ShoreIndexes { person: store.Index<Text>, code: store.Index<[u8; 32]> }
 
 pub ShoreIndexes is store.Indexes<Text, Private<Shore>> {
   fn add_keys(edit self, _id: Text, stored: Private<Shore>) {
     saved = stored.read_for_index(@person)
+    @code.add_unique(codes.index_key(saved.code))
     @person.add(saved.keeper_id)
+    for player_id in saved.players { @person.add(player_id) }
   }
 }
 
@@ -70,7 +73,30 @@ pub State is saved_state.Stored {
 
     kept_keepers = tx.keeps_rule("a shore has one keeper, who makes and deletes it", is_by_keeper)
     proved require kept_keepers
+
+    kept_places = tx.keeps_rule(
+      "people take their own places, and only the keeper can take one away",
+      all_edits(before, after, (was, now) => {
+        adds_nobody_else(was, now, tx.user_id)
+          and (was.keeper_id == tx.user_id or adds_nobody_else(now, was, tx.user_id))
+      }),
+    )
+    proved require kept_places
   }
+}
+
+// Whether everyone but this user who has a place in `second` has the same place in `first`.
+fn adds_nobody_else(first: Shore, second: Shore, user_id: Str) -> Bool {
+  second.players.all(id => id == user_id or first.players.has(id))
+    and second.stretches.all((id, stretch) => id == user_id or first.stretches.get(id) == stretch)
+}
+
+// Tests each shore that a change has edited, as it was and as it is now.
+fn all_edits(before: State, after: State, is_allowed: fn(Shore, Shore) -> Bool) -> Bool {
+  after.shores.all_changes(before.shores, (_, old_row, new_row) => {
+    (some(was), some(now)) = (peek(old_row), peek(new_row)) else return true
+    is_allowed(was, now)
+  })
 }
 
 // The rules have to see every row. This stays private, so that no query can use it.

@@ -19,7 +19,12 @@ test "nobody can set someone else's name" {
 }
 
 fn kept_by(keeper_id: Str) -> Private<Shore> {
-  Private("cove", Shore { keeper_id, name: "Cove", board: Board { design: little_cove() } })
+  Private("cove", Shore {
+    keeper_id,
+    name: "Cove",
+    code: "",
+    board: Board { design: little_cove() },
+  })
 }
 
 test "a shore has one keeper, who makes and deletes it" {
@@ -30,4 +35,42 @@ test "a shore has one keeper, who makes and deletes it" {
   expect not is_allowed("bo", keeper, current => current.shores.put("cove", kept_by("bo")))
   expect is_allowed("ann", current => current.shores.remove("cove"))
   expect not is_allowed("bo", keeper, current => current.shores.remove("cove"))
+}
+
+// Kim keeps this shore. Ann tends the first stretch and Bo the second, and each has a rock out. Cy
+// is watching.
+fn busy_shore() -> Shore {
+  Shore {
+    keeper_id: "kim",
+    name: "Cove",
+    code: "BBB",
+    board: Board { design: little_cove(), rocks: [1, 5] },
+    players: ["ann", "bo", "cy"],
+    stretches: Map.of([("ann", 0), ("bo", 1)], ((id, stretch)) => (Text(id), stretch)),
+  }
+}
+
+// Returns those whom the rules let make this edit to a shore. Mal is a stranger.
+fn who_may(start: Shore = busy_shore(), make_edit: fn(edit Shore)) -> List<Text> {
+  var before = State {}, edited = copy start
+  before.add("cove", start)
+  make_edit(edit edited)
+  var after = copy before
+  after.save("cove", edited)
+  everyone: List<Text> = ["kim", "ann", "bo", "cy", "mal"]
+  everyone.filter(user_id => {
+    var tx = saved_state.fake_tx(user_id, Moment.epoch(), Role.admin.rank())
+    saved_state.run_rules(before, after, edit tx)
+    tx.broken_rule is none
+  })
+}
+
+test "people take their own places, and only the keeper can take one away" {
+  expect who_may(cove => cove.players.push("mal")) == ["mal"]
+  expect who_may(cove => cove.remove_player("cy")) == ["kim", "cy"]
+  expect who_may(cove => cove.free_stretch_of("bo")) == ["kim", "bo"]
+
+  var with_room = busy_shore()
+  with_room.free_stretch_of("bo")
+  expect who_may(with_room, cove => { cove.stretches["cy"] = 1 }) == ["cy"]
 }

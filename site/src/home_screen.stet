@@ -1,12 +1,15 @@
 // The first screen lists the shores that someone keeps or has joined.
+import router
 import ../../share/board { Board }
 import ../../share/habitat
 import ../../share/samples { Sample }
+import ../../src/playing
 import ../../src/shores { ShoreView }
 import ./goals
 import ./layout { Shell }
 import ./picture { ShorePicture }
 import ./tide_clock { best_hour }
+import ./words
 
 view HomeScreen() at "/" in Shell {
   live my_shores = await Server.shores.mine()
@@ -14,6 +17,7 @@ view HomeScreen() at "/" in Shell {
   <main class="flow">
     <header>
       <h1>"Your shores"</h1>
+      <JoinForm/>
     </header>
     if @my_shores.is_empty() { <p class="muted">"You aren't on a shore yet."</p> }
     <ul class="shores">
@@ -24,6 +28,28 @@ view HomeScreen() at "/" in Shell {
       </Tile>
     </ul>
   </main>
+}
+
+view JoinForm() {
+  <form
+    class="row"
+    on.submit={
+      id = await Server.playing.join(form)
+      router.push("/shores/{id}")
+    }
+  >
+    <div>
+      <input
+        name="code"
+        aria-label="Shore code"
+        placeholder="Shore code"
+        required
+        autocomplete="off"
+        autocapitalize="characters"
+      />
+    </div>
+    <button>"Join"</button>
+  </form>
 }
 
 view ShoreCard(shore: ShoreView) {
@@ -37,6 +63,10 @@ view ShoreCard(shore: ShoreView) {
       <span class="badge" class.success={@happy == @creatures.size}>
         {goals.score(@happy, @creatures.size)}
       </span>
+      <span class="badge">{shore.players.size.with_noun("player", "players")}</span>
+      if shore.own_stretch is some(stretch) {
+        <span class="badge primary">"You tend {words.stretch_letter(stretch)}"</span>
+      }
     </div>
   </Tile>
 }

@@ -1,0 +1,4 @@
+.picker button, .letter { background: var(--stretch, #6c7683); color: #fff; font-weight: 700 }
+.picker button:hover { filter: brightness(1.1) }
+.letter { display: grid; flex: none; place-items: center; width: 2.25rem; height: 2.25rem; border-radius: 50% }
+.crew b { overflow-wrap: anywhere }

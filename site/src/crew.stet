@@ -1,0 +1,61 @@
+// Who tends each stretch, and who is watching.
+import icons
+import ../../share/habitat
+import ../../src/playing
+import ../../src/shores { Player, ShoreView }
+import ./words
+
+pub fn tender_of(shore: ShoreView, stretch: Int) -> Player? {
+  shore.players.first_where(player => player.stretch == stretch)
+}
+
+// For someone who has no stretch yet.
+pub view StretchPicker(shore: ShoreView) {
+  live stretches = List.filled_by(shore.board.design.stretch_count, stretch => Int(stretch))
+  live free = @stretches.filter(stretch => tender_of(shore, stretch) is none)
+
+  <div class="row picker">
+    if @free.is_empty() {
+      <p>"Every stretch is taken, so you're watching for now."</p>
+    } else {
+      <p>
+        <b>
+          if shore.is_keeper { "Want to build too?" } else { "Pick a stretch to start building." }
+        </b>
+      </p>
+    }
+    for stretch in @free {
+      <button
+        class="stretch-{stretch}"
+        on.click={await Server.playing.take_stretch(shore.id, stretch)}
+      >
+        "Tend {words.stretch_letter(stretch)}"
+      </button>
+    }
+  </div>
+}
+
+pub view Crew(shore: ShoreView) {
+  live homes = habitat.homes_by_stretch(habitat.survey(shore.board), shore.board.design)
+
+  <ul class="list crew">
+    for stretch, count in @homes key stretch {
+      tender = tender_of(shore, stretch)
+      <li>
+        <span class="letter stretch-{stretch}">{words.stretch_letter(stretch)}</span>
+        <div>
+          <b>{tender?.name else "Free"}</b>
+          <small>
+            "{words.homes(count)}, {shore.board.in_bucket(stretch).with_noun("rock", "rocks")} left"
+          </small>
+        </div>
+      </li>
+    }
+    for player in shore.players if player.stretch is none {
+      <li>
+        <span class="letter"><icons.Icon name={icons.eye}/></span>
+        <div><b>{player.name}</b><small>"Watching"</small></div>
+      </li>
+    }
+  </ul>
+}

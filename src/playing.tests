@@ -1,0 +1,99 @@
+import tasks
+import test_tabs { css }
+import server/scenarios { TestClient, becomes_true }
+import ./account { joined }
+import ./main { play }
+import ./people { new_keeper }
+import ./shores { ShoreView, make_cove }
+
+with scenarios
+
+// Kim keeps the little cove. Ann tends stretch A, by the sea, and Bo tends B.
+pub data Cove { id: Text, kim: TestClient, ann: TestClient, bo: TestClient }
+
+pub fn busy_cove() -> Cove {
+  kim = new_keeper("kim")
+  id = make_cove(kim)
+  (ann, bo) = (watcher(kim, id, "ann"), watcher(kim, id, "bo"))
+  ann.send(Server.playing.take_stretch(id, 0))
+  bo.send(Server.playing.take_stretch(id, 1))
+  Cove { id, kim, ann, bo }
+}
+
+pub fn Cove.now(self) -> ShoreView { @kim.send(Server.shores.one(@id)) }
+
+pub fn code_of(keeper: TestClient, id: Str) -> Text {
+  keeper.send(Server.shores.one(id)).code else panic("a keeper sees the code")
+}
+
+pub fn watcher(keeper: TestClient, id: Str, name: Str) -> TestClient {
+  player = joined(name)
+  _ = player.send(Server.playing.join(code_of(keeper, id)))
+  player
+}
+
+test "a player joins by the code, takes a stretch, gives it up and leaves" with test_tabs {
+  play(() => {
+    kim = new_keeper("kim")
+    desk = kim.open_tab("/shores/{make_cove(kim)}")
+    tab = joined("ann").open_tab("/")
+    tab.type("Shore code", "BBB-BBB-BBB")
+    tab.click("Join")
+    expect tab.is_visible("No shore has that code. Check it with your keeper.")
+    tab.type("Shore code", desk.texts(css(".join-code b"))[0].lower_ascii().replace("-", " "))
+    tab.click("Join")
+    expect tab.texts(css(".crew b")) == ["Free", "Free", "ann"]
+      and tab.count(css(".join-code")) == 0
+
+    tab.click("Tend B")
+    expect tab.is_visible("Put a rock on spot 5") and not tab.is_visible("Put a rock on spot 4")
+    expect becomes_true(2s, () => desk.texts(css(".tag")) == ["A Free", "B ann"])
+    tab.click("More")
+    tab.click("Give up your stretch")
+    expect tab.is_visible("Tend B")
+
+    tab.click("More")
+    tab.click("Leave this shore")
+    tab.click("Leave")
+    expect tab.address() == "/" and not tab.is_visible("Little Cove")
+  })
+}
+
+test "nobody gets a second stretch, someone else's, or one that isn't there" {
+  play(() => {
+    Cove { id, kim, ann, bo } = busy_cove()
+    bo.send(Server.playing.give_up_stretch(id))
+    expect ann.send(Server.playing.take_stretch(id, 1)) fails e
+      and e.message.contains("already tend")
+    expect bo.send(Server.playing.take_stretch(id, 0)) fails e and e.message.contains("just taken")
+    for missing in [-1, 2] {
+      expect bo.send(Server.playing.take_stretch(id, missing)) fails e and e.kind is :invalid
+    }
+
+    expect joined("mal").send(Server.playing.take_stretch(id, 1)) fails e and e.kind is :not_found
+    expect kim.send(Server.playing.leave(id)) fails e and e.kind is :forbidden
+  })
+}
+
+test "four players grab the same stretch at once, and one gets it" {
+  play(() => {
+    simulate(only: [], () => {
+      kim = new_keeper("kim")
+      id = make_cove(kim)
+      players = ["ann", "bo", "cy", "di"].map(name => watcher(kim, id, name))
+      replies = tasks.map_index(4, i => players[i].post_call(Server.playing.take_stretch(id, 0)))
+      expect replies.map(reply => Int(reply.status())).sorted() == [200, 400, 400, 400]
+    })
+  })
+}
+
+test "a shore has room for 40 players, and joining twice takes no more" {
+  set_time_limit(2m)
+  play(() => {
+    Cove { id, kim, ann, .. } = busy_cove()
+    _ = ann.send(Server.playing.join(code_of(kim, id)))
+    for number in 3..=40 { _ = watcher(kim, id, "child{number}") }
+    expect watcher(kim, id, "late") fails _
+    expect kim.send(Server.shores.one(id)).players.size == 40
+  })
+}
