@@ -53,3 +53,8 @@ pub fn shore_with_code(db: State, code: Str) -> (Text, Shore) {
 
   (id, stored.read(private_rows.read_as(stored.owner)) else never)
 }
+
+pub fn own_stretch(saved: Shore, user_id: Str) -> Int {
+  saved.stretches.get(user_id)
+    else fail calls.forbidden("You need a stretch of your own to move rocks.")
+}

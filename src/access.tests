@@ -1,7 +1,7 @@
 import server/access_test { Customer }
 import server/scenarios { anonymous }
 import server/two_worlds
-import ../share/board { little_cove }
+import ../share/board { little_cove, put_on }
 import ../share/design { ShoreName }
 import ../share/plan { Plan }
 import ./account { joined, signed_in }
@@ -9,6 +9,7 @@ import ./main { play }
 import ./people { id_of, new_keeper }
 import ./playing { watcher }
 import ./keeping
+import ./rocks
 
 // This fails if someone can see or change what's another's, or use what's only for admins. It finds
 // each export by itself.
@@ -48,6 +49,7 @@ fn set_up_users(name: Str) -> Customer {
   id = keeper.send(Server.keeping.create(Plan(shore_name, little_cove())))
   (player, leaver) = (watcher(keeper, id, "player-{name}"), watcher(keeper, id, "left-{name}"))
   player.send(Server.playing.take_stretch(id, 0))
+  player.send(Server.rocks.move(id, put_on(1)))
   Customer {
     people: [keeper, player],
     staff: [copy admin],

@@ -1,6 +1,7 @@
 // A shore as it's saved.
 import ../share/board { Board }
 import ../share/design { ShoreName }
+import ../share/diary { Entry }
 
 pub const max_players = 40
 
@@ -11,6 +12,7 @@ pub data Shore {
   board: Board,
   players: List<Text> = [],           // Those who have no stretch are watching.
   stretches: Map<Text, Int> = Map(),  // by the id of whoever tends it
+  diary: List<Entry> = [],
 } where are_separate(stretches, board.design.stretch_count)
 
 // Each stretch that's tended exists, and has just one player.

@@ -1,6 +1,7 @@
 // What people see of their shores.
 import server/backend { User }
 import ../share/board { Board }
+import ../share/diary { Entry }
 import ./access
 import ./account { name_of }
 import ./shore { Shore }
@@ -14,6 +15,7 @@ pub data ShoreView {
   keeper: Text,
   board: Board,
   players: List<Player>,
+  diary: List<Entry>,
 
   // The rest depends on who is asking.
   is_keeper: Bool,
@@ -37,6 +39,7 @@ fn shown(db: State, user_id: Str, id: Str, saved: Shore) -> ShoreView {
     keeper: name_of(db, saved.keeper_id),
     board: saved.board,
     players: players_of(db, saved),
+    diary: saved.diary,
     is_keeper,
     own_stretch: saved.stretches.get(user_id),
     code: if is_keeper { saved.code } else { none },

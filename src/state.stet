@@ -82,7 +82,23 @@ pub State is saved_state.Stored {
       }),
     )
     proved require kept_places
+
+    kept_rocks = tx.keeps_rule(
+      "players move rocks only within their own stretch",
+      all_edits(before, after, (was, now) => moves_only_own_rocks(was, now, tx.user_id)),
+    )
+    proved require kept_rocks
   }
+}
+
+fn moves_only_own_rocks(was: Shore, now: Shore, user_id: Str) -> Bool {
+  was.board.rocks.all(spot => is_own_or_unchanged(was, now, user_id, spot))
+    and now.board.rocks.all(spot => is_own_or_unchanged(was, now, user_id, spot))
+}
+
+fn is_own_or_unchanged(was: Shore, now: Shore, user_id: Str, spot: Int) -> Bool {
+  was.board.pile(spot) == now.board.pile(spot)
+    or (was.stretches.get(user_id) is some(own) and was.board.design.stretch_of(spot) == own)
 }
 
 // Whether everyone but this user who has a place in `second` has the same place in `first`.

@@ -74,3 +74,12 @@ test "people take their own places, and only the keeper can take one away" {
   with_room.free_stretch_of("bo")
   expect who_may(with_room, cove => { cove.stretches["cy"] = 1 }) == ["cy"]
 }
+
+fn set_rocks(edit cove: Shore, rocks: List<Int>) { cove.board = Board { ..cove.board, rocks } }
+
+test "players move rocks only within their own stretch" {
+  expect who_may(cove => set_rocks(edit cove, [1, 3, 5])) == ["ann"]
+  expect who_may(cove => set_rocks(edit cove, [1, 5, 5])) == ["bo"]
+  expect who_may(cove => set_rocks(edit cove, [1])) == ["bo"]
+  expect who_may(cove => set_rocks(edit cove, [4, 5])).is_empty()
+}

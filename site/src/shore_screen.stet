@@ -1,6 +1,9 @@
 // A shared shore, as its players and its keeper see it.
-import ../../src/shores
+import widgets/tabs
+import ../../src/rocks
+import ../../src/shores { ShoreView }
 import ./crew { Crew, StretchPicker }
+import ./diary_list { DiaryList }
 import ./game { Game, HowToPlay }
 import ./layout { Shell }
 import ./shore_menu { ShoreMenu }
@@ -13,6 +16,11 @@ view ShoreScreen(id: Text) at "/shores/{id}" in Shell {
     stretch => crew.tender_of(@shore, stretch)?.name,
   )
 
+  // A rock lands at once, and goes back by itself if the server refuses it.
+  live unsaved =
+    Server.rocks.move.pending.filter(call => call.args.id == id).map(call => call.args.wanted)
+  live board = @shore.board.preview(@shore.own_stretch, @unsaved)
+
   <title>{@shore.name}</title>
   <main class="flow">
     <header>
@@ -23,10 +31,41 @@ view ShoreScreen(id: Text) at "/shores/{id}" in Shell {
       <ShoreMenu shore={@shore}/>
     </header>
     if @shore.own_stretch is none { <StretchPicker shore={@shore}/> }
-    <Game board={@shore.board} own_stretch={@shore.own_stretch} tenders={@tenders} on.move={}>
-      <h2>"On this shore"</h2>
-      <Crew shore={@shore}/>
-      <HowToPlay weather={@weather}/>
+    <Game
+      board={@board}
+      own_stretch={@shore.own_stretch}
+      tenders={@tenders}
+      on.move={Server.rocks.move(id, value)}
+    >
+      <SidePanel shore={@shore}/>
     </Game>
   </main>
+}
+
+table Topic | label: Str {
+  players   | "Players"
+  diary     | "Diary"
+  help      | "How to play"
+}
+
+view SidePanel(shore: ShoreView) {
+  var topic = Topic.players
+
+  <h2>"On this shore"</h2>
+  <tabs.Tabs
+    id="side"
+    aria-label="On this shore"
+    items={Topic.all}
+    selected={@topic}
+    on.select={@topic = value}
+  >
+    view label(choice) { {choice.label} }
+  </tabs.Tabs>
+  <tabs.Panel id="side">
+    match @topic {
+      :players => <Crew shore={shore}/>
+      :diary => <DiaryList entries={shore.diary}/>
+      :help => <HowToPlay weather={shore.board.design.weather}/>
+    }
+  </tabs.Panel>
 }

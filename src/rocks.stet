@@ -1,0 +1,27 @@
+// Moving a rock.
+import calls
+import server/backend { Tx, User }
+import ../share/board { Move }
+import ../share/diary { Entry }
+import ./access
+import ./account { name_of }
+import ./state { State }
+
+// A move is judged by the rocks as they are now, so a neighbor's latest move never spoils it.
+export mutation move(_: User, edit db: State, edit tx: Tx, id: Text, wanted: Move) {
+  var saved = access.visible_shore(db, tx.user_id, id)
+  stretch = access.own_stretch(saved, tx.user_id)
+  moved = saved.board.after(stretch, wanted) catch refusal { fail calls.invalid(refusal.message) }
+
+  entry = Entry {
+    id: tx.new_id(),
+    at: tx.now,
+    player: name_of(db, tx.user_id),
+    move: wanted,
+    gains: diary.gains(saved.board, moved),
+  }
+
+  diary.add(edit saved.diary, entry)
+  saved.board = moved
+  db.save(id, saved)
+}
