@@ -35,6 +35,17 @@ pub fn Board.heights(self) -> List<Height> {
   List.filled_by(@design.ground.size, spot => Height(@design.ground[spot] + @pile(spot)))
 }
 
+// Whether the rocks can stay where they are under another design.
+pub fn Board.survives(self, design: Design) -> Bool {
+  design.ground == @design.ground
+    and design.stretch_count == @design.stretch_count
+    and rocks_fit(design, @rocks)
+}
+
+pub fn Board.redesigned(self, design: Design) -> Board {
+  if @survives(design) { Board { design, rocks: copy @rocks } } else { Board { design } }
+}
+
 pub type Place = bucket | spot(Int)
 pub data Move { from: Place, to: Place }
 

@@ -1,7 +1,7 @@
 // Ready-made shores, for a keeper to start from. The first is also the practice shore.
-import ./design { Creature, Design }
+import ./design { Creature, Design, ShoreName }
 
-pub table Sample | title: Str {
+pub table Sample | title: ShoreName {
   cove           | "Limpet Cove"
   point          | "Starfish Point"
   reef           | "Long Reef"

@@ -9,6 +9,10 @@ import ./state { State }
 
 pub fn may_make_shores(rank: Int) -> Bool { rank >= Role.keeper.rank() }
 
+pub fn check_may_make_shores(rank: Int) {
+  if not may_make_shores(rank) { fail calls.forbidden("Only a keeper can make a shore.") }
+}
+
 pub fn is_admin(rank: Int) -> Bool { rank >= Role.admin.rank() }
 
 pub fn is_keeper(saved: Shore, user_id: Str) -> Bool { saved.keeper_id == user_id }
@@ -34,6 +38,15 @@ pub fn visible_shores(db: State, user_id: Str) -> Map<Text, Shore> {
 pub fn visible_shore(db: State, user_id: Str, id: Str) -> Shore {
   if db.shores.get(id) is some(stored) and open(stored, user_id) is some(saved) { return saved }
   fail calls.not_found("That shore is gone, or you aren't one of its players.")
+}
+
+pub fn kept_shore(db: State, user_id: Str, id: Str) -> Shore {
+  saved = visible_shore(db, user_id, id)
+  if not is_keeper(saved, user_id) {
+    fail calls.forbidden("Only this shore's keeper can do that.")
+  }
+
+  saved
 }
 
 // A shore that someone joined, and so can leave.

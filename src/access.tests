@@ -18,6 +18,7 @@ test "each route keeps users apart" with scenarios {
   access_test.run(play, set_up_users, [
     :shared("/_calls/account/join"),
     :shared("/_calls/reset/set_password"),
+    :shared("/_calls/keeping/sample_plan"),
     :shared_input("/_calls/playing/join", "code"),
   ])
 }

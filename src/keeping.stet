@@ -1,13 +1,19 @@
 // What a keeper does.
-import calls
+import calls { Edit }
 import server/backend { After, Tx, User }
 import ../share/board { Board }
 import ../share/design { Design, max_creatures }
 import ../share/plan { Plan }
+import ../share/samples { Sample }
 import ./access
 import ./codes
 import ./shore { Shore }
 import ./state { State }
+
+export query sample_plan(user: User, sample: Sample) -> Plan {
+  access.check_may_make_shores(user.role)
+  Plan(sample.title, sample.design())
+}
 
 // Returns the new shore's id. A transaction can't draw a random code, so that's done before it.
 export mutation create(_: User, plan: Plan) -> After<NewShore, Text> {
@@ -18,14 +24,26 @@ data NewShore { plan: Plan, code: Text }
 
 NewShore is backend.Change {
   fn save(self, _user: User, edit db: State, edit tx: Tx) -> Text {
-    if not access.may_make_shores(tx.role) {
-      fail calls.forbidden("Only a keeper can make a shore.")
-    }
-
+    access.check_may_make_shores(tx.role)
     (id, board) = (tx.new_id(), Board { design: design_of(@plan) })
     db.add(id, Shore { keeper_id: tx.user_id, name: @plan.name, code: @code, board })
     id
   }
+}
+
+export query plan_of(user: User, db: State, id: Text) -> Plan {
+  saved = access.kept_shore(db, user.id, id)
+  Plan(saved.name, saved.board.design)
+}
+
+export mutation change(_: User, edit db: State, edit tx: Tx, id: Text, edited: Edit<Plan>) -> Plan {
+  var saved = access.kept_shore(db, tx.user_id, id)
+  typed = edited.over(Plan(saved.name, saved.board.design))
+  planned = design_of(typed)
+  saved.name = typed.name
+  saved.redesign(planned)
+  db.save(id, saved)
+  Plan(typed.name, planned)
 }
 
 fn design_of(plan: Plan) -> Design {

@@ -1,6 +1,6 @@
 // A shore as it's saved.
 import ../share/board { Board }
-import ../share/design { ShoreName }
+import ../share/design { Design, ShoreName }
 import ../share/diary { Entry }
 
 pub const max_players = 40
@@ -40,4 +40,11 @@ pub fn Shore.free_stretch_of(edit self, user_id: Str) {
 pub fn Shore.remove_player(edit self, user_id: Str) {
   @free_stretch_of(user_id)
   @players.retain(id => id != user_id)
+}
+
+// Anyone whose stretch is no longer there is left watching.
+pub fn Shore.redesign(edit self, design: Design) {
+  if not @board.survives(design) { @diary.clear() }
+  @stretches.retain((_, stretch) => stretch < design.stretch_count)
+  @board = @board.redesigned(design)
 }

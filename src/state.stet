@@ -74,6 +74,16 @@ pub State is saved_state.Stored {
     kept_keepers = tx.keeps_rule("a shore has one keeper, who makes and deletes it", is_by_keeper)
     proved require kept_keepers
 
+    kept_settings = tx.keeps_rule(
+      "only its keeper changes how a shore is set up",
+      all_edits(
+        before,
+        after,
+        (was, now) => was.keeper_id == tx.user_id or is_set_up_alike(was, now),
+      ),
+    )
+    proved require kept_settings
+
     kept_places = tx.keeps_rule(
       "people take their own places, and only the keeper can take one away",
       all_edits(before, after, (was, now) => {
@@ -85,10 +95,17 @@ pub State is saved_state.Stored {
 
     kept_rocks = tx.keeps_rule(
       "players move rocks only within their own stretch",
-      all_edits(before, after, (was, now) => moves_only_own_rocks(was, now, tx.user_id)),
+      all_edits(before, after, (was, now) => {
+        is_cleared_by_keeper = was.keeper_id == tx.user_id and now.board.rocks.is_empty()
+        is_cleared_by_keeper or moves_only_own_rocks(was, now, tx.user_id)
+      }),
     )
     proved require kept_rocks
   }
+}
+
+fn is_set_up_alike(was: Shore, now: Shore) -> Bool {
+  was.name == now.name and was.code == now.code and was.board.design == now.board.design
 }
 
 fn moves_only_own_rocks(was: Shore, now: Shore, user_id: Str) -> Bool {

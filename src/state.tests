@@ -83,3 +83,13 @@ test "players move rocks only within their own stretch" {
   expect who_may(cove => set_rocks(edit cove, [1])) == ["bo"]
   expect who_may(cove => set_rocks(edit cove, [4, 5])).is_empty()
 }
+
+test "only the keeper can put every rock back" {
+  expect who_may(cove => set_rocks(edit cove, [])) == ["kim"]
+}
+
+test "only its keeper changes how a shore is set up" {
+  expect who_may(cove => { cove.name = "Mine" }) == ["kim"]
+  expect who_may(cove => { cove.code = "CCC" }) == ["kim"]
+  expect who_may(cove => { cove.board.design.rocks_each = 20 }) == ["kim"]
+}

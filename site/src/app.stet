@@ -6,6 +6,7 @@ import ./layout { Layout }
 import ./account_screen
 import ./home_screen
 import ./people_screen
+import ./plan_screens
 import ./practice_screen
 import ./reset_screen
 import ./shore_screen

@@ -3,6 +3,7 @@ import router
 import ../../share/board { Board }
 import ../../share/habitat
 import ../../share/samples { Sample }
+import ../../src/account
 import ../../src/playing
 import ../../src/shores { ShoreView }
 import ./goals
@@ -12,12 +13,16 @@ import ./tide_clock { best_hour }
 import ./words
 
 view HomeScreen() at "/" in Shell {
+  live me = await Server.account.me()
   live my_shores = await Server.shores.mine()
 
   <main class="flow">
     <header>
       <h1>"Your shores"</h1>
       <JoinForm/>
+      if @me.may_make_shores {
+        <a class="button primary" href="/new-shore/cove">"Make a shore"</a>
+      }
     </header>
     if @my_shores.is_empty() { <p class="muted">"You aren't on a shore yet."</p> }
     <ul class="shores">

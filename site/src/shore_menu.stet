@@ -21,6 +21,9 @@ pub view ShoreMenu(shore: ShoreView) {
     if shore.code is some(code) { <p class="join-code">"Join code " <b>{code}</b></p> }
     <menus.Menu class="icon" aria-label="More">
       view label() { <Icon name={icons.ellipsis}/> }
+      if shore.is_keeper {
+        <menus.MenuLink href="/shores/{shore.id}/change">"Change the shore"</menus.MenuLink>
+      }
       if shore.own_stretch is not none {
         <MenuItem on.click={await Server.playing.give_up_stretch(shore.id)}>
           "Give up your stretch"

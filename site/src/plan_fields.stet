@@ -1,0 +1,129 @@
+// The fields of a keeper's form, under a picture of the shore that they describe.
+import editing { Draft }
+import icons { Icon }
+import ../../share/board { Board }
+import ../../share/design { Creature, Look, Weather, max_creatures }
+import ../../share/habitat
+import ../../share/plan { CreatureRow, Plan, read_ground, read_tides, write_levels }
+import ../../share/water { Height }
+import ./goals { Goals }
+import ./layout { Field }
+import ./level_painter { LevelPainter }
+import ./picture { ShorePicture, Sprite }
+import ./tide_clock { TideClock }
+
+// `board` is the shore that the draft started from.
+pub view PlanFields(edit draft: Draft<Plan>, board: Board) {
+  <div class="columns basics">
+    <Field label="Shore name" value={edit @draft.name} required/>
+    <label>
+      "Weather"
+      <select value={edit @draft.weather}>
+        for weather in Weather.all {
+          <option value={weather.name}>"{weather.label}: {weather.effect}"</option>
+        }
+      </select>
+    </label>
+    <Field label="Stretches" type="number" value={edit @draft.stretch_count} required/>
+    <Field label="Rocks for each" type="number" value={edit @draft.rocks_each} required/>
+  </div>
+  <Preview board={@draft.value()?.design().map(planned => board.redesigned(planned))}/>
+  <div class="columns"><GroundField draft={edit @draft}/><TidesField draft={edit @draft}/></div>
+  <CreatureList draft={edit @draft}/>
+}
+
+view Preview(board: Board?) {
+  var hour: water.Hour = 13
+
+  <div class="card preview">
+    if board is some(shown) {
+      <Goals habitats={habitat.survey(shown)} creatures={shown.design.creatures}/>
+      <ShorePicture board={shown} hour={@hour}/>
+      <div class="clock"><TideClock tides={shown.design.tides} hour={edit @hour}/></div>
+    } else {
+      <p class="muted">
+        "The shore shows here when every field is right. Save to see what's wrong."
+      </p>
+    }
+  </div>
+}
+
+view GroundField(edit draft: Draft<Plan>) {
+  live levels: List<Height> = read_ground(@draft.ground.text()) else List<Height>()
+
+  <div class="card stack">
+    <hgroup><h2>"Ground"</h2><p>"Draw it or type it: 8 to 48 heights, from 0 to 12."</p></hgroup>
+    <LevelPainter
+      levels={@levels}
+      color="#d9b877"
+      on.paint={editing.enter(edit @draft.ground, write_levels(value))}
+    />
+    <Field label="Heights, from the sea to the cliff" value={edit @draft.ground} required/>
+  </div>
+}
+
+view TidesField(edit draft: Draft<Plan>) {
+  live levels: List<Height> = read_tides(@draft.tides.text()) else List<Height>()
+
+  <div class="card stack">
+    <hgroup><h2>"Tides"</h2><p>"Draw them or type them: 24 levels, from 0 to 12."</p></hgroup>
+    <LevelPainter
+      levels={@levels}
+      color="#45b4dc"
+      on.paint={editing.enter(edit @draft.tides, write_levels(value))}
+    />
+    <Field label="Levels for each hour, from midnight" value={edit @draft.tides} required/>
+  </div>
+}
+
+view CreatureList(edit draft: Draft<Plan>) {
+  fn add_creature() {
+    creature = Creature { name: "Starfish", look: :starfish, dry_hours: 2, homes_wanted: 3 }
+    @draft.creatures.push(Draft.of(CreatureRow { id: Random.below(1 << 50), creature }))
+  }
+
+  <div class="card stack">
+    <hgroup>
+      <h2>"Creatures"</h2>
+      <p>
+        "The shore thrives once each has the homes that it wants. Every spot that suits it is one home."
+      </p>
+    </hgroup>
+    for i, row in @draft.creatures {
+      <div class="creature">
+        <CreatureFields creature={edit @draft.creatures[i].creature}/>
+        <button
+          type="button"
+          class="ghost icon"
+          aria-label="Remove {row.creature.name.text()}"
+          disabled={@draft.creatures.size == 1}
+          on.click={_ = @draft.creatures.remove(i)}
+        >
+          <Icon name={icons.trash}/>
+        </button>
+      </div>
+    }
+    <div>
+      <button
+        type="button"
+        disabled={@draft.creatures.size >= max_creatures}
+        on.click={add_creature()}
+      >
+        <Icon name={icons.plus}/>"Add a creature"
+      </button>
+    </div>
+  </div>
+}
+
+view CreatureFields(edit creature: Draft<Creature>) {
+  <Sprite look={@creature.look.value() else :fish}/>
+  <Field label="Name" value={edit @creature.name} required/>
+  <label>
+    "Picture"
+    <select value={edit @creature.look}>
+      for look in Look.all { <option value={look.name}>{look.name}</option> }
+    </select>
+  </label>
+  <Field label="Dry hours it can bear" type="number" value={edit @creature.dry_hours} required/>
+  <Field label="Homes it wants" type="number" value={edit @creature.homes_wanted} required/>
+}

@@ -1,0 +1,104 @@
+import test_tabs { css }
+import server/scenarios
+import ../share/board { little_cove, put_on }
+import ./main { play }
+import ./people { new_keeper }
+import ./playing { Cove, busy_cove }
+import ./rocks
+
+with scenarios
+
+const heights = "Heights, from the sea to the cliff"
+const levels = "Levels for each hour, from midnight"
+
+test "a keeper types in a shore, and is told of a mistake on the way" with test_tabs {
+  play(() => {
+    tab = new_keeper("kim").open_tab("/")
+    tab.click("Make a shore")
+    tab.click("Long Reef")
+    expect tab.value("Stretches") == "6"
+    tab.click("Limpet Cove")
+    tab.type("Shore name", "Gull Bay")
+    tab.type(heights, "0, 3, 1, 1, 5, 2, 2, 9")
+    tab.type(levels, "4 4 0")
+    tab.click("Save shore")
+    expect tab.is_visible("Enter 24 tide levels, each a whole number from 0 to 12.")
+
+    tab.type(levels, "4 4" + " 0".repeat(22))
+    tab.type("Weather", "misty")
+    for name in ["Anemone", "Shore crab", "Limpet"] { tab.click("Remove {name}") }
+    tab.click("Add a creature")
+    tab.click("Save shore")
+    expect tab.texts(css("h1")) == ["Gull Bay"] and tab.texts(css("h3")) == ["Blenny", "Starfish"]
+    expect tab.texts(css(".where")) == ["Spots 3–4", "Spots 3–4"]
+  })
+}
+
+test "a keeper draws the ground in one stroke" with test_tabs {
+  set_time_limit(2m)
+  play(() => {
+    tab = new_keeper("kim").open_tab("/new-shore/cove")
+    tab.resize(1280, 1400)
+    tab.type(heights, "0 12 0 0 12 0 0 0")
+    tab.drag(
+      css(".card:first-child .painter :nth-child(2)"),
+      css(".card:first-child .painter :nth-child(5)"),
+    )
+    expect tab.value(heights) == "0 6 6 6 6 0 0 0"
+  })
+}
+
+fn redesign(cove: Cove, shore: Design) {
+  was = cove.kim.send(Server.keeping.plan_of(cove.id))
+  _ = cove.kim.send(Server.keeping.change(cove.id, Edit.of(was, Plan(was.name, shore))))
+}
+
+test "rocks stay through a change, unless their ground, stretch or supply goes" {
+  play(() => {
+    cove = busy_cove()
+    for spot in [1, 2] { cove.ann.send(Server.rocks.move(cove.id, put_on(spot))) }
+    redesign(cove, Design { ..little_cove(), weather: :misty, rocks_each: 2 })
+    expect cove.now().board.rocks == [1, 2] and cove.now().diary.size == 2
+
+    redesign(
+      cove,
+      each(
+        Design { ..little_cove(), rocks_each: 1 },
+        Design { ..little_cove(), stretch_count: 3 },
+        Design { ..little_cove(), ground: [1, 1, 1, 1, 1, 1, 1, 1] },
+      ),
+    )
+    expect cove.now().board.rocks.is_empty() and cove.now().diary.is_empty()
+    expect cove.now().players.map(player => player.stretch) == [some(0), some(1)]
+  })
+}
+
+test "a keeper is warned before rocks go back, and a player whose stretch goes is left watching"
+    with test_tabs {
+  play(() => {
+    cove = busy_cove()
+    cove.bo.send(Server.rocks.move(cove.id, put_on(5)))
+    tab = cove.kim.open_tab("/shores/{cove.id}/change")
+    warning = "Saving this puts everyone's rocks back in their buckets."
+    expect not tab.is_visible(warning)
+    tab.type("Stretches", "1")
+    expect tab.is_visible(warning)
+    tab.click("Save shore")
+    expect tab.texts(css(".crew b")) == ["ann", "bo"]
+    expect tab.texts(css(".crew small")) == ["5 homes, 5 rocks left", "Watching"]
+  })
+}
+
+test "a change is refused from a player, from a form that's behind, or with no creatures" {
+  play(() => {
+    cove = busy_cove()
+    was = cove.kim.send(Server.keeping.plan_of(cove.id))
+    renaming = Server.keeping.change(cove.id, Edit.of(was, Plan { ..was, name: "Mine" }))
+    expect cove.ann.send(renaming) fails e and e.kind is :forbidden
+
+    emptying = Server.keeping.change(cove.id, Edit.of(was, Plan { ..was, creatures: [] }))
+    expect cove.kim.send(emptying) fails e and e.message == "A shore needs from 1 to 10 creatures."
+    redesign(cove, Design { ..little_cove(), weather: :misty })
+    expect cove.kim.send(renaming) fails e and e.code == "changed_elsewhere"
+  })
+}
