@@ -10,17 +10,30 @@ import ./people { id_of, new_keeper }
 import ./playing { watcher }
 import ./keeping
 import ./rocks
+import ./supervising
+
+const shared: List<access_test.Exception> = [
+  :shared("/_calls/account/join"),
+  :shared("/_calls/reset/set_password"),
+  :shared("/_calls/keeping/sample_plan"),
+  :shared_input("/_calls/playing/join", "code"),
+]
 
 // This fails if someone can see or change what's another's, or use what's only for admins. It finds
 // each export by itself.
 test "each route keeps users apart" with scenarios {
   set_time_limit(5m)
-  access_test.run(play, set_up_users, [
-    :shared("/_calls/account/join"),
-    :shared("/_calls/reset/set_password"),
-    :shared("/_calls/keeping/sample_plan"),
-    :shared_input("/_calls/playing/join", "code"),
-  ])
+  access_test.run(play, with_admin, shared)
+}
+
+// The admin is left out here, since the test would have them sign the keeper out first.
+test "a player who has been removed can't get at the shore by any route" with scenarios {
+  set_time_limit(5m)
+  access_test.run(
+    play,
+    with_removal,
+    shared + [:untested("/_calls/people/*"), :untested("/_calls/reset/new_code")],
+  )
 }
 
 // This plays a scene twice, changing only a secret, and fails if any route then sends an outsider
@@ -42,20 +55,39 @@ test "only admins can tell what someone's username is" with scenarios {
   )
 }
 
-// This is called for each of two keepers, on one server.
-fn set_up_users(name: Str) -> Customer {
-  (keeper, signed_out, admin) = (new_keeper(name), joined("old-{name}"), signed_in("admin"))
-  expect signed_out.post("/_calls/sign_out", "").status() == 204
+// A keeper's shore, with a player on it. Each test has two of these, on one server.
+fn set_up_shore(name: Str) -> (Customer, Text) {
+  keeper = new_keeper(name)
   shore_name = ShoreName.of("{name} cove") else panic("that's short enough")
   id = keeper.send(Server.keeping.create(Plan(shore_name, little_cove())))
-  (player, leaver) = (watcher(keeper, id, "player-{name}"), watcher(keeper, id, "left-{name}"))
+  player = watcher(keeper, id, "player-{name}")
   player.send(Server.playing.take_stretch(id, 0))
   player.send(Server.rocks.move(id, put_on(1)))
+  customer = Customer {
+    people: [keeper, copy player],
+    refused: [(player, "/_calls/keeping/* /_calls/supervising/*")],
+  }
+
+  (customer, id)
+}
+
+fn with_admin(name: Str) -> Customer {
+  (customer, id) = set_up_shore(name)
+  (signed_out, admin) = (joined("old-{name}"), signed_in("admin"))
+  expect signed_out.post("/_calls/sign_out", "").status() == 204
+  leaver = watcher(customer.people[0], id, "left-{name}")
   Customer {
-    people: [keeper, player],
+    people: customer.people,
     staff: [copy admin],
     staff_only: ["/_calls/people/*", "/_calls/reset/new_code"],
-    refused: [(signed_out, "/_calls/account/me")],
+    refused: customer.refused + [(signed_out, "/_calls/account/me")],
     leavers: [(leaver, admin.new_call(Server.people.set_disabled(id_of("left-{name}"), true)))],
   }
+}
+
+fn with_removal(name: Str) -> Customer {
+  (customer, id) = set_up_shore(name)
+  leaver = watcher(customer.people[0], id, "left-{name}")
+  removal = Server.supervising.remove_player(id, id_of("left-{name}"))
+  Customer { ..customer, leavers: [(leaver, customer.people[0].new_call(removal))] }
 }

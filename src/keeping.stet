@@ -1,4 +1,4 @@
-// What a keeper does.
+// How a keeper makes a shore, and changes it.
 import calls { Edit }
 import server/backend { After, Tx, User }
 import ../share/board { Board }

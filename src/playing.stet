@@ -1,4 +1,4 @@
-// What a player does.
+// Joining and leaving a shore, and choosing a stretch.
 import calls
 import server/backend { Tx, User }
 import ./access

@@ -15,8 +15,11 @@ test "an admin's code replaces a forgotten password, and works once" with scenar
 
     tab = open_tab("/")
     tab.click("Forgot your password?")
-    tab.type("Code", code)
+    tab.type("Code", "a-guess")
     tab.type("New password", "another-password")
+    tab.click("Set password")
+    expect tab.is_visible("That code is wrong, used or too old. Ask for another.")
+    tab.type("Code", code)
     tab.click("Set password")
     tab.click("Sign in with it")
     sign_in_by_form(tab, "ann", "another-password")
@@ -34,5 +37,20 @@ test "nobody but an admin can clear a password, and not their own" with scenario
 
     own = Server.reset.new_code(id_of("admin"))
     expect signed_in("admin").send(own) fails e and e.kind is :forbidden
+  })
+}
+
+test "a lost code can be replaced, but a disabled account gets none" with scenarios {
+  play(() => {
+    (_, admin) = (joined("ann"), signed_in("admin"))
+    id = id_of("ann")
+    lost = admin.send(Server.reset.new_code(id))
+    code = admin.send(Server.reset.new_code(id))
+    expect anonymous().send(Server.reset.set_password(lost, "another-password")) fails _
+    anonymous().send(Server.reset.set_password(code, "another-password"))
+
+    admin.send(Server.people.set_disabled(id, true))
+    expect admin.send(Server.reset.new_code(id)) fails e
+      and e.message == "That account is disabled. Enable it first."
   })
 }

@@ -11,6 +11,10 @@ import ./state { State }
 export mutation move(_: User, edit db: State, edit tx: Tx, id: Text, wanted: Move) {
   var saved = access.visible_shore(db, tx.user_id, id)
   stretch = access.own_stretch(saved, tx.user_id)
+  if saved.is_paused {
+    fail calls.invalid("The keeper has paused building, so that rock didn't move.")
+  }
+
   moved = saved.board.after(stretch, wanted) catch refusal { fail calls.invalid(refusal.message) }
 
   entry = Entry {

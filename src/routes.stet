@@ -9,6 +9,7 @@ import ./people
 import ./playing
 import ./reset
 import ./state { database }
+import ./supervising
 
 // To keep one user from filling the server, add `calls_per_tenant` (`stet doc OVERLOAD`).
 pub fn config() -> http.Config {
@@ -26,6 +27,7 @@ pub fn add(edit router: backend.Router) {
   people.add_routes(edit router)
   playing.add_routes(edit router)
   reset.add_routes(edit router)
+  supervising.add_routes(edit router)
   backend.add_sign_out(edit router, database)
 }
 

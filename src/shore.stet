@@ -10,6 +10,7 @@ pub data Shore {
   name: ShoreName,
   code: Text,
   board: Board,
+  is_paused: Bool = false,
   players: List<Text> = [],           // Those who have no stretch are watching.
   stretches: Map<Text, Int> = Map(),  // by the id of whoever tends it
   diary: List<Entry> = [],

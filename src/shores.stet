@@ -14,6 +14,7 @@ pub data ShoreView {
   name: Text,
   keeper: Text,
   board: Board,
+  is_paused: Bool,
   players: List<Player>,
   diary: List<Entry>,
 
@@ -38,6 +39,7 @@ fn shown(db: State, user_id: Str, id: Str, saved: Shore) -> ShoreView {
     name: saved.name,
     keeper: name_of(db, saved.keeper_id),
     board: saved.board,
+    is_paused: saved.is_paused,
     players: players_of(db, saved),
     diary: saved.diary,
     is_keeper,

@@ -96,16 +96,32 @@ pub State is saved_state.Stored {
     kept_rocks = tx.keeps_rule(
       "players move rocks only within their own stretch",
       all_edits(before, after, (was, now) => {
-        is_cleared_by_keeper = was.keeper_id == tx.user_id and now.board.rocks.is_empty()
-        is_cleared_by_keeper or moves_only_own_rocks(was, now, tx.user_id)
+        is_cleared_by_keeper(was, now, tx.user_id) or moves_only_own_rocks(was, now, tx.user_id)
       }),
     )
     proved require kept_rocks
+
+    kept_pause = tx.keeps_rule(
+      "nobody builds while a shore is paused",
+      all_edits(before, after, (was, now) => {
+        not was.is_paused
+          or was.board.rocks == now.board.rocks
+          or is_cleared_by_keeper(was, now, tx.user_id)
+      }),
+    )
+    proved require kept_pause
   }
 }
 
+fn is_cleared_by_keeper(was: Shore, now: Shore, user_id: Str) -> Bool {
+  was.keeper_id == user_id and now.board.rocks.is_empty()
+}
+
 fn is_set_up_alike(was: Shore, now: Shore) -> Bool {
-  was.name == now.name and was.code == now.code and was.board.design == now.board.design
+  was.name == now.name
+    and was.code == now.code
+    and was.is_paused == now.is_paused
+    and was.board.design == now.board.design
 }
 
 fn moves_only_own_rocks(was: Shore, now: Shore, user_id: Str) -> Bool {

@@ -93,3 +93,10 @@ test "only its keeper changes how a shore is set up" {
   expect who_may(cove => { cove.code = "CCC" }) == ["kim"]
   expect who_may(cove => { cove.board.design.rocks_each = 20 }) == ["kim"]
 }
+
+test "nobody builds while a shore is paused, and only its keeper ends the pause" {
+  paused = Shore { ..busy_shore(), is_paused: true }
+  expect who_may(paused, cove => set_rocks(edit cove, [1, 3, 5])).is_empty()
+  expect who_may(paused, cove => set_rocks(edit cove, [])) == ["kim"]
+  expect who_may(paused, cove => { cove.is_paused = false }) == ["kim"]
+}

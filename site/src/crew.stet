@@ -1,8 +1,11 @@
 // Who tends each stretch, and who is watching.
 import icons
+import widgets/dialog
+import widgets/menus { MenuItem }
 import ../../share/habitat
 import ../../src/playing
 import ../../src/shores { Player, ShoreView }
+import ../../src/supervising
 import ./words
 
 pub fn tender_of(shore: ShoreView, stretch: Int) -> Player? {
@@ -49,13 +52,36 @@ pub view Crew(shore: ShoreView) {
             "{words.homes(count)}, {shore.board.in_bucket(stretch).with_noun("rock", "rocks")} left"
           </small>
         </div>
+        if shore.is_keeper and tender is some(player) and not player.is_keeper {
+          <PlayerMenu shore_id={shore.id} player={player} key={player.id}/>
+        }
       </li>
     }
     for player in shore.players if player.stretch is none {
       <li>
         <span class="letter"><icons.Icon name={icons.eye}/></span>
         <div><b>{player.name}</b><small>"Watching"</small></div>
+        if shore.is_keeper { <PlayerMenu shore_id={shore.id} player={player}/> }
       </li>
     }
   </ul>
+}
+
+view PlayerMenu(shore_id: Text, player: Player) {
+  <menus.Menu class="ghost icon" aria-label="Manage {player.name}">
+    view label() { <icons.Icon name={icons.ellipsis}/> }
+    if player.stretch is not none {
+      <MenuItem on.click={await Server.supervising.free_stretch(shore_id, player.id)}>
+        "Free their stretch"
+      </MenuItem>
+    }
+    <MenuItem on.click={await remove(shore_id, player)}>"Remove from this shore"</MenuItem>
+  </menus.Menu>
+}
+
+fn remove(shore_id: Text, player: Player) {
+  detail = "Their rocks stay. The shore gets a new code, so they can't come back with the old one."
+  if await dialog.confirm("Remove {player.name}?", detail, accept: "Remove", is_destructive: true) {
+    await Server.supervising.remove_player(shore_id, player.id)
+  }
 }

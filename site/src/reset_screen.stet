@@ -1,4 +1,5 @@
 // Where someone who has forgotten their password uses the code that an admin gave them.
+import calls
 import ../../src/reset
 import ./layout { Field, Layout }
 
@@ -17,7 +18,13 @@ view ResetScreen() at "/forgot-password" in Layout {
       <form
         class="card"
         on.submit={
-          await Server.reset.set_password(form)
+          await Server.reset.set_password(form) catch error {
+            if error.code != "bad-link" { fail error }
+            fail calls.invalid(
+              "That code is wrong, used or too old. Ask for another.",
+              field: "code",
+            )
+          }
           @is_set = true
         }
       >

@@ -2,34 +2,61 @@
 import icons { Icon }
 import router
 import widgets/dialog
-import widgets/menus { MenuItem }
+import widgets/menus { MenuItem, MenuLink }
 import ../../src/playing
 import ../../src/shores { ShoreView }
+import ../../src/supervising
 
 pub view ShoreMenu(shore: ShoreView) {
-  action leave() {
-    skip if running
-
-    detail = "You'll need its code to come back."
-    if await dialog.confirm("Leave {shore.name}?", detail, accept: "Leave", is_destructive: true) {
-      await Server.playing.leave(shore.id)
-      router.push("/")
-    }
-  }
-
   <div class="row">
-    if shore.code is some(code) { <p class="join-code">"Join code " <b>{code}</b></p> }
+    if shore.code is some(code) { <p class="join-code">"Shore code " <b>{code}</b></p> }
+    if shore.is_keeper {
+      <button on.click={await Server.supervising.set_paused(shore.id, not shore.is_paused)}>
+        if shore.is_paused { "Resume building" } else { "Pause building" }
+      </button>
+    }
     <menus.Menu class="icon" aria-label="More">
       view label() { <Icon name={icons.ellipsis}/> }
-      if shore.is_keeper {
-        <menus.MenuLink href="/shores/{shore.id}/change">"Change the shore"</menus.MenuLink>
-      }
       if shore.own_stretch is not none {
         <MenuItem on.click={await Server.playing.give_up_stretch(shore.id)}>
           "Give up your stretch"
         </MenuItem>
       }
-      if not shore.is_keeper { <MenuItem on.click={leave()}>"Leave this shore"</MenuItem> }
+      if shore.is_keeper {
+        <MenuLink href="/shores/{shore.id}/change">"Change the shore"</MenuLink>
+        <MenuItem on.click={await start_over(shore.id)}>"Put every rock back"</MenuItem>
+        <MenuItem on.click={await delete(shore.id, shore.name)}>"Delete this shore"</MenuItem>
+      } else {
+        <MenuItem on.click={await leave(shore.id, shore.name)}>"Leave this shore"</MenuItem>
+      }
     </menus.Menu>
   </div>
+}
+
+fn start_over(id: Text) {
+  detail = "Everyone's walls come down, and the diary starts again."
+  if await dialog.confirm(
+    "Put every rock back?",
+    detail,
+    accept: "Put them back",
+    is_destructive: true,
+  ) {
+    await Server.supervising.start_over(id)
+  }
+}
+
+fn delete(id: Text, name: Text) {
+  detail = "It goes for all of its players, and can't be brought back."
+  if await dialog.confirm("Delete {name}?", detail, accept: "Delete", is_destructive: true) {
+    await Server.supervising.delete(id)
+    router.push("/")
+  }
+}
+
+fn leave(id: Text, name: Text) {
+  detail = "You'll need its code to come back."
+  if await dialog.confirm("Leave {name}?", detail, accept: "Leave", is_destructive: true) {
+    await Server.playing.leave(id)
+    router.push("/")
+  }
 }

@@ -30,10 +30,15 @@ view ShoreScreen(id: Text) at "/shores/{id}" in Shell {
       </hgroup>
       <ShoreMenu shore={@shore}/>
     </header>
+    if @shore.is_paused {
+      <p class="alert warning" role="status">
+        "Rocks down! Building is paused, but you can still run the tide."
+      </p>
+    }
     if @shore.own_stretch is none { <StretchPicker shore={@shore}/> }
     <Game
       board={@board}
-      own_stretch={@shore.own_stretch}
+      own_stretch={if @shore.is_paused { none } else { @shore.own_stretch }}
       tenders={@tenders}
       on.move={Server.rocks.move(id, value)}
     >

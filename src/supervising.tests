@@ -1,0 +1,84 @@
+import test_tabs { css }
+import server/scenarios { becomes_true, wait }
+import ../share/board { put_on }
+import ./account { signed_in }
+import ./main { play }
+import ./people { id_of, new_keeper }
+import ./playing { busy_cove, code_of }
+import ./rocks
+import ./shores
+
+with scenarios
+
+test "a move that's overtaken by a pause is refused, until the keeper resumes" with test_tabs {
+  play(() => {
+    cove = busy_cove()
+    (desk, ann) = (cove.kim.open_tab("/shores/{cove.id}"), cove.ann.open_tab("/shores/{cove.id}"))
+    ann.set_network(:late_request(1s))
+    ann.click("Put a rock on spot 1")
+    desk.click("Pause building")
+    wait(5s)
+    expect ann.has_text(css("body"), "The keeper has paused building, so that rock didn't move.")
+    expect ann.count(css(".rock")) == 0 and not ann.is_visible("Put a rock on spot 1")
+
+    ann.set_network(:ok)
+    desk.click("Resume building")
+    wait(5s)
+    ann.click("Put a rock on spot 1")
+    expect cove.now().board.rocks == [0]
+  })
+}
+
+test "a keeper frees a stretch, and then removes its player for good" with test_tabs {
+  play(() => {
+    cove = busy_cove()
+    cove.bo.send(Server.rocks.move(cove.id, put_on(5)))
+    (desk, bo) = (cove.kim.open_tab("/shores/{cove.id}"), cove.bo.open_tab("/shores/{cove.id}"))
+    old_code = code_of(cove.kim, cove.id)
+    desk.click("Manage bo")
+    desk.click("Free their stretch")
+    expect cove.bo.send(Server.rocks.move(cove.id, put_on(5))) fails e and e.kind is :forbidden
+
+    desk.click("Manage bo")
+    desk.click("Remove from this shore")
+    desk.click("Remove")
+    expect becomes_true(5s, () => bo.has_text(css("body"), "you aren't one of its players"))
+    expect cove.bo.send(Server.playing.join(old_code)) fails e and e.kind is :invalid
+    expect desk.texts(css(".crew b")) == ["ann", "Free"] and cove.now().board.rocks == [5]
+  })
+}
+
+test "a keeper starts a shore over, and then deletes it" with test_tabs {
+  play(() => {
+    cove = busy_cove()
+    cove.ann.send(Server.rocks.move(cove.id, put_on(1)))
+    desk = cove.kim.open_tab("/shores/{cove.id}")
+    desk.click("More")
+    desk.click("Put every rock back")
+    desk.click("Put them back")
+    expect cove.now().board.rocks.is_empty() and cove.now().diary.is_empty()
+
+    desk.click("More")
+    desk.click("Delete this shore")
+    desk.click("Delete")
+    expect desk.address() == "/" and cove.ann.send(Server.shores.mine()).is_empty()
+    expect cove.ann.send(Server.rocks.move(cove.id, put_on(1))) fails e and e.kind is :not_found
+  })
+}
+
+test "none of this works for a player, another keeper or an admin" {
+  play(() => {
+    (cove, lee, admin) = (busy_cove(), new_keeper("lee"), signed_in("admin"))
+    for call in [
+      Server.supervising.set_paused(cove.id, true),
+      Server.supervising.start_over(cove.id),
+      Server.supervising.free_stretch(cove.id, id_of("bo")),
+      Server.supervising.remove_player(cove.id, id_of("bo")),
+      Server.supervising.delete(cove.id),
+    ] {
+      expect cove.ann.send(call) fails e and e.message == "Only this shore's keeper can do that."
+      expect lee.send(call) fails e and e.kind is :not_found
+      expect admin.send(call) fails e and e.kind is :not_found
+    }
+  })
+}
