@@ -1,5 +1,5 @@
 import server/access_test { Customer }
-import server/scenarios { anonymous }
+import server/scenarios { TestClient, anonymous }
 import server/two_worlds
 import ../share/board { little_cove, put_on }
 import ../share/design { ShoreName }
@@ -61,8 +61,6 @@ fn set_up_shore(name: Str) -> (Customer, Text) {
   shore_name = ShoreName.of("{name} cove") else panic("that's short enough")
   id = keeper.send(Server.keeping.create(Plan(shore_name, little_cove())))
   player = watcher(keeper, id, "player-{name}")
-  player.send(Server.playing.take_stretch(id, 0))
-  player.send(Server.rocks.move(id, put_on(1)))
   customer = Customer {
     people: [keeper, copy player],
     refused: [(player, "/_calls/keeping/* /_calls/supervising/*")],
@@ -76,6 +74,7 @@ fn with_admin(name: Str) -> Customer {
   (signed_out, admin) = (joined("old-{name}"), signed_in("admin"))
   expect signed_out.post("/_calls/sign_out", "").status() == 204
   leaver = watcher(customer.people[0], id, "left-{name}")
+  start_building(customer.people[1], id)
   Customer {
     people: customer.people,
     staff: [copy admin],
@@ -88,6 +87,13 @@ fn with_admin(name: Str) -> Customer {
 fn with_removal(name: Str) -> Customer {
   (customer, id) = set_up_shore(name)
   leaver = watcher(customer.people[0], id, "left-{name}")
+  start_building(customer.people[1], id)
   removal = Server.supervising.remove_player(id, id_of("left-{name}"))
   Customer { ..customer, leavers: [(leaver, customer.people[0].new_call(removal))] }
+}
+
+// This comes last in a set-up, so that a leaver gets to try the same calls.
+fn start_building(player: TestClient, id: Str) {
+  player.send(Server.playing.take_stretch(id, 0))
+  player.send(Server.rocks.move(id, put_on(1)))
 }

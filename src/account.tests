@@ -47,3 +47,11 @@ test "a child joins with no email, under a username that's free" with scenarios,
     expect tab.is_visible("Your shores")
   })
 }
+
+test "a visitor can go from the welcome screen to the practice shore" with scenarios, test_tabs {
+  play(() => {
+    tab = open_tab("/")
+    tab.click("Try the practice shore")
+    expect tab.is_visible("3 of 3 rocks in your bucket")
+  })
+}

@@ -11,6 +11,8 @@ import ./plan_fields { PlanFields }
 
 view NewShoreScreen(sample: Sample) at "/new-shore/{sample}" in Shell {
   live start = await Server.keeping.sample_plan(sample)
+
+  // allow(unchecked-edit): A sample never changes, and this form only adds a shore.
   var draft = Draft.of(@start)
 
   <title>"Make a shore"</title>
