@@ -7,12 +7,14 @@
   --font-size: 1rem;
   --font-heading: ui-rounded, "Hiragino Maru Gothic ProN", Quicksand, "Arial Rounded MT Bold", var(--font-sans);
   --background: light-dark(#fdf9f0, #0e1a21);
+  --card: light-dark(#fff, #14232c);
   --water: #45b4dc;
   --sand: #e6cd9c;
 }
 
-h1, h2, h3 { font-weight: 700 }
-.shell > main.flow { gap: 1.25rem; padding-top: 1.25rem }
+:where(:not(.flow)) > p { margin-block: 0 }
+h1, h2, h3 { font-weight: 700; overflow-wrap: anywhere }
+.shell > main.flow { padding-top: 1.25rem }
 
 /* Each stretch has a color that white letters can be read on. */
 .stretch-0 { --stretch: #c8432b }
@@ -30,4 +32,3 @@ h1, h2, h3 { font-weight: 700 }
 .sign-in-again[open] { display: grid; gap: 1rem }
 .sign-in-again > .row { order: -1 }
 .sign-in-again::backdrop { background: var(--background) }
-fieldset[name=code] { display: contents }

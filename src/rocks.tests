@@ -22,7 +22,7 @@ test "Ann's wall changes Bo's pools while he watches, and the diary says how" wi
     cove.ann.send(Server.rocks.move(cove.id, Move { from: :spot(1), to: :spot(0) }))
     wait(2s)
     bo.click("Diary")
-    expect bo.texts(css(".diary p")) == [
+    expect bo.texts(css(".diary p:first-child")) == [
       "ann moved a rock from spot 2 to spot 1", "ann took a rock from spot 2",
       "ann put a rock on spot 2", "ann put a rock on spot 2",
     ]

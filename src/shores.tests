@@ -17,7 +17,7 @@ test "a newcomer has no shores, and can't make one" with test_tabs {
   play(() => {
     ann = joined("ann")
     expect make_cove(ann) fails e and e.message == "Only a keeper can make a shore."
-    expect ann.open_tab("/").is_visible("You aren't on a shore yet.")
+    expect ann.open_tab("/").has_text(css("main"), "You aren't on a shore yet.")
   })
 }
 

@@ -11,7 +11,7 @@ pub view DiaryList(entries: [Entry]) {
       <li>
         <div>
           <p>"{entry.player} {describe(entry.move)}"</p>
-          <small class="row">
+          <p class="row muted">
             <RelativeTime at={entry.at} is_past={true}/>
             for stretch, gain in entry.gains key stretch {
               if gain != 0 {
@@ -20,7 +20,7 @@ pub view DiaryList(entries: [Entry]) {
                 </span>
               }
             }
-          </small>
+          </p>
         </div>
       </li>
     }

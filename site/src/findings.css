@@ -11,5 +11,6 @@
 
 /* Where there's room, it floats in the sky over the sea. */
 @media (min-width: 64rem) {
-  .spot-card { position: absolute; z-index: 1; top: 3.8rem; left: 0.75rem; width: 21rem; border-radius: var(--radius); box-shadow: 0 4px 16px #0003 }
+  .spot-card { position: absolute; z-index: 1; top: 3.8rem; left: 0.75rem; width: 24rem; pointer-events: none; border-radius: var(--radius); box-shadow: 0 4px 16px #0003 }
+  .spot-card button { pointer-events: auto }
 }

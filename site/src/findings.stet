@@ -116,10 +116,10 @@ fn dry_spell_text(hours: Int) -> Text {
 view Places(label: Str, shore: Design, places: [List<Habitat>]) {
   live rows = places.map(place => place_row(shore, place))
   live columns = [
-    column("spots", "Where", has_data: false),
-    column("stretches", "Stretch"),
-    column("wet_hours", "Wet each day"),
-    column("dry_spell", "Longest dry"),
+    column("spots", "Where", width: 120, has_data: false),
+    column("stretches", "Stretch", width: 104, cell_class: "wrap"),
+    column("wet_hours", "Wet for", width: 104),
+    column("dry_spell", "Longest dry", width: 132),
     column("residents", "Who lives here", sortable: false, cell_class: "wrap"),
   ]
   live table = data_table.table(@rows, row => row.spots, @columns, is_paged: false)

@@ -7,7 +7,7 @@
 .bucket i { width: 1.7rem; height: 1.2rem; border: 2px solid #3f4752; border-radius: 7px; background: #838d99 }
 .bucket .out { border: 2px dashed var(--input); background: none }
 
-.below { display: flex; flex-wrap: wrap; align-items: start; gap: 2rem }
+.below { display: flex; flex-wrap: wrap; align-items: start; gap: 2rem; margin-top: 1.75rem }
 .findings { flex: 3 1 40rem; min-width: 0 }
 aside { flex: 1 1 20rem; min-width: 0 }
 

@@ -1,17 +1,19 @@
-/* This keeps its height as the score changes, so that no button moves from under a finger. */
 .goals { display: flex; align-items: center; justify-content: space-between; gap: 0.4rem 1rem; padding: 0.5rem 1.25rem; transition: background 0.5s }
 .score { flex: none; font-weight: 700 }
 .thriving { background: #ffe27a; color: #473400 }
 
-ul { position: relative; display: flex; gap: 0.35rem; max-width: 100%; margin: 0; padding: 0; overflow-x: auto; list-style: none }
+ul { display: flex; flex-wrap: wrap; gap: 0.35rem; margin: 0; padding: 0; list-style: none }
+
+/* A chip keeps its width as the score changes, so that no button moves from under a finger. */
 li {
-  display: flex; flex: none; align-items: center; gap: 0.25rem; padding: 0.25rem 0.55rem; border-radius: 1rem;
-  background: var(--muted); font-size: 0.9rem; font-weight: 600;
+  position: relative; display: flex; align-items: center; justify-content: center; gap: 0.2rem; width: 4.9rem;
+  padding-block: 0.25rem; border-radius: 1rem; background: var(--muted); font-size: 0.85rem; font-weight: 600;
 }
+li :global(svg) { position: absolute; top: -4px; right: -3px; width: 15px; height: 15px; padding: 2px; border-radius: 50%; background: #1d7a3a; color: #fff; stroke-width: 4 }
 .met { background: #d3f5d9; color: #14592a }
 
 @media (max-width: 48rem) {
-  .goals { flex-direction: column; align-items: start; padding-inline: 0.75rem }
+  .goals { flex-direction: column; align-items: start; padding-inline: 0.6rem }
 }
 
 @media (prefers-reduced-motion: no-preference) {

@@ -24,7 +24,11 @@ view HomeScreen() at "/" in Shell {
         <a class="button primary" href="/new-shore/cove">"Make a shore"</a>
       }
     </header>
-    if @my_shores.is_empty() { <p class="muted">"You aren't on a shore yet."</p> }
+    if @my_shores.is_empty() {
+      <p class="muted">
+        "You aren't on a shore yet. If you have a code from a keeper, type it in above."
+      </p>
+    }
     <ul class="shores">
       for shore in @my_shores { <ShoreCard shore={shore}/> }
       <Tile board={Board { design: Sample.cove.design() }}>

@@ -38,6 +38,7 @@ pub view Shell(children: view()) in Layout {
         <a href="/" aria-current={if @section == "shores" { "page" }}>
           <Icon name={icons.shell}/>"Shores"
         </a>
+        <a href="/practice"><Icon name={icons.fish}/>"Practice"</a>
         if @me.is_admin {
           <a href="/people" aria-current={if @section == "people" { "page" }}>
             <Icon name={icons.users}/>"People"

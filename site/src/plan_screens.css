@@ -1,3 +1,5 @@
+form { max-width: none }
+
 .save-bar {
   position: sticky; bottom: 0; align-items: center; justify-content: end; padding-block: 0.75rem;
   border-top: 1px solid var(--border); background: var(--background);

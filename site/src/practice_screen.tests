@@ -98,3 +98,13 @@ test "the hollow at spot 11 is described alike in its card and in the list" {
     "Spot 11", "B", "17 hours", "4 hours", "Shore crab, Limpet",
   ]
 }
+
+test "on a phone only the shore scrolls sideways, and it can be shrunk to fit" {
+  set_time_limit(2m)
+  tab = open_tab("/practice")
+  tab.resize(390, 800)
+  expect tab.overflows_horizontally(css(".scroller"))
+    and not tab.overflows_horizontally(css("html"))
+  tab.click("See the whole shore")
+  expect not tab.overflows_horizontally(css(".scroller"))
+}

@@ -8,7 +8,7 @@
 
 .stretch { display: contents }
 .bounds, .tag { grid-column: var(--first) / span var(--span) }
-.bounds { grid-row: 1; border-left: 1px dashed #51708a66 }
+.bounds { grid-row: 1; scroll-margin: 0 2.5rem 8rem; border-left: 1px dashed #51708a66 }
 .bounds.own { border: 3px solid var(--stretch); border-bottom: 0; border-radius: 10px 10px 0 0; margin-top: 6px; background: #ffffff1a }
 .tag {
   grid-row: 2; padding: 0.15rem 0.3rem; border-radius: 0 0 10px 10px;
@@ -22,7 +22,7 @@
   outline-offset: -2px; user-select: none;
 }
 .spot:hover { background: #ffffff2e }
-.spot[aria-pressed=true] { background: #ffffff4d; box-shadow: inset 0 0 0 2px #fff; font-weight: 700 }
+.spot[aria-pressed=true] { background: #ffffff26; box-shadow: inset 0 0 0 2px #fff; font-weight: 700 }
 .draggable { cursor: grab; touch-action: pan-y }
 .draggable:active { cursor: grabbing }
 
@@ -32,6 +32,16 @@
 
 /* A finger needs wider columns, so the shore scrolls sideways. */
 @media (pointer: coarse), (max-width: 48rem) {
-  .stage { min-width: max(52rem, var(--columns) * 2.4rem) }
+  .stage { min-width: max(52rem, var(--columns) * 2.1rem) }
   .rock-buttons button { height: 2.5rem }
+}
+
+.fit { display: none }
+
+@media (max-width: 64rem) {
+  .fit { display: flex; width: 100% }
+  .fitted .stage { min-width: 0 }
+  .fitted .rock-buttons { display: none }
+  .fitted .spot { font-size: 0 }
+  .fitted .tag { font-size: 0.7rem }
 }

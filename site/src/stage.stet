@@ -15,6 +15,8 @@ pub view Stage(
   edit selected: Int?,
   on.move: Move,
 ) {
+  var is_fitted = false
+
   // While a rock is being dragged, the picture shows the shore as if it had been dropped.
   var dragged: Move? = none
   live shown = if @dragged is some(move) { board.preview(own_stretch, [move]) } else { copy board }
@@ -25,13 +27,21 @@ pub view Stage(
   }
 
   task scroll_to_own_stretch {
-    restart on own_stretch
+    restart on own_stretch, @is_fitted
 
     await next_draw()
     if own_stretch is not none { Window.scroll_into_view("own-stretch") }
   }
 
-  <div class="scroller">
+  // On a small screen the stage scrolls sideways, unless it's shrunk to fit.
+  <button class="ghost small fit" on.click={@is_fitted = not @is_fitted}>
+    if @is_fitted {
+      <Icon name={icons.zoom_in}/>"Look closer"
+    } else {
+      <Icon name={icons.zoom_out}/>"See the whole shore"
+    }
+  </button>
+  <div class="scroller" class.fitted={@is_fitted}>
     <div class="stage" style.--columns={picture.column_count(board.design.ground.size)}>
       <div class="scene"><ShorePicture board={@shown} hour={hour}/></div>
       for stretch, tender in tenders key stretch {
