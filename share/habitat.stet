@@ -7,6 +7,11 @@ import ./water { Height, Hour, hours_in_day }
 pub data Habitat { spot: Int, height: Height, wet_by_hour: List<Bool>, dry_spell: Int }
 
 pub fn survey(board: Board) -> List<Habitat> {
+  claim result.size == board.design.ground.size
+  claim every spot in 0..result.size {
+    identical(result[spot], habitat_at(board.design, board.heights(), spot))
+  }
+
   heights = board.heights()
   List.filled_by(heights.size, spot => habitat_at(board.design, heights, spot))
 }

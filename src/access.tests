@@ -7,7 +7,7 @@ import ../share/plan { Plan }
 import ./account { joined, signed_in }
 import ./main { play }
 import ./people { id_of, new_keeper }
-import ./playing { watcher }
+import ./playing { busy_cove, watcher }
 import ./keeping
 import ./rocks
 import ./supervising
@@ -52,6 +52,24 @@ test "only admins can tell what someone's username is" with scenarios {
       )
     },
     except: ["POST /_calls/account/join", "POST /_calls/account/sign_in"],
+  )
+}
+
+// Joining is left out, since the test would hand the outsider the shore's real code.
+test "no route tells an outsider where a shore's rocks are" with scenarios {
+  set_time_limit(5m)
+  two_worlds.run(
+    play,
+    worlds => {
+      cove = busy_cove()
+      _ = worlds.secretly_either(
+        owner: cove.ann,
+        outsiders: [new_keeper("lee"), anonymous()],
+        () => cove.ann.post_call(Server.rocks.move(cove.id, put_on(1))),
+        () => cove.ann.post_call(Server.rocks.move(cove.id, put_on(2))),
+      )
+    },
+    except: ["POST /_calls/playing/join"],
   )
 }
 

@@ -1,5 +1,5 @@
 import test_tabs { css }
-import server/scenarios
+import server/scenarios { becomes_true }
 import ../share/board { little_cove, put_on }
 import ./main { play }
 import ./people { new_keeper }
@@ -100,5 +100,22 @@ test "a change is refused from a player, from a form that's behind, or with no c
     expect cove.kim.send(emptying) fails e and e.message == "A shore needs from 1 to 10 creatures."
     redesign(cove, Design { ..little_cove(), weather: :misty })
     expect cove.kim.send(renaming) fails e and e.code == "changed_elsewhere"
+  })
+}
+
+test "a player's screen follows a shore that shrinks past the spot they're looking at"
+    with test_tabs {
+  play(() => {
+    cove = busy_cove()
+    redesign(cove, Sample.reef.design())
+    tab = cove.bo.open_tab("/shores/{cove.id}")
+    tab.click("Look at spot 36")
+    expect tab.is_visible("Spot 36, height 12")
+    redesign(cove, Design { ..little_cove(), stretch_count: 1 })
+    expect becomes_true(
+      2s,
+      () => tab.is_visible("Every stretch is taken, so you're watching for now."),
+    )
+    expect tab.count(css(".spot")) == 8 and tab.count(css(".spot-card")) == 0
   })
 }

@@ -97,3 +97,11 @@ test "a shore has room for 40 players, and joining twice takes no more" {
     expect kim.send(Server.shores.one(id)).players.size == 40
   })
 }
+
+test "a player is never sent the shore's code" {
+  play(() => {
+    cove = busy_cove()
+    expect cove.ann.send(Server.shores.one(cove.id)).code is none
+    expect cove.ann.send(Server.shores.mine())[0].code is none
+  })
+}

@@ -82,3 +82,16 @@ test "none of this works for a player, another keeper or an admin" {
     }
   })
 }
+
+test "a keeper who tends a stretch builds like anyone else, and is held by a pause too" {
+  play(() => {
+    cove = busy_cove()
+    cove.bo.send(Server.playing.leave(cove.id))
+    cove.kim.send(Server.playing.take_stretch(cove.id, 1))
+    cove.kim.send(Server.rocks.move(cove.id, put_on(4)))
+    expect cove.now().players.map(player => player.name) == ["ann", "kim"]
+    expect cove.kim.send(Server.rocks.move(cove.id, put_on(3))) fails e and e.kind is :invalid
+    cove.kim.send(Server.supervising.set_paused(cove.id, true))
+    expect cove.kim.send(Server.rocks.move(cove.id, put_on(4))) fails e and e.kind is :invalid
+  })
+}

@@ -1,0 +1,48 @@
+#!/bin/sh
+# Has the built server save the largest shore there can be, take every rock, and draw its screen.
+DATA=$(mktemp -d) || exit
+PORT=$(python3 -c 'import socket; s = socket.socket(); s.bind(("127.0.0.1", 0)); print(s.getsockname()[1])')
+export DATA PORT
+ADMIN_USERNAME=admin ADMIN_PASSWORD=a-password timeout 100 "$PROGRAM" 2>/dev/null &
+server=$!
+trap 'kill "$server"; wait "$server"; rm -rf "$DATA"' EXIT
+
+python3 - <<'END'
+import json, os, time, urllib.request, uuid
+
+site = f"http://127.0.0.1:{os.environ['PORT']}"
+browser = urllib.request.build_opener(urllib.request.ProxyHandler({}), urllib.request.HTTPCookieProcessor())
+
+def call(path, **arguments):
+    headers = {"Content-Type": "application/json", "Origin": site, "Idempotency-Key": str(uuid.uuid4())}
+    request = urllib.request.Request(f"{site}/_calls/{path}", json.dumps(arguments).encode(), headers)
+    return json.load(browser.open(request))
+
+for _ in range(300):
+    try:
+        browser.open(f"{site}/healthz")
+        break
+    except OSError:
+        time.sleep(0.1)
+
+call("account/sign_in", username="admin", password="a-password")
+fish = {"name": "Blenny", "look": "fish", "dry_hours": 0, "homes_wanted": 8}
+shore = call("keeping/create", plan={
+    "name": "Great Flats", "ground": "0 " * 48, "tides": "12" + " 0" * 23, "weather": "misty",
+    "creatures": [{"id": i, "creature": fish} for i in range(10)], "stretch_count": 8, "rocks_each": 20,
+})
+
+# Each stretch has six spots. Five get a full pile, which leaves a pool on the last.
+for stretch in range(8):
+    call("playing/take_stretch", id=shore, stretch=stretch)
+    for rock in range(20):
+        call("rocks/move", id=shore, wanted={"from": "bucket", "to": {"spot": stretch * 6 + rock % 5}})
+    call("playing/give_up_stretch", id=shore)
+
+assert len(call("shores/one", id=shore)["board"]["rocks"]) == 160
+
+# A server that's held up for a moment leaves the drawing to the browser, so this may ask again.
+screen = urllib.request.Request(f"{site}/shores/{shore}", headers={"Accept": "text/html"})
+homes = "Spots 6, 12, 18, 24, 30, 36, 42, 48"
+assert any(homes in browser.open(screen).read().decode() for _ in range(3))
+END
