@@ -48,6 +48,9 @@ test "a player joins by the code, takes a stretch, gives it up and leaves" with 
     tab.click("Tend B")
     expect tab.is_visible("Put a rock on spot 5") and not tab.is_visible("Put a rock on spot 4")
     expect becomes_true(2s, () => desk.texts(css(".tag")) == ["A Free", "B ann"])
+    tab.click("Shores")
+    expect tab.is_visible("You tend B") and tab.is_visible("1 player")
+    tab.click("Little Cove")
     tab.click("More")
     tab.click("Give up your stretch")
     expect tab.is_visible("Tend B")

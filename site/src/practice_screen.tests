@@ -81,6 +81,8 @@ test "creatures settle behind the walls, until the shore thrives" {
   expect tab.texts(css(".goals li"))
     == ["Blenny 6/5", "Anemone 11/9", "Shore crab 13/12", "Limpet 13/13"]
   expect tab.is_visible("The shore is thriving!") and drawn_creatures(tab) == [6, 5, 2, 0]
+  expect tab.count(css(".goals .met")) == 4
+    and tab.count(css(".creatures .filled")) == 6 + 11 + 13 + 13
 }
 
 // Its rim is 6 high, which the tide tops from 05:00 to 09:00 and from 18:00 to 21:00. The pool then
@@ -107,4 +109,13 @@ test "on a phone only the shore scrolls sideways, and it can be shrunk to fit" {
     and not tab.overflows_horizontally(css("html"))
   tab.click("See the whole shore")
   expect not tab.overflows_horizontally(css(".scroller"))
+}
+
+// Level 0 is at 378, each level is 22 higher, and a column is a nineteenth of 1,200 wide.
+test "the ground and a rock on it are drawn at their heights" {
+  tab = open_tab("/practice")
+  tab.click("Put a rock on spot 3")
+  expect (tab.attribute(css(".ground"), "d") else "").contains("H126.3V378H189.5V356H252.6V334")
+  rock = tab.attribute(css(".rock"), "transform") else ""
+  expect rock.starts_with("translate(252.6") and rock.ends_with(" 312)")
 }
