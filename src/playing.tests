@@ -80,10 +80,10 @@ test "nobody gets a second stretch, someone else's, or one that isn't there" {
 
 test "four players grab the same stretch at once, and one gets it" {
   play(() => {
+    kim = new_keeper("kim")
+    id = make_cove(kim)
+    players = ["ann", "bo", "cy", "di"].map(name => watcher(kim, id, name))
     simulate(only: [], () => {
-      kim = new_keeper("kim")
-      id = make_cove(kim)
-      players = ["ann", "bo", "cy", "di"].map(name => watcher(kim, id, name))
       replies = tasks.map_index(4, i => players[i].post_call(Server.playing.take_stretch(id, 0)))
       expect replies.map(reply => Int(reply.status())).sorted() == [200, 400, 400, 400]
     })

@@ -58,8 +58,8 @@ test "nobody else can move the rocks in Ann's stretch" {
 
 test "neighbors who build at once lose no moves, and get no extra rocks" {
   play(() => {
+    cove = busy_cove()
     simulate(only: [], () => {
-      cove = busy_cove()
       replies = tasks.map_index(16, i => {
         call = Server.rocks.move(cove.id, put_on(i % 8))
         if i % 8 < 4 { cove.ann.post_call(call) } else { cove.bo.post_call(call) }
