@@ -1,4 +1,5 @@
 import ./board { little_cove }
+import ./design { Weather }
 
 fn cove_with(rocks: List<Int>) -> List<Habitat> { survey(Board { design: little_cove(), rocks }) }
 
@@ -10,6 +11,15 @@ test "the bare cove is wet and dry for as long as its tides say" {
   expect bare.map(it => it.dry_spell) == [9, 9, 9, 9, 9, 18, 14, 24]
   expect little_cove().creatures.map(creature => homes_of(bare, creature).size) == [0, 0, 5]
   expect happy_count(bare, little_cove().creatures) == 1
+}
+
+// The hollow is one rock deep, and the sea covers it for six hours.
+test "a pool lasts for as long as each kind of weather says" {
+  hollow_in_each = Weather.all.map(weather => {
+    survey(Board { design: Design { ..little_cove(), weather } })[6]
+  })
+
+  expect hollow_in_each.map(it => it.wet_hours()) == [24, 6 + 4, 6 + 2, 6 + 1]
 }
 
 test "one player's wall can help a neighbor, or harm them" {

@@ -50,6 +50,7 @@ fn surface_at(heights: [Height], tides: [Height], loss: Loss, hour: Hour, spot: 
 // The hour that's `count` before this one, which may be in the day before.
 pub fn hours_before(hour: Hour, count: Int) -> Hour {
   require 0 <= count <= hours_in_day
+  claim result == (hour + 24 - count) % 24
 
   if count <= hour { hour - count } else { hour - count + hours_in_day }
 }
@@ -147,5 +148,49 @@ pub proof fn pool_stays_below_rims(
 
   if first < last {
     pool_stays_below_rims(heights, tides, loss, hour, first, last - 1)
+  }
+}
+
+// ## A wall traps water
+// Pools that emptied at once would keep all the rules above. These say that the water stays.
+
+// Once the sea has covered a spot, any wall on its seaward side holds the water up to its top in
+// the next hour. Some `hours` after that, the pool has lost no more than the weather takes.
+pub proof fn wall_traps_water(
+  heights: [Height],
+  tides: [Height],
+  loss: Loss,
+  flooded: Hour,
+  hours: Hour,
+  wall: Int,
+  spot: Int,
+) {
+  require tides.size == hours_in_day and 0 <= wall <= spot < heights.size
+  require every i in 0..=spot { heights[i] < tides[flooded] }
+
+  spec water = flood(heights, tides, loss, (flooded + 1 + hours) % 24)
+  claim water[spot] >= 4 * heights[wall] - hours * loss
+}
+
+// In the first hour that it's stranded, a pool is full to the top of the highest wall between it
+// and the sea. In each later one it sinks by the weather's rate, until it's dry.
+pub proof fn stranded_pool_sinks_steadily(
+  heights: [Height],
+  tides: [Height],
+  loss: Loss,
+  hour: Hour,
+  wall: Int,
+  spot: Int,
+) {
+  require tides.size == hours_in_day and 0 <= wall <= spot < heights.size
+  require every i in 0..=spot { heights[i] <= heights[wall] }
+  require tides[hour] <= heights[wall]
+
+  spec now = flood(heights, tides, loss, hour)
+  spec earlier = flood(heights, tides, loss, (hour + 23) % 24)
+  claim if tides[(hour + 23) % 24] > heights[wall] {
+    now[spot] == 4 * heights[wall]
+  } else {
+    now[spot] == max(4 * heights[spot], earlier[spot] - loss)
   }
 }
