@@ -9,6 +9,13 @@ pub data Entry { key id: Text, at: Moment, player: Text, move: Move, gains: List
 
 pub fn gains(before: Board, after: Board) -> List<Int> {
   require before.design.stretch_count == after.design.stretch_count
+  claim result.size == after.design.stretch_count
+  claim every stretch in 0..result.size {
+    result[stretch] == habitat.homes_in(after, stretch) - habitat.homes_in(before, stretch)
+  } by {
+    habitat.stretch_counts_its_own_homes(before, stretch)
+    habitat.stretch_counts_its_own_homes(after, stretch)
+  }
 
   had = habitat.homes_by_stretch(habitat.survey(before), before.design)
   has = habitat.homes_by_stretch(habitat.survey(after), after.design)

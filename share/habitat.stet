@@ -54,6 +54,9 @@ pub fn Habitat.suits(self, creature: Creature) -> Bool { @dry_spell <= creature.
 
 // Who lives here, starting with whoever needs water the most.
 pub fn Habitat.residents(self, creatures: [Creature]) -> List<Creature> {
+  claim is_permutation(result, creatures.filter(creature => @suits(creature)))
+  claim every i in 1..result.size { result[i - 1].dry_hours <= result[i].dry_hours }
+
   creatures.filter(creature => @suits(creature)).sorted_by(creature => creature.dry_hours)
 }
 
@@ -108,4 +111,120 @@ pub fn hollows(habitats: [Habitat]) -> List<List<Habitat>> {
   }
 
   found.filter(hollow => not hollow.is_empty())
+}
+
+// ## The rules of the homes
+// The picture, the lists, the score and the diary all start from `survey`. These say what they get,
+// in terms of the water alone.
+
+// From any hour, the water covers this spot again before the creature has been dry for too long.
+spec fn can_live_at(board: Board, spot: Int, creature: Creature) -> Bool {
+  opaque
+
+  0 <= spot < board.design.ground.size and every hour in 0..24 {
+    any wait in 0..=creature.dry_hours { is_covered(board, spot, (hour + wait) % 24) }
+  }
+}
+
+spec fn is_covered(board: Board, spot: Int, hour: Hour) -> Bool {
+  require 0 <= spot < board.design.ground.size
+
+  water.flood(board.heights(), board.design.tides, board.design.weather.loss, hour)[spot]
+    > 4 * board.heights()[spot]
+}
+
+// The picture draws a spot's water only in the hours that the survey calls wet.
+pub proof fn survey_follows_the_water(board: Board, spot: Int, hour: Hour) {
+  require 0 <= spot < board.design.ground.size
+
+  spec home = survey(board)[spot]
+  claim home.spot == spot and home.height == board.heights()[spot]
+  claim home.wet_by_hour[hour] == is_covered(board, spot, hour)
+}
+
+proof fn suits_whoever_can_live_there(board: Board, spot: Int, creature: Creature) {
+  require 0 <= spot < board.design.ground.size
+  claim survey(board)[spot].suits(creature) == can_live_at(board, spot, creature)
+}
+
+// A spot's residents are all the creatures that can live there, and no others.
+pub proof fn residents_are_those_who_can_live_there(board: Board, spot: Int) {
+  require 0 <= spot < board.design.ground.size
+  claim is_permutation(
+    survey(board)[spot].residents(board.design.creatures),
+    board.design.creatures.filter(creature => can_live_at(board, spot, creature)),
+  )
+
+  spec home = survey(board)[spot]
+  prove every creature in board.design.creatures {
+    home.suits(creature) == can_live_at(board, spot, creature)
+  } by {
+    suits_whoever_can_live_there(board, spot, creature)
+  }
+
+  filter_same(board.design.creatures, it => home.suits(it), it => can_live_at(board, spot, it))
+}
+
+spec fn spots_for(board: Board, creature: Creature) -> [Int] {
+  range_list(0, board.design.ground.size).filter(spot => can_live_at(board, spot, creature))
+}
+
+// A creature's homes are all the spots where it can live, and no others, each listed once.
+pub proof fn homes_are_where_it_can_live(board: Board, creature: Creature) {
+  claim homes_of(survey(board), creature) == spots_for(board, creature)
+
+  spec habitats = survey(board)
+  prove every spot in 0..habitats.size {
+    habitats[spot].spot == spot
+      and habitats[spot].suits(creature) == can_live_at(board, spot, creature)
+  } by {
+    suits_whoever_can_live_there(board, spot, creature)
+  }
+
+  prove every count in 0..=habitats.size {
+    homes_of(habitats[..count], creature)
+      == range_list(0, count).filter(spot => can_live_at(board, spot, creature))
+  }
+}
+
+pub proof fn score_counts_those_with_enough_homes(board: Board) {
+  claim happy_count(survey(board), board.design.creatures) == board.design.creatures.count(
+    creature => spots_for(board, creature).size >= creature.homes_wanted
+  )
+
+  prove every creature in board.design.creatures {
+    homes_of(survey(board), creature) == spots_for(board, creature)
+  } by {
+    homes_are_where_it_can_live(board, creature)
+  }
+}
+
+pub spec fn homes_in(board: Board, stretch: Int) -> Int {
+  range_list(0, board.design.ground.size)
+    .filter(spot => board.design.stretch_of(spot) == stretch)
+    .sum(spot => board.design.creatures.count(creature => can_live_at(board, spot, creature)))
+}
+
+pub proof fn stretch_counts_its_own_homes(board: Board, stretch: Int) {
+  require 0 <= stretch < board.design.stretch_count
+  claim homes_by_stretch(survey(board), board.design)[stretch] == homes_in(board, stretch)
+
+  spec habitats = survey(board)
+  spec creatures = board.design.creatures
+  prove every spot in 0..habitats.size {
+    habitats[spot].spot == spot
+      and habitats[spot].residents(creatures).size
+        == creatures.count(it => can_live_at(board, spot, it))
+  } by {
+    residents_are_those_who_can_live_there(board, spot)
+  }
+
+  prove every count in 0..=habitats.size {
+    habitats[..count]
+        .filter(it => board.design.stretch_of(it.spot) == stretch)
+        .sum(it => it.residents(creatures).size)
+      == range_list(0, count)
+        .filter(spot => board.design.stretch_of(spot) == stretch)
+        .sum(spot => creatures.count(it => can_live_at(board, spot, it)))
+  }
 }

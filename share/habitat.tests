@@ -39,6 +39,35 @@ test "a wall joins the hollows behind it into one" {
     == [[2, 3, 4, 5, 6]]
 }
 
+type Level = Height where it <= 12
+
+test "the hollows are the runs of spots behind higher ground, and each one's deepest suits the most" (
+  ground: [Level; 12],
+  tides: [Level; 24],
+  weather: Weather,
+) {
+  shore = Design {
+    ..little_cove(),
+    ground: ground.map(level => Height(level)),
+    tides: tides.map(level => Height(level)),
+    weather,
+  }
+
+  var runs = List<List<Int>>()
+  for spot in 0..12 {
+    if ground[..spot].all(height => height <= ground[spot]) { continue }
+    if not runs.any(run => run.has(spot - 1)) { runs.push([]) }
+    runs[runs.size - 1].push(spot)
+  }
+
+  found = hollows(survey(Board { design: shore }))
+  expect found.map(hollow => hollow.map(it => it.spot)) == runs
+  for hollow in found {
+    deepest = hollow.min_by(it => it.height) else panic("a hollow has a spot")
+    expect hollow.all(it => deepest.dry_spell <= it.dry_spell)
+  }
+}
+
 test "the longest dry spell is the longest run in two days end to end" (day: [Bool; 24]) {
   var run = 0, longest = 0
   for hour in 0..48 {
