@@ -43,6 +43,25 @@ pub fn Board.survives(self, design: Design) -> Bool {
 }
 
 pub fn Board.redesigned(self, design: Design) -> Board {
+  // The rocks all go back if the ground or the stretches change, or a stretch has too many out.
+  spec must_clear = design.ground != @design.ground
+    or design.stretch_count != @design.stretch_count
+    or any stretch in 0..@design.stretch_count { @rocks_out(stretch) > design.rocks_each }
+  claim identical(result.design, design)
+  claim if must_clear { result.rocks.is_empty() } else { result.rocks == @rocks }
+
+  prove every stretch: Int {
+    must_clear or count_in(design, @rocks, stretch) == @rocks_out(stretch)
+  } by {
+    if not must_clear {
+      count_same(
+        @rocks,
+        it => design.stretch_of(it) == stretch,
+        it => @design.stretch_of(it) == stretch,
+      )
+    }
+  }
+
   if @survives(design) { Board { design, rocks: copy @rocks } } else { Board { design } }
 }
 
@@ -59,6 +78,8 @@ pub table Refusal | message: Str {
 
 // Returns why the player who tends `stretch` can't make this move, or none if they can.
 pub fn Board.refusal(self, stretch: Int, move: Move) -> Refusal? {
+  claim (result is none) == @is_fair(stretch, move)
+
   if not @is_within(stretch, move.from) or not @is_within(stretch, move.to) {
     return :outside_stretch
   }
@@ -78,6 +99,7 @@ fn Board.is_within(self, stretch: Int, place: Place) -> Bool {
 }
 
 pub fn Board.after(self, stretch: Int, move: Move) -> Board fails Refusal {
+  claim never panics
   claim succeeds == (@refusal(stretch, move) is none)
   claim if succeeds { identical(result.design, @design) }
 
@@ -112,6 +134,34 @@ pub fn Board.preview(self, own_stretch: Int?, moves: [Move]) -> Board {
   }
 
   board
+}
+
+// ## The rules of the rocks
+
+// The `where` on Board is enough to keep every pile and every stretch within its limit.
+pub proof fn rocks_stay_within_limits(board: Board, spot: Int, stretch: Int) {
+  claim board.rocks.count(rock => rock == spot) == board.pile(spot) <= 4
+  claim board.rocks_out(stretch) <= board.design.rocks_each
+  claim board.rocks_out(stretch) + board.in_bucket(stretch) == board.design.rocks_each
+}
+
+spec fn Board.rocks_out(self, stretch: Int) -> Int {
+  @rocks.count(rock => @design.stretch_of(rock) == stretch)
+}
+
+// A move is fair if it takes one of the stretch's own rocks to another place there that has room.
+spec fn Board.is_fair(self, stretch: Int, move: Move) -> Bool {
+  has_rock = match move.from {
+    :bucket => @rocks_out(stretch) < @design.rocks_each
+    :spot(spot) => @design.stretch_of(spot) == stretch and @rocks.has(spot)
+  }
+
+  has_room = match move.to {
+    :bucket => true
+    :spot(spot) => @design.stretch_of(spot) == stretch and @pile(spot) < 4
+  }
+
+  has_rock and has_room and move.from != move.to
 }
 
 spec fn one_if_at(place: Place, spot: Int) -> Int {
