@@ -21,6 +21,7 @@ import ./state { database }
 claim never uses private_rows.read_as except [
   access.open,
   access.shore_with_code,
+  state.State.invariants,
   state.State.rules,
 ]
 

@@ -25,6 +25,20 @@ fn are_separate(stretches: Map<Text, Int>, count: Int) -> Bool {
 
 pub fn Shore.admits(self, user_id: Str) -> Bool { @keeper_id == user_id or @players.has(user_id) }
 
+pub fn Shore.admits_its_tenders(self) -> Bool {
+  @stretches.all((id, _) => id == @keeper_id or @players.has(id))
+}
+
+pub fn Shore.lists_everyone_once(self) -> Bool {
+  claim result == (not @players.has(@keeper_id) and @players.all_distinct(id => id))
+
+  for at, id in @players {
+    if id == @keeper_id or @players[..at].has(id) { return false }
+  }
+
+  true
+}
+
 pub fn Shore.tender_of(self, stretch: Int) -> Text? {
   for id, tended in @stretches {
     if tended == stretch { return id }
@@ -35,10 +49,22 @@ pub fn Shore.tender_of(self, stretch: Int) -> Text? {
 
 // Their rocks stay where they are, for whoever tends the stretch next.
 pub fn Shore.free_stretch_of(edit self, user_id: Str) {
+  claim not @stretches.has(user_id)
+  claim every id: Text {
+    id == user_id or @stretches.get(id) == (old @stretches).get(id)
+  }
+
   @stretches.retain((id, _) => id != user_id)
 }
 
 pub fn Shore.remove_player(edit self, user_id: Str) {
+  claim every id: Text {
+    @players.has(id) == (id != user_id and (old @players).has(id))
+  }
+
+  claim if (old self).lists_everyone_once() { @lists_everyone_once() }
+  claim if (old self).admits_its_tenders() { @admits_its_tenders() }
+
   @free_stretch_of(user_id)
   @players.retain(id => id != user_id)
 }

@@ -111,6 +111,27 @@ pub State is saved_state.Stored {
     )
     proved require kept_pause
   }
+
+  // These run after every change too, and on every saved shore when a release first starts.
+  fn invariants(before: State, after: State, edit checks: saved_state.Checks) {
+    kept_tenders = checks.keeps_rule(
+      "only a shore's players and its keeper tend its stretches",
+      stays_true(before, after, saved => saved.admits_its_tenders()),
+    )
+    proved require kept_tenders
+
+    kept_size = checks.keeps_rule(
+      "a shore has at most 40 players",
+      stays_true(before, after, saved => saved.players.size <= 40),
+    )
+    proved require kept_size
+
+    kept_list = checks.keeps_rule(
+      "nobody is on a shore twice",
+      stays_true(before, after, saved => saved.lists_everyone_once()),
+    )
+    proved require kept_list
+  }
 }
 
 fn is_cleared_by_keeper(was: Shore, now: Shore, user_id: Str) -> Bool {
@@ -145,6 +166,15 @@ fn all_edits(before: State, after: State, is_allowed: fn(Shore, Shore) -> Bool) 
   after.shores.all_changes(before.shores, (_, old_row, new_row) => {
     (some(was), some(now)) = (peek(old_row), peek(new_row)) else return true
     is_allowed(was, now)
+  })
+}
+
+// Whether something is true of each new shore, and still true of each edited one that it was true
+// of. At a start every shore counts as new, so it's always true of them all.
+fn stays_true(before: State, after: State, is_true: fn(Shore) -> Bool) -> Bool {
+  after.shores.all_changes(before.shores, (_, old_row, new_row) => {
+    now = peek(new_row) else return true
+    is_true(now) or (peek(old_row) is some(was) and not is_true(was))
   })
 }
 

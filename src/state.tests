@@ -1,5 +1,5 @@
-// These tests break each rule in `State.rules` on purpose. The mutations never do, so nothing else
-// would notice if a rule were weakened or removed.
+// These tests break each of State's rules and invariants on purpose. The mutations never do, so
+// nothing else would notice if one were weakened or removed.
 import ../share/board { Board, little_cove }
 
 // Returns whether the rules let `user_id` make this edit, starting from a State in which Ann has
@@ -73,6 +73,31 @@ test "people take their own places, and only the keeper can take one away" {
   var with_room = busy_shore()
   with_room.free_stretch_of("bo")
   expect who_may(with_room, cove => { cove.stretches["cy"] = 1 }) == ["cy"]
+}
+
+test "only a shore's players and its keeper tend its stretches" {
+  var with_room = busy_shore()
+  with_room.free_stretch_of("bo")
+  expect who_may(with_room, cove => { cove.stretches["kim"] = 1 }) == ["kim"]
+  expect who_may(with_room, cove => { cove.stretches["mal"] = 1 }).is_empty()
+  expect who_may(cove => cove.players.retain(id => id != "bo")).is_empty()
+}
+
+fn with_players(count: Int) -> Shore {
+  var cove = busy_shore()
+  for number in cove.players.size..count { cove.players.push("child{number}") }
+
+  cove
+}
+
+test "a shore has at most 40 players" {
+  expect who_may(with_players(39), cove => cove.players.push("mal")) == ["mal"]
+  expect who_may(with_players(40), cove => cove.players.push("mal")).is_empty()
+}
+
+test "nobody is on a shore twice" {
+  again = each("cy", "kim")
+  expect who_may(cove => cove.players.push(again)).is_empty()
 }
 
 fn set_rocks(edit cove: Shore, rocks: List<Int>) { cove.board = Board { ..cove.board, rocks } }
