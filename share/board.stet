@@ -101,7 +101,9 @@ fn Board.is_within(self, stretch: Int, place: Place) -> Bool {
 pub fn Board.after(self, stretch: Int, move: Move) -> Board fails Refusal {
   claim never panics
   claim succeeds == (@refusal(stretch, move) is none)
-  claim if succeeds { identical(result.design, @design) }
+  claim if succeeds {
+    identical(result.design, @design) and result.differs_by(self, move)
+  }
 
   // One rock leaves `from`, one lands on `to`, and every other pile stays as it was.
   claim if succeeds {
@@ -123,6 +125,17 @@ pub fn Board.after(self, stretch: Int, move: Move) -> Board fails Refusal {
   if move.from is :spot(spot) { _ = rocks.remove(rocks.find(spot) else never) }
   if move.to is :spot(spot) { rocks.push(spot) }
   Board { design: copy @design, rocks }
+}
+
+// Whether this board's piles are those of an earlier one, with just this move made.
+pub fn Board.differs_by(self, earlier: Board, move: Move) -> Bool {
+  @rocks != earlier.rocks and @design.spots().all(spot => {
+    @pile(spot) == earlier.pile(spot) - one_if_at(move.from, spot) + one_if_at(move.to, spot)
+  })
+}
+
+fn one_if_at(place: Place, spot: Int) -> Int {
+  if place is :spot(at) and at == spot { 1 } else { 0 }
 }
 
 // The board as it would be after some moves that aren't saved yet, without any that are refused.
@@ -162,8 +175,4 @@ spec fn Board.is_fair(self, stretch: Int, move: Move) -> Bool {
   }
 
   has_rock and has_room and move.from != move.to
-}
-
-spec fn one_if_at(place: Place, spot: Int) -> Int {
-  if place is :spot(at) and at == spot { 1 } else { 0 }
 }

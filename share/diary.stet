@@ -24,6 +24,9 @@ pub fn gains(before: Board, after: Board) -> List<Int> {
 
 // The newest entry comes first.
 pub fn add(edit entries: List<Entry>, take entry: Entry) {
+  claim entries.size > 0 and identical(entries[0], entry)
+  claim identical(entries[1..], (old entries)[..min((old entries).size, 19)])
+
   entries.insert(0, entry)
   entries.truncate(max_entries)
 }

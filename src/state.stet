@@ -110,6 +110,16 @@ pub State is saved_state.Stored {
       }),
     )
     proved require kept_pause
+
+    kept_diary = tx.keeps_rule(
+      "the diary records each move, and is only emptied when the keeper clears the shore",
+      all_edits(before, after, (was, now) => {
+        (was.diary == now.diary and was.board.rocks == now.board.rocks)
+          or (now.diary.is_empty() and is_cleared_by_keeper(was, now, tx.user_id))
+          or records_one_move(was, now, before.names.get(tx.user_id) else "", tx.now)
+      }),
+    )
+    proved require kept_diary
   }
 
   // These run after every change too, and on every saved shore when a release first starts.
@@ -153,6 +163,15 @@ fn moves_only_own_rocks(was: Shore, now: Shore, user_id: Str) -> Bool {
 fn is_own_or_unchanged(was: Shore, now: Shore, user_id: Str, spot: Int) -> Bool {
   was.board.pile(spot) == now.board.pile(spot)
     or (was.stretches.get(user_id) is some(own) and was.board.design.stretch_of(spot) == own)
+}
+
+// Whether the diary has one new entry, which is true, followed by the latest 19 that it had.
+fn records_one_move(was: Shore, now: Shore, player: Str, at: Moment) -> Bool {
+  entry = now.diary.first() else return false
+  entry.player == player
+    and entry.at == at
+    and now.board.differs_by(was.board, entry.move)
+    and now.diary[1..] == was.diary[..min(was.diary.size, 19)]
 }
 
 // Whether everyone but this user who has a place in `second` has the same place in `first`.

@@ -1,6 +1,7 @@
 // These tests break each of State's rules and invariants on purpose. The mutations never do, so
 // nothing else would notice if one were weakened or removed.
-import ../share/board { Board, little_cove }
+import ../share/board { Board, Move, little_cove, put_on, take_from }
+import ../share/diary { Entry }
 
 // Returns whether the rules let `user_id` make this edit, starting from a State in which Ann has
 // one shore.
@@ -47,17 +48,24 @@ fn busy_shore() -> Shore {
     board: Board { design: little_cove(), rocks: [1, 5] },
     players: ["ann", "bo", "cy"],
     stretches: Map.of([("ann", 0), ("bo", 1)], ((id, stretch)) => (Text(id), stretch)),
+    diary: [entry_for(put_on(5)), entry_for(put_on(1))],
   }
+}
+
+// Everyone goes by Sam, so that any of them could have written this.
+fn entry_for(move: Move) -> Entry {
+  Entry { id: "", at: Moment.epoch(), player: "Sam", move, gains: [0, 0] }
 }
 
 // Returns those whom the rules let make this edit to a shore. Mal is a stranger.
 fn who_may(start: Shore = busy_shore(), make_edit: fn(edit Shore)) -> List<Text> {
+  everyone: List<Text> = ["kim", "ann", "bo", "cy", "mal"]
   var before = State {}, edited = copy start
+  for user_id in everyone { before.names.put(user_id, "Sam") }
   before.add("cove", start)
   make_edit(edit edited)
   var after = copy before
   after.save("cove", edited)
-  everyone: List<Text> = ["kim", "ann", "bo", "cy", "mal"]
   everyone.filter(user_id => {
     var tx = saved_state.fake_tx(user_id, Moment.epoch(), Role.admin.rank())
     saved_state.run_rules(before, after, edit tx)
@@ -102,15 +110,67 @@ test "nobody is on a shore twice" {
 
 fn set_rocks(edit cove: Shore, rocks: List<Int>) { cove.board = Board { ..cove.board, rocks } }
 
+// Sets the rocks, and has the diary say that `move` did that.
+fn record(edit cove: Shore, move: Move, rocks: List<Int>) {
+  set_rocks(edit cove, rocks)
+  cove.diary.insert(0, entry_for(move))
+}
+
+fn clear(edit cove: Shore) {
+  set_rocks(edit cove, [])
+  cove.diary.clear()
+}
+
 test "players move rocks only within their own stretch" {
-  expect who_may(cove => set_rocks(edit cove, [1, 3, 5])) == ["ann"]
-  expect who_may(cove => set_rocks(edit cove, [1, 5, 5])) == ["bo"]
-  expect who_may(cove => set_rocks(edit cove, [1])) == ["bo"]
-  expect who_may(cove => set_rocks(edit cove, [4, 5])).is_empty()
+  expect who_may(cove => record(edit cove, put_on(3), [1, 3, 5])) == ["ann"]
+  expect who_may(cove => record(edit cove, put_on(5), [1, 5, 5])) == ["bo"]
+  expect who_may(cove => record(edit cove, take_from(5), [1])) == ["bo"]
+  across = Move { from: :spot(1), to: :spot(4) }
+  expect who_may(cove => record(edit cove, across, [4, 5])).is_empty()
 }
 
 test "only the keeper can put every rock back" {
-  expect who_may(cove => set_rocks(edit cove, [])) == ["kim"]
+  expect who_may(cove => clear(edit cove)) == ["kim"]
+}
+
+test "nobody rewrites the diary, or empties it while its rocks are out" {
+  expect who_may(cove => cove.diary.clear()).is_empty()
+  expect who_may(cove => cove.diary.truncate(1)).is_empty()
+  expect who_may(cove => cove.diary.reverse()).is_empty()
+  expect who_may(cove => { cove.diary[1].player = "Cy" }).is_empty()
+}
+
+test "no rock moves without an entry, and there's no entry without its move" {
+  expect who_may(cove => set_rocks(edit cove, [1, 3, 5])).is_empty()
+  expect who_may(cove => set_rocks(edit cove, [])).is_empty()
+  expect who_may(cove => record(edit cove, put_on(2), [1, 3, 5])).is_empty()
+  expect who_may(cove => record(edit cove, put_on(3), [1, 3, 3, 5])).is_empty()
+  for made_up in [put_on(3), put_on(99), Move { from: :bucket, to: :bucket }] {
+    expect who_may(cove => record(edit cove, made_up, [1, 5])).is_empty()
+  }
+}
+
+// Returns those who may put a rock in Ann's stretch, and then make this edit to the diary.
+fn who_may_build_and(start: Shore = busy_shore(), tamper: fn(edit List<Entry>)) -> List<Text> {
+  who_may(start, cove => {
+    record(edit cove, put_on(3), [1, 3, 5])
+    tamper(edit cove.diary)
+  })
+}
+
+test "a move is recorded under its player's name and its time, and leaves the older entries alone" {
+  expect who_may_build_and(entries => { entries[0].player = "Bo" }).is_empty()
+  expect who_may_build_and(entries => { entries[0].at = Moment.epoch() + 1s }).is_empty()
+  expect who_may_build_and(entries => { entries[1].gains = [9, 9] }).is_empty()
+  expect who_may_build_and(entries => entries.truncate(2)).is_empty()
+}
+
+test "a full diary drops just its oldest entry" {
+  full = Shore { ..busy_shore(), diary: List.filled_by(20, i => entry_for(put_on(i % 8))) }
+  expect who_may_build_and(full, entries => entries.truncate(20)) == ["ann"]
+  for size in [19, 21] {
+    expect who_may_build_and(full, entries => entries.truncate(size)).is_empty()
+  }
 }
 
 test "only its keeper changes how a shore is set up" {
@@ -121,7 +181,7 @@ test "only its keeper changes how a shore is set up" {
 
 test "nobody builds while a shore is paused, and only its keeper ends the pause" {
   paused = Shore { ..busy_shore(), is_paused: true }
-  expect who_may(paused, cove => set_rocks(edit cove, [1, 3, 5])).is_empty()
-  expect who_may(paused, cove => set_rocks(edit cove, [])) == ["kim"]
+  expect who_may(paused, cove => record(edit cove, put_on(3), [1, 3, 5])).is_empty()
+  expect who_may(paused, cove => clear(edit cove)) == ["kim"]
   expect who_may(paused, cove => { cove.is_paused = false }) == ["kim"]
 }
