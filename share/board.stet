@@ -163,7 +163,7 @@ spec fn Board.rocks_out(self, stretch: Int) -> Int {
 }
 
 // A move is fair if it takes one of the stretch's own rocks to another place there that has room.
-spec fn Board.is_fair(self, stretch: Int, move: Move) -> Bool {
+pub spec fn Board.is_fair(self, stretch: Int, move: Move) -> Bool {
   has_rock = match move.from {
     :bucket => @rocks_out(stretch) < @design.rocks_each
     :spot(spot) => @design.stretch_of(spot) == stretch and @rocks.has(spot)

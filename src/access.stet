@@ -19,9 +19,20 @@ pub fn is_keeper(saved: Shore, user_id: Str) -> Bool { saved.keeper_id == user_i
 
 pub fn open(stored: Private<Shore>, user_id: Str) -> Shore? {
   claim if result is some(opened) { opened.keeper_id == user_id or opened.players.has(user_id) }
+  claim stored.read(private_rows.read_as(stored.owner)) is some(inside)
+    and if inside.keeper_id == user_id or inside.players.has(user_id) {
+      identical(result, some(inside))
+    } else {
+      result is none
+    }
 
   saved = try stored.read(private_rows.read_as(stored.owner))
   if saved.admits(user_id) { saved } else { none }
+}
+
+// For claims: the shore that's saved under this id, if this user is on it.
+pub spec fn shore_for(db: State, user_id: Str, id: Str) -> Shore? {
+  open(try db.shores.row(id), user_id)
 }
 
 // The shores that someone keeps or has joined, by id, starting with the newest.
@@ -61,6 +72,8 @@ pub fn joined_shore(db: State, user_id: Str, id: Str) -> Shore {
 
 // Knowing the code is what lets someone in. This gives the shore's id too.
 pub fn shore_with_code(db: State, code: Str) -> (Text, Shore) {
+  claim if succeeds { codes.index_key(result.1.code) == codes.index_key(code) }
+
   (id, stored) = db.shores.find(it => it.code, codes.index_key(code))
     else fail calls.invalid("No shore has that code. Check it with your keeper.", field: "code")
 

@@ -14,6 +14,7 @@ import server/private_rows
 import server/saved_state
 import ./access
 import ./people
+import ./playing
 import ./routes
 import ./state { database }
 
@@ -24,6 +25,9 @@ claim never uses private_rows.read_as except [
   state.State.invariants,
   state.State.rules,
 ]
+
+// Only joining can open a shore for someone who isn't on it.
+claim never uses access.shore_with_code except [playing.join]
 
 fn main() {
   system.private_file_modes()  // so that this machine's other users can't read what it saves

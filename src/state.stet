@@ -16,6 +16,11 @@ pub data ShoreIndexes { person: store.Index<Text>, code: store.Index<[u8; 32]> }
 
 pub ShoreIndexes is store.Indexes<Text, Private<Shore>> {
   fn add_keys(edit self, _id: Text, stored: Private<Shore>) {
+    claim every key: [u8; 32] {
+      @code.has(key)
+        == ((old @code).has(key) or key == codes.index_key(stored.read_for_index(@person).code))
+    }
+
     saved = stored.read_for_index(@person)
     @code.add_unique(codes.index_key(saved.code))
     @person.add(saved.keeper_id)
@@ -61,7 +66,8 @@ pub State is saved_state.Stored {
     State { names, shores } = after
 
     only_own_name = names.all_changes(before.names, (member_id, _, _) => member_id == tx.user_id)
-    tx.guard_rule("nobody can set someone else's name", only_own_name)
+    kept_names = tx.keeps_rule("nobody can set someone else's name", only_own_name)
+    proved require kept_names
 
     is_by_keeper = shores.all_changes(before.shores, (_, old_row, new_row) => {
       match (peek(old_row), peek(new_row)) {
