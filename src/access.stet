@@ -37,6 +37,8 @@ pub spec fn shore_for(db: State, user_id: Str, id: Str) -> Shore? {
 
 // The shores that someone keeps or has joined, by id, starting with the newest.
 pub fn visible_shores(db: State, user_id: Str) -> Map<Text, Shore> {
+  claim every id, saved in result { identical(shore_for(db, user_id, id), some(saved)) }
+
   var found = Map<Text, Shore>()
   for row in db.shores.all_with_key(it => it.person, user_id).reversed() {
     if open(row.value(), user_id) is some(saved) { found[row.key()] = saved }

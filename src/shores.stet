@@ -25,10 +25,24 @@ pub data ShoreView {
 }
 
 export query mine(user: User, db: State) -> List<ShoreView> {
+  // Each shore in this list is just as `one` gives it, so privacy.stet's proofs cover it too.
+  claim if succeeds {
+    every listed in result {
+      access.shore_for(db, user.id, listed.id) is some(saved)
+        and identical(listed, shown(db, user.id, listed.id, saved))
+    }
+  }
+
   access.visible_shores(db, user.id).map((id, saved) => shown(db, user.id, id, saved))
 }
 
 export query one(user: User, db: State, id: Text) -> ShoreView {
+  claim if access.shore_for(db, user.id, id) is some(saved) {
+    succeeds and identical(result, shown(db, user.id, id, saved))
+  } else {
+    fails
+  }
+
   shown(db, user.id, id, access.visible_shore(db, user.id, id))
 }
 

@@ -1,0 +1,158 @@
+// Proves that a shore's secrets make no difference to what other people are sent. Nothing calls
+// this code. It doesn't use access.stet, or a mistake there would change the rules too.
+import calls { CallError, Edit }
+import error
+import server/backend { Tx, User }
+import server/private_rows
+import ../share/board { Move }
+import ../share/plan { Plan }
+import ./keeping
+import ./playing
+import ./rocks
+import ./shore { Shore }
+import ./shores { ShoreView }
+import ./state { State, UserName }
+import ./supervising
+
+// The exports that take a shore's id, with their other arguments. Add a case for each new one.
+// `remove_player` is left to access.tests, since it draws a random code.
+pub type Request =
+  | look
+  | read_plan
+  | change_plan(Edit<Plan>)
+  | leave
+  | take_stretch(Int)
+  | give_up_stretch
+  | move_rock(Move)
+  | set_paused(Bool)
+  | start_over
+  | free_stretch(player_id: Text)
+  | delete
+
+type Reply = shore(ShoreView) | plan(Plan) | done | refused(CallError) | failed(error.Error)
+
+fn serve(user: User, edit db: State, edit tx: Tx, id: Text, request: Request) -> Reply {
+  match request {
+    :look => return :shore(shores.one(user, db, id))
+    :read_plan => return :plan(keeping.plan_of(user, db, id))
+    :change_plan(edited) => return :plan(keeping.change(user, edit db, edit tx, id, edited))
+    :leave => playing.leave(user, edit db, edit tx, id)
+    :take_stretch(stretch) => playing.take_stretch(user, edit db, edit tx, id, stretch)
+    :give_up_stretch => playing.give_up_stretch(user, edit db, edit tx, id)
+    :move_rock(wanted) => rocks.move(user, edit db, edit tx, id, wanted)
+    :set_paused(is_paused) => supervising.set_paused(user, edit db, edit tx, id, is_paused)
+    :start_over => supervising.start_over(user, edit db, edit tx, id)
+    :free_stretch(player_id) => supervising.free_stretch(user, edit db, edit tx, id, player_id)
+    :delete => supervising.delete(user, edit db, edit tx, id)
+  }
+
+  :done
+}
+
+// A refusal can give a secret away too, so it's kept and compared.
+fn reply_to(user: User, db: State, tx: Tx, id: Text, request: Request) -> Reply {
+  var own_db = copy db, own_tx = copy tx
+
+  // allow(lost-edit): only the reply is wanted.
+  serve(user, edit own_db, edit own_tx, id, request) catch failure {
+    match failure {
+      CallError(refusal) => :refused(refusal)
+      error.Error(cause) => :failed(cause)
+    }
+  }
+}
+
+fn saved_shore(db: State, id: Str) -> Shore? {
+  stored = try db.shores.get(id)
+  stored.read(private_rows.read_as(stored.owner))
+}
+
+fn is_on(db: State, id: Str, user_id: Str) -> Bool {
+  saved_shore(db, id) is some(saved) and (saved.keeper_id == user_id or saved.players.has(user_id))
+}
+
+// Someone who isn't on a shore gets just the reply that they would if it didn't exist.
+pub fn outsider_sees_no_shore(
+  user: User,
+  edit db: State,
+  tx: Tx,
+  id: Text,
+  request: Request,
+) -> ProofOnly<Bool> fails nothing {
+  claim result
+
+  if tx.user_id != user.id or is_on(db, id, user.id) { return proof_only(true) }
+
+  before = reply_to(user, db, tx, id, request)
+  db.shores.remove(id)
+  after = reply_to(user, db, tx, id, request)
+  proof_only(identical(before, after))
+}
+
+// Nor does a shore make any difference to a reply about another.
+pub fn shore_changes_no_other_reply(
+  user: User,
+  edit db: State,
+  tx: Tx,
+  id: Text,
+  request: Request,
+  other_id: Str,
+) -> ProofOnly<Bool> fails nothing {
+  claim result
+
+  if id == other_id { return proof_only(true) }
+
+  before = reply_to(user, db, tx, id, request)
+  db.shores.remove(other_id)
+  after = reply_to(user, db, tx, id, request)
+  proof_only(identical(before, after))
+}
+
+// Giving a shore another code changes no reply to anyone but its keeper.
+pub fn code_changes_no_reply(
+  user: User,
+  edit db: State,
+  tx: Tx,
+  id: Text,
+  request: Request,
+  other_code: Text,
+) -> ProofOnly<Bool> fails nothing {
+  claim result
+
+  var saved = saved_shore(db, id) else return proof_only(true)
+  if tx.user_id != user.id or saved.keeper_id == user.id { return proof_only(true) }
+
+  before = reply_to(user, db, tx, id, request)
+  saved.code = other_code
+  db.save(id, saved)
+  after = reply_to(user, db, tx, id, request)
+
+  // The search is too long unless it takes the requests that a player may make one at a time.
+  prove if request is :look { identical(before, after) }
+  prove if request is :leave { identical(before, after) }
+  prove if request is :take_stretch(_) { identical(before, after) }
+  prove if request is :give_up_stretch { identical(before, after) }
+  prove if request is :move_rock(_) { identical(before, after) }
+  proof_only(identical(before, after))
+}
+
+// A child's name changes no reply about a shore, unless they and the caller are both on it.
+pub fn name_changes_no_reply(
+  user: User,
+  edit db: State,
+  tx: Tx,
+  id: Text,
+  request: Request,
+  child_id: Str,
+  other_name: UserName,
+) -> ProofOnly<Bool> fails nothing {
+  claim result
+
+  are_both_on_it = is_on(db, id, user.id) and is_on(db, id, child_id)
+  if tx.user_id != user.id or are_both_on_it { return proof_only(true) }
+
+  before = reply_to(user, db, tx, id, request)
+  db.names.put(child_id, other_name)
+  after = reply_to(user, db, tx, id, request)
+  proof_only(identical(before, after))
+}
