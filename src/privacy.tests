@@ -1,0 +1,105 @@
+// Most of these play a scene twice, changing only a secret, and fail if any route then sends an
+// outsider something different. Unlike the proofs, they find each export by themselves.
+import test_tabs { css }
+import server/scenarios { TestClient, anonymous, wait }
+import server/two_worlds { Worlds }
+import ../share/board { little_cove, put_on }
+import ../share/samples { Sample }
+import ./account { joined, signed_in }
+import ./main { play }
+import ./people { id_of, new_keeper }
+import ./playing { Cove, busy_cove, code_of, watcher }
+import ./shores { make_cove }
+
+with scenarios
+
+// Joining is left out, since the test would hand the outsider the shore's real code.
+fn compare_worlds(scene: concurrent fn(edit Worlds)) {
+  two_worlds.run(play, scene, except: ["POST /_calls/playing/join"])
+}
+
+// The server draws these itself.
+fn screens_of(id: Str) -> List<Text> { ["/", "/shores/{id}", "/shores/{id}/change"] }
+
+test "no route tells a player or an admin the shore's code" {
+  set_time_limit(5m)
+  compare_worlds(worlds => {
+    cove = busy_cove()
+    _ = worlds.secretly(
+      owner: cove.kim,
+      outsiders: [copy cove.ann, watcher(cove.kim, cove.id, "cy"), signed_in("admin")],
+      () => renew_code(cove),
+    )
+    cove.ann.send(Server.rocks.move(cove.id, put_on(1)))
+    cove.bo.send(Server.playing.give_up_stretch(cove.id))
+    _ = cove.ann.post_call(Server.playing.join("BBB-BBB-BBB"))
+    worlds.also_get(screens_of(cove.id))
+  })
+}
+
+// Removing someone who isn't there changes only the code.
+fn renew_code(cove: Cove) -> scenarios.Reply {
+  cove.kim.post_call(Server.supervising.remove_player(cove.id, "nobody"))
+}
+
+test "a new code reaches the keeper's open screen, and no player's" with test_tabs {
+  play(() => {
+    cove = busy_cove()
+    address = "/shores/{cove.id}"
+    (desk, ann, bo) =
+      (cove.kim.open_tab(address), cove.ann.open_tab(address), cove.bo.open_tab(address))
+    cove.kim.send(Server.supervising.remove_player(cove.id, id_of("bo")))
+    ann.click("Put a rock on spot 2")
+    wait(5s)
+    code = code_of(cove.kim, cove.id)
+    expect desk.received_text().contains(code)
+    expect not ann.received_text().contains(code) and not bo.received_text().contains(code)
+  })
+}
+
+test "no route tells an outsider a shore's name, its set-up or its children's names" {
+  set_time_limit(5m)
+  compare_worlds(worlds => {
+    (cove, lee) = (busy_cove(), new_keeper("lee"))
+    _ = make_cove(lee)
+    cove.bo.send(Server.playing.leave(cove.id))
+    _ = worlds.secretly_either(
+      owner: cove.kim,
+      outsiders: [lee, copy cove.bo, anonymous()],
+      () => refit(cove, Plan("Gull Bay", little_cove()), "Cyrus"),
+      () => refit(cove, Plan("Seal Point", Sample.reef.design()), "Cynthia"),
+    )
+    _ = cove.bo.post_call(Server.playing.join("BBB-BBB-BBB"))
+    worlds.also_get(screens_of(cove.id))
+  })
+}
+
+// The keeper changes the shore, and then a new child joins it and moves a rock.
+fn refit(cove: Cove, plan: Plan, child: Str) -> scenarios.Reply {
+  was = cove.kim.send(Server.keeping.plan_of(cove.id))
+  _ = cove.kim.send(Server.keeping.change(cove.id, Edit.of(was, plan)))
+  cy = scenarios.as_user("cy")
+    .with_login(anonymous().post_call(Server.account.join(child, "cy-the-crab", "a-password")))
+  join_and_build(cy, cove.kim, cove.id)
+}
+
+fn join_and_build(child: TestClient, keeper: TestClient, id: Str) -> scenarios.Reply {
+  reply = child.post_call(Server.playing.join(code_of(keeper, id)))
+  child.send(Server.playing.take_stretch(id, 1))
+  child.send(Server.rocks.move(id, put_on(7)))
+  reply
+}
+
+test "no route tells an admin, or a player of the keeper's other shore, that a shore exists" {
+  set_time_limit(5m)
+  compare_worlds(worlds => {
+    cove = busy_cove()
+    made = worlds.secretly(
+      owner: cove.kim,
+      outsiders: [copy cove.ann, signed_in("admin")],
+      () => join_and_build(cove.bo, cove.kim, make_cove(cove.kim)),
+    )
+    cove.ann.send(Server.rocks.move(cove.id, put_on(1)))
+    worlds.also_get(screens_of(made.text_at("")))
+  })
+}
