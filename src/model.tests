@@ -1,0 +1,270 @@
+// A plain model of one shore, written from NOTES.md. It shares no logic with the server.
+import calls { Edit }
+import random
+import sim
+import server/scenarios { TestClient, kill, start }
+import ../share/board { Move, Place, little_cove }
+import ../share/design { Design, StretchCount, Supply }
+import ../share/plan { Plan }
+import ./account { joined }
+import ./keeping
+import ./main { play }
+import ./people { id_of }
+import ./playing { busy_cove, code_of }
+import ./rocks
+import ./shores { ShoreView }
+import ./supervising
+
+with scenarios
+
+// They start as in `busy_cove`, and Cy hasn't joined yet.
+pub type Person = kim | ann | bo | cy
+
+pub table Layout | stretch_count: StretchCount | rocks_each: Supply {
+  usual          | 2                           | 5
+  one_rock_each  | 2                           | 1
+  one_stretch    | 1                           | 5
+  four_stretches | 4                           | 5
+}
+
+pub type Action =
+  | look
+  | join
+  | leave
+  | take_stretch(Int)
+  | give_up_stretch
+  | move_rock(Move)
+  | set_paused(Bool)
+  | start_over
+  | free_stretch(Person)
+  | remove(Person)
+  | redesign(from: Layout, to: Layout)
+  | delete
+
+pub data Step { person: Person, action: Action }
+
+// What someone on the shore sees of it. `stretches` has an item for each Person.
+pub data Sight {
+  players: List<Person> = [:ann, :bo],
+  stretches: List<Int?> = [none, some(0), some(1), none],
+  piles: List<Int> = List.filled(8, 0),
+  is_paused: Bool = false,
+  diary: List<(Person, Move)> = [],
+}
+
+pub type Outcome = done | refused | saw(Sight)
+
+pub data Model {
+  sight: Sight = Sight {},
+  layout: Layout = :usual,
+  is_code_known: Bool = true,
+  is_deleted: Bool = false,
+}
+
+pub fn Model.apply(edit self, step: Step) -> Outcome {
+  Step { person, action } = step
+  is_keeper = person is :kim
+  is_on_shore = is_keeper or @sight.players.has(person)
+  if @is_deleted or not (is_on_shore or action is :join) { return :refused }
+
+  match action {
+    :look => return :saw(@sight)
+    :join if @is_code_known => if not is_on_shore { @sight.players.push(person) }
+    :leave if not is_keeper => @take_off(person)
+    :take_stretch(stretch) if @may_take(person, stretch) => @sight.stretches[Int(person)] = stretch
+    :give_up_stretch => @sight.stretches[Int(person)] = none
+    :move_rock(move) => return @move_rock(person, move)
+    :set_paused(is_paused) if is_keeper => @sight.is_paused = is_paused
+    :start_over if is_keeper => @clear()
+    :free_stretch(player) if is_keeper => @sight.stretches[Int(player)] = none
+    :remove(player) if is_keeper => {
+      @take_off(player)
+      @is_code_known = false
+    }
+    :redesign(from, to) if is_keeper and from == @layout => @redesign(to)
+    :delete if is_keeper => @is_deleted = true
+    else => return :refused
+  }
+
+  :done
+}
+
+fn Model.may_take(self, person: Person, stretch: Int) -> Bool {
+  0 <= stretch < @layout.stretch_count
+    and @sight.stretches[Int(person)] is none
+    and not @sight.stretches.has(some(stretch))
+}
+
+fn Model.take_off(edit self, person: Person) {
+  @sight.players.retain(player => player != person)
+  @sight.stretches[Int(person)] = none
+}
+
+fn Model.clear(edit self) {
+  @sight.piles.fill(0)
+  @sight.diary.clear()
+}
+
+fn is_within_supply(piles: [Int], layout: Layout) -> Bool {
+  width = 8 / layout.stretch_count
+  List
+    .filled_by(layout.stretch_count, i => piles[i * width..(i + 1) * width].sum())
+    .all(out => out <= layout.rocks_each)
+}
+
+fn Model.move_rock(edit self, person: Person, move: Move) -> Outcome {
+  own = @sight.stretches[Int(person)] else return :refused
+  if @sight.is_paused or move.from == move.to { return :refused }
+
+  var piles = copy @sight.piles
+  for (place, change) in [(move.from, -1), (move.to, 1)] {
+    :spot(spot) = place else continue
+    if spot / (8 / @layout.stretch_count) != own { return :refused }
+    piles[spot] += change
+  }
+
+  if not (piles.all(pile => 0 <= pile <= 4) and is_within_supply(piles, @layout)) {
+    return :refused
+  }
+
+  @sight.piles = piles
+  @sight.diary.insert(0, (person, move))
+  @sight.diary.truncate(20)
+  :done
+}
+
+fn Model.redesign(edit self, layout: Layout) {
+  if layout.stretch_count != @layout.stretch_count or not is_within_supply(@sight.piles, layout) {
+    @clear()
+  }
+
+  for edit stretch in @sight.stretches {
+    if (stretch else 0) >= layout.stretch_count { stretch = none }
+  }
+
+  @layout = layout
+}
+
+// The same shore on the real server. `code` is the one that the children were last told.
+pub data RealShore { id: Text, code: Text, clients: List<TestClient>, user_ids: List<Text> }
+
+pub fn real_shore() -> RealShore {
+  cove = busy_cove()
+  RealShore {
+    id: cove.id,
+    code: code_of(cove.kim, cove.id),
+    clients: [copy cove.kim, copy cove.ann, copy cove.bo, joined("cy")],
+    user_ids: Person.all.map(person => id_of(person.name)),
+  }
+}
+
+// A change that panics or breaks one of `State.rules` doesn't count as a refusal.
+pub fn RealShore.apply(self, step: Step) -> Outcome {
+  @send(@clients[Int(step.person)], step.action) catch e {
+    expect e.kind is :invalid | :forbidden | :not_found or e.code == "changed_elsewhere"
+    :refused
+  }
+}
+
+fn RealShore.send(self, client: TestClient, action: Action) -> Outcome {
+  match action {
+    :look => return :saw(sight_of(client.send(Server.shores.one(@id))))
+    :join => _ = client.send(Server.playing.join(@code))
+    :leave => client.send(Server.playing.leave(@id))
+    :take_stretch(stretch) => client.send(Server.playing.take_stretch(@id, stretch))
+    :give_up_stretch => client.send(Server.playing.give_up_stretch(@id))
+    :move_rock(move) => client.send(Server.rocks.move(@id, move))
+    :set_paused(is_paused) => client.send(Server.supervising.set_paused(@id, is_paused))
+    :start_over => client.send(Server.supervising.start_over(@id))
+    :free_stretch(who) => client.send(Server.supervising.free_stretch(@id, @user_ids[Int(who)]))
+    :remove(who) => client.send(Server.supervising.remove_player(@id, @user_ids[Int(who)]))
+    :redesign(from, to) =>
+      _ = client.send(Server.keeping.change(@id, Edit.of(from.plan(), to.plan())))
+    :delete => client.send(Server.supervising.delete(@id))
+  }
+
+  :done
+}
+
+fn Layout.plan(self) -> Plan {
+  Plan("Little Cove", Design {
+    ..little_cove(),
+    stretch_count: @stretch_count,
+    rocks_each: @rocks_each,
+  })
+}
+
+fn sight_of(shown: ShoreView) -> Sight {
+  Sight {
+    players: shown.players.filter(it => not it.is_keeper).map(it => named(it.name)),
+    stretches: Person.all.map(
+      person => shown.players.first_where(it => it.name == person.name)?.stretch
+    ),
+    piles: List.filled_by(8, spot => Int(shown.board.rocks.count(rock => rock == spot))),
+    is_paused: shown.is_paused,
+    diary: shown.diary.map(entry => (named(entry.player), entry.move)),
+  }
+}
+
+fn named(name: Str) -> Person {
+  Person.from_name(name) else panic("nobody else has an account")
+}
+
+// Most steps are ones that have a chance of being accepted, so that a run gets somewhere.
+pub fn Model.random_step(self, edit rng: random.Rng) -> Step {
+  person = Person.all[rng.below(4)]
+  boss = if rng.below(4) == 0 { person } else { Person.kim }
+  match rng.below(30) {
+    0..=2 => Step { person, action: :join }
+    3 => Step { person, action: :leave }
+    4..=8 => Step { person, action: :take_stretch(rng.below(@layout.stretch_count + 1)) }
+    9 => Step { person, action: :give_up_stretch }
+    10..=11 => Step { person: boss, action: :set_paused(rng.below(4) == 0) }
+    12 => Step { person: boss, action: :start_over }
+    13 => Step { person: boss, action: :free_stretch(Person.all[rng.below(4)]) }
+    14 => Step { person: boss, action: :remove(Person.all[rng.below(4)]) }
+    15 => Step { person: boss, action: :redesign(@layout, Layout.all[rng.below(4)]) }
+    else => {
+      move = Move { from: @random_place(person, edit rng), to: @random_place(person, edit rng) }
+      Step { person, action: :move_rock(move) }
+    }
+  }
+}
+
+fn Model.random_place(self, person: Person, edit rng: random.Rng) -> Place {
+  first_spot = (@sight.stretches[Int(person)] else 0) * 8 / @layout.stretch_count
+  match rng.below(10) {
+    0..=3 => :bucket
+    4 => :spot(rng.below(9))
+    else => :spot(first_spot + rng.below(2))
+  }
+}
+
+test "the server accepts and saves just what the model does, even across a crash" (seed: sim.Seed) {
+  set_time_limit(2m)
+  play(() => {
+    var rng = random.new(seed), model = Model {}, real = real_shore()
+    for turn in 0..80 {
+      step = model.random_step(edit rng)
+      expect (step, real.apply(step)) == (step, model.apply(step))
+      if turn == 50 {
+        kill()
+        start([])
+      }
+
+      // Now and then, the keeper reads the code out again.
+      if turn % 10 == 0 {
+        real.code = code_of(real.clients[0], real.id)
+        model.is_code_known = true
+      }
+
+      look = Step { person: Person.all[turn % 4], action: :look }
+      expect (step, real.apply(look)) == (step, model.apply(look))
+    }
+
+    for person in [Person.ann, :bo, :cy, :kim, :kim] {
+      ending = Step { person, action: :delete }
+      expect (ending, real.apply(ending)) == (ending, model.apply(ending))
+    }
+  })
+}
