@@ -1,8 +1,8 @@
-import tasks
+import sim
 import test_tabs { css }
 import server/scenarios { TestClient, becomes_true }
 import ./account { joined }
-import ./main { play }
+import ./main { play, race }
 import ./people { new_keeper }
 import ./shores { ShoreView, make_cove }
 
@@ -78,13 +78,13 @@ test "nobody gets a second stretch, someone else's, or one that isn't there" {
   })
 }
 
-test "four players grab the same stretch at once, and one gets it" {
+test "four players grab the same stretch at once, and one gets it" (seed: sim.Seed) {
   play(() => {
     kim = new_keeper("kim")
     id = make_cove(kim)
     players = ["ann", "bo", "cy", "di"].map(name => watcher(kim, id, name))
     simulate(only: [], () => {
-      replies = tasks.map_index(4, i => players[i].post_call(Server.playing.take_stretch(id, 0)))
+      replies = race(seed, 4, i => players[i].post_call(Server.playing.take_stretch(id, 0)))
       expect replies.map(reply => Int(reply.status())).sorted() == [200, 400, 400, 400]
     })
   })

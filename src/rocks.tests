@@ -1,9 +1,9 @@
-import tasks
+import sim
 import test_tabs { css }
 import server/scenarios { anonymous, becomes_true, kill, start, wait }
 import ../share/board { put_on, take_from }
 import ./account { joined }
-import ./main { play }
+import ./main { play, race }
 import ./playing { busy_cove, watcher }
 
 with scenarios
@@ -56,11 +56,11 @@ test "nobody else can move the rocks in Ann's stretch" {
   })
 }
 
-test "neighbors who build at once lose no moves, and get no extra rocks" {
+test "neighbors who build at once lose no moves, and get no extra rocks" (seed: sim.Seed) {
   play(() => {
     cove = busy_cove()
     simulate(only: [], () => {
-      replies = tasks.map_index(16, i => {
+      replies = race(seed, 16, i => {
         call = Server.rocks.move(cove.id, put_on(i % 8))
         if i % 8 < 4 { cove.ann.post_call(call) } else { cove.bo.post_call(call) }
       })
