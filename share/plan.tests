@@ -19,3 +19,15 @@ test "a row can be pasted, but has to be whole numbers in range, and of the righ
   expect read_tides("1 ".repeat(24)) is not none
     and read_tides("1 ".repeat(each(0, 23, 25))) is none
 }
+
+test "a shore has up to 10 creatures, 8 stretches and 20 rocks in each" {
+  expect [0, 1, 8, 9].filter(count => StretchCount.of(count) is not none) == [1, 8]
+  expect [0, 1, 20, 21].filter(count => Supply.of(count) is not none) == [1, 20]
+
+  cove = Plan("Cove", Sample.cove.design())
+  accepted = [0, 1, 10, 11].filter(count => {
+    Plan { ..cove, creatures: List.filled(count, cove.creatures[0]) }.design() is not none
+  })
+
+  expect accepted == [1, 10]
+}

@@ -1,11 +1,11 @@
 // Most of these play a scene twice, changing only a secret, and fail if any route then sends an
 // outsider something different. Unlike the proofs, they find each export by themselves.
 import test_tabs { css }
-import server/scenarios { TestClient, anonymous, wait }
+import server/scenarios { Reply, TestClient, anonymous, as_user, wait }
 import server/two_worlds { Worlds }
 import ../share/board { little_cove, put_on }
 import ../share/samples { Sample }
-import ./account { joined, signed_in }
+import ./account { UserName, signed_in }
 import ./main { play }
 import ./people { id_of, new_keeper }
 import ./playing { Cove, busy_cove, code_of, watcher }
@@ -38,7 +38,7 @@ test "no route tells a player or an admin the shore's code" {
 }
 
 // Removing someone who isn't there changes only the code.
-fn renew_code(cove: Cove) -> scenarios.Reply {
+fn renew_code(cove: Cove) -> Reply {
   cove.kim.post_call(Server.supervising.remove_player(cove.id, "nobody"))
 }
 
@@ -75,15 +75,17 @@ test "no route tells an outsider a shore's name, its set-up or its children's na
 }
 
 // The keeper changes the shore, and then a new child joins it and moves a rock.
-fn refit(cove: Cove, plan: Plan, child: Str) -> scenarios.Reply {
+fn refit(cove: Cove, plan: Plan, child: UserName) -> Reply {
   was = cove.kim.send(Server.keeping.plan_of(cove.id))
   _ = cove.kim.send(Server.keeping.change(cove.id, Edit.of(was, plan)))
-  cy = scenarios.as_user("cy")
-    .with_login(anonymous().post_call(Server.account.join(child, "cy-the-crab", "a-password")))
-  join_and_build(cy, cove.kim, cove.id)
+  join_and_build(new_child(child, "cy-the-crab"), cove.kim, cove.id)
 }
 
-fn join_and_build(child: TestClient, keeper: TestClient, id: Str) -> scenarios.Reply {
+fn new_child(name: UserName, username: Str) -> TestClient {
+  as_user("cy").with_login(anonymous().post_call(Server.account.join(name, username, "a-password")))
+}
+
+fn join_and_build(child: TestClient, keeper: TestClient, id: Str) -> Reply {
   reply = child.post_call(Server.playing.join(code_of(keeper, id)))
   child.send(Server.playing.take_stretch(id, 1))
   child.send(Server.rocks.move(id, put_on(7)))
@@ -102,4 +104,25 @@ test "no route tells an admin, or a player of the keeper's other shore, that a s
     cove.ann.send(Server.rocks.move(cove.id, put_on(1)))
     worlds.also_get(screens_of(made.text_at("")))
   })
+}
+
+// Joining has to say that a username is taken, and these outsiders know the password to sign in
+// with.
+test "no route tells a child's username to their keeper, or to the other players" {
+  set_time_limit(5m)
+  two_worlds.run(
+    play,
+    worlds => {
+      cove = busy_cove()
+      cove.bo.send(Server.playing.leave(cove.id))
+      _ = worlds.secretly_either(
+        owner: signed_in("admin"),
+        outsiders: [copy cove.kim, copy cove.ann],
+        () => join_and_build(new_child("Cy", "whelk"), cove.kim, cove.id),
+        () => join_and_build(new_child("Cy", "winkle"), cove.kim, cove.id),
+      )
+      worlds.also_get(screens_of(cove.id))
+    },
+    except: ["POST /_calls/account/join", "POST /_calls/account/sign_in"],
+  )
 }

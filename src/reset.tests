@@ -1,5 +1,5 @@
 import test_tabs { css, open_tab }
-import server/scenarios { anonymous }
+import server/scenarios { anonymous, day, move_clock }
 import ./account { joined, sign_in_by_form, signed_in }
 import ./main { play }
 import ./people { id_of, new_keeper }
@@ -52,5 +52,20 @@ test "a lost code can be replaced, but a disabled account gets none" with scenar
     admin.send(Server.people.set_disabled(id, true))
     expect admin.send(Server.reset.new_code(id)) fails e
       and e.message == "That account is disabled. Enable it first."
+  })
+}
+
+test "a code ends the old password at once, and lasts for a week" with scenarios {
+  play(() => {
+    (_, _, admin) = (joined("ann"), joined("bo"), signed_in("admin"))
+    codes = ["ann", "bo"].map(name => admin.send(Server.reset.new_code(id_of(name))))
+    expect anonymous().send(Server.account.sign_in("ann", "a-password")) fails e
+      and e.message == "Those details don't match an account."
+
+    move_clock(day * 7 - 1m)
+    anonymous().send(Server.reset.set_password(codes[0], "another-password"))
+    move_clock(2m)
+    expect anonymous().send(Server.reset.set_password(codes[1], "another-password")) fails e
+      and e.kind is :invalid
   })
 }

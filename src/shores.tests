@@ -5,7 +5,8 @@ import ../share/plan { Plan }
 import ./account { joined, signed_in }
 import ./keeping
 import ./main { play }
-import ./people { new_keeper }
+import ./people { id_of, new_keeper }
+import ./supervising
 
 with scenarios
 
@@ -40,5 +41,17 @@ test "a shore is closed to strangers, other keepers and admins" {
       expect outsider.send(Server.shores.one(id)) fails e and e.kind is :not_found
       expect outsider.send(Server.shores.mine()).is_empty()
     }
+  })
+}
+
+test "a keeper who is made a player keeps their shore, but can't make another" {
+  play(() => {
+    kim = new_keeper("kim")
+    id = make_cove(kim)
+    signed_in("admin").send(Server.people.set_role(id_of("kim"), :player))
+    expect make_cove(kim) fails e and e.kind is :forbidden
+    kim.send(Server.supervising.set_paused(id, true))
+    kept = kim.send(Server.shores.one(id))
+    expect kept.is_paused and kept.code is not none
   })
 }

@@ -119,3 +119,10 @@ test "the ground and a rock on it are drawn at their heights" {
   rock = tab.attribute(css(".rock"), "transform") else ""
   expect rock.starts_with("translate(252.6") and rock.ends_with(" 312)")
 }
+
+test "the practice shore saves nothing" {
+  tab = open_tab("/practice")
+  build_wall(tab, 3)
+  tab.reload()
+  expect tab.count(css(".rock")) == 0 and tab.is_visible("3 of 3 rocks in your bucket")
+}
