@@ -15,13 +15,17 @@ The brief leaves these open. Each says what the app does until the owner decides
 - The sea reaches a hollow only over ground lower than the tide. Rocks count as ground, and ground that's level with the tide keeps the sea out.
 - A stranded pool never stands above its lowest rim.
 - Water never rises anywhere that the sea can't reach.
-- No creature lives where it would be dry for longer than it can bear.
+- A wall traps water. A pool is full to its rim in the first hour that it's stranded, and from the second it sinks at the weather's rate.
+- No creature lives where it would be dry for longer than it can bear, and each lives everywhere else.
 
-### Rocks
+### Rocks and players
 - Players move rocks only within their own stretch.
 - A stretch never has more rocks out than its supply, and a pile is never more than four high.
 - A stretch has at most one player, and a player has at most one stretch of a shore.
+- Only a shore's players and its keeper tend its stretches.
+- A shore has at most 40 players, besides its keeper. Those without a stretch watch.
 - No player moves a rock while the keeper has paused the shore.
+- The diary has a shore's latest 20 moves, with the names of whoever made them, even if they've left. Nobody can rewrite it, and it's only emptied when the keeper puts every rock back.
 
 ### Who may see and do what
 - **A visitor** can create an account, sign in, and play on the practice shore, which saves nothing.
@@ -31,14 +35,11 @@ The brief leaves these open. Each says what the app does until the owner decides
 
 ## Other rules
 - The day repeats, so a pool or a dry spell carries on past midnight.
-- A pool is full to its rim in the first hour that it's stranded, and starts to sink in the second.
 - A shore has 8 to 48 spots, 1 to 10 creatures and 1 to 8 stretches, which share the spots as evenly as they can. Heights and tides are whole numbers from 0 to 12, and each stretch gets the same 1 to 20 rocks.
 - Nothing checks that the homes that a keeper asks for can all be found.
 - The picture shows only the creature on each spot that needs water the most. The list of hollows describes each by its deepest spot.
-- Up to 40 players can join a shore. Those without a stretch watch.
 - Rocks belong to the stretch, and stay when its player goes. A player who gives one up can take any that's free.
 - Changing a shore's ground or its number of stretches, or lowering the supply below what a stretch has out, puts every rock back and empties the diary. A player whose stretch is gone is left watching.
 - Removing a player gives the shore a new code. A code ignores case, spaces and hyphens.
-- The diary has a shore's latest 20 moves, with the names of whoever made them, even if they've left.
 - A keeper who is made a player keeps the shores that they have, but can't make more.
 - A password code works once, within a week. Making one ends the old password and any earlier code.

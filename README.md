@@ -12,24 +12,43 @@ NOTES.md has the rules and the open questions. share/ has the game, which both s
 
 ## How sure we are
 
-**Proved for every shore, tide and hour** (share/water.stet and habitat.stet):
+**Proved for every shore, tide and hour** (share/water.stet, habitat.stet, board.stet and diary.stet):
 - Where all the ground on the way is lower than the tide, the water is at the tide's level. Anywhere else it never rises, and behind a wall that no tide tops it's always dry.
 - A pool is level, and is no higher than either of its rims.
-- A spot is never judged to suit a creature that would be dry there for longer than it can bear.
+- A wall traps water. When the sea leaves, a pool is full to the top of the highest wall on its seaward side, and each hour after that it sinks by just the weather's rate, until it's dry.
+- A creature lives on every spot that's never dry for longer than it can bear, and on no other. That holds for a spot's residents and for a creature's list of homes.
+- The score, each stretch's count of homes, and the gains in the diary count just those homes.
+- A move shifts one rock as asked. It's allowed exactly when it takes a rock that's there to another place in the same stretch, or its bucket, that has room.
+- A changed shore keeps its rocks, unless the ground or the number of stretches differs, or a stretch would have too many out.
 
-**Proved for every change that the server can make** (src/state.stet), trusting Stet's store:
-- A player changes only the piles in their own stretch, and none while the shore is paused. The one exception is that the keeper can put every rock back. Which spots make up each stretch is only tested.
-- Only a keeper or an admin makes a shore, and only its own keeper changes its set-up, pauses it or deletes it.
-- Nobody puts someone else on a shore or a stretch, and only the keeper takes someone else off.
+These proofs stop at the values that the page is given. How it draws them is only tested, and so are the rate of each kind of weather and how spots are grouped into hollows. Which spots make up a stretch is tested for every size of shore.
 
-**Checked whenever a shore changes,** by its types: no stretch has more rocks out than its supply, no pile is over four high, and no stretch has two players.
+**Proved for every change that the server can make** (src/state.stet), trusting Stet's store. Each is checked as a change is saved too, and no change skips the proofs.
+- A player changes only the piles in their own stretch, and none while the shore is paused. The one exception is that the keeper can put every rock back.
+- Only a keeper or an admin makes a shore, and only its own keeper changes its set-up or its code, pauses it or deletes it.
+- Nobody puts someone else on an existing shore or one of its stretches, and only the keeper takes someone else off. Nobody sets someone else's name.
+- Only a shore's players and its keeper tend its stretches. It has at most 40 players, and nobody is on it twice. A release won't start on saved shores that break these three.
+- Each move adds one entry to the diary, with its player's name, its time and the move that was made, and keeps the latest 19 others as they were. The only other change to a diary is that it's emptied when the keeper puts every rock back.
+
+That a new shore starts with no players, rocks or diary is only tested.
+
+**Proved of the server's replies** (src/rocks.stet, playing.stet, shores.stet and privacy.stet), trusting the sign-in to say who is calling:
+- The server's own checks let through every allowed move on a shore that isn't paused, and let anyone on a shore who has no stretch take a free one. What's saved is what they asked for.
+- Joining lets someone onto only the shore whose code they gave. How codes are compared is only tested.
+- Someone who isn't on a shore gets just the reply that they would if it didn't exist, whether they ask about that shore or another.
+- No reply to anyone but its keeper depends on a shore's code. No reply about a shore depends on the name on a child's account, unless the child and the caller are both on it. The diary does keep the names of those who've left.
+- Someone's list of shores has only those that they're on, each just as they'd see it by itself.
+
+The proofs about secrets cover refusals too, but only for the exports in privacy.stet's `Request`: all those that take a shore's id, apart from removing a player. They're about one reply, so they'd miss a change that copied a secret to where a later reply shows it. None of these proofs covers timing, or a call that panics.
+
+**Checked whenever a shore changes,** by its types: no stretch has more rocks out than its supply, no pile is over four high, and no stretch has two players. It's proved that an allowed move passes the first two.
 
 **Only tested:**
-- That pools hold their water and sink at the weather's rate, which is compared with a slow model.
-- That creatures get every home that suits them, and the scores, the lists and the diary.
-- That a fair move is accepted, and that each ready-made shore can be won.
-- That outsiders can't see a shore, players its code, or anyone but admins whose username is whose. The compiler also limits which functions can open a saved shore.
-- Accounts, people acting at once, lost replies, restarts, and all that the page shows.
+- That no route at all gives a player the code, or gives an outsider a shore's name, set-up, rocks or children, or that it exists. Nor does any but an admin's show whose username is whose. These tests play a scene in two worlds and compare every reply, and they find new exports by themselves. They leave out joining with the real code, and creating or signing in to the secret account. The compiler also limits which functions can open a saved shore.
+- That every other valid request is accepted and does what it should, which is compared with a plain model over 128 random games. That removing a player changes the code.
+- That people who act at once get what they would by taking turns. The gate makes about 2,000 runs, of eleven kinds of clash.
+- That each ready-made shore can be won.
+- Accounts, roles, lost replies, restarts, and all that the page shows.
 
 ## Stet's parts
 The page uses the look, data_table, dialog, menus, tabs, toasts, tooltips, relative_time, avatar and icons. It leaves out:

@@ -15,7 +15,7 @@ import ./state { State, UserName }
 import ./supervising
 
 // The exports that take a shore's id, with their other arguments. Add a case for each new one.
-// `remove_player` is left to access.tests, since it draws a random code.
+// `remove_player` is left to privacy.tests, since it draws a random code.
 pub type Request =
   | look
   | read_plan
