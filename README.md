@@ -32,7 +32,7 @@ These proofs stop at the values that the page is given. How it draws them is onl
 
 That a new shore starts with no players, rocks or diary is only tested.
 
-**Proved of the server's replies** (src/rocks.stet, playing.stet, shores.stet and privacy.stet), trusting the sign-in to say who is calling:
+**Proved of the server's replies** (src/accepting.stet, privacy.stet and shores.stet), trusting the sign-in to say who is calling:
 - The server's own checks let through every allowed move on a shore that isn't paused, and let anyone on a shore who has no stretch take a free one. What's saved is what they asked for.
 - Joining lets someone onto only the shore whose code they gave. How codes are compared is only tested.
 - Someone who isn't on a shore gets just the reply that they would if it didn't exist, whether they ask about that shore or another.

@@ -145,6 +145,16 @@ pub proof fn survey_follows_the_water(board: Board, spot: Int, hour: Hour) {
 proof fn suits_whoever_can_live_there(board: Board, spot: Int, creature: Creature) {
   require 0 <= spot < board.design.ground.size
   claim survey(board)[spot].suits(creature) == can_live_at(board, spot, creature)
+
+  spec wet = survey(board)[spot].wet_by_hour
+  prove every hour in 0..24 { wet[hour] == is_covered(board, spot, hour) } by {
+    survey_follows_the_water(board, spot, hour)
+  }
+
+  prove every hour in 0..24 {
+    (wait_for_water(wet, hour) <= creature.dry_hours)
+      == any wait in 0..=creature.dry_hours { is_covered(board, spot, (hour + wait) % 24) }
+  }
 }
 
 // A spot's residents are all the creatures that can live there, and no others.

@@ -2,18 +2,11 @@
 import calls
 import server/backend { Tx, User }
 import ./access
-import ./codes
 import ./shore { max_players }
 import ./state { State }
 
 // Returns the shore's id. Joining twice is harmless.
 export mutation join(_: User, edit db: State, edit tx: Tx, code: Text) -> Text {
-  claim if succeeds {
-    db.shores.differs_only_at((old db).shores, result)
-      and access.shore_for(db, tx.user_id, result) is some(now)
-      and codes.index_key(now.code) == codes.index_key(code)
-  }
-
   (id, found) = access.shore_with_code(db, code)
   if found.admits(tx.user_id) { return id }
   if found.players.size >= max_players {
@@ -33,14 +26,6 @@ export mutation leave(_: User, edit db: State, edit tx: Tx, id: Text) {
 }
 
 export mutation take_stretch(_: User, edit db: State, edit tx: Tx, id: Text, stretch: Int) {
-  claim succeeds
-    == (access.shore_for(old db, tx.user_id, id) is some(was)
-      and 0 <= stretch < was.board.design.stretch_count
-      and every tender, tended in was.stretches { tender != tx.user_id and tended != stretch })
-  claim if succeeds {
-    access.shore_for(db, tx.user_id, id) is some(now) and now.stretches.get(tx.user_id) == stretch
-  }
-
   var saved = access.visible_shore(db, tx.user_id, id)
   if saved.stretches.has(tx.user_id) { fail calls.invalid("You already tend a stretch here.") }
   if not (0 <= stretch < saved.board.design.stretch_count) {

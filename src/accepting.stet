@@ -1,0 +1,54 @@
+// A server that refused everything would keep `State.rules`. These prove which calls it accepts,
+// and what they save. Nothing calls this code. The claims aren't on the mutations themselves, since
+// the proofs of the rules would then know only what those claims say.
+import server/backend { Tx, User }
+import ../share/board { Move }
+import ../share/diary
+import ./access
+import ./codes
+import ./playing
+import ./rocks
+import ./state { State }
+
+pub fn accepts_fair_move(user: User, edit db: State, edit tx: Tx, id: Text, wanted: Move) {
+  spec before = access.shore_for(old db, (old tx).user_id, id)
+  claim succeeds
+    == (before is some(was)
+      and not was.is_paused
+      and was.stretches.get(tx.user_id) is some(own)
+      and was.board.is_fair(own, wanted))
+
+  // What's saved is the move that was asked for, with the homes that it won and lost.
+  claim if succeeds {
+    before is some(was)
+      and access.shore_for(db, tx.user_id, id) is some(now)
+      and now.board.differs_by(was.board, wanted)
+      and now.diary.first() is some(newest)
+      and newest.move == wanted
+      and newest.gains == diary.gains(was.board, now.board)
+  }
+
+  rocks.move(user, edit db, edit tx, id, wanted)
+}
+
+pub fn gives_free_stretch(user: User, edit db: State, edit tx: Tx, id: Text, stretch: Int) {
+  claim succeeds
+    == (access.shore_for(old db, tx.user_id, id) is some(was)
+      and 0 <= stretch < was.board.design.stretch_count
+      and every tender, tended in was.stretches { tender != tx.user_id and tended != stretch })
+  claim if succeeds {
+    access.shore_for(db, tx.user_id, id) is some(now) and now.stretches.get(tx.user_id) == stretch
+  }
+
+  playing.take_stretch(user, edit db, edit tx, id, stretch)
+}
+
+pub fn joins_only_by_code(user: User, edit db: State, edit tx: Tx, code: Text) -> Text {
+  claim if succeeds {
+    db.shores.differs_only_at((old db).shores, result)
+      and access.shore_for(db, tx.user_id, result) is some(now)
+      and codes.index_key(now.code) == codes.index_key(code)
+  }
+
+  playing.join(user, edit db, edit tx, code)
+}
