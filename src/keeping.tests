@@ -1,5 +1,5 @@
 import test_tabs { css }
-import server/scenarios { becomes_true }
+import server/scenarios { becomes_true, wait }
 import ../share/board { little_cove, put_on }
 import ./main { play }
 import ./people { new_keeper }
@@ -10,6 +10,7 @@ with scenarios
 
 const heights = "Heights, from the sea to the cliff"
 const levels = "Levels for each hour, from midnight"
+const warning = "Saving this puts everyone's rocks back in their buckets."
 
 test "a keeper types in a shore, and is told of a mistake on the way" with test_tabs {
   play(() => {
@@ -79,13 +80,34 @@ test "a keeper is warned before rocks go back, and a player whose stretch goes i
     cove = busy_cove()
     cove.bo.send(Server.rocks.move(cove.id, put_on(5)))
     tab = cove.kim.open_tab("/shores/{cove.id}/change")
-    warning = "Saving this puts everyone's rocks back in their buckets."
     expect not tab.is_visible(warning)
     tab.type("Stretches", "1")
     expect tab.is_visible(warning)
     tab.click("Save shore")
     expect tab.texts(css(".crew b")) == ["ann", "bo"]
     expect tab.texts(css(".crew small")) == ["5 homes, 5 rocks left", "Watching"]
+  })
+}
+
+test "a change that gave no warning is stopped if a late rock means that all would go back"
+    with test_tabs {
+  play(() => {
+    cove = busy_cove()
+    cove.ann.send(Server.rocks.move(cove.id, put_on(1)))
+    cove.bo.send(Server.rocks.move(cove.id, put_on(5)))
+    tab = cove.kim.open_tab("/shores/{cove.id}/change")
+    tab.type("Rocks for each", "1")
+    expect not tab.is_visible(warning)
+
+    tab.set_network(:late_request(2s))
+    tab.click("Save shore")
+    cove.bo.send(Server.rocks.move(cove.id, put_on(5)))
+    wait(10s)
+    expect cove.now().board.rocks == [1, 5, 5] and tab.is_visible(warning)
+
+    tab.set_network(:ok)
+    tab.click("Save shore")
+    expect cove.now().board.rocks.is_empty() and cove.now().board.design.rocks_each == 1
   })
 }
 
