@@ -39,7 +39,7 @@ That a new shore starts with no players, rocks or diary is only tested.
 - No reply to anyone but its keeper depends on a shore's code. No reply about a shore depends on the name on a child's account, unless the child and the caller are both on it. The diary does keep the names of those who've left.
 - Someone's list of shores has only those that they're on, each just as they'd see it by itself.
 
-The proofs about secrets cover refusals too, but only for the exports in privacy.stet's `Request`: all those that take a shore's id, apart from removing a player. They're about one reply, so they'd miss a change that copied a secret to where a later reply shows it. None of these proofs covers timing, or a call that panics.
+The proofs about secrets cover refusals too, but only for the exports in requests.stet's `Request`: all those that take a shore's id, apart from removing a player. They're about one reply, so they'd miss a change that copied a secret to where a later reply shows it. None of these proofs covers timing, or a call that panics.
 
 **Checked whenever a shore changes,** by its types: no stretch has more rocks out than its supply, no pile is over four high, and no stretch has two players. It's proved that an allowed move passes the first two.
 

@@ -1,5 +1,5 @@
 // How a keeper makes a shore, and changes it.
-import calls { Edit }
+import calls { Edit, Seen }
 import server/backend { After, Tx, User }
 import ../share/board { Board }
 import ../share/design { Design, max_creatures }
@@ -36,10 +36,19 @@ export query plan_of(user: User, db: State, id: Text) -> Plan {
   Plan(saved.name, saved.board.design)
 }
 
-export mutation change(_: User, edit db: State, edit tx: Tx, id: Text, edited: Edit<Plan>) -> Plan {
+// `is_warned` is whether the keeper's screen said that this would put every rock back.
+export mutation change(
+  _: User,
+  edit db: State,
+  edit tx: Tx,
+  id: Text,
+  is_warned: Seen<Bool>,
+  edited: Edit<Plan>,
+) -> Plan {
   var saved = access.kept_shore(db, tx.user_id, id)
   typed = edited.over(Plan(saved.name, saved.board.design))
   planned = design_of(typed)
+  _ = is_warned
   saved.name = typed.name
   saved.redesign(planned)
   db.save(id, saved)

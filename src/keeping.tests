@@ -51,7 +51,9 @@ test "a keeper draws the ground in one stroke" with test_tabs {
 
 fn redesign(cove: Cove, shore: Design) {
   was = cove.kim.send(Server.keeping.plan_of(cove.id))
-  _ = cove.kim.send(Server.keeping.change(cove.id, Edit.of(was, Plan(was.name, shore))))
+  _ = cove.kim.send(
+    Server.keeping.change(cove.id, Seen.of(true), Edit.of(was, Plan(was.name, shore)))
+  )
 }
 
 test "rocks stay through a change, unless their ground, stretch or supply goes" {
@@ -115,10 +117,12 @@ test "a change is refused from a player, from a form that's behind, or with no c
   play(() => {
     cove = busy_cove()
     was = cove.kim.send(Server.keeping.plan_of(cove.id))
-    renaming = Server.keeping.change(cove.id, Edit.of(was, Plan { ..was, name: "Mine" }))
+    renaming =
+      Server.keeping.change(cove.id, Seen.of(false), Edit.of(was, Plan { ..was, name: "Mine" }))
     expect cove.ann.send(renaming) fails e and e.kind is :forbidden
 
-    emptying = Server.keeping.change(cove.id, Edit.of(was, Plan { ..was, creatures: [] }))
+    emptying =
+      Server.keeping.change(cove.id, Seen.of(false), Edit.of(was, Plan { ..was, creatures: [] }))
     expect cove.kim.send(emptying) fails e and e.message == "A shore needs from 1 to 10 creatures."
     redesign(cove, Design { ..little_cove(), weather: :misty })
     expect cove.kim.send(renaming) fails e and e.code == "changed_elsewhere"

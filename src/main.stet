@@ -14,6 +14,7 @@ import server/private_rows
 import server/saved_state
 import ./accepting
 import ./access
+import ./lasting
 import ./people
 import ./playing
 import ./privacy

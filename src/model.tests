@@ -1,5 +1,5 @@
 // A plain model of one shore, written from NOTES.md. It shares no logic with the server.
-import calls { Edit }
+import calls { Edit, Seen }
 import random
 import sim
 import server/scenarios { TestClient, kill, start }
@@ -179,7 +179,7 @@ fn RealShore.send(self, client: TestClient, action: Action) -> Outcome {
     :free_stretch(who) => client.send(Server.supervising.free_stretch(@id, @user_ids[Int(who)]))
     :remove(who) => client.send(Server.supervising.remove_player(@id, @user_ids[Int(who)]))
     :redesign(from, to) =>
-      _ = client.send(Server.keeping.change(@id, Edit.of(from.plan(), to.plan())))
+      _ = client.send(Server.keeping.change(@id, Seen.of(true), Edit.of(from.plan(), to.plan())))
     :delete => client.send(Server.supervising.delete(@id))
   }
 

@@ -1,56 +1,13 @@
 // Proves that a shore's secrets make no difference to what other people are sent. Nothing calls
 // this code. It doesn't use access.stet, or a mistake there would change the rules too.
-import calls { CallError, Edit }
+import calls { CallError }
 import error
 import server/backend { Tx, User }
-import server/private_rows
-import ../share/board { Move }
-import ../share/plan { Plan }
-import ./keeping
-import ./playing
-import ./rocks
-import ./shore { Shore }
-import ./shores { ShoreView }
+import ./requests { Answer, Request, saved_shore, serve }
 import ./state { State, UserName }
-import ./supervising
-
-// The exports that take a shore's id, with their other arguments. Add a case for each new one.
-// `remove_player` is left to privacy.tests, since it draws a random code.
-pub type Request =
-  | look
-  | read_plan
-  | change_plan(Edit<Plan>)
-  | leave
-  | take_stretch(Int)
-  | give_up_stretch
-  | move_rock(Move)
-  | set_paused(Bool)
-  | start_over
-  | free_stretch(player_id: Text)
-  | delete
-
-type Reply = shore(ShoreView) | plan(Plan) | done | refused(CallError) | failed(error.Error)
-
-fn serve(user: User, edit db: State, edit tx: Tx, id: Text, request: Request) -> Reply {
-  match request {
-    :look => return :shore(shores.one(user, db, id))
-    :read_plan => return :plan(keeping.plan_of(user, db, id))
-    :change_plan(edited) => return :plan(keeping.change(user, edit db, edit tx, id, edited))
-    :leave => playing.leave(user, edit db, edit tx, id)
-    :take_stretch(stretch) => playing.take_stretch(user, edit db, edit tx, id, stretch)
-    :give_up_stretch => playing.give_up_stretch(user, edit db, edit tx, id)
-    :move_rock(wanted) => rocks.move(user, edit db, edit tx, id, wanted)
-    :set_paused(is_paused) => supervising.set_paused(user, edit db, edit tx, id, is_paused)
-    :start_over => supervising.start_over(user, edit db, edit tx, id)
-    :free_stretch(player_id) => supervising.free_stretch(user, edit db, edit tx, id, player_id)
-    :delete => supervising.delete(user, edit db, edit tx, id)
-  }
-
-  :done
-}
 
 // A refusal can give a secret away too, so it's kept and compared.
-fn reply_to(user: User, db: State, tx: Tx, id: Text, request: Request) -> Reply {
+fn reply_to(user: User, db: State, tx: Tx, id: Text, request: Request) -> Answer {
   var own_db = copy db, own_tx = copy tx
 
   // allow(lost-edit): only the reply is wanted.
@@ -60,11 +17,6 @@ fn reply_to(user: User, db: State, tx: Tx, id: Text, request: Request) -> Reply 
       error.Error(cause) => :failed(cause)
     }
   }
-}
-
-fn saved_shore(db: State, id: Str) -> Shore? {
-  stored = try db.shores.get(id)
-  stored.read(private_rows.read_as(stored.owner))
 }
 
 fn is_on(db: State, id: Str, user_id: Str) -> Bool {

@@ -1,15 +1,20 @@
 // Most of these play a scene twice, changing only a secret, and fail if any route then sends an
 // outsider something different. Unlike the proofs, they find each export by themselves.
+import calls { Edit, Seen }
 import test_tabs { css }
 import server/scenarios { Reply, TestClient, anonymous, as_user, wait }
 import server/two_worlds { Worlds }
 import ../share/board { little_cove, put_on }
+import ../share/plan { Plan }
 import ../share/samples { Sample }
 import ./account { UserName, signed_in }
 import ./main { play }
 import ./people { id_of, new_keeper }
 import ./playing { Cove, busy_cove, code_of, watcher }
 import ./shores { make_cove }
+import ./rocks
+import ./supervising
+import ./keeping
 
 with scenarios
 
@@ -77,7 +82,7 @@ test "no route tells an outsider a shore's name, its set-up or its children's na
 // The keeper changes the shore, and then a new child joins it and moves a rock.
 fn refit(cove: Cove, plan: Plan, child: UserName) -> Reply {
   was = cove.kim.send(Server.keeping.plan_of(cove.id))
-  _ = cove.kim.send(Server.keeping.change(cove.id, Edit.of(was, plan)))
+  _ = cove.kim.send(Server.keeping.change(cove.id, Seen.of(false), Edit.of(was, plan)))
   join_and_build(new_child(child, "cy-the-crab"), cove.kim, cove.id)
 }
 

@@ -1,4 +1,5 @@
 // Where a keeper makes a shore, or changes one.
+import calls
 import editing { Draft }
 import router
 import ../../share/board { Board }
@@ -55,6 +56,7 @@ view ChangeShoreScreen(id: Text) at "/shores/{id}/change" in Shell {
   var draft = Draft.of(@saved)
   live loses_rocks = @draft.value()?.design() is some(planned)
     and @shore.board.redesigned(planned).rocks != @shore.board.rocks
+  live warning = calls.deciding_on(@loses_rocks)
 
   <title>"Change {@saved.name}"</title>
   <main class="flow">
@@ -63,7 +65,7 @@ view ChangeShoreScreen(id: Text) at "/shores/{id}/change" in Shell {
       edits={edit @draft}
       key={id}
       on.submit={
-        await Server.keeping.change(id, form)
+        await Server.keeping.change(id, @warning.seen, form)
         router.push("/shores/{id}")
       }
     >

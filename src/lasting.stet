@@ -1,0 +1,25 @@
+// `State.rules` lets any of a keeper's calls put every rock back. This proves that only those that
+// are meant to do so can. Nothing calls this code.
+import server/backend { Tx, User }
+import ./requests { Request, saved_shore, serve }
+import ./state { State }
+
+pub fn walls_stay_up(user: User, edit db: State, edit tx: Tx, id: Text, request: Request) {
+  spec is_meant = match request {
+    :move_rock(_) | :start_over | :delete => true
+    :change_plan(is_warned, _) => is_warned.value
+    else => false
+  }
+
+  claim if succeeds and not is_meant { has_same_rocks(old db, db, id) }
+
+  spec before = db
+  _ = serve(user, edit db, edit tx, id, request)
+  prove if request is :change_plan(_, _) and not is_meant { has_same_rocks(before, db, id) }
+}
+
+spec fn has_same_rocks(before: State, after: State, id: Str) -> Bool {
+  saved_shore(before, id) is some(was)
+    and saved_shore(after, id) is some(now)
+    and now.board.rocks == was.board.rocks
+}

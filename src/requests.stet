@@ -1,0 +1,55 @@
+// The calls about a shore as one type, so that a claim can cover them all. Only proofs use this.
+import calls { CallError, Edit, Seen }
+import error
+import server/backend { Tx, User }
+import server/private_rows
+import ../share/board { Move }
+import ../share/plan { Plan }
+import ./keeping
+import ./playing
+import ./rocks
+import ./shore { Shore }
+import ./shores { ShoreView }
+import ./state { State }
+import ./supervising
+
+// The exports that take a shore's id, with their other arguments. Add a case for each new one.
+// `remove_player` is left to privacy.tests, since it draws a random code.
+pub type Request =
+  | look
+  | read_plan
+  | change_plan(is_warned: Seen<Bool>, edited: Edit<Plan>)
+  | leave
+  | take_stretch(Int)
+  | give_up_stretch
+  | move_rock(Move)
+  | set_paused(Bool)
+  | start_over
+  | free_stretch(player_id: Text)
+  | delete
+
+pub type Answer = shore(ShoreView) | plan(Plan) | done | refused(CallError) | failed(error.Error)
+
+pub fn serve(user: User, edit db: State, edit tx: Tx, id: Text, request: Request) -> Answer {
+  match request {
+    :look => return :shore(shores.one(user, db, id))
+    :read_plan => return :plan(keeping.plan_of(user, db, id))
+    :change_plan(is_warned, edited) =>
+      return :plan(keeping.change(user, edit db, edit tx, id, is_warned, edited))
+    :leave => playing.leave(user, edit db, edit tx, id)
+    :take_stretch(stretch) => playing.take_stretch(user, edit db, edit tx, id, stretch)
+    :give_up_stretch => playing.give_up_stretch(user, edit db, edit tx, id)
+    :move_rock(wanted) => rocks.move(user, edit db, edit tx, id, wanted)
+    :set_paused(is_paused) => supervising.set_paused(user, edit db, edit tx, id, is_paused)
+    :start_over => supervising.start_over(user, edit db, edit tx, id)
+    :free_stretch(player_id) => supervising.free_stretch(user, edit db, edit tx, id, player_id)
+    :delete => supervising.delete(user, edit db, edit tx, id)
+  }
+
+  :done
+}
+
+pub fn saved_shore(db: State, id: Str) -> Shore? {
+  stored = try db.shores.get(id)
+  stored.read(private_rows.read_as(stored.owner))
+}
