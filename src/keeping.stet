@@ -48,7 +48,13 @@ export mutation change(
   var saved = access.kept_shore(db, tx.user_id, id)
   typed = edited.over(Plan(saved.name, saved.board.design))
   planned = design_of(typed)
-  _ = is_warned
+  if saved.board.redesigned(planned).rocks != saved.board.rocks {
+    is_warned.check_unchanged(
+      true,
+      message: "That wasn't saved. Rocks have just moved, so it would now put them all back.",
+    )
+  }
+
   saved.name = typed.name
   saved.redesign(planned)
   db.save(id, saved)

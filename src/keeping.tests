@@ -113,6 +113,21 @@ test "a change that gave no warning is stopped if a late rock means that all wou
   })
 }
 
+test "a warning that a child's move has only just brought up stops the next save" with test_tabs {
+  play(() => {
+    cove = busy_cove()
+    tab = cove.kim.open_tab("/shores/{cove.id}/change")
+    tab.type("Stretches", "4")
+    cove.ann.send(Server.rocks.move(cove.id, put_on(1)))
+    wait(1s)
+    tab.click("Save shore")
+    expect cove.now().board.rocks == [1] and tab.is_visible(warning)
+    wait(1s)
+    tab.click("Save shore")
+    expect cove.now().board.design.stretch_count == 4
+  })
+}
+
 test "a change is refused from a player, from a form that's behind, or with no creatures" {
   play(() => {
     cove = busy_cove()
