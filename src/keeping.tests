@@ -144,6 +144,27 @@ test "a change is refused from a player, from a form that's behind, or with no c
   })
 }
 
+test "an edit stays with its creature when another tab removes the one above" with test_tabs {
+  play(() => {
+    cove = busy_cove()
+    address = "/shores/{cove.id}/change"
+    (desk, laptop) = (cove.kim.open_tab(address), cove.kim.open_tab(address))
+    crab_dry_hours = css(".creature:nth-of-type(2) > div:nth-of-type(2) input")
+    desk.type(crab_dry_hours, "3")
+    laptop.click("Remove Blenny")
+    laptop.click("Save shore")
+
+    // The first press only says that the shore has changed.
+    for _ in 0..2 {
+      wait(2s)
+      desk.click("Save shore")
+    }
+
+    expect cove.now().board.design.creatures.map(it => "{it.name} {it.dry_hours}")
+      == ["Crab 3", "Limpet 9"]
+  })
+}
+
 test "a player's screen follows a shore that shrinks past the spot they're looking at"
     with test_tabs {
   play(() => {
