@@ -1,3 +1,5 @@
+import random
+import sim
 import test_tabs { css }
 import server/scenarios { becomes_true, wait }
 import ../share/board { little_cove, put_on }
@@ -5,6 +7,7 @@ import ./main { play }
 import ./people { new_keeper }
 import ./playing { Cove, busy_cove }
 import ./rocks
+import ./shores { make_cove }
 
 with scenarios
 
@@ -162,6 +165,26 @@ test "an edit stays with its creature when another tab removes the one above" wi
 
     expect cove.now().board.design.creatures.map(it => "{it.name} {it.dry_hours}")
       == ["Crab 3", "Limpet 9"]
+  })
+}
+
+test "a plan reads back as it was saved, keys and all, however its creatures come and go" (
+  seed: sim.Seed,
+) {
+  play(() => {
+    kim = new_keeper("kim")
+    id = make_cove(kim)
+    var rng = random.new(seed), plan = kim.send(Server.keeping.plan_of(id))
+    for _ in 0..6 {
+      was = copy plan
+      var twin = copy plan.creatures[0]
+      twin.id = rng.below(1 << 50)
+      plan.creatures.push(twin)
+      rng.shuffle(edit plan.creatures)
+      plan.creatures.truncate(1 + rng.below(plan.creatures.size))
+      expect kim.send(Server.keeping.change(id, Seen.of(false), Edit.of(was, plan))) == plan
+      expect kim.send(Server.keeping.plan_of(id)) == plan
+    }
   })
 }
 
