@@ -30,8 +30,16 @@ pub type CreatureName = Text
 pub type DryHours = Int where 0 <= it < hours_in_day, "Choose from 0 to 23 hours."
 pub type HomeCount = Int where 1 <= it <= max_spots, "Choose from 1 to 48 homes."
 
-// `dry_hours` is the longest dry spell that it can bear.
-pub data Creature { name: CreatureName, look: Look, dry_hours: DryHours, homes_wanted: HomeCount }
+// A keeper's form tells its rows apart by this, so it stays with a creature through every change.
+pub type CreatureId = Int where 0 <= it < (1 << 50)
+
+pub data Creature {
+  key id: CreatureId = 0,
+  name: CreatureName,
+  look: Look,
+  dry_hours: DryHours,  // the longest dry spell that it can bear
+  homes_wanted: HomeCount,
+}
 
 pub type Creatures = List<Creature> where 1 <= it.size <= max_creatures
 pub type StretchCount = Int where 1 <= it <= 8, "Choose from 1 to 8 stretches."

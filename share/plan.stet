@@ -10,15 +10,12 @@ pub type GroundText = Text
 pub type TidesText = Text
   where read_tides(it) is not none, "Enter 24 tide levels, each a whole number from 0 to 12."
 
-// The id only tells a form's rows apart.
-pub data CreatureRow { key id: Int, creature: Creature }
-
 pub data Plan {
   name: ShoreName,
   ground: GroundText,
   tides: TidesText,
   weather: Weather,
-  creatures: List<CreatureRow>,
+  creatures: List<Creature>,
   stretch_count: StretchCount,
   rocks_each: Supply,
 }
@@ -29,13 +26,16 @@ pub fn Plan.new(name: ShoreName, shore: Design) -> Plan {
     ground: GroundText.of(write_levels(shore.ground)) else panic("levels read back as written"),
     tides: TidesText.of(write_levels(shore.tides)) else panic("levels read back as written"),
     weather: shore.weather,
-    creatures: List.filled_by(shore.creatures.size, id => CreatureRow {
-      id,
-      creature: shore.creatures[id],
-    }),
+    creatures: with_distinct_ids(shore.creatures),
     stretch_count: shore.stretch_count,
     rocks_each: shore.rocks_each,
   }
+}
+
+// A shore that was saved before creatures had ids has 0 for each of them.
+fn with_distinct_ids(creatures: [Creature]) -> List<Creature> {
+  if Set.of(creatures.map(it => it.id)).size == creatures.size { return creatures }
+  List.filled_by(creatures.size, id => Creature { ..creatures[id], id })
 }
 
 // Returns none if the plan has no creatures, or too many.
@@ -44,7 +44,7 @@ pub fn Plan.design(self) -> Design? {
     ground: try read_ground(@ground),
     tides: try read_tides(@tides),
     weather: @weather,
-    creatures: try Creatures.of(@creatures.map(row => row.creature)),
+    creatures: try Creatures.of(@creatures),
     stretch_count: @stretch_count,
     rocks_each: @rocks_each,
   }

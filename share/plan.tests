@@ -1,3 +1,4 @@
+import ./board { little_cove }
 import ./samples { Sample }
 
 test "levels read back as they were written" (levels: List<Height>) {
@@ -8,6 +9,13 @@ test "a sample is unchanged by going through the keeper's form" {
   for sample in Sample.all {
     expect Plan("Cove", sample.design()).design() == sample.design()
   }
+}
+
+test "creatures that were saved with no ids are numbered, and keep those numbers" {
+  var plan = Plan("Cove", little_cove())
+  _ = plan.creatures.remove(0)
+  saved = plan.design() else panic("two creatures are left")
+  expect Plan("Cove", saved).creatures.map(it => "{it.id} {it.name}") == ["1 Crab", "2 Limpet"]
 }
 
 test "a row can be pasted, but has to be whole numbers in range, and of the right length" {

@@ -20,10 +20,10 @@ const cove = Design {
   tides: [2, 1, 1, 2, 4, 7, 9, 10, 10, 8, 6, 4, 2, 1, 1, 2, 4, 6, 8, 9, 9, 8, 6, 4],
   weather: :mild,
   creatures: [
-    Creature { name: "Blenny", look: :fish, dry_hours: 0, homes_wanted: 5 },
-    Creature { name: "Anemone", look: :anemone, dry_hours: 3, homes_wanted: 9 },
-    Creature { name: "Shore crab", look: :crab, dry_hours: 6, homes_wanted: 12 },
-    Creature { name: "Limpet", look: :limpet, dry_hours: 9, homes_wanted: 13 },
+    Creature { id: 0, name: "Blenny", look: :fish, dry_hours: 0, homes_wanted: 5 },
+    Creature { id: 1, name: "Anemone", look: :anemone, dry_hours: 3, homes_wanted: 9 },
+    Creature { id: 2, name: "Shore crab", look: :crab, dry_hours: 6, homes_wanted: 12 },
+    Creature { id: 3, name: "Limpet", look: :limpet, dry_hours: 9, homes_wanted: 13 },
   ],
   stretch_count: 2,
   rocks_each: 3,
@@ -34,12 +34,12 @@ const point = Design {
   tides: [3, 1, 1, 2, 4, 6, 9, 11, 11, 10, 8, 5, 3, 1, 1, 2, 3, 5, 8, 10, 10, 9, 7, 5],
   weather: :mild,
   creatures: [
-    Creature { name: "Goby", look: :fish, dry_hours: 0, homes_wanted: 12 },
-    Creature { name: "Sea urchin", look: :urchin, dry_hours: 1, homes_wanted: 14 },
-    Creature { name: "Starfish", look: :starfish, dry_hours: 3, homes_wanted: 18 },
-    Creature { name: "Shore crab", look: :crab, dry_hours: 5, homes_wanted: 20 },
-    Creature { name: "Mussel", look: :mussel, dry_hours: 7, homes_wanted: 23 },
-    Creature { name: "Periwinkle", look: :snail, dry_hours: 9, homes_wanted: 24 },
+    Creature { id: 0, name: "Goby", look: :fish, dry_hours: 0, homes_wanted: 12 },
+    Creature { id: 1, name: "Sea urchin", look: :urchin, dry_hours: 1, homes_wanted: 14 },
+    Creature { id: 2, name: "Starfish", look: :starfish, dry_hours: 3, homes_wanted: 18 },
+    Creature { id: 3, name: "Shore crab", look: :crab, dry_hours: 5, homes_wanted: 20 },
+    Creature { id: 4, name: "Mussel", look: :mussel, dry_hours: 7, homes_wanted: 23 },
+    Creature { id: 5, name: "Periwinkle", look: :snail, dry_hours: 9, homes_wanted: 24 },
   ],
   stretch_count: 4,
   rocks_each: 3,
@@ -53,15 +53,15 @@ const reef = Design {
   tides: [7, 4, 2, 1, 1, 2, 4, 7, 10, 12, 12, 11, 8, 5, 3, 2, 2, 3, 5, 7, 9, 11, 11, 9],
   weather: :sunny,
   creatures: [
-    Creature { name: "Blenny", look: :fish, dry_hours: 0, homes_wanted: 9 },
-    Creature { name: "Sea urchin", look: :urchin, dry_hours: 1, homes_wanted: 10 },
-    Creature { name: "Starfish", look: :starfish, dry_hours: 2, homes_wanted: 15 },
-    Creature { name: "Anemone", look: :anemone, dry_hours: 3, homes_wanted: 17 },
-    Creature { name: "Shore crab", look: :crab, dry_hours: 4, homes_wanted: 22 },
-    Creature { name: "Sea lettuce", look: :seaweed, dry_hours: 5, homes_wanted: 23 },
-    Creature { name: "Mussel", look: :mussel, dry_hours: 6, homes_wanted: 27 },
-    Creature { name: "Limpet", look: :limpet, dry_hours: 7, homes_wanted: 28 },
-    Creature { name: "Periwinkle", look: :snail, dry_hours: 9, homes_wanted: 32 },
+    Creature { id: 0, name: "Blenny", look: :fish, dry_hours: 0, homes_wanted: 9 },
+    Creature { id: 1, name: "Sea urchin", look: :urchin, dry_hours: 1, homes_wanted: 10 },
+    Creature { id: 2, name: "Starfish", look: :starfish, dry_hours: 2, homes_wanted: 15 },
+    Creature { id: 3, name: "Anemone", look: :anemone, dry_hours: 3, homes_wanted: 17 },
+    Creature { id: 4, name: "Shore crab", look: :crab, dry_hours: 4, homes_wanted: 22 },
+    Creature { id: 5, name: "Sea lettuce", look: :seaweed, dry_hours: 5, homes_wanted: 23 },
+    Creature { id: 6, name: "Mussel", look: :mussel, dry_hours: 6, homes_wanted: 27 },
+    Creature { id: 7, name: "Limpet", look: :limpet, dry_hours: 7, homes_wanted: 28 },
+    Creature { id: 8, name: "Periwinkle", look: :snail, dry_hours: 9, homes_wanted: 32 },
   ],
   stretch_count: 6,
   rocks_each: 3,

@@ -4,7 +4,7 @@ import icons { Icon }
 import ../../share/board { Board }
 import ../../share/design { Creature, Look, Weather, max_creatures }
 import ../../share/habitat
-import ../../share/plan { CreatureRow, Plan, read_ground, read_tides, write_levels }
+import ../../share/plan { Plan, read_ground, read_tides, write_levels }
 import ../../share/water { Height }
 import ./goals { Goals }
 import ./layout { Field }
@@ -78,8 +78,9 @@ view TidesField(edit draft: Draft<Plan>) {
 
 view CreatureList(edit draft: Draft<Plan>) {
   fn add_creature() {
-    creature = Creature { name: "Starfish", look: :starfish, dry_hours: 2, homes_wanted: 3 }
-    @draft.creatures.push(Draft.of(CreatureRow { id: Random.below(1 << 50), creature }))
+    id = Random.below(1 << 50)
+    creature = Creature { id, name: "Starfish", look: :starfish, dry_hours: 2, homes_wanted: 3 }
+    @draft.creatures.push(Draft.of(creature))
   }
 
   <div class="card stack">
@@ -89,13 +90,13 @@ view CreatureList(edit draft: Draft<Plan>) {
         "The shore thrives once each has the homes that it wants. Every spot that suits it is one home."
       </p>
     </hgroup>
-    for i, row in @draft.creatures {
+    for i, creature in @draft.creatures {
       <div class="creature">
-        <CreatureFields creature={edit @draft.creatures[i].creature}/>
+        <CreatureFields creature={edit @draft.creatures[i]}/>
         <button
           type="button"
           class="ghost icon"
-          aria-label="Remove {row.creature.name.text()}"
+          aria-label="Remove {creature.name.text()}"
           disabled={@draft.creatures.size == 1}
           on.click={_ = @draft.creatures.remove(i)}
         >
