@@ -1,6 +1,6 @@
 import random
 import sim
-import test_tabs { css }
+import test_tabs { BrowserTab, css }
 import server/scenarios { becomes_true, wait }
 import ../share/board { little_cove, put_on }
 import ./main { play }
@@ -49,6 +49,52 @@ test "a keeper draws the ground in one stroke" with test_tabs {
       css(".card:first-child .painter :nth-child(5)"),
     )
     expect tab.value(heights) == "0 6 6 6 6 0 0 0"
+  })
+}
+
+// Opens the form for a new shore or a saved one, and makes each kind of edit without saving.
+fn half_made(is_new: Bool) -> BrowserTab {
+  kim = new_keeper("kim")
+  tab = kim.open_tab(if is_new { "/new-shore/cove" } else { "/shores/{make_cove(kim)}/change" })
+  tab.type("Shore name", "Gull Bay")
+  tab.type("Weather", "misty")
+  tab.type(heights, "0 3 1 1 5 2 2 9")
+  tab.click("Remove Blenny")
+  tab.click("Add a creature")
+  tab
+}
+
+fn is_half_made(tab: BrowserTab) -> Bool {
+  tab.value("Shore name") == "Gull Bay"
+    and tab.value("Weather") == "misty"
+    and tab.value(heights) == "0 3 1 1 5 2 2 9"
+    and tab.is_visible("Remove Starfish")
+    and not tab.is_visible("Remove Blenny")
+}
+
+test "a half-made shore outlasts a reload, until it's saved or canceled" with test_tabs {
+  is_new = each(true, false)
+  play(() => {
+    tab = half_made(is_new)
+    address = tab.address()
+    tab.reload()
+    expect is_half_made(tab)
+
+    ending = each("Save shore", "Cancel")
+    tab.click(ending)
+    expect (tab.texts(css("h1")) == ["Gull Bay"]) == (ending == "Save shore")
+    tab.visit(address)
+    expect (tab.value("Shore name") == "Gull Bay") == (ending == "Save shore" and not is_new)
+  })
+}
+
+test "a half-made shore outlasts a look at another sample" with test_tabs {
+  play(() => {
+    tab = half_made(true)
+    tab.click("Long Reef")
+    expect tab.value("Shore name") == "Long Reef"
+    tab.click("Limpet Cove")
+    expect is_half_made(tab)
   })
 }
 
