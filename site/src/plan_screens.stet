@@ -1,5 +1,6 @@
 // Where a keeper makes a shore, or changes one.
 import calls
+import drafts
 import editing { Draft }
 import router
 import ../../share/board { Board }
@@ -41,9 +42,10 @@ view NewShoreScreen(sample: Sample) at "/new-shore/{sample}" in Shell {
         router.push("/shores/{id}")
       }
     >
+      <drafts.Autosave name="shore"/>
       <PlanFields draft={edit @draft} board={Board { design: sample.design() }}/>
       <footer class="save-bar">
-        <button type="button" on.click={router.push("/")}>"Cancel"</button>
+        <button type="button" on.click={form.reset(); router.push("/")}>"Cancel"</button>
         <button class="primary">"Save shore"</button>
       </footer>
     </form>
@@ -69,12 +71,13 @@ view ChangeShoreScreen(id: Text) at "/shores/{id}/change" in Shell {
         router.push("/shores/{id}")
       }
     >
+      <drafts.Autosave name="shore"/>
       <PlanFields draft={edit @draft} board={@shore.board}/>
       <footer class="save-bar">
         <p class="warning" role="status">
           if @loses_rocks { "Saving this puts everyone's rocks back in their buckets." }
         </p>
-        <button type="button" on.click={router.push("/shores/{id}")}>"Cancel"</button>
+        <button type="button" on.click={form.reset(); router.push("/shores/{id}")}>"Cancel"</button>
         <button class="primary">"Save shore"</button>
       </footer>
     </form>
