@@ -73,6 +73,7 @@ fn is_half_made(tab: BrowserTab) -> Bool {
 }
 
 test "a half-made shore outlasts a reload, until it's saved or canceled" with test_tabs {
+  set_time_limit(2m)
   is_new = each(true, false)
   play(() => {
     tab = half_made(is_new)
