@@ -70,3 +70,65 @@ test "a tap elsewhere doesn't drop the rock that's being dragged" {
     expect spots_with_rocks(tab) == [5]
   })
 }
+
+// The first finger lands, moves twice and lifts. The second lands, moves and lifts, and each of
+// these lists says which of the first's four steps those three follow.
+fn overlaps() -> List<List<Int>> {
+  var found = List<List<Int>>()
+  for lands in 0..3 {
+    for moves in lands..4 {
+      for lifts in moves..4 { found.push([lands, moves, lifts]) }
+    }
+  }
+
+  found
+}
+
+// Takes a finger to one of its path's points, each a target and an x. After the last, it lifts.
+fn take_step(tab: BrowserTab, finger: Int, path: [(Text, F64)], step: Int) {
+  (target, x) = path.get(step) else return tab.finger_up(finger)
+  if step == 0 {
+    tab.finger_down(target, x, 20.0, finger)
+  } else {
+    tab.finger_move(target, x, 20.0, finger)
+  }
+}
+
+fn swipe_both(tab: BrowserTab, first: [(Text, F64)], second: [(Text, F64)], overlap: [Int]) {
+  for step in 0..4 {
+    take_step(tab, 1, first, step)
+    for stray_step, follows in overlap {
+      if follows == step { take_step(tab, 2, second, stray_step) }
+    }
+  }
+}
+
+test "a stroke is the first finger's alone, whenever a second comes and goes" {
+  set_time_limit(5m)
+  play(() => {
+    tab = flat_shore_form()
+    first = [20.0, 90.0, 160.0].map(x => (painter(), x))
+    second = [490.0, 410.0].map(x => (painter(), x))
+    for overlap in overlaps() {
+      tab.type(heights, flat)
+      swipe_both(tab, first, second, overlap)
+      expect (overlap, tab.value(heights)) == (overlap, "11 11 11 0 0 0 0 0")
+    }
+  })
+}
+
+test "a drag is the first finger's alone, whenever a second comes and goes on another rock" {
+  set_time_limit(5m)
+  play(() => {
+    tab = tablet_at("/practice")
+    first = [2, 3, 4].map(spot => ("Look at spot {spot}", 20.0))
+    second = [7, 8].map(spot => ("Look at spot {spot}", 20.0))
+    tab.click("Put a rock on spot 7")
+    for overlap in overlaps() {
+      tab.click("Put a rock on spot 2")
+      swipe_both(tab, first, second, overlap)
+      expect (overlap, spots_with_rocks(tab)) == (overlap, [4, 7])
+      tab.click("Take a rock from spot 4")
+    }
+  })
+}
