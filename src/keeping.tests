@@ -99,7 +99,7 @@ test "a half-made shore outlasts a look at another sample" with test_tabs {
   })
 }
 
-fn redesign(cove: Cove, shore: Design) {
+pub fn redesign(cove: Cove, shore: Design) {
   was = cove.kim.send(Server.keeping.plan_of(cove.id))
   _ = cove.kim.send(
     Server.keeping.change(cove.id, Seen.of(true), Edit.of(was, Plan(was.name, shore)))

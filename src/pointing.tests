@@ -1,8 +1,12 @@
 // Drawing a shore and dragging a rock, while something else touches the screen too.
 import test_tabs { BrowserTab, css, open_blank_tab }
-import server/scenarios
+import server/scenarios { wait }
+import ../share/board { little_cove }
+import ../share/samples { Sample }
 import ./account { sign_in_by_form }
+import ./keeping { redesign }
 import ./main { play }
+import ./playing { busy_cove }
 
 with scenarios, test_tabs
 
@@ -68,6 +72,29 @@ test "a tap elsewhere doesn't drop the rock that's being dragged" {
     tab.finger_move("Look at spot 5", 20.0, 300.0)
     tab.finger_up()
     expect spots_with_rocks(tab) == [5]
+  })
+}
+
+test "a child can drag again after the keeper takes away the spot that they were holding" {
+  set_time_limit(2m)
+  play(() => {
+    cove = busy_cove()
+    redesign(cove, Sample.cove.design())
+    tab = tablet_at("/shores/{cove.id}")
+    sign_in_by_form(tab, "bo", "a-password")
+    tab.click("Put a rock on spot 12")
+    tab.point_at("Look at spot 12", 20.0, 300.0)
+    tab.pointer_down()
+    redesign(cove, little_cove())
+    wait(2s)
+    tab.point_at(css("h1"), 5.0, 5.0)
+    tab.pointer_up()
+
+    tab.click("Put a rock on spot 5")
+    tab.finger_down("Look at spot 5", 20.0, 300.0)
+    tab.finger_move("Look at spot 7", 20.0, 300.0)
+    tab.finger_up()
+    expect cove.now().board.rocks == [6]
   })
 }
 

@@ -25,7 +25,10 @@ pub view Game(board: Board, own_stretch: Int?, tenders: [Text?], on.move: Move, 
 
   <div class="card game">
     <Goals habitats={@habitats} creatures={board.design.creatures}/>
+
+    // The key ends a drag whose spot may have gone, since nothing would hear it being let go.
     <Stage
+      key={board.design.ground.size}
       board={board}
       hour={@hour}
       own_stretch={own_stretch}

@@ -6,6 +6,9 @@ import ../../share/water { Hour }
 import ./picture { ShorePicture }
 import ./words
 
+// The finger or mouse that holds a rock, and the move that letting go would make.
+data Drag { pointer_id: Int, move: Move }
+
 // `tenders` has the name of whoever tends each stretch.
 pub view Stage(
   board: Board,
@@ -18,8 +21,8 @@ pub view Stage(
   var is_fitted = false
 
   // While a rock is being dragged, the picture shows the shore as if it had been dropped.
-  var dragged: Move? = none
-  live shown = if @dragged is some(move) { board.preview(own_stretch, [move]) } else { copy board }
+  var dragged: Drag? = none
+  live shown = if @dragged is some(drag) { board.preview(own_stretch, [drag.move]) } else { copy board }
   live own_spots = if own_stretch is some(stretch) {
     board.design.spots_in(stretch)
   } else {
@@ -85,17 +88,20 @@ view SpotButton(
   spot: Int,
   is_selected: Bool,
   can_drag: Bool,
-  edit dragged: Move?,
+  edit dragged: Drag?,
   on.select,
   on.move: Move,
 ) {
+  fn has_rock(pointer: PointerEvent) -> Bool { @dragged?.pointer_id == pointer.id }
+
   fn drag_to(pointer: PointerEvent) {
     offset = (pointer.x / pointer.width).floor().to_int_clamped(-99, 99)
-    @dragged = Move { from: :spot(spot), to: :spot(spot + offset) }
+    move = Move { from: :spot(spot), to: :spot(spot + offset) }
+    @dragged = Drag { pointer_id: pointer.id, move }
   }
 
   fn drop_rock() {
-    move = @dragged.take() else return
+    move = @dragged.take()?.move else return
     if move.from != move.to { on.move(move) }
   }
 
@@ -106,10 +112,10 @@ view SpotButton(
     aria-label="Look at spot {spot + 1}"
     aria-pressed={is_selected}
     on.click={on.select()}
-    on.pointerdown={if can_drag and event.button == 0 { drag_to(event) }}
-    on.pointermove={if @dragged is not none { drag_to(event) }}
-    on.pointerup={drop_rock()}
-    on.pointercancel={@dragged = none}
+    on.pointerdown={if can_drag and @dragged is none and event.button == 0 { drag_to(event) }}
+    on.pointermove={if has_rock(event) { drag_to(event) }}
+    on.pointerup={if has_rock(event) { drop_rock() }}
+    on.pointercancel={if has_rock(event) { @dragged = none }}
   >
     "{spot + 1}"
   </button>
