@@ -27,20 +27,30 @@ pub view PlanFields(edit draft: Draft<Plan>, board: Board) {
     <Field label="Stretches" type="number" value={edit @draft.stretch_count} required/>
     <Field label="Rocks for each" type="number" value={edit @draft.rocks_each} required/>
   </div>
-  <Preview board={@draft.value()?.design().map(planned => board.redesigned(planned))}/>
+  <Preview start={board} planned={@draft.value()?.design().map(planned => board.redesigned(planned))}/>
   <div class="columns"><GroundField draft={edit @draft}/><TidesField draft={edit @draft}/></div>
   <CreatureList draft={edit @draft}/>
 }
 
-view Preview(board: Board?) {
+// While a field is half typed, the last shore stays there unseen, so that the form doesn't jump.
+view Preview(start: Board, planned: Board?) {
   var hour: water.Hour = 13
+  var last = start
+  live shown = planned else @last
+
+  task remember {
+    restart on planned
+
+    if planned is some(board) { @last = board }
+  }
 
   <div class="card preview">
-    if board is some(shown) {
-      <Goals habitats={habitat.survey(shown)} creatures={shown.design.creatures}/>
-      <ShorePicture board={shown} hour={@hour}/>
-      <div class="clock"><TideClock tides={shown.design.tides} hour={edit @hour}/></div>
-    } else {
+    <div class.unseen={planned is none}>
+      <Goals habitats={habitat.survey(@shown)} creatures={@shown.design.creatures}/>
+      <ShorePicture board={@shown} hour={@hour}/>
+      <div class="clock"><TideClock tides={@shown.design.tides} hour={edit @hour}/></div>
+    </div>
+    if planned is none {
       <p class="muted">
         "The shore shows here when every field is right. Save to see what's wrong."
       </p>
