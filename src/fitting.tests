@@ -3,6 +3,7 @@ import test_tabs { css }
 import server/scenarios
 import ./main { play }
 import ./people { new_keeper }
+import ./privacy { new_child }
 
 with scenarios, test_tabs
 
@@ -30,5 +31,13 @@ test "the keeper's form stays still while any field is half typed" {
         expect tab.is_visible("Run the tide")
       }
     }
+  })
+}
+
+test "a child with a long name can see the whole header" {
+  set_time_limit(2m)
+  play(() => {
+    tab = new_child("W".repeat(100), "wendy").open_tab("/")
+    expect not tab.overflows_horizontally(css("html"))
   })
 }

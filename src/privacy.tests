@@ -86,7 +86,7 @@ fn refit(cove: Cove, plan: Plan, child: UserName) -> Reply {
   join_and_build(new_child(child, "cy-the-crab"), cove.kim, cove.id)
 }
 
-fn new_child(name: UserName, username: Str) -> TestClient {
+pub fn new_child(name: UserName, username: Str) -> TestClient {
   as_user("cy").with_login(anonymous().post_call(Server.account.join(name, username, "a-password")))
 }
 
