@@ -1,9 +1,13 @@
 // How the screens are laid out in a real browser.
 import test_tabs { css }
 import server/scenarios
+import ../share/board { little_cove }
+import ../share/plan { Plan }
+import ./account { signed_in }
+import ./keeping
 import ./main { play }
-import ./people { new_keeper }
-import ./privacy { new_child }
+import ./people { id_of, new_keeper }
+import ./privacy { join_and_build, new_child }
 
 with scenarios, test_tabs
 
@@ -34,10 +38,34 @@ test "the keeper's form stays still while any field is half typed" {
   })
 }
 
-test "a child with a long name can see the whole header" {
-  set_time_limit(2m)
+test "every screen fits at each width, with the longest names that are allowed" {
+  set_time_limit(5m)
   play(() => {
-    tab = new_child("W".repeat(100), "wendy").open_tab("/")
-    expect not tab.overflows_horizontally(css("html"))
+    (keeper, child) = (new_child("W".repeat(100), "kim"), new_child("M".repeat(100), "ann"))
+    admin = signed_in("admin")
+    admin.send(Server.people.set_role(id_of("kim"), :keeper))
+    var plan = Plan("W".repeat(40), little_cove())
+    for edit creature in plan.creatures { creature.name = "W".repeat(24) }
+    id = keeper.send(Server.keeping.create(plan))
+    _ = join_and_build(child, keeper, id)
+
+    var too_wide = List<Text>()
+    for (person, address) in [
+      (copy child, "/"),
+      (copy child, "/shores/{id}"),
+      (copy keeper, "/shores/{id}"),
+      (copy keeper, "/shores/{id}/change"),
+      (copy admin, "/people"),
+    ] {
+      tab = person.open_tab(address)
+      for width in widths {
+        tab.resize(width, 900)
+        if tab.overflows_horizontally(css("html")) { too_wide.push("{address} at {width}") }
+      }
+
+      tab.close()
+    }
+
+    expect too_wide == []
   })
 }

@@ -87,10 +87,10 @@ fn refit(cove: Cove, plan: Plan, child: UserName) -> Reply {
 }
 
 pub fn new_child(name: UserName, username: Str) -> TestClient {
-  as_user("cy").with_login(anonymous().post_call(Server.account.join(name, username, "a-password")))
+  as_user(username).with_login(anonymous().post_call(Server.account.join(name, username, "a-password")))
 }
 
-fn join_and_build(child: TestClient, keeper: TestClient, id: Str) -> Reply {
+pub fn join_and_build(child: TestClient, keeper: TestClient, id: Str) -> Reply {
   reply = child.post_call(Server.playing.join(code_of(keeper, id)))
   child.send(Server.playing.take_stretch(id, 1))
   child.send(Server.rocks.move(id, put_on(7)))
