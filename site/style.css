@@ -13,7 +13,9 @@
 }
 
 :where(:not(.flow)) > p { margin-block: 0 }
-h1, h2, h3 { font-weight: 700; overflow-wrap: anywhere }
+h1, h2, h3 { font-weight: 700 }
+h1, h2, h3, p { overflow-wrap: anywhere }
+.own-name { max-width: 10rem; overflow: hidden; text-overflow: ellipsis }
 .shell > main.flow { padding-top: 1.25rem }
 
 /* Each stretch has a color that white letters can be read on. */

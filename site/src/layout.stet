@@ -49,7 +49,7 @@ pub view Shell(children: view()) in Layout {
       <div class="row">
         <menus.Menu class="ghost" aria-label="Your account">
           view label() {
-            <Avatar name={@me.name}/><span class="wide-only">{@me.name}</span>
+            <Avatar name={@me.name}/><span class="wide-only own-name">{@me.name}</span>
           }
           <menus.MenuLink href="/account">"Change your password"</menus.MenuLink>
           <menus.MenuItem on.click={Server.sign_out("/")}>"Sign out"</menus.MenuItem>
