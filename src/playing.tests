@@ -62,6 +62,15 @@ test "a player joins by the code, takes a stretch, gives it up and leaves" with 
   })
 }
 
+test "a code works when it's pasted from a letter, with that letter's hyphens and spaces" {
+  play(() => {
+    kim = new_keeper("kim")
+    id = make_cove(kim)
+    pasted = code_of(kim, id).replace("-", "\u{2011}") + "\u{a0}"
+    expect joined("ann").send(Server.playing.join(pasted)) == id
+  })
+}
+
 test "nobody gets a second stretch, someone else's, or one that isn't there" {
   play(() => {
     Cove { id, kim, ann, bo } = busy_cove()
