@@ -40,6 +40,6 @@ The brief leaves these open. Each says what the app does until the owner decides
 - The picture shows only the creature on each spot that needs water the most. The list of hollows describes each by its deepest spot.
 - Rocks belong to the stretch, and stay when its player goes. A player who gives one up can take any that's free.
 - Changing a shore's ground or its number of stretches, or lowering the supply below what a stretch has out, puts every rock back and empties the diary. A player whose stretch is gone is left watching.
-- Removing a player gives the shore a new code. A code ignores case, spaces and hyphens.
+- Removing a player gives the shore a new code. Only the letters A to Z and the digits in a typed code count, in either case.
 - A keeper who is made a player keeps the shores that they have, but can't make more.
 - A password code works once, within a week. Making one ends the old password and any earlier code.

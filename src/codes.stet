@@ -15,8 +15,8 @@ pub fn random() -> Text {
   code
 }
 
-// What a shore is found by. It's a hash, since an index isn't private, and it ignores case, spaces
-// and hyphens.
+// What a shore is found by. It's a hash, since an index isn't private, and only the code's letters
+// and digits count, in either case.
 pub fn index_key(code: Str) -> [u8; 32] {
-  sha256.sha256(code.upper_ascii().replace("-", "").replace(" ", ""))
+  sha256.sha256(code.upper_ascii().bytes.filter(byte => byte.is_letter() or byte.is_digit()))
 }
