@@ -48,6 +48,18 @@ test "a child joins with no email, under a username that's free" with scenarios,
   })
 }
 
+test "a name can't be invisible, or turn the words after it round" with scenarios, test_tabs {
+  play(() => {
+    tab = open_tab("/")
+    tab.click("Create an account")
+    tab.type("First name or nickname", each("Zed\u{202e}", "\u{3164}"))
+    tab.type("Username", "zed")
+    tab.type("Password", "a-password")
+    tab.click("Join")
+    expect tab.is_visible("Enter a name that others can read, with no hidden characters.")
+  })
+}
+
 test "a visitor can go from the welcome screen to the practice shore" with scenarios, test_tabs {
   play(() => {
     tab = open_tab("/")
