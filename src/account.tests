@@ -1,6 +1,7 @@
 // Scenes get their users from `joined` and `signed_in`, and their keepers from people.tests.
 import test_tabs { BrowserTab, css, open_tab }
 import server/scenarios { TestClient, anonymous, as_user }
+import ./codes { chars_with }
 import ./main { play }
 
 // Returns a new player, whose username is their name.
@@ -57,6 +58,46 @@ test "a name can't be invisible, or turn the words after it round" with scenario
     tab.type("Password", "a-password")
     tab.click("Join")
     expect tab.is_visible("Enter a name that others can read, with no hidden characters.")
+  })
+}
+
+fn can_join_as(name: Str, username: Str) -> Bool {
+  typed = UserName.of(name) else return false
+  anonymous().send(Server.account.join(typed, username, "a-password")) catch e {
+    expect e.field == "name"
+    return false
+  }
+
+  true
+}
+
+test "a name in any script is accepted, but none that's unseen or steers other text"
+    with scenarios {
+  set_time_limit(2m)
+  play(() => {
+    for i, name in [
+      "Zoë O'Neil",
+      "李明",
+      "مریم\u{200f}",
+      "علی\u{200c}رضا",
+      "अनु",
+      "7",
+      "🦀",
+      "🧜\u{200d}♀\u{fe0f}",
+    ] {
+      expect (name, can_join_as(name, "child{i}")) == (name, true)
+    }
+
+    // The three direction marks only affect their neighbors, so a name may have those.
+    for steering in chars_with(["Cc", "Zl", "Zp", "Bidi_Control"]) {
+      if steering is '\u{61c}' | '\u{200e}' | '\u{200f}' { continue }
+      expect (Int(steering), can_join_as("Z{steering}ed", "zed")) == (Int(steering), false)
+    }
+
+    blank_looking = ['\u{115f}', '\u{1160}', '\u{2800}', '\u{3164}', '\u{fe0f}', '\u{ffa0}']
+    for unseen in chars_with(["White_Space", "Cf"]) + blank_looking {
+      expect (Int(unseen), can_join_as("{unseen} {unseen}", "zed")) == (Int(unseen), false)
+    }
   })
 }
 
