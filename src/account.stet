@@ -1,6 +1,8 @@
 // Joining, signing in, and a user's own account.
+import calls
 import server/backend { Password, Session, User }
 import ./access
+import ./names
 import ./state { database, State }
 
 pub type UserName = state.UserName
@@ -25,6 +27,13 @@ export mutation join(
   password: Password,
 ) by anyone {
   safe to repeat
+
+  if not names.is_readable(name) {
+    fail calls.invalid(
+      "Enter a name that others can read, with no hidden characters.",
+      field: "name",
+    )
+  }
 
   backend.sign_up(edit session, username, password, database, (draft, user) => {
     draft.state.names.insert(user.id, name)

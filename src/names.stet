@@ -1,0 +1,26 @@
+// Which names people can join with. Others read them in sentences, as in the diary.
+import unicode
+
+pub fn is_readable(name: Str) -> Bool {
+  var is_seen = false
+  for char in name.chars {
+    if steers_text(char) { return false }
+    if leaves_a_mark(char) { is_seen = true }
+  }
+
+  is_seen
+}
+
+// Line breaks, other controls, and the characters that set the direction of whatever follows.
+fn steers_text(char: Char) -> Bool {
+  unicode.category(char) is :control | :line_separator | :paragraph_separator
+    or char is '\u{202a}'..='\u{202e}' | '\u{2066}'..='\u{2069}'
+}
+
+const blank_braille = '\u{2800}'
+
+fn leaves_a_mark(char: Char) -> Bool {
+  (unicode.is_letter(char) or unicode.is_digit(char) or unicode.is_punctuation_or_symbol(char))
+    and not unicode.is_default_ignorable(char)
+    and char != blank_braille
+}
