@@ -26,11 +26,10 @@ These proofs stop at the values that the page is given. How it draws them is onl
 **Proved for every change that the server can make** (src/state.stet), trusting Stet's store. Each is checked as a change is saved too, and no change skips the proofs.
 - A player changes only the piles in their own stretch, and none while the shore is paused. The one exception is that the keeper can put every rock back.
 - Only a keeper or an admin makes a shore, and only its own keeper changes its set-up or its code, pauses it or deletes it.
-- Nobody puts someone else on an existing shore or one of its stretches, and only the keeper takes someone else off. Nobody sets someone else's name.
+- A new shore has no players, rocks or diary.
+- Nobody puts someone else on a shore or one of its stretches, and only the keeper takes someone else off. Nobody sets someone else's name.
 - Only a shore's players and its keeper tend its stretches. It has at most 40 players, and nobody is on it twice. A release won't start on saved shores that break these three.
 - Each move adds one entry to the diary, with its player's name, its time and the move that was made, and keeps the latest 19 others as they were. The only other change to a diary is that it's emptied when the keeper puts every rock back.
-
-That a new shore starts with no players, rocks or diary is only tested.
 
 **Proved of the server's replies** (src/accepting.stet, privacy.stet and shores.stet), trusting the sign-in to say who is calling:
 - The server's own checks let through every allowed move on a shore that isn't paused, and let anyone on a shore who has no stretch take a free one. What's saved is what they asked for.

@@ -80,6 +80,17 @@ pub State is saved_state.Stored {
     kept_keepers = tx.keeps_rule("a shore has one keeper, who makes and deletes it", is_by_keeper)
     proved require kept_keepers
 
+    starts_bare = shores.all_changes(before.shores, (_, old_row, new_row) => {
+      (none, some(made)) = (peek(old_row), peek(new_row)) else return true
+      made.players.is_empty()
+        and made.stretches.is_empty()
+        and made.board.rocks.is_empty()
+        and made.diary.is_empty()
+    })
+
+    kept_start = tx.keeps_rule("a new shore has no players, rocks or diary", starts_bare)
+    proved require kept_start
+
     kept_settings = tx.keeps_rule(
       "only its keeper changes how a shore is set up",
       all_edits(

@@ -38,6 +38,26 @@ test "a shore has one keeper, who makes and deletes it" {
   expect not is_allowed("bo", keeper, current => current.shores.remove("cove"))
 }
 
+fn may_make(make_edit: fn(edit Shore)) -> Bool {
+  var made = Shore {
+    keeper_id: "bo",
+    name: "Bay",
+    code: "CCC",
+    board: Board { design: little_cove() },
+  }
+
+  make_edit(edit made)
+  is_allowed("bo", Role.keeper.rank(), current => current.add("bay", made))
+}
+
+test "a new shore has no players, rocks or diary" {
+  expect may_make(bay => { bay.name = "Gull Bay" })
+  expect not may_make(bay => bay.players.push("ann"))
+  expect not may_make(bay => { bay.stretches["bo"] = 0 })
+  expect not may_make(bay => set_rocks(edit bay, [1]))
+  expect not may_make(bay => bay.diary.push(entry_for(put_on(1))))
+}
+
 // Kim keeps this shore. Ann tends the first stretch and Bo the second, and each has a rock out. Cy
 // is watching.
 fn busy_shore() -> Shore {
