@@ -87,7 +87,8 @@ fn refit(cove: Cove, plan: Plan, child: UserName) -> Reply {
 }
 
 pub fn new_child(name: UserName, username: Str) -> TestClient {
-  as_user(username).with_login(anonymous().post_call(Server.account.join(name, username, "a-password")))
+  as_user(username)
+    .with_login(anonymous().post_call(Server.account.join(name, username, "a-password")))
 }
 
 pub fn join_and_build(child: TestClient, keeper: TestClient, id: Str) -> Reply {

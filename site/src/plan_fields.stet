@@ -27,7 +27,10 @@ pub view PlanFields(edit draft: Draft<Plan>, board: Board) {
     <Field label="Stretches" type="number" value={edit @draft.stretch_count} required/>
     <Field label="Rocks for each" type="number" value={edit @draft.rocks_each} required/>
   </div>
-  <Preview start={board} planned={@draft.value()?.design().map(planned => board.redesigned(planned))}/>
+  <Preview
+    start={board}
+    planned={@draft.value()?.design().map(planned => board.redesigned(planned))}
+  />
   <div class="columns"><GroundField draft={edit @draft}/><TidesField draft={edit @draft}/></div>
   <CreatureList draft={edit @draft}/>
 }

@@ -45,7 +45,15 @@ view NewShoreScreen(sample: Sample) at "/new-shore/{sample}" in Shell {
       <drafts.Autosave name="shore"/>
       <PlanFields draft={edit @draft} board={Board { design: sample.design() }}/>
       <footer class="save-bar">
-        <button type="button" on.click={form.reset(); router.push("/")}>"Cancel"</button>
+        <button
+          type="button"
+          on.click={
+            form.reset()
+            router.push("/")
+          }
+        >
+          "Cancel"
+        </button>
         <button class="primary">"Save shore"</button>
       </footer>
     </form>
@@ -77,7 +85,15 @@ view ChangeShoreScreen(id: Text) at "/shores/{id}/change" in Shell {
         <p class="warning" role="status">
           if @loses_rocks { "Saving this puts everyone's rocks back in their buckets." }
         </p>
-        <button type="button" on.click={form.reset(); router.push("/shores/{id}")}>"Cancel"</button>
+        <button
+          type="button"
+          on.click={
+            form.reset()
+            router.push("/shores/{id}")
+          }
+        >
+          "Cancel"
+        </button>
         <button class="primary">"Save shore"</button>
       </footer>
     </form>

@@ -22,7 +22,12 @@ pub view Stage(
 
   // While a rock is being dragged, the picture shows the shore as if it had been dropped.
   var dragged: Drag? = none
-  live shown = if @dragged is some(drag) { board.preview(own_stretch, [drag.move]) } else { copy board }
+  live shown = if @dragged is some(drag) {
+    board.preview(own_stretch, [drag.move])
+  } else {
+    copy board
+  }
+
   live own_spots = if own_stretch is some(stretch) {
     board.design.spots_in(stretch)
   } else {
