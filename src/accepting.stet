@@ -9,6 +9,7 @@ import ./codes
 import ./playing
 import ./rocks
 import ./state { State }
+import ./supervising { Removal }
 
 pub fn accepts_fair_move(user: User, edit db: State, edit tx: Tx, id: Text, wanted: Move) {
   spec before = access.shore_for(old db, (old tx).user_id, id)
@@ -51,4 +52,18 @@ pub fn joins_only_by_code(user: User, edit db: State, edit tx: Tx, code: Text) -
   }
 
   playing.join(user, edit db, edit tx, code)
+}
+
+pub fn shuts_removed_player_out(user: User, edit db: State, edit tx: Tx, removal: Removal) {
+  claim succeeds
+    == (access.shore_for(old db, tx.user_id, removal.id) is some(was)
+      and was.keeper_id == tx.user_id)
+  claim if succeeds {
+    access.shore_for(db, tx.user_id, removal.id) is some(now)
+      and not now.players.has(removal.player_id)
+      and not now.stretches.has(removal.player_id)
+      and now.code == removal.new_code
+  }
+
+  removal.save(user, edit db, edit tx)
 }

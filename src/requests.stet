@@ -14,7 +14,7 @@ import ./state { State }
 import ./supervising
 
 // The exports that take a shore's id, with their other arguments. Add a case for each new one.
-// `remove_player` is left to privacy.tests, since it draws a random code.
+// `remove_player` draws a random code before its change, so here it's given one.
 pub type Request =
   | look
   | read_plan
@@ -26,6 +26,7 @@ pub type Request =
   | set_paused(Bool)
   | start_over
   | free_stretch(player_id: Text)
+  | remove_player(player_id: Text, new_code: Text)
   | delete
 
 pub type Answer = shore(ShoreView) | plan(Plan) | done | refused(CallError) | failed(error.Error)
@@ -43,6 +44,8 @@ pub fn serve(user: User, edit db: State, edit tx: Tx, id: Text, request: Request
     :set_paused(is_paused) => supervising.set_paused(user, edit db, edit tx, id, is_paused)
     :start_over => supervising.start_over(user, edit db, edit tx, id)
     :free_stretch(player_id) => supervising.free_stretch(user, edit db, edit tx, id, player_id)
+    :remove_player(player_id, new_code) =>
+      supervising.Removal { id, player_id, new_code }.save(user, edit db, edit tx)
     :delete => supervising.delete(user, edit db, edit tx, id)
   }
 

@@ -30,9 +30,9 @@ export mutation remove_player(_: User, id: Text, player_id: Text) -> After<Remov
   After(Removal { id, player_id, new_code: codes.random() })
 }
 
-data Removal { id: Text, player_id: Text, new_code: Text }
+pub data Removal { id: Text, player_id: Text, new_code: Text }
 
-Removal is backend.Change {
+pub Removal is backend.Change {
   fn save(self, _user: User, edit db: State, edit tx: Tx) {
     var saved = access.kept_shore(db, tx.user_id, @id)
     saved.remove_player(@player_id)
