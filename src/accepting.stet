@@ -8,6 +8,7 @@ import ./access
 import ./codes
 import ./playing
 import ./rocks
+import ./shores { ShoreView }
 import ./state { State }
 import ./supervising { Removal }
 
@@ -66,4 +67,16 @@ pub fn shuts_removed_player_out(user: User, edit db: State, edit tx: Tx, removal
   }
 
   removal.save(user, edit db, edit tx)
+}
+
+pub fn shows_what_is_saved(user: User, db: State, id: Text) -> ShoreView {
+  claim if succeeds {
+    access.shore_for(db, user.id, id) is some(saved)
+      and identical(result.board, saved.board)
+      and identical(result.diary, saved.diary)
+      and result.is_paused == saved.is_paused
+      and result.own_stretch == saved.stretches.get(user.id)
+  }
+
+  shores.one(user, db, id)
 }

@@ -12,6 +12,7 @@ pub fn walls_stay_up(user: User, edit db: State, edit tx: Tx, id: Text, request:
   }
 
   claim if succeeds and not is_meant { has_same_rocks(old db, db, id) }
+  claim if succeeds { db.shores.differs_only_at((old db).shores, id) }
 
   spec before = db
   _ = serve(user, edit db, edit tx, id, request)

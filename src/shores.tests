@@ -6,6 +6,7 @@ import ./account { joined, signed_in }
 import ./keeping
 import ./main { play }
 import ./people { id_of, new_keeper }
+import ./playing { code_of }
 import ./supervising
 
 with scenarios
@@ -30,6 +31,16 @@ test "a keeper finds their shore in the list, with its score" with test_tabs {
     expect tab.texts(css(".tile .badge")) == ["Happy creatures: 1 of 3", "0 players"]
     tab.click("Little Cove")
     expect tab.texts(css(".where")) == ["Nowhere yet", "Nowhere yet", "Spots 1–5"]
+  })
+}
+
+test "someone's list has every shore that they're on, starting with the newest" {
+  play(() => {
+    (kim, lee) = (new_keeper("kim"), new_keeper("lee"))
+    ids = [make_cove(kim), make_cove(lee), make_cove(lee), make_cove(kim), make_cove(lee)]
+    for id in ids[1..3] { _ = kim.send(Server.playing.join(code_of(lee, id))) }
+    kim.send(Server.playing.leave(ids[2]))
+    expect kim.send(Server.shores.mine()).map(it => ids.find(it.id)) == [some(3), some(1), some(0)]
   })
 }
 
