@@ -1,7 +1,8 @@
+import sim
 import test_tabs { css }
 import server/scenarios { TestClient }
 import ./account { joined, signed_in }
-import ./main { play }
+import ./main { play, race }
 
 pub fn new_keeper(name: Str) -> TestClient { with_role(name, :keeper) }
 
@@ -50,5 +51,26 @@ test "an admin can disable another, even the first, but not themselves" with sce
     ann.send(Server.people.set_disabled(id_of("admin"), true))
     expect first.send(Server.people.list()) fails e and e.kind is :signed_out
     expect ann.send(Server.people.set_disabled(ann_id, true)) fails e and e.kind is :forbidden
+  })
+}
+
+test "two admins demote or disable each other at once, and one is left" (seed: sim.Seed)
+    with scenarios {
+  set_time_limit(2m)
+  is_disabling = each(false, true)
+  play(() => {
+    admins = [with_role("ann", :admin), signed_in("admin")]
+    rivals = [id_of("admin"), id_of("ann")]
+    simulate(only: [], () => {
+      _ = race(seed, 2, i => {
+        if is_disabling {
+          admins[i].post_call(Server.people.set_disabled(rivals[i], true))
+        } else {
+          admins[i].post_call(Server.people.set_role(rivals[i], :player))
+        }
+      })
+
+      expect admins.count(admin => admin.post_call(Server.people.list()).status() == 200) == 1
+    })
   })
 }

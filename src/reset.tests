@@ -40,6 +40,18 @@ test "nobody but an admin can clear a password, and not their own" with scenario
   })
 }
 
+test "another admin gets a code only once they've been given a lower role" with scenarios {
+  play(() => {
+    (_, admin) = (joined("ann"), signed_in("admin"))
+    id = id_of("ann")
+    admin.send(Server.people.set_role(id, :admin))
+    expect admin.send(Server.reset.new_code(id)) fails e and e.kind is :forbidden
+    admin.send(Server.people.set_role(id, :keeper))
+    anonymous()
+      .send(Server.reset.set_password(admin.send(Server.reset.new_code(id)), "a-new-password"))
+  })
+}
+
 test "a lost code can be replaced, but a disabled account gets none" with scenarios {
   play(() => {
     (_, admin) = (joined("ann"), signed_in("admin"))
