@@ -31,26 +31,29 @@ These proofs stop at the values that the page is given. How it draws them is onl
 - Only a shore's players and its keeper tend its stretches. It has at most 40 players, and nobody is on it twice. A release won't start on saved shores that break these three.
 - Each move adds one entry to the diary, with its player's name, its time and the move that was made, and keeps the latest 19 others as they were. The only other change to a diary is that it's emptied when the keeper puts every rock back.
 
-**Proved of the server's replies** (src/accepting.stet, privacy.stet and shores.stet), trusting the sign-in to say who is calling:
+**Proved of the server's replies** (src/accepting.stet, lasting.stet, privacy.stet and shores.stet), trusting the sign-in to say who is calling:
 - The server's own checks let through every allowed move on a shore that isn't paused, and let anyone on a shore who has no stretch take a free one. What's saved is what they asked for.
+- A call about a shore changes no other shore. It changes that one's rocks only if it's a move, puts every rock back, deletes the shore, or is a change whose keeper was warned. The server takes the page's word for that, and the warning is only tested.
+- The keeper can always remove a player, who is then off the shore and its stretches, and the shore gets the code that was just drawn. That codes are random is only tested.
+- A shore is sent with the set-up, rocks, diary and pause that are saved, and the caller's own stretch. Its list of players is only tested.
 - Joining lets someone onto only the shore whose code they gave. How codes are compared is only tested.
 - Someone who isn't on a shore gets just the reply that they would if it didn't exist, whether they ask about that shore or another.
 - No reply to anyone but its keeper depends on a shore's code. No reply about a shore depends on the name on a child's account, unless the child and the caller are both on it. The diary does keep the names of those who've left.
-- Someone's list of shores has only those that they're on, each just as they'd see it by itself.
+- Someone's list of shores has only those that they're on, each just as they'd see it by itself. That it has them all is only tested.
 
-The proofs about secrets cover refusals too, but only for the exports in requests.stet's `Request`: all those that take a shore's id, apart from removing a player. They're about one reply, so they'd miss a change that copied a secret to where a later reply shows it. None of these proofs covers timing, or a call that panics.
+The proofs about every call or reply are for the exports in requests.stet's `Request`, which are all those that take a shore's id. So they leave out joining and making a shore. Those about secrets cover refusals too, but they're about one reply, so they'd miss a change that copied a secret to where a later reply shows it. None of these proofs covers timing, or a call that panics.
 
 **Checked whenever a shore changes,** by its types: no stretch has more rocks out than its supply, no pile is over four high, and no stretch has two players. It's proved that an allowed move passes the first two.
 
 **Only tested:**
 - That no route at all gives a player the code, or gives an outsider a shore's name, set-up, rocks or children, or that it exists. Nor does any but an admin's show whose username is whose. These tests play a scene in two worlds and compare every reply, and they find new exports by themselves. They leave out joining with the real code, and creating or signing in to the secret account. The compiler also limits which functions can open a saved shore.
-- That every other valid request is accepted and does what it should, which is compared with a plain model over 128 random games. That removing a player changes the code.
-- That people who act at once get what they would by taking turns. The gate makes about 2,000 runs, of eleven kinds of clash.
+- That every other valid request is accepted and does what it should, which is compared with a plain model over 128 random games.
+- That people who act at once get what they would by taking turns. The gate makes about 2,000 runs, of thirteen kinds of clash.
 - That each ready-made shore can be won.
-- Accounts, roles, lost replies, restarts, and all that the page shows.
+- Accounts, names, roles, lost replies, restarts, a keeper's unsaved work, and all that the page shows.
 
 ## Stet's parts
-The page uses the look, data_table, dialog, menus, tabs, toasts, tooltips, relative_time, avatar and icons. It leaves out:
+The page uses the look, data_table, dialog, drafts, menus, tabs, toasts, tooltips, relative_time, avatar and icons. It leaves out:
 - zoomable, since dragging on the picture moves a rock. A small screen scrolls the shore, or shrinks it to fit.
 - sortable, since rocks have no order, and their piles are part of a drawing.
 - shortcuts, since every move is an ordinary button that the keyboard reaches.
