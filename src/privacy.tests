@@ -26,15 +26,21 @@ fn compare_worlds(scene: concurrent fn(edit Worlds)) {
 // The server draws these itself.
 fn screens_of(id: Str) -> List<Text> { ["/", "/shores/{id}", "/shores/{id}/change"] }
 
+// two_worlds can't make up a change, so each outsider has to be shown one.
+fn try_changing(id: Str, outsiders: [TestClient]) {
+  plan = Plan("Little Cove", little_cove())
+  for outsider in outsiders {
+    _ = outsider.post_call(Server.keeping.change(id, Seen.of(false), Edit.of(plan, plan)))
+  }
+}
+
 test "no route tells a player or an admin the shore's code" {
   set_time_limit(5m)
   compare_worlds(worlds => {
     cove = busy_cove()
-    _ = worlds.secretly(
-      owner: cove.kim,
-      outsiders: [copy cove.ann, watcher(cove.kim, cove.id, "cy"), signed_in("admin")],
-      () => renew_code(cove),
-    )
+    outsiders = [copy cove.ann, watcher(cove.kim, cove.id, "cy"), signed_in("admin")]
+    _ = worlds.secretly(owner: cove.kim, outsiders: outsiders, () => renew_code(cove))
+    try_changing(cove.id, outsiders)
     cove.ann.send(Server.rocks.move(cove.id, put_on(1)))
     cove.bo.send(Server.playing.give_up_stretch(cove.id))
     _ = cove.ann.post_call(Server.playing.join("BBB-BBB-BBB"))
@@ -102,11 +108,13 @@ test "no route tells an admin, or a player of the keeper's other shore, that a s
   set_time_limit(5m)
   compare_worlds(worlds => {
     cove = busy_cove()
+    outsiders = [copy cove.ann, signed_in("admin")]
     made = worlds.secretly(
       owner: cove.kim,
-      outsiders: [copy cove.ann, signed_in("admin")],
+      outsiders: outsiders,
       () => join_and_build(cove.bo, cove.kim, make_cove(cove.kim)),
     )
+    try_changing(made.text_at(""), outsiders)
     cove.ann.send(Server.rocks.move(cove.id, put_on(1)))
     worlds.also_get(screens_of(made.text_at("")))
   })
