@@ -71,6 +71,8 @@ pub fn Shore.remove_player(edit self, user_id: Str) {
 
 // Anyone whose stretch is no longer there is left watching.
 pub fn Shore.redesign(edit self, design: Design) {
+  claim every id, stretch in @stretches { (old @stretches).get(id) == stretch }
+
   if not @board.survives(design) { @diary.clear() }
   @stretches.retain((_, stretch) => stretch < design.stretch_count)
   @board = @board.redesigned(design)
