@@ -8,9 +8,10 @@ import ./access
 import ./codes
 import ./playing
 import ./rocks
+import ./shore { Shore }
 import ./shores { ShoreView }
 import ./state { State }
-import ./supervising { Removal }
+import ./supervising { Removal, Renewal }
 
 pub fn accepts_fair_move(user: User, edit db: State, edit tx: Tx, id: Text, wanted: Move) {
   spec before = access.shore_for(old db, (old tx).user_id, id)
@@ -67,6 +68,18 @@ pub fn shuts_removed_player_out(user: User, edit db: State, edit tx: Tx, removal
   }
 
   removal.save(user, edit db, edit tx)
+}
+
+pub fn renews_just_the_code(user: User, edit db: State, edit tx: Tx, renewal: Renewal) {
+  spec before = access.shore_for(old db, (old tx).user_id, renewal.id)
+  claim succeeds == (before is some(was) and was.keeper_id == tx.user_id)
+  claim if succeeds {
+    before is some(was)
+      and access.shore_for(db, tx.user_id, renewal.id) is some(now)
+      and identical(now, Shore { ..was, code: renewal.new_code })
+  }
+
+  renewal.save(user, edit db, edit tx)
 }
 
 pub fn shows_what_is_saved(user: User, db: State, id: Text) -> ShoreView {

@@ -38,6 +38,7 @@ pub type Action =
   | start_over
   | free_stretch(Person)
   | remove(Person)
+  | renew_code
   | redesign(from: Layout, to: Layout)
   | delete
 
@@ -81,6 +82,7 @@ pub fn Model.apply(edit self, step: Step) -> Outcome {
       @take_off(player)
       @is_code_known = false
     }
+    :renew_code if is_keeper => @is_code_known = false
     :redesign(from, to) if is_keeper and from == @layout => @redesign(to)
     :delete if is_keeper => @is_deleted = true
     else => return :refused
@@ -178,6 +180,7 @@ fn RealShore.send(self, client: TestClient, action: Action) -> Outcome {
     :start_over => client.send(Server.supervising.start_over(@id))
     :free_stretch(who) => client.send(Server.supervising.free_stretch(@id, @user_ids[Int(who)]))
     :remove(who) => client.send(Server.supervising.remove_player(@id, @user_ids[Int(who)]))
+    :renew_code => client.send(Server.supervising.renew_code(@id))
     :redesign(from, to) =>
       _ = client.send(Server.keeping.change(@id, Seen.of(true), Edit.of(from.plan(), to.plan())))
     :delete => client.send(Server.supervising.delete(@id))
@@ -214,7 +217,7 @@ fn named(name: Str) -> Person {
 pub fn Model.random_step(self, edit rng: random.Rng) -> Step {
   person = Person.all[rng.below(4)]
   boss = if rng.below(4) == 0 { person } else { Person.kim }
-  match rng.below(30) {
+  match rng.below(31) {
     0..=2 => Step { person, action: :join }
     3 => Step { person, action: :leave }
     4..=8 => Step { person, action: :take_stretch(rng.below(@layout.stretch_count + 1)) }
@@ -224,6 +227,7 @@ pub fn Model.random_step(self, edit rng: random.Rng) -> Step {
     13 => Step { person: boss, action: :free_stretch(Person.all[rng.below(4)]) }
     14 => Step { person: boss, action: :remove(Person.all[rng.below(4)]) }
     15 => Step { person: boss, action: :redesign(@layout, Layout.all[rng.below(4)]) }
+    16 => Step { person: boss, action: :renew_code }
     else => {
       move = Move { from: @random_place(person, edit rng), to: @random_place(person, edit rng) }
       Step { person, action: :move_rock(move) }

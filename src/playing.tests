@@ -22,6 +22,8 @@ pub fn busy_cove() -> Cove {
 
 pub fn Cove.now(self) -> ShoreView { @kim.send(Server.shores.one(@id)) }
 
+pub const no_such_code = "No shore has that code. Check it with your keeper."
+
 pub fn code_of(keeper: TestClient, id: Str) -> Text {
   keeper.send(Server.shores.one(id)).code else panic("a keeper sees the code")
 }
@@ -39,7 +41,7 @@ test "a player joins by the code, takes a stretch, gives it up and leaves" with 
     tab = joined("ann").open_tab("/")
     tab.type("Shore code", "BBB-BBB-BBB")
     tab.click("Join")
-    expect tab.is_visible("No shore has that code. Check it with your keeper.")
+    expect tab.is_visible(no_such_code)
     tab.type("Shore code", desk.texts(css(".join-code b"))[0].lower_ascii().replace("-", " "))
     tab.click("Join")
     expect tab.texts(css(".crew b")) == ["Free", "Free", "ann"]

@@ -36,10 +36,15 @@ fn try_changing(id: Str, outsiders: [TestClient]) {
 
 test "no route tells a player or an admin the shore's code" {
   set_time_limit(5m)
+  is_by_removal = each(false, true)
   compare_worlds(worlds => {
     cove = busy_cove()
     outsiders = [copy cove.ann, watcher(cove.kim, cove.id, "cy"), signed_in("admin")]
-    _ = worlds.secretly(owner: cove.kim, outsiders: outsiders, () => renew_code(cove))
+    _ = worlds.secretly(
+      owner: cove.kim,
+      outsiders: outsiders,
+      () => renew_code(cove, is_by_removal),
+    )
     try_changing(cove.id, outsiders)
     cove.ann.send(Server.rocks.move(cove.id, put_on(1)))
     cove.bo.send(Server.playing.give_up_stretch(cove.id))
@@ -49,8 +54,12 @@ test "no route tells a player or an admin the shore's code" {
 }
 
 // Removing someone who isn't there changes only the code.
-fn renew_code(cove: Cove) -> Reply {
-  cove.kim.post_call(Server.supervising.remove_player(cove.id, "nobody"))
+fn renew_code(cove: Cove, is_by_removal: Bool) -> Reply {
+  if is_by_removal {
+    cove.kim.post_call(Server.supervising.remove_player(cove.id, "nobody"))
+  } else {
+    cove.kim.post_call(Server.supervising.renew_code(cove.id))
+  }
 }
 
 test "a new code reaches the keeper's open screen, and no player's" with test_tabs {

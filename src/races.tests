@@ -25,6 +25,7 @@ const clashes: List<List<(Person, Action)>> = [
     (:kim, :redesign(:usual, :one_stretch)),
     (:ann, :move_rock(put_on(2))),
   ],
+  [(:kim, :renew_code), (:bo, :leave), (:bo, :join), (:cy, :join)],
   [(:kim, :delete), (:kim, :remove(:bo)), (:ann, :move_rock(put_on(2))), (:cy, :join)],
   [(:ann, :move_rock(take_from(1))), (:ann, :move_rock(take_from(1))), (:ann, :give_up_stretch)],
   [(:bo, :leave), (:cy, :join), (:cy, :join), (:cy, :take_stretch(1)), (:cy, :leave)],

@@ -14,7 +14,7 @@ import ./state { State }
 import ./supervising
 
 // The exports that take a shore's id, with their other arguments. Add a case for each new one.
-// `remove_player` draws a random code before its change, so here it's given one.
+// `remove_player` and `renew_code` draw a random code first, so here they're given one.
 pub type Request =
   | look
   | read_plan
@@ -27,6 +27,7 @@ pub type Request =
   | start_over
   | free_stretch(player_id: Text)
   | remove_player(player_id: Text, new_code: Text)
+  | renew_code(new_code: Text)
   | delete
 
 pub type Answer = shore(ShoreView) | plan(Plan) | done | refused(CallError) | failed(error.Error)
@@ -46,6 +47,7 @@ pub fn serve(user: User, edit db: State, edit tx: Tx, id: Text, request: Request
     :free_stretch(player_id) => supervising.free_stretch(user, edit db, edit tx, id, player_id)
     :remove_player(player_id, new_code) =>
       supervising.Removal { id, player_id, new_code }.save(user, edit db, edit tx)
+    :renew_code(new_code) => supervising.Renewal { id, new_code }.save(user, edit db, edit tx)
     :delete => supervising.delete(user, edit db, edit tx, id)
   }
 

@@ -2,6 +2,7 @@ import test_tabs { css }
 import server/scenarios { TestClient, anonymous }
 import ../share/board { little_cove }
 import ../share/plan { Plan }
+import ../share/samples { Sample }
 import ./account { joined, signed_in }
 import ./keeping
 import ./main { play }
@@ -13,6 +14,10 @@ with scenarios
 
 pub fn make_cove(keeper: TestClient) -> Text {
   keeper.send(Server.keeping.create(Plan("Little Cove", little_cove())))
+}
+
+pub fn make_reef(keeper: TestClient) -> Text {
+  keeper.send(Server.keeping.create(Plan("Long Reef", Sample.reef.design())))
 }
 
 test "a newcomer has no shores, and can't make one" with test_tabs {

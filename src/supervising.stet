@@ -41,6 +41,21 @@ pub Removal is backend.Change {
   }
 }
 
+// For shutting out someone who knows the code, but isn't there to be removed.
+export mutation renew_code(_: User, id: Text) -> After<Renewal, ()> {
+  After(Renewal { id, new_code: codes.random() })
+}
+
+pub data Renewal { id: Text, new_code: Text }
+
+pub Renewal is backend.Change {
+  fn save(self, _user: User, edit db: State, edit tx: Tx) {
+    var saved = access.kept_shore(db, tx.user_id, @id)
+    saved.code = @new_code
+    db.save(@id, saved)
+  }
+}
+
 export mutation delete(_: User, edit db: State, edit tx: Tx, id: Text) {
   _ = access.kept_shore(db, tx.user_id, id)
   db.shores.remove(id)

@@ -1,12 +1,12 @@
 import test_tabs { css }
 import server/scenarios { becomes_true, wait }
 import ../share/board { put_on }
-import ./account { signed_in }
+import ./account { joined, signed_in }
 import ./main { play }
 import ./people { id_of, new_keeper }
-import ./playing { busy_cove, code_of }
+import ./playing { busy_cove, code_of, no_such_code, watcher }
 import ./rocks
-import ./shores
+import ./shores { ShoreView, make_reef }
 
 with scenarios
 
@@ -48,6 +48,54 @@ test "a keeper frees a stretch, and then removes its player for good" with test_
   })
 }
 
+test "a new code shuts out a child who left, and changes nothing else" with test_tabs {
+  play(() => {
+    kim = new_keeper("kim")
+    id = make_reef(kim)
+    (ann, bob, old_code) = (watcher(kim, id, "ann"), watcher(kim, id, "bob"), code_of(kim, id))
+    ann.send(Server.playing.take_stretch(id, 1))
+    for _ in 0..3 { ann.send(Server.rocks.move(id, put_on(7))) }
+    bob.send(Server.playing.leave(id))
+
+    desk = kim.open_tab("/shores/{id}")
+    desk.click("Pause building")
+    before = kim.send(Server.shores.one(id))
+    desk.click("More")
+    desk.click("Make a new code")
+    desk.click("Make the code")
+    expect bob.send(Server.playing.join(old_code)) fails e and e.message == no_such_code
+
+    new_code = copy desk.texts(css(".join-code b"))[0]
+    expect kim.send(Server.shores.one(id)) == ShoreView { ..before, code: new_code }
+    seen = ann.send(Server.shores.one(id))
+    expect seen.own_stretch == 1 and seen.board.rocks == [7, 7, 7]
+    expect seen.diary.size == 3 and seen.is_paused
+    expect joined("cy").send(Server.playing.join(new_code)) == id
+  })
+}
+
+test "the code stays if its keeper cancels, or anyone else asks for a new one" with test_tabs {
+  play(() => {
+    (kim, admin) = (new_keeper("kim"), signed_in("admin"))
+    id = make_reef(kim)
+    (ann, code) = (watcher(kim, id, "ann"), code_of(kim, id))
+    (desk, tab) = (kim.open_tab("/shores/{id}"), ann.open_tab("/shores/{id}"))
+    desk.click("More")
+    desk.click("Make a new code")
+    desk.click("Cancel")
+
+    tab.click("More")
+    expect tab.is_visible("Leave this shore") and not tab.is_visible("Make a new code")
+    expect ann.send(Server.supervising.renew_code(id)) fails e
+      and e.message == "Only this shore's keeper can do that."
+
+    real = admin.post_call(Server.supervising.renew_code(id))
+    missing = admin.post_call(Server.supervising.renew_code("nowhere"))
+    expect real.status() == 404 and real.body == missing.body
+    expect code_of(kim, id) == code
+  })
+}
+
 test "a keeper starts a shore over, and then deletes it" with test_tabs {
   play(() => {
     cove = busy_cove()
@@ -74,6 +122,7 @@ test "none of this works for a player, another keeper or an admin" {
       Server.supervising.start_over(cove.id),
       Server.supervising.free_stretch(cove.id, id_of("bo")),
       Server.supervising.remove_player(cove.id, id_of("bo")),
+      Server.supervising.renew_code(cove.id),
       Server.supervising.delete(cove.id),
     ] {
       expect cove.ann.send(call) fails e and e.message == "Only this shore's keeper can do that."

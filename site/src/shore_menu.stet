@@ -24,6 +24,7 @@ pub view ShoreMenu(shore: ShoreView) {
       }
       if shore.is_keeper {
         <MenuLink href="/shores/{shore.id}/change">"Change the shore"</MenuLink>
+        <MenuItem on.click={await renew_code(shore.id)}>"Make a new code"</MenuItem>
         <MenuItem on.click={await start_over(shore.id)}>"Put every rock back"</MenuItem>
         <MenuItem on.click={await delete(shore.id, shore.name)}>"Delete this shore"</MenuItem>
       } else {
@@ -31,6 +32,13 @@ pub view ShoreMenu(shore: ShoreView) {
       }
     </menus.Menu>
   </div>
+}
+
+fn renew_code(id: Text) {
+  detail = "The old code stops working. Everyone who is on the shore stays."
+  if await dialog.confirm("Make a new code?", detail, accept: "Make the code") {
+    await Server.supervising.renew_code(id)
+  }
 }
 
 fn start_over(id: Text) {
