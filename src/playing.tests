@@ -1,10 +1,12 @@
 import sim
 import test_tabs { css }
 import server/scenarios { TestClient, becomes_true }
-import ./account { joined }
+import ../share/board { put_on }
+import ./account { joined, signed_in }
 import ./main { play, race }
-import ./people { new_keeper }
-import ./shores { ShoreView, make_cove }
+import ./people { id_of, new_keeper }
+import ./rocks
+import ./shores { ShoreView, make_cove, make_reef }
 
 with scenarios
 
@@ -70,6 +72,28 @@ test "a code works when it's pasted from a letter, with that letter's hyphens an
     id = make_cove(kim)
     pasted = code_of(kim, id).replace("-", "\u{2011}") + "\u{a0}"
     expect joined("ann").send(Server.playing.join(pasted)) == id
+  })
+}
+
+test "a disabled keeper's code finds no shore, until they're enabled" {
+  play(() => {
+    (kim, cy, admin) = (new_keeper("kim"), joined("cy"), signed_in("admin"))
+    id = make_reef(kim)
+    (ann, code) = (watcher(kim, id, "ann"), code_of(kim, id))
+    ann.send(Server.playing.take_stretch(id, 1))
+    admin.send(Server.people.set_disabled(id_of("kim"), true))
+
+    expect cy.send(Server.playing.join(code)) fails e and e.message == no_such_code
+    for child in [copy cy, copy ann] {
+      real = child.post_call(Server.playing.join(code))
+      wrong = child.post_call(Server.playing.join("BBB-BBB-BBB"))
+      expect (real.status(), real.body) == (wrong.status(), wrong.body)
+    }
+
+    ann.send(Server.rocks.move(id, put_on(7)))
+    admin.send(Server.people.set_disabled(id_of("kim"), false))
+    expect cy.send(Server.playing.join(code)) == id
+    expect cy.send(Server.shores.one(id)).board.rocks == [7]
   })
 }
 
