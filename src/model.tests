@@ -6,7 +6,7 @@ import server/scenarios { TestClient, kill, start }
 import ../share/board { Move, Place, little_cove }
 import ../share/design { Design, StretchCount, Supply }
 import ../share/plan { Plan }
-import ./account { joined }
+import ./account { joined, signed_in }
 import ./keeping
 import ./main { play }
 import ./people { id_of }
@@ -41,6 +41,7 @@ pub type Action =
   | renew_code
   | redesign(from: Layout, to: Layout)
   | delete
+  | set_keeper_disabled(Bool)  // An admin does this, whoever's step it is.
 
 pub data Step { person: Person, action: Action }
 
@@ -60,13 +61,20 @@ pub data Model {
   layout: Layout = :usual,
   is_code_known: Bool = true,
   is_deleted: Bool = false,
+  is_keeper_disabled: Bool = false,
 }
 
 pub fn Model.apply(edit self, step: Step) -> Outcome {
   Step { person, action } = step
+  if action is :set_keeper_disabled(is_disabled) {
+    @is_keeper_disabled = is_disabled
+    return :done
+  }
+
   is_keeper = person is :kim
   is_on_shore = is_keeper or @sight.players.has(person)
   if @is_deleted or not (is_on_shore or action is :join) { return :refused }
+  if @is_keeper_disabled and action is :join { return :refused }
 
   match action {
     :look => return :saw(@sight)
@@ -148,7 +156,13 @@ fn Model.redesign(edit self, layout: Layout) {
 }
 
 // The same shore on the real server. `code` is the one that the children were last told.
-pub data RealShore { id: Text, code: Text, clients: List<TestClient>, user_ids: List<Text> }
+pub data RealShore {
+  id: Text,
+  code: Text,
+  clients: List<TestClient>,
+  user_ids: List<Text>,
+  admin: TestClient,
+}
 
 pub fn real_shore() -> RealShore {
   cove = busy_cove()
@@ -157,6 +171,7 @@ pub fn real_shore() -> RealShore {
     code: code_of(cove.kim, cove.id),
     clients: [copy cove.kim, copy cove.ann, copy cove.bo, joined("cy")],
     user_ids: Person.all.map(person => id_of(person.name)),
+    admin: signed_in("admin"),
   }
 }
 
@@ -184,6 +199,8 @@ fn RealShore.send(self, client: TestClient, action: Action) -> Outcome {
     :redesign(from, to) =>
       _ = client.send(Server.keeping.change(@id, Seen.of(true), Edit.of(from.plan(), to.plan())))
     :delete => client.send(Server.supervising.delete(@id))
+    :set_keeper_disabled(is_disabled) =>
+      @admin.send(Server.people.set_disabled(@user_ids[Int(Person.kim)], is_disabled))
   }
 
   :done
@@ -269,6 +286,25 @@ test "the server accepts and saves just what the model does, even across a crash
     for person in [Person.ann, :bo, :cy, :kim, :kim] {
       ending = Step { person, action: :delete }
       expect (ending, real.apply(ending)) == (ending, model.apply(ending))
+    }
+  })
+}
+
+test "while their keeper is disabled, children can do everything but join" (seed: sim.Seed) {
+  set_time_limit(2m)
+  play(() => {
+    var rng = random.new(seed), model = Model {}
+    real = real_shore()
+    for _ in 0..40 {
+      // Being disabled signs Kim out, so an admin takes her turns.
+      var step = model.random_step(edit rng)
+      if step.person is :kim { step.action = :set_keeper_disabled(rng.below(3) > 0) }
+      expect (step, real.apply(step)) == (step, model.apply(step))
+    }
+
+    for person in [Person.ann, :bo, :cy] {
+      look = Step { person, action: :look }
+      expect real.apply(look) == model.apply(look)
     }
   })
 }

@@ -26,6 +26,7 @@ const clashes: List<List<(Person, Action)>> = [
     (:ann, :move_rock(put_on(2))),
   ],
   [(:kim, :renew_code), (:bo, :leave), (:bo, :join), (:cy, :join)],
+  [(:kim, :set_keeper_disabled(true)), (:cy, :join), (:bo, :leave), (:bo, :join)],
   [(:kim, :delete), (:kim, :remove(:bo)), (:ann, :move_rock(put_on(2))), (:cy, :join)],
   [(:ann, :move_rock(take_from(1))), (:ann, :move_rock(take_from(1))), (:ann, :give_up_stretch)],
   [(:bo, :leave), (:cy, :join), (:cy, :join), (:cy, :take_stretch(1)), (:cy, :leave)],
@@ -53,7 +54,8 @@ test "calls that clash end as if they had been made one at a time" (_seed: sim.S
     }
 
     raced = simulate(only: [], () => tasks.map(steps, it => timed(real, it, [0s, 0s, 1ms, 5ms])))
-    last_look = timed(real, Step { person: :kim, action: :look }, [1s])
+    witness = if steps.any(it => it.action is :set_keeper_disabled(_)) { Person.ann } else { :kim }
+    last_look = timed(real, Step { person: witness, action: :look }, [1s])
     history = concurrency_check.merge([raced, [last_look]])
     expect history.all(call => call.result is not none)
     expect concurrency_check.find_violation(start, history, fits) is none
