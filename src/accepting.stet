@@ -51,6 +51,8 @@ pub fn joins_only_by_code(user: User, edit db: State, edit tx: Tx, code: Text) -
     db.shores.differs_only_at((old db).shores, result)
       and access.shore_for(db, tx.user_id, result) is some(now)
       and codes.index_key(now.code) == codes.index_key(code)
+      and tx.members.get(now.keeper_id) is some(keeper)
+      and not keeper.disabled
   }
 
   playing.join(user, edit db, edit tx, code)

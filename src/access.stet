@@ -1,6 +1,7 @@
 // Who may see and do what. Queries and mutations get their rows from these functions, and don't
 // test the user themselves.
 import calls
+import server/members { Members }
 import server/private_rows { Private }
 import ./codes
 import ./roles { Role }
@@ -14,6 +15,10 @@ pub fn check_may_make_shores(rank: Int) {
 }
 
 pub fn is_admin(rank: Int) -> Bool { rank >= Role.admin.rank() }
+
+fn is_enabled(accounts: Members, user_id: Str) -> Bool {
+  accounts.get(user_id) is some(member) and not member.disabled
+}
 
 pub fn is_keeper(saved: Shore, user_id: Str) -> Bool { saved.keeper_id == user_id }
 
@@ -72,14 +77,17 @@ pub fn joined_shore(db: State, user_id: Str, id: Str) -> Shore {
   saved
 }
 
-// Knowing the code is what lets someone in. This gives the shore's id too.
-pub fn shore_with_code(db: State, code: Str) -> (Text, Shore) {
+// Knowing the code is what lets someone in, unless the shore's keeper is disabled. This gives the
+// shore's id too.
+pub fn shore_with_code(db: State, accounts: Members, code: Str) -> (Text, Shore) {
   claim if succeeds { codes.index_key(result.1.code) == codes.index_key(code) }
 
-  (id, stored) = db.shores.find(it => it.code, codes.index_key(code))
-    else fail calls.invalid("No shore has that code. Check it with your keeper.", field: "code")
+  if db.shores.find(it => it.code, codes.index_key(code)) is some((id, stored)) {
+    saved = stored.read(private_rows.read_as(stored.owner)) else never
+    if is_enabled(accounts, saved.keeper_id) { return (id, saved) }
+  }
 
-  (id, stored.read(private_rows.read_as(stored.owner)) else never)
+  fail calls.invalid("No shore has that code. Check it with your keeper.", field: "code")
 }
 
 pub fn own_stretch(saved: Shore, user_id: Str) -> Int {

@@ -7,7 +7,7 @@ import ./state { State }
 
 // Returns the shore's id. Joining twice is harmless.
 export mutation join(_: User, edit db: State, edit tx: Tx, code: Text) -> Text {
-  (id, found) = access.shore_with_code(db, code)
+  (id, found) = access.shore_with_code(db, tx.members, code)
   if found.admits(tx.user_id) { return id }
   if found.players.size >= max_players {
     fail calls.invalid("That shore is full. Ask its keeper to make another.", field: "code")
