@@ -6,7 +6,7 @@ import ./main { play, race }
 
 pub fn new_keeper(name: Str) -> TestClient { with_role(name, :keeper) }
 
-fn with_role(name: Str, role: Role) -> TestClient {
+pub fn with_role(name: Str, role: Role) -> TestClient {
   person = joined(name)
   signed_in("admin").send(Server.people.set_role(id_of(name), role))
   person

@@ -2,7 +2,7 @@ import test_tabs { css, open_tab }
 import server/scenarios { anonymous, day, move_clock }
 import ./account { joined, sign_in_by_form, signed_in }
 import ./main { play }
-import ./people { id_of, new_keeper }
+import ./people { id_of, new_keeper, with_role }
 
 test "an admin's code replaces a forgotten password, and works once" with scenarios, test_tabs {
   play(() => {
@@ -79,5 +79,32 @@ test "a code ends the old password at once, and lasts for a week" with scenarios
     move_clock(2m)
     expect anonymous().send(Server.reset.set_password(codes[1], "another-password")) fails e
       and e.kind is :invalid
+  })
+}
+
+test "a code is refused once its maker is disabled, or made a keeper" with scenarios, test_tabs {
+  play(() => {
+    (_, first, second) = (joined("ann"), signed_in("admin"), with_role("sue", :admin))
+    code = second.send(Server.reset.new_code(id_of("ann")))
+    first.send(
+      each(
+        Server.people.set_disabled(id_of("sue"), true),
+        Server.people.set_role(id_of("sue"), :keeper),
+      )
+    )
+
+    tab = open_tab("/forgot-password")
+    tab.type("Code", code)
+    tab.type("New password", "another-password")
+    tab.click("Set password")
+    expect tab.is_visible("That code is wrong, used or too old. Ask for another.")
+    expect anonymous().send(Server.account.sign_in("ann", "another-password")) fails e
+      and e.message == "Those details don't match an account."
+
+    next = first.send(Server.reset.new_code(id_of("ann")))
+    anonymous().send(Server.reset.set_password(next, "a-third-password"))
+    expect anonymous().send(Server.reset.set_password(next, "a-fourth-password")) fails e
+      and e.code == "bad-link"
+    anonymous().send(Server.account.sign_in("ann", "a-third-password"))
   })
 }
