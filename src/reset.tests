@@ -1,8 +1,11 @@
+import random
+import sim
 import test_tabs { css, open_tab }
-import server/scenarios { anonymous, day, move_clock }
+import server/scenarios { anonymous, day, kill, move_clock, start }
 import ./account { joined, sign_in_by_form, signed_in }
 import ./main { play }
 import ./people { id_of, new_keeper, with_role }
+import ./roles { Role }
 
 test "an admin's code replaces a forgotten password, and works once" with scenarios, test_tabs {
   play(() => {
@@ -106,5 +109,52 @@ test "a code is refused once its maker is disabled, or made a keeper" with scena
     expect anonymous().send(Server.reset.set_password(next, "a-fourth-password")) fails e
       and e.code == "bad-link"
     anonymous().send(Server.account.sign_in("ann", "a-third-password"))
+  })
+}
+
+fn reply_to(code: Str, password: Str) -> (Int, Text) {
+  reply = anonymous().post_call(Server.reset.set_password(code, password))
+  (reply.status(), reply.body)
+}
+
+// Sue makes the codes, while the first admin changes her role, disables her and enables her.
+test "a code works just while its maker is an enabled admin, and otherwise seems wrong" (
+  seed: sim.Seed,
+) with scenarios {
+  set_time_limit(2m)
+  play(() => {
+    (_, _, first) = (joined("ann"), with_role("sue", :admin), signed_in("admin"))
+    (ann_id, sue_id) = (id_of("ann"), id_of("sue"))
+    var rng = random.new(seed), role = Role.admin, is_disabled = false
+    var code = signed_in("sue").send(Server.reset.new_code(ann_id))
+    for turn in 0..8 {
+      if rng.below(2) == 0 {
+        role = if role is :admin { Role.all[rng.below(3)] } else { :admin }
+        first.send(Server.people.set_role(sue_id, role))
+      } else {
+        is_disabled = not is_disabled
+        first.send(Server.people.set_disabled(sue_id, is_disabled))
+      }
+
+      if turn == 4 {
+        kill()
+        start([])
+      }
+
+      typed = [
+        copy code,
+        code.upper_ascii(),
+        code.replace("-", ""),
+        " {code.replace("-", " ")} ",
+      ][rng.below(4)]
+      (password, works) = ("password-{turn}-of-ann", role is :admin and not is_disabled)
+      for tried in ["short", password] {
+        expect (tried, reply_to(typed, tried) != reply_to("a-guess", tried)) == (tried, works)
+      }
+
+      signing_in = anonymous().post_call(Server.account.sign_in("ann", password))
+      expect (signing_in.status() == 200) == works
+      if works { code = signed_in("sue").send(Server.reset.new_code(ann_id)) }
+    }
   })
 }
