@@ -20,6 +20,10 @@ fn is_enabled(accounts: Members, user_id: Str) -> Bool {
   accounts.get(user_id) is some(member) and not member.disabled
 }
 
+pub fn is_enabled_admin(accounts: Members, user_id: Str) -> Bool {
+  accounts.get(user_id) is some(member) and is_admin(member.role) and not member.disabled
+}
+
 pub fn is_keeper(saved: Shore, user_id: Str) -> Bool { saved.keeper_id == user_id }
 
 pub fn open(stored: Private<Shore>, user_id: Str) -> Shore? {

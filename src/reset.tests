@@ -3,7 +3,7 @@ import sim
 import test_tabs { css, open_tab }
 import server/scenarios { anonymous, day, kill, move_clock, start }
 import ./account { joined, sign_in_by_form, signed_in }
-import ./main { play }
+import ./main { play, race }
 import ./people { id_of, new_keeper, with_role }
 import ./roles { Role }
 
@@ -156,5 +156,40 @@ test "a code works just while its maker is an enabled admin, and otherwise seems
       expect (signing_in.status() == 200) == works
       if works { code = signed_in("sue").send(Server.reset.new_code(ann_id)) }
     }
+  })
+}
+
+test "a code that's used as its maker is disabled either works, or changes nothing" (seed: sim.Seed)
+    with scenarios {
+  set_time_limit(2m)
+  play(() => {
+    (_, first, second) = (joined("ann"), signed_in("admin"), with_role("sue", :admin))
+    (code, sue_id) = (second.send(Server.reset.new_code(id_of("ann"))), id_of("sue"))
+    replies = simulate(only: [], () => race(seed, 2, i => {
+      if i == 0 {
+        anonymous().post_call(Server.reset.set_password(code, "another-password"))
+      } else {
+        first.post_call(Server.people.set_disabled(sue_id, true))
+      }
+    }))
+
+    refusals = replies.filter(it => it.status() != 200).map(it => (it.status(), it.body))
+    signing_in = anonymous().post_call(Server.account.sign_in("ann", "another-password"))
+    if signing_in.status() == 200 {
+      expect refusals == []
+    } else {
+      expect refusals == [reply_to("a-guess", "another-password")]
+    }
+  })
+}
+
+test "trying a lapsed code doesn't use up its owner's tries" with scenarios {
+  play(() => {
+    (_, first, second) = (joined("ann"), signed_in("admin"), with_role("sue", :admin))
+    lapsed = second.send(Server.reset.new_code(id_of("ann")))
+    first.send(Server.people.set_disabled(id_of("sue"), true))
+    wrong = reply_to("a-guess", "another-password")
+    for _ in 0..70 { expect reply_to(lapsed, "another-password") == wrong }
+    expect reply_to(first.send(Server.reset.new_code(id_of("ann"))), "another-password").0 == 200
   })
 }

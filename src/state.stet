@@ -28,12 +28,23 @@ pub ShoreIndexes is store.Indexes<Text, Private<Shore>> {
   }
 }
 
+pub data PasswordCode { maker_id: Text, hash: [u8; 32] }
+pub data PasswordCodeIndexes { hash: store.Index<[u8; 32]> }
+
+pub PasswordCodeIndexes is store.Indexes<Text, PasswordCode> {
+  fn add_keys(edit self, _id: Text, made: PasswordCode) { @hash.add_unique(made.hash) }
+}
+
 pub type State {
   // By user id. Show these to others, and not usernames.
   pub names: store.Table<Text, UserName> = store.Table(),
 
   // By id. A row's owner is its id too, since several people share it.
   pub shores: store.Table<Text, Private<Shore>, store.InMemory, ShoreIndexes> = store.Table(),
+
+  // By user id: the last code that was made for them, until it's used.
+  pub password_codes: store.Table<Text, PasswordCode, store.InMemory, PasswordCodeIndexes> =
+    store.Table(),
 }
 
 pub State is store.Tables
@@ -63,11 +74,29 @@ pub State is saved_state.Stored {
   // nothing is saved. Each `proved require` shows that no mutation can break its rule.
   fn rules(before: State, after: State, edit tx: saved_state.Tx) {
     // A new table won't compile until it's listed here. Give it a rule, or write `name: _`.
-    State { names, shores } = after
+    State { names, shores, password_codes } = after
 
     only_own_name = names.all_changes(before.names, (member_id, _, _) => member_id == tx.user_id)
     kept_names = tx.keeps_rule("nobody can set someone else's name", only_own_name)
     proved require kept_names
+
+    // A code that has no row counts as an old one, so losing its row would let it work.
+    needs_its_admin = password_codes.all_changes(before.password_codes, (_, old_row, new_row) => {
+      if new_row is some(made) {
+        return made.maker_id == tx.user_id and tx.role >= Role.admin.rank()
+      }
+
+      old_row is some(used)
+        and tx.members.get(used.maker_id) is some(maker)
+        and maker.role >= Role.admin.rank()
+        and not maker.disabled
+    })
+
+    kept_codes = tx.keeps_rule(
+      "a password code names its maker, and is used only while they're an enabled admin",
+      needs_its_admin,
+    )
+    proved require kept_codes
 
     is_by_keeper = shores.all_changes(before.shores, (_, old_row, new_row) => {
       match (peek(old_row), peek(new_row)) {

@@ -19,6 +19,25 @@ test "nobody can set someone else's name" {
   expect not is_allowed("bo", current => current.names.put("ann", "Ann"))
 }
 
+test "a password code names its maker, and is used only while they're an enabled admin" {
+  (admin, by_sue) = (Role.admin.rank(), PasswordCode { maker_id: "sue", hash: [0; 32] })
+  expect is_allowed("sue", admin, current => current.password_codes.put("ann", by_sue))
+  expect not is_allowed("bo", admin, current => current.password_codes.put("ann", by_sue))
+  expect not is_allowed(
+    "sue",
+    Role.keeper.rank(),
+    current => current.password_codes.put("ann", by_sue),
+  )
+
+  // Sue has no account here.
+  var before = State {}, tx = saved_state.fake_tx("ann", Moment.epoch())
+  before.password_codes.put("ann", by_sue)
+  var after = copy before
+  after.password_codes.remove("ann")
+  saved_state.run_rules(before, after, edit tx)
+  expect tx.broken_rule is not none
+}
+
 fn kept_by(keeper_id: Str) -> Private<Shore> {
   Private("cove", Shore {
     keeper_id,
