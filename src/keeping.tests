@@ -7,7 +7,7 @@ import ./main { play }
 import ./people { new_keeper }
 import ./playing { Cove, busy_cove }
 import ./rocks
-import ./shores { make_cove }
+import ./shores { make_cove, make_reef }
 
 with scenarios
 
@@ -191,6 +191,36 @@ test "a change is refused from a player, from a form that's behind, or with no c
     expect cove.kim.send(emptying) fails e and e.message == "A shore needs from 1 to 10 creatures."
     redesign(cove, Design { ..little_cove(), weather: :misty })
     expect cove.kim.send(renaming) fails e and e.code == "changed_elsewhere"
+  })
+}
+
+const unreadable = "Enter a name that others can read, with no hidden characters."
+
+// The div round a name's field and its message.
+const shore_name = ".basics > div:first-child"
+pub fn creature_name(row: Int) -> Text { ".creature:nth-of-type({row + 1}) > div:nth-of-type(1)" }
+
+test "the form says which name can't be read, or is another creature's" with test_tabs {
+  set_time_limit(2m)
+  is_new = each(true, false)
+  play(() => {
+    kim = new_keeper("kim")
+    tab = kim.open_tab(if is_new { "/new-shore/reef" } else { "/shores/{make_reef(kim)}/change" })
+    before = kim.send(Server.shores.mine())
+    for (field, wrong, message, right) in [
+      (Text(shore_name), "\u{2800}", unreadable, "שונית"),
+      (creature_name(4), "Crab\u{202e}", unreadable, "Étoile de mer"),
+      (creature_name(7), "mussel", "Another creature is called Mussel.", "Limpet"),
+    ] {
+      tab.type(css("{field} input"), wrong)
+      tab.click("Save shore")
+      expect tab.texts(css("{field} .field-error")) == [message]
+      expect tab.count(css(".field-error")) == 1 and kim.send(Server.shores.mine()) == before
+      tab.type(css("{field} input"), right)
+    }
+
+    tab.click("Save shore")
+    expect tab.texts(css("h1")) == ["שונית"] and tab.texts(css("h3")).has("Étoile de mer")
   })
 }
 
