@@ -61,7 +61,7 @@ test "a name can't be invisible, or turn the words after it round" with scenario
   })
 }
 
-fn can_join_as(name: Str, username: Str) -> Bool {
+pub fn can_join_as(name: Str, username: Str) -> Bool {
   typed = UserName.of(name) else return false
   anonymous().send(Server.account.join(typed, username, "a-password")) catch e {
     expect e.field == "name"

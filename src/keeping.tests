@@ -1,8 +1,11 @@
 import random
 import sim
 import test_tabs { BrowserTab, css }
-import server/scenarios { becomes_true, wait }
+import server/scenarios { TestClient, becomes_true, wait }
 import ../share/board { little_cove, put_on }
+import ../share/design { CreatureName }
+import ./account { can_join_as }
+import ./codes { chars_with }
 import ./main { play }
 import ./people { new_keeper }
 import ./playing { Cove, busy_cove }
@@ -221,6 +224,70 @@ test "the form says which name can't be read, or is another creature's" with tes
 
     tab.click("Save shore")
     expect tab.texts(css("h1")) == ["שונית"] and tab.texts(css("h3")).has("Étoile de mer")
+  })
+}
+
+// Tries a plan as a new shore and as a change, and returns the field that both are refused for.
+fn wrong_field(keeper: TestClient, id: Str, plan: Plan) -> Text? {
+  was = keeper.send(Server.keeping.plan_of(id))
+  made = keeper.post_call(Server.keeping.create(plan))
+  changed = keeper.post_call(Server.keeping.change(id, Seen.of(false), Edit.of(was, plan)))
+  if made.status() == 200 and changed.status() == 200 { return none }
+
+  expect made.body == changed.body and keeper.send(Server.keeping.plan_of(id)) == was
+  made.text_at("field")
+}
+
+test "a shore or a creature can have just the names that a new account can" (seed: sim.Seed) {
+  set_time_limit(2m)
+  kinds = [
+    chars_with(["Cc", "Zl", "Zp"]),
+    chars_with(["Bidi_Control"]),
+    chars_with(["Cf"]),
+    chars_with(["White_Space"]),
+    List<Char>() + ['\u{2800}', '\u{3164}', '\u{301}'],
+    List<Char>() + ['R', 'É', 'ש', '李', '7', '🦀'],
+  ]
+
+  play(() => {
+    kim = new_keeper("kim")
+    id = make_cove(kim)
+    var rng = random.new(seed)
+    for turn in 0..12 {
+      drawn = List.filled_by(2, _ => {
+        kind = kinds[rng.below(kinds.size)]
+        kind[rng.below(kind.size)]
+      })
+
+      name = CreatureName.of("{drawn[0]}{"Reef".repeat(rng.below(2))}{drawn[1]}") else continue
+      var plan = Plan("Little Cove", little_cove())
+      row = rng.below(4)
+      if row == 3 { plan.name = name } else { plan.creatures[row].name = name }
+      field = if row == 3 { "name" } else { "creatures[{row}].name" }
+      expected = if can_join_as(name, "child{turn}") { none } else { some(field) }
+      expect (name, wrong_field(kim, id, plan)) == (name, expected)
+    }
+  })
+}
+
+test "no two of a shore's creatures have one name, whatever its case and the spaces at its ends" {
+  set_time_limit(2m)
+  play(() => {
+    kim = new_keeper("kim")
+    id = make_cove(kim)
+    for (first, second) in [(0, 1), (0, 2), (1, 2)] {
+      var plan = Plan("Étoile", little_cove())
+      plan.creatures[first].name = "Étoile"
+      for same in ["Étoile", "éTOILE", " Étoile\u{a0}", "E\u{301}toile"] {
+        plan.creatures[second].name = same
+        expect (same, wrong_field(kim, id, plan)) == (same, some("creatures[{second}].name"))
+      }
+
+      for different in ["Etoile", "Étoile 2", "Ét\u{43e}ile"] {
+        plan.creatures[second].name = different
+        expect wrong_field(kim, id, plan) is none
+      }
+    }
   })
 }
 
