@@ -28,13 +28,7 @@ export mutation join(
 ) by anyone {
   safe to repeat
 
-  if not names.is_readable(name) {
-    fail calls.invalid(
-      "Enter a name that others can read, with no hidden characters.",
-      field: "name",
-    )
-  }
-
+  names.check_readable(name, "name")
   backend.sign_up(edit session, username, password, database, (draft, user) => {
     draft.state.names.insert(user.id, name)
   })

@@ -45,7 +45,10 @@ test "every screen fits at each width, with the longest names that are allowed" 
     admin = signed_in("admin")
     admin.send(Server.people.set_role(id_of("kim"), :keeper))
     var plan = Plan("W".repeat(40), little_cove())
-    for edit creature in plan.creatures { creature.name = "W".repeat(24) }
+    for edit creature in plan.creatures {
+      creature.name = "W".repeat(23) + ["W", "Ŵ", "Ẁ"][creature.id]
+    }
+
     id = keeper.send(Server.keeping.create(plan))
     _ = join_and_build(child, keeper, id)
 

@@ -1,5 +1,6 @@
 // How a keeper makes a shore, and changes it.
 import calls { Edit, Seen }
+import unicode
 import server/backend { After, Tx, User }
 import ../share/board { Board }
 import ../share/design { Design, max_creatures }
@@ -7,6 +8,7 @@ import ../share/plan { Plan }
 import ../share/samples { Sample }
 import ./access
 import ./codes
+import ./names
 import ./shore { Shore }
 import ./state { State }
 
@@ -61,6 +63,22 @@ export mutation change(
   Plan(typed.name, planned)
 }
 
+// Every plan that's saved comes through here, which refuses what its types don't.
 fn design_of(plan: Plan) -> Design {
-  plan.design() else fail calls.invalid("A shore needs from 1 to {max_creatures} creatures.")
+  planned =
+    plan.design() else fail calls.invalid("A shore needs from 1 to {max_creatures} creatures.")
+  check_names(plan)
+  planned
+}
+
+fn check_names(plan: Plan) {
+  names.check_readable(plan.name, "name")
+  keys = plan.creatures.map(creature => unicode.name_key(creature.name))
+  for row, creature in plan.creatures {
+    field = "creatures[{row}].name"
+    names.check_readable(creature.name, field)
+    if keys[..row].find(keys[row]) is some(twin) {
+      fail calls.invalid("Another creature is called {plan.creatures[twin].name}.", field: field)
+    }
+  }
 }

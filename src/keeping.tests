@@ -323,6 +323,7 @@ test "a plan reads back as it was saved, keys and all, however its creatures com
       was = copy plan
       var twin = copy plan.creatures[0]
       twin.id = rng.below(1 << 50)
+      twin.name = CreatureName.of("Twin {twin.id}") else panic("that's short enough")
       plan.creatures.push(twin)
       rng.shuffle(edit plan.creatures)
       plan.creatures.truncate(1 + rng.below(plan.creatures.size))

@@ -1,7 +1,15 @@
-// Which names people can join with. Others read them in sentences, as in the diary.
+// The names of people, shores and creatures. Others read them in sentences, as in the diary.
+import calls
 import unicode
 
-pub fn is_readable(name: Str) -> Bool {
+// This can't be a `where` on their types, since names that are already saved have to stay valid.
+pub fn check_readable(name: Str, field: Str) {
+  if not is_readable(name) {
+    fail calls.invalid("Enter a name that others can read, with no hidden characters.", field: field)
+  }
+}
+
+fn is_readable(name: Str) -> Bool {
   var is_seen = false
   for char in name.chars {
     if steers_text(char) { return false }

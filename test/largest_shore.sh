@@ -26,10 +26,11 @@ for _ in range(300):
         time.sleep(0.1)
 
 call("account/sign_in", username="admin", password="a-password")
-fish = {"name": "Blenny", "look": "fish", "dry_hours": 0, "homes_wanted": 8}
+fish = {"look": "fish", "dry_hours": 0, "homes_wanted": 8}
 shore = call("keeping/create", plan={
     "name": "Great Flats", "ground": "0 " * 48, "tides": "12" + " 0" * 23, "weather": "misty",
-    "creatures": [{"id": i, **fish} for i in range(10)], "stretch_count": 8, "rocks_each": 20,
+    "creatures": [{"id": i, "name": f"Blenny {i}", **fish} for i in range(10)],
+    "stretch_count": 8, "rocks_each": 20,
 })
 
 # Each stretch has six spots. Five get a full pile, which leaves a pool on the last.
