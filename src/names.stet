@@ -5,7 +5,10 @@ import unicode
 // This can't be a `where` on their types, since names that are already saved have to stay valid.
 pub fn check_readable(name: Str, field: Str) {
   if not is_readable(name) {
-    fail calls.invalid("Enter a name that others can read, with no hidden characters.", field: field)
+    fail calls.invalid(
+      "Enter a name that others can read, with no hidden characters.",
+      field: field,
+    )
   }
 }
 
