@@ -1,13 +1,16 @@
+import random
+import sim
 import test_tabs { css }
 import server/scenarios { TestClient, kill, start }
-import ../share/board { put_on }
+import ../share/board { put_on, take_from }
 import ./account { UserName }
-import ./main { play }
-import ./people { new_keeper }
+import ./main { play, race }
+import ./people { id_of, new_keeper }
 import ./playing { code_of }
 import ./privacy { new_child }
 import ./rocks
 import ./shores { make_reef }
+import ./supervising
 
 with scenarios
 
@@ -54,5 +57,86 @@ test "children who share a name are numbered, and keep their numbers" with test_
     expect names_seen(kim, id) == ["sam (2)", "Sam (3)", "Kim (2)"]
     for i, name in ["Sam", "Sam", "Sam (3)"] { _ = child_on(kim, id, name, "late{i}") }
     expect names_seen(kim, id)[3..] == ["Sam", "Sam (4)", "Sam (3) (2)"]
+  })
+}
+
+fn are_alike(first: Str, second: Str) -> Bool {
+  unicode.upper(unicode.trim(first)) == unicode.upper(unicode.trim(second))
+}
+
+// A plain model, written from NOTES.md.
+fn expected_name(own: Str, others: [Text]) -> Text {
+  var choices: List<Text> = [own]
+  for number in 2..=41 { choices.push("{unicode.trim(own)} ({number})") }
+  copy choices.filter(choice => not others.any(other => are_alike(choice, other)))[0]
+}
+
+// The last has a Cyrillic letter, and so isn't a Sam.
+const clashing: List<UserName> = [
+  "Sam",
+  "sam",
+  " SAM\u{a0}",
+  "Sam (2)",
+  "sam (3) ",
+  "Sam (2) (2)",
+  "Kim",
+  "Zoë",
+  "ZOË",
+  "S\u{430}m",
+]
+
+test "no two people on a shore go by one name, however they come and go" (seed: sim.Seed) {
+  set_time_limit(2m)
+  play(() => {
+    kim = new_keeper("kim")
+    id = make_reef(kim)
+    var rng = random.new(seed), expected = Map<Int, Text>()
+    accounts = List.filled_by(7, _ => copy clashing[rng.below(clashing.size)])
+    children = List.filled_by(7, i => new_child(accounts[i], "child{i}"))
+    for _ in 0..20 {
+      who = rng.below(7)
+      if not expected.has(who) {
+        _ = children[who].send(Server.playing.join(code_of(kim, id)))
+        expected[who] = expected_name(accounts[who], expected.values() + ["kim"])
+      } else {
+        match rng.below(3) {
+          0 => expect signature(children[who], code_of(kim, id)) == expected.get(who)
+          way => {
+            if way == 1 {
+              children[who].send(Server.playing.leave(id))
+            } else {
+              kim.send(Server.supervising.remove_player(id, id_of("child{who}")))
+            }
+
+            expected.retain((child, _) => child != who)
+          }
+        }
+      }
+
+      shown = kim.send(Server.shores.one(id))
+      everyone = shown.players.map(player => player.name) + [shown.keeper]
+      expect everyone == expected.values() + ["kim"]
+      expect everyone.all(name => everyone.count(other => are_alike(name, other)) == 1)
+    }
+  })
+}
+
+// A player joins again and moves a rock. This returns the name that the diary gives them.
+fn signature(child: TestClient, code: Str) -> Text {
+  id = child.send(Server.playing.join(code))
+  child.send(Server.playing.take_stretch(id, 0))
+  for move in [put_on(0), take_from(0)] { child.send(Server.rocks.move(id, move)) }
+  child.send(Server.playing.give_up_stretch(id))
+  copy child.send(Server.shores.one(id)).diary[0].player
+}
+
+test "three Sams join at once, and each gets a different name" (seed: sim.Seed) {
+  set_time_limit(2m)
+  play(() => {
+    kim = new_keeper("kim")
+    id = make_reef(kim)
+    (code, sams) = (code_of(kim, id), List.filled_by(3, i => new_child("Sam", "sam{i}")))
+    _ = simulate(only: [], () => race(seed, 3, i => sams[i].post_call(Server.playing.join(code))))
+    expect names_seen(kim, id) == ["Sam", "Sam (2)", "Sam (3)"]
   })
 }
