@@ -7,6 +7,7 @@ import ../share/design { Design, max_creatures }
 import ../share/plan { Plan }
 import ../share/samples { Sample }
 import ./access
+import ./account { name_of }
 import ./codes
 import ./names
 import ./shore { Shore }
@@ -28,7 +29,9 @@ NewShore is backend.Change {
   fn save(self, _user: User, edit db: State, edit tx: Tx) -> Text {
     access.check_may_make_shores(tx.role)
     (id, board) = (tx.new_id(), Board { design: design_of(@plan) })
-    db.add(id, Shore { keeper_id: tx.user_id, name: @plan.name, code: @code, board })
+    var made = Shore { keeper_id: tx.user_id, name: @plan.name, code: @code, board }
+    made.add_name(tx.user_id, name_of(db, tx.user_id))
+    db.add(id, made)
     id
   }
 }

@@ -197,10 +197,10 @@ test "a change is refused from a player, from a form that's behind, or with no c
   })
 }
 
-const unreadable = "Enter a name that others can read, with no hidden characters."
+pub const unreadable = "Enter a name that others can read, with no hidden characters."
 
 // The div round a name's field and its message.
-const shore_name = ".basics > div:first-child"
+pub const shore_name = ".basics > div:first-child"
 pub fn creature_name(row: Int) -> Text { ".creature:nth-of-type({row + 1}) > div:nth-of-type(1)" }
 
 test "the form says which name can't be read, or is another creature's" with test_tabs {

@@ -15,6 +15,7 @@ import server/saved_state
 import ./accepting
 import ./access
 import ./lasting
+import ./old_shores
 import ./people
 import ./playing
 import ./privacy
@@ -25,6 +26,7 @@ import ./state { database }
 claim never uses private_rows.read_as except [
   access.open,
   access.shore_with_code,
+  old_shores.add_names,
   state.State.invariants,
   state.State.rules,
 ]
@@ -42,6 +44,7 @@ fn main() {
     // After a deploy, a returning visitor then downloads only what has changed in the scripts.
     earlier_pages.remember(edit page, database.upload_folder().path)
     people.add_first_admin()
+    old_shores.add_names()
 
     // Up to four cores serve requests. They share what's provided above, and each has its own
     // copy of anything that's created inside this call (stet doc SERVICE.cores).

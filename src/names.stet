@@ -2,6 +2,38 @@
 import calls
 import unicode
 
+// What someone goes by among these others, whose names are under their ids.
+pub fn unused(own: Str, others: Map<Text, Text>) -> Text {
+  claim every _, other in others { unicode.name_key(other) != unicode.name_key(result) }
+  claim if every _, other in others { unicode.name_key(other) != unicode.name_key(own) } {
+    result == own
+  }
+
+  taken = others.values().map(other => unicode.name_key(other))
+  var name = Text(own), number = 2
+  while taken.has(unicode.name_key(name)) {
+    name = "{unicode.trim(own)} ({number})"
+    number += 1
+  }
+
+  name
+}
+
+pub fn are_distinct(by_id: Map<Text, Text>) -> Bool {
+  claim result == every id, name in by_id {
+    every other_id, other in by_id {
+      id == other_id or unicode.name_key(name) != unicode.name_key(other)
+    }
+  }
+
+  var seen = Set<Text>()
+  for _, name in by_id {
+    if not seen.add(unicode.name_key(name)) { return false }
+  }
+
+  true
+}
+
 // This can't be a `where` on their types, since names that are already saved have to stay valid.
 pub fn check_readable(name: Str, field: Str) {
   if not is_readable(name) {

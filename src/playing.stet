@@ -2,6 +2,7 @@
 import calls
 import server/backend { Tx, User }
 import ./access
+import ./account { name_of }
 import ./shore { max_players }
 import ./state { State }
 
@@ -15,6 +16,7 @@ export mutation join(_: User, edit db: State, edit tx: Tx, code: Text) -> Text {
 
   var saved = found
   saved.players.push(tx.user_id)
+  saved.add_name(tx.user_id, name_of(db, tx.user_id))
   db.save(id, saved)
   id
 }

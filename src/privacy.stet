@@ -106,9 +106,5 @@ pub fn name_changes_no_reply(
   before = reply_to(user, db, tx, id, request)
   db.names.put(child_id, other_name)
   after = reply_to(user, db, tx, id, request)
-
-  // Only these two read anyone's name.
-  prove if request is :look { identical(before, after) }
-  prove if request is :move_rock(_) { identical(before, after) }
   proof_only(identical(before, after))
 }

@@ -4,7 +4,6 @@ import server/backend { Tx, User }
 import ../share/board { Move }
 import ../share/diary { Entry }
 import ./access
-import ./account { name_of }
 import ./state { State }
 
 // A move is judged by the rocks as they are now, so a neighbor's latest move never spoils it.
@@ -20,7 +19,7 @@ export mutation move(_: User, edit db: State, edit tx: Tx, id: Text, wanted: Mov
   entry = Entry {
     id: tx.new_id(),
     at: tx.now,
-    player: name_of(db, tx.user_id),
+    player: saved.name_of(tx.user_id),
     move: wanted,
     gains: diary.gains(saved.board, moved),
   }

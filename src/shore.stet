@@ -2,6 +2,7 @@
 import ../share/board { Board }
 import ../share/design { Design, ShoreName }
 import ../share/diary { Entry }
+import ./names
 
 pub const max_players = 40
 
@@ -14,6 +15,7 @@ pub data Shore {
   players: List<Text> = [],           // Those who have no stretch are watching.
   stretches: Map<Text, Int> = Map(),  // by the id of whoever tends it
   diary: List<Entry> = [],
+  names: Map<Text, Text> = Map(),  // by id: what the keeper and each player go by here
 } where are_separate(stretches, board.design.stretch_count)
 
 // Each stretch that's tended exists, and has just one player.
@@ -37,6 +39,20 @@ pub fn Shore.lists_everyone_once(self) -> Bool {
   }
 
   true
+}
+
+pub fn Shore.names_just_its_people(self) -> Bool {
+  @names.has(@keeper_id)
+    and @players.all(id => @names.has(id))
+    and @names.all((id, _) => @admits(id))
+}
+
+pub fn Shore.name_of(self, user_id: Str) -> Text {
+  @names.get(user_id) else panic("everyone on a shore has a name there")
+}
+
+pub fn Shore.add_name(edit self, user_id: Str, account_name: Str) {
+  @names[user_id] = names.unused(account_name, @names)
 }
 
 pub fn Shore.tender_of(self, stretch: Int) -> Text? {
@@ -67,6 +83,7 @@ pub fn Shore.remove_player(edit self, user_id: Str) {
 
   @free_stretch_of(user_id)
   @players.retain(id => id != user_id)
+  if user_id != @keeper_id { @names.retain((id, _) => id != user_id) }
 }
 
 // Anyone whose stretch is no longer there is left watching.

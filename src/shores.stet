@@ -3,7 +3,6 @@ import server/backend { User }
 import ../share/board { Board }
 import ../share/diary { Entry }
 import ./access
-import ./account { name_of }
 import ./shore { Shore }
 import ./state { State }
 
@@ -29,32 +28,32 @@ export query mine(user: User, db: State) -> List<ShoreView> {
   claim if succeeds {
     every listed in result {
       access.shore_for(db, user.id, listed.id) is some(saved)
-        and identical(listed, shown(db, user.id, listed.id, saved))
+        and identical(listed, shown(user.id, listed.id, saved))
     }
   }
 
-  access.visible_shores(db, user.id).map((id, saved) => shown(db, user.id, id, saved))
+  access.visible_shores(db, user.id).map((id, saved) => shown(user.id, id, saved))
 }
 
 export query one(user: User, db: State, id: Text) -> ShoreView {
   claim if access.shore_for(db, user.id, id) is some(saved) {
-    succeeds and identical(result, shown(db, user.id, id, saved))
+    succeeds and identical(result, shown(user.id, id, saved))
   } else {
     fails
   }
 
-  shown(db, user.id, id, access.visible_shore(db, user.id, id))
+  shown(user.id, id, access.visible_shore(db, user.id, id))
 }
 
-fn shown(db: State, user_id: Str, id: Str, saved: Shore) -> ShoreView {
+fn shown(user_id: Str, id: Str, saved: Shore) -> ShoreView {
   is_keeper = access.is_keeper(saved, user_id)
   ShoreView {
     id,
     name: saved.name,
-    keeper: name_of(db, saved.keeper_id),
+    keeper: saved.name_of(saved.keeper_id),
     board: saved.board,
     is_paused: saved.is_paused,
-    players: players_of(db, saved),
+    players: players_of(saved),
     diary: saved.diary,
     is_keeper,
     own_stretch: saved.stretches.get(user_id),
@@ -63,12 +62,12 @@ fn shown(db: State, user_id: Str, id: Str, saved: Shore) -> ShoreView {
 }
 
 // The keeper counts as a player while they tend a stretch.
-fn players_of(db: State, saved: Shore) -> List<Player> {
+fn players_of(saved: Shore) -> List<Player> {
   var ids = copy saved.players
   if saved.stretches.has(saved.keeper_id) { ids.push(saved.keeper_id) }
   ids.map(id => Player {
     id,
-    name: name_of(db, id),
+    name: saved.name_of(id),
     stretch: saved.stretches.get(id),
     is_keeper: access.is_keeper(saved, id),
   })

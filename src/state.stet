@@ -5,6 +5,7 @@ import server/private_rows { Private }
 import server/saved_state
 import server/store
 import ./codes
+import ./names { are_distinct }
 import ./roles { Role }
 import ./shore { Shore }
 
@@ -139,6 +140,21 @@ pub State is saved_state.Stored {
     )
     proved require kept_places
 
+    // This isn't an invariant, since an old shore only gets its names once the store is open.
+    kept_roll = tx.keeps_rule(
+      "a shore has a name for everyone on it, and for nobody else",
+      stays_true(before, after, saved => saved.names_just_its_people()),
+    )
+    proved require kept_roll
+
+    kept_numbers = tx.keeps_rule(
+      "people keep their names for as long as they're on a shore",
+      all_edits(before, after, (was, now) => {
+        was.names.all((id, name) => now.names.get(id) == name or not now.admits(id))
+      }),
+    )
+    proved require kept_numbers
+
     kept_rocks = tx.keeps_rule(
       "players move rocks only within their own stretch",
       all_edits(before, after, (was, now) => {
@@ -162,7 +178,7 @@ pub State is saved_state.Stored {
       all_edits(before, after, (was, now) => {
         (was.diary == now.diary and was.board.rocks == now.board.rocks)
           or (now.diary.is_empty() and is_cleared_by_keeper(was, now, tx.user_id))
-          or records_one_move(was, now, before.names.get(tx.user_id) else "", tx.now)
+          or records_one_move(was, now, tx.user_id, tx.now)
       }),
     )
     proved require kept_diary
@@ -187,6 +203,16 @@ pub State is saved_state.Stored {
       stays_true(before, after, saved => saved.lists_everyone_once()),
     )
     proved require kept_list
+
+    // Comparing names is slow, so this is skipped by a change that leaves them alone.
+    kept_apart = checks.keeps_rule(
+      "no two people on a shore go by the same name",
+      after.shores.all_changes(before.shores, (_, old_row, new_row) => {
+        now = peek(new_row) else return true
+        (peek(old_row) is some(was) and was.names == now.names) or are_distinct(now.names)
+      }),
+    )
+    proved require kept_apart
   }
 }
 
@@ -212,9 +238,9 @@ fn is_own_or_unchanged(was: Shore, now: Shore, user_id: Str, spot: Int) -> Bool 
 }
 
 // Whether the diary has one new entry, which is true, followed by the latest 19 that it had.
-fn records_one_move(was: Shore, now: Shore, player: Str, at: Moment) -> Bool {
+fn records_one_move(was: Shore, now: Shore, user_id: Str, at: Moment) -> Bool {
   entry = now.diary.first() else return false
-  entry.player == player
+  was.names.get(user_id) == entry.player
     and entry.at == at
     and now.board.differs_by(was.board, entry.move)
     and now.diary[1..] == was.diary[..min(was.diary.size, 19)]

@@ -38,12 +38,16 @@ test "a password code names its maker, and is used only while they're an enabled
   expect tx.broken_rule is not none
 }
 
+// Everyone goes by their id.
+fn names_for(ids: [Str]) -> Map<Text, Text> { Map.of(ids, id => (Text(id), Text(id))) }
+
 fn kept_by(keeper_id: Str) -> Private<Shore> {
   Private("cove", Shore {
     keeper_id,
     name: "Cove",
     code: "",
     board: Board { design: little_cove() },
+    names: names_for([keeper_id]),
   })
 }
 
@@ -63,6 +67,7 @@ fn may_make(make_edit: fn(edit Shore)) -> Bool {
     name: "Bay",
     code: "CCC",
     board: Board { design: little_cove() },
+    names: names_for(["bo"]),
   }
 
   make_edit(edit made)
@@ -71,7 +76,7 @@ fn may_make(make_edit: fn(edit Shore)) -> Bool {
 
 test "a new shore has no players, rocks or diary" {
   expect may_make(bay => { bay.name = "Gull Bay" })
-  expect not may_make(bay => bay.players.push("ann"))
+  expect not may_make(bay => add_player(edit bay, "ann"))
   expect not may_make(bay => { bay.stretches["bo"] = 0 })
   expect not may_make(bay => set_rocks(edit bay, [1]))
   expect not may_make(bay => bay.diary.push(entry_for(put_on(1))))
@@ -88,32 +93,44 @@ fn busy_shore() -> Shore {
     players: ["ann", "bo", "cy"],
     stretches: Map.of([("ann", 0), ("bo", 1)], ((id, stretch)) => (Text(id), stretch)),
     diary: [entry_for(put_on(5)), entry_for(put_on(1))],
+    names: names_for(["kim", "ann", "bo", "cy"]),
   }
 }
 
-// Everyone goes by Sam, so that any of them could have written this.
 fn entry_for(move: Move) -> Entry {
   Entry { id: "", at: Moment.epoch(), player: "Sam", move, gains: [0, 0] }
 }
 
+// In a new entry, this stands for the name of whoever is trying the edit.
+const own_name = "me"
+
 // Returns those whom the rules let make this edit to a shore. Mal is a stranger.
 fn who_may(start: Shore = busy_shore(), make_edit: fn(edit Shore)) -> List<Text> {
   everyone: List<Text> = ["kim", "ann", "bo", "cy", "mal"]
-  var before = State {}, edited = copy start
+  var before = State {}
   for user_id in everyone { before.names.put(user_id, "Sam") }
   before.add("cove", start)
-  make_edit(edit edited)
-  var after = copy before
-  after.save("cove", edited)
   everyone.filter(user_id => {
+    var after = copy before, edited = copy start
+    make_edit(edit edited)
+    for edit entry in edited.diary {
+      if entry.player == own_name { entry.player = user_id }
+    }
+
+    after.save("cove", edited)
     var tx = saved_state.fake_tx(user_id, Moment.epoch(), Role.admin.rank())
     saved_state.run_rules(before, after, edit tx)
     tx.broken_rule is none
   })
 }
 
+fn add_player(edit cove: Shore, id: Str) {
+  cove.players.push(id)
+  cove.names[id] = id
+}
+
 test "people take their own places, and only the keeper can take one away" {
-  expect who_may(cove => cove.players.push("mal")) == ["mal"]
+  expect who_may(cove => add_player(edit cove, "mal")) == ["mal"]
   expect who_may(cove => cove.remove_player("cy")) == ["kim", "cy"]
   expect who_may(cove => cove.free_stretch_of("bo")) == ["kim", "bo"]
 
@@ -127,19 +144,22 @@ test "only a shore's players and its keeper tend its stretches" {
   with_room.free_stretch_of("bo")
   expect who_may(with_room, cove => { cove.stretches["kim"] = 1 }) == ["kim"]
   expect who_may(with_room, cove => { cove.stretches["mal"] = 1 }).is_empty()
-  expect who_may(cove => cove.players.retain(id => id != "bo")).is_empty()
+  expect who_may(cove => {
+    cove.players.retain(id => id != "bo")
+    _ = cove.names.swap_remove("bo")
+  }).is_empty()
 }
 
 fn with_players(count: Int) -> Shore {
   var cove = busy_shore()
-  for number in cove.players.size..count { cove.players.push("child{number}") }
+  for number in cove.players.size..count { add_player(edit cove, "child{number}") }
 
   cove
 }
 
 test "a shore has at most 40 players" {
-  expect who_may(with_players(39), cove => cove.players.push("mal")) == ["mal"]
-  expect who_may(with_players(40), cove => cove.players.push("mal")).is_empty()
+  expect who_may(with_players(39), cove => add_player(edit cove, "mal")) == ["mal"]
+  expect who_may(with_players(40), cove => add_player(edit cove, "mal")).is_empty()
 }
 
 test "nobody is on a shore twice" {
@@ -147,12 +167,30 @@ test "nobody is on a shore twice" {
   expect who_may(cove => cove.players.push(again)).is_empty()
 }
 
+test "a shore has a name for everyone on it, and for nobody else" {
+  expect not may_make(bay => bay.names.clear())
+  expect who_may(cove => cove.players.push("mal")).is_empty()
+  expect who_may(cove => cove.players.retain(id => id != "cy")).is_empty()
+}
+
+test "people keep their names for as long as they're on a shore" {
+  expect who_may(cove => { cove.names["cy"] = "cy (2)" }).is_empty()
+}
+
+test "no two people on a shore go by the same name" {
+  taken = each("ann", " ANN ", "Kim")
+  expect who_may(cove => {
+    cove.players.push("mal")
+    cove.names["mal"] = taken
+  }).is_empty()
+}
+
 fn set_rocks(edit cove: Shore, rocks: List<Int>) { cove.board = Board { ..cove.board, rocks } }
 
 // Sets the rocks, and has the diary say that `move` did that.
 fn record(edit cove: Shore, move: Move, rocks: List<Int>) {
   set_rocks(edit cove, rocks)
-  cove.diary.insert(0, entry_for(move))
+  cove.diary.insert(0, Entry { ..entry_for(move), player: own_name })
 }
 
 fn clear(edit cove: Shore) {
@@ -198,7 +236,8 @@ fn who_may_build_and(start: Shore = busy_shore(), tamper: fn(edit List<Entry>)) 
 }
 
 test "a move is recorded under its player's name and its time, and leaves the older entries alone" {
-  expect who_may_build_and(entries => { entries[0].player = "Bo" }).is_empty()
+  other_name = each("bo", "Sam")  // Sam is the name on her account, but not on this shore.
+  expect who_may_build_and(entries => { entries[0].player = other_name }).is_empty()
   expect who_may_build_and(entries => { entries[0].at = Moment.epoch() + 1s }).is_empty()
   expect who_may_build_and(entries => { entries[1].gains = [9, 9] }).is_empty()
   expect who_may_build_and(entries => entries.truncate(2)).is_empty()
