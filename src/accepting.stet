@@ -91,6 +91,8 @@ pub fn shows_what_is_saved(user: User, db: State, id: Text) -> ShoreView {
       and identical(result.diary, saved.diary)
       and result.is_paused == saved.is_paused
       and result.own_stretch == saved.stretches.get(user.id)
+      and saved.names.get(saved.keeper_id) == result.keeper
+      and every player in result.players { saved.names.get(player.id) == player.name }
   }
 
   shores.one(user, db, id)

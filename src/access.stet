@@ -86,12 +86,11 @@ pub fn joined_shore(db: State, user_id: Str, id: Str) -> Shore {
 pub fn shore_with_code(db: State, accounts: Members, code: Str) -> (Text, Shore) {
   claim if succeeds { codes.index_key(result.1.code) == codes.index_key(code) }
 
-  if db.shores.find(it => it.code, codes.index_key(code)) is some((id, stored)) {
-    saved = stored.read(private_rows.read_as(stored.owner)) else never
-    if is_enabled(accounts, saved.keeper_id) { return (id, saved) }
-  }
-
-  fail calls.invalid("No shore has that code. Check it with your keeper.", field: "code")
+  refusal = calls.invalid("No shore has that code. Check it with your keeper.", field: "code")
+  (id, stored) = db.shores.find(it => it.code, codes.index_key(code)) else fail refusal
+  saved = stored.read(private_rows.read_as(stored.owner)) else never
+  if not is_enabled(accounts, saved.keeper_id) { fail refusal }
+  (id, saved)
 }
 
 pub fn own_stretch(saved: Shore, user_id: Str) -> Int {

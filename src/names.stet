@@ -19,15 +19,32 @@ pub fn unused(own: Str, others: Map<Text, Text>) -> Text {
   name
 }
 
-pub fn are_distinct(by_id: Map<Text, Text>) -> Bool {
-  claim result == every id, name in by_id {
+pub spec fn all_differ(by_id: Map<Text, Text>) -> Bool {
+  every id, name in by_id {
     every other_id, other in by_id {
       id == other_id or unicode.name_key(name) != unicode.name_key(other)
     }
   }
+}
+
+pub fn are_distinct(by_id: Map<Text, Text>) -> Bool {
+  claim result == all_differ(by_id)
 
   var seen = Set<Text>()
   for _, name in by_id {
+    invariant every key: Text {
+      seen.has(key) == any id, done in by_id { not _rest.has(id) and unicode.name_key(done) == key }
+    }
+
+    invariant every id, done in by_id {
+      every other_id, other in by_id {
+        _rest.has(id)
+          or _rest.has(other_id)
+          or id == other_id
+          or unicode.name_key(done) != unicode.name_key(other)
+      }
+    }
+
     if not seen.add(unicode.name_key(name)) { return false }
   }
 

@@ -3,6 +3,7 @@
 import server/private_rows { Private }
 import server/rules
 import ./account { name_of }
+import ./names
 import ./shore { Shore }
 import ./state { database, State }
 
@@ -21,7 +22,12 @@ fn add_names_to(edit db: State, id: Str) {
   var saved = unnamed(stored) else return
 
   // The players are listed in the order that they joined.
-  for user_id in [saved.keeper_id] + saved.players { saved.add_name(user_id, name_of(db, user_id)) }
+  for user_id in [saved.keeper_id] + saved.players {
+    invariant names.all_differ(saved.names)
+
+    saved.add_name(user_id, name_of(db, user_id))
+  }
+
   db.save(id, saved)
 }
 

@@ -15,8 +15,7 @@ export mutation join(_: User, edit db: State, edit tx: Tx, code: Text) -> Text {
   }
 
   var saved = found
-  saved.players.push(tx.user_id)
-  saved.add_name(tx.user_id, name_of(db, tx.user_id))
+  saved.add_player(tx.user_id, name_of(db, tx.user_id))
   db.save(id, saved)
   id
 }

@@ -47,11 +47,22 @@ pub fn Shore.names_just_its_people(self) -> Bool {
     and @names.all((id, _) => @admits(id))
 }
 
+// Whether everyone who is on both goes by the name that they had on the earlier one.
+pub fn Shore.keeps_names_from(self, earlier: Shore) -> Bool {
+  earlier.names.all(
+    (id, name) => @names.get(id) == name or not (earlier.admits(id) and @admits(id))
+  )
+}
+
 pub fn Shore.name_of(self, user_id: Str) -> Text {
   @names.get(user_id) else panic("everyone on a shore has a name there")
 }
 
 pub fn Shore.add_name(edit self, user_id: Str, account_name: Str) {
+  claim @names.has(user_id)
+  claim every id: Text { id == user_id or @names.get(id) == (old @names).get(id) }
+  claim if names.all_differ(old @names) { names.all_differ(@names) }
+
   @names[user_id] = names.unused(account_name, @names)
 }
 
@@ -73,13 +84,35 @@ pub fn Shore.free_stretch_of(edit self, user_id: Str) {
   @stretches.retain((id, _) => id != user_id)
 }
 
+pub fn Shore.add_player(edit self, user_id: Str, account_name: Str) {
+  require not @admits(user_id)
+  claim identical(@players, (old @players) + [Text(user_id)])
+  claim every id, stretch in @stretches { (old @stretches).get(id) == stretch }
+  claim if (old self).lists_everyone_once() { @lists_everyone_once() }
+  claim if (old self).admits_its_tenders() { @admits_its_tenders() }
+  claim if (old self).names_just_its_people() { @names_just_its_people() }
+  claim if names.all_differ(old @names) { names.all_differ(@names) }
+  claim @keeps_names_from(old self)
+
+  @players.push(user_id)
+  @add_name(user_id, account_name)
+}
+
 pub fn Shore.remove_player(edit self, user_id: Str) {
+  claim not @stretches.has(user_id)
+  claim every id: Text {
+    id == user_id or @stretches.get(id) == (old @stretches).get(id)
+  }
+
   claim every id: Text {
     @players.has(id) == (id != user_id and (old @players).has(id))
   }
 
   claim if (old self).lists_everyone_once() { @lists_everyone_once() }
   claim if (old self).admits_its_tenders() { @admits_its_tenders() }
+  claim if (old self).names_just_its_people() { @names_just_its_people() }
+  claim if names.all_differ(old @names) { names.all_differ(@names) }
+  claim @keeps_names_from(old self)
 
   @free_stretch_of(user_id)
   @players.retain(id => id != user_id)
@@ -89,6 +122,7 @@ pub fn Shore.remove_player(edit self, user_id: Str) {
 // Anyone whose stretch is no longer there is left watching.
 pub fn Shore.redesign(edit self, design: Design) {
   claim every id, stretch in @stretches { (old @stretches).get(id) == stretch }
+  claim @keeps_names_from(old self)
 
   if not @board.survives(design) { @diary.clear() }
   @stretches.retain((_, stretch) => stretch < design.stretch_count)

@@ -149,9 +149,7 @@ pub State is saved_state.Stored {
 
     kept_numbers = tx.keeps_rule(
       "people keep their names for as long as they're on a shore",
-      all_edits(before, after, (was, now) => {
-        was.names.all((id, name) => now.names.get(id) == name or not now.admits(id))
-      }),
+      all_edits(before, after, (was, now) => now.keeps_names_from(was)),
     )
     proved require kept_numbers
 
@@ -204,13 +202,9 @@ pub State is saved_state.Stored {
     )
     proved require kept_list
 
-    // Comparing names is slow, so this is skipped by a change that leaves them alone.
     kept_apart = checks.keeps_rule(
       "no two people on a shore go by the same name",
-      after.shores.all_changes(before.shores, (_, old_row, new_row) => {
-        now = peek(new_row) else return true
-        (peek(old_row) is some(was) and was.names == now.names) or are_distinct(now.names)
-      }),
+      stays_true(before, after, saved => are_distinct(saved.names)),
     )
     proved require kept_apart
   }
