@@ -6,8 +6,11 @@ import ../share/plan { Plan }
 import ./account { signed_in }
 import ./keeping
 import ./main { play }
+import ./names { child_on }
 import ./people { id_of, new_keeper }
 import ./privacy { join_and_build, new_child }
+import ./shores { make_reef }
+import ./playing
 
 with scenarios, test_tabs
 
@@ -70,5 +73,28 @@ test "every screen fits at each width, with the longest names that are allowed" 
     }
 
     expect too_wide == []
+  })
+}
+
+test "the picture cuts a long name short, but shows its number" {
+  set_time_limit(2m)
+  play(() => {
+    kim = new_keeper("kim")
+    id = make_reef(kim)
+    for i in 0..2 {
+      child_on(kim, id, "W".repeat(100), "child{i}").send(Server.playing.take_stretch(id, i))
+    }
+
+    tab = kim.open_tab("/shores/{id}")
+    tab.resize(390, 900)
+    tab.click("See the whole shore")
+    expect tab.texts(css(".tag .number")) == ["(2)"]
+    for width in widths {
+      tab.resize(width, 900)
+      (tag, number) =
+        (tab.bounding_box(css(".stretch-1 .tag")), tab.bounding_box(css(".tag .number")))
+      expect tag.x < number.x and number.x + number.width <= tag.x + tag.width
+      expect not tab.overflows_horizontally(css(".tag .number"))
+    }
   })
 }

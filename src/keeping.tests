@@ -227,6 +227,18 @@ test "the form says which name can't be read, or is another creature's" with tes
   })
 }
 
+test "renaming either of two creatures that share a name lets the form be saved" with test_tabs {
+  play(() => {
+    tab = new_keeper("kim").open_tab("/new-shore/reef")
+    tab.click("Add a creature")
+    tab.click("Save shore")
+    expect tab.is_visible("Another creature is called Starfish.")
+    tab.type(css("{creature_name(each(2, 9))} input"), "Sun star")
+    tab.click("Save shore")
+    expect tab.texts(css("h3")).has("Sun star") and tab.texts(css("h3")).has("Starfish")
+  })
+}
+
 // Tries a plan as a new shore and as a change, and returns the field that both are refused for.
 fn wrong_field(keeper: TestClient, id: Str, plan: Plan) -> Text? {
   was = keeper.send(Server.keeping.plan_of(id))

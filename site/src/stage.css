@@ -12,9 +12,11 @@
 .bounds.own { border: 3px solid var(--stretch); border-bottom: 0; border-radius: 10px 10px 0 0; margin-top: 6px; background: #ffffff1a }
 .tag {
   grid-row: 2; padding: 0.15rem 0.3rem; border-radius: 0 0 10px 10px;
-  background: var(--stretch); color: #fff; font-size: 0.9rem; text-align: center;
-  overflow: hidden; white-space: nowrap; text-overflow: ellipsis;
+  background: var(--stretch); color: #fff; font-size: 0.9rem;
+  display: flex; justify-content: center; overflow: hidden; white-space: nowrap;
 }
+.tender { overflow: hidden; text-overflow: ellipsis }
+.number { flex: none; white-space: pre }
 
 .spot {
   grid-area: 1 / var(--first); display: flex; align-items: end; justify-content: center;

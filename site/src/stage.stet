@@ -85,7 +85,12 @@ view StretchMarks(stretch: Int, spots: [Int], tender: Text?, is_own: Bool) {
 
   <div class="stretch stretch-{stretch}" style.--first={@first} style.--span={spots.size}>
     <div class="bounds" class.own={is_own} id={if is_own { "own-stretch" }}></div>
-    <p class="tag"><b>{words.stretch_letter(stretch)}</b>" {tender else "Free"}"</p>
+    <p class="tag">
+      // A name that doesn't fit is cut short, but keeps its number.
+      (name, number) = words.name_and_number(tender else "Free")
+      <span class="tender"><b>{words.stretch_letter(stretch)}</b>" {name}"</span>
+      if number != "" { <span class="number">{number}</span> }
+    </p>
   </div>
 }
 
