@@ -1,5 +1,6 @@
 #!/bin/sh
-# Has the built server save the largest shore there can be, take every rock, and draw its screen.
+# Has the built server save the largest shore there can be, fill it with children and rocks, and
+# draw its screen.
 DATA=$(mktemp -d) || exit
 PORT=$(python3 -c 'import socket; s = socket.socket(); s.bind(("127.0.0.1", 0)); print(s.getsockname()[1])')
 export DATA PORT
@@ -11,12 +12,16 @@ python3 - <<'END'
 import json, os, time, urllib.request, uuid
 
 site = f"http://127.0.0.1:{os.environ['PORT']}"
-browser = urllib.request.build_opener(urllib.request.ProxyHandler({}), urllib.request.HTTPCookieProcessor())
 
-def call(path, **arguments):
+def new_browser():
+    return urllib.request.build_opener(urllib.request.ProxyHandler({}), urllib.request.HTTPCookieProcessor())
+
+browser = new_browser()
+
+def call(path, by=browser, **arguments):
     headers = {"Content-Type": "application/json", "Origin": site, "Idempotency-Key": str(uuid.uuid4())}
     request = urllib.request.Request(f"{site}/_calls/{path}", json.dumps(arguments).encode(), headers)
-    return json.load(browser.open(request))
+    return json.load(by.open(request))
 
 for _ in range(300):
     try:
@@ -32,6 +37,17 @@ shore = call("keeping/create", plan={
     "creatures": [{"id": i, "name": f"Blenny {i}", **fish} for i in range(10)],
     "stretch_count": 8, "rocks_each": 20,
 })
+
+# All 40 children have the same name, which is as long as it can be.
+call("supervising/renew_code", id=shore)
+code, name = call("shores/one", id=shore)["code"], "É" * 100
+for number in range(40):
+    child = new_browser()
+    call("account/join", by=child, name=name, username=f"child{number}", password="a-password")
+    call("playing/join", by=child, code=code)
+
+names = [player["name"] for player in call("shores/one", id=shore)["players"]]
+assert names == [name] + [f"{name} ({number})" for number in range(2, 41)]
 
 # Each stretch has six spots. Five get a full pile, which leaves a pool on the last.
 for stretch in range(8):
