@@ -1,7 +1,9 @@
 # Notes
 
 ## Open questions
-None.
+This says what the app does until the owner decides otherwise.
+
+- **Should differences that can't be seen make two names different?** They do, since only case and the spaces at the ends are ignored. So "Sam" with a zero-width character in it gets no number, and nor does "Mary Jo" with two spaces. An accented letter is the same whether it's typed as one character or two.
 
 ## Rules that always hold
 
@@ -44,7 +46,7 @@ None.
 - A half-made shore stays on its keeper's device, for their account, until they save it or cancel.
 - A new account's name has to have a character that shows, and none that breaks a line or sets the direction of the text after it.
 - So do the names of a shore and its creatures, and no two of its creatures have the same name, compared as people's are. The form says which name is wrong. A saved shore that breaks this opens and plays, and has to be put right when its keeper next saves that form.
-- A child who joins a shore where someone already goes by their name gets the lowest number from 2 that makes it different, as in "Sam (2)". That's their name everywhere on that shore, until they leave or are removed. Their account and other shores aren't affected.
+- A child who joins a shore where someone already goes by their name gets the lowest number from 2 that makes it different, as in "Sam (2)". That's their name everywhere on that shore, until they leave or are removed. Their account and other shores aren't affected. Where the picture cuts a name short, it keeps the number.
 - On a shore that was saved before names were numbered, people are numbered in the order that they joined. Its old diary entries stay as they are.
 - Only the first finger draws a row or drags a rock.
 - The code is enough to join a shore, and doesn't expire. Only the letters A to Z and the digits in a typed code count, in either case.

@@ -8,6 +8,8 @@ A shore-building game for a class or a family. A keeper types or draws a shore, 
 
 Sign in as the admin and press **Make a shore**, which offers three ready-made ones, or make someone else a keeper under **People**. Children create their own accounts, with no email. With no settings the server still starts, but has only the practice shore. The tests and `--watch` need Node 22.15 or later, and some tests need Chromium or Python.
 
+Children who share a name on a shore are numbered there, as in "Sam (2)". Names are compared without their case or the spaces at their ends. Letters that only look alike count as different, so "Sam" with a Cyrillic "а" gets no number.
+
 NOTES.md has the rules and the open questions. share/ has the game, which both sides run, so start at share/water.stet. src/ is the server, whose rules are in state.stet and access.stet. site/ is the page.
 
 ## How sure we are
@@ -28,17 +30,20 @@ These proofs stop at the values that the page is given. How it draws them is onl
 - Only a keeper or an admin makes a shore, and only its own keeper changes its set-up or its code, pauses it or deletes it.
 - A new shore has no players, rocks or diary.
 - Nobody puts someone else on a shore or one of its stretches, and only the keeper takes someone else off. Nobody sets someone else's name.
-- Only a shore's players and its keeper tend its stretches. It has at most 40 players, and nobody is on it twice. A release won't start on saved shores that break these three.
-- Each move adds one entry to the diary, with its player's name, its time and the move that was made, and keeps the latest 19 others as they were. The only other change to a diary is that it's emptied when the keeper puts every rock back.
+- Only a shore's players and its keeper tend its stretches. It has at most 40 players, nobody is on it twice, and no two people on it go by the same name. A release won't start on saved shores that break these four.
+- A shore has a name for everyone on it, and for nobody else, and they keep it for as long as they're on it. Giving an older release's shores their names is only tested, and so is which number a child gets.
+- Each move adds one entry to the diary, with its player's name on that shore, its time and the move that was made, and keeps the latest 19 others as they were. The only other change to a diary is that it's emptied when the keeper puts every rock back.
 
-**Proved of the server's replies** (src/accepting.stet, lasting.stet, privacy.stet and shores.stet), trusting the sign-in to say who is calling:
+**Proved of the server's replies** (src/accepting.stet, lasting.stet, privacy.stet, reset.stet and shores.stet), trusting the sign-in to say who is calling:
 - The server's own checks let through every allowed move on a shore that isn't paused, and let anyone on a shore who has no stretch take a free one. What's saved is what they asked for.
 - A call about a shore changes no other shore. It changes that one's rocks only if it's a move, puts every rock back, deletes the shore, or is a change whose keeper was warned. The server takes the page's word for that, and the warning is only tested.
 - The keeper can always remove a player, who is then off the shore and its stretches, and the shore gets the code that was just drawn. That codes are random is only tested.
-- A shore is sent with the set-up, rocks, diary and pause that are saved, and the caller's own stretch. Its list of players is only tested.
-- Joining lets someone onto only the shore whose code they gave. How codes are compared is only tested.
+- The keeper, and nobody else, can always make a new code, even during a pause. That changes nothing else about the shore.
+- A shore is sent with the set-up, rocks, diary, pause and people's names that are saved, and the caller's own stretch. The rest of its list of players is only tested.
+- Joining lets someone onto only the shore whose present code they gave, and not while its keeper is disabled. How codes are compared is only tested, and so is that a disabled keeper's code gets the reply of a wrong one.
+- The check on a password code passes exactly when its maker is an enabled admin, or none was recorded. It's only tested that every new code's maker is recorded, that failing the check saves nothing, and that the reply is a wrong code's.
 - Someone who isn't on a shore gets just the reply that they would if it didn't exist, whether they ask about that shore or another.
-- No reply to anyone but its keeper depends on a shore's code. No reply about a shore depends on the name on a child's account, unless the child and the caller are both on it. The diary does keep the names of those who've left.
+- No reply to anyone but its keeper depends on a shore's code. No reply about a shore depends on the name on a child's account, unless the child and the caller are both on it. Joining copies that name to the shore, and the diary keeps the names of those who've left.
 - Someone's list of shores has only those that they're on, each just as they'd see it by itself. That it has them all is only tested.
 
 The proofs about every call or reply are for the exports in requests.stet's `Request`, which are all those that take a shore's id. So they leave out joining and making a shore. Those about secrets cover refusals too, but they're about one reply, so they'd miss a change that copied a secret to where a later reply shows it. None of these proofs covers timing, or a call that panics.
@@ -48,9 +53,10 @@ The proofs about every call or reply are for the exports in requests.stet's `Req
 **Only tested:**
 - That no route at all gives a player the code, or gives an outsider a shore's name, set-up, rocks or children, or that it exists. Nor does any but an admin's show whose username is whose. These tests play a scene in two worlds and compare every reply, and they find new exports by themselves. They leave out joining with the real code, and creating or signing in to the secret account. The compiler also limits which functions can open a saved shore.
 - That every other valid request is accepted and does what it should, which is compared with a plain model over 128 random games.
-- That people who act at once get what they would by taking turns. The gate makes about 2,000 runs, of thirteen kinds of clash.
+- That people who act at once get what they would by taking turns. The gate makes over 2,000 runs, of seventeen kinds of clash.
 - That each ready-made shore can be won.
-- Accounts, names, roles, lost replies, restarts, a keeper's unsaved work, and all that the page shows.
+- That the last release's data opens and plays. src/old_data is a folder that it wrote.
+- Accounts, which names a person, a shore or a creature may have, roles, lost replies, restarts, a keeper's unsaved work, and all that the page shows.
 
 ## Stet's parts
 The page uses the look, data_table, dialog, drafts, menus, tabs, toasts, tooltips, relative_time, avatar and icons. It leaves out:
@@ -60,10 +66,12 @@ The page uses the look, data_table, dialog, drafts, menus, tabs, toasts, tooltip
 - undo, since a shore is shared, and any rock can be moved back.
 
 ## Putting it online
+The app is for a school's or a family's own network, so calls are limited only by Stet's defaults. Anyone who can reach it can make an account. A review measured one account trying over 4,000 shore codes a second, of the 7.6 million million that there are, which added nearly 1 MB a second to the log. Other people's moves still took under 0.1 s. Before putting it on the open internet, limit the calls in src/routes.stet.
+
 Stet's pages are experimental, and `stet doc KNOWN.pages` lists their known bugs.
 
 For a hosting service, run `stet release --verify --target x86_64-linux-gnu` and then `stet deploy docker`, which adds a Dockerfile and out/backup. Ship everything in out/, and give it these settings. `stet doc DEPLOY BACKUPS` has the rest.
 - HOST=0.0.0.0 serves other machines, and PORT is 8080 by default. HOSTS lists the names that people call it by, separated by commas, such as notes.example.com or a router's nas.lan or nas.fritz.box. The server refuses any other, apart from an address or a local name such as localhost.
 - STET_BEHIND_PROXY=https says that a proxy in front of it handles TLS. With no proxy, as on a local network, set it to `none`. Passwords and cookies then travel unencrypted.
-- DATA is the folder that it saves in, which has to be on a disk that lasts. After the first start, set DATA_THERE=1, so that it won't start empty if that disk is missing. Back it up with `out/backup --from FOLDER --to NEW_FOLDER`, and never with cp.
+- DATA is the folder that it saves in, which has to be on a disk that lasts. After the first start, set DATA_THERE=1, so that it won't start empty if that disk is missing. Back it up with `out/backup --from FOLDER --to NEW_FOLDER`, and never with cp. Do that before an upgrade too, since an earlier release may not open what a later one has saved.
 - ADMIN_USERNAME and ADMIN_PASSWORD add an admin. If no admin can sign in, a new username adds another. Admins can demote or disable each other. They hand out the codes that replace forgotten passwords, so one could sign in as someone else.
