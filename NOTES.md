@@ -1,9 +1,7 @@
 # Notes
 
 ## Open questions
-This says what the app does until the owner decides otherwise.
-
-- **Should differences that can't be seen make two names different?** They do, since only case and the spaces at the ends are ignored. So "Sam" with a zero-width character in it gets no number, and nor does "Mary Jo" with two spaces. An accented letter is the same whether it's typed as one character or two.
+There are none.
 
 ## Rules that always hold
 
@@ -12,7 +10,8 @@ This says what the app does until the owner decides otherwise.
 - A stranded pool never stands above its lowest rim.
 - Water never rises anywhere that the sea can't reach.
 - A wall traps water. A pool is full to its rim in the first hour that it's stranded, and from the second it sinks at the weather's rate.
-- No creature lives where it would be dry for longer than it can bear, and each lives everywhere else.
+- A creature lives on every spot that's neither too dry nor too wet for it, and on no other. That's where the longest dry spell is from the hours that it needs to the hours that it can bear, both included. Every list, count and wish agrees with that.
+- Every saved wish can be granted by some allowed placing of rocks, and no wish that can be is refused as impossible.
 
 ### Rocks and players
 - Players move rocks only within their own stretch.
@@ -28,7 +27,7 @@ This says what the app does until the owner decides otherwise.
 ### Who may see and do what
 - **A visitor** can create an account, sign in, and play on the practice shore, which saves nothing.
 - **A player** joins a shore with its code, takes a free stretch, moves rocks there, and can give it up or leave. They see all of the shores that they've joined, with the other players' names, and nothing of any other shore.
-- **A keeper** makes shores. Only a shore's own keeper sees or changes its code, changes or pauses the shore, puts all its rocks back, frees a stretch, removes a player or deletes it. They can tend a stretch too, on the same terms as a player.
+- **A keeper** makes shores. Only a shore's own keeper sees or changes its code, changes the shore, its needs or its wishes, pauses it, puts all its rocks back, frees a stretch, removes a player or deletes it. They can tend a stretch too, on the same terms as a player.
 - **An admin** is a keeper who also gives roles, disables accounts and replaces forgotten passwords. Only admins see whose username is whose. Being an admin opens nobody else's shore.
 - Nobody joins a shore by an old code, or while its keeper is disabled.
 - A password code changes nothing unless, when it's used, whoever made it is an admin and isn't disabled. Codes from before the app recorded their makers just run out.
@@ -36,11 +35,18 @@ This says what the app does until the owner decides otherwise.
 ## Other rules
 - The keeper picks the weather, and a stranded pool sinks by nothing, a quarter, a half or a whole rock's height each hour.
 - The sea is on the left. A cliff closes the right-hand end, so no water leaves that way.
-- Creatures don't compete. A spot is a home for every creature that can bear its longest dry spell, whether it's in a hollow or on an open slope.
+- Creatures don't compete. A spot is a home for every creature that it suits, whether it's in a hollow or on an open slope.
 - The day repeats, so a pool or a dry spell carries on past midnight.
 - A shore has 8 to 48 spots, 1 to 10 creatures and 1 to 8 stretches, which share the spots as evenly as they can. Heights and tides are whole numbers from 0 to 12, and each stretch gets the same 1 to 20 rocks.
-- Nothing checks that the homes that a keeper asks for can all be found.
-- The picture shows only the creature on each spot that needs water the most. The list of hollows describes each by its deepest spot.
+- A creature needs no dry hours unless the keeper says so. Needing more than it can bear is refused, at that creature's field.
+- A stretch can have one wish, for 1 or more homes there for one of the shore's creatures. It's granted for as long as the creature has that many, whoever's rocks did it, and whether or not anyone tends the stretch.
+- A shore thrives when every creature is happy and every wish is granted. The score only speaks of wishes if there are any.
+- The form shows the most homes that each wish could get from everyone's rocks. A wish for more is refused, naming the first such stretch and its most. Each wish is judged alone, and nothing checks the homes that creatures want.
+- Changing needs or wishes keeps the rocks and the diary. A wish follows its creature through a renaming, and goes when its creature is removed, or when the shore is saved without its stretch. Until that save, putting the number of stretches back brings the wish back.
+- A diary entry says whose wishes its move granted or spoiled, as the wishes were then.
+- On each spot, the picture draws the stretch's wished-for creature if it lives there, and otherwise the one that can bear the fewest dry hours. Pressing a creature in the score draws only that one, on that person's screen, until they press it again or press another.
+- A row of Hollows names everyone who lives anywhere in the hollow, with their spots, and gives its hours from least to most. It's sorted by the least.
+- "Add a creature" offers "Starfish", or if the shore has one, the first of "Starfish 2", "Starfish 3" and so on that it doesn't have.
 - Rocks belong to the stretch, and stay when its player goes. Players change stretches freely, since a small family needs to: one who gives theirs up can take any that's free.
 - Changing a shore's ground or its number of stretches, or lowering the supply below what a stretch has out, puts every rock back and empties the diary. A player whose stretch is gone is left watching.
 - A half-made shore stays on its keeper's device, for their account, until they save it or cancel.
