@@ -1,0 +1,75 @@
+// before_wishes/ has what a scene left at commit d294ed5, the last before needs and wishes.
+// - data/ is the server's folder. Kim keeps a Long Reef, where Ann has put three rocks on spot 8.
+// - drafts/ has two half-made shores from Kim's browser: a new Limpet Cove, and a change to that
+//   reef. In each, she has typed the name Gull Bay, removed Blenny and any Starfish, and added a
+//   creature.
+import test_tabs { BrowserTab, css }
+import server/scenarios { day, move_clock, start }
+import ./account { signed_in }
+import ./main
+import ./shores
+
+with scenarios, test_tabs
+
+const old_data = embed "before_wishes/data/"
+const old_drafts = embed "before_wishes/drafts/"
+
+// The scene gets Kim's tab, and her reef's address.
+fn play_after_upgrade(scene: fn(BrowserTab, Str)) {
+  scenarios.run(main.main, autostart: false, () => {
+    for (name, bytes) in old_data { scenarios.write_file("data/{name}", bytes) }
+
+    // Every scene uses the same idempotency keys, so the old scene's have to expire.
+    move_clock(day * 2)
+    start([])
+    kim = signed_in("kim")
+    tab = kim.open_tab("/")
+    for (name, bytes) in old_drafts {
+      tab.store(:unsent, "stet-draft/{name.replace(".json", "")}", bytes.utf8())
+    }
+
+    scene(tab, "/shores/{kim.send(Server.shores.mine())[0].id}")
+  })
+}
+
+test "an old Long Reef keeps its homes, its score and its diary" {
+  play_after_upgrade((tab, reef) => {
+    tab.visit(reef)
+    expect tab.texts(css(".goals li")) == [
+      "Blenny 6/9", "Sea urchin 6/10", "Starfish 13/15", "Anemone 13/17", "Shore crab 19/22",
+      "Sea lettuce 19/23", "Mussel 25/27", "Limpet 25/28", "Periwinkle 34/32",
+    ]
+
+    expect tab.texts(css(".score")) == ["Happy creatures: 1 of 9"]
+    expect not tab.screen().lower_ascii().contains("wish")
+    tab.click("Diary")
+    expect tab.texts(css(".diary p:first-child"))
+      == List.filled(3, Text("ann put a rock on spot 8"))
+    expect tab.texts(css(".diary .badge")) == [
+      "B gained 6 homes", "C gained 12 homes", "D gained 2 homes", "B gained 8 homes",
+      "C gained 10 homes", "B lost 2 homes",
+    ]
+  })
+}
+
+// A browser only puts back a draft's creatures while `design.Creature` has the same name and
+// fields.
+test "an old half-made shore comes back with its homes, and can be saved" {
+  is_new = each(true, false)
+  homes: List<Text> = if is_new {
+    ["Anemone 2/9", "Shore crab 10/12", "Limpet 14/13", "Starfish 2/3"]
+  } else {
+    [
+      "Sea urchin 6/10", "Anemone 13/17", "Shore crab 19/22", "Sea lettuce 19/23", "Mussel 25/27",
+      "Limpet 25/28", "Periwinkle 34/32", "Starfish 13/3",
+    ]
+  }
+
+  play_after_upgrade((tab, reef) => {
+    tab.visit(if is_new { "/new-shore/cove" } else { "{reef}/change" })
+    expect tab.value("Shore name") == "Gull Bay" and tab.texts(css(".goals li")) == homes
+    tab.click("Save shore")
+    expect tab.texts(css("h1")) == ["Gull Bay"] and tab.texts(css(".goals li")) == homes
+    expect not tab.screen().lower_ascii().contains("wish")
+  })
+}
