@@ -33,6 +33,8 @@ pub type HomeCount = Int where 1 <= it <= max_spots, "Choose from 1 to 48 homes.
 // A keeper's form tells its rows apart by this, so it stays with a creature through every change.
 pub type CreatureId = Int where 0 <= it < (1 << 50)
 
+// Browsers keep half-made shores by this type's name and fields, and can't put one back if those
+// change. That's why a creature's need for air is a record of its own.
 pub data Creature {
   key id: CreatureId = 0,
   name: CreatureName,
@@ -40,6 +42,9 @@ pub data Creature {
   dry_hours: DryHours,  // the longest dry spell that it can bear
   homes_wanted: HomeCount,
 }
+
+// A creature finds a spot too wet unless it has a dry spell at least this long.
+pub data Need { key creature_id: CreatureId, dry_hours: DryHours }
 
 pub type Creatures = List<Creature> where 1 <= it.size <= max_creatures
 pub type StretchCount = Int where 1 <= it <= 8, "Choose from 1 to 8 stretches."
@@ -52,7 +57,14 @@ pub data Design {
   creatures: Creatures,
   stretch_count: StretchCount,
   rocks_each: Supply,
+  needs: List<Need> = [],  // A creature that isn't here needs no air.
 }
+
+pub fn dry_hours_needed(needs: [Need], creature: Creature) -> DryHours {
+  needs.first_where(need => need.creature_id == creature.id)?.dry_hours else 0
+}
+
+pub fn Design.need_of(self, creature: Creature) -> DryHours { dry_hours_needed(@needs, creature) }
 
 pub fn Design.has_spot(self, spot: Int) -> Bool { 0 <= spot < @ground.size }
 

@@ -50,14 +50,24 @@ fn wait_for_water(wet_by_hour: [Bool], start: Hour) -> Int {
 
 pub fn Habitat.wet_hours(self) -> Int { @wet_by_hour.count(is_wet => is_wet) }
 
-pub fn Habitat.suits(self, creature: Creature) -> Bool { @dry_spell <= creature.dry_hours }
+pub fn Habitat.is_too_dry(self, creature: Creature) -> Bool { @dry_spell > creature.dry_hours }
+
+pub fn Habitat.is_too_wet(self, design: Design, creature: Creature) -> Bool {
+  @dry_spell < design.need_of(creature)
+}
+
+pub fn Habitat.suits(self, design: Design, creature: Creature) -> Bool {
+  not @is_too_dry(creature) and not @is_too_wet(design, creature)
+}
 
 // Who lives here, starting with whoever needs water the most.
-pub fn Habitat.residents(self, creatures: [Creature]) -> List<Creature> {
-  claim is_permutation(result, creatures.filter(creature => @suits(creature)))
+pub fn Habitat.residents(self, design: Design) -> List<Creature> {
+  claim is_permutation(result, design.creatures.filter(creature => @suits(design, creature)))
   claim every i in 1..result.size { result[i - 1].dry_hours <= result[i].dry_hours }
 
-  creatures.filter(creature => @suits(creature)).sorted_by(creature => creature.dry_hours)
+  design.creatures
+    .filter(creature => @suits(design, creature))
+    .sorted_by(creature => creature.dry_hours)
 }
 
 // At any hour, the water comes back to a creature's home before it has been dry for too long.
@@ -72,7 +82,7 @@ pub proof fn nobody_dries_out(
 
   spec home = habitat_at(design, heights, spot)
   spec wait = wait_for_water(home.wet_by_hour, hour)
-  claim if home.suits(creature) {
+  claim if home.suits(design, creature) {
     0 <= wait <= creature.dry_hours
       and water.flood(heights, design.tides, design.weather.loss, (hour + wait) % 24)[spot]
         > 4 * heights[spot]
@@ -80,13 +90,15 @@ pub proof fn nobody_dries_out(
 }
 
 // The spots where a creature lives.
-pub fn homes_of(habitats: [Habitat], creature: Creature) -> List<Int> {
-  habitats.filter(habitat => habitat.suits(creature)).map(habitat => habitat.spot)
+pub fn homes_of(habitats: [Habitat], design: Design, creature: Creature) -> List<Int> {
+  habitats.filter(habitat => habitat.suits(design, creature)).map(habitat => habitat.spot)
 }
 
 // How many kinds of creature have all the homes that they want.
-pub fn happy_count(habitats: [Habitat], creatures: [Creature]) -> Int {
-  creatures.count(creature => homes_of(habitats, creature).size >= creature.homes_wanted)
+pub fn happy_count(habitats: [Habitat], design: Design) -> Int {
+  design.creatures.count(
+    creature => homes_of(habitats, design, creature).size >= creature.homes_wanted
+  )
 }
 
 // A spot counts once for each kind of creature that lives on it.
@@ -94,7 +106,7 @@ pub fn homes_by_stretch(habitats: [Habitat], design: Design) -> List<Int> {
   List.filled_by(design.stretch_count, stretch => {
     habitats
       .filter(habitat => design.stretch_of(habitat.spot) == stretch)
-      .sum(habitat => habitat.residents(design.creatures).size)
+      .sum(habitat => habitat.residents(design).size)
   })
 }
 
@@ -118,12 +130,19 @@ pub fn hollows(habitats: [Habitat]) -> List<List<Habitat>> {
 // in terms of the water alone.
 
 // From any hour, the water covers this spot again before the creature has been dry for too long.
+// And from some hour, it stays off the spot for as long as the creature needs.
 spec fn can_live_at(board: Board, spot: Int, creature: Creature) -> Bool {
   opaque
 
-  0 <= spot < board.design.ground.size and every hour in 0..24 {
-    any wait in 0..=creature.dry_hours { is_covered(board, spot, (hour + wait) % 24) }
-  }
+  0 <= spot < board.design.ground.size
+    and (every hour in 0..24 {
+      any wait in 0..=creature.dry_hours { is_covered(board, spot, (hour + wait) % 24) }
+    })
+    and any hour in 0..24 {
+      every wait in 0..board.design.need_of(creature) {
+        not is_covered(board, spot, (hour + wait) % 24)
+      }
+    }
 }
 
 spec fn is_covered(board: Board, spot: Int, hour: Hour) -> Bool {
@@ -144,7 +163,7 @@ pub proof fn survey_follows_the_water(board: Board, spot: Int, hour: Hour) {
 
 proof fn suits_whoever_can_live_there(board: Board, spot: Int, creature: Creature) {
   require 0 <= spot < board.design.ground.size
-  claim survey(board)[spot].suits(creature) == can_live_at(board, spot, creature)
+  claim survey(board)[spot].suits(board.design, creature) == can_live_at(board, spot, creature)
 
   spec wet = survey(board)[spot].wet_by_hour
   prove every hour in 0..24 { wet[hour] == is_covered(board, spot, hour) } by {
@@ -155,24 +174,34 @@ proof fn suits_whoever_can_live_there(board: Board, spot: Int, creature: Creatur
     (wait_for_water(wet, hour) <= creature.dry_hours)
       == any wait in 0..=creature.dry_hours { is_covered(board, spot, (hour + wait) % 24) }
   }
+
+  spec need = board.design.need_of(creature)
+  prove every hour in 0..24 {
+    (wait_for_water(wet, hour) >= need)
+      == every wait in 0..need { not is_covered(board, spot, (hour + wait) % 24) }
+  }
 }
 
 // A spot's residents are all the creatures that can live there, and no others.
 pub proof fn residents_are_those_who_can_live_there(board: Board, spot: Int) {
   require 0 <= spot < board.design.ground.size
   claim is_permutation(
-    survey(board)[spot].residents(board.design.creatures),
+    survey(board)[spot].residents(board.design),
     board.design.creatures.filter(creature => can_live_at(board, spot, creature)),
   )
 
   spec home = survey(board)[spot]
   prove every creature in board.design.creatures {
-    home.suits(creature) == can_live_at(board, spot, creature)
+    home.suits(board.design, creature) == can_live_at(board, spot, creature)
   } by {
     suits_whoever_can_live_there(board, spot, creature)
   }
 
-  filter_same(board.design.creatures, it => home.suits(it), it => can_live_at(board, spot, it))
+  filter_same(
+    board.design.creatures,
+    it => home.suits(board.design, it),
+    it => can_live_at(board, spot, it),
+  )
 }
 
 spec fn spots_for(board: Board, creature: Creature) -> [Int] {
@@ -181,29 +210,29 @@ spec fn spots_for(board: Board, creature: Creature) -> [Int] {
 
 // A creature's homes are all the spots where it can live, and no others, each listed once.
 pub proof fn homes_are_where_it_can_live(board: Board, creature: Creature) {
-  claim homes_of(survey(board), creature) == spots_for(board, creature)
+  claim homes_of(survey(board), board.design, creature) == spots_for(board, creature)
 
   spec habitats = survey(board)
   prove every spot in 0..habitats.size {
     habitats[spot].spot == spot
-      and habitats[spot].suits(creature) == can_live_at(board, spot, creature)
+      and habitats[spot].suits(board.design, creature) == can_live_at(board, spot, creature)
   } by {
     suits_whoever_can_live_there(board, spot, creature)
   }
 
   prove every count in 0..=habitats.size {
-    homes_of(habitats[..count], creature)
+    homes_of(habitats[..count], board.design, creature)
       == range_list(0, count).filter(spot => can_live_at(board, spot, creature))
   }
 }
 
 pub proof fn score_counts_those_with_enough_homes(board: Board) {
-  claim happy_count(survey(board), board.design.creatures) == board.design.creatures.count(
+  claim happy_count(survey(board), board.design) == board.design.creatures.count(
     creature => spots_for(board, creature).size >= creature.homes_wanted
   )
 
   prove every creature in board.design.creatures {
-    homes_of(survey(board), creature) == spots_for(board, creature)
+    homes_of(survey(board), board.design, creature) == spots_for(board, creature)
   } by {
     homes_are_where_it_can_live(board, creature)
   }
@@ -223,7 +252,7 @@ pub proof fn stretch_counts_its_own_homes(board: Board, stretch: Int) {
   spec creatures = board.design.creatures
   prove every spot in 0..habitats.size {
     habitats[spot].spot == spot
-      and habitats[spot].residents(creatures).size
+      and habitats[spot].residents(board.design).size
         == creatures.count(it => can_live_at(board, spot, it))
   } by {
     residents_are_those_who_can_live_there(board, spot)
@@ -232,7 +261,7 @@ pub proof fn stretch_counts_its_own_homes(board: Board, stretch: Int) {
   prove every count in 0..=habitats.size {
     habitats[..count]
         .filter(it => board.design.stretch_of(it.spot) == stretch)
-        .sum(it => it.residents(creatures).size)
+        .sum(it => it.residents(board.design).size)
       == range_list(0, count)
         .filter(spot => board.design.stretch_of(spot) == stretch)
         .sum(spot => creatures.count(it => can_live_at(board, spot, it)))

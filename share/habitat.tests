@@ -1,5 +1,5 @@
 import ./board { little_cove }
-import ./design { Weather }
+import ./design { DryHours, Need, Weather }
 
 fn cove_with(rocks: List<Int>) -> List<Habitat> { survey(Board { design: little_cove(), rocks }) }
 
@@ -9,8 +9,22 @@ test "the bare cove is wet and dry for as long as its tides say" {
   bare = cove_with([])
   expect bare.map(it => it.wet_hours()) == [9, 9, 9, 9, 9, 6, 10, 0]
   expect bare.map(it => it.dry_spell) == [9, 9, 9, 9, 9, 18, 14, 24]
-  expect little_cove().creatures.map(creature => homes_of(bare, creature).size) == [0, 0, 5]
-  expect happy_count(bare, little_cove().creatures) == 1
+  expect little_cove().creatures.map(creature => homes_of(bare, little_cove(), creature).size)
+    == [0, 0, 5]
+  expect happy_count(bare, little_cove()) == 1
+}
+
+// Its dry spells are 9 hours on the first five spots, and then 18, 14 and 24.
+test "a creature lives from the dry hours that it needs to those that it can bear, both included" {
+  homes = [(DryHours(9), DryHours(14)), (10, 14), (14, 14), (14, 18), (15, 17), (19, 23)].map(
+    ((needs, bears)) => {
+      snail = Creature { id: 7, name: "Snail", look: :snail, dry_hours: bears, homes_wanted: 1 }
+      shore = Design { ..little_cove(), needs: [Need { creature_id: 7, dry_hours: needs }] }
+      homes_of(cove_with([]), shore, snail)
+    }
+  )
+
+  expect homes == [[0, 1, 2, 3, 4, 6], [6], [6], [5, 6], [], []]
 }
 
 // The hollow is one rock deep, and the sea covers it for six hours.
@@ -41,7 +55,7 @@ test "a wall joins the hollows behind it into one" {
 
 type Level = Height where it <= 12
 
-test "the hollows are the runs of spots behind higher ground, and each one's deepest suits the most" (
+test "the hollows are the runs of spots behind higher ground, and each one's deepest is the wettest" (
   ground: [Level; 12],
   tides: [Level; 24],
   weather: Weather,

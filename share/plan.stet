@@ -1,6 +1,7 @@
 // A shore as its keeper types it, with the heights and the tides as rows of numbers.
 import ./design {
-  Creature, Creatures, Design, Ground, ShoreName, StretchCount, Supply, Tides, Weather,
+  Creature, Creatures, Design, Ground, Need, ShoreName, StretchCount, Supply, Tides, Weather,
+  dry_hours_needed,
 }
 import ./water { Height }
 
@@ -18,17 +19,23 @@ pub data Plan {
   creatures: List<Creature>,
   stretch_count: StretchCount,
   rocks_each: Supply,
+  needs: List<Need> = [],  // The form has one for every creature.
 }
 
 pub fn Plan.new(name: ShoreName, shore: Design) -> Plan {
+  creatures = with_distinct_ids(shore.creatures)
   Plan {
     name,
     ground: GroundText.of(write_levels(shore.ground)) else panic("levels read back as written"),
     tides: TidesText.of(write_levels(shore.tides)) else panic("levels read back as written"),
     weather: shore.weather,
-    creatures: with_distinct_ids(shore.creatures),
+    creatures,
     stretch_count: shore.stretch_count,
     rocks_each: shore.rocks_each,
+    needs: List.filled_by(creatures.size, row => Need {
+      creature_id: creatures[row].id,
+      dry_hours: shore.need_of(shore.creatures[row]),
+    }),
   }
 }
 
@@ -47,6 +54,9 @@ pub fn Plan.design(self) -> Design? {
     creatures: try Creatures.of(@creatures),
     stretch_count: @stretch_count,
     rocks_each: @rocks_each,
+    needs: @creatures
+      .map(it => Need { creature_id: it.id, dry_hours: dry_hours_needed(@needs, it) })
+      .filter(need => need.dry_hours > 0),
   }
 }
 

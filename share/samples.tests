@@ -3,7 +3,7 @@ import ./habitat
 
 fn is_thriving(shore: Design, rocks: List<Int>) -> Bool {
   habitats = habitat.survey(Board { design: shore, rocks })
-  habitat.happy_count(habitats, shore.creatures) == shore.creatures.size
+  habitat.happy_count(habitats, shore) == shore.creatures.size
 }
 
 test "every sample needs rocks, and can be made to thrive with those that it has" {

@@ -71,7 +71,20 @@ fn design_of(plan: Plan) -> Design {
   planned =
     plan.design() else fail calls.invalid("A shore needs from 1 to {max_creatures} creatures.")
   check_names(plan)
+  check_needs(plan, planned)
   planned
+}
+
+fn check_needs(plan: Plan, planned: Design) {
+  for creature in planned.creatures {
+    if planned.need_of(creature) <= creature.dry_hours { continue }
+    row = plan.needs.find_where(need => need.creature_id == creature.id)
+      else panic("the need came from the plan")
+    fail calls.invalid(
+      "{creature.name} can't need more dry hours than the {creature.dry_hours} that it can bear.",
+      field: "needs[{row}].dry_hours",
+    )
+  }
 }
 
 fn check_names(plan: Plan) {

@@ -3,7 +3,7 @@ import sim
 import test_tabs { BrowserTab, css }
 import server/scenarios { TestClient, becomes_true, wait }
 import ../share/board { little_cove, put_on }
-import ../share/design { CreatureName }
+import ../share/design { CreatureName, Need }
 import ./account { can_join_as }
 import ./codes { chars_with }
 import ./main { play }
@@ -64,6 +64,7 @@ fn half_made(is_new: Bool) -> BrowserTab {
   tab.type(heights, "0 3 1 1 5 2 2 9")
   tab.click("Remove Blenny")
   tab.click("Add a creature")
+  tab.type(css("{creature_need(tab.count(css(".creature")) - 1)} input"), "1")
   tab
 }
 
@@ -72,6 +73,7 @@ fn is_half_made(tab: BrowserTab) -> Bool {
     and tab.value("Weather") == "misty"
     and tab.value(heights) == "0 3 1 1 5 2 2 9"
     and tab.is_visible("Remove Starfish")
+    and tab.value(css("{creature_need(tab.count(css(".creature")) - 1)} input")) == "1"
     and not tab.is_visible("Remove Blenny")
 }
 
@@ -202,6 +204,7 @@ pub const unreadable = "Enter a name that others can read, with no hidden charac
 // The div round a name's field and its message.
 pub const shore_name = ".basics > div:first-child"
 pub fn creature_name(row: Int) -> Text { ".creature:nth-of-type({row + 1}) > div:nth-of-type(1)" }
+pub fn creature_need(row: Int) -> Text { ".creature:nth-of-type({row + 1}) > div:nth-of-type(2)" }
 
 test "the form says which name can't be read, or is another creature's" with test_tabs {
   set_time_limit(2m)
@@ -303,13 +306,49 @@ test "no two of a shore's creatures have one name, whatever its case and the spa
   })
 }
 
+test "a creature can need up to the dry hours that it can bear, and no more" with test_tabs {
+  play(() => {
+    cove = busy_cove()
+    cove.bo.send(Server.rocks.move(cove.id, put_on(7)))
+    before = cove.now()
+    var plan = Plan("Little Cove", little_cove())
+    plan.needs[2].dry_hours = 10
+    expect wrong_field(cove.kim, cove.id, plan) == "needs[2].dry_hours"
+
+    tab = cove.kim.open_tab("/shores/{cove.id}/change")
+    tab.click("Remove Blenny")
+    tab.type(css("{creature_need(1)} input"), "10")
+    tab.click("Save shore")
+    expect tab.texts(css("{creature_need(1)} .field-error"))
+      == ["Limpet can't need more dry hours than the 9 that it can bear."]
+    expect cove.now() == before
+
+    tab.type(css("{creature_need(1)} input"), "9")
+    tab.click("Save shore")
+    expect tab.texts(css(".about .muted"))
+      == ["Needs no dry hours, and can bear 6", "Needs 9 dry hours, and can bear 9"]
+    expect cove.now().board.rocks == [7] and cove.now().diary == before.diary
+  })
+}
+
+test "a half-typed need goes with its creature" with test_tabs {
+  play(() => {
+    tab = new_keeper("kim").open_tab("/new-shore/cove")
+    tab.type(css("{creature_need(0)} input"), "")
+    tab.click("Remove Blenny")
+    tab.click("Save shore")
+    expect tab.texts(css("h3")) == ["Anemone", "Shore crab", "Limpet"]
+  })
+}
+
 test "an edit stays with its creature when another tab removes the one above" with test_tabs {
   play(() => {
     cove = busy_cove()
     address = "/shores/{cove.id}/change"
     (desk, laptop) = (cove.kim.open_tab(address), cove.kim.open_tab(address))
-    crab_dry_hours = css(".creature:nth-of-type(2) > div:nth-of-type(2) input")
+    crab_dry_hours = css(".creature:nth-of-type(2) > div:nth-of-type(3) input")
     desk.type(crab_dry_hours, "3")
+    desk.type(css("{creature_need(1)} input"), "2")
     laptop.click("Remove Blenny")
     laptop.click("Save shore")
 
@@ -319,8 +358,9 @@ test "an edit stays with its creature when another tab removes the one above" wi
       desk.click("Save shore")
     }
 
-    expect cove.now().board.design.creatures.map(it => "{it.name} {it.dry_hours}")
-      == ["Crab 3", "Limpet 9"]
+    saved = cove.now().board.design
+    expect saved.creatures.map(it => "{it.name} {saved.need_of(it)} to {it.dry_hours}")
+      == ["Crab 2 to 3", "Limpet 0 to 9"]
   })
 }
 
@@ -339,6 +379,11 @@ test "a plan reads back as it was saved, keys and all, however its creatures com
       plan.creatures.push(twin)
       rng.shuffle(edit plan.creatures)
       plan.creatures.truncate(1 + rng.below(plan.creatures.size))
+      plan.needs = plan.creatures.map(it => Need {
+        creature_id: it.id,
+        dry_hours: rng.below(it.dry_hours + 1),
+      })
+
       expect kim.send(Server.keeping.change(id, Seen.of(false), Edit.of(was, plan))) == plan
       expect kim.send(Server.keeping.plan_of(id)) == plan
     }

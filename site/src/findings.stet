@@ -33,7 +33,7 @@ pub view Findings(shore: Design, habitats: [Habitat]) {
     match @listing {
       :creatures => <ul class="creatures">
         for i, creature in shore.creatures key i {
-          <CreatureCard creature={creature} habitats={habitats}/>
+          <CreatureCard shore={shore} creature={creature} habitats={habitats}/>
         }
       </ul>
       :hollows => <Places label="Hollows" shore={shore} places={habitat.hollows(habitats)}/>
@@ -46,8 +46,8 @@ pub view Findings(shore: Design, habitats: [Habitat]) {
   </tabs.Panel>
 }
 
-view CreatureCard(creature: Creature, habitats: [Habitat]) {
-  live homes = habitat.homes_of(habitats, creature)
+view CreatureCard(shore: Design, creature: Creature, habitats: [Habitat]) {
+  live homes = habitat.homes_of(habitats, shore, creature)
   live missing = creature.homes_wanted - @homes.size
 
   <li class="card">
@@ -63,17 +63,17 @@ view CreatureCard(creature: Creature, habitats: [Habitat]) {
           <span class="badge success end">"Happy"</span>
         }
       </div>
-      <p class="muted">
-        if creature.dry_hours == 0 {
-          "Must always be wet"
-        } else {
-          "Can be dry for {words.hours(creature.dry_hours)}"
-        }
-      </p>
-      <Strip cells={habitats.map(it => it.suits(creature))}/>
+      <p class="muted">{zone_text(shore.need_of(creature), creature.dry_hours)}</p>
+      <Strip cells={habitats.map(it => it.suits(shore, creature))}/>
       <p class="where">{words.spot_ranges(@homes)}</p>
     </div>
   </li>
+}
+
+table zone_text(needs: Int, bears: Int) -> Text {
+  0 | 0 => "Must always be wet"
+  0 | _ => "Needs no dry hours, and can bear {bears}"
+  _ | _ => "Needs {needs.with_noun("dry hour", "dry hours")}, and can bear {bears}"
 }
 
 view Strip(cells: [Bool]) {
@@ -96,13 +96,12 @@ fn place_row(shore: Design, place: [Habitat]) -> PlaceRow {
     stretches: stretches.map(words.stretch_letter).join(", "),
     wet_hours: wettest.wet_hours(),
     dry_spell: wettest.dry_spell,
-    residents: resident_names(wettest, shore),
+    residents: names_of(wettest.residents(shore)),
   }
 }
 
-fn resident_names(home: Habitat, shore: Design) -> Text {
-  names = home.residents(shore.creatures).map(creature => Text(creature.name))
-  if names.is_empty() { "Nobody" } else { names.join(", ") }
+fn names_of(creatures: [Creature]) -> Text {
+  if creatures.is_empty() { "Nobody" } else { creatures.map(it => Text(it.name)).join(", ") }
 }
 
 fn dry_spell_text(hours: Int) -> Text {
@@ -145,6 +144,8 @@ view Places(label: Str, shore: Design, places: [List<Habitat>]) {
 pub view SpotCard(board: Board, home: Habitat, hour: Hour, on.close) {
   live surface = water.flood(board.heights(), board.design.tides, board.design.weather.loss, hour)
   live depth = @surface[home.spot] - water.in_quarters(home.height)
+  live too_wet = board.design.creatures.filter(it => home.is_too_wet(board.design, it))
+  live too_dry = board.design.creatures.filter(it => home.is_too_dry(it))
 
   <div class="spot-card">
     <div class="row">
@@ -162,6 +163,8 @@ pub view SpotCard(board: Board, home: Habitat, hour: Hour, on.close) {
     <p>"Wet each day: " <b>{words.hours(home.wet_hours())}</b></p>
     <Strip cells={home.wet_by_hour}/>
     <p>"Longest dry spell: " <b>{dry_spell_text(home.dry_spell)}</b></p>
-    <p>"Home to: " <b>{resident_names(home, board.design)}</b></p>
+    <p>"Home to: " <b>{names_of(home.residents(board.design))}</b></p>
+    if not @too_wet.is_empty() { <p>"Too wet for: " <b>{names_of(@too_wet)}</b></p> }
+    if not @too_dry.is_empty() { <p>"Too dry for: " <b>{names_of(@too_dry)}</b></p> }
   </div>
 }

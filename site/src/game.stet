@@ -24,7 +24,7 @@ pub view Game(board: Board, own_stretch: Int?, tenders: [Text?], on.move: Move, 
   }
 
   <div class="card game">
-    <Goals habitats={@habitats} creatures={board.design.creatures}/>
+    <Goals habitats={@habitats} shore={board.design}/>
 
     // The key ends a drag whose spot may have gone, since nothing would hear it being let go.
     <Stage

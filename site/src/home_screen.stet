@@ -63,7 +63,7 @@ view JoinForm() {
 
 view ShoreCard(shore: ShoreView) {
   live creatures = shore.board.design.creatures
-  live happy = habitat.happy_count(habitat.survey(shore.board), @creatures)
+  live happy = habitat.happy_count(habitat.survey(shore.board), shore.board.design)
 
   <Tile board={shore.board}>
     <h2><a href="/shores/{shore.id}">{shore.name}</a></h2>

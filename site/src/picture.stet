@@ -46,7 +46,7 @@ pub view ShorePicture(board: Board, hour: Hour) {
       for level in @shore.ground[spot]..home.height {
         <Rock x={x} width={@column} level={level}/>
       }
-      if home.residents(@shore.creatures).first() is some(creature) {
+      if home.residents(@shore).first() is some(creature) {
         <Resident
           look={creature.look}
           x={x}

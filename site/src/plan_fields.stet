@@ -2,7 +2,7 @@
 import editing { Draft }
 import icons { Icon }
 import ../../share/board { Board }
-import ../../share/design { Creature, Look, Weather, max_creatures }
+import ../../share/design { Creature, Look, Need, Weather, max_creatures }
 import ../../share/habitat
 import ../../share/plan { Plan, read_ground, read_tides, write_levels }
 import ../../share/water { Height }
@@ -49,7 +49,7 @@ view Preview(start: Board, planned: Board?) {
 
   <div class="card preview">
     <div class.unseen={planned is none}>
-      <Goals habitats={habitat.survey(@shown)} creatures={@shown.design.creatures}/>
+      <Goals habitats={habitat.survey(@shown)} shore={@shown.design}/>
       <ShorePicture board={@shown} hour={@hour}/>
       <div class="clock"><TideClock tides={@shown.design.tides} hour={edit @hour}/></div>
     </div>
@@ -90,6 +90,22 @@ view TidesField(edit draft: Draft<Plan>) {
 }
 
 view CreatureList(edit draft: Draft<Plan>) {
+  live ids = @draft.creatures.filter_map(creature => creature.id.value())
+  live need_ids = @draft.needs.filter_map(need => need.creature_id.value())
+
+  // Creatures also come and go by another tab's save, and by a draft from before there were needs.
+  task give_each_a_need {
+    restart on @ids, @need_ids
+
+    for row, id in reverse @need_ids {
+      if not @ids.has(id) { _ = @draft.needs.remove(row) }
+    }
+
+    for id in @ids {
+      if not @need_ids.has(id) { @draft.needs.push(Draft.of(Need { creature_id: id, dry_hours: 0 })) }
+    }
+  }
+
   fn add_creature() {
     id = Random.below(1 << 50)
     creature = Creature { id, name: "Starfish", look: :starfish, dry_hours: 2, homes_wanted: 3 }
@@ -105,7 +121,11 @@ view CreatureList(edit draft: Draft<Plan>) {
     </hgroup>
     for i, creature in @draft.creatures {
       <div class="creature">
-        <CreatureFields creature={edit @draft.creatures[i]}/>
+        <CreatureFields creature={edit @draft.creatures[i]}>
+          if @need_ids.find_where(id => id == creature.id.value()) is some(row) {
+            <Field label="Dry hours it needs" type="number" value={edit @draft.needs[row].dry_hours} required/>
+          }
+        </CreatureFields>
         <button
           type="button"
           class="ghost icon"
@@ -129,7 +149,8 @@ view CreatureList(edit draft: Draft<Plan>) {
   </div>
 }
 
-view CreatureFields(edit creature: Draft<Creature>) {
+// `children` is the field for its need.
+view CreatureFields(edit creature: Draft<Creature>, children: view()) {
   <Sprite look={@creature.look.value() else :fish}/>
   <Field label="Name" value={edit @creature.name} required/>
   <label>
@@ -138,6 +159,7 @@ view CreatureFields(edit creature: Draft<Creature>) {
       for look in Look.all { <option value={look.name}>{look.name}</option> }
     </select>
   </label>
+  children()
   <Field label="Dry hours it can bear" type="number" value={edit @creature.dry_hours} required/>
   <Field label="Homes it wants" type="number" value={edit @creature.homes_wanted} required/>
 }

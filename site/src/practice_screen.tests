@@ -92,7 +92,7 @@ test "the hollow at spot 11 is described alike in its card and in the list" {
   tab.click("Look at spot 11")
   expect tab.is_visible("Spot 11, height 5")
   expect tab.texts(css(".spot-card b"))
-    == ["¼ rock deep", "17 hours", "4 hours", "Shore crab, Limpet"]
+    == ["¼ rock deep", "17 hours", "4 hours", "Shore crab, Limpet", "Blenny, Anemone"]
   build_wall(tab, 3)
   tab.click("Hollows")
   expect tab.texts(css("td")).filter(text => text != "") == [
