@@ -5,6 +5,7 @@ pub const max_level = 12
 pub const min_spots = 8
 pub const max_spots = 48
 pub const max_creatures = 10
+pub const max_stretches = 8
 
 pub type ShoreName = Text
   where not it.is_blank() and it.char_count() <= 40, "Enter a name of up to 40 characters."
@@ -47,8 +48,13 @@ pub data Creature {
 pub data Need { key creature_id: CreatureId, dry_hours: DryHours }
 
 pub type Creatures = List<Creature> where 1 <= it.size <= max_creatures
-pub type StretchCount = Int where 1 <= it <= 8, "Choose from 1 to 8 stretches."
+pub type StretchCount = Int where 1 <= it <= max_stretches, "Choose from 1 to 8 stretches."
 pub type Supply = Int where 1 <= it <= 20, "Choose from 1 to 20 rocks."
+
+pub type WishedHomes = Int where it >= 1, "Wish for 1 home or more."
+
+// Asks that a creature has at least this many homes within a stretch.
+pub data Wish { stretch: Int, creature_id: CreatureId, homes: WishedHomes }
 
 pub data Design {
   ground: Ground,
@@ -58,6 +64,7 @@ pub data Design {
   stretch_count: StretchCount,
   rocks_each: Supply,
   needs: List<Need> = [],  // A creature that isn't here needs no air.
+  wishes: List<Wish> = [],
 }
 
 pub fn dry_hours_needed(needs: [Need], creature: Creature) -> DryHours {
@@ -65,6 +72,14 @@ pub fn dry_hours_needed(needs: [Need], creature: Creature) -> DryHours {
 }
 
 pub fn Design.need_of(self, creature: Creature) -> DryHours { dry_hours_needed(@needs, creature) }
+
+// The creature that a stretch wishes for, and how many homes.
+pub fn Design.wish_of(self, stretch: Int) -> (Creature, WishedHomes)? {
+  wish = try @wishes.first_where(it => it.stretch == stretch)
+  (try @creatures.first_where(it => it.id == wish.creature_id), wish.homes)
+}
+
+pub fn Design.stretches(self) -> List<Int> { List.filled_by(@stretch_count, stretch => stretch) }
 
 pub fn Design.has_spot(self, spot: Int) -> Bool { 0 <= spot < @ground.size }
 

@@ -1,7 +1,7 @@
 // A shore as its keeper types it, with the heights and the tides as rows of numbers.
 import ./design {
-  Creature, Creatures, Design, Ground, Need, ShoreName, StretchCount, Supply, Tides, Weather,
-  dry_hours_needed,
+  Creature, CreatureId, Creatures, Design, Ground, Need, ShoreName, StretchCount, Supply, Tides,
+  Weather, Wish, WishedHomes, dry_hours_needed, max_stretches,
 }
 import ./water { Height }
 
@@ -11,6 +11,9 @@ pub type GroundText = Text
 pub type TidesText = Text
   where read_tides(it) is not none, "Enter 24 tide levels, each a whole number from 0 to 12."
 
+// A stretch's place in the form. It has no wish unless the stretch and the creature both exist.
+pub data WishRow { key stretch: Int, creature_id: CreatureId? = none, homes: WishedHomes = 1 }
+
 pub data Plan {
   name: ShoreName,
   ground: GroundText,
@@ -19,7 +22,8 @@ pub data Plan {
   creatures: List<Creature>,
   stretch_count: StretchCount,
   rocks_each: Supply,
-  needs: List<Need> = [],  // The form has one for every creature.
+  needs: List<Need> = [],      // The form has one for every creature.
+  wishes: List<WishRow> = [],  // It has one for every stretch that there could be.
 }
 
 pub fn Plan.new(name: ShoreName, shore: Design) -> Plan {
@@ -35,6 +39,11 @@ pub fn Plan.new(name: ShoreName, shore: Design) -> Plan {
     needs: List.filled_by(creatures.size, row => Need {
       creature_id: creatures[row].id,
       dry_hours: shore.need_of(shore.creatures[row]),
+    }),
+    wishes: List.filled_by(max_stretches, stretch => {
+      (creature, homes) = shore.wish_of(stretch) else return WishRow { stretch }
+      row = shore.creatures.find(creature) else panic("it's one of the shore's creatures")
+      WishRow { stretch, creature_id: creatures[row].id, homes }
     }),
   }
 }
@@ -57,7 +66,14 @@ pub fn Plan.design(self) -> Design? {
     needs: @creatures
       .map(it => Need { creature_id: it.id, dry_hours: dry_hours_needed(@needs, it) })
       .filter(need => need.dry_hours > 0),
+    wishes: List.filled_by(@stretch_count, stretch => @wish_of(stretch)).filter_map(wish => wish),
   }
+}
+
+fn Plan.wish_of(self, stretch: Int) -> Wish? {
+  row = try @wishes.first_where(it => it.stretch == stretch)
+  creature = try @creatures.first_where(it => it.id == row.creature_id)
+  Wish { stretch, creature_id: creature.id, homes: row.homes }
 }
 
 pub fn read_ground(text: Str) -> Ground? { Ground.of(try read_levels(text)) }

@@ -39,3 +39,36 @@ test "a shore has up to 10 creatures, 8 stretches and 20 rocks in each" {
 
   expect accepted == [1, 10]
 }
+
+fn wishes_in(plan: Plan) -> List<Text> {
+  shore = plan.design() else panic("it has creatures")
+  shore.wishes.map(wish => {
+    (creature, homes) = shore.wish_of(wish.stretch) else panic("its creature is there")
+    "{wish.stretch}: {homes} {creature.name}"
+  })
+}
+
+test "a wish follows its creature, and goes for good with that or with its stretch" {
+  var plan = Plan("Bay", Sample.bay.design())
+  plan.creatures[3].name = "Barnacle"
+  blenny = plan.creatures.remove(0)
+  plan.creatures.reverse()
+  plan.stretch_count = 4
+  left: List<Text> = ["0: 4 Shore crab", "2: 3 Anemone", "3: 5 Barnacle"]
+  expect wishes_in(plan) == left
+
+  var later = Plan("Bay", plan.design() else panic("it has creatures"))
+  later.creatures.push(blenny)
+  later.stretch_count = 6
+  expect wishes_in(later) == left
+}
+
+test "needs and wishes stay with their creatures when those are numbered afresh" {
+  var plan = Plan("Bay", Sample.bay.design())
+  plan.creatures.reverse()
+  plan.creatures.push(Creature { ..plan.creatures[5], name: "Goby" })
+  again = Plan("Bay", plan.design() else panic("it has creatures"))
+  expect again.creatures.map(it => it.id) == [0, 1, 2, 3, 4, 5, 6]
+  expect again.needs.map(it => it.dry_hours) == [9, 6, 4, 2, 0, 0, 0]
+  expect wishes_in(again) == wishes_in(plan)
+}

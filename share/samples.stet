@@ -1,10 +1,11 @@
 // Ready-made shores, for a keeper to start from. The first is also the practice shore.
-import ./design { Creature, Design, ShoreName }
+import ./design { Creature, Design, Need, ShoreName, Wish }
 
 pub table Sample | title: ShoreName {
   cove           | "Limpet Cove"
   point          | "Starfish Point"
   reef           | "Long Reef"
+  bay            | "Mussel Bay"
 }
 
 pub fn Sample.design(self) -> Design {
@@ -12,6 +13,7 @@ pub fn Sample.design(self) -> Design {
     :cove => cove
     :point => point
     :reef => reef
+    :bay => bay
   }
 }
 
@@ -65,4 +67,36 @@ const reef = Design {
   ],
   stretch_count: 6,
   rocks_each: 3,
+}
+
+const bay = Design {
+  ground: [
+    0, 0, 1, 2, 1, 1, 3, 1, 3, 2, 3, 5, 4, 3, 4, 4, 5, 5, 5, 6, 7, 5, 7, 8, 7, 8, 9, 9, 8, 10,
+  ],
+  tides: [2, 1, 1, 2, 4, 7, 9, 11, 11, 9, 6, 4, 2, 1, 1, 2, 4, 6, 8, 10, 10, 8, 6, 4],
+  weather: :sunny,
+  creatures: [
+    Creature { id: 0, name: "Blenny", look: :fish, dry_hours: 0, homes_wanted: 5 },
+    Creature { id: 1, name: "Anemone", look: :anemone, dry_hours: 2, homes_wanted: 10 },
+    Creature { id: 2, name: "Shore crab", look: :crab, dry_hours: 4, homes_wanted: 10 },
+    Creature { id: 3, name: "Mussel", look: :mussel, dry_hours: 6, homes_wanted: 9 },
+    Creature { id: 4, name: "Limpet", look: :limpet, dry_hours: 8, homes_wanted: 9 },
+    Creature { id: 5, name: "Periwinkle", look: :snail, dry_hours: 12, homes_wanted: 5 },
+  ],
+  stretch_count: 6,
+  rocks_each: 3,
+  needs: [
+    Need { creature_id: 2, dry_hours: 2 },
+    Need { creature_id: 3, dry_hours: 4 },
+    Need { creature_id: 4, dry_hours: 6 },
+    Need { creature_id: 5, dry_hours: 9 },
+  ],
+  wishes: [
+    Wish { stretch: 0, creature_id: 2, homes: 4 },
+    Wish { stretch: 1, creature_id: 0, homes: 3 },
+    Wish { stretch: 2, creature_id: 1, homes: 3 },
+    Wish { stretch: 3, creature_id: 3, homes: 5 },
+    Wish { stretch: 4, creature_id: 4, homes: 4 },
+    Wish { stretch: 5, creature_id: 5, homes: 4 },
+  ],
 }
