@@ -60,6 +60,11 @@ pub fn Habitat.suits(self, design: Design, creature: Creature) -> Bool {
   not @is_too_dry(creature) and not @is_too_wet(design, creature)
 }
 
+// A spot's day depends only on its height and its sill, so a shore of two spots can stand for it.
+pub fn suits_behind(design: Design, creature: Creature, sill: Height, height: Height) -> Bool {
+  habitat_at(design, [sill, height], 1).suits(design, creature)
+}
+
 // Who lives here, starting with whoever needs water the most.
 pub fn Habitat.residents(self, design: Design) -> List<Creature> {
   claim is_permutation(result, design.creatures.filter(creature => @suits(design, creature)))

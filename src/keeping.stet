@@ -4,8 +4,10 @@ import unicode
 import server/backend { After, Tx, User }
 import ../share/board { Board }
 import ../share/design { Design, max_creatures }
+import ../share/most_homes
 import ../share/plan { Plan }
 import ../share/samples { Sample }
+import ../share/words
 import ./access
 import ./account { name_of }
 import ./codes
@@ -72,6 +74,7 @@ fn design_of(plan: Plan) -> Design {
     plan.design() else fail calls.invalid("A shore needs from 1 to {max_creatures} creatures.")
   check_names(plan)
   check_needs(plan, planned)
+  check_wishes(plan, planned)
   planned
 }
 
@@ -85,6 +88,15 @@ fn check_needs(plan: Plan, planned: Design) {
       field: "needs[{row}].dry_hours",
     )
   }
+}
+
+fn check_wishes(plan: Plan, planned: Design) {
+  (stretch, most) = most_homes.first_impossible(planned) else return
+  row = plan.wishes.find_where(it => it.stretch == stretch) else panic("the wish came from the plan")
+  fail calls.invalid(
+    "Stretch {words.stretch_letter(stretch)}'s wish can't be granted. The most homes that it can get is {most}.",
+    field: "wishes[{row}].homes",
+  )
 }
 
 fn check_names(plan: Plan) {

@@ -3,10 +3,10 @@ import icons
 import widgets/dialog
 import widgets/menus { MenuItem }
 import ../../share/habitat
+import ../../share/words
 import ../../src/playing
 import ../../src/shores { Player, ShoreView }
 import ../../src/supervising
-import ./words
 
 pub fn tender_of(shore: ShoreView, stretch: Int) -> Player? {
   shore.players.first_where(player => player.stretch == stretch)

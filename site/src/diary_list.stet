@@ -2,7 +2,7 @@
 import widgets/relative_time { RelativeTime }
 import ../../share/board { Move }
 import ../../share/diary { Entry }
-import ./words
+import ../../share/words
 
 pub view DiaryList(entries: [Entry]) {
   if entries.is_empty() { <p class="empty">"Nobody has moved a rock yet."</p> }

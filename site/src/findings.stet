@@ -7,8 +7,8 @@ import ../../share/board { Board }
 import ../../share/design { Creature, Design }
 import ../../share/habitat { Habitat }
 import ../../share/water { Hour, hours_in_day }
+import ../../share/words
 import ./picture { Sprite }
-import ./words
 
 table Listing | label: Str {
   creatures   | "Creatures"

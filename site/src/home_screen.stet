@@ -3,6 +3,7 @@ import router
 import ../../share/board { Board }
 import ../../share/habitat
 import ../../share/samples { Sample }
+import ../../share/words
 import ../../src/account
 import ../../src/playing
 import ../../src/shores { ShoreView }
@@ -10,7 +11,6 @@ import ./goals
 import ./layout { Shell }
 import ./picture { ShorePicture }
 import ./tide_clock { best_hour }
-import ./words
 
 view HomeScreen() at "/" in Shell {
   live me = await Server.account.me()

@@ -3,7 +3,7 @@ import ../../share/board { Board }
 import ../../share/design { Look }
 import ../../share/habitat
 import ../../share/water { Height, Hour, in_quarters, quarters_per_rock }
-import ./words
+import ../../share/words
 
 const full_width = 1200.0
 const full_height = 400.0

@@ -1,9 +1,9 @@
 // A shore that anyone can play on alone. It lives in the browser, and nothing is saved.
 import ../../share/board { Board }
 import ../../share/samples { Sample }
+import ../../share/words
 import ./game { Game, HowToPlay }
 import ./layout { Brand, Layout }
-import ./words
 
 view PracticeScreen() at "/practice" in Layout {
   var board = Board { design: Sample.cove.design() }

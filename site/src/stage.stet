@@ -3,8 +3,8 @@
 import icons { Icon }
 import ../../share/board { Board, Move }
 import ../../share/water { Hour }
+import ../../share/words
 import ./picture { ShorePicture }
-import ./words
 
 // The finger or mouse that holds a rock, and the move that letting go would make.
 data Drag { pointer_id: Int, move: Move }

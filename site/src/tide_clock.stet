@@ -2,7 +2,7 @@
 import icons { Icon }
 import ../../share/design { Tides, max_level }
 import ../../share/water { Hour, hours_in_day }
-import ./words
+import ../../share/words
 
 // Pools show best at the lowest tide in daylight, so pictures start there.
 pub fn best_hour(tides: Tides) -> Hour {

@@ -1,5 +1,5 @@
-// How the page says things. People count spots from 1, and know the stretches by letters.
-import ../../share/water { quarters_per_rock }
+// How the app says things. People count spots from 1, and know the stretches by letters.
+import ./water { quarters_per_rock }
 
 pub fn clock_time(hour: Int) -> Text { "{hour.zero_pad(2)}:00" }
 

@@ -1,0 +1,91 @@
+// Needs and wishes, as they're played on Mussel Bay.
+import calls { Edit, Seen }
+import server/scenarios { TestClient }
+import ../share/board { put_on }
+import ../share/plan { Plan }
+import ../share/samples { Sample, winning_rocks }
+import ./keeping
+import ./main { play }
+import ./people { new_keeper }
+import ./playing { watcher }
+import ./rocks
+import ./shores { ShoreView }
+
+with scenarios
+
+// Kim keeps it, and Ann is watching.
+pub data Bay { id: Text, kim: TestClient, ann: TestClient }
+
+pub fn bay_plan() -> Plan { Plan("Mussel Bay", Sample.bay.design()) }
+
+pub fn bay_with(rocks: [Int]) -> Bay {
+  kim = new_keeper("kim")
+  id = kim.send(Server.keeping.create(bay_plan()))
+  bay = Bay { ann: watcher(kim, id, "ann"), id, kim }
+  for spot in rocks { bay.put_rock(spot) }
+
+  bay
+}
+
+// Ann takes the spot's stretch just for this move.
+pub fn Bay.put_rock(self, spot: Int) {
+  @ann.send(Server.playing.take_stretch(@id, spot / 5))
+  @ann.send(Server.rocks.move(@id, put_on(spot)))
+  @ann.send(Server.playing.give_up_stretch(@id))
+}
+
+pub fn Bay.now(self) -> ShoreView { @kim.send(Server.shores.one(@id)) }
+
+pub fn impossible(letter: Str, most: Int) -> Text {
+  "Stretch {letter}'s wish can't be granted. The most homes that it can get is {most}."
+}
+
+// Tries an edit as a new shore and as a change, and returns the field and the message that both are
+// refused with.
+fn Bay.refusal(self, make_edit: fn(edit Plan)) -> (Text, Text) {
+  var plan = bay_plan()
+  make_edit(edit plan)
+  before = @kim.send(Server.shores.mine())
+  made = @kim.post_call(Server.keeping.create(plan))
+  changed = @kim.post_call(Server.keeping.change(@id, Seen.of(true), Edit.of(bay_plan(), plan)))
+  expect made.status() == 400 and made.body == changed.body
+  expect @kim.send(Server.shores.mine()) == before
+  (made.text_at("field"), made.text_at("message"))
+}
+
+test "the server refuses an impossible wish or need, names the first, and saves nothing" {
+  play(() => {
+    bay = bay_with([1])
+    for homes in [4, 49, Int.max_value()] {
+      expect bay.refusal(plan => { plan.wishes[1].homes = homes })
+        == ("wishes[1].homes", impossible("B", 3))
+    }
+
+    expect bay.refusal(plan => {
+      (plan.wishes[0].creature_id, plan.wishes[0].homes) = (5, 1)
+      plan.wishes[1].homes = 4
+      plan.wishes.reverse()
+    }) == ("wishes[7].homes", impossible("A", 0))
+
+    expect bay.refusal(plan => { plan.weather = :mild }) == ("wishes[3].homes", impossible("D", 4))
+    expect bay.refusal(plan => { plan.stretch_count = 5 })
+      == ("wishes[1].homes", impossible("B", 2))
+    expect bay.refusal(plan => { plan.needs[3].dry_hours = 7 })
+      == ("needs[3].dry_hours", "Mussel can't need more dry hours than the 6 that it can bear.")
+  })
+}
+
+test "the keeper can wish for the most, which keeps the rocks and the diary, and a player can't" {
+  play(() => {
+    bay = bay_with(winning_rocks)
+    before = bay.now()
+    var plan = bay_plan()
+    for stretch, most in [5, 3, 4, 5, 5, 4] { plan.wishes[stretch].homes = most }
+
+    change = Server.keeping.change(bay.id, Seen.of(false), Edit.of(bay_plan(), plan))
+    expect bay.ann.send(change) fails e and e.message == "Only this shore's keeper can do that."
+    expect bay.now() == before
+    expect bay.kim.send(change) == plan
+    expect bay.now().board.rocks == winning_rocks and bay.now().diary == before.diary
+  })
+}
