@@ -11,6 +11,7 @@ import ./layout { Field }
 import ./level_painter { LevelPainter }
 import ./picture { ShorePicture, Sprite }
 import ./tide_clock { TideClock }
+import ./wish_fields { WishList }
 
 // `board` is the shore that the draft started from.
 pub view PlanFields(edit draft: Draft<Plan>, board: Board) {
@@ -33,6 +34,7 @@ pub view PlanFields(edit draft: Draft<Plan>, board: Board) {
   />
   <div class="columns"><GroundField draft={edit @draft}/><TidesField draft={edit @draft}/></div>
   <CreatureList draft={edit @draft}/>
+  <WishList draft={edit @draft} saved_count={board.design.stretch_count}/>
 }
 
 // While a field is half typed, the last shore stays there unseen, so that the form doesn't jump.

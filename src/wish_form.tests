@@ -1,0 +1,152 @@
+// How a keeper sets Mussel Bay's wishes in the form.
+import test_tabs { BrowserTab, css }
+import server/scenarios { wait }
+import ../share/samples { winning_rocks }
+import ../share/words
+import ./keeping { creature_name, creature_need }
+import ./main { play }
+import ./people { new_keeper }
+import ./shores
+import ./wishing { Bay, bay_with, impossible }
+
+with scenarios, test_tabs
+
+fn mosts(tab: BrowserTab) -> Text {
+  tab.texts(css(".wish-fields output")).map(text => text.replace("At most ", "")).join(" ")
+}
+
+fn saving_errors(tab: BrowserTab) -> List<Text> {
+  tab.click("Save shore")
+  tab.texts(css(".field-error, .form-error"))
+}
+
+fn saved_wishes(bay: Bay) -> List<Text> {
+  shore = bay.now().board.design
+  shore.wishes.map(wish => {
+    (creature, homes) = shore.wish_of(wish.stretch) else panic("its creature is there")
+    "{words.stretch_letter(wish.stretch)} {homes} {creature.name}"
+  })
+}
+
+test "the form gives each wish's most as the keeper types, and refuses a wish for more" {
+  is_new = each(true, false)
+  play(() => {
+    bay = bay_with([])
+    before = bay.kim.send(Server.shores.mine())
+    tab = bay.kim.open_tab(if is_new { "/new-shore/cove" } else { "/shores/{bay.id}/change" })
+    if is_new { tab.click("Mussel Bay") }
+    expect mosts(tab) == "5 3 4 5 5 4" and tab.count(css("output.danger")) == 0
+
+    tab.type("Homes in B", "")
+    expect mosts(tab) == "5 3 4 5 5 4"
+    tab.type("Homes in B", "0")
+    expect saving_errors(tab) == ["Wish for 1 home or more."]
+    tab.type("Homes in B", "4")
+    expect tab.texts(css("output.danger")) == ["At most 3"]
+    expect saving_errors(tab) == [impossible("B", 3)] and tab.is_focused("Homes in B")
+    tab.type("Homes in B", "3")
+
+    tab.type("A wishes for", "Periwinkle")
+    tab.type("Homes in A", "1")
+    expect mosts(tab) == "0 3 4 5 5 4" and saving_errors(tab) == [impossible("A", 0)]
+    tab.type("A wishes for", "Shore crab")
+
+    tab.type("Weather", "mild")
+    expect saving_errors(tab) == [impossible("D", 4)]
+    tab.type("Weather", "sunny")
+
+    tab.type(css("{creature_need(3)} input"), "7")
+    expect mosts(tab) == "5 3 4 0 5 4" and saving_errors(tab).size == 1
+    expect tab.count(css("{creature_need(3)} .field-error")) == 1
+    expect bay.kim.send(Server.shores.mine()) == before
+  })
+}
+
+test "a wish follows a renamed creature, and goes with a removed one" {
+  play(() => {
+    bay = bay_with(winning_rocks)
+    before = bay.now()
+    tab = bay.kim.open_tab("/shores/{bay.id}/change")
+    tab.type(css("{creature_name(3)} input"), "Barnacle")
+    tab.click("Remove Blenny")
+    expect tab.value("B wishes for") == "" and mosts(tab) == "5 4 5 5 4"
+    expect saving_errors(tab) == []
+    expect saved_wishes(bay)
+      == ["A 4 Shore crab", "C 3 Anemone", "D 5 Barnacle", "E 4 Limpet", "F 4 Periwinkle"]
+    expect bay.now().board.rocks == winning_rocks and bay.now().diary == before.diary
+  })
+}
+
+test "a wish goes with its stretch, and the others are judged by their new spots" {
+  play(() => {
+    bay = bay_with([])
+    tab = bay.kim.open_tab("/shores/{bay.id}/change")
+    tab.type("Stretches", "5")
+    expect not tab.is_visible("F wishes for") and mosts(tab) == "6 2 4 4 3"
+    expect saving_errors(tab) == [impossible("B", 2)]
+    for (letter, homes) in [("B", "2"), ("D", "4"), ("E", "3")] {
+      tab.type("Homes in {letter}", homes)
+    }
+
+    expect saving_errors(tab) == []
+    expect saved_wishes(bay)
+      == ["A 4 Shore crab", "B 2 Blenny", "C 3 Anemone", "D 4 Mussel", "E 3 Limpet"]
+
+    tab.visit("/shores/{bay.id}/change")
+    tab.type("Stretches", "6")
+    expect tab.value("F wishes for") == "" and saving_errors(tab) == []
+    expect saved_wishes(bay).size == 5
+  })
+}
+
+test "a half-typed wish doesn't stop the form once it's gone" {
+  play(() => {
+    tab = new_keeper("kim").open_tab("/new-shore/cove")
+    tab.type("B wishes for", "Limpet")
+    tab.type("Homes in B", "")
+    each(
+      tab.type("B wishes for", "No wish"),
+      tab.click("Remove Limpet"),
+      tab.type("Stretches", "1"),
+    )
+    expect saving_errors(tab) == [] and tab.texts(css("h1")) == ["Limpet Cove"]
+  })
+}
+
+test "a half-made wish for a new creature outlasts a reload, and a slip in the number of stretches" {
+  play(() => {
+    kim = new_keeper("kim")
+    tab = kim.open_tab("/new-shore/bay")
+    tab.click("Add a creature")
+    tab.type("B wishes for", "No wish")
+    tab.type("C wishes for", "Starfish")
+    tab.type("Homes in F", "2")
+    for count in ["", "5", "6"] { tab.type("Stretches", count) }
+    tab.reload()
+    expect tab.value("Homes in F") == "2" and tab.value("B wishes for") == ""
+
+    // The starfish bears what an anemone does.
+    expect mosts(tab) == "5 4 5 5 4" and saving_errors(tab) == []
+    expect kim.send(Server.shores.mine())[0].board.design.wish_of(2)?.0.name == "Starfish"
+  })
+}
+
+test "a wish goes when another tab removes its creature, and the rest of the edit is saved" {
+  play(() => {
+    bay = bay_with([])
+    address = "/shores/{bay.id}/change"
+    (desk, laptop) = (bay.kim.open_tab(address), bay.kim.open_tab(address))
+    desk.type("A wishes for", "Blenny")
+    desk.type("Homes in C", "2")
+    laptop.click("Remove Blenny")
+    laptop.click("Save shore")
+
+    // The first press only says that the shore has changed.
+    for _ in 0..2 {
+      wait(2s)
+      desk.click("Save shore")
+    }
+
+    expect saved_wishes(bay) == ["C 2 Anemone", "D 5 Mussel", "E 4 Limpet", "F 4 Periwinkle"]
+  })
+}
