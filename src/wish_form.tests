@@ -73,6 +73,7 @@ test "a wish follows a renamed creature, and goes with a removed one" {
     expect saving_errors(tab) == []
     expect saved_wishes(bay)
       == ["A 4 Shore crab", "C 3 Anemone", "D 5 Barnacle", "E 4 Limpet", "F 4 Periwinkle"]
+    expect tab.texts(css(".score")) == ["The shore is thriving! Wishes granted: 5 of 5"]
     expect bay.now().board.rocks == winning_rocks and bay.now().diary == before.diary
   })
 }

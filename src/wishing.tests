@@ -1,7 +1,8 @@
 // Needs and wishes, as they're played on Mussel Bay.
 import calls { Edit, Seen }
-import server/scenarios { TestClient }
-import ../share/board { put_on }
+import test_tabs { css }
+import server/scenarios { TestClient, becomes_true }
+import ../share/board { put_on, take_from }
 import ../share/plan { Plan }
 import ../share/samples { Sample, winning_rocks }
 import ./keeping
@@ -87,5 +88,45 @@ test "the keeper can wish for the most, which keeps the rocks and the diary, and
     expect bay.now() == before
     expect bay.kim.send(change) == plan
     expect bay.now().board.rocks == winning_rocks and bay.now().diary == before.diary
+  })
+}
+
+test "everyone sees each wish, and a child sees their own by their bucket" with test_tabs {
+  play(() => {
+    bay = bay_with([])
+    (desk, tab) = (bay.kim.open_tab("/shores/{bay.id}"), bay.ann.open_tab("/shores/{bay.id}"))
+    all: List<Text> = [
+      "Wish: 4 homes for Shore crab 3/4", "Wish: 3 homes for Blenny 1/3",
+      "Wish: 3 homes for Anemone 1/3", "Wish: 5 homes for Mussel 4/5",
+      "Wish: 4 homes for Limpet 3/4", "Wish: 4 homes for Periwinkle 3/4",
+    ]
+
+    expect tab.texts(css(".picker .wish")) == all and tab.texts(css(".crew .wish")) == all
+    expect tab.texts(css(".score")) == ["Happy creatures: 3 of 6 Wishes granted: 0 of 6"]
+    tab.click("Tend C")
+    expect tab.texts(css(".bucket .wish")) == ["Your wish: 3 homes for Anemone 1/3"]
+    for _ in 0..2 { tab.click("Put a rock on spot 12") }
+    expect tab.texts(css(".bucket .wish")) == ["Your wish: 3 homes for Anemone 3/3 granted"]
+    expect becomes_true(2s, () => desk.texts(css(".crew .wish .success")) == ["3/3 granted"])
+    expect desk.texts(css(".picker .wish")).size == 5 and desk.count(css(".bucket")) == 0
+  })
+}
+
+test "the shore thrives with nobody tending it, but only while every wish is granted"
+    with test_tabs {
+  play(() => {
+    bay = bay_with(winning_rocks)
+    (home, tab) = (bay.kim.open_tab("/"), bay.kim.open_tab("/shores/{bay.id}"))
+    expect tab.texts(css(".thriving .score")) == ["The shore is thriving! Wishes granted: 6 of 6"]
+    expect home.texts(css(".tile .success")) == ["The shore is thriving!", "Wishes granted: 6 of 6"]
+
+    bay.ann.send(Server.playing.take_stretch(bay.id, 3))
+    bay.ann.send(Server.rocks.move(bay.id, take_from(15)))
+    expect becomes_true(2s, () => tab.count(css(".thriving")) == 0)
+    expect tab.texts(css(".score")) == ["Happy creatures: 6 of 6 Wishes granted: 5 of 6"]
+    expect tab.texts(css(".crew .wish"))[3] == "Wish: 5 homes for Mussel 4/5"
+    expect becomes_true(2s, () => home.count(css(".tile .success")) == 0)
+    expect home.texts(css(".tile .badge"))
+      == ["Happy creatures: 6 of 6", "Wishes granted: 5 of 6", "1 player"]
   })
 }

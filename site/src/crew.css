@@ -2,3 +2,5 @@
 .picker button:hover { filter: brightness(1.1) }
 .letter { display: grid; flex: none; place-items: center; width: 2.25rem; height: 2.25rem; border-radius: 50% }
 .crew b { overflow-wrap: anywhere }
+.choice { display: flex; align-items: center; gap: 0.6rem }
+.choice button { flex: none }

@@ -7,6 +7,7 @@ import ../../share/words
 import ../../src/playing
 import ../../src/shores { Player, ShoreView }
 import ../../src/supervising
+import ./wish_note { WishNote }
 
 pub fn tender_of(shore: ShoreView, stretch: Int) -> Player? {
   shore.players.first_where(player => player.stretch == stretch)
@@ -14,8 +15,8 @@ pub fn tender_of(shore: ShoreView, stretch: Int) -> Player? {
 
 // For someone who has no stretch yet.
 pub view StretchPicker(shore: ShoreView) {
-  live stretches = List.filled_by(shore.board.design.stretch_count, stretch => Int(stretch))
-  live free = @stretches.filter(stretch => tender_of(shore, stretch) is none)
+  live free = shore.board.design.stretches().filter(stretch => tender_of(shore, stretch) is none)
+  live habitats = habitat.survey(shore.board)
 
   <div class="row picker">
     if @free.is_empty() {
@@ -28,18 +29,22 @@ pub view StretchPicker(shore: ShoreView) {
       </p>
     }
     for stretch in @free {
-      <button
-        class="stretch-{stretch}"
-        on.click={await Server.playing.take_stretch(shore.id, stretch)}
-      >
-        "Tend {words.stretch_letter(stretch)}"
-      </button>
+      <div class="choice">
+        <button
+          class="stretch-{stretch}"
+          on.click={await Server.playing.take_stretch(shore.id, stretch)}
+        >
+          "Tend {words.stretch_letter(stretch)}"
+        </button>
+        <WishNote habitats={@habitats} shore={shore.board.design} stretch={stretch}/>
+      </div>
     }
   </div>
 }
 
 pub view Crew(shore: ShoreView) {
-  live homes = habitat.homes_by_stretch(habitat.survey(shore.board), shore.board.design)
+  live habitats = habitat.survey(shore.board)
+  live homes = habitat.homes_by_stretch(@habitats, shore.board.design)
 
   <ul class="list crew">
     for stretch, count in @homes key stretch {
@@ -51,6 +56,7 @@ pub view Crew(shore: ShoreView) {
           <small>
             "{words.homes(count)}, {shore.board.in_bucket(stretch).with_noun("rock", "rocks")} left"
           </small>
+          <WishNote habitats={@habitats} shore={shore.board.design} stretch={stretch}/>
         </div>
         if shore.is_keeper and tender is some(player) and not player.is_keeper {
           <PlayerMenu shore_id={shore.id} player={player} key={player.id}/>

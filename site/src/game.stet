@@ -7,6 +7,7 @@ import ./findings { Findings, SpotCard }
 import ./goals { Goals }
 import ./stage { Stage }
 import ./tide_clock { TideClock }
+import ./wish_note { WishNote }
 
 // `children` go beside the lists of who lives where.
 pub view Game(board: Board, own_stretch: Int?, tenders: [Text?], on.move: Move, children: view()) {
@@ -39,7 +40,9 @@ pub view Game(board: Board, own_stretch: Int?, tenders: [Text?], on.move: Move, 
     <div class="controls">
       <TideClock tides={board.design.tides} hour={edit @hour}/>
       if own_stretch is some(stretch) {
-        <Bucket left={board.in_bucket(stretch)} supply={board.design.rocks_each}/>
+        <Bucket left={board.in_bucket(stretch)} supply={board.design.rocks_each}>
+          <WishNote habitats={@habitats} shore={board.design} stretch={stretch} label="Your wish"/>
+        </Bucket>
       }
     </div>
     if @selected is some(spot) and @habitats.get(spot) is some(home) {
@@ -67,11 +70,12 @@ pub view HowToPlay(weather: Weather) {
   </ol>
 }
 
-view Bucket(left: Int, supply: Int) {
+view Bucket(left: Int, supply: Int, children: view()) {
   <div class="bucket">
     <div aria-hidden="true">
       for rock in 0..supply { <i class.out={rock >= left}></i> }
     </div>
     <p role="status">"{left} of {supply.with_noun("rock", "rocks")} in your bucket"</p>
+    children()
   </div>
 }

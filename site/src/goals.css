@@ -1,5 +1,6 @@
 .goals { display: flex; align-items: center; justify-content: space-between; gap: 0.4rem 1rem; padding: 0.5rem 1.25rem; transition: background 0.5s }
 .score { flex: none; font-weight: 700 }
+.granted { display: block }
 .thriving { background: #ffe27a; color: #473400 }
 
 ul { display: flex; flex-wrap: wrap; gap: 0.35rem; margin: 0; padding: 0; list-style: none }

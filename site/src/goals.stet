@@ -1,14 +1,18 @@
-// How close the shore is to giving every creature the homes that it wants.
+// How close the shore is to giving every creature the homes that it wants, and every stretch its wish.
 import icons { Icon }
 import ../../share/design { Design }
 import ../../share/habitat { Habitat }
+import ../../share/wishes { Score }
 import ./picture { Sprite }
 
 pub view Goals(habitats: [Habitat], shore: Design) {
-  live happy = habitat.happy_count(habitats, shore)
+  live score = wishes.score(habitats, shore)
 
-  <div class="goals" class.thriving={@happy == shore.creatures.size}>
-    <p class="score" role="status">{score(@happy, shore.creatures.size)}</p>
+  <div class="goals" class.thriving={@score.is_thriving()}>
+    <p class="score" role="status">
+      {headline(@score)}
+      if @score.wishes > 0 { " " <span class="granted">{wish_count(@score)}</span> }
+    </p>
     <ul aria-label="Homes found, out of those wanted">
       for i, creature in shore.creatures key i {
         found = habitat.homes_of(habitats, shore, creature).size
@@ -24,6 +28,8 @@ pub view Goals(habitats: [Habitat], shore: Design) {
   </div>
 }
 
-pub fn score(happy: Int, total: Int) -> Text {
-  if happy == total { "The shore is thriving!" } else { "Happy creatures: {happy} of {total}" }
+pub fn headline(score: Score) -> Text {
+  if score.is_thriving() { "The shore is thriving!" } else { "Happy creatures: {score.happy} of {score.creatures}" }
 }
+
+pub fn wish_count(score: Score) -> Text { "Wishes granted: {score.granted} of {score.wishes}" }

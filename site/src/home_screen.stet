@@ -3,6 +3,7 @@ import router
 import ../../share/board { Board }
 import ../../share/habitat
 import ../../share/samples { Sample }
+import ../../share/wishes
 import ../../share/words
 import ../../src/account
 import ../../src/playing
@@ -62,16 +63,16 @@ view JoinForm() {
 }
 
 view ShoreCard(shore: ShoreView) {
-  live creatures = shore.board.design.creatures
-  live happy = habitat.happy_count(habitat.survey(shore.board), shore.board.design)
+  live score = wishes.score(habitat.survey(shore.board), shore.board.design)
 
   <Tile board={shore.board}>
     <h2><a href="/shores/{shore.id}">{shore.name}</a></h2>
     <p class="muted">"Kept by {if shore.is_keeper { "you" } else { shore.keeper }}"</p>
     <div class="row">
-      <span class="badge" class.success={@happy == @creatures.size}>
-        {goals.score(@happy, @creatures.size)}
-      </span>
+      <span class="badge" class.success={@score.is_thriving()}>{goals.headline(@score)}</span>
+      if @score.wishes > 0 {
+        <span class="badge" class.success={@score.is_thriving()}>{goals.wish_count(@score)}</span>
+      }
       <span class="badge">{shore.players.size.with_noun("player", "players")}</span>
       if shore.own_stretch is some(stretch) {
         <span class="badge primary">"You tend {words.stretch_letter(stretch)}"</span>

@@ -1,0 +1,2 @@
+.wish { display: flex; align-items: center; gap: 0.4rem; font-size: 0.9rem }
+.badge { flex: none }

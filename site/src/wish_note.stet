@@ -1,0 +1,20 @@
+// A stretch's wish, and how close it is to being granted.
+import ../../share/design { Design }
+import ../../share/habitat { Habitat }
+import ../../share/wishes
+import ../../share/words
+import ./picture { Sprite }
+
+// This draws nothing if the stretch has no wish.
+pub view WishNote(habitats: [Habitat], shore: Design, stretch: Int, label: Str = "Wish") {
+  if wishes.progress(habitats, shore, stretch) is some(wish) {
+    <p class="wish">
+      <Sprite look={wish.creature.look}/>
+      <span>"{label}: {words.homes(wish.wanted)} for {wish.creature.name} "</span>
+      <span class="badge" class.success={wish.is_granted()}>
+        "{wish.found}/{wish.wanted}"
+        if wish.is_granted() { " granted" }
+      </span>
+    </p>
+  }
+}
