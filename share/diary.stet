@@ -1,11 +1,19 @@
-// A shore's latest moves, and what each did to everyone's creatures.
+// A shore's latest moves, and what each did to everyone's creatures and wishes.
 import ./board { Board, Move }
 import ./habitat
+import ./wishes
 
 pub const max_entries = 20
 
-// `gains` has the homes that each stretch won by the move, or lost if it's negative.
-pub data Entry { key id: Text, at: Moment, player: Text, move: Move, gains: List<Int> }
+pub data Entry {
+  key id: Text,
+  at: Moment,
+  player: Text,
+  move: Move,
+  gains: List<Int>,  // the homes that each stretch won by the move, or lost if it's negative
+  granted: List<Int> = [],  // the stretches whose wishes it granted
+  spoiled: List<Int> = [],
+}
 
 pub fn gains(before: Board, after: Board) -> List<Int> {
   require before.design.stretch_count == after.design.stretch_count
@@ -20,6 +28,14 @@ pub fn gains(before: Board, after: Board) -> List<Int> {
   had = habitat.homes_by_stretch(habitat.survey(before), before.design)
   has = habitat.homes_by_stretch(habitat.survey(after), after.design)
   List.filled_by(has.size, stretch => has[stretch] - had[stretch])
+}
+
+// The stretches whose wishes a move granted, and those whose wishes it spoiled.
+pub fn wish_changes(before: Board, after: Board) -> (List<Int>, List<Int>) {
+  if after.design.wishes.is_empty() { return ([], []) }
+  had = wishes.granted(habitat.survey(before), before.design)
+  has = wishes.granted(habitat.survey(after), after.design)
+  (has.filter(stretch => not had.has(stretch)), had.filter(stretch => not has.has(stretch)))
 }
 
 // The newest entry comes first.

@@ -16,12 +16,15 @@ export mutation move(_: User, edit db: State, edit tx: Tx, id: Text, wanted: Mov
 
   moved = saved.board.after(stretch, wanted) catch refusal { fail calls.invalid(refusal.message) }
 
+  (granted, spoiled) = diary.wish_changes(saved.board, moved)
   entry = Entry {
     id: tx.new_id(),
     at: tx.now,
     player: saved.name_of(tx.user_id),
     move: wanted,
     gains: diary.gains(saved.board, moved),
+    granted,
+    spoiled,
   }
 
   diary.add(edit saved.diary, entry)

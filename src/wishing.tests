@@ -1,6 +1,6 @@
 // Needs and wishes, as they're played on Mussel Bay.
 import calls { Edit, Seen }
-import test_tabs { css }
+import test_tabs { BrowserTab, css }
 import server/scenarios { TestClient, becomes_true }
 import ../share/board { put_on, take_from }
 import ../share/plan { Plan }
@@ -128,5 +128,52 @@ test "the shore thrives with nobody tending it, but only while every wish is gra
     expect becomes_true(2s, () => home.count(css(".tile .success")) == 0)
     expect home.texts(css(".tile .badge"))
       == ["Happy creatures: 6 of 6", "Wishes granted: 5 of 6", "1 player"]
+  })
+}
+
+// What the diary's entry says after its move, counting from the newest.
+fn news(tab: BrowserTab, entry: Int) -> List<Text> {
+  tab.texts(css(".diary li:nth-child({entry}) .badge"))
+}
+
+test "the diary says whose wishes a move granted or spoiled, and keeps that" with test_tabs {
+  play(() => {
+    bay = bay_with([])
+    (ann, bob) = (copy bay.ann, watcher(bay.kim, bay.id, "bob"))
+    ann.send(Server.playing.take_stretch(bay.id, 2))
+    bob.send(Server.playing.take_stretch(bay.id, 3))
+    for _ in 0..2 { ann.send(Server.rocks.move(bay.id, put_on(11))) }
+    bob.send(Server.rocks.move(bay.id, put_on(15)))
+    ann.send(Server.rocks.move(bay.id, put_on(11)))
+    tab = bob.open_tab("/shores/{bay.id}")
+    expect tab.texts(css(".bucket .wish")) == ["Your wish: 5 homes for Mussel 1/5"]
+    tab.click("Diary")
+    expect news(tab, 1)
+      == ["C lost 2 homes", "D lost 5 homes", "E lost 1 home", "D's wish was spoiled"]
+
+    ann.send(Server.rocks.move(bay.id, take_from(11)))
+    before = bay.now()
+    var plan = bay_plan()
+    plan.wishes[3].creature_id = none
+    _ = bay.kim.send(Server.keeping.change(bay.id, Seen.of(false), Edit.of(bay_plan(), plan)))
+    expect bay.now().board.rocks == before.board.rocks and bay.now().diary == before.diary
+    expect becomes_true(2s, () => tab.count(css(".bucket .wish")) == 0)
+    expect List.filled_by(5, i => news(tab, 5 - i).filter(text => text.contains("wish")).join(", "))
+      == [
+        "",
+        "C's wish was granted",
+        "D's wish was granted",
+        "D's wish was spoiled",
+        "D's wish was granted",
+      ]
+  })
+}
+
+test "a move can spoil a wish without changing any count of homes" with test_tabs {
+  play(() => {
+    bay = bay_with(winning_rocks + [5])
+    tab = bay.ann.open_tab("/shores/{bay.id}")
+    tab.click("Diary")
+    expect news(tab, 1) == ["B's wish was spoiled"]
   })
 }

@@ -20,6 +20,12 @@ pub view DiaryList(entries: [Entry]) {
                 </span>
               }
             }
+            for stretch in entry.granted {
+              <span class="badge success">"{words.stretch_letter(stretch)}'s wish was granted"</span>
+            }
+            for stretch in entry.spoiled {
+              <span class="badge danger">"{words.stretch_letter(stretch)}'s wish was spoiled"</span>
+            }
           </p>
         </div>
       </li>
