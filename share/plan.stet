@@ -49,7 +49,7 @@ pub fn Plan.new(name: ShoreName, shore: Design) -> Plan {
 }
 
 // A shore that was saved before creatures had ids has 0 for each of them.
-fn with_distinct_ids(creatures: [Creature]) -> List<Creature> {
+pub fn with_distinct_ids(creatures: [Creature]) -> List<Creature> {
   if Set.of(creatures.map(it => it.id)).size == creatures.size { return creatures }
   List.filled_by(creatures.size, id => Creature { ..creatures[id], id })
 }

@@ -1,7 +1,7 @@
 // What a shared shore and the practice shore have in common.
 import widgets/toasts
 import ../../share/board { Board, Move }
-import ../../share/design { Weather }
+import ../../share/design { CreatureId, Weather }
 import ../../share/habitat
 import ./findings { Findings, SpotCard }
 import ./goals { Goals }
@@ -14,6 +14,7 @@ pub view Game(board: Board, own_stretch: Int?, tenders: [Text?], on.move: Move, 
   live habitats = habitat.survey(board)
   var hour = tide_clock.best_hour(board.design.tides)
   var selected: Int? = none
+  var pressed: CreatureId? = none
 
   fn try_move(move: Move) {
     stretch = own_stretch else return
@@ -25,13 +26,14 @@ pub view Game(board: Board, own_stretch: Int?, tenders: [Text?], on.move: Move, 
   }
 
   <div class="card game">
-    <Goals habitats={@habitats} shore={board.design}/>
+    <Goals habitats={@habitats} shore={board.design} pressed={edit @pressed}/>
 
     // The key ends a drag whose spot may have gone, since nothing would hear it being let go.
     <Stage
       key={board.design.ground.size}
       board={board}
       hour={@hour}
+      only={goals.pressed_creature(board.design, @pressed)}
       own_stretch={own_stretch}
       tenders={tenders}
       selected={edit @selected}

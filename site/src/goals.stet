@@ -1,12 +1,15 @@
 // How close the shore is to giving every creature the homes that it wants, and every stretch its wish.
 import icons { Icon }
-import ../../share/design { Design }
+import ../../share/design { Creature, CreatureId, Design }
 import ../../share/habitat { Habitat }
+import ../../share/plan { with_distinct_ids }
 import ../../share/wishes { Score }
 import ./picture { Sprite }
 
-pub view Goals(habitats: [Habitat], shore: Design) {
+// `pressed` is the creature that the picture is to draw by itself.
+pub view Goals(habitats: [Habitat], shore: Design, edit pressed: CreatureId?) {
   live score = wishes.score(habitats, shore)
+  live ids = with_distinct_ids(shore.creatures).map(creature => creature.id)
 
   <div class="goals" class.thriving={@score.is_thriving()}>
     <p class="score" role="status">
@@ -17,15 +20,28 @@ pub view Goals(habitats: [Habitat], shore: Design) {
       for i, creature in shore.creatures key i {
         found = habitat.homes_of(habitats, shore, creature).size
         is_met = found >= creature.homes_wanted
-        <li class.met={is_met} data-tip="{creature.name}: homes found, out of those wanted">
-          <Sprite look={creature.look}/>
-          <span class="sr-only">"{creature.name} "</span>
-          "{found}/{creature.homes_wanted}"
-          if is_met { <Icon name={icons.check}/> }
+        <li class.met={is_met}>
+          <button
+            type="button"
+            class="plain"
+            aria-pressed={@pressed == @ids[i]}
+            data-tip="{creature.name}: homes found, out of those wanted. Press to see them."
+            on.click={@pressed = if @pressed == @ids[i] { none } else { @ids[i] }}
+          >
+            <Sprite look={creature.look}/>
+            <span class="sr-only">"{creature.name} "</span>
+            "{found}/{creature.homes_wanted}"
+            if is_met { <Icon name={icons.check}/> }
+          </button>
         </li>
       }
     </ul>
   </div>
+}
+
+// It's none if the keeper has since removed that creature.
+pub fn pressed_creature(shore: Design, pressed: CreatureId?) -> Creature? {
+  shore.creatures[try with_distinct_ids(shore.creatures).find_where(it => it.id == pressed)]
 }
 
 pub fn headline(score: Score) -> Text {

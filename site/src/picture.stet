@@ -1,7 +1,7 @@
 // The side view of a shore at one hour.
 import ../../share/board { Board }
-import ../../share/design { Look }
-import ../../share/habitat
+import ../../share/design { Creature, Design, Look }
+import ../../share/habitat { Habitat }
 import ../../share/water { Height, Hour, in_quarters, quarters_per_rock }
 import ../../share/words
 
@@ -21,7 +21,18 @@ fn top_of(level: F64) -> F64 { full_height - (level + 1.0) * rock_height }
 
 fn water_top(quarters: Int) -> F64 { top_of(F64(quarters) / F64(quarters_per_rock)) }
 
-pub view ShorePicture(board: Board, hour: Hour) {
+// A spot has room for one creature.
+fn drawn_on(home: Habitat, shore: Design, only: Creature?) -> Creature? {
+  if only is some(creature) { return if home.suits(shore, creature) { creature } else { none } }
+  if shore.stretch_of(home.spot) is some(stretch) and shore.wish_of(stretch) is some((wished, _)) and home.suits(shore, wished) {
+    return wished
+  }
+
+  home.residents(shore).first()
+}
+
+// Given `only`, this draws no other creature.
+pub view ShorePicture(board: Board, hour: Hour, only: Creature? = none) {
   live shore = board.design
   live column = full_width / F64(column_count(@shore.ground.size))
   live habitats = habitat.survey(board)
@@ -46,7 +57,7 @@ pub view ShorePicture(board: Board, hour: Hour) {
       for level in @shore.ground[spot]..home.height {
         <Rock x={x} width={@column} level={level}/>
       }
-      if home.residents(@shore).first() is some(creature) {
+      if drawn_on(home, @shore, only) is some(creature) {
         <Resident
           look={creature.look}
           x={x}

@@ -2,7 +2,7 @@
 import editing { Draft }
 import icons { Icon }
 import ../../share/board { Board }
-import ../../share/design { Creature, Look, Need, Weather, max_creatures }
+import ../../share/design { Creature, CreatureId, Look, Need, Weather, max_creatures }
 import ../../share/habitat
 import ../../share/plan { Plan, read_ground, read_tides, write_levels }
 import ../../share/water { Height }
@@ -40,6 +40,7 @@ pub view PlanFields(edit draft: Draft<Plan>, board: Board) {
 // While a field is half typed, the last shore stays there unseen, so that the form doesn't jump.
 view Preview(start: Board, planned: Board?) {
   var hour: water.Hour = 13
+  var pressed: CreatureId? = none
   var last = start
   live shown = planned else @last
 
@@ -51,8 +52,8 @@ view Preview(start: Board, planned: Board?) {
 
   <div class="card preview">
     <div class.unseen={planned is none}>
-      <Goals habitats={habitat.survey(@shown)} shore={@shown.design}/>
-      <ShorePicture board={@shown} hour={@hour}/>
+      <Goals habitats={habitat.survey(@shown)} shore={@shown.design} pressed={edit @pressed}/>
+      <ShorePicture board={@shown} hour={@hour} only={goals.pressed_creature(@shown.design, @pressed)}/>
       <div class="clock"><TideClock tides={@shown.design.tides} hour={edit @hour}/></div>
     </div>
     if planned is none {

@@ -2,6 +2,7 @@
 // label under each stretch.
 import icons { Icon }
 import ../../share/board { Board, Move }
+import ../../share/design { Creature }
 import ../../share/water { Hour }
 import ../../share/words
 import ./picture { ShorePicture }
@@ -9,10 +10,11 @@ import ./picture { ShorePicture }
 // The finger or mouse that holds a rock, and the move that letting go would make.
 data Drag { pointer_id: Int, move: Move }
 
-// `tenders` has the name of whoever tends each stretch.
+// `tenders` has the name of whoever tends each stretch, and `only` is as for the picture.
 pub view Stage(
   board: Board,
   hour: Hour,
+  only: Creature?,
   own_stretch: Int?,
   tenders: [Text?],
   edit selected: Int?,
@@ -51,7 +53,7 @@ pub view Stage(
   </button>
   <div class="scroller" class.fitted={@is_fitted}>
     <div class="stage" style.--columns={picture.column_count(board.design.ground.size)}>
-      <div class="scene"><ShorePicture board={@shown} hour={hour}/></div>
+      <div class="scene"><ShorePicture board={@shown} hour={hour} only={only}/></div>
       for stretch, tender in tenders key stretch {
         <StretchMarks
           stretch={stretch}

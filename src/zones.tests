@@ -1,0 +1,84 @@
+// How the page shows who lives where on Mussel Bay.
+import calls { Edit, Seen }
+import test_tabs { BrowserTab, css }
+import server/scenarios { becomes_true }
+import ../share/design { Look }
+import ../share/samples { winning_rocks }
+import ./keeping
+import ./main { play }
+import ./wishing { bay_plan, bay_with }
+
+with scenarios, test_tabs
+
+// Each creature in the picture, under its spot. The picture has 33 columns, and the first two are
+// sea.
+fn drawn(tab: BrowserTab) -> Map<Int, Look> {
+  var by_spot = Map<Int, Look>()
+  for nth in 1..=tab.count(css(".picture > *")) {
+    resident = ".picture > .resident:nth-child({nth})"
+    if tab.count(css(resident)) == 0 { continue }
+    moved = (tab.attribute(css(resident), "transform") else "").replace("translate(", "")
+    x = moved.cut(' ').0.to_float() else panic("no position")
+    address = tab.attribute(css("{resident} image"), "href") else ""
+    look =
+      Look.all.first_where(it => address == "/creatures/{it.name}.svg") else panic("no picture")
+    by_spot[(x / 1200.0 * 33.0).floor().to_int_clamped(0, 33) - 1] = look
+  }
+
+  by_spot
+}
+
+test "a spot's card says who lives there, and who finds it too wet or too dry" {
+  play(() => {
+    bay = bay_with(winning_rocks)
+    tab = bay.ann.open_tab("/shores/{bay.id}")
+    tab.click("Look at spot 17")
+    expect tab.texts(css(".spot-card p"))[3..] == [
+      "Home to: Shore crab, Mussel",
+      "Too wet for: Limpet, Periwinkle",
+      "Too dry for: Blenny, Anemone",
+    ]
+
+    tab.click("Look at spot 7")
+    expect tab.is_visible("Home to: Shore crab, Mussel")
+    expect tab.texts(css(".about .muted"))[..3] == [
+      "Must always be wet",
+      "Needs no dry hours, and can bear 2",
+      "Needs 2 dry hours, and can bear 4",
+    ]
+  })
+}
+
+test "the picture draws the wished-for creature, or just the one that's pressed in the score" {
+  set_time_limit(2m)
+  play(() => {
+    bay = bay_with(winning_rocks)
+    tab = bay.kim.open_tab(each("/shores/{bay.id}", "/shores/{bay.id}/change"))
+    usual = drawn(tab)
+    expect usual.get(17) == :mussel and usual.get(7) == :crab
+
+    tab.click("Blenny 5/5")
+    tab.click("Limpet 9/9")
+    expect tab.texts(css(".goals [aria-pressed=true]")) == ["Limpet 9/9"]
+    expect drawn(tab) == Map.of([9, 12, 18, 19, 20, 21, 22, 23, 25], spot => (spot, Look.limpet))
+    tab.click("Limpet 9/9")
+    expect drawn(tab) == usual
+  })
+}
+
+test "a pressed creature stays pressed through the keeper's changes, until it's removed" {
+  play(() => {
+    bay = bay_with(winning_rocks)
+    tab = bay.ann.open_tab("/shores/{bay.id}")
+    tab.click("Limpet 9/9")
+    var plan = bay_plan()
+    for name in ["Blenny", "Limpet"] {
+      was = copy plan
+      plan.creatures.retain(it => it.name != name)
+      plan = bay.kim.send(Server.keeping.change(bay.id, Seen.of(false), Edit.of(was, plan)))
+      expect becomes_true(2s, () => tab.count(css(".goals li")) == plan.creatures.size)
+      expect (tab.count(css(".resident")) == tab.count(css("image[href*=limpet]")))
+        == (name == "Blenny")
+    }
+  })
+}
