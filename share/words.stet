@@ -16,18 +16,22 @@ pub fn depth(quarters: Int) -> Text {
   if whole == 0 { "{fraction} {unit}" } else { "{whole}{fraction} {unit}" }
 }
 
-// Lists spots that are in order, as in "Spots 1–3, 7".
-pub fn spot_ranges(spots: [Int]) -> Text {
+// Lists spots that are in order, as in "1–3, 7".
+pub fn spot_numbers(spots: [Int]) -> Text {
   firsts = spots.filter(spot => not spots.has(spot - 1))
   lasts = spots.filter(spot => not spots.has(spot + 1))
   ranges: List<Text> = List.filled_by(firsts.size, i => {
     if firsts[i] == lasts[i] { "{firsts[i] + 1}" } else { "{firsts[i] + 1}–{lasts[i] + 1}" }
   })
 
+  ranges.join(", ")
+}
+
+pub fn spot_ranges(spots: [Int]) -> Text {
   match spots.size {
     0 => "Nowhere yet"
-    1 => "Spot {ranges[0]}"
-    else => "Spots {ranges.join(", ")}"
+    1 => "Spot {spot_numbers(spots)}"
+    else => "Spots {spot_numbers(spots)}"
   }
 }
 

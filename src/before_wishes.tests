@@ -8,6 +8,7 @@ import server/scenarios { day, move_clock, start }
 import ./account { signed_in }
 import ./main
 import ./shores
+import ./zones { table_row }
 
 with scenarios, test_tabs
 
@@ -42,6 +43,8 @@ test "an old Long Reef keeps its homes, its score and its diary" {
 
     expect tab.texts(css(".score")) == ["Happy creatures: 1 of 9"]
     expect not tab.screen().lower_ascii().contains("wish")
+    tab.click("Hollows")
+    expect table_row(tab, "Spots 9–19")[3].starts_with("Blenny on 9–12, 15 Sea urchin")
     tab.click("Diary")
     expect tab.texts(css(".diary p:first-child"))
       == List.filled(3, Text("ann put a rock on spot 8"))

@@ -82,3 +82,29 @@ test "a pressed creature stays pressed through the keeper's changes, until it's 
     }
   })
 }
+
+test "a hollow's row has everyone who lives anywhere in it, and its hours from least to most" {
+  play(() => {
+    bay = bay_with(winning_rocks)
+    tab = bay.ann.open_tab("/shores/{bay.id}")
+    tab.click("Hollows")
+    expect table_row(tab, "Spots 13–20") == [
+      "C, D",
+      "12 to 24 hours",
+      "0 to 6 hours",
+      "Blenny on 14 Anemone on 13–15 Shore crab on 13, 15–17 Mussel on 16–20 Limpet on 18–20",
+    ]
+
+    tab.click("Every spot")
+    expect table_row(tab, "Spot 17")[2..] == ["4 hours", "Shore crab, Mussel"]
+    tab.click("How to play")
+    expect tab.is_visible("Leave some air.") and tab.is_visible("Grant the wishes.")
+  })
+}
+
+// The cells after the one that says where a place is.
+pub fn table_row(tab: BrowserTab, spots: Str) -> List<Text> {
+  cells = tab.texts(css("td")).filter(text => text != "")
+  at = cells.find(spots) else panic("there's no such row")
+  cells[at + 1..at + 5]
+}

@@ -7,6 +7,8 @@
 .strip i { flex: 1; height: 0.55rem; border-radius: 2px; background: light-dark(#eee3cb, #39403f) }
 .strip .filled { background: var(--water) }
 
+.lines { white-space: pre-line }
+
 .spot-card { padding: 0.4rem 0.5rem 0.7rem 0.9rem; background: var(--card); font-size: 0.85rem }
 
 /* Where there's room, it floats in the sky over the sea. */

@@ -36,7 +36,7 @@ pub view Findings(shore: Design, habitats: [Habitat]) {
           <CreatureCard shore={shore} creature={creature} habitats={habitats}/>
         }
       </ul>
-      :hollows => <Places label="Hollows" shore={shore} places={habitat.hollows(habitats)}/>
+      :hollows => <Places label="Hollows" shore={shore} places={habitat.hollows(habitats)} are_hollows={true}/>
       :spots => <Places
         label="Spots"
         shore={shore}
@@ -82,22 +82,44 @@ view Strip(cells: [Bool]) {
   </div>
 }
 
-// A row of the table. A place is described by its wettest spot, which suits anyone the others do.
-data PlaceRow { spots: Text, stretches: Text, wet_hours: Int, dry_spell: Int, residents: Text }
+// A row of the table. Its hours are the least and the most of any of its spots.
+data PlaceRow {
+  spots: Text,
+  stretches: Text,
+  wet_hours: Int,
+  most_wet_hours: Int,
+  dry_spell: Int,
+  most_dry_spell: Int,
+  residents: Text,
+}
 
 PlaceRow is fields.Fields
 
-fn place_row(shore: Design, place: [Habitat]) -> PlaceRow {
-  wettest = place.min_by(it => it.height) else panic("a place has at least one spot")
+fn place_row(shore: Design, place: [Habitat], is_hollow: Bool) -> PlaceRow {
   spots = place.map(it => it.spot)
   stretches = Set.of(spots.filter_map(spot => shore.stretch_of(spot))).into_list()
+  wet_hours = place.map(it => it.wet_hours()).sorted()
+  dry_spells = place.map(it => it.dry_spell).sorted()
   PlaceRow {
     spots: words.spot_ranges(spots),
     stretches: stretches.map(words.stretch_letter).join(", "),
-    wet_hours: wettest.wet_hours(),
-    dry_spell: wettest.dry_spell,
-    residents: names_of(wettest.residents(shore)),
+    wet_hours: wet_hours[0],
+    most_wet_hours: wet_hours[place.size - 1],
+    dry_spell: dry_spells[0],
+    most_dry_spell: dry_spells[place.size - 1],
+    residents: if is_hollow { hollow_residents(shore, place) } else { names_of(place[0].residents(shore)) },
   }
+}
+
+// Gives a line to each creature that lives anywhere in the hollow.
+fn hollow_residents(shore: Design, hollow: [Habitat]) -> Text {
+  var lines = List<Text>()
+  for creature in shore.creatures.sorted_by(it => it.dry_hours) {
+    homes = habitat.homes_of(hollow, shore, creature)
+    if not homes.is_empty() { lines.push("{creature.name} on {words.spot_numbers(homes)}") }
+  }
+
+  if lines.is_empty() { "Nobody" } else { lines.join("\n") }
 }
 
 fn names_of(creatures: [Creature]) -> Text {
@@ -112,13 +134,17 @@ fn dry_spell_text(hours: Int) -> Text {
   }
 }
 
-view Places(label: Str, shore: Design, places: [List<Habitat>]) {
-  live rows = places.map(place => place_row(shore, place))
+fn hour_range(least: Int, most: Int) -> Text? {
+  if least == most { none } else { "{least} to {most} hours" }
+}
+
+view Places(label: Str, shore: Design, places: [List<Habitat>], are_hollows: Bool = false) {
+  live rows = places.map(place => place_row(shore, place, are_hollows))
   live columns = [
     column("spots", "Where", width: 120, has_data: false),
     column("stretches", "Stretch", width: 104, cell_class: "wrap"),
-    column("wet_hours", "Wet for", width: 104),
-    column("dry_spell", "Longest dry", width: 132),
+    column("wet_hours", "Wet for", width: 148),
+    column("dry_spell", "Longest dry", width: 148),
     column("residents", "Who lives here", sortable: false, cell_class: "wrap"),
   ]
   live table = data_table.table(@rows, row => row.spots, @columns, is_paged: false)
@@ -132,8 +158,9 @@ view Places(label: Str, shore: Design, places: [List<Habitat>]) {
     view cell(row, field) {
       match field {
         "spots" => "{row.spots}"
-        "wet_hours" => "{words.hours(row.wet_hours)}"
-        "dry_spell" => "{dry_spell_text(row.dry_spell)}"
+        "wet_hours" => "{hour_range(row.wet_hours, row.most_wet_hours) else words.hours(row.wet_hours)}"
+        "dry_spell" => "{hour_range(row.dry_spell, row.most_dry_spell) else dry_spell_text(row.dry_spell)}"
+        "residents" => <span class="lines">{row.residents}</span>
         else => "{@table.cell_text(row, field)}"
       }
     }

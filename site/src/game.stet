@@ -67,7 +67,15 @@ pub view HowToPlay(weather: Weather) {
     <li><b>"Think of your neighbors."</b>" The sea has to get over your wall to reach them."</li>
     <li>
       <b>"Find everyone a home."</b>
-      " A creature settles on each spot that's never dry for too long. Press a spot to see who's there."
+      " A creature settles on each spot that suits it. Press a spot to see who's there, or a creature in the score to see all its homes."
+    </li>
+    <li>
+      <b>"Leave some air."</b>
+      " No creature can be dry for too long, but some need a dry spell each day too. A deep pool is too wet for them."
+    </li>
+    <li>
+      <b>"Grant the wishes."</b>
+      " A stretch may wish for some homes there for one creature, and anyone's rocks can help. The shore thrives once every creature is happy and every wish is granted."
     </li>
   </ol>
 }

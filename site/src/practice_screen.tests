@@ -96,8 +96,16 @@ test "the hollow at spot 11 is described alike in its card and in the list" {
   build_wall(tab, 3)
   tab.click("Hollows")
   expect tab.texts(css("td")).filter(text => text != "") == [
-    "Spots 4–8", "A", "24 hours", "Never dry", "Blenny, Anemone, Shore crab, Limpet",
-    "Spot 11", "B", "17 hours", "4 hours", "Shore crab, Limpet",
+    "Spots 4–8",
+    "A",
+    "20 to 24 hours",
+    "0 to 2 hours",
+    "Blenny on 4–7 Anemone on 4–8 Shore crab on 4–8 Limpet on 4–8",
+    "Spot 11",
+    "B",
+    "17 hours",
+    "4 hours",
+    "Shore crab on 11 Limpet on 11",
   ]
 }
 
