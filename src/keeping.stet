@@ -92,7 +92,8 @@ fn check_needs(plan: Plan, planned: Design) {
 
 fn check_wishes(plan: Plan, planned: Design) {
   (stretch, most) = most_homes.first_impossible(planned) else return
-  row = plan.wishes.find_where(it => it.stretch == stretch) else panic("the wish came from the plan")
+  row = plan.wishes.find_where(it => it.stretch == stretch)
+    else panic("the wish came from the plan")
   fail calls.invalid(
     "Stretch {words.stretch_letter(stretch)}'s wish can't be granted. The most homes that it can get is {most}.",
     field: "wishes[{row}].homes",

@@ -234,11 +234,22 @@ test "renaming either of two creatures that share a name lets the form be saved"
   play(() => {
     tab = new_keeper("kim").open_tab("/new-shore/reef")
     tab.click("Add a creature")
+    tab.type(css("{creature_name(9)} input"), "Starfish")
     tab.click("Save shore")
     expect tab.is_visible("Another creature is called Starfish.")
     tab.type(css("{creature_name(each(2, 9))} input"), "Sun star")
     tab.click("Save shore")
     expect tab.texts(css("h3")).has("Sun star") and tab.texts(css("h3")).has("Starfish")
+  })
+}
+
+test "an added creature gets a name that the shore doesn't have yet" with test_tabs {
+  play(() => {
+    tab = new_keeper("kim").open_tab("/new-shore/cove")
+    tab.type(css("{creature_name(0)} input"), " STARFISH 2\u{a0}")
+    for _ in 0..3 { tab.click("Add a creature") }
+    tab.click("Save shore")
+    expect tab.texts(css("h3"))[4..] == ["Starfish", "Starfish 3", "Starfish 4"]
   })
 }
 
