@@ -52,6 +52,8 @@ test "every screen fits at each width, with the longest names that are allowed" 
       creature.name = "W".repeat(23) + ["W", "Ŵ", "Ẁ"][creature.id]
     }
 
+    for edit wish in plan.wishes { wish.creature_id = 2 }
+
     id = keeper.send(Server.keeping.create(plan))
     _ = join_and_build(child, keeper, id)
 
@@ -61,6 +63,7 @@ test "every screen fits at each width, with the longest names that are allowed" 
       (copy child, "/shores/{id}"),
       (copy keeper, "/shores/{id}"),
       (copy keeper, "/shores/{id}/change"),
+      (copy keeper, "/new-shore/bay"),
       (copy admin, "/people"),
     ] {
       tab = person.open_tab(address)

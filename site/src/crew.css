@@ -4,3 +4,6 @@
 .crew b { overflow-wrap: anywhere }
 .choice { display: flex; align-items: center; gap: 0.6rem }
 .choice button { flex: none }
+.with-wishes { display: grid; grid-template-columns: repeat(auto-fill, minmax(min(22rem, 100%), 1fr)); gap: 0.5rem 2.5rem }
+.with-wishes > p { grid-column: 1 / -1 }
+.choice > :global(.wish) { flex: 1 }

@@ -18,7 +18,7 @@ pub view StretchPicker(shore: ShoreView) {
   live free = shore.board.design.stretches().filter(stretch => tender_of(shore, stretch) is none)
   live habitats = habitat.survey(shore.board)
 
-  <div class="row picker">
+  <div class="row picker" class.with-wishes={not shore.board.design.wishes.is_empty()}>
     if @free.is_empty() {
       <p>"Every stretch is taken, so you're watching for now."</p>
     } else {

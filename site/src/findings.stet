@@ -143,8 +143,8 @@ view Places(label: Str, shore: Design, places: [List<Habitat>], are_hollows: Boo
   live columns = [
     column("spots", "Where", width: 120, has_data: false),
     column("stretches", "Stretch", width: 104, cell_class: "wrap"),
-    column("wet_hours", "Wet for", width: 148),
-    column("dry_spell", "Longest dry", width: 148),
+    column("wet_hours", "Wet for", width: 136),
+    column("dry_spell", "Longest dry", width: 136),
     column("residents", "Who lives here", sortable: false, cell_class: "wrap"),
   ]
   live table = data_table.table(@rows, row => row.spots, @columns, is_paged: false)

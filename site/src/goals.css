@@ -1,5 +1,5 @@
 .goals { display: flex; align-items: center; justify-content: space-between; gap: 0.4rem 1rem; padding: 0.5rem 1.25rem; transition: background 0.5s }
-.score { flex: none; font-weight: 700 }
+.score { flex: none; font-weight: 700; line-height: 1.25 }
 .granted { display: block }
 .thriving { background: #ffe27a; color: #473400 }
 

@@ -133,7 +133,7 @@ view CreatureList(edit draft: Draft<Plan>) {
     <hgroup>
       <h2>"Creatures"</h2>
       <p>
-        "The shore thrives once each has the homes that it wants. Every spot that suits it is one home."
+        "Each is happy once it has the homes that it wants. A spot is a home if its longest dry spell is from what the creature needs to what it can bear."
       </p>
     </hgroup>
     for i, creature in @draft.creatures {

@@ -1,4 +1,5 @@
 form { max-width: none }
+.segmented { flex-wrap: wrap }
 
 .save-bar {
   position: sticky; bottom: 0; align-items: center; justify-content: end; padding-block: 0.75rem;

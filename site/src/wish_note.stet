@@ -1,4 +1,5 @@
 // A stretch's wish, and how close it is to being granted.
+import icons { Icon }
 import ../../share/design { Design }
 import ../../share/habitat { Habitat }
 import ../../share/wishes
@@ -13,7 +14,7 @@ pub view WishNote(habitats: [Habitat], shore: Design, stretch: Int, label: Str =
       <span>"{label}: {words.homes(wish.wanted)} for {wish.creature.name} "</span>
       <span class="badge" class.success={wish.is_granted()}>
         "{wish.found}/{wish.wanted}"
-        if wish.is_granted() { " granted" }
+        if wish.is_granted() { <Icon name={icons.check}/><span class="sr-only">" granted"</span> }
       </span>
     </p>
   }
