@@ -1,13 +1,15 @@
 // How a keeper sets Mussel Bay's wishes in the form.
 import test_tabs { BrowserTab, css }
 import server/scenarios { wait }
+import ../share/design { Creature, CreatureName }
+import ../share/plan { GroundText, TidesText }
 import ../share/samples { winning_rocks }
 import ../share/words
 import ./keeping { creature_name, creature_need }
 import ./main { play }
 import ./people { new_keeper }
 import ./shores
-import ./wishing { Bay, bay_with, impossible }
+import ./wishing { Bay, bay_plan, bay_with, impossible }
 
 with scenarios, test_tabs
 
@@ -149,5 +151,31 @@ test "a wish goes when another tab removes its creature, and the rest of the edi
     }
 
     expect saved_wishes(bay) == ["C 2 Anemone", "D 5 Mussel", "E 4 Limpet", "F 4 Periwinkle"]
+  })
+}
+
+// `stet profile src/wish_form.tests --only largest` times these keystrokes. Only one tide comes in,
+// and pools last, so a blenny needs a wall of one rock on its seaward side.
+test "the most follows the typing on the largest shore" {
+  play(() => {
+    var plan = bay_plan()
+    plan.creatures = List.filled_by(10, id => Creature {
+      ..plan.creatures[0],
+      id,
+      name: CreatureName.of("Blenny {id}") else never,
+    })
+
+    (plan.needs, plan.stretch_count, plan.rocks_each, plan.weather) = ([], 8, 20, :misty)
+    plan.ground = GroundText.of("0 ".repeat(48)) else panic("that's 48 heights")
+    plan.tides = TidesText.of("12" + " 0".repeat(23)) else panic("that's 24 tides")
+    for edit wish in plan.wishes { (wish.creature_id, wish.homes) = (wish.stretch, 5) }
+
+    kim = new_keeper("kim")
+    tab = kim.open_tab("/shores/{kim.send(Server.keeping.create(plan))}/change")
+    expect mosts(tab) == "5 6 6 6 6 6 6 6"
+    tab.type("Homes in H", "6")
+    expect tab.count(css("output.danger")) == 0
+    tab.type("Heights, from the sea to the cliff", "0 ".repeat(45) + "12 0 0")
+    expect mosts(tab) == "5 6 6 6 6 6 6 3"
   })
 }
