@@ -10,7 +10,7 @@ pub data Entry {
   at: Moment,
   player: Text,
   move: Move,
-  gains: List<Int>,  // the homes that each stretch won by the move, or lost if it's negative
+  gains: List<Int>,         // the homes that each stretch won by the move, or lost if it's negative
   granted: List<Int> = [],  // the stretches whose wishes it granted
   spoiled: List<Int> = [],
 }
@@ -32,6 +32,17 @@ pub fn gains(before: Board, after: Board) -> List<Int> {
 
 // The stretches whose wishes a move granted, and those whose wishes it spoiled.
 pub fn wish_changes(before: Board, after: Board) -> (List<Int>, List<Int>) {
+  require before.design == after.design
+  claim every stretch: Int {
+    result.0.has(stretch)
+        == (wishes.is_granted(after, stretch) and not wishes.is_granted(before, stretch))
+      and result.1.has(stretch)
+        == (wishes.is_granted(before, stretch) and not wishes.is_granted(after, stretch))
+  } by {
+    wishes.lists_just_the_granted(before, stretch)
+    wishes.lists_just_the_granted(after, stretch)
+  }
+
   if after.design.wishes.is_empty() { return ([], []) }
   had = wishes.granted(habitat.survey(before), before.design)
   has = wishes.granted(habitat.survey(after), after.design)

@@ -136,7 +136,7 @@ pub fn hollows(habitats: [Habitat]) -> List<List<Habitat>> {
 
 // From any hour, the water covers this spot again before the creature has been dry for too long.
 // And from some hour, it stays off the spot for as long as the creature needs.
-spec fn can_live_at(board: Board, spot: Int, creature: Creature) -> Bool {
+pub spec fn can_live_at(board: Board, spot: Int, creature: Creature) -> Bool {
   opaque
 
   0 <= spot < board.design.ground.size
@@ -187,6 +187,20 @@ proof fn suits_whoever_can_live_there(board: Board, spot: Int, creature: Creatur
   }
 }
 
+pub proof fn sill_and_height_decide(board: Board, spot: Int, creature: Creature) {
+  require 0 <= spot < board.design.ground.size
+
+  spec heights = board.heights()
+  spec sill = water.sill(heights, spot)
+  claim can_live_at(board, spot, creature)
+    == suits_behind(board.design, creature, sill, heights[spot])
+
+  suits_whoever_can_live_there(board, spot, creature)
+  prove water.sill([sill, heights[spot]], 1) == sill
+  prove habitat_at(board.design, heights, spot).wet_by_hour
+    == habitat_at(board.design, [sill, heights[spot]], 1).wet_by_hour
+}
+
 // A spot's residents are all the creatures that can live there, and no others.
 pub proof fn residents_are_those_who_can_live_there(board: Board, spot: Int) {
   require 0 <= spot < board.design.ground.size
@@ -209,7 +223,7 @@ pub proof fn residents_are_those_who_can_live_there(board: Board, spot: Int) {
   )
 }
 
-spec fn spots_for(board: Board, creature: Creature) -> [Int] {
+pub spec fn spots_for(board: Board, creature: Creature) -> [Int] {
   range_list(0, board.design.ground.size).filter(spot => can_live_at(board, spot, creature))
 }
 
@@ -270,5 +284,31 @@ pub proof fn stretch_counts_its_own_homes(board: Board, stretch: Int) {
       == range_list(0, count)
         .filter(spot => board.design.stretch_of(spot) == stretch)
         .sum(spot => creatures.count(it => can_live_at(board, spot, it)))
+  }
+}
+
+// The homes that one creature has within one stretch.
+pub spec fn homes_within(board: Board, creature: Creature, stretch: Int) -> Int {
+  range_list(0, board.design.ground.size)
+    .count(spot => board.design.stretch_of(spot) == stretch and can_live_at(board, spot, creature))
+}
+
+pub proof fn stretch_has_its_share_of_homes(board: Board, creature: Creature, stretch: Int) {
+  spec design = board.design
+  claim homes_of(survey(board), design, creature).count(spot => design.stretch_of(spot) == stretch)
+    == homes_within(board, creature, stretch)
+
+  spec habitats = survey(board)
+  prove every spot in 0..habitats.size {
+    habitats[spot].spot == spot
+      and habitats[spot].suits(design, creature) == can_live_at(board, spot, creature)
+  } by {
+    suits_whoever_can_live_there(board, spot, creature)
+  }
+
+  prove every count in 0..=habitats.size {
+    homes_of(habitats[..count], design, creature).count(spot => design.stretch_of(spot) == stretch)
+      == range_list(0, count)
+        .count(spot => design.stretch_of(spot) == stretch and can_live_at(board, spot, creature))
   }
 }
