@@ -21,7 +21,7 @@ pub fn accepts_fair_move(user: User, edit db: State, edit tx: Tx, id: Text, want
       and was.stretches.get(tx.user_id) is some(own)
       and was.board.is_fair(own, wanted))
 
-  // What's saved is the move that was asked for, with the homes that it won and lost.
+  // What's saved is the move that was asked for, with what it did to homes and wishes.
   claim if succeeds {
     before is some(was)
       and access.shore_for(db, tx.user_id, id) is some(now)
@@ -29,6 +29,7 @@ pub fn accepts_fair_move(user: User, edit db: State, edit tx: Tx, id: Text, want
       and now.diary.first() is some(newest)
       and newest.move == wanted
       and newest.gains == diary.gains(was.board, now.board)
+      and (newest.granted, newest.spoiled) == diary.wish_changes(was.board, now.board)
   }
 
   rocks.move(user, edit db, edit tx, id, wanted)

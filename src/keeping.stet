@@ -91,6 +91,8 @@ fn check_needs(plan: Plan, planned: Design) {
 }
 
 fn check_wishes(plan: Plan, planned: Design) {
+  claim succeeds == most_homes.are_all_possible(planned)
+
   (stretch, most) = most_homes.first_impossible(planned) else return
   row = plan.wishes.find_where(it => it.stretch == stretch)
     else panic("the wish came from the plan")

@@ -4,6 +4,7 @@ import server/members
 import server/private_rows { Private }
 import server/saved_state
 import server/store
+import ../share/most_homes
 import ./codes
 import ./names { are_distinct }
 import ./roles { Role }
@@ -207,6 +208,16 @@ pub State is saved_state.Stored {
       stays_true(before, after, saved => are_distinct(saved.names)),
     )
     proved require kept_apart
+
+    // The search takes longer than a move does, so it's only made when a shore's design is new.
+    are_possible = after.shores.all_changes(before.shores, (_, old_row, new_row) => {
+      now = peek(new_row) else return true
+      (peek(old_row) is some(was) and was.board.design == now.board.design)
+        or most_homes.first_impossible(now.board.design) is none
+    })
+
+    kept_wishes = checks.keeps_rule("some placing of rocks grants each wish", are_possible)
+    proved require kept_wishes
   }
 }
 

@@ -1,6 +1,7 @@
 // These tests break each of State's rules and invariants on purpose. The mutations never do, so
 // nothing else would notice if one were weakened or removed.
 import ../share/board { Board, Move, little_cove, put_on, take_from }
+import ../share/design { Need, Wish, WishedHomes }
 import ../share/diary { Entry }
 
 // Returns whether the rules let `user_id` make this edit, starting from a State in which Ann has
@@ -240,6 +241,7 @@ test "a move is recorded under its player's name and its time, and leaves the ol
   expect who_may_build_and(entries => { entries[0].player = other_name }).is_empty()
   expect who_may_build_and(entries => { entries[0].at = Moment.epoch() + 1s }).is_empty()
   expect who_may_build_and(entries => { entries[1].gains = [9, 9] }).is_empty()
+  expect who_may_build_and(entries => { entries[1].granted = [0] }).is_empty()
   expect who_may_build_and(entries => entries.truncate(2)).is_empty()
 }
 
@@ -255,6 +257,26 @@ test "only its keeper changes how a shore is set up" {
   expect who_may(cove => { cove.name = "Mine" }) == ["kim"]
   expect who_may(cove => { cove.code = "CCC" }) == ["kim"]
   expect who_may(cove => { cove.board.design.rocks_each = 20 }) == ["kim"]
+  expect who_may(cove => cove.board.design.needs.push(Need { creature_id: 0, dry_hours: 0 }))
+    == ["kim"]
+  expect who_may(cove => wish_for_limpets(edit cove, 1)) == ["kim"]
+}
+
+// The first stretch has four spots, and they suit limpets as they are.
+fn wish_for_limpets(edit cove: Shore, homes: WishedHomes) {
+  cove.board.design.creatures[2].id = 2
+  cove.board.design.wishes = [Wish { stretch: 0, creature_id: 2, homes }]
+}
+
+test "some placing of rocks grants each wish" {
+  expect may_make(bay => wish_for_limpets(edit bay, 4))
+  expect not may_make(bay => wish_for_limpets(edit bay, 5))
+  expect who_may(cove => wish_for_limpets(edit cove, 5)).is_empty()
+
+  var wishful = busy_shore()
+  wish_for_limpets(edit wishful, 4)
+  expect who_may(wishful, cove => { cove.board.design.wishes[0].homes = 3 }) == ["kim"]
+  expect who_may(wishful, cove => { cove.board.design.creatures[2].dry_hours = 0 }).is_empty()
 }
 
 test "nobody builds while a shore is paused, and only its keeper ends the pause" {
