@@ -21,7 +21,9 @@ pub view DiaryList(entries: [Entry]) {
               }
             }
             for stretch in entry.granted {
-              <span class="badge success">"{words.stretch_letter(stretch)}'s wish was granted"</span>
+              <span class="badge success">
+                "{words.stretch_letter(stretch)}'s wish was granted"
+              </span>
             }
             for stretch in entry.spoiled {
               <span class="badge danger">"{words.stretch_letter(stretch)}'s wish was spoiled"</span>

@@ -36,7 +36,12 @@ pub view Findings(shore: Design, habitats: [Habitat]) {
           <CreatureCard shore={shore} creature={creature} habitats={habitats}/>
         }
       </ul>
-      :hollows => <Places label="Hollows" shore={shore} places={habitat.hollows(habitats)} are_hollows={true}/>
+      :hollows => <Places
+        label="Hollows"
+        shore={shore}
+        places={habitat.hollows(habitats)}
+        are_hollows={true}
+      />
       :spots => <Places
         label="Spots"
         shore={shore}
@@ -107,7 +112,11 @@ fn place_row(shore: Design, place: [Habitat], is_hollow: Bool) -> PlaceRow {
     most_wet_hours: wet_hours[place.size - 1],
     dry_spell: dry_spells[0],
     most_dry_spell: dry_spells[place.size - 1],
-    residents: if is_hollow { hollow_residents(shore, place) } else { names_of(place[0].residents(shore)) },
+    residents: if is_hollow {
+      hollow_residents(shore, place)
+    } else {
+      names_of(place[0].residents(shore))
+    },
   }
 }
 

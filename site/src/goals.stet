@@ -1,4 +1,5 @@
-// How close the shore is to giving every creature the homes that it wants, and every stretch its wish.
+// How close the shore is to giving every creature the homes that it wants, and every stretch its
+// wish.
 import icons { Icon }
 import ../../share/design { Creature, CreatureId, Design }
 import ../../share/habitat { Habitat }
@@ -45,7 +46,11 @@ pub fn pressed_creature(shore: Design, pressed: CreatureId?) -> Creature? {
 }
 
 pub fn headline(score: Score) -> Text {
-  if score.is_thriving() { "The shore is thriving!" } else { "Happy creatures: {score.happy} of {score.creatures}" }
+  if score.is_thriving() {
+    "The shore is thriving!"
+  } else {
+    "Happy creatures: {score.happy} of {score.creatures}"
+  }
 }
 
 pub fn wish_count(score: Score) -> Text { "Wishes granted: {score.granted} of {score.wishes}" }

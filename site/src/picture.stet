@@ -23,8 +23,13 @@ fn water_top(quarters: Int) -> F64 { top_of(F64(quarters) / F64(quarters_per_roc
 
 // A spot has room for one creature.
 fn drawn_on(home: Habitat, shore: Design, only: Creature?) -> Creature? {
-  if only is some(creature) { return if home.suits(shore, creature) { creature } else { none } }
-  if shore.stretch_of(home.spot) is some(stretch) and shore.wish_of(stretch) is some((wished, _)) and home.suits(shore, wished) {
+  if only is some(creature) {
+    return if home.suits(shore, creature) { creature } else { none }
+  }
+
+  if shore.stretch_of(home.spot) is some(stretch)
+      and shore.wish_of(stretch) is some((wished, _))
+      and home.suits(shore, wished) {
     return wished
   }
 

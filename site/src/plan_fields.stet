@@ -54,7 +54,11 @@ view Preview(start: Board, planned: Board?) {
   <div class="card preview">
     <div class.unseen={planned is none}>
       <Goals habitats={habitat.survey(@shown)} shore={@shown.design} pressed={edit @pressed}/>
-      <ShorePicture board={@shown} hour={@hour} only={goals.pressed_creature(@shown.design, @pressed)}/>
+      <ShorePicture
+        board={@shown}
+        hour={@hour}
+        only={goals.pressed_creature(@shown.design, @pressed)}
+      />
       <div class="clock"><TideClock tides={@shown.design.tides} hour={edit @hour}/></div>
     </div>
     if planned is none {
@@ -118,7 +122,9 @@ view CreatureList(edit draft: Draft<Plan>) {
     }
 
     for id in @ids {
-      if not @need_ids.has(id) { @draft.needs.push(Draft.of(Need { creature_id: id, dry_hours: 0 })) }
+      if not @need_ids.has(id) {
+        @draft.needs.push(Draft.of(Need { creature_id: id, dry_hours: 0 }))
+      }
     }
   }
 
@@ -140,7 +146,12 @@ view CreatureList(edit draft: Draft<Plan>) {
       <div class="creature">
         <CreatureFields creature={edit @draft.creatures[i]}>
           if @need_ids.find_where(id => id == creature.id.value()) is some(row) {
-            <Field label="Dry hours it needs" type="number" value={edit @draft.needs[row].dry_hours} required/>
+            <Field
+              label="Dry hours it needs"
+              type="number"
+              value={edit @draft.needs[row].dry_hours}
+              required
+            />
           }
         </CreatureFields>
         <button

@@ -54,8 +54,15 @@ view WishFields(edit draft: Draft<Plan>, stretch: Int) {
       </select>
     </label>
     if @creature_id is not none {
-      <Field label="Homes in {@letter}" type="number" value={edit @draft.wishes[stretch].homes} required/>
-      <output class.danger={@most is some(most) and (@draft.wishes[stretch].homes.value() else 0) > most}>
+      <Field
+        label="Homes in {@letter}"
+        type="number"
+        value={edit @draft.wishes[stretch].homes}
+        required
+      />
+      <output
+        class.danger={@most is some(most) and (@draft.wishes[stretch].homes.value() else 0) > most}
+      >
         if @most is some(most) { "At most {most}" }
       </output>
     }

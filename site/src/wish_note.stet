@@ -14,7 +14,9 @@ pub view WishNote(habitats: [Habitat], shore: Design, stretch: Int, label: Str =
       <span>"{label}: {words.homes(wish.wanted)} for {wish.creature.name} "</span>
       <span class="badge" class.success={wish.is_granted()}>
         "{wish.found}/{wish.wanted}"
-        if wish.is_granted() { <Icon name={icons.check}/><span class="sr-only">" granted"</span> }
+        if wish.is_granted() {
+          <Icon name={icons.check}/><span class="sr-only">" granted"</span>
+        }
       </span>
     </p>
   }
