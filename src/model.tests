@@ -25,6 +25,8 @@ pub table Layout | stretch_count: StretchCount | rocks_each: Supply {
   one_rock_each  | 2                           | 1
   one_stretch    | 1                           | 5
   four_stretches | 4                           | 5
+  wishful        | 2                           | 5  // A wishes for a crab, and B for a limpet, which needs 7 dry hours.
+  greedy         | 2                           | 5  // The same, but A wishes for five crabs on its four spots.
 }
 
 pub type Action =
@@ -45,13 +47,15 @@ pub type Action =
 
 pub data Step { person: Person, action: Action }
 
+pub data Line { person: Person, move: Move, granted: List<Int>, spoiled: List<Int> }
+
 // What someone on the shore sees of it. `stretches` has an item for each Person.
 pub data Sight {
   players: List<Person> = [:ann, :bo],
   stretches: List<Int?> = [none, some(0), some(1), none],
   piles: List<Int> = List.filled(8, 0),
   is_paused: Bool = false,
-  diary: List<(Person, Move)> = [],
+  diary: List<Line> = [],
 }
 
 pub type Outcome = done | refused | saw(Sight)
@@ -91,7 +95,7 @@ pub fn Model.apply(edit self, step: Step) -> Outcome {
       @is_code_known = false
     }
     :renew_code if is_keeper => @is_code_known = false
-    :redesign(from, to) if is_keeper and from == @layout => @redesign(to)
+    :redesign(from, to) if is_keeper and from == @layout and to != :greedy => @redesign(to)
     :delete if is_keeper => @is_deleted = true
     else => return :refused
   }
@@ -137,10 +141,38 @@ fn Model.move_rock(edit self, person: Person, move: Move) -> Outcome {
     return :refused
   }
 
+  (had, has) = (@granted_by(@sight.piles), @granted_by(piles))
+  granted = has.filter(stretch => not had.has(stretch))
+  spoiled = had.filter(stretch => not has.has(stretch))
   @sight.piles = piles
-  @sight.diary.insert(0, (person, move))
+  @sight.diary.insert(0, Line { person, move, granted, spoiled })
   @sight.diary.truncate(20)
   :done
+}
+
+fn Model.granted_by(self, piles: [Int]) -> List<Int> {
+  if @layout != :wishful { return [] }
+  spells = List.filled_by(8, spot => dry_spell(piles, spot))
+  var granted = List<Int>()
+  if spells[..4].any(hours => hours <= 6) { granted.push(0) }
+  if spells[4..].any(hours => 7 <= hours <= 9) { granted.push(1) }
+  granted
+}
+
+// Runs the little cove's tide for three days. Its pools sink a quarter of a rock an hour.
+fn dry_spell(piles: [Int], spot: Int) -> Int {
+  cove = little_cove()
+  heights = List.filled_by(spot + 1, i => cove.ground[i] + piles[i])
+  rim = heights.max() else panic("that has the spot itself")
+  var quarters = 0, run = 0, longest = 0
+  for hour in 0..72 {
+    tide = cove.tides[hour % 24]
+    quarters = if tide > rim { 4 * tide } else { min(quarters - 1, 4 * rim) }
+    run = if quarters > 4 * heights[spot] { 0 } else { run + 1 }
+    if hour >= 48 { longest = max(longest, run) }
+  }
+
+  min(longest, 24)
 }
 
 fn Model.redesign(edit self, layout: Layout) {
@@ -207,11 +239,19 @@ fn RealShore.send(self, client: TestClient, action: Action) -> Outcome {
 }
 
 fn Layout.plan(self) -> Plan {
-  Plan("Little Cove", Design {
+  var plan = Plan("Little Cove", Design {
     ..little_cove(),
     stretch_count: @stretch_count,
     rocks_each: @rocks_each,
   })
+
+  if self is :wishful | :greedy {
+    plan.needs[2].dry_hours = 7
+    (plan.wishes[0].creature_id, plan.wishes[1].creature_id) = (1, 2)
+    if self is :greedy { plan.wishes[0].homes = 5 }
+  }
+
+  plan
 }
 
 fn sight_of(shown: ShoreView) -> Sight {
@@ -222,7 +262,12 @@ fn sight_of(shown: ShoreView) -> Sight {
     ),
     piles: List.filled_by(8, spot => Int(shown.board.rocks.count(rock => rock == spot))),
     is_paused: shown.is_paused,
-    diary: shown.diary.map(entry => (named(entry.player), entry.move)),
+    diary: shown.diary.map(entry => Line {
+      person: named(entry.player),
+      move: entry.move,
+      granted: entry.granted,
+      spoiled: entry.spoiled,
+    }),
   }
 }
 
@@ -243,7 +288,7 @@ pub fn Model.random_step(self, edit rng: random.Rng) -> Step {
     12 => Step { person: boss, action: :start_over }
     13 => Step { person: boss, action: :free_stretch(Person.all[rng.below(4)]) }
     14 => Step { person: boss, action: :remove(Person.all[rng.below(4)]) }
-    15 => Step { person: boss, action: :redesign(@layout, Layout.all[rng.below(4)]) }
+    15 => Step { person: boss, action: :redesign(@layout, Layout.all[rng.below(Layout.all.size)]) }
     16 => Step { person: boss, action: :renew_code }
     else => {
       move = Move { from: @random_place(person, edit rng), to: @random_place(person, edit rng) }
@@ -286,6 +331,34 @@ test "the server accepts and saves just what the model does, even across a crash
     for person in [Person.ann, :bo, :cy, :kim, :kim] {
       ending = Step { person, action: :delete }
       expect (ending, real.apply(ending)) == (ending, model.apply(ending))
+    }
+  })
+}
+
+test "the diary has the wishes that the model does, as the keeper sets and drops them" (
+  seed: sim.Seed,
+) {
+  set_time_limit(2m)
+  play(() => {
+    var rng = random.new(seed), model = Model {}
+    real = real_shore()
+    for turn in 0..40 {
+      step = if turn % 8 == 0 {
+        layouts = [Layout.wishful, :wishful, :usual, :greedy]
+        Step { person: :kim, action: :redesign(model.layout, layouts[rng.below(4)]) }
+      } else {
+        person = [Person.ann, :bo][rng.below(2)]
+        move = Move {
+          from: model.random_place(person, edit rng),
+          to: model.random_place(person, edit rng),
+        }
+
+        Step { person, action: :move_rock(move) }
+      }
+
+      look = Step { person: :ann, action: :look }
+      expect (step, real.apply(step), real.apply(look))
+        == (step, model.apply(step), model.apply(look))
     }
   })
 }

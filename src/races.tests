@@ -25,6 +25,10 @@ const clashes: List<List<(Person, Action)>> = [
     (:kim, :redesign(:usual, :one_stretch)),
     (:ann, :move_rock(put_on(2))),
   ],
+  [
+    (:kim, :redesign(:usual, :wishful)), (:ann, :move_rock(put_on(1))),
+    (:ann, :redesign(:usual, :wishful)),
+  ],
   [(:kim, :renew_code), (:bo, :leave), (:bo, :join), (:cy, :join)],
   [(:kim, :set_keeper_disabled(true)), (:cy, :join), (:bo, :leave), (:bo, :join)],
   [(:kim, :delete), (:kim, :remove(:bo)), (:ann, :move_rock(put_on(2))), (:cy, :join)],

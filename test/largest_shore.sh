@@ -9,7 +9,7 @@ server=$!
 trap 'kill "$server"; wait "$server"; rm -rf "$DATA"' EXIT
 
 python3 - <<'END'
-import json, os, time, urllib.request, uuid
+import json, os, time, urllib.error, urllib.request, uuid
 
 site = f"http://127.0.0.1:{os.environ['PORT']}"
 
@@ -36,7 +36,17 @@ shore = call("keeping/create", plan={
     "name": "Great Flats", "ground": "0 " * 48, "tides": "12" + " 0" * 23, "weather": "misty",
     "creatures": [{"id": i, "name": f"Blenny {i}", **fish} for i in range(10)],
     "stretch_count": 8, "rocks_each": 20,
+    "needs": [{"creature_id": i, "dry_hours": 0} for i in range(10)],
+    "wishes": [{"stretch": i, "creature_id": i, "homes": 1} for i in range(8)],
 })
+
+# The first spot has no wall before it, so only A can't have a blenny on all six.
+was = call("keeping/plan_of", id=shore)
+try:
+    call("keeping/create", plan={**was, "wishes": [{**wish, "homes": 6} for wish in was["wishes"]]})
+    assert False, "an impossible wish was saved"
+except urllib.error.HTTPError as refusal:
+    assert json.load(refusal)["message"] == "Stretch A's wish can't be granted. The most homes that it can get is 5."
 
 # All 40 children have the same name, which is as long as it can be.
 call("supervising/renew_code", id=shore)
@@ -61,5 +71,6 @@ assert len(call("shores/one", id=shore)["board"]["rocks"]) == 160
 # A server that's held up for a moment leaves the drawing to the browser, so this may ask again.
 screen = urllib.request.Request(f"{site}/shores/{shore}", headers={"Accept": "text/html"})
 homes = "Spots 6, 12, 18, 24, 30, 36, 42, 48"
-assert any(homes in browser.open(screen).read().decode() for _ in range(3))
+pages = (browser.open(screen).read().decode() for _ in range(3))
+assert any(homes in page and "Wishes granted: 8 of 8" in page for page in pages)
 END
