@@ -179,3 +179,25 @@ test "the most follows the typing on the largest shore" {
     expect mosts(tab) == "5 6 6 6 6 6 6 3"
   })
 }
+
+test "a creature that's kept against another tab's removal keeps its need" {
+  play(() => {
+    bay = bay_with([])
+    address = "/shores/{bay.id}/change"
+    (desk, laptop) = (bay.kim.open_tab(address), bay.kim.open_tab(address))
+    desk.type(css("{creature_name(3)} input"), "Barnacle")
+    laptop.click("Remove Mussel")
+    laptop.click("Save shore")
+    wait(2s)
+    desk.click("Save shore")
+
+    // It asks about the creature, and about its need.
+    for _ in 0..2 {
+      desk.click(css(".form-error:last-child button", text: "Keep mine"))
+    }
+
+    expect saving_errors(desk) == []
+    saved = bay.now().board.design
+    expect saved.creatures.map(it => "{it.name} {saved.need_of(it)}").has("Barnacle 4")
+  })
+}

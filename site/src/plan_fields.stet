@@ -3,7 +3,9 @@ import editing { Draft }
 import icons { Icon }
 import unicode
 import ../../share/board { Board }
-import ../../share/design { Creature, CreatureId, CreatureName, Look, Need, Weather, max_creatures }
+import ../../share/design {
+  Creature, CreatureId, CreatureName, DryHours, Look, Need, Weather, max_creatures,
+}
 import ../../share/habitat
 import ../../share/plan { Plan, read_ground, read_tides, write_levels }
 import ../../share/water { Height }
@@ -112,6 +114,16 @@ fn unused_name(names: [Text]) -> CreatureName {
 view CreatureList(edit draft: Draft<Plan>) {
   live ids = @draft.creatures.filter_map(creature => creature.id.value())
   live need_ids = @draft.needs.filter_map(need => need.creature_id.value())
+  live needs = @draft.needs.filter_map(need => need.value())
+
+  // If another tab removes a creature that's being edited here, that stays but its need goes.
+  var last_hours = Map<CreatureId, DryHours>()
+
+  task remember_needs {
+    restart on @needs
+
+    for need in @needs { @last_hours[need.creature_id] = need.dry_hours }
+  }
 
   // Creatures also come and go by another tab's save, and by a draft from before there were needs.
   task give_each_a_need {
@@ -123,7 +135,7 @@ view CreatureList(edit draft: Draft<Plan>) {
 
     for id in @ids {
       if not @need_ids.has(id) {
-        @draft.needs.push(Draft.of(Need { creature_id: id, dry_hours: 0 }))
+        @draft.needs.push(Draft.of(Need { creature_id: id, dry_hours: @last_hours.get(id) else 0 }))
       }
     }
   }
