@@ -1,41 +1,47 @@
 # Keepers of the Tide Pools
 
-A shore-building game for a class or a family. A keeper types or draws a shore, a day of tides and its creatures, and hands out a code. Each child takes a stretch and moves a few rocks to trap the falling tide. Everyone sees the water at any hour, who lives where, and whose wall changed whose pools. They win together, once every creature has the homes that it wants.
+A shore-building game for a class or a family. A keeper types or draws a shore, a day of tides and its creatures, and hands out a code. Each child takes a stretch and moves a few rocks to trap the falling tide. Everyone sees the water at any hour, who lives where, and whose wall changed whose pools. They win together, once every creature has the homes that it wants and every wish is granted.
+
+A creature can need some dry hours as well as bear only so many, so each has its own zone of the shore. The keeper can give each stretch a wish, for some homes there for one creature. A wish that no placing of rocks could grant is refused. But each wish is judged alone, and the homes that creatures want aren't judged at all, so **a shore may still be impossible to win.**
 
     ADMIN_USERNAME=admin ADMIN_PASSWORD=… stet run --watch    # then open http://127.0.0.1:8081
     stet prove
     stet test --scripts
 
-Sign in as the admin and press **Make a shore**, which offers three ready-made ones, or make someone else a keeper under **People**. Children create their own accounts, with no email. With no settings the server still starts, but has only the practice shore. The tests and `--watch` need Node 22.15 or later, and some tests need Chromium or Python.
+Sign in as the admin and press **Make a shore**, which offers four ready-made ones, or make someone else a keeper under **People**. Children create their own accounts, with no email. With no settings the server still starts, but has only the practice shore. The tests and `--watch` need Node 22.15 or later, and some tests need Chromium or Python.
 
-Children who share a name on a shore are numbered there, as in "Sam (2)". Names are compared without their case or the spaces at their ends. Letters that only look alike count as different, so "Sam" with a Cyrillic "а" gets no number.
+Children who share a name on a shore are numbered there, as in "Sam (2)". Names are compared without their case or the spaces at their ends. Letters that only look alike count as different, so "Sam" with a Cyrillic "а" gets no number. Differences that can't be seen count too, such as a zero-width character, or two spaces in "Mary Jo". An accented letter is the same whether it's typed as one character or two.
 
 NOTES.md has the rules and the open questions. share/ has the game, which both sides run, so start at share/water.stet. src/ is the server, whose rules are in state.stet and access.stet. site/ is the page.
 
 ## How sure we are
 
-**Proved for every shore, tide and hour** (share/water.stet, habitat.stet, board.stet and diary.stet):
+**Proved for every shore, tide and hour** (share/water.stet, habitat.stet, board.stet, diary.stet, wishes.stet, most_homes.stet and placings.stet):
 - Where all the ground on the way is lower than the tide, the water is at the tide's level. Anywhere else it never rises, and behind a wall that no tide tops it's always dry.
 - A pool is level, and is no higher than either of its rims.
 - A wall traps water. When the sea leaves, a pool is full to the top of the highest wall on its seaward side, and each hour after that it sinks by just the weather's rate, until it's dry.
-- A creature lives on every spot that's never dry for longer than it can bear, and on no other. That holds for a spot's residents and for a creature's list of homes.
-- The score, each stretch's count of homes, and the gains in the diary count just those homes.
+- A creature lives on every spot that's never dry for longer than it can bear, but is dry for as long as it needs at some time of day, and on no other. That holds for a spot's residents and for a creature's list of homes.
+- The count of happy creatures, each stretch's count of homes, each wish's progress and the gains in the diary count just those homes.
+- A wish is granted exactly when its creature has enough of those homes within its stretch. The shore thrives exactly when every creature is happy and every wish is granted. A move's diary entry lists just the wishes that it granted, and those that it spoiled.
+- A wish's most is exact. No allowed placing of everyone's rocks gives more, and some placing gives that many.
 - A move shifts one rock as asked. It's allowed exactly when it takes a rock that's there to another place in the same stretch, or its bucket, that has room.
 - A changed shore keeps its rocks, unless the ground or the number of stretches differs, or a stretch would have too many out.
 
-These proofs stop at the values that the page is given. How it draws them is only tested, and so are the rate of each kind of weather and how spots are grouped into hollows. Which spots make up a stretch is tested for every size of shore.
+These proofs stop at the values that the page is given. How it draws them is only tested, and so are the rate of each kind of weather and how spots are grouped into hollows. They take a shore's needs and wishes as given, so it's only tested that those are the ones in the keeper's form, that each is found for the right creature or stretch, and that a wish follows a renamed creature and goes with a removed creature or stretch. Which spots make up a stretch is tested for every size of shore.
 
 **Proved for every change that the server can make** (src/state.stet), trusting Stet's store. Each is checked as a change is saved too, and no change skips the proofs.
 - A player changes only the piles in their own stretch, and none while the shore is paused. The one exception is that the keeper can put every rock back.
-- Only a keeper or an admin makes a shore, and only its own keeper changes its set-up or its code, pauses it or deletes it.
+- Only a keeper or an admin makes a shore, and only its own keeper changes its set-up or its code, pauses it or deletes it. Its set-up includes its needs and wishes.
+- Every saved wish can be granted by some allowed placing of rocks. A release won't start on saved shores that break this.
 - A new shore has no players, rocks or diary.
 - Nobody puts someone else on a shore or one of its stretches, and only the keeper takes someone else off. Nobody sets someone else's name.
 - Only a shore's players and its keeper tend its stretches. It has at most 40 players, nobody is on it twice, and no two people on it go by the same name. A release won't start on saved shores that break these four.
 - A shore has a name for everyone on it, and for nobody else, and they keep it for as long as they're on it. Giving an older release's shores their names is only tested, and so is which number a child gets.
 - Each move adds one entry to the diary, with its player's name on that shore, its time and the move that was made, and keeps the latest 19 others as they were. The only other change to a diary is that it's emptied when the keeper puts every rock back.
 
-**Proved of the server's replies** (src/accepting.stet, lasting.stet, privacy.stet, reset.stet and shores.stet), trusting the sign-in to say who is calling:
+**Proved of the server's replies** (src/accepting.stet, keeping.stet, lasting.stet, privacy.stet, reset.stet and shores.stet), trusting the sign-in to say who is calling:
 - The server's own checks let through every allowed move on a shore that isn't paused, and let anyone on a shore who has no stretch take a free one. What's saved is what they asked for.
+- The check on a new or changed shore's wishes passes exactly when each can be granted. The words of its refusal are only tested, and so is refusing a creature that needs more dry hours than it can bear.
 - A call about a shore changes no other shore. It changes that one's rocks only if it's a move, puts every rock back, deletes the shore, or is a change whose keeper was warned. The server takes the page's word for that, and the warning is only tested.
 - The keeper can always remove a player, who is then off the shore and its stretches, and the shore gets the code that was just drawn. That codes are random is only tested.
 - The keeper, and nobody else, can always make a new code, even during a pause. That changes nothing else about the shore.
@@ -52,10 +58,11 @@ The proofs about every call or reply are for the exports in requests.stet's `Req
 
 **Only tested:**
 - That no route at all gives a player the code, or gives an outsider a shore's name, set-up, rocks or children, or that it exists. Nor does any but an admin's show whose username is whose. These tests play a scene in two worlds and compare every reply, and they find new exports by themselves. They leave out joining with the real code, and creating or signing in to the secret account. The compiler also limits which functions can open a saved shore.
-- That every other valid request is accepted and does what it should, which is compared with a plain model over 128 random games.
-- That people who act at once get what they would by taking turns. The gate makes over 2,000 runs, of seventeen kinds of clash.
+- That every other valid request is accepted and does what it should, which is compared with a plain model over 128 random games. As many again compare the diary's wishes with a model that runs the tide hour by hour.
+- That people who act at once get what they would by taking turns. The gate makes over 2,000 runs, of eighteen kinds of clash.
 - That each ready-made shore can be won.
-- That the last release's data opens and plays. src/old_data is a folder that it wrote.
+- That earlier releases' data opens and plays, and that their half-made shores come back. src/old_data and src/before_wishes have what they wrote.
+- That a change of needs or wishes keeps the diary.
 - Accounts, which names a person, a shore or a creature may have, roles, lost replies, restarts, a keeper's unsaved work, and all that the page shows.
 
 ## Stet's parts
