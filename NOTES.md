@@ -1,7 +1,7 @@
 # Notes
 
 ## Open questions
-There are none.
+- Should an old shore be copied if it has a name that can't be read, or two creatures with the same name? No new shore may have those, and a copy has no form to put them right in. So for now the copy is refused, saying why, until the shore's keeper has put the names right.
 
 ## Rules that always hold
 
@@ -24,10 +24,15 @@ There are none.
 - Every rock goes back only when the keeper asks for that, or saves a change that warned them of it.
 - The diary has a shore's latest 20 moves, under the names that their players went by, even if they've left. Nobody can rewrite it, and it's only emptied when the keeper puts every rock back.
 
+### Copies
+- A new copy plays just as its shore does: the same rocks give the same water, homes, wishes and score.
+- A copy and its shore are separate. Making the copy changes nothing on the shore, and playing on, changing or deleting either one never changes the other.
+- One press makes one copy at most, even if its reply is lost. A copy that's refused makes nothing.
+
 ### Who may see and do what
 - **A visitor** can create an account, sign in, and play on the practice shore, which saves nothing.
 - **A player** joins a shore with its code, takes a free stretch, moves rocks there, and can give it up or leave. They see all of the shores that they've joined, with the other players' names, and nothing of any other shore.
-- **A keeper** makes shores. Only a shore's own keeper sees or changes its code, changes the shore, its needs or its wishes, pauses it, puts all its rocks back, frees a stretch, removes a player or deletes it. They can tend a stretch too, on the same terms as a player.
+- **A keeper** makes shores, and can copy any that they keep or have joined. Only a shore's own keeper sees or changes its code, changes the shore, its needs or its wishes, pauses it, puts all its rocks back, frees a stretch, removes a player or deletes it. They can tend a stretch too, on the same terms as a player.
 - **An admin** is a keeper who also gives roles, disables accounts and replaces forgotten passwords. Only admins see whose username is whose. Being an admin opens nobody else's shore.
 - Nobody joins a shore by an old code, or while its keeper is disabled.
 - A password code changes nothing unless, when it's used, whoever made it is an admin and isn't disabled. Codes from before the app recorded their makers just run out.
@@ -49,9 +54,12 @@ There are none.
 - "Add a creature" offers "Starfish", or if the shore has one, the first of "Starfish 2", "Starfish 3" and so on that it doesn't have.
 - Rocks belong to the stretch, and stay when its player goes. Players change stretches freely, since a small family needs to: one who gives theirs up can take any that's free.
 - Changing a shore's ground or its number of stretches, or lowering the supply below what a stretch has out, puts every rock back and empties the diary. A player whose stretch is gone is left watching.
+- "Make a copy" makes the copy and opens it, with no form. Whoever pressed it keeps the copy, which has its own code and the shore's ground, tides, weather, stretches, rocks for each, creatures, needs and wishes as they're saved then. It has no players, rocks out or diary, and isn't paused.
+- A copy is making a shore, so a player isn't offered one and is refused one, even on a shore that they still keep.
+- A copy's name is its shore's with a number, as in "Mussel Bay (2)", which replaces any that the name ends with. It's the lowest from 2 that makes the name different from every shore that its maker keeps or has joined, compared as people's names are. To fit 40 characters the words are cut short, but never within an accented letter or an emoji. Spaces at the ends of the words are dropped.
 - A half-made shore stays on its keeper's device, for their account, until they save it or cancel.
 - A new account's name has to have a character that shows, and none that breaks a line or sets the direction of the text after it.
-- So do the names of a shore and its creatures, and no two of its creatures have the same name, compared as people's are. The form says which name is wrong. A saved shore that breaks this opens and plays, and has to be put right when its keeper next saves that form.
+- So do the names of a shore and its creatures, and no two of its creatures have the same name, compared as people's are. The form says which name is wrong. A saved shore that breaks this opens and plays, and has to be put right when its keeper next saves that form. Until then it can't be copied.
 - A child who joins a shore where someone already goes by their name gets the lowest number from 2 that makes it different, as in "Sam (2)". That's their name everywhere on that shore, until they leave or are removed. Their account and other shores aren't affected. Where the picture cuts a name short, it keeps the number.
 - On a shore that was saved before names were numbered, people are numbered in the order that they joined. Its old diary entries stay as they are.
 - Only the first finger draws a row or drags a rock.
