@@ -1,9 +1,9 @@
-// How a keeper makes a shore, and changes it.
+// How a keeper makes a shore, copies one, and changes it.
 import calls { Edit, Seen }
 import unicode
 import server/backend { After, Tx, User }
 import ../share/board { Board }
-import ../share/design { Design, max_creatures }
+import ../share/design { Creature, Design, ShoreName, max_creatures }
 import ../share/most_homes
 import ../share/plan { Plan }
 import ../share/samples { Sample }
@@ -30,12 +30,42 @@ data NewShore { plan: Plan, code: Text }
 NewShore is backend.Change {
   fn save(self, _user: User, edit db: State, edit tx: Tx) -> Text {
     access.check_may_make_shores(tx.role)
-    (id, board) = (tx.new_id(), Board { design: design_of(@plan) })
-    var made = Shore { keeper_id: tx.user_id, name: @plan.name, code: @code, board }
-    made.add_name(tx.user_id, name_of(db, tx.user_id))
-    db.add(id, made)
-    id
+    add_shore(edit db, edit tx, @plan.name, @code, design_of(@plan))
   }
+}
+
+// Returns the copy's id.
+export mutation make_copy(_: User, id: Text) -> After<NewCopy, Text> {
+  After(NewCopy { id, code: codes.random() })
+}
+
+pub data NewCopy { id: Text, code: Text }
+
+pub NewCopy is backend.Change {
+  fn save(self, _user: User, edit db: State, edit tx: Tx) -> Text {
+    access.check_may_make_shores(tx.role)
+    original = access.visible_shore(db, tx.user_id, @id)
+    check_can_copy(original)
+    listed = access.visible_shores(db, tx.user_id).map((_, saved) => saved.name)
+    add_shore(edit db, edit tx, names.for_copy(original.name, listed), @code, original.board.design)
+  }
+}
+
+// An old shore can have names that a new one may not.
+fn check_can_copy(original: Shore) {
+  check_names(original.name, original.board.design.creatures) catch _ {
+    fail calls.invalid(
+      "This shore can't be copied yet. It has a name that can't be read, or two creatures with the same name. Its keeper can put that right under Change the shore.",
+    )
+  }
+}
+
+fn add_shore(edit db: State, edit tx: Tx, name: ShoreName, code: Str, design: Design) -> Text {
+  id = tx.new_id()
+  var made = Shore { keeper_id: tx.user_id, name, code, board: Board { design } }
+  made.add_name(tx.user_id, name_of(db, tx.user_id))
+  db.add(id, made)
+  id
 }
 
 export query plan_of(user: User, db: State, id: Text) -> Plan {
@@ -72,7 +102,7 @@ export mutation change(
 fn design_of(plan: Plan) -> Design {
   planned =
     plan.design() else fail calls.invalid("A shore needs from 1 to {max_creatures} creatures.")
-  check_names(plan)
+  check_names(plan.name, plan.creatures)
   check_needs(plan, planned)
   check_wishes(plan, planned)
   planned
@@ -102,14 +132,14 @@ fn check_wishes(plan: Plan, planned: Design) {
   )
 }
 
-fn check_names(plan: Plan) {
-  names.check_readable(plan.name, "name")
-  keys = plan.creatures.map(creature => unicode.name_key(creature.name))
-  for row, creature in plan.creatures {
+fn check_names(shore_name: Str, creatures: [Creature]) {
+  names.check_readable(shore_name, "name")
+  keys = creatures.map(creature => unicode.name_key(creature.name))
+  for row, creature in creatures {
     field = "creatures[{row}].name"
     names.check_readable(creature.name, field)
     if keys[..row].find(keys[row]) is some(twin) {
-      fail calls.invalid("Another creature is called {plan.creatures[twin].name}.", field: field)
+      fail calls.invalid("Another creature is called {creatures[twin].name}.", field: field)
     }
   }
 }

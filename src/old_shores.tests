@@ -5,9 +5,11 @@
 // - The other has a line break in its name. sam2 joined it, then Kim, sam and Sam (2), and then
 //   sam1.
 // Sue, a second admin, has just made a password code for Ann.
+import calls { Edit, Seen }
 import test_tabs { css }
 import server/scenarios { anonymous, day, kill, move_clock, start }
 import ../share/board { put_on }
+import ../share/plan { Plan }
 import ./account { signed_in }
 import ./keeping { creature_name, shore_name, unreadable }
 import ./main
@@ -23,6 +25,7 @@ with scenarios
 
 const old_data = embed "old_data/"
 const code_for_ann = "5sqh-782f-jfmd-8f5i"
+const has_wrong_name = "This shore can't be copied yet. It has a name that can't be read, or two creatures with the same name. Its keeper can put that right under Change the shore."
 
 fn play_on_old_data(scene: fn()) {
   scenarios.run(main.main, autostart: false, () => {
@@ -69,6 +72,23 @@ test "an old shore's wrong name has to be put right when its form is next saved"
       desk.click("Save shore")
       expect desk.address() == "/shores/{id}" and desk.is_visible("Hermit")
     }
+  })
+}
+
+test "an old shore can't be copied until its wrong name is put right" {
+  name = each("Long Reef", "Limpet\nCove")
+  play_on_old_data(() => {
+    (kim, id) = (signed_in("kim"), id_of_shore(name))
+    before = kim.send(Server.shores.mine())
+    expect kim.send(Server.keeping.make_copy(id)) fails e and e.message == has_wrong_name
+    expect kim.send(Server.shores.mine()) == before
+
+    was = kim.send(Server.keeping.plan_of(id))
+    var plan = Plan { ..was, name: "Gull Bay" }
+    if name == "Long Reef" { plan.creatures[5].name = "Hermit" }
+    _ = kim.send(Server.keeping.change(id, Seen.of(false), Edit.of(was, plan)))
+    made = kim.send(Server.keeping.make_copy(id))
+    expect kim.send(Server.keeping.plan_of(made)) == Plan { ..plan, name: "Gull Bay (2)" }
   })
 }
 
