@@ -6,6 +6,7 @@
 import test_tabs { BrowserTab, css }
 import server/scenarios { day, move_clock, start }
 import ./account { signed_in }
+import ./copying { homes_shown, press_copy }
 import ./main
 import ./shores
 import ./zones { table_row }
@@ -52,6 +53,22 @@ test "an old Long Reef keeps its homes, its score and its diary" {
       "B gained 6 homes", "C gained 12 homes", "D gained 2 homes", "B gained 8 homes",
       "C gained 10 homes", "B lost 2 homes",
     ]
+  })
+}
+
+test "a copy of an old Long Reef starts bare, and gets the same homes from the same rocks" {
+  play_after_upgrade((tab, reef) => {
+    tab.visit(reef)
+    with_rocks = homes_shown(tab)
+    press_copy(tab)
+    expect tab.texts(css("h1")) == ["Long Reef (2)"]
+    expect homes_shown(tab) == [1, 1, 5, 5, 14, 14, 25, 25, 34]
+    expect tab.texts(css(".score")) == ["Happy creatures: 1 of 9"]
+    expect not tab.screen().lower_ascii().contains("wish")
+
+    tab.click("Tend B")
+    for _ in 0..3 { tab.click("Put a rock on spot 8") }
+    expect homes_shown(tab) == [6, 6, 13, 13, 19, 19, 25, 25, 34] and homes_shown(tab) == with_rocks
   })
 }
 

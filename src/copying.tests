@@ -1,14 +1,15 @@
 // Copying a shore for another team.
 import calls { Edit, Seen }
-import server/scenarios { TestClient }
+import test_tabs { BrowserTab, css }
+import server/scenarios { TestClient, becomes_true, kill, start, wait }
 import ../share/design { ShoreName }
 import ../share/plan { Plan }
 import ./account { signed_in }
-import ./keeping
+import ./keeping { creature_name }
 import ./main { play }
 import ./names { names_seen }
 import ./people { id_of, new_keeper }
-import ./playing { code_of }
+import ./playing { code_of, watcher }
 import ./privacy { new_child }
 import ./shores { ShoreView }
 import ./supervising
@@ -117,5 +118,123 @@ test "a keeper or an admin who isn't on a shore gets the reply of a shore that's
       expect real.status() == 404 and real.body == missing.body
       expect shore_names(outsider).is_empty()
     }
+  })
+}
+
+pub fn press_copy(tab: BrowserTab) {
+  tab.click("More")
+  tab.click("Make a copy")
+}
+
+// A goal reads as in "Shore crab 13/10".
+pub fn homes_shown(tab: BrowserTab) -> List<Int> {
+  tab.texts(css(".goals li")).filter_map(goal => goal.cut_last(' ').1?.cut('/').0.to_int())
+}
+
+fn id_shown(tab: BrowserTab) -> Text { tab.address().trim_prefix("/shores/") }
+
+test "one press opens a bare copy, which is then played apart from its shore" with test_tabs {
+  play(() => {
+    bay = bay_with([11, 11])
+    bay.ann.send(Server.playing.take_stretch(bay.id, 2))
+    bay.kim.send(Server.supervising.set_paused(bay.id, true))
+    (before, ann_before) = (bay.now(), bay.ann.send(Server.shores.mine()))
+    (desk, ann) = (bay.kim.open_tab("/shores/{bay.id}"), bay.ann.open_tab("/shores/{bay.id}"))
+    ann_screen = ann.screen()
+
+    press_copy(desk)
+    made = bay.kim.send(Server.shores.one(id_shown(desk)))
+    expect desk.texts(css("h1")) == ["Mussel Bay (2)"] and made.is_keeper
+    expect desk.texts(css(".join-code b")) == [code_of(bay.kim, made.id)]
+    expect made.code != before.code and desk.is_visible("Pause building")
+    expect made.players.is_empty() and made.board.rocks.is_empty() and made.diary.is_empty()
+    expect homes_shown(desk) == [3, 8, 13, 12, 9, 4]
+    expect desk.texts(css(".crew .wish")).filter_map(wish => wish.cut_last(' ').1).join(" ")
+      == "3/4 1/3 1/3 4/5 3/4 3/4"
+
+    wait(5s)
+    expect bay.now() == before and before.is_paused and before.diary.size == 2
+    expect bay.ann.send(Server.shores.mine()) == ann_before and ann.screen() == ann_screen
+
+    bob = watcher(bay.kim, made.id, "bob").open_tab("/shores/{made.id}")
+    bob.click("Tend C")
+    for _ in 0..3 { bob.click("Put a rock on spot 12") }
+    expect becomes_true(2s, () => homes_shown(desk) == [4, 11, 12, 5, 4, 5])
+    expect homes_shown(ann) == [4, 11, 15, 9, 6, 4] and bay.now() == before
+  })
+}
+
+test "a copy has the changes that were saved, and outlives its shore" with test_tabs {
+  play(() => {
+    bay = bay_with([])
+    desk = bay.kim.open_tab("/shores/{bay.id}/change")
+    desk.type(css("{creature_name(3)} input"), "Barnacle")
+    desk.click("Remove Blenny")
+    desk.click("Save shore")
+    press_copy(desk)
+    bay.kim.send(Server.supervising.delete(bay.id))
+    desk.reload()
+    expect homes_shown(desk) == [8, 13, 12, 9, 4]
+    expect desk.texts(css(".crew .wish")).size == 5
+    expect desk.count(css(".crew li:nth-child(2) .wish")) == 0
+    expect desk.texts(css(".crew li:nth-child(4) .wish")) == ["Wish: 5 homes for Barnacle 4/5"]
+
+    id = id_shown(desk)
+    second = Bay { ann: watcher(bay.kim, id, "bob"), kim: bay.kim, id }
+    for spot in [2, 16, 18, 19, 22, 29, 5, 5, 9, 9, 12, 12] { second.put_rock(spot - 1) }
+    wait(2s)
+    expect desk.texts(css(".thriving .score")) == ["The shore is thriving! Wishes granted: 5 of 5"]
+  })
+}
+
+test "the menu offers a copy to a keeper who has joined, and not to a player" with test_tabs {
+  play(() => {
+    bay = bay_with([])
+    (ann, lee) = (bay.ann.open_tab("/shores/{bay.id}"), colleague(bay).open_tab("/shores/{bay.id}"))
+    ann.click("More")
+    expect ann.is_visible("Leave this shore") and not ann.is_visible("Make a copy")
+    press_copy(lee)
+    expect lee.texts(css("h1")) == ["Mussel Bay (2)"] and lee.has_text(css("hgroup"), "Kept by lee")
+  })
+}
+
+test "a keeper whose request comes just too late is told that the shore is gone" with test_tabs {
+  play(() => {
+    bay = bay_with([])
+    lee = colleague(bay)
+    tab = lee.open_tab("/shores/{bay.id}")
+    tab.set_network(:late_request(1s))
+    press_copy(tab)
+    bay.kim.send(Server.supervising.delete(bay.id))
+    wait(5s)
+    expect tab.has_text(css("body"), "That shore is gone") and shore_names(lee).is_empty()
+  })
+}
+
+test "one press makes one copy and opens it, whatever the network does" with test_tabs {
+  play(() => {
+    bay = bay_with([])
+    desk = bay.kim.open_tab("/shores/{bay.id}")
+    desk.set_network(each(:lost_request(1), :lost_reply(1), :lost_reply(3), :repeat(5s)))
+    press_copy(desk)
+    wait(45s)
+    expect shore_names(bay.kim) == ["Mussel Bay (2)", "Mussel Bay"]
+    expect desk.texts(css("h1")) == ["Mussel Bay (2)"]
+  })
+}
+
+test "a lost reply makes no second copy, even across a crash" with test_tabs {
+  play(() => {
+    bay = bay_with([])
+    desk = bay.kim.open_tab("/shores/{bay.id}")
+    desk.set_network(:lost_reply(3))
+    press_copy(desk)
+    expect becomes_true(1s, () => shore_names(bay.kim).size == 2)
+    expect id_shown(desk) == bay.id
+    kill()
+    start([])
+    wait(45s)
+    expect shore_names(bay.kim) == ["Mussel Bay (2)", "Mussel Bay"]
+    expect desk.texts(css("h1")) == ["Mussel Bay (2)"]
   })
 }

@@ -3,11 +3,12 @@ import icons { Icon }
 import router
 import widgets/dialog
 import widgets/menus { MenuItem, MenuLink }
+import ../../src/keeping
 import ../../src/playing
 import ../../src/shores { ShoreView }
 import ../../src/supervising
 
-pub view ShoreMenu(shore: ShoreView) {
+pub view ShoreMenu(shore: ShoreView, may_copy: Bool) {
   <div class="row">
     if shore.code is some(code) { <p class="join-code">"Shore code " <b>{code}</b></p> }
     if shore.is_keeper {
@@ -22,6 +23,7 @@ pub view ShoreMenu(shore: ShoreView) {
           "Give up your stretch"
         </MenuItem>
       }
+      if may_copy { <MenuItem on.click={await make_copy(shore.id)}>"Make a copy"</MenuItem> }
       if shore.is_keeper {
         <MenuLink href="/shores/{shore.id}/change">"Change the shore"</MenuLink>
         <MenuItem on.click={await renew_code(shore.id)}>"Make a new code"</MenuItem>
@@ -32,6 +34,11 @@ pub view ShoreMenu(shore: ShoreView) {
       }
     </menus.Menu>
   </div>
+}
+
+fn make_copy(id: Text) {
+  copy_id = await Server.keeping.make_copy(id)
+  router.push("/shores/{copy_id}")
 }
 
 fn renew_code(id: Text) {

@@ -1,5 +1,6 @@
 // A shared shore, as its players and its keeper see it.
 import widgets/tabs
+import ../../src/account
 import ../../src/rocks
 import ../../src/shores { ShoreView }
 import ./crew { Crew, StretchPicker }
@@ -9,6 +10,7 @@ import ./layout { Shell }
 import ./shore_menu { ShoreMenu }
 
 view ShoreScreen(id: Text) at "/shores/{id}" in Shell {
+  live me = await Server.account.me()
   live shore = await Server.shores.one(id)
   live weather = @shore.board.design.weather
   live tenders = List.filled_by(
@@ -28,7 +30,7 @@ view ShoreScreen(id: Text) at "/shores/{id}" in Shell {
         <h1>{@shore.name}</h1>
         <p>"Kept by {@shore.keeper}. It's {@weather.name}, so {@weather.effect}."</p>
       </hgroup>
-      <ShoreMenu shore={@shore}/>
+      <ShoreMenu shore={@shore} may_copy={@me.may_make_shores}/>
     </header>
     if @shore.is_paused {
       <p class="alert warning" role="status">
