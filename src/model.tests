@@ -6,10 +6,10 @@ import server/scenarios { TestClient, kill, start }
 import ../share/board { Move, Place, little_cove }
 import ../share/design { Design, StretchCount, Supply }
 import ../share/plan { Plan }
-import ./account { joined, signed_in }
+import ./account { signed_in }
 import ./keeping
 import ./main { play }
-import ./people { id_of }
+import ./people { id_of, new_keeper }
 import ./playing { busy_cove, code_of }
 import ./rocks
 import ./shores { ShoreView }
@@ -17,7 +17,7 @@ import ./supervising
 
 with scenarios
 
-// They start as in `busy_cove`, and Cy hasn't joined yet.
+// They start as in `busy_cove`, and Cy hasn't joined yet. Cy has a keeper's role, as Kim does.
 pub type Person = kim | ann | bo | cy
 
 pub table Layout | stretch_count: StretchCount | rocks_each: Supply {
@@ -42,6 +42,7 @@ pub type Action =
   | remove(Person)
   | renew_code
   | redesign(from: Layout, to: Layout)
+  | make_copy
   | delete
   | set_keeper_disabled(Bool)  // An admin does this, whoever's step it is.
 
@@ -58,7 +59,10 @@ pub data Sight {
   diary: List<Line> = [],
 }
 
-pub type Outcome = done | refused | saw(Sight)
+// A new copy, as its maker finds it.
+pub data Copy { name: Text, keeper: Person, design: Design, sight: Sight }
+
+pub type Outcome = done | refused | saw(Sight) | copied(Copy)
 
 pub data Model {
   sight: Sight = Sight {},
@@ -66,6 +70,7 @@ pub data Model {
   is_code_known: Bool = true,
   is_deleted: Bool = false,
   is_keeper_disabled: Bool = false,
+  copy_makers: List<Person> = [],
 }
 
 pub fn Model.apply(edit self, step: Step) -> Outcome {
@@ -96,11 +101,22 @@ pub fn Model.apply(edit self, step: Step) -> Outcome {
     }
     :renew_code if is_keeper => @is_code_known = false
     :redesign(from, to) if is_keeper and from == @layout and to != :greedy => @redesign(to)
+    :make_copy if person is :kim | :cy => return @make_copy(person)
     :delete if is_keeper => @is_deleted = true
     else => return :refused
   }
 
   :done
+}
+
+fn Model.make_copy(edit self, person: Person) -> Outcome {
+  @copy_makers.push(person)
+  :copied(Copy {
+    name: "Little Cove ({@copy_makers.count(maker => maker == person) + 1})",
+    keeper: person,
+    design: @layout.plan().design() else panic("it has the little cove's creatures"),
+    sight: Sight { players: [], stretches: [none, none, none, none] },
+  })
 }
 
 fn Model.may_take(self, person: Person, stretch: Int) -> Bool {
@@ -201,7 +217,7 @@ pub fn real_shore() -> RealShore {
   RealShore {
     id: cove.id,
     code: code_of(cove.kim, cove.id),
-    clients: [copy cove.kim, copy cove.ann, copy cove.bo, joined("cy")],
+    clients: [copy cove.kim, copy cove.ann, copy cove.bo, new_keeper("cy")],
     user_ids: Person.all.map(person => id_of(person.name)),
     admin: signed_in("admin"),
   }
@@ -230,6 +246,11 @@ fn RealShore.send(self, client: TestClient, action: Action) -> Outcome {
     :renew_code => client.send(Server.supervising.renew_code(@id))
     :redesign(from, to) =>
       _ = client.send(Server.keeping.change(@id, Seen.of(true), Edit.of(from.plan(), to.plan())))
+    :make_copy => {
+      made = client.send(Server.shores.one(client.send(Server.keeping.make_copy(@id))))
+      (keeper, sight) = (named(made.keeper), sight_of(made))
+      return :copied(Copy { name: made.name, keeper, design: made.board.design, sight })
+    }
     :delete => client.send(Server.supervising.delete(@id))
     :set_keeper_disabled(is_disabled) =>
       @admin.send(Server.people.set_disabled(@user_ids[Int(Person.kim)], is_disabled))
@@ -279,7 +300,7 @@ fn named(name: Str) -> Person {
 pub fn Model.random_step(self, edit rng: random.Rng) -> Step {
   person = Person.all[rng.below(4)]
   boss = if rng.below(4) == 0 { person } else { Person.kim }
-  match rng.below(31) {
+  match rng.below(33) {
     0..=2 => Step { person, action: :join }
     3 => Step { person, action: :leave }
     4..=8 => Step { person, action: :take_stretch(rng.below(@layout.stretch_count + 1)) }
@@ -290,6 +311,7 @@ pub fn Model.random_step(self, edit rng: random.Rng) -> Step {
     14 => Step { person: boss, action: :remove(Person.all[rng.below(4)]) }
     15 => Step { person: boss, action: :redesign(@layout, Layout.all[rng.below(Layout.all.size)]) }
     16 => Step { person: boss, action: :renew_code }
+    17..=18 => Step { person, action: :make_copy }
     else => {
       move = Move { from: @random_place(person, edit rng), to: @random_place(person, edit rng) }
       Step { person, action: :move_rock(move) }

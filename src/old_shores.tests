@@ -11,6 +11,7 @@ import server/scenarios { anonymous, day, kill, move_clock, start }
 import ../share/board { put_on }
 import ../share/plan { Plan }
 import ./account { signed_in }
+import ./copying { press_copy }
 import ./keeping { creature_name, shore_name, unreadable }
 import ./main
 import ./names { names_seen }
@@ -75,12 +76,14 @@ test "an old shore's wrong name has to be put right when its form is next saved"
   })
 }
 
-test "an old shore can't be copied until its wrong name is put right" {
+test "an old shore can't be copied until its wrong name is put right" with test_tabs {
   name = each("Long Reef", "Limpet\nCove")
   play_on_old_data(() => {
     (kim, id) = (signed_in("kim"), id_of_shore(name))
     before = kim.send(Server.shores.mine())
-    expect kim.send(Server.keeping.make_copy(id)) fails e and e.message == has_wrong_name
+    desk = kim.open_tab("/shores/{id}")
+    press_copy(desk)
+    expect desk.has_text(css("body"), has_wrong_name) and desk.address() == "/shores/{id}"
     expect kim.send(Server.shores.mine()) == before
 
     was = kim.send(Server.keeping.plan_of(id))

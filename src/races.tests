@@ -34,6 +34,11 @@ const clashes: List<List<(Person, Action)>> = [
   [(:kim, :delete), (:kim, :remove(:bo)), (:ann, :move_rock(put_on(2))), (:cy, :join)],
   [(:ann, :move_rock(take_from(1))), (:ann, :move_rock(take_from(1))), (:ann, :give_up_stretch)],
   [(:bo, :leave), (:cy, :join), (:cy, :join), (:cy, :take_stretch(1)), (:cy, :leave)],
+  [
+    (:kim, :make_copy), (:kim, :make_copy), (:kim, :redesign(:usual, :wishful)),
+    (:ann, :move_rock(put_on(2))),
+  ],
+  [(:cy, :join), (:cy, :make_copy), (:kim, :make_copy), (:kim, :delete)],
 ]
 
 // Waits for one of the gaps, takes the step, and notes when that began and ended.

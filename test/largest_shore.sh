@@ -1,6 +1,6 @@
 #!/bin/sh
-# Has the built server save the largest shore there can be, fill it with children and rocks, and
-# draw its screen.
+# Has the built server save the largest shore there can be, fill it with children and rocks,
+# copy it, and draw its screen.
 DATA=$(mktemp -d) || exit
 PORT=$(python3 -c 'import socket; s = socket.socket(); s.bind(("127.0.0.1", 0)); print(s.getsockname()[1])')
 export DATA PORT
@@ -67,6 +67,14 @@ for stretch in range(8):
     call("playing/give_up_stretch", id=shore)
 
 assert len(call("shores/one", id=shore)["board"]["rocks"]) == 160
+
+full = call("shores/one", id=shore)
+for number in range(2, 102):
+    made = call("shores/one", id=call("keeping/make_copy", id=shore))
+    assert made["name"] == f"Great Flats ({number})"
+    assert made["board"] == {**full["board"], "rocks": []} and made["players"] == made["diary"] == []
+
+assert call("shores/one", id=shore) == full
 
 # A server that's held up for a moment leaves the drawing to the browser, so this may ask again.
 screen = urllib.request.Request(f"{site}/shores/{shore}", headers={"Accept": "text/html"})
