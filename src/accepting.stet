@@ -1,13 +1,16 @@
 // A server that refused everything would keep `State.rules`. These prove which calls it accepts,
 // and what they save. Nothing calls this code. The claims aren't on the mutations themselves, since
 // the proofs of the rules would then know only what those claims say.
+import unicode
 import server/backend { Tx, User }
 import ../share/board { Move }
 import ../share/diary
 import ./access
 import ./codes
+import ./keeping { NewCopy }
 import ./playing
 import ./rocks
+import ./roles { Role }
 import ./shore { Shore }
 import ./shores { ShoreView }
 import ./state { State }
@@ -83,6 +86,42 @@ pub fn renews_just_the_code(user: User, edit db: State, edit tx: Tx, renewal: Re
   }
 
   renewal.save(user, edit db, edit tx)
+}
+
+// Water, homes, wishes and the score are all worked out from a board, which is just a design and
+// its rocks. So a copy with the same design plays as its shore does.
+pub fn copies_just_the_design(user: User, edit db: State, edit tx: Tx, wanted: NewCopy) -> Text {
+  spec before = access.shore_for(old db, (old tx).user_id, wanted.id)
+  claim succeeds
+    == (tx.role >= Role.keeper.rank()
+      and before is some(original)
+      and not keeping.has_wrong_name(original))
+  claim if succeeds {
+    before is some(original)
+      and access.shore_for(db, tx.user_id, result) is some(made)
+      and identical(made.board.design, original.board.design)
+      and made.keeper_id == tx.user_id
+      and made.code == wanted.code
+      and made.board.rocks.is_empty()
+      and made.players.is_empty()
+      and made.stretches.is_empty()
+      and made.diary.is_empty()
+      and not made.is_paused
+  }
+
+  claim if succeeds {
+    access.shore_for(db, tx.user_id, result) is some(made)
+      and every _, listed in access.visible_shores(old db, tx.user_id) {
+        unicode.name_key(listed.name) != unicode.name_key(made.name)
+      }
+  }
+
+  // Nobody finds that the shore they were playing on has changed.
+  claim if succeeds {
+    result != wanted.id and identical(access.shore_for(db, tx.user_id, wanted.id), before)
+  }
+
+  wanted.save(user, edit db, edit tx)
 }
 
 pub fn shows_what_is_saved(user: User, db: State, id: Text) -> ShoreView {

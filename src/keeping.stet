@@ -46,18 +46,34 @@ pub NewCopy is backend.Change {
     access.check_may_make_shores(tx.role)
     original = access.visible_shore(db, tx.user_id, @id)
     check_can_copy(original)
-    listed = access.visible_shores(db, tx.user_id).map((_, saved) => saved.name)
-    add_shore(edit db, edit tx, names.for_copy(original.name, listed), @code, original.board.design)
+    name = name_for_copy(original, access.visible_shores(db, tx.user_id))
+    add_shore(edit db, edit tx, name, @code, original.board.design)
+  }
+}
+
+fn name_for_copy(original: Shore, listed: Map<Text, Shore>) -> ShoreName {
+  claim every _, saved in listed { unicode.name_key(saved.name) != unicode.name_key(result) }
+
+  names.for_copy(original.name, listed.values().map(saved => saved.name))
+}
+
+fn check_can_copy(original: Shore) {
+  if has_wrong_name(original) {
+    fail calls.invalid(
+      "This shore can't be copied yet. It has a name that can't be read, or two creatures with the same name. Its keeper can put that right under Change the shore."
+    )
+  }
+
+  // The proof of `State.invariants` can't take this for granted of a row that's already saved.
+  if most_homes.first_impossible(original.board.design) is not none {
+    panic("every saved wish can be granted")
   }
 }
 
 // An old shore can have names that a new one may not.
-fn check_can_copy(original: Shore) {
-  check_names(original.name, original.board.design.creatures) catch _ {
-    fail calls.invalid(
-      "This shore can't be copied yet. It has a name that can't be read, or two creatures with the same name. Its keeper can put that right under Change the shore.",
-    )
-  }
+pub fn has_wrong_name(saved: Shore) -> Bool {
+  check_names(saved.name, saved.board.design.creatures) catch _ { return true }
+  false
 }
 
 fn add_shore(edit db: State, edit tx: Tx, name: ShoreName, code: Str, design: Design) -> Text {

@@ -1,10 +1,16 @@
 // `State.rules` lets any of a keeper's calls put every rock back. This proves that only those that
 // are meant to do so can. Nothing calls this code.
 import server/backend { Tx, User }
-import ./requests { Request, saved_shore, serve }
+import ./requests { Answer, Request, saved_shore, serve }
 import ./state { State }
 
-pub fn walls_stay_up(user: User, edit db: State, edit tx: Tx, id: Text, request: Request) {
+pub fn walls_stay_up(
+  user: User,
+  edit db: State,
+  edit tx: Tx,
+  id: Text,
+  request: Request,
+) -> Answer {
   spec is_meant = match request {
     :move_rock(_) | :start_over | :delete => true
     :change_plan(is_warned, _) => is_warned.value
@@ -12,11 +18,21 @@ pub fn walls_stay_up(user: User, edit db: State, edit tx: Tx, id: Text, request:
   }
 
   claim if succeeds and not is_meant { has_same_rocks(old db, db, id) }
-  claim if succeeds { db.shores.differs_only_at((old db).shores, id) }
+  claim if succeeds and request is not :make_copy(_) {
+    db.shores.differs_only_at((old db).shores, id)
+  }
+
+  // Copying adds a shore, and changes none that was there.
+  claim if succeeds and request is :make_copy(_) {
+    result is :made(made_id)
+      and not (old db).shores.has(made_id)
+      and db.shores.differs_only_at((old db).shores, made_id)
+  }
 
   spec before = db
-  _ = serve(user, edit db, edit tx, id, request)
+  answer = serve(user, edit db, edit tx, id, request)
   prove if request is :change_plan(_, _) and not is_meant { has_same_rocks(before, db, id) }
+  answer
 }
 
 spec fn has_same_rocks(before: State, after: State, id: Str) -> Bool {

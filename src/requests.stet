@@ -14,11 +14,13 @@ import ./state { State }
 import ./supervising
 
 // The exports that take a shore's id, with their other arguments. Add a case for each new one.
-// `remove_player` and `renew_code` draw a random code first, so here they're given one.
+// `make_copy`, `remove_player` and `renew_code` draw a random code first, so here they're given
+// one.
 pub type Request =
   | look
   | read_plan
   | change_plan(is_warned: Seen<Bool>, edited: Edit<Plan>)
+  | make_copy(code: Text)
   | leave
   | take_stretch(Int)
   | give_up_stretch
@@ -30,7 +32,13 @@ pub type Request =
   | renew_code(new_code: Text)
   | delete
 
-pub type Answer = shore(ShoreView) | plan(Plan) | done | refused(CallError) | failed(error.Error)
+pub type Answer =
+  | shore(ShoreView)
+  | plan(Plan)
+  | made(id: Text)
+  | done
+  | refused(CallError)
+  | failed(error.Error)
 
 pub fn serve(user: User, edit db: State, edit tx: Tx, id: Text, request: Request) -> Answer {
   match request {
@@ -38,6 +46,7 @@ pub fn serve(user: User, edit db: State, edit tx: Tx, id: Text, request: Request
     :read_plan => return :plan(keeping.plan_of(user, db, id))
     :change_plan(is_warned, edited) =>
       return :plan(keeping.change(user, edit db, edit tx, id, is_warned, edited))
+    :make_copy(code) => return :made(keeping.NewCopy { id, code }.save(user, edit db, edit tx))
     :leave => playing.leave(user, edit db, edit tx, id)
     :take_stretch(stretch) => playing.take_stretch(user, edit db, edit tx, id, stretch)
     :give_up_stretch => playing.give_up_stretch(user, edit db, edit tx, id)

@@ -23,7 +23,9 @@ pub view ShoreMenu(shore: ShoreView, may_copy: Bool) {
           "Give up your stretch"
         </MenuItem>
       }
-      if may_copy { <MenuItem on.click={await make_copy(shore.id)}>"Make a copy"</MenuItem> }
+      if may_copy {
+        <MenuItem on.click={await make_copy(shore.id)}>"Make a copy"</MenuItem>
+      }
       if shore.is_keeper {
         <MenuLink href="/shores/{shore.id}/change">"Change the shore"</MenuLink>
         <MenuItem on.click={await renew_code(shore.id)}>"Make a new code"</MenuItem>
