@@ -14,6 +14,14 @@ Children who share a name on a shore are numbered there, as in "Sam (2)". Names 
 
 NOTES.md has the rules and the open questions. share/ has the game, which both sides run, so start at share/water.stet. src/ is the server, whose rules are in state.stet and access.stet. site/ is the page.
 
+## Setting up several teams
+A shore has eight builders at most, so a class of 30 needs four shores.
+1. Make one shore, and get it as you want it. Later changes to it won't reach its copies.
+2. Open its **⋯** menu and press **Make a copy**. You're then on "Mussel Bay (2)", say, which has its own code and no players or rocks. Press it again there for each further team.
+3. Give each team the code at the top of its own shore. **Shores** lists them all with their scores, and you can rename one under **Change the shore**.
+
+To borrow a colleague's shore, join it by its code and make a copy, which you keep. You stay on theirs until you leave it. Only keepers and admins can make copies.
+
 ## How sure we are
 
 **Proved for every shore, tide and hour** (share/water.stet, habitat.stet, board.stet, diary.stet, wishes.stet, most_homes.stet and placings.stet):
@@ -42,7 +50,9 @@ These proofs stop at the values that the page is given. How it draws them is onl
 **Proved of the server's replies** (src/accepting.stet, keeping.stet, lasting.stet, privacy.stet, reset.stet and shores.stet), trusting the sign-in to say who is calling:
 - The server's own checks let through every allowed move on a shore that isn't paused, and let anyone on a shore who has no stretch take a free one. What's saved is what they asked for.
 - The check on a new or changed shore's wishes passes exactly when each can be granted. The words of its refusal are only tested, and so is refusing a creature that needs more dry hours than it can bear.
-- A call about a shore changes no other shore. It changes that one's rocks only if it's a move, puts every rock back, deletes the shore, or is a change whose keeper was warned. The server takes the page's word for that, and the warning is only tested.
+- A keeper or an admin can copy any shore that they're on, unless the check on its names fails, and nobody else can. That check is only tested.
+- A copy has just its shore's saved set-up, from which the water, homes, wishes and score are worked out. Its maker keeps it. It has the code that was just drawn, and no players, rocks, diary or pause. Its name differs from those of the shores that were found for its maker's list. Finding them all is only tested, and so are the name's words and number.
+- A call about a shore changes no other shore, so a copy and its shore are separate. Copying adds one shore, and changes none that was there. A call changes its own shore's rocks only if it's a move, puts every rock back, deletes the shore, or is a change whose keeper was warned. The server takes the page's word for that, and the warning is only tested.
 - The keeper can always remove a player, who is then off the shore and its stretches, and the shore gets the code that was just drawn. That codes are random is only tested.
 - The keeper, and nobody else, can always make a new code, even during a pause. That changes nothing else about the shore.
 - A shore is sent with the set-up, rocks, diary, pause and people's names that are saved, and the caller's own stretch. The rest of its list of players is only tested.
@@ -52,16 +62,17 @@ These proofs stop at the values that the page is given. How it draws them is onl
 - No reply to anyone but its keeper depends on a shore's code. No reply about a shore depends on the name on a child's account, unless the child and the caller are both on it. Joining copies that name to the shore, and the diary keeps the names of those who've left.
 - Someone's list of shores has only those that they're on, each just as they'd see it by itself. That it has them all is only tested.
 
-The proofs about every call or reply are for the exports in requests.stet's `Request`, which are all those that take a shore's id. So they leave out joining and making a shore. Those about secrets cover refusals too, but they're about one reply, so they'd miss a change that copied a secret to where a later reply shows it. None of these proofs covers timing, or a call that panics.
+The proofs about every call or reply are for the exports in requests.stet's `Request`, which are all those that take a shore's id. So they cover copying, but leave out joining and making a shore from the form. Those about secrets cover refusals too, but they're about one reply, so they'd miss a change that copied a secret to where a later reply shows it. None of these proofs covers timing, or a call that panics.
 
 **Checked whenever a shore changes,** by its types: no stretch has more rocks out than its supply, no pile is over four high, and no stretch has two players. It's proved that an allowed move passes the first two.
 
 **Only tested:**
 - That no route at all gives a player the code, or gives an outsider a shore's name, set-up, rocks or children, or that it exists. Nor does any but an admin's show whose username is whose. These tests play a scene in two worlds and compare every reply, and they find new exports by themselves. They leave out joining with the real code, and creating or signing in to the secret account. The compiler also limits which functions can open a saved shore.
 - That every other valid request is accepted and does what it should, which is compared with a plain model over 128 random games. As many again compare the diary's wishes with a model that runs the tide hour by hour.
-- That people who act at once get what they would by taking turns. The gate makes over 2,000 runs, of eighteen kinds of clash.
+- That people who act at once get what they would by taking turns. The gate makes over 2,000 runs, of twenty kinds of clash.
 - That each ready-made shore can be won.
 - That earlier releases' data opens and plays, and that their half-made shores come back. src/old_data and src/before_wishes have what they wrote.
+- That one press of **Make a copy** makes one copy at most, with lost replies and across a crash.
 - That a change of needs or wishes keeps the diary.
 - Accounts, which names a person, a shore or a creature may have, roles, lost replies, restarts, a keeper's unsaved work, and all that the page shows.
 
