@@ -31,38 +31,52 @@ To borrow a colleague's shore, join it by its code and make a copy, which you ke
 - A creature lives on every spot that's never dry for longer than it can bear, but is dry for as long as it needs at some time of day, and on no other. That holds for a spot's residents and for a creature's list of homes.
 - The count of happy creatures, each stretch's count of homes, each wish's progress and the gains in the diary count just those homes.
 - A wish is granted exactly when its creature has enough of those homes within its stretch. The shore thrives exactly when every creature is happy and every wish is granted. A move's diary entry lists just the wishes that it granted, and those that it spoiled.
-- A wish's most is exact. No allowed placing of everyone's rocks gives more, and some placing gives that many.
+- The most homes that a wish could get is exact. No allowed placing of everyone's rocks gives more, and some placing gives that many.
 - A move shifts one rock as asked. It's allowed exactly when it takes a rock that's there to another place in the same stretch, or its bucket, that has room.
 - A changed shore keeps its rocks, unless the ground or the number of stretches differs, or a stretch would have too many out.
 
-These proofs stop at the values that the page is given. How it draws them is only tested, and so are the rate of each kind of weather and how spots are grouped into hollows. They take a shore's needs and wishes as given, so it's only tested that those are the ones in the keeper's form, that each is found for the right creature or stretch, and that a wish follows a renamed creature and goes with a removed creature or stretch. Which spots make up a stretch is tested for every size of shore.
+These proofs stop at the values that the page is given. How it draws them is only tested, and so are the rate of each kind of weather and how spots are grouped into hollows. They also take a shore's set-up as given. So it's only tested that its ground, tides, needs and wishes are the ones that the keeper typed, and that each need and wish goes with the right creature and stretch, even after a renaming or a removal. Which spots make up a stretch is tested for every size of shore.
 
 **Proved for every change that the server can make** (src/state.stet), trusting Stet's store. Each is checked as a change is saved too, and no change skips the proofs.
 - A player changes only the piles in their own stretch, and none while the shore is paused. The one exception is that the keeper can put every rock back.
 - Only a keeper or an admin makes a shore, and only its own keeper changes its set-up or its code, pauses it or deletes it. Its set-up includes its needs and wishes.
-- Every saved wish can be granted by some allowed placing of rocks. A release won't start on saved shores that break this.
+- Every saved wish, taken alone, can be granted by some allowed placing of rocks. A release won't start on saved shores that break this.
 - A new shore has no players, rocks or diary.
 - Nobody puts someone else on a shore or one of its stretches, and only the keeper takes someone else off. Nobody sets someone else's name.
 - Only a shore's players and its keeper tend its stretches. It has at most 40 players, nobody is on it twice, and no two people on it go by the same name. A release won't start on saved shores that break these four.
 - A shore has a name for everyone on it, and for nobody else, and they keep it for as long as they're on it. Giving an older release's shores their names is only tested, and so is which number a child gets.
-- Each move adds one entry to the diary, with its player's name on that shore, its time and the move that was made, and keeps the latest 19 others as they were. The only other change to a diary is that it's emptied when the keeper puts every rock back.
+- Each move adds one entry to the diary, with its player's name on that shore, its time and the move that was made, and keeps the latest 19 others as they were. The only other change to a diary is that its keeper empties it, leaving no rocks out. Which of the keeper's actions do that is only tested. Changing the ground does, and gives no warning if no rocks were out.
 
-**Proved of the server's replies** (src/accepting.stet, keeping.stet, lasting.stet, privacy.stet, reset.stet and shores.stet), trusting the sign-in to say who is calling:
-- The server's own checks let through every allowed move on a shore that isn't paused, and let anyone on a shore who has no stretch take a free one. What's saved is what they asked for.
+**Proved of each call that the server carries out** (src/accepting.stet, keeping.stet, lasting.stet, privacy.stet, reset.stet and shores.stet), trusting the sign-in to say who is calling.
+
+Playing and keeping:
+- Every allowed move is accepted, unless the shore is paused. Anyone on a shore who has no stretch can take a free one. What's saved is what they asked for.
 - The check on a new or changed shore's wishes passes exactly when each can be granted. The words of its refusal are only tested, and so is refusing a creature that needs more dry hours than it can bear.
-- A keeper or an admin can copy any shore that they're on, unless the check on its names fails, and nobody else can. That check is only tested.
-- A copy has just its shore's saved set-up, from which the water, homes, wishes and score are worked out. Its maker keeps it. It has the code that was just drawn, and no players, rocks, diary or pause. Its name differs from those of the shores that were found for its maker's list. Finding them all is only tested, and so are the name's words and number.
-- A call about a shore changes no other shore, so a copy and its shore are separate. Copying adds one shore, and changes none that was there. A call changes its own shore's rocks only if it's a move, puts every rock back, deletes the shore, or is a change whose keeper was warned. The server takes the page's word for that, and the warning is only tested.
-- The keeper can always remove a player, who is then off the shore and its stretches, and the shore gets the code that was just drawn. That codes are random is only tested.
-- The keeper, and nobody else, can always make a new code, even during a pause. That changes nothing else about the shore.
-- A shore is sent with the set-up, rocks, diary, pause and people's names that are saved, and the caller's own stretch. The rest of its list of players is only tested.
+- A shore's rocks change only when someone moves one, or the keeper puts them all back, deletes the shore or saves a change that warned them. The server takes the page's word for that warning, which is only tested.
+- The keeper can remove any player, who is then off the shore and its stretches, and the shore gets a new code.
+- The keeper, and nobody else, can make a new code, even during a pause. That changes nothing else about the shore.
+
+Copies:
+- Just the keepers and admins on a shore can copy it. They're refused only if the check on its names fails, as it can for an old shore. That check is only tested.
+- A copy has exactly its shore's saved set-up, so the same rocks give the same water, homes, wishes and score. Its maker keeps it. It has a new code, and no players, rocks, diary or pause.
+- A copy's name differs from that of each shore in its maker's list. Its words and number are only tested.
+- Copying adds one shore, and changes none that was there. Any other call about a shore changes only that one, so a copy and its shore are separate.
+
+Who gets in, and what they see:
 - Joining lets someone onto only the shore whose present code they gave, and not while its keeper is disabled. How codes are compared is only tested, and so is that a disabled keeper's code gets the reply of a wrong one.
 - The check on a password code passes exactly when its maker is an enabled admin, or none was recorded. It's only tested that every new code's maker is recorded, that failing the check saves nothing, and that the reply is a wrong code's.
-- Someone who isn't on a shore gets just the reply that they would if it didn't exist, whether they ask about that shore or another.
-- No reply to anyone but its keeper depends on a shore's code. No reply about a shore depends on the name on a child's account, unless the child and the caller are both on it. Joining copies that name to the shore, and the diary keeps the names of those who've left.
+- Someone on a shore is sent its saved set-up, rocks, diary and pause, their own stretch, and the right name for each person listed. Who is listed, and which stretches the others tend, is only tested.
 - Someone's list of shores has only those that they're on, each just as they'd see it by itself. That it has them all is only tested.
+- Someone who isn't on a shore gets just the reply that they would if it didn't exist, whether they ask about that shore or another.
+- No reply to anyone but its keeper depends on a shore's code.
+- No reply about a shore depends on the name on a child's account, unless the child and the caller are both on it. Joining copies that name to the shore, and the diary keeps the names of those who've left.
 
-The proofs about every call or reply are for the exports in requests.stet's `Request`, which are all those that take a shore's id. So they cover copying, but leave out joining and making a shore from the form. Those about secrets cover refusals too, but they're about one reply, so they'd miss a change that copied a secret to where a later reply shows it. None of these proofs covers timing, or a call that panics.
+These proofs have some gaps in common:
+- They don't show that a press on the page is carried out. After an outage, **Remove**, **Make a new code** or **Make a copy** can be taken for a repeat of an earlier press, and do nothing (see REVIEWS.md).
+- A "new code" is whichever one the server has just drawn. That it's random, and so differs from the old one, is only tested.
+- The rules about every call or reply cover the calls that take a shore's id, which are listed by hand in src/requests.stet. That includes copying, but not joining or making a shore from the form.
+- The rules about secrets cover refusals too, but look at one reply at a time. They'd miss a call that copied a secret to where a later reply shows it.
+- None covers how long a reply takes, or a call that panics.
 
 **Checked whenever a shore changes,** by its types: no stretch has more rocks out than its supply, no pile is over four high, and no stretch has two players. It's proved that an allowed move passes the first two.
 
