@@ -34,3 +34,48 @@ None of these is counted as a bug, and each was seen.
 - A visitor, a player who isn't on the shore and a removed colleague, and a password code whose maker was disabled and enabled again.
 - Two tabs changing one shore's creatures, needs and wishes. Half-made changes across a reload, a sign-out, a copy and the shore's deletion. Moves with lost replies, and double clicks.
 - The largest shore, a list of over 130 shores (1.4 s to show), and a phone's width.
+
+## 2027-01-08, a second look at the same code (30c95cb)
+
+This looked where the review above didn't: small screens, the People screen, signing up, a plain-http network and the data folder. It found two bugs, one of which loses the children's work. Both were seen in Chromium, against the built server. The bug above hasn't been fixed.
+
+### Bug: on a phone or a small tablet, Enter puts every rock back with no warning in sight
+**The input.** On Limpet Cove, Ann has three rocks on spot 4 and Bo has one on spot 10. The keeper opens Change the shore on a screen up to 768 pixels wide, changes "Rocks for each" from 3 to 2, and presses Enter in that field.
+
+**The right answer.** The keeper sees "Saving this puts everyone's rocks back in their buckets" before anything is saved. NOTES.md says that every rock goes back only when the keeper asks for that, or saves a change that warned them of it.
+
+**What the program did.** It saved at once, put back all four rocks and emptied the diary, which can't be undone. The warning was at the foot of the form, and had never been on the screen. Nothing said afterwards that the rocks had gone.
+
+| The screen | The field that was changed | How far below the screen's top the warning was | Enter |
+|-|-|-|-|
+| 390 × 844 | Stretches | 4,154 pixels | cleared the shore |
+| 390 × 1024 | Rocks for each | 4,048 pixels | cleared the shore |
+| 768 × 1024 | Rocks for each | 2,441 pixels | cleared the shore |
+| 768 × 1024 | Heights, from the sea to the cliff | 1,882 pixels | cleared the shore |
+
+At 769 and 1,280 pixels wide the warning stays in sight. These were emulated screens with an Enter key, and no real phone's keyboard was tried.
+
+### Small bug: a password code vanishes when someone else signs up
+**The input.** There are 25 accounts, which fill the first page of People. The admin presses "Replace a forgotten password" on the last row, and confirms. While the code is showing, a child signs up with a name that sorts earlier, such as Ben.
+
+**The right answer.** The code stays until the admin closes it. It's shown only once, and the old password has already stopped working.
+
+**What the program did.** Within three seconds the dialog closed by itself, with no notice, as that row moved to page 2. The code wasn't there either. The account's owner can't sign in until the admin makes another. A code for a row that stayed on its page stayed open.
+
+### For the owner to decide
+None of these is counted as a bug, and each was seen.
+- **A swipe to scroll can redraw the tides.** At a phone's width, an upward swipe that began on the tides' bars didn't scroll, and changed noon's tide from 2 to 12. Only the form's bars, numbers and picture show it.
+- **Fewer stretches unseats children without a warning.** With no rocks out, going from six stretches to one left five children watching, and the form said nothing of it.
+- **A half-made shore doesn't wait for ever,** though NOTES.md says that it stays until it's saved or canceled. With the browser's clock moved on, it was back after 150 days, and gone with no notice after 200. Stet erases a draft that isn't opened for six months.
+- **On plain http, two tabs share one half-made shore.** A second tab on the same ready-made shore took up the first's draft. Renaming and saving it there reset the first tab's form. On localhost each tab kept its own.
+- **A new username with a space at either end is refused** with "That isn't a valid name or email address", at the foot of the form. A child can't see what's wrong, and signing in ignores a space at the end.
+- **A child can take the admin's username** if the server is first started with no settings. They don't become an admin, but nor is one added, and only the log says so.
+- **An admin can open anyone's shore by a password code,** as README.md warns. One did so for a keeper, and read the shore's code. The keeper was just signed out.
+
+### What else was tried, and held
+- 28 random runs of up to 22 edits to the keeper's form, on plain http and on localhost, with reloads and Back. The creatures, needs and wishes on the screen matched a separate model at every step, and so did what was saved.
+- Huge, fractional and negative numbers in the form, a double click on a creature's bin, and a lost reply to a new shore's Save with a 45-second outage.
+- Thirty children joined five shores at once, and made 12,000 moves in 7 seconds. Three kills during play lost no move that had been answered.
+- A data file that was cut short or had one bit changed, and a second server on the same folder, were each refused with a reason. A folder reached through a link worked.
+- About sixty quick presses of + and − on a slow network. A pause, a freed stretch and Put every rock back in the middle of a drag.
+- Back after signing out, another child signing in over an ended session, nine tabs in one window, and sorting the lists of hollows and spots on a shore of 48.
