@@ -14,7 +14,7 @@ import ./shores { make_cove, make_reef }
 
 with scenarios
 
-const heights = "Heights, from the sea to the cliff"
+pub const heights = "Heights, from the sea to the cliff"
 const levels = "Levels for each hour, from midnight"
 const warning = "Saving this puts everyone's rocks back in their buckets."
 

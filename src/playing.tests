@@ -1,8 +1,11 @@
 import sim
 import test_tabs { css }
 import server/scenarios { TestClient, becomes_true }
-import ../share/board { put_on }
+import ../share/board { little_cove, put_on }
+import ../share/plan { Plan }
+import ../share/samples { Sample }
 import ./account { joined, signed_in }
+import ./keeping
 import ./main { play, race }
 import ./people { id_of, new_keeper }
 import ./rocks
@@ -13,9 +16,14 @@ with scenarios
 // Kim keeps the little cove. Ann tends stretch A, by the sea, and Bo tends B.
 pub data Cove { id: Text, kim: TestClient, ann: TestClient, bo: TestClient }
 
-pub fn busy_cove() -> Cove {
+pub fn busy_cove() -> Cove { busy_shore(Plan("Little Cove", little_cove())) }
+
+// The same people on Limpet Cove, where each stretch has eight spots and three rocks.
+pub fn limpet_cove() -> Cove { busy_shore(Plan("Limpet Cove", Sample.cove.design())) }
+
+fn busy_shore(plan: Plan) -> Cove {
   kim = new_keeper("kim")
-  id = make_cove(kim)
+  id = kim.send(Server.keeping.create(plan))
   (ann, bo) = (watcher(kim, id, "ann"), watcher(kim, id, "bo"))
   ann.send(Server.playing.take_stretch(id, 0))
   bo.send(Server.playing.take_stretch(id, 1))
