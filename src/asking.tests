@@ -1,7 +1,7 @@
 // A keeper is asked before a save that would put rocks back, or empty the diary.
 import test_tabs { BrowserTab, css }
 import server/scenarios { wait }
-import ../share/board { put_on, take_from }
+import ../share/board { Move, put_on, take_from }
 import ./keeping { heights }
 import ./main { play }
 import ./playing { Cove, limpet_cove }
@@ -72,5 +72,70 @@ test "a save that only empties the diary asks first too" {
     tab.click("Save shore")
     tab.click("Empty the diary")
     expect cove.now().board.design.ground[15] == 12 and cove.now().diary.is_empty()
+  })
+}
+
+table Change | field: Str       | typed: Str {
+  name       | "Shore name"     | "Gull Bay"
+  supply     | "Rocks for each" | "2"
+  stretches  | "Stretches"      | "4"
+  ground     | heights          | new_ground
+}
+
+type Work = untouched | only_diary | two_rocks | three_rocks
+
+fn do_work(cove: Cove, work: Work, is_anns: Bool) {
+  (child, spot) = if is_anns { (copy cove.ann, 3) } else { (copy cove.bo, 9) }
+  moves: List<Move> = match work {
+    :untouched => []
+    :only_diary => [put_on(spot), take_from(spot)]
+    :two_rocks => List.filled(2, put_on(spot))
+    :three_rocks => List.filled(3, put_on(spot))
+  }
+
+  for move in moves { child.send(Server.rocks.move(cove.id, move)) }
+}
+
+// Which of "rocks" and "diary" a change would lose, by NOTES.md.
+fn at_stake(change: Change, work: [Work]) -> List<Text> {
+  if change is :name or (change is :supply and not work.has(:three_rocks)) { return [] }
+  if work.has(:two_rocks) or work.has(:three_rocks) { return ["rocks", "diary"] }
+  if work.has(:only_diary) { ["diary"] } else { [] }
+}
+
+// Ann works before the keeper saves, and Bo while that save is on its way.
+test "a save loses just what the keeper agreed to, and asks only about what it would lose" {
+  set_time_limit(10m)
+  (change, early, late) = (each(Change.all), each(Work.all), each(Work.all))
+  play(() => {
+    cove = limpet_cove()
+    do_work(cove, early, true)
+    tab = open_form(cove)
+    tab.type(change.field, change.typed)
+    tab.set_network(:late_request(1s), optional: true)
+    tab.click("Save shore")
+    asked = question(tab).join(" ")
+    spoken_of = ["rocks", "diary"].filter(word => asked.contains(word)).map(word => Text(word))
+    expect spoken_of == at_stake(change, [early]) and asked.is_empty() == spoken_of.is_empty()
+
+    is_declined = not asked.is_empty() and each(true, false)
+    if not asked.is_empty() {
+      tab.click(
+        css(if is_declined { "dialog button:first-of-type" } else { "dialog button:last-of-type" })
+      )
+    }
+
+    do_work(cove, late, false)
+    before = cove.now()
+    wait(5s)
+    (now, lost) = (cove.now(), at_stake(change, [early, late]))
+    if is_declined or not lost.all(word => spoken_of.has(word)) {
+      expect now == before and tab.value(change.field) == change.typed
+      expect tab.count(css(".form-error"), showing: "That wasn't saved.") == Int(not is_declined)
+    } else {
+      expect (now.name, now.board.design) != (before.name, before.board.design)
+      expect now.board.rocks == if lost.has("rocks") { [] } else { before.board.rocks }
+      expect now.diary == if lost.has("diary") { [] } else { before.diary }
+    }
   })
 }

@@ -1,5 +1,5 @@
-// `State.rules` lets any of a keeper's calls put every rock back. This proves that only those that
-// are meant to do so can. Nothing calls this code.
+// `State.rules` lets any of a keeper's calls put every rock back, or empty the diary. This proves
+// that only those that are meant to do so can. Nothing calls this code.
 import server/backend { Tx, User }
 import ./requests { Answer, Request, saved_shore, serve }
 import ./state { State }
@@ -18,6 +18,7 @@ pub fn walls_stay_up(
   }
 
   claim if succeeds and not is_meant { has_same_rocks(old db, db, id) }
+  claim if succeeds and not is_meant { has_same_diary(old db, db, id) }
   claim if succeeds and request is not :make_copy(_) {
     db.shores.differs_only_at((old db).shores, id)
   }
@@ -39,4 +40,10 @@ spec fn has_same_rocks(before: State, after: State, id: Str) -> Bool {
   saved_shore(before, id) is some(was)
     and saved_shore(after, id) is some(now)
     and now.board.rocks == was.board.rocks
+}
+
+spec fn has_same_diary(before: State, after: State, id: Str) -> Bool {
+  saved_shore(before, id) is some(was)
+    and saved_shore(after, id) is some(now)
+    and now.diary == was.diary
 }

@@ -2,6 +2,9 @@
 // import that file here.
 import calls { CallError }
 import site
+import widgets/dialog
+import ../../src/keeping
+import ../../src/supervising
 import ./layout { Layout }
 import ./account_screen
 import ./home_screen
@@ -13,6 +16,13 @@ import ./shore_screen
 import ./welcome { Welcome }
 
 const config = site.Config {}
+
+// The server takes the page's word that the keeper has agreed to lose the children's work.
+claim before Server.keeping.change(_, is_warned, _) {
+  not is_warned.value or dialog.confirm returned true
+}
+claim before Server.supervising.start_over(_) { dialog.confirm returned true }
+claim before Server.supervising.delete(_) { dialog.confirm returned true }
 
 // This takes a screen's place if there's no such address, or if a query that the screen awaits is
 // refused.
