@@ -21,8 +21,8 @@
 - A shore has at most 40 players, besides its keeper. Those without a stretch watch.
 - No two people on a shore go by the same name, ignoring case and spaces at the ends. That includes its keeper.
 - No player moves a rock while the keeper has paused the shore.
-- Every rock goes back only when the keeper asks for that, or saves a change that warned them of it.
-- The diary has a shore's latest 20 moves, under the names that their players went by, even if they've left. Nobody can rewrite it, and it's only emptied when the keeper puts every rock back.
+- The rocks all go back, or a diary is emptied, only once the keeper has agreed to a question that said so.
+- The diary has a shore's latest 20 moves, under the names that their players went by, even if they've left. Nobody can rewrite it, and it's only emptied by its keeper, with every rock back in its bucket.
 
 ### Copies
 - A new copy plays just as its shore does: the same rocks give the same water, homes, wishes and score.
@@ -54,6 +54,7 @@
 - "Add a creature" offers "Starfish", or if the shore has one, the first of "Starfish 2", "Starfish 3" and so on that it doesn't have.
 - Rocks belong to the stretch, and stay when its player goes. Players change stretches freely, since a small family needs to: one who gives theirs up can take any that's free.
 - Changing a shore's ground or its number of stretches, or lowering the supply below what a stretch has out, puts every rock back and empties the diary. A player whose stretch is gone is left watching.
+- A save that would put rocks back, or empty a diary that has entries, asks first and says which. Declining saves nothing, and keeps what was typed. A save that loses neither asks nothing. If the children's moves mean that it would lose more than the question said, nothing is saved, and the keeper is told why.
 - "Make a copy" makes the copy and opens it, with no form. Whoever pressed it keeps the copy, which has its own code and the shore's ground, tides, weather, stretches, rocks for each, creatures, needs and wishes as they're saved then. It has no players, rocks out or diary, and isn't paused.
 - A copy is making a shore, so a player isn't offered one and is refused one, even on a shore that they still keep.
 - A copy's name is its shore's with a number, as in "Mussel Bay (2)", which replaces any that the name ends with. It's the lowest from 2 that makes the name different from every shore that its maker keeps or has joined, compared as people's names are. To fit 40 characters the words are cut short, but never within an accented letter or an emoji. Spaces at the ends of the words are dropped.

@@ -18,6 +18,9 @@ h1, h2, h3, p { overflow-wrap: anywhere }
 .own-name { max-width: 10rem; overflow: hidden; text-overflow: ellipsis }
 .shell > main.flow { padding-top: 1.25rem }
 
+/* The page scrolls to a new error, which mustn't end up behind a phone's nav. */
+.form-error { scroll-margin-bottom: 6rem }
+
 /* Each stretch has a color that white letters can be read on. */
 .stretch-0 { --stretch: #c8432b }
 .stretch-1 { --stretch: #7a4bc2 }

@@ -11,11 +11,17 @@ with scenarios, test_tabs
 
 const rocks_go = "Everyone's rocks go back in their buckets, and the diary is emptied."
 const diary_goes = "The diary is emptied, and its entries can't be brought back."
+const screens = [(390, 844), (768, 1024), (1280, 800)]
 const new_ground = "0 1 2 2 2 3 3 4 5 6 5 6 6 7 8 12"
 
 fn open_form(cove: Cove) -> BrowserTab { cove.kim.open_tab("/shores/{cove.id}/change") }
 
 fn question(tab: BrowserTab) -> List<Text> { tab.texts(css("dialog p")) }
+
+fn is_in_sight(tab: BrowserTab, target: Str, width: Int, height: Int) -> Bool {
+  box = tab.bounding_box(target)
+  0.0 <= box.x <= F64(width) - box.width and 0.0 <= box.y <= F64(height) - box.height
+}
 
 fn save(tab: BrowserTab, is_by_enter: Bool) {
   if is_by_enter { tab.press_in("Rocks for each", "enter") } else { tab.click("Save shore") }
@@ -23,7 +29,7 @@ fn save(tab: BrowserTab, is_by_enter: Bool) {
 
 test "a save that puts rocks back asks first, in sight, on any screen and however it's made" {
   set_time_limit(5m)
-  (width, height) = each((390, 844), (768, 1024), (1280, 800))
+  (width, height) = each(screens)
   is_by_enter = each(true, false)
   play(() => {
     cove = limpet_cove()
@@ -34,9 +40,7 @@ test "a save that puts rocks back asks first, in sight, on any screen and howeve
     tab.type("Rocks for each", "2")
     save(tab, is_by_enter)
     expect cove.now() == before and question(tab) == [rocks_go]
-    box = tab.bounding_box(css("dialog"))
-    expect box.x >= 0.0 and box.x + box.width <= F64(width)
-    expect box.y >= 0.0 and box.y + box.height <= F64(height)
+    expect is_in_sight(tab, css("dialog"), width, height)
 
     tab.click("Keep editing")
     wait(1s)
@@ -72,6 +76,64 @@ test "a save that only empties the diary asks first too" {
     tab.click("Save shore")
     tab.click("Empty the diary")
     expect cove.now().board.design.ground[15] == 12 and cove.now().diary.is_empty()
+  })
+}
+
+test "agreeing to lose the diary saves nothing if a rock is put out while the question is open" {
+  set_time_limit(5m)
+  (width, height) = each(screens)
+  play(() => {
+    cove = cove_with_just_a_diary()
+    tab = open_form(cove)
+    tab.resize(width, height)
+    tab.type(heights, new_ground)
+    save(tab, true)
+    cove.bo.send(Server.rocks.move(cove.id, put_on(9)))
+    before = cove.now()
+    wait(5s)
+    expect question(tab) == [diary_goes]
+    tab.click("Empty the diary")
+    expect cove.now() == before and is_in_sight(tab, css(".form-error"), width, height)
+    expect not tab.bounding_box(css(".form-error")).overlaps(tab.bounding_box(css("nav")))
+    expect tab.texts(css(".form-error"))
+      == ["That wasn't saved. Rocks have just moved, so it would now put them all back."]
+
+    wait(1s)
+    save(tab, true)
+    expect question(tab) == [rocks_go]
+  })
+}
+
+test "a save that loses nothing asks nothing" {
+  play(() => {
+    cove = limpet_cove()
+    tab = open_form(cove)
+    tab.type(heights, new_ground)
+    tab.click("Save shore")
+    expect cove.now().board.design.ground[15] == 12
+
+    for _ in 0..2 { cove.ann.send(Server.rocks.move(cove.id, put_on(3))) }
+    tab.visit("/shores/{cove.id}/change")
+    tab.type("Rocks for each", "2")
+    tab.type("Shore name", "Gull Bay")
+    tab.press("enter")
+    now = cove.now()
+    expect now.name == "Gull Bay" and now.board.design.rocks_each == 2
+    expect now.board.rocks == [3, 3] and now.diary.size == 2
+  })
+}
+
+test "a second Enter doesn't agree to the question, and Escape declines it" {
+  play(() => {
+    cove = cove_with_just_a_diary()
+    (before, tab) = (cove.now(), open_form(cove))
+    tab.type("Stretches", "4")
+    tab.press("enter")
+    wait(1s)
+    tab.press(each("enter", "escape"))
+    expect cove.now() == before and question(tab) == [] and tab.value("Stretches") == "4"
+    tab.reload()
+    expect tab.value("Stretches") == "4"
   })
 }
 

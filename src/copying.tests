@@ -1,5 +1,5 @@
 // Copying a shore for another team.
-import calls { Edit, Seen }
+import calls { Edit }
 import test_tabs { BrowserTab, css }
 import server/scenarios { TestClient, becomes_true, kill, start, wait }
 import ../share/design { ShoreName }
@@ -73,7 +73,7 @@ test "a keeper copies a colleague's shore, and can change the copy" {
     expect was == Plan { ..bay_plan(), name: "Mussel Bay (2)" }
     var plan = copy was
     plan.wishes[0].homes = 5
-    expect lee.send(Server.keeping.change(made.id, Seen.of(false), Edit.of(was, plan))) == plan
+    expect lee.send(Server.keeping.change(made.id, :no_loss, Edit.of(was, plan))) == plan
     expect lee.send(Server.shores.mine()).map(it => it.id) == [copy made.id, copy bay.id]
     expect bay.kim.send(Server.shores.mine()) == before and before.size == 2
     expect bay.kim.send(Server.shores.one(made.id)) fails e and e.kind is :not_found

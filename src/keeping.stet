@@ -1,9 +1,10 @@
 // How a keeper makes a shore, copies one, and changes it.
-import calls { Edit, Seen }
+import calls { Edit }
 import unicode
 import server/backend { After, Tx, User }
 import ../share/board { Board }
 import ../share/design { Creature, Design, ShoreName, max_creatures }
+import ../share/loss { Loss }
 import ../share/most_homes
 import ../share/plan { Plan }
 import ../share/samples { Sample }
@@ -89,29 +90,30 @@ export query plan_of(user: User, db: State, id: Text) -> Plan {
   Plan(saved.name, saved.board.design)
 }
 
-// `is_warned` is whether the keeper's screen said that this would put every rock back.
+// `agreed` is what the keeper was asked about, and has agreed to lose.
 export mutation change(
   _: User,
   edit db: State,
   edit tx: Tx,
   id: Text,
-  is_warned: Seen<Bool>,
+  agreed: Loss,
   edited: Edit<Plan>,
 ) -> Plan {
   var saved = access.kept_shore(db, tx.user_id, id)
   typed = edited.over(Plan(saved.name, saved.board.design))
   planned = design_of(typed)
-  if saved.board.redesigned(planned).rocks != saved.board.rocks {
-    is_warned.check_unchanged(
-      true,
-      message: "That wasn't saved. Rocks have just moved, so it would now put them all back.",
-    )
-  }
-
+  check_agreed(loss.of_change(saved.board, saved.diary, planned), agreed)
   saved.name = typed.name
   saved.redesign(planned)
   db.save(id, saved)
   Plan(typed.name, planned)
+}
+
+// The children may have played on since the keeper's page last heard.
+fn check_agreed(lost: Loss, agreed: Loss) {
+  if lost.is_within(agreed) { return }
+  harm = if lost is :diary { "empty the diary" } else { "put them all back" }
+  fail calls.invalid("That wasn't saved. Rocks have just moved, so it would now {harm}.")
 }
 
 // Every plan that's saved comes through here, which refuses what its types don't.

@@ -107,7 +107,7 @@ test "a half-made shore outlasts a look at another sample" with test_tabs {
 pub fn redesign(cove: Cove, shore: Design) {
   was = cove.kim.send(Server.keeping.plan_of(cove.id))
   _ = cove.kim.send(
-    Server.keeping.change(cove.id, Seen.of(true), Edit.of(was, Plan(was.name, shore)))
+    Server.keeping.change(cove.id, :rocks_and_diary, Edit.of(was, Plan(was.name, shore)))
   )
 }
 
@@ -141,6 +141,7 @@ test "a keeper is warned before rocks go back, and a player whose stretch goes i
     tab.type("Stretches", "1")
     expect tab.is_visible(warning)
     tab.click("Save shore")
+    tab.click("Put them back")
     expect tab.texts(css(".crew b")) == ["ann", "bo"]
     expect tab.texts(css(".crew small")) == ["5 homes, 5 rocks left", "Watching"]
   })
@@ -164,11 +165,12 @@ test "a change that gave no warning is stopped if a late rock means that all wou
 
     tab.set_network(:ok)
     tab.click("Save shore")
+    tab.click("Put them back")
     expect cove.now().board.rocks.is_empty() and cove.now().board.design.rocks_each == 1
   })
 }
 
-test "a warning that a child's move has only just brought up stops the next save" with test_tabs {
+test "a warning that a child's move has only just brought up is asked about" with test_tabs {
   play(() => {
     cove = busy_cove()
     tab = cove.kim.open_tab("/shores/{cove.id}/change")
@@ -178,7 +180,7 @@ test "a warning that a child's move has only just brought up stops the next save
     tab.click("Save shore")
     expect cove.now().board.rocks == [1] and tab.is_visible(warning)
     wait(1s)
-    tab.click("Save shore")
+    tab.click("Put them back")
     expect cove.now().board.design.stretch_count == 4
   })
 }
@@ -187,12 +189,10 @@ test "a change is refused from a player, from a form that's behind, or with no c
   play(() => {
     cove = busy_cove()
     was = cove.kim.send(Server.keeping.plan_of(cove.id))
-    renaming =
-      Server.keeping.change(cove.id, Seen.of(false), Edit.of(was, Plan { ..was, name: "Mine" }))
+    renaming = Server.keeping.change(cove.id, :no_loss, Edit.of(was, Plan { ..was, name: "Mine" }))
     expect cove.ann.send(renaming) fails e and e.kind is :forbidden
 
-    emptying =
-      Server.keeping.change(cove.id, Seen.of(false), Edit.of(was, Plan { ..was, creatures: [] }))
+    emptying = Server.keeping.change(cove.id, :no_loss, Edit.of(was, Plan { ..was, creatures: [] }))
     expect cove.kim.send(emptying) fails e and e.message == "A shore needs from 1 to 10 creatures."
     redesign(cove, Design { ..little_cove(), weather: :misty })
     expect cove.kim.send(renaming) fails e and e.code == "changed_elsewhere"
@@ -257,7 +257,7 @@ test "an added creature gets a name that the shore doesn't have yet" with test_t
 fn wrong_field(keeper: TestClient, id: Str, plan: Plan) -> Text? {
   was = keeper.send(Server.keeping.plan_of(id))
   made = keeper.post_call(Server.keeping.create(plan))
-  changed = keeper.post_call(Server.keeping.change(id, Seen.of(false), Edit.of(was, plan)))
+  changed = keeper.post_call(Server.keeping.change(id, :no_loss, Edit.of(was, plan)))
   if made.status() == 200 and changed.status() == 200 { return none }
 
   expect made.body == changed.body and keeper.send(Server.keeping.plan_of(id)) == was
@@ -395,7 +395,7 @@ test "a plan reads back as it was saved, keys and all, however its creatures com
         dry_hours: rng.below(it.dry_hours + 1),
       })
 
-      expect kim.send(Server.keeping.change(id, Seen.of(false), Edit.of(was, plan))) == plan
+      expect kim.send(Server.keeping.change(id, :no_loss, Edit.of(was, plan))) == plan
       expect kim.send(Server.keeping.plan_of(id)) == plan
     }
   })

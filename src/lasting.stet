@@ -11,14 +11,11 @@ pub fn walls_stay_up(
   id: Text,
   request: Request,
 ) -> Answer {
-  spec is_meant = match request {
-    :move_rock(_) | :start_over | :delete => true
-    :change_plan(is_warned, _) => is_warned.value
-    else => false
-  }
-
-  claim if succeeds and not is_meant { has_same_rocks(old db, db, id) }
-  claim if succeeds and not is_meant { has_same_diary(old db, db, id) }
+  spec may_change_rocks =
+    request is :move_rock(_) | :start_over | :delete | :change_plan(:rocks_and_diary, _)
+  spec may_change_diary = may_change_rocks or request is :change_plan(:diary, _)
+  claim if succeeds and not may_change_rocks { has_same_rocks(old db, db, id) }
+  claim if succeeds and not may_change_diary { has_same_diary(old db, db, id) }
   claim if succeeds and request is not :make_copy(_) {
     db.shores.differs_only_at((old db).shores, id)
   }
@@ -32,7 +29,8 @@ pub fn walls_stay_up(
 
   spec before = db
   answer = serve(user, edit db, edit tx, id, request)
-  prove if request is :change_plan(_, _) and not is_meant { has_same_rocks(before, db, id) }
+  prove if request is :change_plan(:no_loss | :diary, _) { has_same_rocks(before, db, id) }
+  prove if request is :change_plan(:no_loss, _) { has_same_diary(before, db, id) }
   answer
 }
 

@@ -1,5 +1,5 @@
 // A plain model of one shore, written from NOTES.md. It shares no logic with the server.
-import calls { Edit, Seen }
+import calls { Edit }
 import random
 import sim
 import server/scenarios { TestClient, kill, start }
@@ -245,7 +245,7 @@ fn RealShore.send(self, client: TestClient, action: Action) -> Outcome {
     :remove(who) => client.send(Server.supervising.remove_player(@id, @user_ids[Int(who)]))
     :renew_code => client.send(Server.supervising.renew_code(@id))
     :redesign(from, to) =>
-      _ = client.send(Server.keeping.change(@id, Seen.of(true), Edit.of(from.plan(), to.plan())))
+      _ = client.send(Server.keeping.change(@id, :rocks_and_diary, Edit.of(from.plan(), to.plan())))
     :make_copy => {
       made = client.send(Server.shores.one(client.send(Server.keeping.make_copy(@id))))
       (keeper, sight) = (named(made.keeper), sight_of(made))

@@ -5,7 +5,7 @@
 // - The other has a line break in its name. sam2 joined it, then Kim, sam and Sam (2), and then
 //   sam1.
 // Sue, a second admin, has just made a password code for Ann.
-import calls { Edit, Seen }
+import calls { Edit }
 import test_tabs { css }
 import server/scenarios { anonymous, day, kill, move_clock, start }
 import ../share/board { put_on }
@@ -89,7 +89,7 @@ test "an old shore can't be copied until its wrong name is put right" with test_
     was = kim.send(Server.keeping.plan_of(id))
     var plan = Plan { ..was, name: "Gull Bay" }
     if name == "Long Reef" { plan.creatures[5].name = "Hermit" }
-    _ = kim.send(Server.keeping.change(id, Seen.of(false), Edit.of(was, plan)))
+    _ = kim.send(Server.keeping.change(id, :no_loss, Edit.of(was, plan)))
     made = kim.send(Server.keeping.make_copy(id))
     expect kim.send(Server.keeping.plan_of(made)) == Plan { ..plan, name: "Gull Bay (2)" }
   })

@@ -1,6 +1,6 @@
 // Most of these play a scene twice, changing only a secret, and fail if any route then sends an
 // outsider something different. Unlike the proofs, they find each export by themselves.
-import calls { Edit, Seen }
+import calls { Edit }
 import test_tabs { css }
 import server/scenarios { Reply, TestClient, anonymous, as_user, wait }
 import server/two_worlds { Worlds }
@@ -30,7 +30,7 @@ fn screens_of(id: Str) -> List<Text> { ["/", "/shores/{id}", "/shores/{id}/chang
 fn try_changing(id: Str, outsiders: [TestClient]) {
   plan = Plan("Little Cove", little_cove())
   for outsider in outsiders {
-    _ = outsider.post_call(Server.keeping.change(id, Seen.of(false), Edit.of(plan, plan)))
+    _ = outsider.post_call(Server.keeping.change(id, :no_loss, Edit.of(plan, plan)))
   }
 }
 
@@ -97,7 +97,7 @@ test "no route tells an outsider a shore's name, its set-up or its children's na
 // The keeper changes the shore, and then a new child joins it and moves a rock.
 fn refit(cove: Cove, plan: Plan, child: UserName) -> Reply {
   was = cove.kim.send(Server.keeping.plan_of(cove.id))
-  _ = cove.kim.send(Server.keeping.change(cove.id, Seen.of(false), Edit.of(was, plan)))
+  _ = cove.kim.send(Server.keeping.change(cove.id, :no_loss, Edit.of(was, plan)))
   join_and_build(new_child(child, "cy-the-crab"), cove.kim, cove.id)
 }
 

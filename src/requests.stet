@@ -1,9 +1,10 @@
 // The calls about a shore as one type, so that a claim can cover them all. Only proofs use this.
-import calls { CallError, Edit, Seen }
+import calls { CallError, Edit }
 import error
 import server/backend { Tx, User }
 import server/private_rows
 import ../share/board { Move }
+import ../share/loss { Loss }
 import ../share/plan { Plan }
 import ./keeping
 import ./playing
@@ -19,7 +20,7 @@ import ./supervising
 pub type Request =
   | look
   | read_plan
-  | change_plan(is_warned: Seen<Bool>, edited: Edit<Plan>)
+  | change_plan(agreed: Loss, edited: Edit<Plan>)
   | make_copy(code: Text)
   | leave
   | take_stretch(Int)
@@ -44,8 +45,8 @@ pub fn serve(user: User, edit db: State, edit tx: Tx, id: Text, request: Request
   match request {
     :look => return :shore(shores.one(user, db, id))
     :read_plan => return :plan(keeping.plan_of(user, db, id))
-    :change_plan(is_warned, edited) =>
-      return :plan(keeping.change(user, edit db, edit tx, id, is_warned, edited))
+    :change_plan(agreed, edited) =>
+      return :plan(keeping.change(user, edit db, edit tx, id, agreed, edited))
     :make_copy(code) => return :made(keeping.NewCopy { id, code }.save(user, edit db, edit tx))
     :leave => playing.leave(user, edit db, edit tx, id)
     :take_stretch(stretch) => playing.take_stretch(user, edit db, edit tx, id, stretch)

@@ -1,5 +1,5 @@
 // Needs and wishes, as they're played on Mussel Bay.
-import calls { Edit, Seen }
+import calls { Edit }
 import test_tabs { BrowserTab, css }
 import server/scenarios { TestClient, becomes_true }
 import ../share/board { put_on, take_from }
@@ -48,7 +48,7 @@ fn Bay.refusal(self, make_edit: fn(edit Plan)) -> (Text, Text) {
   make_edit(edit plan)
   before = @kim.send(Server.shores.mine())
   made = @kim.post_call(Server.keeping.create(plan))
-  changed = @kim.post_call(Server.keeping.change(@id, Seen.of(true), Edit.of(bay_plan(), plan)))
+  changed = @kim.post_call(Server.keeping.change(@id, :rocks_and_diary, Edit.of(bay_plan(), plan)))
   expect made.status() == 400 and made.body == changed.body
   expect @kim.send(Server.shores.mine()) == before
   (made.text_at("field"), made.text_at("message"))
@@ -83,7 +83,7 @@ test "the keeper can wish for the most, which keeps the rocks and the diary, and
     var plan = bay_plan()
     for stretch, most in [5, 3, 4, 5, 5, 4] { plan.wishes[stretch].homes = most }
 
-    change = Server.keeping.change(bay.id, Seen.of(false), Edit.of(bay_plan(), plan))
+    change = Server.keeping.change(bay.id, :no_loss, Edit.of(bay_plan(), plan))
     expect bay.ann.send(change) fails e and e.message == "Only this shore's keeper can do that."
     expect bay.now() == before
     expect bay.kim.send(change) == plan
@@ -155,7 +155,7 @@ test "the diary says whose wishes a move granted or spoiled, and keeps that" wit
     before = bay.now()
     var plan = bay_plan()
     plan.wishes[3].creature_id = none
-    _ = bay.kim.send(Server.keeping.change(bay.id, Seen.of(false), Edit.of(bay_plan(), plan)))
+    _ = bay.kim.send(Server.keeping.change(bay.id, :no_loss, Edit.of(bay_plan(), plan)))
     expect bay.now().board.rocks == before.board.rocks and bay.now().diary == before.diary
     expect becomes_true(2s, () => tab.count(css(".bucket .wish")) == 0)
     expect List.filled_by(5, i => news(tab, 5 - i).filter(text => text.contains("wish")).join(", "))

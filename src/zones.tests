@@ -1,5 +1,5 @@
 // How the page shows who lives where on Mussel Bay.
-import calls { Edit, Seen }
+import calls { Edit }
 import test_tabs { BrowserTab, css }
 import server/scenarios { becomes_true }
 import ../share/design { Look }
@@ -75,7 +75,7 @@ test "a pressed creature stays pressed through the keeper's changes, until it's 
     for name in ["Blenny", "Limpet"] {
       was = copy plan
       plan.creatures.retain(it => it.name != name)
-      plan = bay.kim.send(Server.keeping.change(bay.id, Seen.of(false), Edit.of(was, plan)))
+      plan = bay.kim.send(Server.keeping.change(bay.id, :no_loss, Edit.of(was, plan)))
       expect becomes_true(2s, () => tab.count(css(".goals li")) == plan.creatures.size)
       expect (tab.count(css(".resident")) == tab.count(css("image[href*=limpet]")))
         == (name == "Blenny")

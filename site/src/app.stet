@@ -18,9 +18,10 @@ import ./welcome { Welcome }
 const config = site.Config {}
 
 // The server takes the page's word that the keeper has agreed to lose the children's work.
-claim before Server.keeping.change(_, is_warned, _) {
-  not is_warned.value or dialog.confirm returned true
+claim before Server.keeping.change(_, agreed, _) {
+  agreed is :no_loss or dialog.confirm returned true
 }
+
 claim before Server.supervising.start_over(_) { dialog.confirm returned true }
 claim before Server.supervising.delete(_) { dialog.confirm returned true }
 

@@ -1,13 +1,16 @@
 // Where a keeper makes a shore, or changes one.
-import calls
+import calls { Edit }
 import drafts
 import editing { Draft }
+import form_state
 import router
+import widgets/dialog
 import ../../share/board { Board }
+import ../../share/loss { Loss }
 import ../../share/plan { Plan }
 import ../../share/samples { Sample }
 import ../../src/keeping
-import ../../src/shores
+import ../../src/shores { ShoreView }
 import ./layout { Shell }
 import ./plan_fields { PlanFields }
 
@@ -64,21 +67,20 @@ view ChangeShoreScreen(id: Text) at "/shores/{id}/change" in Shell {
   live saved = await Server.keeping.plan_of(id)
   live shore = await Server.shores.one(id)
   var draft = Draft.of(@saved)
-  live loses_rocks = @draft.value()?.design() is some(planned)
-    and @shore.board.redesigned(planned).rocks != @shore.board.rocks
-  live warning = calls.deciding_on(@loses_rocks)
+  live loses_rocks = @draft.value() is some(typed) and loss_from(typed, @shore) is :rocks_and_diary
+
+  fn save(edited: Edit<Plan>) {
+    lost = loss_from(form_state.typed(edited), @shore)
+    if await agrees_to(lost) {
+      await Server.keeping.change(id, lost, edited)
+      router.push("/shores/{id}")
+    }
+  }
 
   <title>"Change {@saved.name}"</title>
   <main class="flow">
     <h1>"Change {@saved.name}"</h1>
-    <form
-      edits={edit @draft}
-      key={id}
-      on.submit={
-        await Server.keeping.change(id, @warning.seen, form)
-        router.push("/shores/{id}")
-      }
-    >
+    <form edits={edit @draft} key={id} on.submit={await save(form)}>
       <drafts.Autosave name="shore"/>
       <PlanFields draft={edit @draft} board={@shore.board}/>
       <footer class="save-bar">
@@ -98,4 +100,27 @@ view ChangeShoreScreen(id: Text) at "/shores/{id}/change" in Shell {
       </footer>
     </form>
   </main>
+}
+
+fn loss_from(typed: Plan, shore: ShoreView) -> Loss {
+  planned = typed.design() else return :no_loss  // The server refuses such a plan.
+  loss.of_change(shore.board, shore.diary, planned)
+}
+
+fn agrees_to(lost: Loss) -> Bool {
+  (title, detail, accept) = match lost {
+    :no_loss => return true
+    :diary => (
+      "Save, and empty the diary?",
+      "The diary is emptied, and its entries can't be brought back.",
+      "Empty the diary",
+    )
+    :rocks_and_diary => (
+      "Save, and put every rock back?",
+      "Everyone's rocks go back in their buckets, and the diary is emptied.",
+      "Put them back",
+    )
+  }
+
+  await dialog.confirm(title, detail, accept: accept, decline: "Keep editing", is_destructive: true)
 }
