@@ -5,6 +5,7 @@ import sim
 import server/scenarios { TestClient, kill, start }
 import ../share/board { Move, Place, little_cove }
 import ../share/design { Design, StretchCount, Supply }
+import ../share/loss { Loss }
 import ../share/plan { Plan }
 import ./account { signed_in }
 import ./keeping
@@ -41,7 +42,7 @@ pub type Action =
   | free_stretch(Person)
   | remove(Person)
   | renew_code
-  | redesign(from: Layout, to: Layout)
+  | redesign(from: Layout, to: Layout, agreed: Loss)
   | make_copy
   | delete
   | set_keeper_disabled(Bool)  // An admin does this, whoever's step it is.
@@ -100,7 +101,8 @@ pub fn Model.apply(edit self, step: Step) -> Outcome {
       @is_code_known = false
     }
     :renew_code if is_keeper => @is_code_known = false
-    :redesign(from, to) if is_keeper and from == @layout and to != :greedy => @redesign(to)
+    :redesign(from, to, agreed) if is_keeper and from == @layout and to != :greedy =>
+      return @redesign(to, agreed)
     :make_copy if person is :kim | :cy => return @make_copy(person)
     :delete if is_keeper => @is_deleted = true
     else => return :refused
@@ -191,8 +193,10 @@ fn dry_spell(piles: [Int], spot: Int) -> Int {
   min(longest, 24)
 }
 
-fn Model.redesign(edit self, layout: Layout) {
+fn Model.redesign(edit self, layout: Layout, agreed: Loss) -> Outcome {
   if layout.stretch_count != @layout.stretch_count or not is_within_supply(@sight.piles, layout) {
+    if @sight.piles.sum() > 0 and agreed != :rocks_and_diary { return :refused }
+    if @sight.diary.size > 0 and agreed == :no_loss { return :refused }
     @clear()
   }
 
@@ -201,6 +205,7 @@ fn Model.redesign(edit self, layout: Layout) {
   }
 
   @layout = layout
+  :done
 }
 
 // The same shore on the real server. `code` is the one that the children were last told.
@@ -244,8 +249,8 @@ fn RealShore.send(self, client: TestClient, action: Action) -> Outcome {
     :free_stretch(who) => client.send(Server.supervising.free_stretch(@id, @user_ids[Int(who)]))
     :remove(who) => client.send(Server.supervising.remove_player(@id, @user_ids[Int(who)]))
     :renew_code => client.send(Server.supervising.renew_code(@id))
-    :redesign(from, to) =>
-      _ = client.send(Server.keeping.change(@id, :rocks_and_diary, Edit.of(from.plan(), to.plan())))
+    :redesign(from, to, agreed) =>
+      _ = client.send(Server.keeping.change(@id, agreed, Edit.of(from.plan(), to.plan())))
     :make_copy => {
       made = client.send(Server.shores.one(client.send(Server.keeping.make_copy(@id))))
       (keeper, sight) = (named(made.keeper), sight_of(made))
@@ -300,7 +305,7 @@ fn named(name: Str) -> Person {
 pub fn Model.random_step(self, edit rng: random.Rng) -> Step {
   person = Person.all[rng.below(4)]
   boss = if rng.below(4) == 0 { person } else { Person.kim }
-  match rng.below(33) {
+  match rng.below(35) {
     0..=2 => Step { person, action: :join }
     3 => Step { person, action: :leave }
     4..=8 => Step { person, action: :take_stretch(rng.below(@layout.stretch_count + 1)) }
@@ -309,9 +314,12 @@ pub fn Model.random_step(self, edit rng: random.Rng) -> Step {
     12 => Step { person: boss, action: :start_over }
     13 => Step { person: boss, action: :free_stretch(Person.all[rng.below(4)]) }
     14 => Step { person: boss, action: :remove(Person.all[rng.below(4)]) }
-    15 => Step { person: boss, action: :redesign(@layout, Layout.all[rng.below(Layout.all.size)]) }
-    16 => Step { person: boss, action: :renew_code }
-    17..=18 => Step { person, action: :make_copy }
+    15 => Step { person: boss, action: :renew_code }
+    16..=17 => Step { person, action: :make_copy }
+    18..=20 => {
+      layout = Layout.all[rng.below(Layout.all.size)]
+      Step { person: boss, action: :redesign(@layout, layout, Loss.all[rng.below(3)]) }
+    }
     else => {
       move = Move { from: @random_place(person, edit rng), to: @random_place(person, edit rng) }
       Step { person, action: :move_rock(move) }
@@ -367,7 +375,7 @@ test "the diary has the wishes that the model does, as the keeper sets and drops
     for turn in 0..40 {
       step = if turn % 8 == 0 {
         layouts = [Layout.wishful, :wishful, :usual, :greedy]
-        Step { person: :kim, action: :redesign(model.layout, layouts[rng.below(4)]) }
+        Step { person: :kim, action: :redesign(model.layout, layouts[rng.below(4)], :no_loss) }
       } else {
         person = [Person.ann, :bo][rng.below(2)]
         move = Move {

@@ -16,18 +16,26 @@ const clashes: List<List<(Person, Action)>> = [
   [(:kim, :free_stretch(:bo)), (:bo, :move_rock(put_on(6))), (:kim, :take_stretch(1))],
   [(:kim, :remove(:bo)), (:bo, :move_rock(put_on(6))), (:bo, :join), (:cy, :join)],
   [
-    (:kim, :redesign(:usual, :four_stretches)),
+    (:kim, :redesign(:usual, :four_stretches, :rocks_and_diary)),
     (:bo, :move_rock(put_on(6))),
     (:kim, :take_stretch(3)),
   ],
   [
-    (:kim, :redesign(:usual, :one_rock_each)),
-    (:kim, :redesign(:usual, :one_stretch)),
+    (:kim, :redesign(:usual, :one_rock_each, :rocks_and_diary)),
+    (:kim, :redesign(:usual, :one_stretch, :rocks_and_diary)),
     (:ann, :move_rock(put_on(2))),
   ],
   [
-    (:kim, :redesign(:usual, :wishful)), (:ann, :move_rock(put_on(1))),
-    (:ann, :redesign(:usual, :wishful)),
+    (:kim, :redesign(:usual, :wishful, :no_loss)),
+    (:ann, :move_rock(put_on(1))),
+    (:ann, :redesign(:usual, :wishful, :no_loss)),
+  ],
+  [(:kim, :redesign(:usual, :one_rock_each, :no_loss)), (:ann, :move_rock(put_on(2)))],
+  [
+    (:ann, :move_rock(take_from(1))),
+    (:bo, :move_rock(take_from(5))),
+    (:kim, :redesign(:usual, :one_stretch, :diary)),
+    (:bo, :move_rock(put_on(6))),
   ],
   [(:kim, :renew_code), (:bo, :leave), (:bo, :join), (:cy, :join)],
   [(:kim, :set_keeper_disabled(true)), (:cy, :join), (:bo, :leave), (:bo, :join)],
@@ -35,7 +43,9 @@ const clashes: List<List<(Person, Action)>> = [
   [(:ann, :move_rock(take_from(1))), (:ann, :move_rock(take_from(1))), (:ann, :give_up_stretch)],
   [(:bo, :leave), (:cy, :join), (:cy, :join), (:cy, :take_stretch(1)), (:cy, :leave)],
   [
-    (:kim, :make_copy), (:kim, :make_copy), (:kim, :redesign(:usual, :wishful)),
+    (:kim, :make_copy),
+    (:kim, :make_copy),
+    (:kim, :redesign(:usual, :wishful, :no_loss)),
     (:ann, :move_rock(put_on(2))),
   ],
   [(:cy, :join), (:cy, :make_copy), (:kim, :make_copy), (:kim, :delete)],
