@@ -26,7 +26,7 @@ fn make_bay(keeper: TestClient, name: ShoreName) -> Text {
 }
 
 // Starts with the newest.
-fn shore_names(person: TestClient) -> List<Text> {
+pub fn shore_names(person: TestClient) -> List<Text> {
   person.send(Server.shores.mine()).map(shore => shore.name)
 }
 
@@ -131,7 +131,7 @@ pub fn homes_shown(tab: BrowserTab) -> List<Int> {
   tab.texts(css(".goals li")).filter_map(goal => goal.cut_last(' ').1?.cut('/').0.to_int())
 }
 
-fn id_shown(tab: BrowserTab) -> Text { tab.address().trim_prefix("/shores/") }
+pub fn id_shown(tab: BrowserTab) -> Text { tab.address().trim_prefix("/shores/") }
 
 test "one press opens a bare copy, which is then played apart from its shore" with test_tabs {
   play(() => {
