@@ -1,13 +1,17 @@
 // After an outage, each press is a new request.
 import test_tabs { BrowserTab, css }
-import server/scenarios { wait }
-import ../share/board { put_on }
-import ./account { joined }
+import server/scenarios { TestClient, anonymous, wait }
+import ../share/board { little_cove, put_on }
+import ./account { joined, signed_in }
 import ./copying { homes_shown, id_shown, press_copy, shore_names }
+import ./keeping { redesign }
 import ./main { play }
-import ./playing { code_of, limpet_cove, no_such_code, watcher }
+import ./people { Person, id_of, new_keeper }
+import ./playing { Cove, busy_cove, code_of, limpet_cove, no_such_code, watcher }
+import ./reset
 import ./rocks
-import ./shores
+import ./shores { ShoreView, make_reef }
+import ./supervising
 import ./wishing { bay_with }
 
 with scenarios, test_tabs
@@ -105,5 +109,129 @@ test "a press straight after an outage makes a second copy" {
     with_outage(tab, () => press_copy(tab))
     press_copy(tab)
     expect tab.texts(css("h1")) == ["Mussel Bay (3)"] and shore_names(bay.kim).size == 3
+  })
+}
+
+// Everything that saves something and can be pressed twice, other than the account's own forms.
+type Button =
+  | pause
+  | start_over
+  | free_stretch
+  | remove
+  | renew_code
+  | make_copy
+  | make_shore
+  | change_shore
+  | join
+  | leave
+  | take_stretch
+  | give_up_stretch
+  | put_rock
+  | set_role
+  | disable
+  | replace_password
+
+// Kim is an admin here, and Lee keeps Long Reef.
+data School { cove: Cove, lee: TestClient, reef_id: Text }
+
+// Puts things so that the press has something to do, undoing any earlier one.
+fn School.get_ready_for(self, button: Button) {
+  Cove { id, kim, ann, bo } = copy @cove
+  match button {
+    :pause => kim.send(Server.supervising.set_paused(id, false))
+    :start_over => ann.send(Server.rocks.move(id, put_on(1)))
+    :free_stretch | :remove => {
+      _ = ann.send(Server.playing.join(code_of(kim, id)))
+      ann.send(Server.playing.give_up_stretch(id))
+      ann.send(Server.playing.take_stretch(id, 0))
+    }
+    :change_shore => redesign(@cove, little_cove())
+    :join | :leave => {
+      _ = kim.send(Server.playing.join(code_of(@lee, @reef_id)))
+      if button is :join { kim.send(Server.playing.leave(@reef_id)) }
+    }
+    :take_stretch | :give_up_stretch | :put_rock => {
+      for person in [copy kim, copy bo] { person.send(Server.playing.give_up_stretch(id)) }
+      if button is not :take_stretch { kim.send(Server.playing.take_stretch(id, 1)) }
+    }
+    :set_role => kim.send(Server.people.set_role(id_of("ann"), :player))
+    :disable => kim.send(Server.people.set_disabled(id_of("ann"), false))
+    :replace_password => {
+      code = kim.send(Server.reset.new_code(id_of("ann")))
+      anonymous().send(Server.reset.set_password(code, "a-password"))
+    }
+    :renew_code | :make_copy | :make_shore => {}
+  }
+}
+
+// The tab stays where it is if it can, so that the very same button is pressed again.
+fn go_to(tab: BrowserTab, button: Button) {
+  (heading, links): (Str, List<Str>) = match button {
+    :join => ("Your shores", [])
+    :leave => ("Long Reef", ["Long Reef"])
+    :make_shore => ("Make a shore", ["Make a shore"])
+    :change_shore => ("Change Little Cove", ["Little Cove", "More", "Change the shore"])
+    :set_role | :disable | :replace_password => ("People", ["People"])
+    else => ("Little Cove", ["Little Cove"])
+  }
+
+  if tab.is_visible("Done") { tab.click("Done") }
+  if tab.texts(css("h1")) != [heading] { click_all(tab, ["Shores"] + links) }
+}
+
+fn School.press(self, tab: BrowserTab, button: Button) {
+  if button is :change_shore { tab.type("Weather", "misty") }
+  if button is :join { tab.type("Shore code", code_of(@lee, @reef_id)) }
+  labels: List<Str> = match button {
+    :pause => ["Pause building"]
+    :start_over => ["More", "Put every rock back", "Put them back"]
+    :free_stretch => ["Manage ann", "Free their stretch"]
+    :remove => ["Manage ann", "Remove from this shore", "Remove"]
+    :renew_code => ["More", "Make a new code", "Make the code"]
+    :make_copy => ["More", "Make a copy"]
+    :make_shore | :change_shore => ["Save shore"]
+    :join => ["Join"]
+    :leave => ["More", "Leave this shore", "Leave"]
+    :take_stretch => ["Tend B"]
+    :give_up_stretch => ["More", "Give up your stretch"]
+    :put_rock => ["Put a rock on spot 5"]
+    :set_role => ["Change ann", "Make keeper"]
+    :disable => ["Change ann", "Disable"]
+    :replace_password => ["Change ann", "Replace a forgotten password", "Make a code"]
+  }
+
+  click_all(tab, labels)
+}
+
+// Something here changes whenever one of those presses is carried out.
+fn School.state(self) -> (List<ShoreView>, List<Person>, Int) {
+  signing_in = anonymous().post_call(Server.account.sign_in("ann", "a-password"))
+  (@cove.kim.send(Server.shores.mine()), @cove.kim.send(Server.people.list()), signing_in.status())
+}
+
+test "every press is carried out once, however many before it were left in doubt" {
+  set_time_limit(10m)
+  button = each(Button.all)
+  play(() => {
+    (cove, lee) = (busy_cove(), new_keeper("lee"))
+    signed_in("admin").send(Server.people.set_role(id_of("kim"), :admin))
+    school = School { reef_id: make_reef(lee), cove, lee }
+    tab = school.cove.kim.open_tab("/")
+    for is_lost in [true, true, false, false] {
+      school.get_ready_for(button)
+      wait(5s)
+      go_to(tab, button)
+      before = school.state()
+      if is_lost { tab.set_network(:lost_reply(100)) }
+      school.press(tab, button)
+      wait(if is_lost { 1m } else { 2s })
+      tab.set_network(:ok)
+
+      after = school.state()
+      expect (is_lost, after != before) == (is_lost, true)
+      if button is :make_copy | :make_shore { expect after.0.size == before.0.size + 1 }
+      if button is :put_rock { expect after.0[0].diary.size == before.0[0].diary.size + 1 }
+      if is_lost { expect tab.has_text(css("body"), in_doubt) }
+    }
   })
 }
