@@ -13,6 +13,7 @@ import ./plan_screens
 import ./practice_screen
 import ./reset_screen
 import ./shore_screen
+import ./sign_in
 import ./welcome { Welcome }
 
 const config = site.Config {}
@@ -24,6 +25,14 @@ claim before Server.keeping.change(_, agreed, _) {
 
 claim before Server.supervising.start_over(_) { dialog.confirm returned true }
 claim before Server.supervising.delete(_) { dialog.confirm returned true }
+
+// A mutation that a button awaits can be taken for an earlier press.
+claim never uses Server.mutations except [
+  shore_screen.move_rock,
+  account_screen.AccountScreen,
+  reset_screen.ResetScreen,
+  sign_in.SignInForm,
+]
 
 // This takes a screen's place if there's no such address, or if a query that the screen awaits is
 // refused.

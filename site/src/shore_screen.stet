@@ -1,5 +1,6 @@
 // A shared shore, as its players and its keeper see it.
 import widgets/tabs
+import ../../share/board { Move }
 import ../../src/account
 import ../../src/rocks
 import ../../src/shores { ShoreView }
@@ -42,12 +43,15 @@ view ShoreScreen(id: Text) at "/shores/{id}" in Shell {
       board={@board}
       own_stretch={if @shore.is_paused { none } else { @shore.own_stretch }}
       tenders={@tenders}
-      on.move={Server.rocks.move(id, value)}
+      on.move={move_rock(id, value)}
     >
       <SidePanel shore={@shore}/>
     </Game>
   </main>
 }
+
+// Nothing awaits a move, so it's never taken for an earlier one.
+fn move_rock(id: Text, wanted: Move) { Server.rocks.move(id, wanted) }
 
 table Topic | label: Str {
   players   | "Players"
