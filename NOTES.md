@@ -29,6 +29,9 @@
 - A copy and its shore are separate. Making the copy changes nothing on the shore, and playing on, changing or deleting either one never changes the other.
 - One press makes one copy at most, even if its reply is lost. A copy that's refused makes nothing.
 
+### Presses
+- A keeper's press is carried out once, or they're told that it wasn't or may not have been. It's never taken for an earlier press.
+
 ### Who may see and do what
 - **A visitor** can create an account, sign in, and play on the practice shore, which saves nothing.
 - **A player** joins a shore with its code, takes a free stretch, moves rocks there, and can give it up or leave. They see all of the shores that they've joined, with the other players' names, and nothing of any other shore.
@@ -58,6 +61,7 @@
 - "Make a copy" makes the copy and opens it, with no form. Whoever pressed it keeps the copy, which has its own code and the shore's ground, tides, weather, stretches, rocks for each, creatures, needs and wishes as they're saved then. It has no players, rocks out or diary, and isn't paused.
 - A copy is making a shore, so a player isn't offered one and is refused one, even on a shore that they still keep.
 - A copy's name is its shore's with a number, as in "Mussel Bay (2)", which replaces any that the name ends with. It's the lowest from 2 that makes the name different from every shore that its maker keeps or has joined, compared as people's names are. To fit 40 characters the words are cut short, but never within an accented letter or an emoji. Spaces at the ends of the words are dropped.
+- Each press is a new request, carried out on the shore as it is then. That's so even straight after an outage, where a second "Make a copy" or "Save shore" may make a second shore.
 - A half-made shore stays on its keeper's device, for their account, until they save it or cancel.
 - A new account's name has to have a character that shows, and none that breaks a line or sets the direction of the text after it.
 - So do the names of a shore and its creatures, and no two of its creatures have the same name, compared as people's are. The form says which name is wrong. A saved shore that breaks this opens and plays, and has to be put right when its keeper next saves that form. Until then it can't be copied.

@@ -223,7 +223,7 @@ test "one press makes one copy and opens it, whatever the network does" with tes
   })
 }
 
-test "pressing again after the page has given up opens the copy that was made" with test_tabs {
+test "pressing again after the page has given up makes another copy" with test_tabs {
   play(() => {
     bay = bay_with([])
     desk = bay.kim.open_tab("/shores/{bay.id}")
@@ -233,8 +233,8 @@ test "pressing again after the page has given up opens the copy that was made" w
     expect desk.has_text(css("body"), "This may or may not have been saved.")
     desk.set_network(:ok)
     press_copy(desk)
-    expect shore_names(bay.kim) == ["Mussel Bay (2)", "Mussel Bay"]
-    expect desk.texts(css("h1")) == ["Mussel Bay (2)"]
+    expect shore_names(bay.kim) == ["Mussel Bay (3)", "Mussel Bay (2)", "Mussel Bay"]
+    expect desk.texts(css("h1")) == ["Mussel Bay (3)"] and not desk.screen().contains("may not")
   })
 }
 

@@ -1,10 +1,12 @@
 // After an outage, each press is a new request.
+import calls { Edit }
 import test_tabs { BrowserTab, css }
-import server/scenarios { TestClient, anonymous, wait }
+import server/scenarios { TestClient, anonymous, becomes_true, wait }
 import ../share/board { little_cove, put_on }
+import ../share/plan { Plan }
 import ./account { joined, signed_in }
 import ./copying { homes_shown, id_shown, press_copy, shore_names }
-import ./keeping { redesign }
+import ./keeping { redesign, shore_name, unreadable }
 import ./main { play }
 import ./people { Person, id_of, new_keeper }
 import ./playing { Cove, busy_cove, code_of, limpet_cove, no_such_code, watcher }
@@ -12,7 +14,7 @@ import ./reset
 import ./rocks
 import ./shores { ShoreView, make_reef }
 import ./supervising
-import ./wishing { bay_with }
+import ./wishing { Bay, bay_plan, bay_with }
 
 with scenarios, test_tabs
 
@@ -181,6 +183,7 @@ fn go_to(tab: BrowserTab, button: Button) {
 
 fn School.press(self, tab: BrowserTab, button: Button) {
   if button is :change_shore { tab.type("Weather", "misty") }
+  if button is :make_shore { tab.type("Shore name", "Gull Bay") }
   if button is :join { tab.type("Shore code", code_of(@lee, @reef_id)) }
   labels: List<Str> = match button {
     :pause => ["Pause building"]
@@ -211,7 +214,7 @@ fn School.state(self) -> (List<ShoreView>, List<Person>, Int) {
 
 test "every press is carried out once, however many before it were left in doubt" {
   set_time_limit(10m)
-  button = each(Button.all)
+  (button, is_reloaded) = (each(Button.all), each(false, true))
   play(() => {
     (cove, lee) = (busy_cove(), new_keeper("lee"))
     signed_in("admin").send(Server.people.set_role(id_of("kim"), :admin))
@@ -220,6 +223,7 @@ test "every press is carried out once, however many before it were left in doubt
     for is_lost in [true, true, false, false] {
       school.get_ready_for(button)
       wait(5s)
+      if is_reloaded { tab.reload() }
       go_to(tab, button)
       before = school.state()
       if is_lost { tab.set_network(:lost_reply(100)) }
@@ -233,5 +237,100 @@ test "every press is carried out once, however many before it were left in doubt
       if button is :put_rock { expect after.0[0].diary.size == before.0[0].diary.size + 1 }
       if is_lost { expect tab.has_text(css("body"), in_doubt) }
     }
+  })
+}
+
+// Kim's tab on Mussel Bay, where an earlier press is in doubt.
+fn doubtful_tab(bay: Bay) -> BrowserTab {
+  tab = bay.kim.open_tab("/shores/{bay.id}")
+  with_outage(tab, () => click_all(tab, ["More", "Make a new code", "Make the code"]))
+  tab.click("Dismiss")
+  wait(10s)
+  tab
+}
+
+test "after an outage, one press still makes one copy, whatever the network does" {
+  set_time_limit(5m)
+  play(() => {
+    bay = bay_with([])
+    tab = doubtful_tab(bay)
+    tab.set_network(each(:ok, :lost_request(1), :lost_reply(1), :lost_reply(3), :repeat(5s)))
+    tab.click("More")
+    tab.double_click("Make a copy")
+    wait(45s)
+    expect shore_names(bay.kim) == ["Mussel Bay (2)", "Mussel Bay"]
+    expect tab.texts(css("h1")) == ["Mussel Bay (2)"]
+  })
+}
+
+test "a press that's made as the page gives up on another isn't taken for that one" {
+  set_time_limit(2m)
+  play(() => {
+    bay = bay_with([])
+    tab = bay.kim.open_tab("/shores/{bay.id}")
+    tab.set_network(:lost_reply(1))
+    press_copy(tab)
+    tab.set_network(:offline)
+    wait(each(28s, 29s, 30s, 31s))
+    press_copy(tab)
+    wait(3s)
+    tab.set_network(:ok)
+    wait(1m)
+    expect shore_names(bay.kim) == ["Mussel Bay (3)", "Mussel Bay (2)", "Mussel Bay"]
+  })
+}
+
+test "after an outage, a form still shows what's wrong at its field, and is cleared once it's saved" {
+  set_time_limit(2m)
+  is_new = each(true, false)
+  play(() => {
+    bay = bay_with([])
+    tab = doubtful_tab(bay)
+    click_all(tab, if is_new { ["Shores", "Make a shore"] } else { ["More", "Change the shore"] })
+    address = tab.address()
+    tab.type("Shore name", "\u{2800}")
+    tab.click("Save shore")
+    expect tab.texts(css("{shore_name} .field-error")) == [unreadable]
+
+    tab.type("Shore name", "Gull Bay")
+    tab.double_click("Save shore")
+    expect tab.texts(css("h1")) == ["Gull Bay"]
+    expect shore_names(bay.kim).size == if is_new { 2 } else { 1 }
+    tab.visit(address)
+    expect tab.value("Shore name") == if is_new { "Limpet Cove" } else { "Gull Bay" }
+    expect not tab.screen().contains("been saved")
+  })
+}
+
+test "after an outage, a save still doesn't undo another tab's" {
+  play(() => {
+    bay = bay_with([])
+    tab = doubtful_tab(bay)
+    click_all(tab, ["More", "Change the shore"])
+    tab.type("Shore name", "Gull Bay")
+    tab.set_network(:late_request(1s))
+    tab.click("Save shore")
+    more_rocks = Edit.of(bay_plan(), Plan { ..bay_plan(), rocks_each: 4 })
+    _ = bay.kim.send(Server.keeping.change(bay.id, :no_loss, more_rocks))
+    wait(5s)
+    expect bay.now().name == "Mussel Bay" and tab.count(css(".form-error")) == 1
+
+    // The first press only says what has changed.
+    for _ in 0..2 {
+      wait(2s)
+      tab.click("Save shore")
+    }
+
+    expect bay.now().name == "Gull Bay" and bay.now().board.design.rocks_each == 4
+  })
+}
+
+test "after an outage and a reload, a new shore's form says that it may have been saved" {
+  play(() => {
+    tab = new_keeper("kim").open_tab("/new-shore/cove")
+    tab.type("Shore name", "Gull Bay")
+    with_outage(tab, () => tab.click("Save shore"))
+    tab.reload()
+    expect becomes_true(15s, () => tab.has_text(css("form"), "This may already have been saved."))
   })
 }

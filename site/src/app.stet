@@ -3,14 +3,13 @@
 import calls { CallError }
 import site
 import widgets/dialog
-import ../../src/keeping
-import ../../src/supervising
 import ./layout { Layout }
 import ./account_screen
 import ./home_screen
 import ./people_screen
 import ./plan_screens
 import ./practice_screen
+import ./presses
 import ./reset_screen
 import ./shore_screen
 import ./sign_in
@@ -19,15 +18,14 @@ import ./welcome { Welcome }
 const config = site.Config {}
 
 // The server takes the page's word that the keeper has agreed to lose the children's work.
-claim before Server.keeping.change(_, agreed, _) {
-  agreed is :no_loss or dialog.confirm returned true
+claim before presses.result_of(press) {
+  press is not (:change(_, :diary | :rocks_and_diary, _) | :start_over(_) | :delete(_))
+    or dialog.confirm returned true
 }
 
-claim before Server.supervising.start_over(_) { dialog.confirm returned true }
-claim before Server.supervising.delete(_) { dialog.confirm returned true }
-
-// A mutation that a button awaits can be taken for an earlier press.
+// A mutation that a button awaits by itself can be taken for an earlier press.
 claim never uses Server.mutations except [
+  presses.call,
   shore_screen.move_rock,
   account_screen.AccountScreen,
   reset_screen.ResetScreen,

@@ -4,9 +4,8 @@ import widgets/dialog
 import widgets/menus { MenuItem }
 import ../../share/habitat
 import ../../share/words
-import ../../src/playing
 import ../../src/shores { Player, ShoreView }
-import ../../src/supervising
+import ./presses
 import ./wish_note { WishNote }
 
 pub fn tender_of(shore: ShoreView, stretch: Int) -> Player? {
@@ -32,7 +31,7 @@ pub view StretchPicker(shore: ShoreView) {
       <div class="choice">
         <button
           class="stretch-{stretch}"
-          on.click={await Server.playing.take_stretch(shore.id, stretch)}
+          on.click={await presses.send(:take_stretch(shore.id, stretch))}
         >
           "Tend {words.stretch_letter(stretch)}"
         </button>
@@ -77,7 +76,7 @@ view PlayerMenu(shore_id: Text, player: Player) {
   <menus.Menu class="ghost icon" aria-label="Manage {player.name}">
     view label() { <icons.Icon name={icons.ellipsis}/> }
     if player.stretch is not none {
-      <MenuItem on.click={await Server.supervising.free_stretch(shore_id, player.id)}>
+      <MenuItem on.click={await presses.send(:free_stretch(shore_id, player.id))}>
         "Free their stretch"
       </MenuItem>
     }
@@ -88,6 +87,6 @@ view PlayerMenu(shore_id: Text, player: Player) {
 fn remove(shore_id: Text, player: Player) {
   detail = "Their rocks stay. The shore gets a new code, so they can't come back with the old one."
   if await dialog.confirm("Remove {player.name}?", detail, accept: "Remove", is_destructive: true) {
-    await Server.supervising.remove_player(shore_id, player.id)
+    await presses.send(:remove_player(shore_id, player.id))
   }
 }

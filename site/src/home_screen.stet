@@ -6,11 +6,11 @@ import ../../share/samples { Sample }
 import ../../share/wishes
 import ../../share/words
 import ../../src/account
-import ../../src/playing
 import ../../src/shores { ShoreView }
 import ./goals
 import ./layout { Shell }
 import ./picture { ShorePicture }
+import ./presses
 import ./tide_clock { best_hour }
 
 view HomeScreen() at "/" in Shell {
@@ -41,13 +41,12 @@ view HomeScreen() at "/" in Shell {
 }
 
 view JoinForm() {
-  <form
-    class="row"
-    on.submit={
-      id = await Server.playing.join(form)
-      router.push("/shores/{id}")
-    }
-  >
+  fn join(code: Text) {
+    id = await presses.result_of(:join(code))
+    router.push("/shores/{id}")
+  }
+
+  <form class="row" on.submit={await join(form)}>
     <div>
       <input
         name="code"

@@ -4,9 +4,9 @@ import extra/data_table { column }
 import widgets/dialog
 import widgets/menus { MenuItem }
 import ../../src/people { Person }
-import ../../src/reset
 import ../../src/roles { Role }
 import ./layout { Shell }
+import ./presses
 
 view PeopleScreen() at "/people" in Shell {
   live everyone = await Server.people.list()
@@ -53,19 +53,19 @@ view PersonMenu(person: Person) {
 
     detail = "Their old password stops working at once, and you get a code to give them."
     if await dialog.confirm("Replace {person.name}'s password?", detail, accept: "Make a code") {
-      @code = await Server.reset.new_code(person.id)
+      @code = await presses.result_of(:new_code(person.id))
     }
   }
 
   <menus.Menu class="ghost icon" aria-label="Change {person.username}">
     view label() { <Icon name={icons.ellipsis}/> }
     for role in Role.all if role != person.role {
-      <MenuItem on.click={await Server.people.set_role(person.id, role)}>
+      <MenuItem on.click={await presses.send(:set_role(person.id, role))}>
         "Make {role.name}"
       </MenuItem>
     }
     <MenuItem on.click={replace_password()}>"Replace a forgotten password"</MenuItem>
-    <MenuItem on.click={await Server.people.set_disabled(person.id, not person.is_disabled)}>
+    <MenuItem on.click={await presses.send(:set_disabled(person.id, not person.is_disabled))}>
       if person.is_disabled { "Enable" } else { "Disable" }
     </MenuItem>
   </menus.Menu>

@@ -13,12 +13,15 @@ import ../../src/keeping
 import ../../src/shores { ShoreView }
 import ./layout { Shell }
 import ./plan_fields { PlanFields }
+import ./presses
 
 view NewShoreScreen(sample: Sample) at "/new-shore/{sample}" in Shell {
   live start = await Server.keeping.sample_plan(sample)
 
   // allow(unchecked-edit): A sample never changes, and this form only adds a shore.
   var draft = Draft.of(@start)
+
+  fn create(plan: Plan) -> Text { await presses.result_of(:create(plan)) }
 
   <title>"Make a shore"</title>
   <main class="flow">
@@ -41,7 +44,8 @@ view NewShoreScreen(sample: Sample) at "/new-shore/{sample}" in Shell {
       edits={edit @draft}
       key={sample}
       on.submit={
-        id = await Server.keeping.create(form)
+        id = await create(form)
+        form.reset()
         router.push("/shores/{id}")
       }
     >
@@ -69,18 +73,27 @@ view ChangeShoreScreen(id: Text) at "/shores/{id}/change" in Shell {
   var draft = Draft.of(@saved)
   live loses_rocks = @draft.value() is some(typed) and loss_from(typed, @shore) is :rocks_and_diary
 
-  fn save(edited: Edit<Plan>) {
+  // Returns false if the keeper declines.
+  fn save(edited: Edit<Plan>) -> Bool {
     lost = loss_from(form_state.typed(edited), @shore)
-    if await agrees_to(lost) {
-      await Server.keeping.change(id, lost, edited)
-      router.push("/shores/{id}")
-    }
+    if not await agrees_to(lost) { return false }
+    await presses.send(:change(id, lost, edited))
+    true
   }
 
   <title>"Change {@saved.name}"</title>
   <main class="flow">
     <h1>"Change {@saved.name}"</h1>
-    <form edits={edit @draft} key={id} on.submit={await save(form)}>
+    <form
+      edits={edit @draft}
+      key={id}
+      on.submit={
+        if await save(form) {
+          form.reset()
+          router.push("/shores/{id}")
+        }
+      }
+    >
       <drafts.Autosave name="shore"/>
       <PlanFields draft={edit @draft} board={@shore.board}/>
       <footer class="save-bar">

@@ -3,23 +3,21 @@ import icons { Icon }
 import router
 import widgets/dialog
 import widgets/menus { MenuItem, MenuLink }
-import ../../src/keeping
-import ../../src/playing
 import ../../src/shores { ShoreView }
-import ../../src/supervising
+import ./presses
 
 pub view ShoreMenu(shore: ShoreView, may_copy: Bool) {
   <div class="row">
     if shore.code is some(code) { <p class="join-code">"Shore code " <b>{code}</b></p> }
     if shore.is_keeper {
-      <button on.click={await Server.supervising.set_paused(shore.id, not shore.is_paused)}>
+      <button on.click={await presses.send(:set_paused(shore.id, not shore.is_paused))}>
         if shore.is_paused { "Resume building" } else { "Pause building" }
       </button>
     }
     <menus.Menu class="icon" aria-label="More">
       view label() { <Icon name={icons.ellipsis}/> }
       if shore.own_stretch is not none {
-        <MenuItem on.click={await Server.playing.give_up_stretch(shore.id)}>
+        <MenuItem on.click={await presses.send(:give_up_stretch(shore.id))}>
           "Give up your stretch"
         </MenuItem>
       }
@@ -39,14 +37,14 @@ pub view ShoreMenu(shore: ShoreView, may_copy: Bool) {
 }
 
 fn make_copy(id: Text) {
-  copy_id = await Server.keeping.make_copy(id)
+  copy_id = await presses.result_of(:make_copy(id))
   router.push("/shores/{copy_id}")
 }
 
 fn renew_code(id: Text) {
   detail = "The old code stops working. Everyone who is on the shore stays."
   if await dialog.confirm("Make a new code?", detail, accept: "Make the code") {
-    await Server.supervising.renew_code(id)
+    await presses.send(:renew_code(id))
   }
 }
 
@@ -58,14 +56,14 @@ fn start_over(id: Text) {
     accept: "Put them back",
     is_destructive: true,
   ) {
-    await Server.supervising.start_over(id)
+    await presses.send(:start_over(id))
   }
 }
 
 fn delete(id: Text, name: Text) {
   detail = "It goes for all of its players, and can't be brought back."
   if await dialog.confirm("Delete {name}?", detail, accept: "Delete", is_destructive: true) {
-    await Server.supervising.delete(id)
+    await presses.send(:delete(id))
     router.push("/")
   }
 }
@@ -73,7 +71,7 @@ fn delete(id: Text, name: Text) {
 fn leave(id: Text, name: Text) {
   detail = "You'll need its code to come back."
   if await dialog.confirm("Leave {name}?", detail, accept: "Leave", is_destructive: true) {
-    await Server.playing.leave(id)
+    await presses.send(:leave(id))
     router.push("/")
   }
 }
