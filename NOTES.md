@@ -38,6 +38,7 @@
 - **A keeper** makes shores, and can copy any that they keep or have joined. Only a shore's own keeper sees or changes its code, changes the shore, its needs or its wishes, pauses it, puts all its rocks back, frees a stretch, removes a player or deletes it. They can tend a stretch too, on the same terms as a player.
 - **An admin** is a keeper who also gives roles, disables accounts and replaces forgotten passwords. Only admins see whose username is whose. Being an admin opens nobody else's shore.
 - Nobody joins a shore by an old code, or while its keeper is disabled.
+- A password code that's been made stays in front of its maker, with its owner's name, until they close it or leave the page. If their session ends, it's hidden until they sign in again.
 - A password code changes nothing unless, when it's used, whoever made it is an admin and isn't disabled. Codes from before the app recorded their makers just run out.
 
 ## Other rules

@@ -8,12 +8,13 @@ import widgets/menus
 import widgets/toasts
 import widgets/tooltips
 import ../../src/account
+import ./password_codes { PasswordCodes }
 import ./sign_in { SignInAgain }
 
 // Goes around every screen.
 pub view Layout(children: view()) {
   <title>"Keepers of the Tide Pools"</title>
-  if Server.session_ended { <SignInAgain/> }
+  if Server.session_ended { <SignInAgain/> } else { <PasswordCodes/> }
 
   // An invisible screen keeps its typing and its scroll position.
   <div class.signed-out={Server.session_ended}>children()</div>

@@ -1,11 +1,11 @@
 // The admins' list of accounts. For anyone else the query is refused, and they get the error page.
 import icons { Icon }
 import extra/data_table { column }
-import widgets/dialog
 import widgets/menus { MenuItem }
 import ../../src/people { Person }
 import ../../src/roles { Role }
 import ./layout { Shell }
+import ./password_codes
 import ./presses
 
 view PeopleScreen() at "/people" in Shell {
@@ -46,17 +46,6 @@ view RoleBadge(person: Person) {
 }
 
 view PersonMenu(person: Person) {
-  var code: Text? = none
-
-  action replace_password() {
-    skip if running
-
-    detail = "Their old password stops working at once, and you get a code to give them."
-    if await dialog.confirm("Replace {person.name}'s password?", detail, accept: "Make a code") {
-      @code = await presses.result_of(:new_code(person.id))
-    }
-  }
-
   <menus.Menu class="ghost icon" aria-label="Change {person.username}">
     view label() { <Icon name={icons.ellipsis}/> }
     for role in Role.all if role != person.role {
@@ -64,19 +53,11 @@ view PersonMenu(person: Person) {
         "Make {role.name}"
       </MenuItem>
     }
-    <MenuItem on.click={replace_password()}>"Replace a forgotten password"</MenuItem>
+    <MenuItem on.click={password_codes.replace_password(person.id, person.name)}>
+      "Replace a forgotten password"
+    </MenuItem>
     <MenuItem on.click={await presses.send(:set_disabled(person.id, not person.is_disabled))}>
       if person.is_disabled { "Enable" } else { "Disable" }
     </MenuItem>
   </menus.Menu>
-  if @code is some(code) {
-    <dialog.AlertDialog aria-label="Password code" on.close={@code = none}>
-      <div class="stack">
-        <h2>"Give {person.name} this code"</h2>
-        <p><code>{code}</code></p>
-        <p>"They type it in at “Forgot your password?”. It works once, within a week."</p>
-        <button class="primary" on.click={@code = none}>"Done"</button>
-      </div>
-    </dialog.AlertDialog>
-  }
 }
