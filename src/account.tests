@@ -3,6 +3,7 @@ import test_tabs { BrowserTab, css, open_tab }
 import server/scenarios { TestClient, anonymous, as_user }
 import ./codes { chars_with }
 import ./main { play }
+import ./people
 
 // Returns a new player, whose username is their name.
 pub fn joined(name: Str) -> TestClient {
@@ -46,6 +47,50 @@ test "a child joins with no email, under a username that's free" with scenarios,
     tab.type("Username", "ann-the-crab")
     tab.click("Join")
     expect tab.is_visible("Your shores")
+  })
+}
+
+// Fills in the form on a device of its own.
+fn join_by_form(device: Str, username: Str, password: Str) -> BrowserTab {
+  tab = open_tab("/", browser: device)
+  tab.click("Create an account")
+  tab.type("First name or nickname", "Sam")
+  tab.type("Username", username)
+  tab.type("Password", password)
+  tab.click("Join")
+  tab
+}
+
+fn username_errors(tab: BrowserTab) -> List<Text> {
+  tab.texts(css("div:has(> label > [name=username]) > .field-error"))
+}
+
+fn usernames() -> List<Text> {
+  signed_in("admin").send(Server.people.list()).map(person => person.username).sorted()
+}
+
+fn can_sign_in(username: Str, password: Str) -> Bool {
+  anonymous().post_call(Server.account.sign_in(username, password)).status() == 200
+}
+
+const bad_username = "That username won't work. Try a short one, made of letters and numbers."
+
+test "a username loses the spaces at its ends, and a password keeps them"
+    with scenarios, test_tabs {
+  play(() => {
+    expect join_by_form("first", "sam ", "rock pool 99 ").is_visible("Your shores")
+    expect can_sign_in("sam", "rock pool 99 ") and not can_sign_in("sam", "rock pool 99")
+    second = join_by_form("second", " sam", "a-password")
+    expect username_errors(second) == ["That username is taken. Try another."]
+    expect usernames() == ["admin", "sam"]
+  })
+}
+
+test "a username that's blank or too long is refused at its field" with scenarios, test_tabs {
+  play(() => {
+    tab = join_by_form("first", each("   ", "s".repeat(300)), "a-password")
+    expect username_errors(tab) == [bad_username] and usernames() == ["admin"]
+    expect not tab.has_text(css("form"), "mail")
   })
 }
 
