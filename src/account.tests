@@ -94,6 +94,28 @@ test "a username that's blank or too long is refused at its field" with scenario
   })
 }
 
+test "whatever spaces are round a username, it signs in as it was typed or is refused at its field"
+    with scenarios {
+  set_time_limit(2m)
+  play(() => {
+    for i, space in chars_with(["White_Space"]) {
+      for (name, before, after) in [
+        ("sam {i}", "", "{space}"),
+        ("Zoë{i}", " {space}", "{space} "),
+      ] {
+        typed = before + name + after
+        anonymous().send(Server.account.join("Sam", typed, "a-password"))
+        expect usernames().has(name) and can_sign_in(typed, "a-password")
+      }
+
+      for wrong in ["", "a/b", "..", "a\u{200b}", "s".repeat(65), "é".repeat(33)] {
+        expect anonymous().send(Server.account.join("Sam", "{wrong}{space}", "a-password")) fails e
+          and (e.field, e.message) == (some("username"), bad_username)
+      }
+    }
+  })
+}
+
 test "a name can't be invisible, or turn the words after it round" with scenarios, test_tabs {
   play(() => {
     tab = open_tab("/")
