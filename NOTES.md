@@ -74,6 +74,7 @@
 - While a shore's keeper is disabled, its code gets just the reply of a code that no shore has. Those already on it play on, and enabling the keeper makes the same code work again.
 - Admins choose the keepers, and everyone else who joins is a player. A keeper who is made a player keeps the shores that they have, but can't make more.
 - There's no mail, so people sign in with a username. Admins are trusted with password codes, though one could use a code to sign in as its owner.
+- Spaces of any kind at the ends of a username are dropped, in joining and in signing in. One that's still refused, as when it's blank or over 64 bytes, is refused at the Username field, with no word of email. Passwords are kept just as they're typed.
 - A password code works once, within a week. Making one ends the old password and any earlier code. An admin can only get one while they have a lower role. While its maker isn't an enabled admin, it gets the reply of a wrong code.
 - Nobody renames or deletes an account.
 - Calls are limited only by Stet's defaults, since the app is for a school's or a family's own network.

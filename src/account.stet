@@ -1,5 +1,6 @@
 // Joining, signing in, and a user's own account.
-import calls
+import calls { CallError }
+import unicode
 import server/backend { Password, Session, User }
 import ./access
 import ./names
@@ -29,15 +30,21 @@ export mutation join(
   safe to repeat
 
   names.check_readable(name, "name")
-  backend.sign_up(edit session, username, password, database, (draft, user) => {
+  backend.sign_up(edit session, unicode.trim(username), password, database, (draft, user) => {
     draft.state.names.insert(user.id, name)
-  })
+  }) catch CallError(refusal) {
+    if refusal.code != "bad-name" { fail refusal }
+    fail calls.invalid(
+      "That username won't work. Try a short one, made of letters and numbers.",
+      field: "username",
+    )
+  }
 }
 
 export mutation sign_in(edit session: Session, username: Text, password: Password) by anyone {
   safe to repeat
 
-  backend.sign_in(edit session, username, password, database)
+  backend.sign_in(edit session, unicode.trim(username), password, database)
 }
 
 export mutation change_password(
