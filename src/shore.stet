@@ -123,6 +123,9 @@ pub fn Shore.remove_player(edit self, user_id: Str) {
 pub fn Shore.redesign(edit self, design: Design) {
   claim every id, stretch in @stretches { (old @stretches).get(id) == stretch }
   claim @keeps_names_from(old self)
+  claim identical(@board.design, design)
+  claim if (old self).lists_everyone_once() { @lists_everyone_once() }
+  claim if (old self).admits_its_tenders() { @admits_its_tenders() }
 
   if not @board.survives(design) { @diary.clear() }
   @stretches.retain((_, stretch) => stretch < design.stretch_count)
