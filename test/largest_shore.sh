@@ -1,6 +1,6 @@
 #!/bin/sh
 # Has the built server save the largest shore there can be, fill it with children and rocks,
-# copy it, and draw its screen.
+# copy it, draw its screen, and change its ground.
 DATA=$(mktemp -d) || exit
 PORT=$(python3 -c 'import socket; s = socket.socket(); s.bind(("127.0.0.1", 0)); print(s.getsockname()[1])')
 export DATA PORT
@@ -81,4 +81,17 @@ screen = urllib.request.Request(f"{site}/shores/{shore}", headers={"Accept": "te
 homes = "Spots 6, 12, 18, 24, 30, 36, 42, 48"
 pages = (browser.open(screen).read().decode() for _ in range(3))
 assert any(homes in page and "Wishes granted: 8 of 8" in page for page in pages)
+
+edited = {"was": was, "now": {**was, "ground": "1 " + "0 " * 47}}
+for agreed in ["no_loss", "diary"]:
+    try:
+        call("keeping/change", id=shore, agreed=agreed, edited=edited)
+        assert False, "rocks went back unasked"
+    except urllib.error.HTTPError as refusal:
+        assert json.load(refusal)["message"].endswith("it would now put them all back.")
+
+assert call("shores/one", id=shore) == full
+call("keeping/change", id=shore, agreed="rocks_and_diary", edited=edited)
+cleared = call("shores/one", id=shore)
+assert cleared["board"]["rocks"] == cleared["diary"] == [] and len(cleared["players"]) == 40
 END
