@@ -1,7 +1,7 @@
 # Notes
 
 ## Open questions
-- Should an old shore be copied if it has a name that can't be read, or two creatures with the same name? No new shore may have those, and a copy has no form to put them right in. So for now the copy is refused, saying why, until the shore's keeper has put the names right.
+None.
 
 ## Rules that always hold
 
@@ -63,9 +63,9 @@
 - A copy is making a shore, so a player isn't offered one and is refused one, even on a shore that they still keep.
 - A copy's name is its shore's with a number, as in "Mussel Bay (2)", which replaces any that the name ends with. It's the lowest from 2 that makes the name different from every shore that its maker keeps or has joined, compared as people's names are. To fit 40 characters the words are cut short, but never within an accented letter or an emoji. Spaces at the ends of the words are dropped.
 - Each press is a new request, carried out on the shore as it is then. That's so even straight after an outage, where a second "Make a copy" or "Save shore" may make a second shore.
-- A half-made shore stays on its keeper's device, for their account, until they save it or cancel.
+- A half-made shore stays on its keeper's device, for their account, until they save it or cancel. It may go after six months unopened.
 - A new account's name has to have a character that shows, and none that breaks a line or sets the direction of the text after it.
-- So do the names of a shore and its creatures, and no two of its creatures have the same name, compared as people's are. The form says which name is wrong. A saved shore that breaks this opens and plays, and has to be put right when its keeper next saves that form. Until then it can't be copied.
+- So do the names of a shore and its creatures, and no two of its creatures have the same name, compared as people's are. The form says which name is wrong. A saved shore that breaks this opens and plays, and has to be put right when its keeper next saves that form. Until then it can't be copied, and the refusal says why.
 - A child who joins a shore where someone already goes by their name gets the lowest number from 2 that makes it different, as in "Sam (2)". That's their name everywhere on that shore, until they leave or are removed. Their account and other shores aren't affected. Where the picture cuts a name short, it keeps the number.
 - On a shore that was saved before names were numbered, people are numbered in the order that they joined. Its old diary entries stay as they are.
 - Only the first finger draws a row or drags a rock.

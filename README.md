@@ -22,6 +22,9 @@ A shore has eight builders at most, so a class of 30 needs four shores.
 
 To borrow a colleague's shore, join it by its code and make a copy, which you keep. You stay on theirs until you leave it. Only keepers and admins can make copies.
 
+## If the network drops
+One press is done once at most. If the page can't find out whether it was, it says "This may or may not have been saved". **Each later press is a new request,** carried out on the shore as it is then, even straight after the outage. So look under **Shores** before pressing **Make a copy** again, or **Save shore** for a new shore, since that may make a second one. Until that tab is closed or signed out, a double click on **Pause building** can count as two presses.
+
 ## How sure we are
 
 **Proved for every shore, tide and hour** (share/water.stet, habitat.stet, board.stet, diary.stet, wishes.stet, most_homes.stet and placings.stet):
@@ -45,14 +48,15 @@ These proofs stop at the values that the page is given. How it draws them is onl
 - Nobody puts someone else on a shore or one of its stretches, and only the keeper takes someone else off. Nobody sets someone else's name.
 - Only a shore's players and its keeper tend its stretches. It has at most 40 players, nobody is on it twice, and no two people on it go by the same name. A release won't start on saved shores that break these four.
 - A shore has a name for everyone on it, and for nobody else, and they keep it for as long as they're on it. Giving an older release's shores their names is only tested, and so is which number a child gets.
-- Each move adds one entry to the diary, with its player's name on that shore, its time and the move that was made, and keeps the latest 19 others as they were. The only other change to a diary is that its keeper empties it, leaving no rocks out. Which of the keeper's actions do that is only tested. Changing the ground does, and gives no warning if no rocks were out.
+- Each move adds one entry to the diary, with its player's name on that shore, its time and the move that was made, and keeps the latest 19 others as they were. The only other change to a diary is that its keeper empties it, leaving no rocks out.
 
 **Proved of each call that the server carries out** (src/accepting.stet, keeping.stet, lasting.stet, privacy.stet, reset.stet and shores.stet), trusting the sign-in to say who is calling.
 
 Playing and keeping:
 - Every allowed move is accepted, unless the shore is paused. Anyone on a shore who has no stretch can take a free one. What's saved is what they asked for.
 - The check on a new or changed shore's wishes passes exactly when each can be granted. The words of its refusal are only tested, and so is refusing a creature that needs more dry hours than it can bear.
-- A shore's rocks change only when someone moves one, or the keeper puts them all back, deletes the shore or saves a change that warned them. The server takes the page's word for that warning, which is only tested.
+- A shore's rocks and its diary change only when someone moves a rock, or the keeper puts them all back, deletes the shore or saves a change and agrees to that loss. Agreeing to lose just the diary never moves a rock. The server takes the page's word for what was agreed.
+- The loss that's worked out for a change is exactly what it would do: nothing, empty the diary, or put rocks back too.
 - The keeper can remove any player, who is then off the shore and its stretches, and the shore gets a new code.
 - The keeper, and nobody else, can make a new code, even during a pause. That changes nothing else about the shore.
 
@@ -72,21 +76,25 @@ Who gets in, and what they see:
 - No reply about a shore depends on the name on a child's account, unless the child and the caller are both on it. Joining copies that name to the shore, and the diary keeps the names of those who've left.
 
 These proofs have some gaps in common:
-- They don't show that a press on the page is carried out. After an outage, **Remove**, **Make a new code** or **Make a copy** can be taken for a repeat of an earlier press, and do nothing (see REVIEWS.md).
+- They don't show that a press on the page is carried out. That's only tested.
 - A "new code" is whichever one the server has just drawn. That it's random, and so differs from the old one, is only tested.
 - The rules about every call or reply cover the calls that take a shore's id, which are listed by hand in src/requests.stet. That includes copying, but not joining or making a shore from the form.
 - The rules about secrets cover refusals too, but look at one reply at a time. They'd miss a call that copied a secret to where a later reply shows it.
 - None covers how long a reply takes, or a call that panics.
+
+**Proved of the page** (site/src/app.stet): it only asks the server to put every rock back, to delete a shore, or to save a change that may lose rocks or a diary, after a yes to a question. What that question says, that it's in sight, and that a save which loses nothing asks nothing, are only tested. The compiler also checks that every save goes through site/src/presses.stet, apart from a rock's move and the forms for joining, signing in and choosing a password.
 
 **Checked whenever a shore changes,** by its types: no stretch has more rocks out than its supply, no pile is over four high, and no stretch has two players. It's proved that an allowed move passes the first two.
 
 **Only tested:**
 - That no route at all gives a player the code, or gives an outsider a shore's name, set-up, rocks or children, or that it exists. Nor does any but an admin's show whose username is whose. These tests play a scene in two worlds and compare every reply, and they find new exports by themselves. They leave out joining with the real code, and creating or signing in to the secret account. The compiler also limits which functions can open a saved shore.
 - That every other valid request is accepted and does what it should, which is compared with a plain model over 128 random games. As many again compare the diary's wishes with a model that runs the tide hour by hour.
-- That people who act at once get what they would by taking turns. The gate makes over 2,000 runs, of twenty kinds of clash.
+- That people who act at once get what they would by taking turns. The gate makes over 2,000 runs, of twenty-two kinds of clash.
 - That each ready-made shore can be won.
 - That earlier releases' data opens and plays, and that their half-made shores come back. src/old_data and src/before_wishes have what they wrote.
 - That one press of **Make a copy** makes one copy at most, with lost replies and across a crash.
+- That a press is never taken for an earlier one. Sixteen buttons are each pressed again after being left in doubt, with and without a reload.
+- That a password code stays until it's closed, whatever happens to the list of people.
 - That a change of needs or wishes keeps the diary.
 - Accounts, which names a person, a shore or a creature may have, roles, lost replies, restarts, a keeper's unsaved work, and all that the page shows.
 
