@@ -62,7 +62,7 @@ None.
 - "Make a copy" makes the copy and opens it, with no form. Whoever pressed it keeps the copy, which has its own code and the shore's ground, tides, weather, stretches, rocks for each, creatures, needs and wishes as they're saved then. It has no players, rocks out or diary, and isn't paused.
 - A copy is making a shore, so a player isn't offered one and is refused one, even on a shore that they still keep.
 - A copy's name is its shore's with a number, as in "Mussel Bay (2)", which replaces any that the name ends with. It's the lowest from 2 that makes the name different from every shore that its maker keeps or has joined, compared as people's names are. To fit 40 characters the words are cut short, but never within an accented letter or an emoji. Spaces at the ends of the words are dropped.
-- Each press is a new request, carried out on the shore as it is then. That's so even straight after an outage, where a second "Make a copy" or "Save shore" may make a second shore.
+- Each press is a new request, carried out on the shore as it is then. That's so even straight after an outage, where a second "Make a copy" or "Save shore" may make a second shore. If the page is reloaded while a new shore's save is on its way, its form asks whether that was saved, and sends nothing more until it's answered.
 - A half-made shore stays on its keeper's device, for their account, until they save it or cancel. It may go after six months unopened.
 - A new account's name has to have a character that shows, and none that breaks a line or sets the direction of the text after it.
 - So do the names of a shore and its creatures, and no two of its creatures have the same name, compared as people's are. The form says which name is wrong. A saved shore that breaks this opens and plays, and has to be put right when its keeper next saves that form. Until then it can't be copied, and the refusal says why.
