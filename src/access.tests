@@ -4,13 +4,15 @@ import server/two_worlds
 import ../share/board { little_cove, put_on }
 import ../share/design { ShoreName }
 import ../share/plan { Plan }
-import ./account { joined, signed_in }
-import ./main { play }
-import ./people { id_of, new_keeper }
-import ./playing { busy_cove, watcher }
+import ./account
 import ./keeping
+import ./people
+import ./playing
 import ./rocks
 import ./supervising
+import ./helpers/accounts { id_of, joined, new_keeper, signed_in }
+import ./helpers/running { play }
+import ./helpers/test_shores { busy_cove, watcher }
 
 const shared: List<access_test.Exception> = [
   :shared("/_calls/account/join"),

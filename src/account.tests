@@ -1,25 +1,10 @@
-// Scenes get their users from `joined` and `signed_in`, and their keepers from people.tests.
 import test_tabs { BrowserTab, css, open_tab }
-import server/scenarios { TestClient, anonymous, as_user }
-import ./codes { chars_with }
-import ./main { play }
+import server/scenarios { anonymous }
 import ./people
-
-// Returns a new player, whose username is their name.
-pub fn joined(name: Str) -> TestClient {
-  as_user(name).with_login(anonymous().post_call(Server.account.join(name, name, "a-password")))
-}
-
-// The settings in `play` add an admin, who is `signed_in("admin")`.
-pub fn signed_in(name: Str) -> TestClient {
-  as_user(name).with_login(anonymous().post_call(Server.account.sign_in(name, "a-password")))
-}
-
-pub fn sign_in_by_form(tab: BrowserTab, name: Str, password: Str) {
-  tab.type("Username", name)
-  tab.type("Password", password)
-  tab.click("Sign in")
-}
+import ./helpers/accounts { can_join_as, joined, signed_in }
+import ./helpers/page { sign_in_by_form }
+import ./helpers/running { play }
+import ./helpers/texts { chars_with, unreadable }
 
 test "signing in takes the right password, which its owner can change" with scenarios, test_tabs {
   play(() => {
@@ -124,18 +109,8 @@ test "a name can't be invisible, or turn the words after it round" with scenario
     tab.type("Username", "zed")
     tab.type("Password", "a-password")
     tab.click("Join")
-    expect tab.is_visible("Enter a name that others can read, with no hidden characters.")
+    expect tab.is_visible(unreadable)
   })
-}
-
-pub fn can_join_as(name: Str, username: Str) -> Bool {
-  typed = UserName.of(name) else return false
-  anonymous().send(Server.account.join(typed, username, "a-password")) catch e {
-    expect e.field == "name"
-    return false
-  }
-
-  true
 }
 
 test "a name in any script is accepted, but none that's unseen or steers other text"

@@ -2,10 +2,10 @@
 import test_tabs { BrowserTab, css }
 import server/scenarios { wait }
 import ../share/board { Move, put_on, take_from }
-import ./keeping { heights }
-import ./main { play }
-import ./playing { Cove, limpet_cove }
 import ./rocks
+import ./helpers/page { heights }
+import ./helpers/running { play }
+import ./helpers/test_shores { TestShore, limpet_cove }
 
 with scenarios, test_tabs
 
@@ -14,7 +14,7 @@ const diary_goes = "The diary is emptied, and its entries can't be brought back.
 const screens = [(390, 844), (768, 1024), (1280, 800)]
 const new_ground = "0 1 2 2 2 3 3 4 5 6 5 6 6 7 8 12"
 
-fn open_form(cove: Cove) -> BrowserTab { cove.kim.open_tab("/shores/{cove.id}/change") }
+fn open_form(cove: TestShore) -> BrowserTab { cove.kim.open_tab("/shores/{cove.id}/change") }
 
 fn question(tab: BrowserTab) -> List<Text> { tab.texts(css("dialog p")) }
 
@@ -55,7 +55,7 @@ test "a save that puts rocks back asks first, in sight, on any screen and howeve
 }
 
 // Ann has put a rock out and taken it back.
-fn cove_with_just_a_diary() -> Cove {
+fn cove_with_just_a_diary() -> TestShore {
   cove = limpet_cove()
   for move in [put_on(3), take_from(3)] { cove.ann.send(Server.rocks.move(cove.id, move)) }
 
@@ -146,7 +146,7 @@ table Change | field: Str       | typed: Str {
 
 type Work = untouched | only_diary | two_rocks | three_rocks
 
-fn do_work(cove: Cove, work: Work, is_anns: Bool) {
+fn do_work(cove: TestShore, work: Work, is_anns: Bool) {
   (child, spot) = if is_anns { (copy cove.ann, 3) } else { (copy cove.bo, 9) }
   moves: List<Move> = match work {
     :untouched => []

@@ -4,38 +4,31 @@
 //   reef. In each, she has typed the name Gull Bay, removed Blenny and any Starfish, and added a
 //   creature.
 import test_tabs { BrowserTab, css }
-import server/scenarios { day, move_clock, start }
-import ./account { signed_in }
-import ./copying { homes_shown, press_copy }
-import ./main
+import server/scenarios
 import ./shores
-import ./zones { table_row }
+import ./helpers/accounts { signed_in }
+import ./helpers/page { homes_shown, press_copy, table_row }
+import ./helpers/running { play_after_upgrade }
 
 with scenarios, test_tabs
 
 const old_data = embed "before_wishes/data/"
 const old_drafts = embed "before_wishes/drafts/"
 
-// The scene gets Kim's tab, and her reef's address.
-fn play_after_upgrade(scene: fn(BrowserTab, Str)) {
-  scenarios.run(main.main, autostart: false, () => {
-    for (name, bytes) in old_data { scenarios.write_file("data/{name}", bytes) }
+// Kim's tab, with her half-made shores in its storage, and her reef's address.
+fn old_browser() -> (BrowserTab, Text) {
+  kim = signed_in("kim")
+  tab = kim.open_tab("/")
+  for (name, bytes) in old_drafts {
+    tab.store(:unsent, "stet-draft/{name.replace(".json", "")}", bytes.utf8())
+  }
 
-    // Every scene uses the same idempotency keys, so the old scene's have to expire.
-    move_clock(day * 2)
-    start([])
-    kim = signed_in("kim")
-    tab = kim.open_tab("/")
-    for (name, bytes) in old_drafts {
-      tab.store(:unsent, "stet-draft/{name.replace(".json", "")}", bytes.utf8())
-    }
-
-    scene(tab, "/shores/{kim.send(Server.shores.mine())[0].id}")
-  })
+  (tab, "/shores/{kim.send(Server.shores.mine())[0].id}")
 }
 
 test "an old Long Reef keeps its homes, its score and its diary" {
-  play_after_upgrade((tab, reef) => {
+  play_after_upgrade(old_data, () => {
+    (tab, reef) = old_browser()
     tab.visit(reef)
     expect tab.texts(css(".goals li")) == [
       "Blenny 6/9", "Sea urchin 6/10", "Starfish 13/15", "Anemone 13/17", "Shore crab 19/22",
@@ -57,7 +50,8 @@ test "an old Long Reef keeps its homes, its score and its diary" {
 }
 
 test "a copy of an old Long Reef starts bare, and gets the same homes from the same rocks" {
-  play_after_upgrade((tab, reef) => {
+  play_after_upgrade(old_data, () => {
+    (tab, reef) = old_browser()
     tab.visit(reef)
     with_rocks = homes_shown(tab)
     press_copy(tab)
@@ -85,7 +79,8 @@ test "an old half-made shore comes back with its homes, and can be saved" {
     ]
   }
 
-  play_after_upgrade((tab, reef) => {
+  play_after_upgrade(old_data, () => {
+    (tab, reef) = old_browser()
     tab.visit(if is_new { "/new-shore/cove" } else { "{reef}/change" })
     expect tab.value("Shore name") == "Gull Bay" and tab.texts(css(".goals li")) == homes
     tab.click("Save shore")

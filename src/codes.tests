@@ -1,17 +1,4 @@
-import unicode
-
-// Every character that has one of these Unicode properties.
-pub fn chars_with(properties: [Str]) -> List<Char> {
-  var found = List<Char>()
-  for property in properties {
-    ranges = unicode.property_ranges(property) else panic("Unicode has that property")
-    for range in ranges.chunks(2) {
-      for point in range[0]..=range[1] { found.push(Char(point)) }
-    }
-  }
-
-  found
-}
+import ./helpers/texts { chars_with }
 
 test "a code ignores its case, and every kind of space and hyphen, wherever they are" {
   for gap in chars_with(["White_Space", "Dash", "Cf"]) {

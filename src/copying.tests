@@ -1,19 +1,19 @@
 // Copying a shore for another team.
 import calls { Edit }
-import test_tabs { BrowserTab, css }
+import test_tabs { css }
 import server/scenarios { TestClient, becomes_true, kill, start, wait }
-import ../share/design { ShoreName }
 import ../share/plan { Plan }
-import ./account { signed_in }
-import ./keeping { creature_name }
-import ./main { play }
-import ./names { names_seen }
-import ./people { id_of, new_keeper }
-import ./playing { code_of, watcher }
-import ./privacy { new_child }
+import ./keeping
+import ./people
+import ./playing
 import ./shores { ShoreView }
 import ./supervising
-import ./wishing { Bay, bay_plan, bay_with }
+import ./helpers/accounts { id_of, joined, new_keeper, signed_in }
+import ./helpers/page { creature_name, homes_shown, id_shown, press_copy }
+import ./helpers/running { play }
+import ./helpers/test_shores {
+  TestShore, bay_plan, code_of, make_shore, mussel_bay, names_seen, shore_names, watcher,
+}
 
 with scenarios
 
@@ -21,17 +21,8 @@ fn copy_of(keeper: TestClient, id: Str) -> ShoreView {
   keeper.send(Server.shores.one(keeper.send(Server.keeping.make_copy(id))))
 }
 
-fn make_bay(keeper: TestClient, name: ShoreName) -> Text {
-  keeper.send(Server.keeping.create(Plan { ..bay_plan(), name }))
-}
-
-// Starts with the newest.
-pub fn shore_names(person: TestClient) -> List<Text> {
-  person.send(Server.shores.mine()).map(shore => shore.name)
-}
-
 // Lee is a keeper who has joined Kim's shore.
-fn colleague(bay: Bay) -> TestClient {
+fn colleague(bay: TestShore) -> TestClient {
   lee = new_keeper("lee")
   _ = lee.send(Server.playing.join(code_of(bay.kim, bay.id)))
   lee
@@ -39,13 +30,13 @@ fn colleague(bay: Bay) -> TestClient {
 
 test "each copy gets the lowest number that's free in its maker's list" {
   play(() => {
-    Bay { id, kim, .. } = bay_with([])
+    TestShore { id, kim, .. } = mussel_bay()
     (second, third) = (copy_of(kim, id), copy_of(kim, id))
     expect second.name == "Mussel Bay (2)" and third.name == "Mussel Bay (3)"
     expect copy_of(kim, second.id).name == "Mussel Bay (4)"
     kim.send(Server.supervising.delete(third.id))
     expect copy_of(kim, id).name == "Mussel Bay (3)"
-    _ = make_bay(kim, "mussel bay (5)")
+    _ = make_shore(kim, Plan { ..bay_plan(), name: "mussel bay (5)" })
     expect copy_of(kim, id).name == "Mussel Bay (6)"
   })
 }
@@ -53,16 +44,16 @@ test "each copy gets the lowest number that's free in its maker's list" {
 test "a copy's name is cut to 40 characters, and keeps a number that isn't in brackets" {
   play(() => {
     kim = new_keeper("kim")
-    long = make_bay(kim, "The long and winding shore of Year Three")
+    long = make_shore(kim, Plan { ..bay_plan(), name: "The long and winding shore of Year Three" })
     expect copy_of(kim, long).name == "The long and winding shore of Year T (2)"
     expect copy_of(kim, long).name == "The long and winding shore of Year T (3)"
-    expect copy_of(kim, make_bay(kim, "Year 4")).name == "Year 4 (2)"
+    expect copy_of(kim, make_shore(kim, Plan { ..bay_plan(), name: "Year 4" })).name == "Year 4 (2)"
   })
 }
 
 test "a keeper copies a colleague's shore, and can change the copy" {
   play(() => {
-    bay = bay_with([])
+    bay = mussel_bay()
     second = copy_of(bay.kim, bay.id)
     lee = colleague(bay)
     before = bay.kim.send(Server.shores.mine())
@@ -87,7 +78,7 @@ test "a keeper copies a colleague's shore, and can change the copy" {
 
 test "a keeper who is numbered on a shore goes by their own name on its copy" {
   play(() => {
-    (bay, namesake) = (bay_with([]), new_child("Kim", "kim2"))
+    (bay, namesake) = (mussel_bay(), joined("kim2", name: "Kim"))
     signed_in("admin").send(Server.people.set_role(id_of("kim2"), :keeper))
     _ = namesake.send(Server.playing.join(code_of(bay.kim, bay.id)))
     expect names_seen(bay.kim, bay.id) == ["ann", "Kim (2)"]
@@ -97,7 +88,7 @@ test "a keeper who is numbered on a shore goes by their own name on its copy" {
 
 test "a player can't make a copy, even of a shore that they still keep" {
   play(() => {
-    bay = bay_with([])
+    bay = mussel_bay()
     signed_in("admin").send(Server.people.set_role(id_of("kim"), :player))
     for person in [copy bay.ann, signed_in("kim")] {
       expect person.send(Server.keeping.make_copy(bay.id)) fails e
@@ -109,7 +100,7 @@ test "a player can't make a copy, even of a shore that they still keep" {
 
 test "a keeper or an admin who isn't on a shore gets the reply of a shore that's gone" {
   play(() => {
-    bay = bay_with([])
+    bay = mussel_bay()
     removed = colleague(bay)
     bay.kim.send(Server.supervising.remove_player(bay.id, id_of("lee")))
     for outsider in [removed, new_keeper("max"), signed_in("admin")] {
@@ -121,21 +112,9 @@ test "a keeper or an admin who isn't on a shore gets the reply of a shore that's
   })
 }
 
-pub fn press_copy(tab: BrowserTab) {
-  tab.click("More")
-  tab.click("Make a copy")
-}
-
-// A goal reads as in "Shore crab 13/10".
-pub fn homes_shown(tab: BrowserTab) -> List<Int> {
-  tab.texts(css(".goals li")).filter_map(goal => goal.cut_last(' ').1?.cut('/').0.to_int())
-}
-
-pub fn id_shown(tab: BrowserTab) -> Text { tab.address().trim_prefix("/shores/") }
-
 test "one press opens a bare copy, which is then played apart from its shore" with test_tabs {
   play(() => {
-    bay = bay_with([11, 11])
+    bay = mussel_bay([11, 11])
     bay.ann.send(Server.playing.take_stretch(bay.id, 2))
     bay.kim.send(Server.supervising.set_paused(bay.id, true))
     (before, ann_before) = (bay.now(), bay.ann.send(Server.shores.mine()))
@@ -166,7 +145,7 @@ test "one press opens a bare copy, which is then played apart from its shore" wi
 
 test "a copy has the changes that were saved, and outlives its shore" with test_tabs {
   play(() => {
-    bay = bay_with([])
+    bay = mussel_bay()
     desk = bay.kim.open_tab("/shores/{bay.id}/change")
     desk.type(css("{creature_name(3)} input"), "Barnacle")
     desk.click("Remove Blenny")
@@ -180,8 +159,8 @@ test "a copy has the changes that were saved, and outlives its shore" with test_
     expect desk.texts(css(".crew li:nth-child(4) .wish")) == ["Wish: 5 homes for Barnacle 4/5"]
 
     id = id_shown(desk)
-    second = Bay { ann: watcher(bay.kim, id, "bob"), kim: bay.kim, id }
-    for spot in [2, 16, 18, 19, 22, 29, 5, 5, 9, 9, 12, 12] { second.put_rock(spot - 1) }
+    second = TestShore { ..bay, ann: watcher(bay.kim, id, "bob"), id }
+    second.put_rocks([2, 16, 18, 19, 22, 29, 5, 5, 9, 9, 12, 12].map(spot => spot - 1))
     wait(2s)
     expect desk.texts(css(".thriving .score")) == ["The shore is thriving! Wishes granted: 5 of 5"]
   })
@@ -189,7 +168,7 @@ test "a copy has the changes that were saved, and outlives its shore" with test_
 
 test "the menu offers a copy to a keeper who has joined, and not to a player" with test_tabs {
   play(() => {
-    bay = bay_with([])
+    bay = mussel_bay()
     (ann, lee) = (bay.ann.open_tab("/shores/{bay.id}"), colleague(bay).open_tab("/shores/{bay.id}"))
     ann.click("More")
     expect ann.is_visible("Leave this shore") and not ann.is_visible("Make a copy")
@@ -200,7 +179,7 @@ test "the menu offers a copy to a keeper who has joined, and not to a player" wi
 
 test "a keeper whose request comes just too late is told that the shore is gone" with test_tabs {
   play(() => {
-    bay = bay_with([])
+    bay = mussel_bay()
     lee = colleague(bay)
     tab = lee.open_tab("/shores/{bay.id}")
     tab.set_network(:late_request(1s))
@@ -213,7 +192,7 @@ test "a keeper whose request comes just too late is told that the shore is gone"
 
 test "one press makes one copy and opens it, whatever the network does" with test_tabs {
   play(() => {
-    bay = bay_with([])
+    bay = mussel_bay()
     desk = bay.kim.open_tab("/shores/{bay.id}")
     desk.set_network(each(:lost_request(1), :lost_reply(1), :lost_reply(3), :repeat(5s)))
     press_copy(desk)
@@ -225,7 +204,7 @@ test "one press makes one copy and opens it, whatever the network does" with tes
 
 test "pressing again after the page has given up makes another copy" with test_tabs {
   play(() => {
-    bay = bay_with([])
+    bay = mussel_bay()
     desk = bay.kim.open_tab("/shores/{bay.id}")
     desk.set_network(:lost_reply(100))
     press_copy(desk)
@@ -240,7 +219,7 @@ test "pressing again after the page has given up makes another copy" with test_t
 
 test "a lost reply makes no second copy, even across a crash" with test_tabs {
   play(() => {
-    bay = bay_with([])
+    bay = mussel_bay()
     desk = bay.kim.open_tab("/shores/{bay.id}")
     desk.set_network(:lost_reply(3))
     press_copy(desk)

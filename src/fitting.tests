@@ -3,14 +3,13 @@ import test_tabs { css }
 import server/scenarios
 import ../share/board { little_cove }
 import ../share/plan { Plan }
-import ./account { signed_in }
 import ./keeping
-import ./main { play }
-import ./names { child_on }
-import ./people { id_of, new_keeper }
-import ./privacy { join_and_build, new_child }
-import ./shores { make_reef }
+import ./people
 import ./playing
+import ./helpers/accounts { id_of, joined, new_keeper, signed_in }
+import ./helpers/page { heights, levels }
+import ./helpers/running { play }
+import ./helpers/test_shores { join_and_build, make_shore, reef_plan, watcher }
 
 with scenarios, test_tabs
 
@@ -27,8 +26,8 @@ test "the keeper's form stays still while any field is half typed" {
       for (field, half_typed) in [
         ("Shore name", ""),
         ("Stretches", "0"),
-        ("Heights, from the sea to the cliff", "0 1"),
-        ("Levels for each hour, from midnight", "4 4"),
+        (heights, "0 1"),
+        (levels, "4 4"),
       ] {
         whole = tab.value(field)
         tab.type(field, half_typed)
@@ -44,7 +43,7 @@ test "the keeper's form stays still while any field is half typed" {
 test "every screen fits at each width, with the longest names that are allowed" {
   set_time_limit(5m)
   play(() => {
-    (keeper, child) = (new_child("W".repeat(100), "kim"), new_child("M".repeat(100), "ann"))
+    (keeper, child) = (joined("kim", name: "W".repeat(100)), joined("ann", name: "M".repeat(100)))
     admin = signed_in("admin")
     admin.send(Server.people.set_role(id_of("kim"), :keeper))
     var plan = Plan("W".repeat(40), little_cove())
@@ -83,9 +82,9 @@ test "the picture cuts a long name short, but shows its number" {
   set_time_limit(2m)
   play(() => {
     kim = new_keeper("kim")
-    id = make_reef(kim)
+    id = make_shore(kim, reef_plan())
     for i in 0..2 {
-      child_on(kim, id, "W".repeat(100), "child{i}").send(Server.playing.take_stretch(id, i))
+      watcher(kim, id, "child{i}", name: "W".repeat(100)).send(Server.playing.take_stretch(id, i))
     }
 
     tab = kim.open_tab("/shores/{id}")

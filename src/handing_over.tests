@@ -1,10 +1,12 @@
 // A password code stays in front of the admin who made it.
 import test_tabs { BrowserTab, css }
 import server/scenarios { anonymous, kill, start, wait }
-import ./account { joined, sign_in_by_form, signed_in }
-import ./main { play }
-import ./people { id_of, with_role }
+import ./account
+import ./people
 import ./reset
+import ./helpers/accounts { id_of, joined, signed_in, with_role }
+import ./helpers/page { replace_password, sign_in_by_form }
+import ./helpers/running { play }
 
 with scenarios, test_tabs
 
@@ -12,12 +14,6 @@ with scenarios, test_tabs
 fn full_page() -> BrowserTab {
   for number in 10..=33 { _ = joined("kid{number}") }
   signed_in("admin").open_tab("/people")
-}
-
-fn replace_password(office: BrowserTab, username: Str) {
-  office.click("Change {username}")
-  office.click("Replace a forgotten password")
-  office.click("Make a code")
 }
 
 fn code_shown(office: BrowserTab, name: Str) -> Text {

@@ -1,21 +1,19 @@
 import random
 import sim
 import test_tabs { BrowserTab, css }
-import server/scenarios { TestClient, becomes_true, wait }
+import server/scenarios { becomes_true, wait }
 import ../share/board { little_cove, put_on }
 import ../share/design { CreatureName, Need }
-import ./account { can_join_as }
-import ./codes { chars_with }
-import ./main { play }
-import ./people { new_keeper }
-import ./playing { Cove, busy_cove }
 import ./rocks
-import ./shores { make_cove, make_reef }
+import ./shores
+import ./helpers/accounts { can_join_as, new_keeper }
+import ./helpers/page { creature_name, creature_need, heights, levels, shore_name }
+import ./helpers/running { play }
+import ./helpers/test_shores { busy_cove, little_plan, make_shore, reef_plan, refusal_of }
+import ./helpers/texts { chars_with, unreadable }
 
 with scenarios
 
-pub const heights = "Heights, from the sea to the cliff"
-const levels = "Levels for each hour, from midnight"
 const warning = "Saving this puts everyone's rocks back in their buckets."
 
 test "a keeper types in a shore, and is told of a mistake on the way" with test_tabs {
@@ -58,7 +56,9 @@ test "a keeper draws the ground in one stroke" with test_tabs {
 // Opens the form for a new shore or a saved one, and makes each kind of edit without saving.
 fn half_made(is_new: Bool) -> BrowserTab {
   kim = new_keeper("kim")
-  tab = kim.open_tab(if is_new { "/new-shore/cove" } else { "/shores/{make_cove(kim)}/change" })
+  tab = kim.open_tab(
+    if is_new { "/new-shore/cove" } else { "/shores/{make_shore(kim, little_plan())}/change" }
+  )
   tab.type("Shore name", "Gull Bay")
   tab.type("Weather", "misty")
   tab.type(heights, "0 3 1 1 5 2 2 9")
@@ -104,27 +104,19 @@ test "a half-made shore outlasts a look at another sample" with test_tabs {
   })
 }
 
-pub fn redesign(cove: Cove, shore: Design) {
-  was = cove.kim.send(Server.keeping.plan_of(cove.id))
-  _ = cove.kim.send(
-    Server.keeping.change(cove.id, :rocks_and_diary, Edit.of(was, Plan(was.name, shore)))
-  )
-}
-
 test "rocks stay through a change, unless their ground, stretch or supply goes" {
   play(() => {
     cove = busy_cove()
     for spot in [1, 2] { cove.ann.send(Server.rocks.move(cove.id, put_on(spot))) }
-    redesign(cove, Design { ..little_cove(), weather: :misty, rocks_each: 2 })
+    cove.redesign(Design { ..little_cove(), weather: :misty, rocks_each: 2 })
     expect cove.now().board.rocks == [1, 2] and cove.now().diary.size == 2
 
-    redesign(
-      cove,
+    cove.redesign(
       each(
         Design { ..little_cove(), rocks_each: 1 },
         Design { ..little_cove(), stretch_count: 3 },
         Design { ..little_cove(), ground: [1, 1, 1, 1, 1, 1, 1, 1] },
-      ),
+      )
     )
     expect cove.now().board.rocks.is_empty() and cove.now().diary.is_empty()
     expect cove.now().players.map(player => player.stretch) == [some(0), some(1)]
@@ -194,24 +186,19 @@ test "a change is refused from a player, from a form that's behind, or with no c
 
     emptying = Server.keeping.change(cove.id, :no_loss, Edit.of(was, Plan { ..was, creatures: [] }))
     expect cove.kim.send(emptying) fails e and e.message == "A shore needs from 1 to 10 creatures."
-    redesign(cove, Design { ..little_cove(), weather: :misty })
+    cove.redesign(Design { ..little_cove(), weather: :misty })
     expect cove.kim.send(renaming) fails e and e.code == "changed_elsewhere"
   })
 }
-
-pub const unreadable = "Enter a name that others can read, with no hidden characters."
-
-// The div round a name's field and its message.
-pub const shore_name = ".basics > div:first-child"
-pub fn creature_name(row: Int) -> Text { ".creature:nth-of-type({row + 1}) > div:nth-of-type(1)" }
-pub fn creature_need(row: Int) -> Text { ".creature:nth-of-type({row + 1}) > div:nth-of-type(2)" }
 
 test "the form says which name can't be read, or is another creature's" with test_tabs {
   set_time_limit(2m)
   is_new = each(true, false)
   play(() => {
     kim = new_keeper("kim")
-    tab = kim.open_tab(if is_new { "/new-shore/reef" } else { "/shores/{make_reef(kim)}/change" })
+    tab = kim.open_tab(
+      if is_new { "/new-shore/reef" } else { "/shores/{make_shore(kim, reef_plan())}/change" }
+    )
     before = kim.send(Server.shores.mine())
     for (field, wrong, message, right) in [
       (Text(shore_name), "\u{2800}", unreadable, "שונית"),
@@ -253,17 +240,6 @@ test "an added creature gets a name that the shore doesn't have yet" with test_t
   })
 }
 
-// Tries a plan as a new shore and as a change, and returns the field that both are refused for.
-fn wrong_field(keeper: TestClient, id: Str, plan: Plan) -> Text? {
-  was = keeper.send(Server.keeping.plan_of(id))
-  made = keeper.post_call(Server.keeping.create(plan))
-  changed = keeper.post_call(Server.keeping.change(id, :no_loss, Edit.of(was, plan)))
-  if made.status() == 200 and changed.status() == 200 { return none }
-
-  expect made.body == changed.body and keeper.send(Server.keeping.plan_of(id)) == was
-  made.text_at("field")
-}
-
 test "a shore or a creature can have just the names that a new account can" (seed: sim.Seed) {
   set_time_limit(2m)
   kinds = [
@@ -277,7 +253,7 @@ test "a shore or a creature can have just the names that a new account can" (see
 
   play(() => {
     kim = new_keeper("kim")
-    id = make_cove(kim)
+    id = make_shore(kim, little_plan())
     var rng = random.new(seed)
     for turn in 0..12 {
       drawn = List.filled_by(2, _ => {
@@ -286,12 +262,12 @@ test "a shore or a creature can have just the names that a new account can" (see
       })
 
       name = CreatureName.of("{drawn[0]}{"Reef".repeat(rng.below(2))}{drawn[1]}") else continue
-      var plan = Plan("Little Cove", little_cove())
+      var plan = little_plan()
       row = rng.below(4)
       if row == 3 { plan.name = name } else { plan.creatures[row].name = name }
       field = if row == 3 { "name" } else { "creatures[{row}].name" }
       expected = if can_join_as(name, "child{turn}") { none } else { some(field) }
-      expect (name, wrong_field(kim, id, plan)) == (name, expected)
+      expect (name, refusal_of(kim, id, plan)?.0) == (name, expected)
     }
   })
 }
@@ -300,18 +276,18 @@ test "no two of a shore's creatures have one name, whatever its case and the spa
   set_time_limit(2m)
   play(() => {
     kim = new_keeper("kim")
-    id = make_cove(kim)
+    id = make_shore(kim, little_plan())
     for (first, second) in [(0, 1), (0, 2), (1, 2)] {
       var plan = Plan("Étoile", little_cove())
       plan.creatures[first].name = "Étoile"
       for same in ["Étoile", "éTOILE", " Étoile\u{a0}", "E\u{301}toile"] {
         plan.creatures[second].name = same
-        expect (same, wrong_field(kim, id, plan)) == (same, some("creatures[{second}].name"))
+        expect (same, refusal_of(kim, id, plan)?.0) == (same, some("creatures[{second}].name"))
       }
 
       for different in ["Etoile", "Étoile 2", "Ét\u{43e}ile"] {
         plan.creatures[second].name = different
-        expect wrong_field(kim, id, plan) is none
+        expect refusal_of(kim, id, plan) is none
       }
     }
   })
@@ -322,9 +298,9 @@ test "a creature can need up to the dry hours that it can bear, and no more" wit
     cove = busy_cove()
     cove.bo.send(Server.rocks.move(cove.id, put_on(7)))
     before = cove.now()
-    var plan = Plan("Little Cove", little_cove())
+    var plan = little_plan()
     plan.needs[2].dry_hours = 10
-    expect wrong_field(cove.kim, cove.id, plan) == "needs[2].dry_hours"
+    expect refusal_of(cove.kim, cove.id, plan)?.0 == "needs[2].dry_hours"
 
     tab = cove.kim.open_tab("/shores/{cove.id}/change")
     tab.click("Remove Blenny")
@@ -380,7 +356,7 @@ test "a plan reads back as it was saved, keys and all, however its creatures com
 ) {
   play(() => {
     kim = new_keeper("kim")
-    id = make_cove(kim)
+    id = make_shore(kim, little_plan())
     var rng = random.new(seed), plan = kim.send(Server.keeping.plan_of(id))
     for _ in 0..6 {
       was = copy plan
@@ -405,11 +381,11 @@ test "a player's screen follows a shore that shrinks past the spot they're looki
     with test_tabs {
   play(() => {
     cove = busy_cove()
-    redesign(cove, Sample.reef.design())
+    cove.redesign(Sample.reef.design())
     tab = cove.bo.open_tab("/shores/{cove.id}")
     tab.click("Look at spot 36")
     expect tab.is_visible("Spot 36, height 12")
-    redesign(cove, Design { ..little_cove(), stretch_count: 1 })
+    cove.redesign(Design { ..little_cove(), stretch_count: 1 })
     expect becomes_true(
       2s,
       () => tab.is_visible("Every stretch is taken, so you're watching for now."),

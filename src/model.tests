@@ -7,14 +7,15 @@ import ../share/board { Move, Place, little_cove }
 import ../share/design { Design, StretchCount, Supply }
 import ../share/loss { Loss }
 import ../share/plan { Plan }
-import ./account { signed_in }
 import ./keeping
-import ./main { play }
-import ./people { id_of, new_keeper }
-import ./playing { busy_cove, code_of }
+import ./people
+import ./playing
 import ./rocks
 import ./shores { ShoreView }
 import ./supervising
+import ./helpers/accounts { id_of, new_keeper, signed_in }
+import ./helpers/running { play }
+import ./helpers/test_shores { busy_cove, code_of }
 
 with scenarios
 

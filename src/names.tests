@@ -4,32 +4,22 @@ import test_tabs { css }
 import server/scenarios { TestClient, kill, start }
 import ../share/board { put_on, take_from }
 import ./account { UserName }
-import ./main { play, race }
-import ./people { id_of, new_keeper }
-import ./playing { code_of }
-import ./privacy { new_child }
+import ./playing
 import ./rocks
-import ./shores { make_reef }
+import ./shores
 import ./supervising
+import ./helpers/accounts { id_of, joined, new_keeper }
+import ./helpers/running { play, race }
+import ./helpers/test_shores { code_of, make_shore, names_seen, reef_plan, watcher }
 
 with scenarios
-
-pub fn child_on(keeper: TestClient, id: Str, name: UserName, username: Str) -> TestClient {
-  child = new_child(name, username)
-  _ = child.send(Server.playing.join(code_of(keeper, id)))
-  child
-}
-
-pub fn names_seen(person: TestClient, id: Str) -> List<Text> {
-  person.send(Server.shores.one(id)).players.map(player => player.name)
-}
 
 test "children who share a name are numbered, and keep their numbers" with test_tabs {
   play(() => {
     kim = new_keeper("kim")
-    (id, other_id) = (make_reef(kim), make_reef(kim))
-    (first, second) = (child_on(kim, id, "Sam", "sam1"), child_on(kim, id, "sam", "sam2"))
-    (third, fourth) = (child_on(kim, id, "Sam", "sam3"), child_on(kim, id, "Kim", "kim2"))
+    (id, other_id) = (make_shore(kim, reef_plan()), make_shore(kim, reef_plan()))
+    (first, second) = (watcher(kim, id, "sam1", name: "Sam"), watcher(kim, id, "sam2", name: "sam"))
+    (third, fourth) = (watcher(kim, id, "sam3", name: "Sam"), watcher(kim, id, "kim2", name: "Kim"))
     for person in [copy kim, copy first, copy second, third, fourth] {
       expect names_seen(person, id) == ["Sam", "sam (2)", "Sam (3)", "Kim (2)"]
     }
@@ -55,7 +45,7 @@ test "children who share a name are numbered, and keep their numbers" with test_
     kill()
     start([])
     expect names_seen(kim, id) == ["sam (2)", "Sam (3)", "Kim (2)"]
-    for i, name in ["Sam", "Sam", "Sam (3)"] { _ = child_on(kim, id, name, "late{i}") }
+    for i, name in ["Sam", "Sam", "Sam (3)"] { _ = watcher(kim, id, "late{i}", name: name) }
     expect names_seen(kim, id)[3..] == ["Sam", "Sam (4)", "Sam (3) (2)"]
   })
 }
@@ -89,10 +79,10 @@ test "no two people on a shore go by one name, however they come and go" (seed: 
   set_time_limit(2m)
   play(() => {
     kim = new_keeper("kim")
-    id = make_reef(kim)
+    id = make_shore(kim, reef_plan())
     var rng = random.new(seed), expected = Map<Int, Text>()
     accounts = List.filled_by(7, _ => copy clashing[rng.below(clashing.size)])
-    children = List.filled_by(7, i => new_child(accounts[i], "child{i}"))
+    children = List.filled_by(7, i => joined("child{i}", name: accounts[i]))
     for _ in 0..20 {
       who = rng.below(7)
       if not expected.has(who) {
@@ -134,8 +124,8 @@ test "three Sams join at once, and each gets a different name" (seed: sim.Seed) 
   set_time_limit(2m)
   play(() => {
     kim = new_keeper("kim")
-    id = make_reef(kim)
-    (code, sams) = (code_of(kim, id), List.filled_by(3, i => new_child("Sam", "sam{i}")))
+    id = make_shore(kim, reef_plan())
+    (code, sams) = (code_of(kim, id), List.filled_by(3, i => joined("sam{i}", name: "Sam")))
     _ = simulate(only: [], () => race(seed, 3, i => sams[i].post_call(Server.playing.join(code))))
     expect names_seen(kim, id) == ["Sam", "Sam (2)", "Sam (3)"]
   })

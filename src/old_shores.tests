@@ -10,17 +10,18 @@ import test_tabs { css }
 import server/scenarios { anonymous, day, kill, move_clock, start }
 import ../share/board { put_on }
 import ../share/plan { Plan }
-import ./account { signed_in }
-import ./copying { press_copy }
-import ./keeping { creature_name, shore_name, unreadable }
-import ./main
-import ./names { names_seen }
-import ./people { id_of }
-import ./playing { code_of }
+import ./keeping
+import ./people
+import ./playing
 import ./reset
 import ./rocks
 import ./shores
 import ./supervising
+import ./helpers/accounts { id_of, signed_in }
+import ./helpers/page { creature_name, press_copy, shore_name }
+import ./helpers/running { play_after_upgrade }
+import ./helpers/test_shores { code_of, names_seen }
+import ./helpers/texts { unreadable }
 
 with scenarios
 
@@ -28,24 +29,13 @@ const old_data = embed "old_data/"
 const code_for_ann = "5sqh-782f-jfmd-8f5i"
 const has_wrong_name = "This shore can't be copied yet. It has a name that can't be read, or two creatures with the same name. Its keeper can put that right under Change the shore."
 
-fn play_on_old_data(scene: fn()) {
-  scenarios.run(main.main, autostart: false, () => {
-    for (name, bytes) in old_data { scenarios.write_file("data/{name}", bytes) }
-
-    // Every scene uses the same idempotency keys, so the old scene's have to expire.
-    move_clock(day * 2)
-    start([])
-    scene()
-  })
-}
-
 fn id_of_shore(name: Str) -> Text {
   kept = signed_in("kim").send(Server.shores.mine())
   copy (kept.first_where(it => it.name == name) else panic("Kim keeps it")).id
 }
 
 test "an old shore with two Crabs and two Sams opens and plays" {
-  play_on_old_data(() => {
+  play_after_upgrade(old_data, () => {
     (kim, id) = (signed_in("kim"), id_of_shore("Long Reef"))
     expect names_seen(kim, id) == ["Sam", "Sam (2)"]
     signed_in("sam2").send(Server.rocks.move(id, put_on(7)))
@@ -60,7 +50,7 @@ test "an old shore with two Crabs and two Sams opens and plays" {
 }
 
 test "an old shore's wrong name has to be put right when its form is next saved" with test_tabs {
-  play_on_old_data(() => {
+  play_after_upgrade(old_data, () => {
     for (name, field, message) in [
       ("Long Reef", creature_name(5), "Another creature is called Crab."),
       ("Limpet\nCove", Text(shore_name), unreadable),
@@ -78,7 +68,7 @@ test "an old shore's wrong name has to be put right when its form is next saved"
 
 test "an old shore can't be copied until its wrong name is put right" with test_tabs {
   name = each("Long Reef", "Limpet\nCove")
-  play_on_old_data(() => {
+  play_after_upgrade(old_data, () => {
     (kim, id) = (signed_in("kim"), id_of_shore(name))
     before = kim.send(Server.shores.mine())
     desk = kim.open_tab("/shores/{id}")
@@ -96,7 +86,7 @@ test "an old shore can't be copied until its wrong name is put right" with test_
 }
 
 test "an old shore numbers its people in the order that they joined it, and just once" {
-  play_on_old_data(() => {
+  play_after_upgrade(old_data, () => {
     (kim, id) = (signed_in("kim"), id_of_shore("Limpet\nCove"))
     numbered: List<Text> = ["Sam", "Kim (2)", "sam (2)", "Sam (2) (2)", "Sam (3)"]
     expect names_seen(kim, id) == numbered
@@ -110,7 +100,7 @@ test "an old shore numbers its people in the order that they joined it, and just
 
 test "an old password code lasts its week, whatever becomes of its maker" {
   age = each(day * 7 - 1m, day * 7 + 1m)
-  play_on_old_data(() => {
+  play_after_upgrade(old_data, () => {
     signed_in("admin").send(Server.people.set_disabled(id_of("sue"), true))
     move_clock(age - day * 2)
     reply = anonymous().post_call(Server.reset.set_password(code_for_ann, "another-password"))

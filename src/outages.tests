@@ -4,17 +4,22 @@ import test_tabs { BrowserTab, css }
 import server/scenarios { TestClient, anonymous, becomes_true, wait }
 import ../share/board { little_cove, put_on }
 import ../share/plan { Plan }
-import ./account { joined, signed_in }
-import ./copying { homes_shown, id_shown, press_copy, shore_names }
-import ./keeping { redesign, shore_name, unreadable }
-import ./main { play }
-import ./people { Person, id_of, new_keeper }
-import ./playing { Cove, busy_cove, code_of, limpet_cove, no_such_code, watcher }
+import ./account
+import ./keeping
+import ./people { Person }
 import ./reset
 import ./rocks
-import ./shores { ShoreView, make_reef }
+import ./shores { ShoreView }
 import ./supervising
-import ./wishing { Bay, bay_plan, bay_with }
+import ./helpers/accounts { id_of, joined, new_keeper, signed_in }
+import ./helpers/page { click_all, homes_shown, id_shown, press_copy, shore_name }
+import ./helpers/running { play }
+import ./helpers/test_shores {
+  TestShore, bay_plan, busy_cove, code_of, limpet_cove, make_shore, mussel_bay, reef_plan,
+  shore_names, watcher,
+}
+import ./helpers/texts { no_such_code, unreadable }
+import ./playing
 
 with scenarios, test_tabs
 
@@ -28,10 +33,6 @@ fn with_outage(tab: BrowserTab, press: fn()) {
   wait(45s)
   expect tab.has_text(css("body"), in_doubt)
   tab.set_network(:ok)
-}
-
-fn click_all(tab: BrowserTab, labels: [Str]) {
-  for label in labels { tab.click(label) }
 }
 
 test "a child who joins again after an outage can be removed again" {
@@ -70,7 +71,7 @@ test "a new code after an outage stops the one on the screen from working" {
 
 test "a copy after an outage is a bare one, of the shore as it is then" {
   play(() => {
-    bay = bay_with([])
+    bay = mussel_bay()
     tab = bay.kim.open_tab("/shores/{bay.id}")
     with_outage(tab, () => press_copy(tab))
     expect shore_names(bay.kim) == ["Mussel Bay (2)", "Mussel Bay"]
@@ -92,7 +93,7 @@ test "a copy after an outage is a bare one, of the shore as it is then" {
 
 test "a copy that was made in an outage, and then deleted, can be made again" {
   play(() => {
-    bay = bay_with([])
+    bay = mussel_bay()
     tab = bay.kim.open_tab("/shores/{bay.id}")
     with_outage(tab, () => press_copy(tab))
     click_all(tab, [
@@ -106,7 +107,7 @@ test "a copy that was made in an outage, and then deleted, can be made again" {
 
 test "a press straight after an outage makes a second copy" {
   play(() => {
-    bay = bay_with([])
+    bay = mussel_bay()
     tab = bay.kim.open_tab("/shores/{bay.id}")
     with_outage(tab, () => press_copy(tab))
     press_copy(tab)
@@ -134,11 +135,11 @@ type Button =
   | replace_password
 
 // Kim is an admin here, and Lee keeps Long Reef.
-data School { cove: Cove, lee: TestClient, reef_id: Text }
+data School { cove: TestShore, lee: TestClient, reef_id: Text }
 
 // Puts things so that the press has something to do, undoing any earlier one.
 fn School.get_ready_for(self, button: Button) {
-  Cove { id, kim, ann, bo } = copy @cove
+  TestShore { id, kim, ann, bo } = copy @cove
   match button {
     :pause => kim.send(Server.supervising.set_paused(id, false))
     :start_over => ann.send(Server.rocks.move(id, put_on(1)))
@@ -147,7 +148,7 @@ fn School.get_ready_for(self, button: Button) {
       ann.send(Server.playing.give_up_stretch(id))
       ann.send(Server.playing.take_stretch(id, 0))
     }
-    :change_shore => redesign(@cove, little_cove())
+    :change_shore => @cove.redesign(little_cove())
     :join | :leave => {
       _ = kim.send(Server.playing.join(code_of(@lee, @reef_id)))
       if button is :join { kim.send(Server.playing.leave(@reef_id)) }
@@ -218,7 +219,7 @@ test "every press is carried out once, however many before it were left in doubt
   play(() => {
     (cove, lee) = (busy_cove(), new_keeper("lee"))
     signed_in("admin").send(Server.people.set_role(id_of("kim"), :admin))
-    school = School { reef_id: make_reef(lee), cove, lee }
+    school = School { reef_id: make_shore(lee, reef_plan()), cove, lee }
     tab = school.cove.kim.open_tab("/")
     for is_lost in [true, true, false, false] {
       school.get_ready_for(button)
@@ -241,7 +242,7 @@ test "every press is carried out once, however many before it were left in doubt
 }
 
 // Kim's tab on Mussel Bay, where an earlier press is in doubt.
-fn doubtful_tab(bay: Bay) -> BrowserTab {
+fn doubtful_tab(bay: TestShore) -> BrowserTab {
   tab = bay.kim.open_tab("/shores/{bay.id}")
   with_outage(tab, () => click_all(tab, ["More", "Make a new code", "Make the code"]))
   tab.click("Dismiss")
@@ -252,7 +253,7 @@ fn doubtful_tab(bay: Bay) -> BrowserTab {
 test "after an outage, one press still makes one copy, whatever the network does" {
   set_time_limit(5m)
   play(() => {
-    bay = bay_with([])
+    bay = mussel_bay()
     tab = doubtful_tab(bay)
     tab.set_network(each(:ok, :lost_request(1), :lost_reply(1), :lost_reply(3), :repeat(5s)))
     tab.click("More")
@@ -266,7 +267,7 @@ test "after an outage, one press still makes one copy, whatever the network does
 test "a press that's made as the page gives up on another isn't taken for that one" {
   set_time_limit(2m)
   play(() => {
-    bay = bay_with([])
+    bay = mussel_bay()
     tab = bay.kim.open_tab("/shores/{bay.id}")
     tab.set_network(:lost_reply(1))
     press_copy(tab)
@@ -284,7 +285,7 @@ test "after an outage, a form still shows what's wrong at its field, and is clea
   set_time_limit(2m)
   is_new = each(true, false)
   play(() => {
-    bay = bay_with([])
+    bay = mussel_bay()
     tab = doubtful_tab(bay)
     click_all(tab, if is_new { ["Shores", "Make a shore"] } else { ["More", "Change the shore"] })
     address = tab.address()
@@ -304,7 +305,7 @@ test "after an outage, a form still shows what's wrong at its field, and is clea
 
 test "after an outage, a save still doesn't undo another tab's" {
   play(() => {
-    bay = bay_with([])
+    bay = mussel_bay()
     tab = doubtful_tab(bay)
     click_all(tab, ["More", "Change the shore"])
     tab.type("Shore name", "Gull Bay")

@@ -1,21 +1,8 @@
 import sim
 import test_tabs { css }
-import server/scenarios { TestClient }
-import ./account { joined, signed_in }
-import ./main { play, race }
-
-pub fn new_keeper(name: Str) -> TestClient { with_role(name, :keeper) }
-
-pub fn with_role(name: Str, role: Role) -> TestClient {
-  person = joined(name)
-  signed_in("admin").send(Server.people.set_role(id_of(name), role))
-  person
-}
-
-pub fn id_of(name: Str) -> Text {
-  everyone = signed_in("admin").send(Server.people.list())
-  copy (everyone.first_where(it => it.username == name) else panic("not listed")).id
-}
+import server/scenarios
+import ./helpers/accounts { id_of, joined, new_keeper, signed_in, with_role }
+import ./helpers/running { play, race }
 
 test "an admin makes someone a keeper, and disables them" with scenarios, test_tabs {
   play(() => {

@@ -1,53 +1,23 @@
 import sim
 import test_tabs { css }
-import server/scenarios { TestClient, becomes_true }
-import ../share/board { little_cove, put_on }
-import ../share/plan { Plan }
-import ../share/samples { Sample }
-import ./account { joined, signed_in }
-import ./keeping
-import ./main { play, race }
-import ./people { id_of, new_keeper }
+import server/scenarios { becomes_true }
+import ../share/board { put_on }
+import ./people
 import ./rocks
-import ./shores { ShoreView, make_cove, make_reef }
+import ./shores
+import ./helpers/accounts { id_of, joined, new_keeper, signed_in }
+import ./helpers/running { play, race }
+import ./helpers/test_shores {
+  TestShore, busy_cove, code_of, little_plan, make_shore, reef_plan, watcher,
+}
+import ./helpers/texts { no_such_code }
 
 with scenarios
-
-// Kim keeps the little cove. Ann tends stretch A, by the sea, and Bo tends B.
-pub data Cove { id: Text, kim: TestClient, ann: TestClient, bo: TestClient }
-
-pub fn busy_cove() -> Cove { busy_shore(Plan("Little Cove", little_cove())) }
-
-// The same people on Limpet Cove, where each stretch has eight spots and three rocks.
-pub fn limpet_cove() -> Cove { busy_shore(Plan("Limpet Cove", Sample.cove.design())) }
-
-fn busy_shore(plan: Plan) -> Cove {
-  kim = new_keeper("kim")
-  id = kim.send(Server.keeping.create(plan))
-  (ann, bo) = (watcher(kim, id, "ann"), watcher(kim, id, "bo"))
-  ann.send(Server.playing.take_stretch(id, 0))
-  bo.send(Server.playing.take_stretch(id, 1))
-  Cove { id, kim, ann, bo }
-}
-
-pub fn Cove.now(self) -> ShoreView { @kim.send(Server.shores.one(@id)) }
-
-pub const no_such_code = "No shore has that code. Check it with your keeper."
-
-pub fn code_of(keeper: TestClient, id: Str) -> Text {
-  keeper.send(Server.shores.one(id)).code else panic("a keeper sees the code")
-}
-
-pub fn watcher(keeper: TestClient, id: Str, name: Str) -> TestClient {
-  player = joined(name)
-  _ = player.send(Server.playing.join(code_of(keeper, id)))
-  player
-}
 
 test "a player joins by the code, takes a stretch, gives it up and leaves" with test_tabs {
   play(() => {
     kim = new_keeper("kim")
-    desk = kim.open_tab("/shores/{make_cove(kim)}")
+    desk = kim.open_tab("/shores/{make_shore(kim, little_plan())}")
     tab = joined("ann").open_tab("/")
     tab.type("Shore code", "BBB-BBB-BBB")
     tab.click("Join")
@@ -77,7 +47,7 @@ test "a player joins by the code, takes a stretch, gives it up and leaves" with 
 test "a code works when it's pasted from a letter, with that letter's hyphens and spaces" {
   play(() => {
     kim = new_keeper("kim")
-    id = make_cove(kim)
+    id = make_shore(kim, little_plan())
     pasted = code_of(kim, id).replace("-", "\u{2011}") + "\u{a0}"
     expect joined("ann").send(Server.playing.join(pasted)) == id
   })
@@ -86,7 +56,7 @@ test "a code works when it's pasted from a letter, with that letter's hyphens an
 test "a disabled keeper's code finds no shore, until they're enabled" {
   play(() => {
     (kim, cy, admin) = (new_keeper("kim"), joined("cy"), signed_in("admin"))
-    id = make_reef(kim)
+    id = make_shore(kim, reef_plan())
     (ann, code) = (watcher(kim, id, "ann"), code_of(kim, id))
     ann.send(Server.playing.take_stretch(id, 1))
     admin.send(Server.people.set_disabled(id_of("kim"), true))
@@ -107,7 +77,7 @@ test "a disabled keeper's code finds no shore, until they're enabled" {
 
 test "nobody gets a second stretch, someone else's, or one that isn't there" {
   play(() => {
-    Cove { id, kim, ann, bo } = busy_cove()
+    TestShore { id, kim, ann, bo } = busy_cove()
     bo.send(Server.playing.give_up_stretch(id))
     expect ann.send(Server.playing.take_stretch(id, 1)) fails e
       and e.message.contains("already tend")
@@ -124,7 +94,7 @@ test "nobody gets a second stretch, someone else's, or one that isn't there" {
 test "four players grab the same stretch at once, and one gets it" (seed: sim.Seed) {
   play(() => {
     kim = new_keeper("kim")
-    id = make_cove(kim)
+    id = make_shore(kim, little_plan())
     players = ["ann", "bo", "cy", "di"].map(name => watcher(kim, id, name))
     simulate(only: [], () => {
       replies = race(seed, 4, i => players[i].post_call(Server.playing.take_stretch(id, 0)))
@@ -136,7 +106,7 @@ test "four players grab the same stretch at once, and one gets it" (seed: sim.Se
 test "a shore has room for 40 players, and joining twice takes no more" {
   set_time_limit(2m)
   play(() => {
-    Cove { id, kim, ann, .. } = busy_cove()
+    TestShore { id, kim, ann, .. } = busy_cove()
     _ = ann.send(Server.playing.join(code_of(kim, id)))
     for number in 3..=40 { _ = watcher(kim, id, "child{number}") }
     expect watcher(kim, id, "late") fails _

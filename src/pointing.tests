@@ -3,14 +3,12 @@ import test_tabs { BrowserTab, css, open_blank_tab }
 import server/scenarios { wait }
 import ../share/board { little_cove }
 import ../share/samples { Sample }
-import ./account { sign_in_by_form }
-import ./keeping { redesign }
-import ./main { play }
-import ./playing { busy_cove }
+import ./helpers/page { heights, sign_in_by_form }
+import ./helpers/running { play }
+import ./helpers/test_shores { busy_cove }
 
 with scenarios, test_tabs
 
-const heights = "Heights, from the sea to the cliff"
 const flat = "0 0 0 0 0 0 0 0"
 
 // It's about 510 by 144 pixels, so each of eight bars is 64 wide.
@@ -79,13 +77,13 @@ test "a child can drag again after the keeper takes away the spot that they were
   set_time_limit(2m)
   play(() => {
     cove = busy_cove()
-    redesign(cove, Sample.cove.design())
+    cove.redesign(Sample.cove.design())
     tab = tablet_at("/shores/{cove.id}")
     sign_in_by_form(tab, "bo", "a-password")
     tab.click("Put a rock on spot 12")
     tab.point_at("Look at spot 12", 20.0, 300.0)
     tab.pointer_down()
-    redesign(cove, little_cove())
+    cove.redesign(little_cove())
     wait(2s)
     tab.point_at(css("h1"), 5.0, 5.0)
     tab.pointer_up()

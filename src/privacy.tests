@@ -1,20 +1,21 @@
 // Most of these play a scene twice, changing only a secret, and fail if any route then sends an
 // outsider something different. Unlike the proofs, they find each export by themselves.
 import calls { Edit }
-import test_tabs { css }
-import server/scenarios { Reply, TestClient, anonymous, as_user, wait }
+import test_tabs
+import server/scenarios { Reply, TestClient, anonymous, wait }
 import server/two_worlds { Worlds }
 import ../share/board { little_cove, put_on }
 import ../share/plan { Plan }
 import ../share/samples { Sample }
-import ./account { UserName, signed_in }
-import ./main { play }
-import ./people { id_of, new_keeper }
-import ./playing { Cove, busy_cove, code_of, watcher }
-import ./shores { make_cove }
+import ./keeping
+import ./playing
 import ./rocks
 import ./supervising
-import ./keeping
+import ./helpers/accounts { id_of, joined, new_keeper, signed_in }
+import ./helpers/running { play }
+import ./helpers/test_shores {
+  TestShore, busy_cove, code_of, join_and_build, little_plan, make_shore, watcher,
+}
 
 with scenarios
 
@@ -28,7 +29,7 @@ fn screens_of(id: Str) -> List<Text> { ["/", "/shores/{id}", "/shores/{id}/chang
 
 // two_worlds can't make up a change, so each outsider has to be shown one.
 fn try_changing(id: Str, outsiders: [TestClient]) {
-  plan = Plan("Little Cove", little_cove())
+  plan = little_plan()
   for outsider in outsiders {
     _ = outsider.post_call(Server.keeping.change(id, :no_loss, Edit.of(plan, plan)))
   }
@@ -54,7 +55,7 @@ test "no route tells a player or an admin the shore's code" {
 }
 
 // Removing someone who isn't there changes only the code.
-fn renew_code(cove: Cove, is_by_removal: Bool) -> Reply {
+fn renew_code(cove: TestShore, is_by_removal: Bool) -> Reply {
   if is_by_removal {
     cove.kim.post_call(Server.supervising.remove_player(cove.id, "nobody"))
   } else {
@@ -81,7 +82,7 @@ test "no route tells an outsider a shore's name, its set-up or its children's na
   set_time_limit(5m)
   compare_worlds(worlds => {
     (cove, lee) = (busy_cove(), new_keeper("lee"))
-    _ = make_cove(lee)
+    _ = make_shore(lee, little_plan())
     cove.bo.send(Server.playing.leave(cove.id))
     _ = worlds.secretly_either(
       owner: cove.kim,
@@ -95,22 +96,10 @@ test "no route tells an outsider a shore's name, its set-up or its children's na
 }
 
 // The keeper changes the shore, and then a new child joins it and moves a rock.
-fn refit(cove: Cove, plan: Plan, child: UserName) -> Reply {
+fn refit(cove: TestShore, plan: Plan, child: UserName) -> Reply {
   was = cove.kim.send(Server.keeping.plan_of(cove.id))
   _ = cove.kim.send(Server.keeping.change(cove.id, :no_loss, Edit.of(was, plan)))
-  join_and_build(new_child(child, "cy-the-crab"), cove.kim, cove.id)
-}
-
-pub fn new_child(name: UserName, username: Str) -> TestClient {
-  as_user(username)
-    .with_login(anonymous().post_call(Server.account.join(name, username, "a-password")))
-}
-
-pub fn join_and_build(child: TestClient, keeper: TestClient, id: Str) -> Reply {
-  reply = child.post_call(Server.playing.join(code_of(keeper, id)))
-  child.send(Server.playing.take_stretch(id, 1))
-  child.send(Server.rocks.move(id, put_on(7)))
-  reply
+  join_and_build(joined("cy-the-crab", name: child), cove.kim, cove.id)
 }
 
 test "no route tells an admin, or a player of the keeper's other shore, that a shore exists" {
@@ -121,7 +110,7 @@ test "no route tells an admin, or a player of the keeper's other shore, that a s
     made = worlds.secretly(
       owner: cove.kim,
       outsiders: outsiders,
-      () => join_and_build(cove.bo, cove.kim, make_cove(cove.kim)),
+      () => join_and_build(cove.bo, cove.kim, make_shore(cove.kim, little_plan())),
     )
     try_changing(made.text_at(""), outsiders)
     cove.ann.send(Server.rocks.move(cove.id, put_on(1)))
@@ -141,8 +130,8 @@ test "no route tells a child's username to their keeper, or to the other players
       _ = worlds.secretly_either(
         owner: signed_in("admin"),
         outsiders: [copy cove.kim, copy cove.ann],
-        () => join_and_build(new_child("Cy", "whelk"), cove.kim, cove.id),
-        () => join_and_build(new_child("Cy", "winkle"), cove.kim, cove.id),
+        () => join_and_build(joined("whelk", name: "Cy"), cove.kim, cove.id),
+        () => join_and_build(joined("winkle", name: "Cy"), cove.kim, cove.id),
       )
       worlds.also_get(screens_of(cove.id))
     },

@@ -4,8 +4,8 @@ import sim
 import tasks
 import server/scenarios
 import ../share/board { put_on, take_from }
-import ./main { play }
 import ./model { Action, Model, Outcome, Person, RealShore, Step, real_shore }
+import ./helpers/running { play }
 
 with scenarios
 

@@ -2,18 +2,17 @@ import random
 import sim
 import test_tabs { css, open_tab }
 import server/scenarios { anonymous, day, kill, move_clock, start }
-import ./account { joined, sign_in_by_form, signed_in }
-import ./main { play, race }
-import ./people { id_of, new_keeper, with_role }
-import ./roles { Role }
+import ./account
+import ./people
+import ./helpers/accounts { id_of, joined, new_keeper, signed_in, with_role }
+import ./helpers/page { replace_password, sign_in_by_form }
+import ./helpers/running { play, race }
 
 test "an admin's code replaces a forgotten password, and works once" with scenarios, test_tabs {
   play(() => {
     old_session = joined("ann")
     office = signed_in("admin").open_tab("/people")
-    office.click("Change ann")
-    office.click("Replace a forgotten password")
-    office.click("Make a code")
+    replace_password(office, "ann")
     code = copy office.texts(css("dialog code"))[0]
 
     tab = open_tab("/")

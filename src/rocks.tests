@@ -2,9 +2,9 @@ import sim
 import test_tabs { css }
 import server/scenarios { anonymous, becomes_true, kill, start, wait }
 import ../share/board { put_on, take_from }
-import ./account { joined }
-import ./main { play, race }
-import ./playing { busy_cove, watcher }
+import ./helpers/accounts { joined }
+import ./helpers/running { play, race }
+import ./helpers/test_shores { busy_cove, watcher }
 
 with scenarios
 

@@ -1,29 +1,18 @@
 import test_tabs { css }
-import server/scenarios { TestClient, anonymous }
-import ../share/board { little_cove }
-import ../share/plan { Plan }
-import ../share/samples { Sample }
-import ./account { joined, signed_in }
-import ./keeping
-import ./main { play }
-import ./people { id_of, new_keeper }
-import ./playing { code_of }
+import server/scenarios { anonymous }
+import ./people
+import ./playing
 import ./supervising
+import ./helpers/accounts { id_of, joined, new_keeper, signed_in }
+import ./helpers/running { play }
+import ./helpers/test_shores { code_of, little_plan, make_shore }
 
 with scenarios
-
-pub fn make_cove(keeper: TestClient) -> Text {
-  keeper.send(Server.keeping.create(Plan("Little Cove", little_cove())))
-}
-
-pub fn make_reef(keeper: TestClient) -> Text {
-  keeper.send(Server.keeping.create(Plan("Long Reef", Sample.reef.design())))
-}
 
 test "a newcomer has no shores, and can't make one" with test_tabs {
   play(() => {
     ann = joined("ann")
-    expect make_cove(ann) fails e and e.message == "Only a keeper can make a shore."
+    expect make_shore(ann, little_plan()) fails e and e.message == "Only a keeper can make a shore."
     expect ann.open_tab("/").has_text(css("main"), "You aren't on a shore yet.")
   })
 }
@@ -31,7 +20,7 @@ test "a newcomer has no shores, and can't make one" with test_tabs {
 test "a keeper finds their shore in the list, with its score" with test_tabs {
   play(() => {
     kim = new_keeper("kim")
-    _ = make_cove(kim)
+    _ = make_shore(kim, little_plan())
     tab = kim.open_tab("/")
     expect tab.texts(css(".tile .badge")) == ["Happy creatures: 1 of 3", "0 players"]
     tab.click("Little Cove")
@@ -42,7 +31,8 @@ test "a keeper finds their shore in the list, with its score" with test_tabs {
 test "someone's list has every shore that they're on, starting with the newest" {
   play(() => {
     (kim, lee) = (new_keeper("kim"), new_keeper("lee"))
-    ids = [make_cove(kim), make_cove(lee), make_cove(lee), make_cove(kim), make_cove(lee)]
+    keepers = [copy kim, copy lee, copy lee, copy kim, copy lee]
+    ids = keepers.map(keeper => make_shore(keeper, little_plan()))
     for id in ids[1..3] { _ = kim.send(Server.playing.join(code_of(lee, id))) }
     kim.send(Server.playing.leave(ids[2]))
     expect kim.send(Server.shores.mine()).map(it => ids.find(it.id)) == [some(3), some(1), some(0)]
@@ -51,7 +41,7 @@ test "someone's list has every shore that they're on, starting with the newest" 
 
 test "a shore is closed to strangers, other keepers and admins" {
   play(() => {
-    id = make_cove(new_keeper("kim"))
+    id = make_shore(new_keeper("kim"), little_plan())
     expect anonymous().send(Server.shores.one(id)) fails e and e.kind is :signed_out
     for outsider in [joined("mal"), new_keeper("lee"), signed_in("admin")] {
       expect outsider.send(Server.shores.one(id)) fails e and e.kind is :not_found
@@ -63,9 +53,9 @@ test "a shore is closed to strangers, other keepers and admins" {
 test "a keeper who is made a player keeps their shore, but can't make another" {
   play(() => {
     kim = new_keeper("kim")
-    id = make_cove(kim)
+    id = make_shore(kim, little_plan())
     signed_in("admin").send(Server.people.set_role(id_of("kim"), :player))
-    expect make_cove(kim) fails e and e.kind is :forbidden
+    expect make_shore(kim, little_plan()) fails e and e.kind is :forbidden
     kim.send(Server.supervising.set_paused(id, true))
     kept = kim.send(Server.shores.one(id))
     expect kept.is_paused and kept.code is not none

@@ -1,12 +1,13 @@
 import test_tabs { css }
 import server/scenarios { becomes_true, wait }
 import ../share/board { put_on }
-import ./account { joined, signed_in }
-import ./main { play }
-import ./people { id_of, new_keeper }
-import ./playing { busy_cove, code_of, no_such_code, watcher }
+import ./playing
 import ./rocks
-import ./shores { ShoreView, make_reef }
+import ./shores { ShoreView }
+import ./helpers/accounts { id_of, joined, new_keeper, signed_in }
+import ./helpers/running { play }
+import ./helpers/test_shores { busy_cove, code_of, make_shore, reef_plan, watcher }
+import ./helpers/texts { no_such_code }
 
 with scenarios
 
@@ -51,7 +52,7 @@ test "a keeper frees a stretch, and then removes its player for good" with test_
 test "a new code shuts out a child who left, and changes nothing else" with test_tabs {
   play(() => {
     kim = new_keeper("kim")
-    id = make_reef(kim)
+    id = make_shore(kim, reef_plan())
     (ann, bob, old_code) = (watcher(kim, id, "ann"), watcher(kim, id, "bob"), code_of(kim, id))
     ann.send(Server.playing.take_stretch(id, 1))
     for _ in 0..3 { ann.send(Server.rocks.move(id, put_on(7))) }
@@ -77,7 +78,7 @@ test "a new code shuts out a child who left, and changes nothing else" with test
 test "the code stays if its keeper cancels, or anyone else asks for a new one" with test_tabs {
   play(() => {
     (kim, admin) = (new_keeper("kim"), signed_in("admin"))
-    id = make_reef(kim)
+    id = make_shore(kim, reef_plan())
     (ann, code) = (watcher(kim, id, "ann"), code_of(kim, id))
     (desk, tab) = (kim.open_tab("/shores/{id}"), ann.open_tab("/shores/{id}"))
     desk.click("More")

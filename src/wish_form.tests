@@ -5,11 +5,13 @@ import ../share/design { Creature, CreatureName }
 import ../share/plan { GroundText, TidesText }
 import ../share/samples { winning_rocks }
 import ../share/words
-import ./keeping { creature_name, creature_need }
-import ./main { play }
-import ./people { new_keeper }
+import ./keeping
 import ./shores
-import ./wishing { Bay, bay_plan, bay_with, impossible }
+import ./helpers/accounts { new_keeper }
+import ./helpers/page { creature_name, creature_need, heights }
+import ./helpers/running { play }
+import ./helpers/test_shores { TestShore, bay_plan, mussel_bay }
+import ./helpers/texts { impossible }
 
 with scenarios, test_tabs
 
@@ -22,7 +24,7 @@ fn saving_errors(tab: BrowserTab) -> List<Text> {
   tab.texts(css(".field-error, .form-error"))
 }
 
-fn saved_wishes(bay: Bay) -> List<Text> {
+fn saved_wishes(bay: TestShore) -> List<Text> {
   shore = bay.now().board.design
   shore.wishes.map(wish => {
     (creature, homes) = shore.wish_of(wish.stretch) else panic("its creature is there")
@@ -33,7 +35,7 @@ fn saved_wishes(bay: Bay) -> List<Text> {
 test "the form gives each wish's most as the keeper types, and refuses a wish for more" {
   is_new = each(true, false)
   play(() => {
-    bay = bay_with([])
+    bay = mussel_bay()
     before = bay.kim.send(Server.shores.mine())
     tab = bay.kim.open_tab(if is_new { "/new-shore/cove" } else { "/shores/{bay.id}/change" })
     if is_new { tab.click("Mussel Bay") }
@@ -66,7 +68,7 @@ test "the form gives each wish's most as the keeper types, and refuses a wish fo
 
 test "a wish follows a renamed creature, and goes with a removed one" {
   play(() => {
-    bay = bay_with(winning_rocks)
+    bay = mussel_bay(winning_rocks)
     before = bay.now()
     tab = bay.kim.open_tab("/shores/{bay.id}/change")
     tab.type(css("{creature_name(3)} input"), "Barnacle")
@@ -82,7 +84,7 @@ test "a wish follows a renamed creature, and goes with a removed one" {
 
 test "a wish goes with its stretch, and the others are judged by their new spots" {
   play(() => {
-    bay = bay_with([])
+    bay = mussel_bay()
     tab = bay.kim.open_tab("/shores/{bay.id}/change")
     tab.type("Stretches", "5")
     expect not tab.is_visible("F wishes for") and mosts(tab) == "6 2 4 4 3"
@@ -136,7 +138,7 @@ test "a half-made wish for a new creature outlasts a reload, and a slip in the n
 
 test "a wish goes when another tab removes its creature, and the rest of the edit is saved" {
   play(() => {
-    bay = bay_with([])
+    bay = mussel_bay()
     address = "/shores/{bay.id}/change"
     (desk, laptop) = (bay.kim.open_tab(address), bay.kim.open_tab(address))
     desk.type("A wishes for", "Blenny")
@@ -175,14 +177,14 @@ test "the most follows the typing on the largest shore" {
     expect mosts(tab) == "5 6 6 6 6 6 6 6"
     tab.type("Homes in H", "6")
     expect tab.count(css("output.danger")) == 0
-    tab.type("Heights, from the sea to the cliff", "0 ".repeat(45) + "12 0 0")
+    tab.type(heights, "0 ".repeat(45) + "12 0 0")
     expect mosts(tab) == "5 6 6 6 6 6 6 3"
   })
 }
 
 test "a creature that's kept against another tab's removal keeps its need" {
   play(() => {
-    bay = bay_with([])
+    bay = mussel_bay()
     address = "/shores/{bay.id}/change"
     (desk, laptop) = (bay.kim.open_tab(address), bay.kim.open_tab(address))
     desk.type(css("{creature_name(3)} input"), "Barnacle")

@@ -1,84 +1,47 @@
 // Needs and wishes, as they're played on Mussel Bay.
 import calls { Edit }
 import test_tabs { BrowserTab, css }
-import server/scenarios { TestClient, becomes_true }
+import server/scenarios { becomes_true }
 import ../share/board { put_on, take_from }
 import ../share/plan { Plan }
-import ../share/samples { Sample, winning_rocks }
+import ../share/samples { winning_rocks }
 import ./keeping
-import ./main { play }
-import ./people { new_keeper }
-import ./playing { watcher }
+import ./playing
 import ./rocks
-import ./shores { ShoreView }
+import ./helpers/running { play }
+import ./helpers/test_shores { bay_plan, mussel_bay, refusal_of, watcher }
+import ./helpers/texts { impossible }
 
 with scenarios
 
-// Kim keeps it, and Ann is watching.
-pub data Bay { id: Text, kim: TestClient, ann: TestClient }
-
-pub fn bay_plan() -> Plan { Plan("Mussel Bay", Sample.bay.design()) }
-
-pub fn bay_with(rocks: [Int]) -> Bay {
-  kim = new_keeper("kim")
-  id = kim.send(Server.keeping.create(bay_plan()))
-  bay = Bay { ann: watcher(kim, id, "ann"), id, kim }
-  for spot in rocks { bay.put_rock(spot) }
-
-  bay
-}
-
-// Ann takes the spot's stretch just for this move.
-pub fn Bay.put_rock(self, spot: Int) {
-  @ann.send(Server.playing.take_stretch(@id, spot / 5))
-  @ann.send(Server.rocks.move(@id, put_on(spot)))
-  @ann.send(Server.playing.give_up_stretch(@id))
-}
-
-pub fn Bay.now(self) -> ShoreView { @kim.send(Server.shores.one(@id)) }
-
-pub fn impossible(letter: Str, most: Int) -> Text {
-  "Stretch {letter}'s wish can't be granted. The most homes that it can get is {most}."
-}
-
-// Tries an edit as a new shore and as a change, and returns the field and the message that both are
-// refused with.
-fn Bay.refusal(self, make_edit: fn(edit Plan)) -> (Text, Text) {
-  var plan = bay_plan()
-  make_edit(edit plan)
-  before = @kim.send(Server.shores.mine())
-  made = @kim.post_call(Server.keeping.create(plan))
-  changed = @kim.post_call(Server.keeping.change(@id, :rocks_and_diary, Edit.of(bay_plan(), plan)))
-  expect made.status() == 400 and made.body == changed.body
-  expect @kim.send(Server.shores.mine()) == before
-  (made.text_at("field"), made.text_at("message"))
-}
-
 test "the server refuses an impossible wish or need, names the first, and saves nothing" {
   play(() => {
-    bay = bay_with([1])
+    bay = mussel_bay([1])
+    var cases = List<(Plan, Text, Text)>(), greedy = bay_plan(), needy = bay_plan()
     for homes in [4, 49, Int.max_value()] {
-      expect bay.refusal(plan => { plan.wishes[1].homes = homes })
-        == ("wishes[1].homes", impossible("B", 3))
+      greedy.wishes[1].homes = homes
+      cases.push((greedy, "wishes[1].homes", impossible("B", 3)))
     }
 
-    expect bay.refusal(plan => {
-      (plan.wishes[0].creature_id, plan.wishes[0].homes) = (5, 1)
-      plan.wishes[1].homes = 4
-      plan.wishes.reverse()
-    }) == ("wishes[7].homes", impossible("A", 0))
+    (greedy.wishes[0].creature_id, greedy.wishes[0].homes) = (5, 1)
+    greedy.wishes[1].homes = 4
+    greedy.wishes.reverse()
+    cases.push((greedy, "wishes[7].homes", impossible("A", 0)))
 
-    expect bay.refusal(plan => { plan.weather = :mild }) == ("wishes[3].homes", impossible("D", 4))
-    expect bay.refusal(plan => { plan.stretch_count = 5 })
-      == ("wishes[1].homes", impossible("B", 2))
-    expect bay.refusal(plan => { plan.needs[3].dry_hours = 7 })
-      == ("needs[3].dry_hours", "Mussel can't need more dry hours than the 6 that it can bear.")
+    cases.push((Plan { ..bay_plan(), weather: :mild }, "wishes[3].homes", impossible("D", 4)))
+    cases.push((Plan { ..bay_plan(), stretch_count: 5 }, "wishes[1].homes", impossible("B", 2)))
+    needy.needs[3].dry_hours = 7
+    too_needy = "Mussel can't need more dry hours than the 6 that it can bear."
+    cases.push((needy, "needs[3].dry_hours", too_needy))
+    for (plan, field, message) in cases {
+      expect refusal_of(bay.kim, bay.id, plan, agreed: :rocks_and_diary) == (field, message)
+    }
   })
 }
 
 test "the keeper can wish for the most, which keeps the rocks and the diary, and a player can't" {
   play(() => {
-    bay = bay_with(winning_rocks)
+    bay = mussel_bay(winning_rocks)
     before = bay.now()
     var plan = bay_plan()
     for stretch, most in [5, 3, 4, 5, 5, 4] { plan.wishes[stretch].homes = most }
@@ -93,7 +56,7 @@ test "the keeper can wish for the most, which keeps the rocks and the diary, and
 
 test "everyone sees each wish, and a child sees their own by their bucket" with test_tabs {
   play(() => {
-    bay = bay_with([])
+    bay = mussel_bay()
     (desk, tab) = (bay.kim.open_tab("/shores/{bay.id}"), bay.ann.open_tab("/shores/{bay.id}"))
     all: List<Text> = [
       "Wish: 4 homes for Shore crab 3/4", "Wish: 3 homes for Blenny 1/3",
@@ -115,7 +78,7 @@ test "everyone sees each wish, and a child sees their own by their bucket" with 
 test "the shore thrives with nobody tending it, but only while every wish is granted"
     with test_tabs {
   play(() => {
-    bay = bay_with(winning_rocks)
+    bay = mussel_bay(winning_rocks)
     (home, tab) = (bay.kim.open_tab("/"), bay.kim.open_tab("/shores/{bay.id}"))
     expect tab.texts(css(".thriving .score")) == ["The shore is thriving! Wishes granted: 6 of 6"]
     expect home.texts(css(".tile .success")) == ["The shore is thriving!", "Wishes granted: 6 of 6"]
@@ -138,7 +101,7 @@ fn news(tab: BrowserTab, entry: Int) -> List<Text> {
 
 test "the diary says whose wishes a move granted or spoiled, and keeps that" with test_tabs {
   play(() => {
-    bay = bay_with([])
+    bay = mussel_bay()
     (ann, bob) = (copy bay.ann, watcher(bay.kim, bay.id, "bob"))
     ann.send(Server.playing.take_stretch(bay.id, 2))
     bob.send(Server.playing.take_stretch(bay.id, 3))
@@ -171,7 +134,7 @@ test "the diary says whose wishes a move granted or spoiled, and keeps that" wit
 
 test "a move can spoil a wish without changing any count of homes" with test_tabs {
   play(() => {
-    bay = bay_with(winning_rocks + [5])
+    bay = mussel_bay(winning_rocks + [5])
     tab = bay.ann.open_tab("/shores/{bay.id}")
     tab.click("Diary")
     expect news(tab, 1) == ["B's wish was spoiled"]

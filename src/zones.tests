@@ -5,8 +5,9 @@ import server/scenarios { becomes_true }
 import ../share/design { Look }
 import ../share/samples { winning_rocks }
 import ./keeping
-import ./main { play }
-import ./wishing { bay_plan, bay_with }
+import ./helpers/page { table_row }
+import ./helpers/running { play }
+import ./helpers/test_shores { bay_plan, mussel_bay }
 
 with scenarios, test_tabs
 
@@ -30,7 +31,7 @@ fn drawn(tab: BrowserTab) -> Map<Int, Look> {
 
 test "a spot's card says who lives there, and who finds it too wet or too dry" {
   play(() => {
-    bay = bay_with(winning_rocks)
+    bay = mussel_bay(winning_rocks)
     tab = bay.ann.open_tab("/shores/{bay.id}")
     tab.click("Look at spot 17")
     expect tab.texts(css(".spot-card p"))[3..] == [
@@ -52,7 +53,7 @@ test "a spot's card says who lives there, and who finds it too wet or too dry" {
 test "the picture draws the wished-for creature, or just the one that's pressed in the score" {
   set_time_limit(2m)
   play(() => {
-    bay = bay_with(winning_rocks)
+    bay = mussel_bay(winning_rocks)
     tab = bay.kim.open_tab(each("/shores/{bay.id}", "/shores/{bay.id}/change"))
     usual = drawn(tab)
     expect usual.get(17) == :mussel and usual.get(7) == :crab
@@ -68,7 +69,7 @@ test "the picture draws the wished-for creature, or just the one that's pressed 
 
 test "a pressed creature stays pressed through the keeper's changes, until it's removed" {
   play(() => {
-    bay = bay_with(winning_rocks)
+    bay = mussel_bay(winning_rocks)
     tab = bay.ann.open_tab("/shores/{bay.id}")
     tab.click("Limpet 9/9")
     var plan = bay_plan()
@@ -85,7 +86,7 @@ test "a pressed creature stays pressed through the keeper's changes, until it's 
 
 test "a hollow's row has everyone who lives anywhere in it, and its hours from least to most" {
   play(() => {
-    bay = bay_with(winning_rocks)
+    bay = mussel_bay(winning_rocks)
     tab = bay.ann.open_tab("/shores/{bay.id}")
     tab.click("Hollows")
     expect table_row(tab, "Spots 13–20") == [
@@ -100,11 +101,4 @@ test "a hollow's row has everyone who lives anywhere in it, and its hours from l
     tab.click("How to play")
     expect tab.is_visible("Leave some air.") and tab.is_visible("Grant the wishes.")
   })
-}
-
-// The cells after the one that says where a place is.
-pub fn table_row(tab: BrowserTab, spots: Str) -> List<Text> {
-  cells = tab.texts(css("td")).filter(text => text != "")
-  at = cells.find(spots) else panic("there's no such row")
-  cells[at + 1..at + 5]
 }
