@@ -91,7 +91,7 @@ These proofs have some gaps in common:
 - That every other valid request is accepted and does what it should, which is compared with a plain model over 128 random games. As many again compare the diary's wishes with a model that runs the tide hour by hour.
 - That people who act at once get what they would by taking turns. The gate makes over 2,000 runs, of twenty-two kinds of clash.
 - That each ready-made shore can be won.
-- That earlier releases' data opens and plays, and that their half-made shores come back. src/old_data and src/before_wishes have what they wrote.
+- That earlier releases' data opens and plays, and that their half-made shores come back. src/upgrades has what they wrote.
 - That one press of **Make a copy** makes one copy at most, with lost replies and across a crash.
 - That a press is never taken for an earlier one. Sixteen buttons are each pressed again after being left in doubt, with and without a reload.
 - That a password code stays until it's closed, whatever happens to the list of people.

@@ -9,7 +9,7 @@ fn most_for_each_wish(shore: Design) -> List<Int> {
     .filter_map(stretch => shore.wish_of(stretch).map(wish => in_stretch(shore, wish.0, stretch)))
 }
 
-test "Mussel Bay's wishes have the most that the ticket gives" {
+test "the most for each of Mussel Bay's wishes follows its weather and its stretches" {
   bay = Sample.bay.design()
   expect most_for_each_wish(bay) == [5, 3, 4, 5, 5, 4] and first_impossible(bay) is none
   expect in_stretch(bay, bay.creatures[5], 0) == 0

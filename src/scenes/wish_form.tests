@@ -1,17 +1,17 @@
 // How a keeper sets Mussel Bay's wishes in the form.
 import test_tabs { BrowserTab, css }
 import server/scenarios { wait }
-import ../share/design { Creature, CreatureName }
-import ../share/plan { GroundText, TidesText }
-import ../share/samples { winning_rocks }
-import ../share/words
-import ./keeping
-import ./shores
-import ./helpers/accounts { new_keeper }
-import ./helpers/page { creature_name, creature_need, heights }
-import ./helpers/running { play }
-import ./helpers/test_shores { TestShore, bay_plan, mussel_bay }
-import ./helpers/texts { impossible }
+import ../../share/design { Creature, CreatureName }
+import ../../share/plan { GroundText, TidesText }
+import ../../share/samples { winning_rocks }
+import ../../share/words
+import ../keeping
+import ../shores
+import ../helpers/accounts { new_keeper }
+import ../helpers/page { creature_name, creature_need, heights }
+import ../helpers/running { play }
+import ../helpers/test_shores { TestShore, bay_plan, mussel_bay }
+import ../helpers/texts { impossible }
 
 with scenarios, test_tabs
 
@@ -156,7 +156,7 @@ test "a wish goes when another tab removes its creature, and the rest of the edi
   })
 }
 
-// `stet profile src/wish_form.tests --only largest` times these keystrokes. Only one tide comes in,
+// `stet profile src/scenes/wish_form.tests --only largest` times these keystrokes. Only one tide comes in,
 // and pools last, so a blenny needs a wall of one rock on its seaward side.
 test "the most follows the typing on the largest shore" {
   play(() => {

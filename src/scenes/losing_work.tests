@@ -1,11 +1,11 @@
 // A keeper is asked before a save that would put rocks back, or empty the diary.
 import test_tabs { BrowserTab, css }
 import server/scenarios { wait }
-import ../share/board { Move, put_on, take_from }
-import ./rocks
-import ./helpers/page { heights }
-import ./helpers/running { play }
-import ./helpers/test_shores { TestShore, limpet_cove }
+import ../../share/board { Move, put_on, take_from }
+import ../rocks
+import ../helpers/page { heights }
+import ../helpers/running { play }
+import ../helpers/test_shores { TestShore, limpet_cove }
 
 with scenarios, test_tabs
 

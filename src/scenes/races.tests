@@ -3,9 +3,9 @@ import concurrency_check { Call, Timing }
 import sim
 import tasks
 import server/scenarios
-import ../share/board { put_on, take_from }
+import ../../share/board { put_on, take_from }
 import ./model { Action, Model, Outcome, Person, RealShore, Step, real_shore }
-import ./helpers/running { play }
+import ../helpers/running { play }
 
 with scenarios
 

@@ -3,19 +3,19 @@ import calls { Edit }
 import random
 import sim
 import server/scenarios { TestClient, kill, start }
-import ../share/board { Move, Place, little_cove }
-import ../share/design { Design, StretchCount, Supply }
-import ../share/loss { Loss }
-import ../share/plan { Plan }
-import ./keeping
-import ./people
-import ./playing
-import ./rocks
-import ./shores { ShoreView }
-import ./supervising
-import ./helpers/accounts { id_of, new_keeper, signed_in }
-import ./helpers/running { play }
-import ./helpers/test_shores { busy_cove, code_of }
+import ../../share/board { Move, Place, little_cove }
+import ../../share/design { Design, StretchCount, Supply }
+import ../../share/loss { Loss }
+import ../../share/plan { Plan }
+import ../keeping
+import ../people
+import ../playing
+import ../rocks
+import ../shores { ShoreView }
+import ../supervising
+import ../helpers/accounts { id_of, new_keeper, signed_in }
+import ../helpers/running { play }
+import ../helpers/test_shores { busy_cove, code_of }
 
 with scenarios
 

@@ -4,16 +4,17 @@ import calls { Edit }
 import test_tabs
 import server/scenarios { Reply, TestClient, anonymous, wait }
 import server/two_worlds { Worlds }
-import ../share/board { little_cove, put_on }
-import ../share/plan { Plan }
-import ../share/samples { Sample }
-import ./keeping
-import ./playing
-import ./rocks
-import ./supervising
-import ./helpers/accounts { id_of, joined, new_keeper, signed_in }
-import ./helpers/running { play }
-import ./helpers/test_shores {
+import ../../share/board { little_cove, put_on }
+import ../../share/plan { Plan }
+import ../../share/samples { Sample }
+import ../account { UserName }
+import ../keeping
+import ../playing
+import ../rocks
+import ../supervising
+import ../helpers/accounts { id_of, joined, new_keeper, signed_in }
+import ../helpers/running { play }
+import ../helpers/test_shores {
   TestShore, busy_cove, code_of, join_and_build, little_plan, make_shore, watcher,
 }
 

@@ -1,5 +1,5 @@
-// old_data/ is the data folder that a scene left at commit 0911822, the last before shores had
-// names for their people. Kim keeps two shores there:
+// before_names/data/ is the server's folder as a scene left it at commit 0911822, the last before
+// shores had names for their people. Kim keeps two shores there:
 // - Long Reef has two creatures named Crab. sam1 and sam2, who are both named Sam, joined in that
 //   order, took A and B, and each put out a rock.
 // - The other has a line break in its name. sam2 joined it, then Kim, sam and Sam (2), and then
@@ -8,24 +8,24 @@
 import calls { Edit }
 import test_tabs { css }
 import server/scenarios { anonymous, day, kill, move_clock, start }
-import ../share/board { put_on }
-import ../share/plan { Plan }
-import ./keeping
-import ./people
-import ./playing
-import ./reset
-import ./rocks
-import ./shores
-import ./supervising
-import ./helpers/accounts { id_of, signed_in }
-import ./helpers/page { creature_name, press_copy, shore_name }
-import ./helpers/running { play_after_upgrade }
-import ./helpers/test_shores { code_of, names_seen }
-import ./helpers/texts { unreadable }
+import ../../share/board { put_on }
+import ../../share/plan { Plan }
+import ../keeping
+import ../people
+import ../playing
+import ../reset
+import ../rocks
+import ../shores
+import ../supervising
+import ../helpers/accounts { id_of, signed_in }
+import ../helpers/page { creature_name, press_copy, shore_name }
+import ../helpers/running { play_after_upgrade }
+import ../helpers/test_shores { code_of, names_seen }
+import ../helpers/texts { unreadable }
 
 with scenarios
 
-const old_data = embed "old_data/"
+const old_data = embed "before_names/data/"
 const code_for_ann = "5sqh-782f-jfmd-8f5i"
 const has_wrong_name = "This shore can't be copied yet. It has a name that can't be read, or two creatures with the same name. Its keeper can put that right under Change the shore."
 

@@ -1,15 +1,15 @@
 // How the screens are laid out in a real browser.
 import test_tabs { css }
 import server/scenarios
-import ../share/board { little_cove }
-import ../share/plan { Plan }
-import ./keeping
-import ./people
-import ./playing
-import ./helpers/accounts { id_of, joined, new_keeper, signed_in }
-import ./helpers/page { heights, levels }
-import ./helpers/running { play }
-import ./helpers/test_shores { join_and_build, make_shore, reef_plan, watcher }
+import ../../share/board { little_cove }
+import ../../share/plan { Plan }
+import ../keeping
+import ../people
+import ../playing
+import ../helpers/accounts { id_of, joined, new_keeper, signed_in }
+import ../helpers/page { heights, levels }
+import ../helpers/running { play }
+import ../helpers/test_shores { join_and_build, make_shore, reef_plan, watcher }
 
 with scenarios, test_tabs
 

@@ -2,24 +2,24 @@
 import calls { Edit }
 import test_tabs { BrowserTab, css }
 import server/scenarios { TestClient, anonymous, becomes_true, wait }
-import ../share/board { little_cove, put_on }
-import ../share/plan { Plan }
-import ./account
-import ./keeping
-import ./people { Person }
-import ./reset
-import ./rocks
-import ./shores { ShoreView }
-import ./supervising
-import ./helpers/accounts { id_of, joined, new_keeper, signed_in }
-import ./helpers/page { click_all, homes_shown, id_shown, press_copy, shore_name }
-import ./helpers/running { play }
-import ./helpers/test_shores {
+import ../../share/board { little_cove, put_on }
+import ../../share/plan { Plan }
+import ../account
+import ../keeping
+import ../people { Person }
+import ../reset
+import ../rocks
+import ../shores { ShoreView }
+import ../supervising
+import ../helpers/accounts { id_of, joined, new_keeper, signed_in }
+import ../helpers/page { click_all, homes_shown, id_shown, press_copy, shore_name }
+import ../helpers/running { play }
+import ../helpers/test_shores {
   TestShore, bay_plan, busy_cove, code_of, limpet_cove, make_shore, mussel_bay, reef_plan,
   shore_names, watcher,
 }
-import ./helpers/texts { no_such_code, unreadable }
-import ./playing
+import ../helpers/texts { no_such_code, unreadable }
+import ../playing
 
 with scenarios, test_tabs
 

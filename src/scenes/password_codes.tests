@@ -1,12 +1,12 @@
 // A password code stays in front of the admin who made it.
 import test_tabs { BrowserTab, css }
 import server/scenarios { anonymous, kill, start, wait }
-import ./account
-import ./people
-import ./reset
-import ./helpers/accounts { id_of, joined, signed_in, with_role }
-import ./helpers/page { replace_password, sign_in_by_form }
-import ./helpers/running { play }
+import ../account
+import ../people
+import ../reset
+import ../helpers/accounts { id_of, joined, signed_in, with_role }
+import ../helpers/page { replace_password, sign_in_by_form }
+import ../helpers/running { play }
 
 with scenarios, test_tabs
 

@@ -2,12 +2,12 @@
 import calls { Edit }
 import test_tabs { BrowserTab, css }
 import server/scenarios { becomes_true }
-import ../share/design { Look }
-import ../share/samples { winning_rocks }
-import ./keeping
-import ./helpers/page { table_row }
-import ./helpers/running { play }
-import ./helpers/test_shores { bay_plan, mussel_bay }
+import ../../share/design { Look }
+import ../../share/samples { winning_rocks }
+import ../keeping
+import ../helpers/page { table_row }
+import ../helpers/running { play }
+import ../helpers/test_shores { bay_plan, mussel_bay }
 
 with scenarios, test_tabs
 

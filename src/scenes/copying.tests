@@ -2,16 +2,16 @@
 import calls { Edit }
 import test_tabs { css }
 import server/scenarios { TestClient, becomes_true, kill, start, wait }
-import ../share/plan { Plan }
-import ./keeping
-import ./people
-import ./playing
-import ./shores { ShoreView }
-import ./supervising
-import ./helpers/accounts { id_of, joined, new_keeper, signed_in }
-import ./helpers/page { creature_name, homes_shown, id_shown, press_copy }
-import ./helpers/running { play }
-import ./helpers/test_shores {
+import ../../share/plan { Plan }
+import ../keeping
+import ../people
+import ../playing
+import ../shores { ShoreView }
+import ../supervising
+import ../helpers/accounts { id_of, joined, new_keeper, signed_in }
+import ../helpers/page { creature_name, homes_shown, id_shown, press_copy }
+import ../helpers/running { play }
+import ../helpers/test_shores {
   TestShore, bay_plan, code_of, make_shore, mussel_bay, names_seen, shore_names, watcher,
 }
 

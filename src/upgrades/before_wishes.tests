@@ -5,10 +5,10 @@
 //   creature.
 import test_tabs { BrowserTab, css }
 import server/scenarios
-import ./shores
-import ./helpers/accounts { signed_in }
-import ./helpers/page { homes_shown, press_copy, table_row }
-import ./helpers/running { play_after_upgrade }
+import ../shores
+import ../helpers/accounts { signed_in }
+import ../helpers/page { homes_shown, press_copy, table_row }
+import ../helpers/running { play_after_upgrade }
 
 with scenarios, test_tabs
 

@@ -1,11 +1,11 @@
 // Drawing a shore and dragging a rock, while something else touches the screen too.
 import test_tabs { BrowserTab, css, open_blank_tab }
 import server/scenarios { wait }
-import ../share/board { little_cove }
-import ../share/samples { Sample }
-import ./helpers/page { heights, sign_in_by_form }
-import ./helpers/running { play }
-import ./helpers/test_shores { busy_cove }
+import ../../share/board { little_cove }
+import ../../share/samples { Sample }
+import ../helpers/page { heights, sign_in_by_form }
+import ../helpers/running { play }
+import ../helpers/test_shores { busy_cove }
 
 with scenarios, test_tabs
 

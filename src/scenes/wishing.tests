@@ -2,15 +2,15 @@
 import calls { Edit }
 import test_tabs { BrowserTab, css }
 import server/scenarios { becomes_true }
-import ../share/board { put_on, take_from }
-import ../share/plan { Plan }
-import ../share/samples { winning_rocks }
-import ./keeping
-import ./playing
-import ./rocks
-import ./helpers/running { play }
-import ./helpers/test_shores { bay_plan, mussel_bay, refusal_of, watcher }
-import ./helpers/texts { impossible }
+import ../../share/board { put_on, take_from }
+import ../../share/plan { Plan }
+import ../../share/samples { winning_rocks }
+import ../keeping
+import ../playing
+import ../rocks
+import ../helpers/running { play }
+import ../helpers/test_shores { bay_plan, mussel_bay, refusal_of, watcher }
+import ../helpers/texts { impossible }
 
 with scenarios
 
