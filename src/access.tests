@@ -1,10 +1,8 @@
 import server/access_test { Customer }
-import server/scenarios { TestClient, anonymous }
-import server/two_worlds
+import server/scenarios { TestClient }
 import ../share/board { little_cove, put_on }
 import ../share/design { ShoreName }
 import ../share/plan { Plan }
-import ./account
 import ./keeping
 import ./people
 import ./playing
@@ -12,7 +10,7 @@ import ./rocks
 import ./supervising
 import ./helpers/accounts { id_of, joined, new_keeper, signed_in }
 import ./helpers/running { play }
-import ./helpers/test_shores { busy_cove, watcher }
+import ./helpers/test_shores { watcher }
 
 const shared: List<access_test.Exception> = [
   :shared("/_calls/account/join"),
@@ -35,43 +33,6 @@ test "a player who has been removed can't get at the shore by any route" with sc
     play,
     with_removal,
     shared + [:untested("/_calls/people/*"), :untested("/_calls/reset/new_code")],
-  )
-}
-
-// This plays a scene twice, changing only a secret, and fails if any route then sends an outsider
-// something different. Joining has to say that a username is taken, and signing in has to work
-// for these outsiders, who know the password.
-test "only admins can tell what someone's username is" with scenarios {
-  set_time_limit(5m)
-  two_worlds.run(
-    play,
-    worlds => {
-      _ = worlds.secretly_either(
-        owner: signed_in("admin"),
-        outsiders: [new_keeper("kim"), anonymous()],
-        () => anonymous().post_call(Server.account.join("Ann", "limpet", "a-password")),
-        () => anonymous().post_call(Server.account.join("Ann", "winkle", "a-password")),
-      )
-    },
-    except: ["POST /_calls/account/join", "POST /_calls/account/sign_in"],
-  )
-}
-
-// Joining is left out, since the test would hand the outsider the shore's real code.
-test "no route tells an outsider where a shore's rocks are" with scenarios {
-  set_time_limit(5m)
-  two_worlds.run(
-    play,
-    worlds => {
-      cove = busy_cove()
-      _ = worlds.secretly_either(
-        owner: cove.ann,
-        outsiders: [new_keeper("lee"), anonymous()],
-        () => cove.ann.post_call(Server.rocks.move(cove.id, put_on(1))),
-        () => cove.ann.post_call(Server.rocks.move(cove.id, put_on(2))),
-      )
-    },
-    except: ["POST /_calls/playing/join"],
   )
 }
 

@@ -202,21 +202,6 @@ test "one press makes one copy and opens it, whatever the network does" with tes
   })
 }
 
-test "pressing again after the page has given up makes another copy" with test_tabs {
-  play(() => {
-    bay = mussel_bay()
-    desk = bay.kim.open_tab("/shores/{bay.id}")
-    desk.set_network(:lost_reply(100))
-    press_copy(desk)
-    wait(2m)
-    expect desk.has_text(css("body"), "This may or may not have been saved.")
-    desk.set_network(:ok)
-    press_copy(desk)
-    expect shore_names(bay.kim) == ["Mussel Bay (3)", "Mussel Bay (2)", "Mussel Bay"]
-    expect desk.texts(css("h1")) == ["Mussel Bay (3)"] and not desk.screen().contains("may not")
-  })
-}
-
 test "a lost reply makes no second copy, even across a crash" with test_tabs {
   play(() => {
     bay = mussel_bay()

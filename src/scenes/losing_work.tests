@@ -1,14 +1,16 @@
 // A keeper is asked before a save that would put rocks back, or empty the diary.
 import test_tabs { BrowserTab, css }
 import server/scenarios { wait }
-import ../../share/board { Move, put_on, take_from }
+import ../../share/board { Move, little_cove, put_on, take_from }
+import ../../share/design { Design }
 import ../rocks
 import ../helpers/page { heights }
 import ../helpers/running { play }
-import ../helpers/test_shores { TestShore, limpet_cove }
+import ../helpers/test_shores { TestShore, busy_cove, limpet_cove }
 
 with scenarios, test_tabs
 
+const warning = "Saving this puts everyone's rocks back in their buckets."
 const rocks_go = "Everyone's rocks go back in their buckets, and the diary is emptied."
 const diary_goes = "The diary is emptied, and its entries can't be brought back."
 const screens = [(390, 844), (768, 1024), (1280, 800)]
@@ -25,6 +27,40 @@ fn is_in_sight(tab: BrowserTab, target: Str, width: Int, height: Int) -> Bool {
 
 fn save(tab: BrowserTab, is_by_enter: Bool) {
   if is_by_enter { tab.press_in("Rocks for each", "enter") } else { tab.click("Save shore") }
+}
+
+test "rocks stay through a change, unless their ground, stretch or supply goes" {
+  play(() => {
+    cove = busy_cove()
+    for spot in [1, 2] { cove.ann.send(Server.rocks.move(cove.id, put_on(spot))) }
+    cove.redesign(Design { ..little_cove(), weather: :misty, rocks_each: 2 })
+    expect cove.now().board.rocks == [1, 2] and cove.now().diary.size == 2
+
+    cove.redesign(
+      each(
+        Design { ..little_cove(), rocks_each: 1 },
+        Design { ..little_cove(), stretch_count: 3 },
+        Design { ..little_cove(), ground: [1, 1, 1, 1, 1, 1, 1, 1] },
+      )
+    )
+    expect cove.now().board.rocks.is_empty() and cove.now().diary.is_empty()
+    expect cove.now().players.map(player => player.stretch) == [some(0), some(1)]
+  })
+}
+
+test "a keeper is warned before rocks go back, and a player whose stretch goes is left watching" {
+  play(() => {
+    cove = busy_cove()
+    cove.bo.send(Server.rocks.move(cove.id, put_on(5)))
+    tab = open_form(cove)
+    expect not tab.is_visible(warning)
+    tab.type("Stretches", "1")
+    expect tab.is_visible(warning)
+    tab.click("Save shore")
+    tab.click("Put them back")
+    expect tab.texts(css(".crew b")) == ["ann", "bo"]
+    expect tab.texts(css(".crew small")) == ["5 homes, 5 rocks left", "Watching"]
+  })
 }
 
 test "a save that puts rocks back asks first, in sight, on any screen and however it's made" {
@@ -101,6 +137,43 @@ test "agreeing to lose the diary saves nothing if a rock is put out while the qu
     wait(1s)
     save(tab, true)
     expect question(tab) == [rocks_go]
+  })
+}
+
+test "a change that gave no warning is stopped if a late rock means that all would go back" {
+  play(() => {
+    cove = busy_cove()
+    cove.ann.send(Server.rocks.move(cove.id, put_on(1)))
+    cove.bo.send(Server.rocks.move(cove.id, put_on(5)))
+    tab = open_form(cove)
+    tab.type("Rocks for each", "1")
+    expect not tab.is_visible(warning)
+
+    tab.set_network(:late_request(2s))
+    tab.click("Save shore")
+    cove.bo.send(Server.rocks.move(cove.id, put_on(5)))
+    wait(10s)
+    expect cove.now().board.rocks == [1, 5, 5] and tab.is_visible(warning)
+
+    tab.set_network(:ok)
+    tab.click("Save shore")
+    tab.click("Put them back")
+    expect cove.now().board.rocks.is_empty() and cove.now().board.design.rocks_each == 1
+  })
+}
+
+test "a warning that a child's move has only just brought up is asked about" {
+  play(() => {
+    cove = busy_cove()
+    tab = open_form(cove)
+    tab.type("Stretches", "4")
+    cove.ann.send(Server.rocks.move(cove.id, put_on(1)))
+    wait(1s)
+    tab.click("Save shore")
+    expect cove.now().board.rocks == [1] and tab.is_visible(warning)
+    wait(1s)
+    tab.click("Put them back")
+    expect cove.now().board.design.stretch_count == 4
   })
 }
 

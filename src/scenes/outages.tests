@@ -106,12 +106,23 @@ test "a copy that was made in an outage, and then deleted, can be made again" {
 }
 
 test "a press straight after an outage makes a second copy" {
+  is_offline = each(true, false)  // Otherwise each try reaches the server, and its reply is lost.
   play(() => {
     bay = mussel_bay()
     tab = bay.kim.open_tab("/shores/{bay.id}")
-    with_outage(tab, () => press_copy(tab))
+    if is_offline {
+      with_outage(tab, () => press_copy(tab))
+    } else {
+      tab.set_network(:lost_reply(100))
+      press_copy(tab)
+      wait(2m)
+      expect tab.has_text(css("body"), in_doubt)
+      tab.set_network(:ok)
+    }
+
     press_copy(tab)
-    expect tab.texts(css("h1")) == ["Mussel Bay (3)"] and shore_names(bay.kim).size == 3
+    expect shore_names(bay.kim) == ["Mussel Bay (3)", "Mussel Bay (2)", "Mussel Bay"]
+    expect tab.texts(css("h1")) == ["Mussel Bay (3)"] and not tab.screen().contains("may not")
   })
 }
 

@@ -103,6 +103,19 @@ fn refit(cove: TestShore, plan: Plan, child: UserName) -> Reply {
   join_and_build(joined("cy-the-crab", name: child), cove.kim, cove.id)
 }
 
+test "no route tells an outsider where a shore's rocks are" {
+  set_time_limit(5m)
+  compare_worlds(worlds => {
+    cove = busy_cove()
+    _ = worlds.secretly_either(
+      owner: cove.ann,
+      outsiders: [new_keeper("lee"), anonymous()],
+      () => cove.ann.post_call(Server.rocks.move(cove.id, put_on(1))),
+      () => cove.ann.post_call(Server.rocks.move(cove.id, put_on(2))),
+    )
+  })
+}
+
 test "no route tells an admin, or a player of the keeper's other shore, that a shore exists" {
   set_time_limit(5m)
   compare_worlds(worlds => {
@@ -135,6 +148,23 @@ test "no route tells a child's username to their keeper, or to the other players
         () => join_and_build(joined("winkle", name: "Cy"), cove.kim, cove.id),
       )
       worlds.also_get(screens_of(cove.id))
+    },
+    except: ["POST /_calls/account/join", "POST /_calls/account/sign_in"],
+  )
+}
+
+// This leaves out the same two routes, for the same reasons.
+test "only admins can tell what someone's username is" {
+  set_time_limit(5m)
+  two_worlds.run(
+    play,
+    worlds => {
+      _ = worlds.secretly_either(
+        owner: signed_in("admin"),
+        outsiders: [new_keeper("kim"), anonymous()],
+        () => anonymous().post_call(Server.account.join("Ann", "limpet", "a-password")),
+        () => anonymous().post_call(Server.account.join("Ann", "winkle", "a-password")),
+      )
     },
     except: ["POST /_calls/account/join", "POST /_calls/account/sign_in"],
   )

@@ -156,8 +156,8 @@ test "a wish goes when another tab removes its creature, and the rest of the edi
   })
 }
 
-// `stet profile src/scenes/wish_form.tests --only largest` times these keystrokes. Only one tide comes in,
-// and pools last, so a blenny needs a wall of one rock on its seaward side.
+// `stet profile src/scenes/wish_form.tests --only largest` times these keystrokes. Only one tide
+// comes in, and pools last, so a blenny needs a wall of one rock on its seaward side.
 test "the most follows the typing on the largest shore" {
   play(() => {
     var plan = bay_plan()

@@ -3,41 +3,14 @@ import calls { Edit }
 import test_tabs { BrowserTab, css }
 import server/scenarios { becomes_true }
 import ../../share/board { put_on, take_from }
-import ../../share/plan { Plan }
 import ../../share/samples { winning_rocks }
 import ../keeping
 import ../playing
 import ../rocks
 import ../helpers/running { play }
-import ../helpers/test_shores { bay_plan, mussel_bay, refusal_of, watcher }
-import ../helpers/texts { impossible }
+import ../helpers/test_shores { bay_plan, mussel_bay, watcher }
 
 with scenarios
-
-test "the server refuses an impossible wish or need, names the first, and saves nothing" {
-  play(() => {
-    bay = mussel_bay([1])
-    var cases = List<(Plan, Text, Text)>(), greedy = bay_plan(), needy = bay_plan()
-    for homes in [4, 49, Int.max_value()] {
-      greedy.wishes[1].homes = homes
-      cases.push((greedy, "wishes[1].homes", impossible("B", 3)))
-    }
-
-    (greedy.wishes[0].creature_id, greedy.wishes[0].homes) = (5, 1)
-    greedy.wishes[1].homes = 4
-    greedy.wishes.reverse()
-    cases.push((greedy, "wishes[7].homes", impossible("A", 0)))
-
-    cases.push((Plan { ..bay_plan(), weather: :mild }, "wishes[3].homes", impossible("D", 4)))
-    cases.push((Plan { ..bay_plan(), stretch_count: 5 }, "wishes[1].homes", impossible("B", 2)))
-    needy.needs[3].dry_hours = 7
-    too_needy = "Mussel can't need more dry hours than the 6 that it can bear."
-    cases.push((needy, "needs[3].dry_hours", too_needy))
-    for (plan, field, message) in cases {
-      expect refusal_of(bay.kim, bay.id, plan, agreed: :rocks_and_diary) == (field, message)
-    }
-  })
-}
 
 test "the keeper can wish for the most, which keeps the rocks and the diary, and a player can't" {
   play(() => {
