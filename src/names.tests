@@ -3,14 +3,18 @@ import sim
 import test_tabs { css }
 import server/scenarios { TestClient, kill, start }
 import ../share/board { put_on, take_from }
+import ../share/plan { Plan }
 import ./account { UserName }
+import ./keeping
 import ./playing
 import ./rocks
 import ./shores
 import ./supervising
 import ./helpers/accounts { id_of, joined, new_keeper }
 import ./helpers/running { play, race }
-import ./helpers/test_shores { code_of, make_shore, names_seen, reef_plan, watcher }
+import ./helpers/test_shores {
+  code_of, make_shore, names_seen, bay_plan, reef_plan, shore_names, watcher,
+}
 
 with scenarios
 
@@ -47,6 +51,22 @@ test "children who share a name are numbered, and keep their numbers" with test_
     expect names_seen(kim, id) == ["sam (2)", "Sam (3)", "Kim (2)"]
     for i, name in ["Sam", "Sam", "Sam (3)"] { _ = watcher(kim, id, "late{i}", name: name) }
     expect names_seen(kim, id)[3..] == ["Sam", "Sam (4)", "Sam (3) (2)"]
+  })
+}
+
+test "a very long number is part of a child's name, but a copy of a shore drops it" with test_tabs {
+  play(() => {
+    (kim, long) = (new_keeper("kim"), "(1234567890123456789012345)")
+    id = make_shore(kim, reef_plan())
+    watcher(kim, id, "sam", name: "Sam (12)").send(Server.playing.take_stretch(id, 0))
+    watcher(kim, id, "jo", name: "Jo {long}").send(Server.playing.take_stretch(id, 1))
+    desk = kim.open_tab("/shores/{id}")
+    expect desk.texts(css(".tag .tender"))[..2] == ["A Sam", "B Jo {long}"]
+    expect desk.texts(css(".tag .number")) == ["(12)"]
+
+    bay_id = make_shore(kim, Plan { ..bay_plan(), name: "Bay (1234567890123456789012345)" })
+    _ = kim.send(Server.keeping.make_copy(bay_id))
+    expect shore_names(kim)[0] == "Bay (2)"
   })
 }
 

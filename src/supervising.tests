@@ -5,8 +5,9 @@ import ./playing
 import ./rocks
 import ./shores { ShoreView }
 import ./helpers/accounts { id_of, joined, new_keeper, signed_in }
+import ./helpers/page { click_all }
 import ./helpers/running { play }
-import ./helpers/test_shores { busy_cove, code_of, make_shore, reef_plan, watcher }
+import ./helpers/test_shores { busy_cove, code_of, limpet_cove, make_shore, reef_plan, watcher }
 import ./helpers/texts { no_such_code }
 
 with scenarios
@@ -112,6 +113,22 @@ test "a keeper starts a shore over, and then deletes it" with test_tabs {
     desk.click("Delete")
     expect desk.address() == "/" and cove.ann.send(Server.shores.mine()).is_empty()
     expect cove.ann.send(Server.rocks.move(cove.id, put_on(1))) fails e and e.kind is :not_found
+  })
+}
+
+test "canceling a question clears, deletes and removes nothing" with test_tabs {
+  play(() => {
+    cove = limpet_cove()
+    cove.ann.send(Server.rocks.move(cove.id, put_on(3)))
+    (before, address) = (cove.now(), "/shores/{cove.id}")
+    (desk, ann) = (cove.kim.open_tab(address), cove.ann.open_tab(address))
+    click_all(desk, ["More", "Put every rock back", "Cancel"])
+    click_all(desk, ["More", "Delete this shore", "Cancel"])
+    click_all(desk, ["Manage ann", "Remove from this shore", "Cancel"])
+    click_all(ann, ["More", "Leave this shore", "Cancel"])
+    wait(5s)
+    expect desk.address() == address and ann.address() == address
+    expect cove.now() == before and before.board.rocks == [3]
   })
 }
 

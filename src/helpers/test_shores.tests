@@ -14,6 +14,7 @@ import ./accounts { joined, new_keeper }
 
 // This one is small enough to work out by hand.
 pub fn little_plan() -> Plan { Plan("Little Cove", little_cove()) }
+pub fn limpet_plan() -> Plan { Plan("Limpet Cove", Sample.cove.design()) }
 pub fn reef_plan() -> Plan { Plan("Long Reef", Sample.reef.design()) }
 pub fn bay_plan() -> Plan { Plan("Mussel Bay", Sample.bay.design()) }
 
@@ -78,7 +79,7 @@ pub data TestShore { id: Text, kim: TestClient, ann: TestClient, bo: TestClient 
 pub fn busy_cove() -> TestShore { tended_by_both(little_plan()) }
 
 // The same on Limpet Cove, where each stretch has eight spots and three rocks.
-pub fn limpet_cove() -> TestShore { tended_by_both(Plan("Limpet Cove", Sample.cove.design())) }
+pub fn limpet_cove() -> TestShore { tended_by_both(limpet_plan()) }
 
 fn tended_by_both(plan: Plan) -> TestShore {
   kim = new_keeper("kim")

@@ -177,6 +177,30 @@ test "a warning that a child's move has only just brought up is asked about" {
   })
 }
 
+test "a save that asked nothing is stopped if the diary gets entries while it's on its way" {
+  play(() => {
+    cove = limpet_cove()
+    ann = cove.ann.open_tab("/shores/{cove.id}")
+    ann.click("Diary")
+    expect ann.is_visible("Nobody has moved a rock yet.")
+
+    tab = open_form(cove)
+    tab.type(heights, "0 1 2 3 4 5 6 7")
+    tab.set_network(:late_request(1s))
+    tab.click("Save shore")
+    expect question(tab) == []
+    for move in [put_on(3), take_from(3)] { cove.ann.send(Server.rocks.move(cove.id, move)) }
+    wait(5s)
+    expect tab.texts(css(".form-error"))
+      == ["That wasn't saved. Rocks have just moved, so it would now empty the diary."]
+    expect cove.now().board.design.ground.size == 16 and cove.now().diary.size == 2
+
+    tab.set_network(:ok)
+    tab.click("Save shore")
+    expect tab.is_visible("Save, and empty the diary?")
+  })
+}
+
 test "a save that loses nothing asks nothing" {
   play(() => {
     cove = limpet_cove()

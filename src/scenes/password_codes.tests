@@ -118,3 +118,18 @@ test "a code is hidden while its maker's session has ended, and is back once the
     use_code(code, "ann")
   })
 }
+
+test "a code isn't shown to another admin who signs in on its maker's tab" {
+  play(() => {
+    (_, sue, office) =
+      (joined("ann"), with_role("sue", :admin), signed_in("admin").open_tab("/people"))
+    replace_password(office, "ann")
+    code = code_shown(office, "ann")
+    sue.send(Server.people.set_disabled(id_of("admin"), true))
+    wait(1m)
+    expect office.is_visible("Your session has ended.")
+    sign_in_by_form(office, "sue", "a-password")
+    expect office.texts(css("h1")) == ["People"] and office.count(css("dialog")) == 0
+    expect not office.screen().contains(code)
+  })
+}

@@ -2,7 +2,7 @@
 import test_tabs { css }
 import server/scenarios { wait }
 import ../helpers/accounts { new_keeper }
-import ../helpers/page { creature_name, creature_need, heights, levels }
+import ../helpers/page { click_all, creature_name, creature_need, heights, levels }
 import ../helpers/running { play }
 import ../helpers/test_shores { busy_cove }
 
@@ -52,6 +52,20 @@ test "an added creature gets a name that the shore doesn't have yet" {
     for _ in 0..3 { tab.click("Add a creature") }
     tab.click("Save shore")
     expect tab.texts(css("h3"))[4..] == ["Starfish", "Starfish 3", "Starfish 4"]
+  })
+}
+
+test "the form lets a shore have ten creatures at most, and one at least" {
+  play(() => {
+    tab = new_keeper("kim").open_tab("/new-shore/reef")
+    tab.click("Add a creature")
+    expect tab.count(css(".creature")) == 10 and tab.is_disabled("Add a creature")
+    tab.click("Remove Blenny")
+    expect tab.is_enabled("Add a creature")
+
+    tab.click("Limpet Cove")
+    click_all(tab, ["Remove Blenny", "Remove Anemone", "Remove Shore crab"])
+    expect tab.is_disabled("Remove Limpet")
   })
 }
 

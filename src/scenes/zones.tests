@@ -1,13 +1,15 @@
-// How the page shows who lives where on Mussel Bay.
+// How the page shows who lives where.
 import calls { Edit }
 import test_tabs { BrowserTab, css }
 import server/scenarios { becomes_true }
 import ../../share/design { Look }
 import ../../share/samples { winning_rocks }
 import ../keeping
-import ../helpers/page { table_row }
+import ../shores
+import ../helpers/accounts { new_keeper }
+import ../helpers/page { click_all, heights, levels, table_row }
 import ../helpers/running { play }
-import ../helpers/test_shores { bay_plan, mussel_bay }
+import ../helpers/test_shores { bay_plan, limpet_plan, make_shore, mussel_bay }
 
 with scenarios, test_tabs
 
@@ -84,6 +86,26 @@ test "a pressed creature stays pressed through the keeper's changes, until it's 
   })
 }
 
+test "one creature is pressed at a time on a shore whose creatures all have the id 0" {
+  play(() => {
+    var plan = limpet_plan()
+    for edit creature in plan.creatures { creature.id = 0 }
+
+    kim = new_keeper("kim")
+    id = make_shore(kim, plan)
+    expect kim.send(Server.shores.one(id)).board.design.creatures.all(it => it.id == 0)
+    (tab, desk) = (kim.open_tab("/shores/{id}"), kim.open_tab("/shores/{id}/change"))
+    tab.click("Anemone 2/9")
+    expect tab.texts(css(".goals [aria-pressed=true]")) == ["Anemone 2/9"]
+    expect tab.count(css(".resident")) == 2 and tab.count(css("image[href*=anemone]")) == 2
+
+    click_all(desk, ["Remove Limpet", "Save shore"])
+    left: List<Text> = ["Blenny 1/5", "Anemone 2/9", "Shore crab 10/12"]
+    expect becomes_true(2s, () => tab.texts(css(".goals li")) == left)
+    expect tab.texts(css(".goals [aria-pressed=true]")) == ["Anemone 2/9"]
+  })
+}
+
 test "a hollow's row has everyone who lives anywhere in it, and its hours from least to most" {
   play(() => {
     bay = mussel_bay(winning_rocks)
@@ -100,5 +122,21 @@ test "a hollow's row has everyone who lives anywhere in it, and its hours from l
     expect table_row(tab, "Spot 17")[2..] == ["4 hours", "Shore crab, Mussel"]
     tab.click("How to play")
     expect tab.is_visible("Leave some air.") and tab.is_visible("Grant the wishes.")
+  })
+}
+
+test "a shore with no hollows, and a spot that no tide reaches, says so" {
+  play(() => {
+    tab = new_keeper("kim").open_tab("/new-shore/cove")
+    tab.type(heights, "0 1 2 3 4 5 6 12")
+    tab.type(levels, "0 0 0 0 0 0 0 6 6 2 6 6 6 6 6 2 6 6 1 1 1 1 1 1")
+    tab.click("Save shore")
+    expect tab.texts(css(".reading")) == ["09:00 Tide at 2"]
+    expect tab.texts(css(".where")) == ["Nowhere yet", "Nowhere yet", "Nowhere yet", "Spot 1"]
+    tab.click("Look at spot 8")
+    expect tab.texts(css(".spot-card p"))[1..4]
+      == ["Wet each day: 0 hours", "Longest dry spell: Always dry", "Home to: Nobody"]
+    tab.click("Hollows")
+    expect tab.is_visible("There are no hollows yet. Build a wall to make one.")
   })
 }
