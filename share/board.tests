@@ -50,14 +50,14 @@ test "no board has too many rocks out, a toppling pile or a rock off the shore" 
 test "the stretches cover the shore in order, and differ by at most one spot" {
   for width in 8..=48 {
     for count in 1..=8 {
-      shore = Design {
+      design = Design {
         ..little_cove(),
         ground: List.filled(width, Height(0)),
         stretch_count: count,
       }
 
-      stretches = List.filled_by(count, stretch => shore.spots_in(stretch))
-      expect stretches.flat_map(spots => spots) == shore.spots()
+      stretches = List.filled_by(count, stretch => design.spots_in(stretch))
+      expect stretches.flat_map(spots => spots) == design.spots()
       expect stretches.all(spots => width / count <= spots.size <= width.ceil_div(count))
     }
   }

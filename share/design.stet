@@ -1,5 +1,5 @@
 // What a keeper decides about a shore. A form shows the message that follows each `where`.
-import ./water { Height, Loss, hours_in_day }
+import ./water { Height, SinkRate, hours_in_day }
 
 pub const max_level = 12
 pub const min_spots = 8
@@ -15,7 +15,7 @@ pub type Ground = List<Height>
 
 pub type Tides = List<Height> where it.size == hours_in_day and it.all(tide => tide <= max_level)
 
-pub table Weather | label: Str  | effect: Str                  | loss: Loss {
+pub table Weather | label: Str  | effect: Str                  | sink_rate: SinkRate {
   misty           | "Misty"     | "pools keep all their water" | 0
   mild            | "Mild"      | "pools sink ¼ rock an hour"  | 1
   sunny           | "Sunny"     | "pools sink ½ rock an hour"  | 2

@@ -20,7 +20,7 @@ fn habitat_at(design: Design, heights: [Height], spot: Int) -> Habitat {
   require 0 <= spot < heights.size
 
   wet_by_hour = List.filled_by(hours_in_day, hour => {
-    water.is_wet(heights, design.tides, design.weather.loss, Hour(hour), spot)
+    water.is_wet(heights, design.tides, design.weather.sink_rate, Hour(hour), spot)
   })
 
   Habitat { spot, height: heights[spot], dry_spell: longest_dry_spell(wet_by_hour), wet_by_hour }
@@ -89,7 +89,7 @@ pub proof fn nobody_dries_out(
   spec wait = wait_for_water(home.wet_by_hour, hour)
   claim if home.suits(design, creature) {
     0 <= wait <= creature.dry_hours
-      and water.flood(heights, design.tides, design.weather.loss, (hour + wait) % 24)[spot]
+      and water.flood(heights, design.tides, design.weather.sink_rate, (hour + wait) % 24)[spot]
         > 4 * heights[spot]
   }
 }
@@ -153,7 +153,7 @@ pub spec fn can_live_at(board: Board, spot: Int, creature: Creature) -> Bool {
 spec fn is_covered(board: Board, spot: Int, hour: Hour) -> Bool {
   require 0 <= spot < board.design.ground.size
 
-  water.flood(board.heights(), board.design.tides, board.design.weather.loss, hour)[spot]
+  water.flood(board.heights(), board.design.tides, board.design.weather.sink_rate, hour)[spot]
     > 4 * board.heights()[spot]
 }
 

@@ -19,8 +19,8 @@ test "a creature lives from the dry hours that it needs to those that it can bea
   homes = [(DryHours(9), DryHours(14)), (10, 14), (14, 14), (14, 18), (15, 17), (19, 23)].map(
     ((needs, bears)) => {
       snail = Creature { id: 7, name: "Snail", look: :snail, dry_hours: bears, homes_wanted: 1 }
-      shore = Design { ..little_cove(), needs: [Need { creature_id: 7, dry_hours: needs }] }
-      homes_of(cove_with([]), shore, snail)
+      design = Design { ..little_cove(), needs: [Need { creature_id: 7, dry_hours: needs }] }
+      homes_of(cove_with([]), design, snail)
     }
   )
 
@@ -60,7 +60,7 @@ test "the hollows are the runs of spots behind higher ground, and each one's dee
   tides: [Level; 24],
   weather: Weather,
 ) {
-  shore = Design {
+  design = Design {
     ..little_cove(),
     ground: ground.map(level => Height(level)),
     tides: tides.map(level => Height(level)),
@@ -74,7 +74,7 @@ test "the hollows are the runs of spots behind higher ground, and each one's dee
     runs[runs.size - 1].push(spot)
   }
 
-  found = hollows(survey(Board { design: shore }))
+  found = hollows(survey(Board { design }))
   expect found.map(hollow => hollow.map(it => it.spot)) == runs
   for hollow in found {
     deepest = hollow.min_by(it => it.height) else panic("a hollow has a spot")

@@ -4,9 +4,9 @@ import ./board { Board, little_cove }
 import ./design { Need, Weather }
 import ./samples { Sample }
 
-fn most_for_each_wish(shore: Design) -> List<Int> {
-  shore.stretches()
-    .filter_map(stretch => shore.wish_of(stretch).map(wish => in_stretch(shore, wish.0, stretch)))
+fn most_for_each_wish(design: Design) -> List<Int> {
+  design.stretches()
+    .filter_map(stretch => design.wish_of(stretch).map(wish => in_stretch(design, wish.0, stretch)))
 }
 
 test "the most for each of Mussel Bay's wishes follows its weather and its stretches" {
@@ -21,19 +21,19 @@ test "the most for each of Mussel Bay's wishes follows its weather and its stret
 
 // Tries every way to add rocks on the spots from `first` up to `end`.
 fn most_by_trying(
-  shore: Design,
+  design: Design,
   stretch: Int,
   creature: Creature,
   rocks: List<Int>,
   first: Int,
   end: Int,
 ) -> Int {
-  homes = habitat.homes_of(habitat.survey(Board { design: shore, rocks }), shore, creature)
-  var most: Int = homes.count(spot => shore.stretch_of(spot) == stretch)
+  homes = habitat.homes_of(habitat.survey(Board { design, rocks }), design, creature)
+  var most: Int = homes.count(spot => design.stretch_of(spot) == stretch)
   for spot in first..end {
     more = rocks + [spot]
-    if board.rocks_fit(shore, more) {
-      most = max(most, most_by_trying(shore, stretch, creature, more, spot, end))
+    if board.rocks_fit(design, more) {
+      most = max(most, most_by_trying(design, stretch, creature, more, spot, end))
     }
   }
 
@@ -51,7 +51,7 @@ test "the most is what trying every placing finds" (seed: sim.Seed) {
   (stretch_count, rocks_each) = [(1, 5), (2, 2), (2, 3), (3, 1), (3, 2), (8, 1)][rng.below(6)]
   (low, bears) = (rng.below(9), rng.below(12))
   creature = Creature { name: "Crab", look: :crab, dry_hours: bears, homes_wanted: 1 }
-  shore = Design {
+  design = Design {
     ground: List.filled_by(8, _ => Height(low + rng.below(5))),
     tides: List.filled_by(
       24,
@@ -65,5 +65,6 @@ test "the most is what trying every placing finds" (seed: sim.Seed) {
   }
 
   stretch = rng.below(stretch_count)
-  expect in_stretch(shore, creature, stretch) == most_by_trying(shore, stretch, creature, [], 0, 8)
+  expect in_stretch(design, creature, stretch)
+    == most_by_trying(design, stretch, creature, [], 0, 8)
 }

@@ -26,23 +26,23 @@ pub data Plan {
   wishes: List<WishRow> = [],  // It has one for every stretch that there could be.
 }
 
-pub fn Plan.new(name: ShoreName, shore: Design) -> Plan {
-  creatures = with_distinct_ids(shore.creatures)
+pub fn Plan.new(name: ShoreName, design: Design) -> Plan {
+  creatures = with_distinct_ids(design.creatures)
   Plan {
     name,
-    ground: GroundText.of(write_levels(shore.ground)) else panic("levels read back as written"),
-    tides: TidesText.of(write_levels(shore.tides)) else panic("levels read back as written"),
-    weather: shore.weather,
+    ground: GroundText.of(write_levels(design.ground)) else panic("levels read back as written"),
+    tides: TidesText.of(write_levels(design.tides)) else panic("levels read back as written"),
+    weather: design.weather,
     creatures,
-    stretch_count: shore.stretch_count,
-    rocks_each: shore.rocks_each,
+    stretch_count: design.stretch_count,
+    rocks_each: design.rocks_each,
     needs: List.filled_by(creatures.size, row => Need {
       creature_id: creatures[row].id,
-      dry_hours: shore.need_of(shore.creatures[row]),
+      dry_hours: design.need_of(design.creatures[row]),
     }),
     wishes: List.filled_by(max_stretches, stretch => {
-      (creature, homes) = shore.wish_of(stretch) else return WishRow { stretch }
-      row = shore.creatures.find(creature) else panic("it's one of the shore's creatures")
+      (creature, homes) = design.wish_of(stretch) else return WishRow { stretch }
+      row = design.creatures.find(creature) else panic("it's one of the shore's creatures")
       WishRow { stretch, creature_id: creatures[row].id, homes }
     }),
   }

@@ -41,9 +41,9 @@ test "a shore has up to 10 creatures, 8 stretches and 20 rocks in each" {
 }
 
 fn wishes_in(plan: Plan) -> List<Text> {
-  shore = plan.design() else panic("it has creatures")
-  shore.wishes.map(wish => {
-    (creature, homes) = shore.wish_of(wish.stretch) else panic("its creature is there")
+  design = plan.design() else panic("it has creatures")
+  design.wishes.map(wish => {
+    (creature, homes) = design.wish_of(wish.stretch) else panic("its creature is there")
     "{wish.stretch}: {homes} {creature.name}"
   })
 }

@@ -5,8 +5,8 @@ import ./wishes
 // For Mussel Bay. Spots count from 0 here, and from 1 on the page.
 pub const winning_rocks: List<Int> = [1, 4, 4, 8, 8, 11, 11, 15, 17, 18, 21, 28]
 
-fn is_thriving(shore: Design, rocks: List<Int>) -> Bool {
-  wishes.score(habitat.survey(Board { design: shore, rocks }), shore).is_thriving()
+fn is_thriving(design: Design, rocks: List<Int>) -> Bool {
+  wishes.score(habitat.survey(Board { design, rocks }), design).is_thriving()
 }
 
 test "every sample needs rocks, and can be made to thrive with those that it has" {
@@ -18,5 +18,5 @@ test "every sample needs rocks, and can be made to thrive with those that it has
 }
 
 test "only Mussel Bay has needs or wishes" {
-  for shore in [cove, point, reef] { expect shore.needs.is_empty() and shore.wishes.is_empty() }
+  for design in [cove, point, reef] { expect design.needs.is_empty() and design.wishes.is_empty() }
 }

@@ -11,7 +11,7 @@ pub type Hour = Int where 0 <= it < hours_in_day
 pub type Height = Int where 0 <= it <= 16
 
 // How many quarters a stranded pool sinks each hour.
-pub type Loss = Int where 0 <= it <= quarters_per_rock
+pub type SinkRate = Int where 0 <= it <= quarters_per_rock
 
 // Where the surface is at each spot, in quarters. At a dry spot, that's the top of the ground.
 pub type Surface = List<Int>
@@ -37,14 +37,20 @@ pub fn sea_reaches(heights: [Height], tide: Height, spot: Int) -> Bool {
 
 // The surface at one spot and one hour. The day repeats, so a pool that's stranded in the evening
 // is still there in the morning.
-fn surface_at(heights: [Height], tides: [Height], loss: Loss, hour: Hour, spot: Int) -> Int {
+fn surface_at(
+  heights: [Height],
+  tides: [Height],
+  sink_rate: SinkRate,
+  hour: Hour,
+  spot: Int,
+) -> Int {
   require tides.size == hours_in_day and 0 <= spot < heights.size
 
   if sea_reaches(heights, tides[hour], spot) { return in_quarters(tides[hour]) }
 
   (floor, brim) = (in_quarters(heights[spot]), sill(heights, spot))
   hours = hours_stranded(tides, brim, hour) else return floor
-  max(floor, in_quarters(brim) - hours * loss)
+  max(floor, in_quarters(brim) - hours * sink_rate)
 }
 
 // The hour that's `count` before this one, which may be in the day before.
@@ -74,20 +80,26 @@ fn hours_stranded(tides: [Height], brim: Height, hour: Hour) -> Hour? {
 }
 
 // The water along the whole shore at one hour.
-pub fn flood(heights: [Height], tides: [Height], loss: Loss, hour: Hour) -> Surface {
+pub fn flood(heights: [Height], tides: [Height], sink_rate: SinkRate, hour: Hour) -> Surface {
   require tides.size == hours_in_day
   claim result.size == heights.size
   claim every spot in 0..heights.size {
-    result[spot] == surface_at(heights, tides, loss, hour, spot)
+    result[spot] == surface_at(heights, tides, sink_rate, hour, spot)
   }
 
-  List.filled_by(heights.size, spot => surface_at(heights, tides, loss, hour, spot))
+  List.filled_by(heights.size, spot => surface_at(heights, tides, sink_rate, hour, spot))
 }
 
-pub fn is_wet(heights: [Height], tides: [Height], loss: Loss, hour: Hour, spot: Int) -> Bool {
+pub fn is_wet(
+  heights: [Height],
+  tides: [Height],
+  sink_rate: SinkRate,
+  hour: Hour,
+  spot: Int,
+) -> Bool {
   require tides.size == hours_in_day and 0 <= spot < heights.size
 
-  surface_at(heights, tides, loss, hour, spot) > in_quarters(heights[spot])
+  surface_at(heights, tides, sink_rate, hour, spot) > in_quarters(heights[spot])
 }
 
 // ## The rules of the water
@@ -97,14 +109,14 @@ pub fn is_wet(heights: [Height], tides: [Height], loss: Loss, hour: Hour, spot: 
 pub proof fn sea_needs_low_ground(
   heights: [Height],
   tides: [Height],
-  loss: Loss,
+  sink_rate: SinkRate,
   hour: Hour,
   spot: Int,
 ) {
   require tides.size == hours_in_day and 0 <= spot < heights.size
 
-  spec now = flood(heights, tides, loss, hour)
-  spec earlier = flood(heights, tides, loss, hours_before(hour, 1))
+  spec now = flood(heights, tides, sink_rate, hour)
+  spec earlier = flood(heights, tides, sink_rate, hours_before(hour, 1))
   spec is_open = every i in 0..=spot { heights[i] < tides[hour] }
   claim if is_open { now[spot] == 4 * tides[hour] } else { now[spot] <= earlier[spot] }
 }
@@ -113,14 +125,14 @@ pub proof fn sea_needs_low_ground(
 pub proof fn sealed_hollow_stays_dry(
   heights: [Height],
   tides: [Height],
-  loss: Loss,
+  sink_rate: SinkRate,
   hour: Hour,
   wall: Int,
   spot: Int,
 ) {
   require tides.size == hours_in_day and 0 <= wall <= spot < heights.size
   require every tide in tides { tide <= heights[wall] }
-  claim flood(heights, tides, loss, hour)[spot] == 4 * heights[spot]
+  claim flood(heights, tides, sink_rate, hour)[spot] == 4 * heights[spot]
 }
 
 // A pool's rims are the dry spots at its two ends. So if every spot from `first` to `last` is wet,
@@ -128,14 +140,14 @@ pub proof fn sealed_hollow_stays_dry(
 pub proof fn pool_stays_below_rims(
   heights: [Height],
   tides: [Height],
-  loss: Loss,
+  sink_rate: SinkRate,
   hour: Hour,
   first: Int,
   last: Int,
 ) {
   require tides.size == hours_in_day and 0 <= first <= last < heights.size
 
-  spec water = flood(heights, tides, loss, hour)
+  spec water = flood(heights, tides, sink_rate, hour)
 
   require every i in first..=last { water[i] > 4 * heights[i] }
 
@@ -147,7 +159,7 @@ pub proof fn pool_stays_below_rims(
   }
 
   if first < last {
-    pool_stays_below_rims(heights, tides, loss, hour, first, last - 1)
+    pool_stays_below_rims(heights, tides, sink_rate, hour, first, last - 1)
   }
 }
 
@@ -159,7 +171,7 @@ pub proof fn pool_stays_below_rims(
 pub proof fn wall_traps_water(
   heights: [Height],
   tides: [Height],
-  loss: Loss,
+  sink_rate: SinkRate,
   flooded: Hour,
   hours: Hour,
   wall: Int,
@@ -168,8 +180,8 @@ pub proof fn wall_traps_water(
   require tides.size == hours_in_day and 0 <= wall <= spot < heights.size
   require every i in 0..=spot { heights[i] < tides[flooded] }
 
-  spec water = flood(heights, tides, loss, (flooded + 1 + hours) % 24)
-  claim water[spot] >= 4 * heights[wall] - hours * loss
+  spec water = flood(heights, tides, sink_rate, (flooded + 1 + hours) % 24)
+  claim water[spot] >= 4 * heights[wall] - hours * sink_rate
 }
 
 // In the first hour that it's stranded, a pool is full to the top of the highest wall between it
@@ -177,7 +189,7 @@ pub proof fn wall_traps_water(
 pub proof fn stranded_pool_sinks_steadily(
   heights: [Height],
   tides: [Height],
-  loss: Loss,
+  sink_rate: SinkRate,
   hour: Hour,
   wall: Int,
   spot: Int,
@@ -186,11 +198,11 @@ pub proof fn stranded_pool_sinks_steadily(
   require every i in 0..=spot { heights[i] <= heights[wall] }
   require tides[hour] <= heights[wall]
 
-  spec now = flood(heights, tides, loss, hour)
-  spec earlier = flood(heights, tides, loss, (hour + 23) % 24)
+  spec now = flood(heights, tides, sink_rate, hour)
+  spec earlier = flood(heights, tides, sink_rate, (hour + 23) % 24)
   claim if tides[(hour + 23) % 24] > heights[wall] {
     now[spot] == 4 * heights[wall]
   } else {
-    now[spot] == max(4 * heights[spot], earlier[spot] - loss)
+    now[spot] == max(4 * heights[spot], earlier[spot] - sink_rate)
   }
 }

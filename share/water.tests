@@ -22,12 +22,18 @@ test "pools on a slope each stand at their own rim" {
 
 // A slow model, which knows nothing of sills. The sea walks inland, pools shrink, and then water
 // trickles off any spot that's higher than its neighbor.
-fn next_hour(heights: [Height], before: [Int], last_tide: Int, tide: Int, loss: Int) -> Surface {
+fn next_hour(
+  heights: [Height],
+  before: [Int],
+  last_tide: Int,
+  tide: Int,
+  sink_rate: Int,
+) -> Surface {
   reach = heights.find_where(height => height >= tide) else heights.size
   last_reach = heights.find_where(height => height >= last_tide) else heights.size
   var water = List.filled_by(heights.size, i => {
     if i < reach { return 4 * tide }
-    if i < last_reach { before[i] } else { max(4 * heights[i], before[i] - loss) }
+    if i < last_reach { before[i] } else { max(4 * heights[i], before[i] - sink_rate) }
   })
 
   loop {
@@ -48,12 +54,12 @@ fn next_hour(heights: [Height], before: [Int], last_tide: Int, tide: Int, loss: 
 test "the water matches a model that lets it trickle, from its second day on" (
   heights: List<Height>,
   tides: [Height; 24],
-  loss: Loss,
+  sink_rate: SinkRate,
 ) {
   var water = heights.map(in_quarters)
   for elapsed in 0..72 {
     hour = elapsed % 24
-    water = next_hour(heights, water, tides[(hour + 23) % 24], tides[hour], loss)
-    if elapsed >= 24 { expect flood(heights, tides, loss, hour) == water }
+    water = next_hour(heights, water, tides[(hour + 23) % 24], tides[hour], sink_rate)
+    if elapsed >= 24 { expect flood(heights, tides, sink_rate, hour) == water }
   }
 }

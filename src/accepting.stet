@@ -70,7 +70,7 @@ pub fn shuts_removed_player_out(user: User, edit db: State, edit tx: Tx, removal
     access.shore_for(db, tx.user_id, removal.id) is some(now)
       and not now.players.has(removal.player_id)
       and not now.stretches.has(removal.player_id)
-      and now.code == removal.new_code
+      and now.code == removal.shore_code
   }
 
   removal.save(user, edit db, edit tx)
@@ -82,7 +82,7 @@ pub fn renews_just_the_code(user: User, edit db: State, edit tx: Tx, renewal: Re
   claim if succeeds {
     before is some(was)
       and access.shore_for(db, tx.user_id, renewal.id) is some(now)
-      and identical(now, Shore { ..was, code: renewal.new_code })
+      and identical(now, Shore { ..was, code: renewal.shore_code })
   }
 
   renewal.save(user, edit db, edit tx)

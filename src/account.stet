@@ -10,11 +10,11 @@ pub type UserName = state.UserName
 
 pub data Me { name: Text, may_make_shores: Bool, is_admin: Bool }
 
-pub fn name_of(db: State, user_id: Str) -> Text { db.names.get(user_id) else "" }
+pub fn name_on_account(db: State, user_id: Str) -> Text { db.names.get(user_id) else "" }
 
 export query me(user: User, db: State) -> Me {
   Me {
-    name: name_of(db, user.id),
+    name: name_on_account(db, user.id),
     may_make_shores: access.may_make_shores(user.role),
     is_admin: access.is_admin(user.role),
   }

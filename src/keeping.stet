@@ -10,7 +10,7 @@ import ../share/plan { Plan }
 import ../share/samples { Sample }
 import ../share/words
 import ./access
-import ./account { name_of }
+import ./account { name_on_account }
 import ./codes
 import ./names
 import ./shore { Shore }
@@ -80,7 +80,7 @@ pub fn has_wrong_name(saved: Shore) -> Bool {
 fn add_shore(edit db: State, edit tx: Tx, name: ShoreName, code: Str, design: Design) -> Text {
   id = tx.new_id()
   var made = Shore { keeper_id: tx.user_id, name, code, board: Board { design } }
-  made.add_name(tx.user_id, name_of(db, tx.user_id))
+  made.add_name(tx.user_id, name_on_account(db, tx.user_id))
   db.add(id, made)
   id
 }

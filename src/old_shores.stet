@@ -2,7 +2,7 @@
 // can't, since it sees just one row.
 import server/private_rows { Private }
 import server/rules
-import ./account { name_of }
+import ./account { name_on_account }
 import ./names
 import ./shore { Shore }
 import ./state { database, State }
@@ -25,7 +25,7 @@ fn add_names_to(edit db: State, id: Str) {
   for user_id in [saved.keeper_id] + saved.players {
     invariant names.all_differ(saved.names)
 
-    saved.add_name(user_id, name_of(db, user_id))
+    saved.add_name(user_id, name_on_account(db, user_id))
   }
 
   db.save(id, saved)

@@ -34,7 +34,7 @@ pub Person is fields.Fields
 export query list(admin: Staff) -> List<Person> {
   database.members().list().items.map(member => Person {
     id: member.id,
-    name: account.name_of(database.state(), member.id),
+    name: account.name_on_account(database.state(), member.id),
     username: member.name,
     role: roles.with_rank(member.role),
     is_disabled: member.disabled,

@@ -2,7 +2,7 @@
 import calls
 import server/backend { Tx, User }
 import ./access
-import ./account { name_of }
+import ./account { name_on_account }
 import ./shore { max_players }
 import ./state { State }
 
@@ -15,7 +15,7 @@ export mutation join(_: User, edit db: State, edit tx: Tx, code: Text) -> Text {
   }
 
   var saved = found
-  saved.add_player(tx.user_id, name_of(db, tx.user_id))
+  saved.add_player(tx.user_id, name_on_account(db, tx.user_id))
   db.save(id, saved)
   id
 }

@@ -21,7 +21,7 @@ pub type Request =
   | look
   | read_plan
   | change_plan(agreed: Loss, edited: Edit<Plan>)
-  | make_copy(code: Text)
+  | make_copy(shore_code: Text)
   | leave
   | take_stretch(Int)
   | give_up_stretch
@@ -29,8 +29,8 @@ pub type Request =
   | set_paused(Bool)
   | start_over
   | free_stretch(player_id: Text)
-  | remove_player(player_id: Text, new_code: Text)
-  | renew_code(new_code: Text)
+  | remove_player(player_id: Text, shore_code: Text)
+  | renew_code(shore_code: Text)
   | delete
 
 pub type Answer =
@@ -55,9 +55,9 @@ pub fn serve(user: User, edit db: State, edit tx: Tx, id: Text, request: Request
     :set_paused(is_paused) => supervising.set_paused(user, edit db, edit tx, id, is_paused)
     :start_over => supervising.start_over(user, edit db, edit tx, id)
     :free_stretch(player_id) => supervising.free_stretch(user, edit db, edit tx, id, player_id)
-    :remove_player(player_id, new_code) =>
-      supervising.Removal { id, player_id, new_code }.save(user, edit db, edit tx)
-    :renew_code(new_code) => supervising.Renewal { id, new_code }.save(user, edit db, edit tx)
+    :remove_player(player_id, shore_code) =>
+      supervising.Removal { id, player_id, shore_code }.save(user, edit db, edit tx)
+    :renew_code(shore_code) => supervising.Renewal { id, shore_code }.save(user, edit db, edit tx)
     :delete => supervising.delete(user, edit db, edit tx, id)
   }
 

@@ -20,7 +20,7 @@ export mutation move(_: User, edit db: State, edit tx: Tx, id: Text, wanted: Mov
   entry = Entry {
     id: tx.new_id(),
     at: tx.now,
-    player: saved.name_of(tx.user_id),
+    player: saved.name_on_shore(tx.user_id),
     move: wanted,
     gains: diary.gains(saved.board, moved),
     granted,

@@ -54,7 +54,8 @@ pub fn Shore.keeps_names_from(self, earlier: Shore) -> Bool {
   )
 }
 
-pub fn Shore.name_of(self, user_id: Str) -> Text {
+// What the others there know someone as, with any number.
+pub fn Shore.name_on_shore(self, user_id: Str) -> Text {
   @names.get(user_id) else panic("everyone on a shore has a name there")
 }
 

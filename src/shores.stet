@@ -50,7 +50,7 @@ fn shown(user_id: Str, id: Str, saved: Shore) -> ShoreView {
   ShoreView {
     id,
     name: saved.name,
-    keeper: saved.name_of(saved.keeper_id),
+    keeper: saved.name_on_shore(saved.keeper_id),
     board: saved.board,
     is_paused: saved.is_paused,
     players: players_of(saved),
@@ -67,7 +67,7 @@ fn players_of(saved: Shore) -> List<Player> {
   if saved.stretches.has(saved.keeper_id) { ids.push(saved.keeper_id) }
   ids.map(id => Player {
     id,
-    name: saved.name_of(id),
+    name: saved.name_on_shore(id),
     stretch: saved.stretches.get(id),
     is_keeper: access.is_keeper(saved, id),
   })

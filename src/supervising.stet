@@ -27,31 +27,31 @@ export mutation free_stretch(_: User, edit db: State, edit tx: Tx, id: Text, pla
 
 // The shore gets a new code, or the player could come straight back.
 export mutation remove_player(_: User, id: Text, player_id: Text) -> After<Removal, ()> {
-  After(Removal { id, player_id, new_code: codes.random() })
+  After(Removal { id, player_id, shore_code: codes.random() })
 }
 
-pub data Removal { id: Text, player_id: Text, new_code: Text }
+pub data Removal { id: Text, player_id: Text, shore_code: Text }
 
 pub Removal is backend.Change {
   fn save(self, _user: User, edit db: State, edit tx: Tx) {
     var saved = access.kept_shore(db, tx.user_id, @id)
     saved.remove_player(@player_id)
-    saved.code = @new_code
+    saved.code = @shore_code
     db.save(@id, saved)
   }
 }
 
 // For shutting out someone who knows the code, but isn't there to be removed.
 export mutation renew_code(_: User, id: Text) -> After<Renewal, ()> {
-  After(Renewal { id, new_code: codes.random() })
+  After(Renewal { id, shore_code: codes.random() })
 }
 
-pub data Renewal { id: Text, new_code: Text }
+pub data Renewal { id: Text, shore_code: Text }
 
 pub Renewal is backend.Change {
   fn save(self, _user: User, edit db: State, edit tx: Tx) {
     var saved = access.kept_shore(db, tx.user_id, @id)
-    saved.code = @new_code
+    saved.code = @shore_code
     db.save(@id, saved)
   }
 }

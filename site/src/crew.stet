@@ -35,7 +35,7 @@ pub view StretchPicker(shore: ShoreView) {
         >
           "Tend {words.stretch_letter(stretch)}"
         </button>
-        <WishNote habitats={@habitats} shore={shore.board.design} stretch={stretch}/>
+        <WishNote habitats={@habitats} design={shore.board.design} stretch={stretch}/>
       </div>
     }
   </div>
@@ -55,7 +55,7 @@ pub view Crew(shore: ShoreView) {
           <small>
             "{words.homes(count)}, {shore.board.in_bucket(stretch).with_noun("rock", "rocks")} left"
           </small>
-          <WishNote habitats={@habitats} shore={shore.board.design} stretch={stretch}/>
+          <WishNote habitats={@habitats} design={shore.board.design} stretch={stretch}/>
         </div>
         if shore.is_keeper and tender is some(player) and not player.is_keeper {
           <PlayerMenu shore_id={shore.id} player={player} key={player.id}/>

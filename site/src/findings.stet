@@ -16,7 +16,7 @@ table Listing | label: Str {
   spots       | "Every spot"
 }
 
-pub view Findings(shore: Design, habitats: [Habitat]) {
+pub view Findings(design: Design, habitats: [Habitat]) {
   var listing = Listing.creatures
 
   <h2>"Who lives where"</h2>
@@ -32,27 +32,27 @@ pub view Findings(shore: Design, habitats: [Habitat]) {
   <tabs.Panel id="findings">
     match @listing {
       :creatures => <ul class="creatures">
-        for i, creature in shore.creatures key i {
-          <CreatureCard shore={shore} creature={creature} habitats={habitats}/>
+        for i, creature in design.creatures key i {
+          <CreatureCard design={design} creature={creature} habitats={habitats}/>
         }
       </ul>
       :hollows => <Places
         label="Hollows"
-        shore={shore}
+        design={design}
         places={habitat.hollows(habitats)}
         are_hollows={true}
       />
       :spots => <Places
         label="Spots"
-        shore={shore}
+        design={design}
         places={habitats.map(it => List.filled(1, it))}
       />
     }
   </tabs.Panel>
 }
 
-view CreatureCard(shore: Design, creature: Creature, habitats: [Habitat]) {
-  live homes = habitat.homes_of(habitats, shore, creature)
+view CreatureCard(design: Design, creature: Creature, habitats: [Habitat]) {
+  live homes = habitat.homes_of(habitats, design, creature)
   live missing = creature.homes_wanted - @homes.size
 
   <li class="card">
@@ -68,8 +68,8 @@ view CreatureCard(shore: Design, creature: Creature, habitats: [Habitat]) {
           <span class="badge success end">"Happy"</span>
         }
       </div>
-      <p class="muted">{zone_text(shore.need_of(creature), creature.dry_hours)}</p>
-      <Strip cells={habitats.map(it => it.suits(shore, creature))}/>
+      <p class="muted">{zone_text(design.need_of(creature), creature.dry_hours)}</p>
+      <Strip cells={habitats.map(it => it.suits(design, creature))}/>
       <p class="where">{words.spot_ranges(@homes)}</p>
     </div>
   </li>
@@ -100,9 +100,9 @@ data PlaceRow {
 
 PlaceRow is fields.Fields
 
-fn place_row(shore: Design, place: [Habitat], is_hollow: Bool) -> PlaceRow {
+fn place_row(design: Design, place: [Habitat], is_hollow: Bool) -> PlaceRow {
   spots = place.map(it => it.spot)
-  stretches = Set.of(spots.filter_map(spot => shore.stretch_of(spot))).into_list()
+  stretches = Set.of(spots.filter_map(spot => design.stretch_of(spot))).into_list()
   wet_hours = place.map(it => it.wet_hours()).sorted()
   dry_spells = place.map(it => it.dry_spell).sorted()
   PlaceRow {
@@ -113,18 +113,18 @@ fn place_row(shore: Design, place: [Habitat], is_hollow: Bool) -> PlaceRow {
     dry_spell: dry_spells[0],
     most_dry_spell: dry_spells[place.size - 1],
     residents: if is_hollow {
-      hollow_residents(shore, place)
+      hollow_residents(design, place)
     } else {
-      names_of(place[0].residents(shore))
+      names_of(place[0].residents(design))
     },
   }
 }
 
 // Gives a line to each creature that lives anywhere in the hollow.
-fn hollow_residents(shore: Design, hollow: [Habitat]) -> Text {
+fn hollow_residents(design: Design, hollow: [Habitat]) -> Text {
   var lines = List<Text>()
-  for creature in shore.creatures.sorted_by(it => it.dry_hours) {
-    homes = habitat.homes_of(hollow, shore, creature)
+  for creature in design.creatures.sorted_by(it => it.dry_hours) {
+    homes = habitat.homes_of(hollow, design, creature)
     if not homes.is_empty() { lines.push("{creature.name} on {words.spot_numbers(homes)}") }
   }
 
@@ -147,8 +147,8 @@ fn hour_range(least: Int, most: Int) -> Text? {
   if least == most { none } else { "{least} to {most} hours" }
 }
 
-view Places(label: Str, shore: Design, places: [List<Habitat>], are_hollows: Bool = false) {
-  live rows = places.map(place => place_row(shore, place, are_hollows))
+view Places(label: Str, design: Design, places: [List<Habitat>], are_hollows: Bool = false) {
+  live rows = places.map(place => place_row(design, place, are_hollows))
   live columns = [
     column("spots", "Where", width: 120, has_data: false),
     column("stretches", "Stretch", width: 104, cell_class: "wrap"),
@@ -178,7 +178,8 @@ view Places(label: Str, shore: Design, places: [List<Habitat>], are_hollows: Boo
 
 // All about the spot that someone has pressed in the picture.
 pub view SpotCard(board: Board, home: Habitat, hour: Hour, on.close) {
-  live surface = water.flood(board.heights(), board.design.tides, board.design.weather.loss, hour)
+  live surface =
+    water.flood(board.heights(), board.design.tides, board.design.weather.sink_rate, hour)
   live depth = @surface[home.spot] - water.in_quarters(home.height)
   live too_wet = board.design.creatures.filter(it => home.is_too_wet(board.design, it))
   live too_dry = board.design.creatures.filter(it => home.is_too_dry(it))

@@ -26,7 +26,7 @@ pub view Game(board: Board, own_stretch: Int?, tenders: [Text?], on.move: Move, 
   }
 
   <div class="card game">
-    <Goals habitats={@habitats} shore={board.design} pressed={edit @pressed}/>
+    <Goals habitats={@habitats} design={board.design} pressed={edit @pressed}/>
 
     // The key ends a drag whose spot may have gone, since nothing would hear it being let go.
     <Stage
@@ -43,7 +43,7 @@ pub view Game(board: Board, own_stretch: Int?, tenders: [Text?], on.move: Move, 
       <TideClock tides={board.design.tides} hour={edit @hour}/>
       if own_stretch is some(stretch) {
         <Bucket left={board.in_bucket(stretch)} supply={board.design.rocks_each}>
-          <WishNote habitats={@habitats} shore={board.design} stretch={stretch} label="Your wish"/>
+          <WishNote habitats={@habitats} design={board.design} stretch={stretch} label="Your wish"/>
         </Bucket>
       }
     </div>
@@ -52,7 +52,7 @@ pub view Game(board: Board, own_stretch: Int?, tenders: [Text?], on.move: Move, 
     }
   </div>
   <div class="below">
-    <div class="stack findings"><Findings shore={board.design} habitats={@habitats}/></div>
+    <div class="stack findings"><Findings design={board.design} habitats={@habitats}/></div>
     <aside class="stack">children()</aside>
   </div>
 }

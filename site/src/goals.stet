@@ -8,9 +8,9 @@ import ../../share/wishes { Score }
 import ./picture { Sprite }
 
 // `pressed` is the creature that the picture is to draw by itself.
-pub view Goals(habitats: [Habitat], shore: Design, edit pressed: CreatureId?) {
-  live score = wishes.score(habitats, shore)
-  live ids = with_distinct_ids(shore.creatures).map(creature => creature.id)
+pub view Goals(habitats: [Habitat], design: Design, edit pressed: CreatureId?) {
+  live score = wishes.score(habitats, design)
+  live ids = with_distinct_ids(design.creatures).map(creature => creature.id)
 
   <div class="goals" class.thriving={@score.is_thriving()}>
     <p class="score" role="status">
@@ -18,8 +18,8 @@ pub view Goals(habitats: [Habitat], shore: Design, edit pressed: CreatureId?) {
       if @score.wishes > 0 { " " <span class="granted">{wish_count(@score)}</span> }
     </p>
     <ul aria-label="Homes found, out of those wanted">
-      for i, creature in shore.creatures key i {
-        found = habitat.homes_of(habitats, shore, creature).size
+      for i, creature in design.creatures key i {
+        found = habitat.homes_of(habitats, design, creature).size
         is_met = found >= creature.homes_wanted
         <li class.met={is_met}>
           <button
@@ -41,8 +41,8 @@ pub view Goals(habitats: [Habitat], shore: Design, edit pressed: CreatureId?) {
 }
 
 // It's none if the keeper has since removed that creature.
-pub fn pressed_creature(shore: Design, pressed: CreatureId?) -> Creature? {
-  shore.creatures[try with_distinct_ids(shore.creatures).find_where(it => it.id == pressed)]
+pub fn pressed_creature(design: Design, pressed: CreatureId?) -> Creature? {
+  design.creatures[try with_distinct_ids(design.creatures).find_where(it => it.id == pressed)]
 }
 
 pub fn headline(score: Score) -> Text {

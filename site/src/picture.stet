@@ -22,26 +22,26 @@ fn top_of(level: F64) -> F64 { full_height - (level + 1.0) * rock_height }
 fn water_top(quarters: Int) -> F64 { top_of(F64(quarters) / F64(quarters_per_rock)) }
 
 // A spot has room for one creature.
-fn drawn_on(home: Habitat, shore: Design, only: Creature?) -> Creature? {
+fn drawn_on(home: Habitat, design: Design, only: Creature?) -> Creature? {
   if only is some(creature) {
-    return if home.suits(shore, creature) { creature } else { none }
+    return if home.suits(design, creature) { creature } else { none }
   }
 
-  if shore.stretch_of(home.spot) is some(stretch)
-      and shore.wish_of(stretch) is some((wished, _))
-      and home.suits(shore, wished) {
+  if design.stretch_of(home.spot) is some(stretch)
+      and design.wish_of(stretch) is some((wished, _))
+      and home.suits(design, wished) {
     return wished
   }
 
-  home.residents(shore).first()
+  home.residents(design).first()
 }
 
 // Given `only`, this draws no other creature.
 pub view ShorePicture(board: Board, hour: Hour, only: Creature? = none) {
-  live shore = board.design
-  live column = full_width / F64(column_count(@shore.ground.size))
+  live design = board.design
+  live column = full_width / F64(column_count(@design.ground.size))
   live habitats = habitat.survey(board)
-  live surface = water.flood(board.heights(), @shore.tides, @shore.weather.loss, hour)
+  live surface = water.flood(board.heights(), @design.tides, @design.weather.sink_rate, hour)
 
   <svg
     class="picture"
@@ -50,19 +50,23 @@ pub view ShorePicture(board: Board, hour: Hour, only: Creature? = none) {
     aria-label="The shore at {words.clock_time(hour)}"
   >
     <Sky hour={hour}/>
-    <Water x={0.0} width={left_of(0, @column)} level={in_quarters(@shore.tides[hour])}/>
+    <Water x={0.0} width={left_of(0, @column)} level={in_quarters(@design.tides[hour])}/>
     for spot, home in @habitats key spot {
       // A dry spot's water waits behind the ground, so that it has somewhere to rise from.
-      level = if home.wet_by_hour[hour] { @surface[spot] } else { in_quarters(@shore.ground[spot]) }
+      level = if home.wet_by_hour[hour] {
+        @surface[spot]
+      } else {
+        in_quarters(@design.ground[spot])
+      }
       <Water x={left_of(spot, @column)} width={@column} level={level}/>
     }
-    <Land ground={@shore.ground} column={@column}/>
+    <Land ground={@design.ground} column={@column}/>
     for spot, home in @habitats key spot {
       x = left_of(spot, @column)
-      for level in @shore.ground[spot]..home.height {
+      for level in @design.ground[spot]..home.height {
         <Rock x={x} width={@column} level={level}/>
       }
-      if drawn_on(home, @shore, only) is some(creature) {
+      if drawn_on(home, @design, only) is some(creature) {
         <Resident
           look={creature.look}
           x={x}

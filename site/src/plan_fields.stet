@@ -55,7 +55,7 @@ view Preview(start: Board, planned: Board?) {
 
   <div class="card preview">
     <div class.unseen={planned is none}>
-      <Goals habitats={habitat.survey(@shown)} shore={@shown.design} pressed={edit @pressed}/>
+      <Goals habitats={habitat.survey(@shown)} design={@shown.design} pressed={edit @pressed}/>
       <ShorePicture
         board={@shown}
         hour={@hour}

@@ -15,7 +15,7 @@ import ../../src/reset
 import ../../src/roles { Role }
 import ../../src/supervising
 
-// Each case is the export of that name, with its arguments.
+// Each case stands for an export, with its arguments.
 pub type Press =
   | create(Plan)
   | make_copy(id: Text)
@@ -32,7 +32,7 @@ pub type Press =
   | give_up_stretch(id: Text)
   | set_role(person_id: Text, role: Role)
   | set_disabled(person_id: Text, is_disabled: Bool)
-  | new_code(person_id: Text)
+  | make_password_code(person_id: Text)
 
 // A form's draft remembers its doubt through a reload, so the tab has to as well.
 const doubt_key = "a press is in doubt"
@@ -115,7 +115,7 @@ fn call(press: Press) -> Text {
     :set_role(person_id, role) => await Server.people.set_role(person_id, role)
     :set_disabled(person_id, is_disabled) =>
       await Server.people.set_disabled(person_id, is_disabled)
-    :new_code(person_id) => return await Server.reset.new_code(person_id)
+    :make_password_code(person_id) => return await Server.reset.new_code(person_id)
   }
 
   ""

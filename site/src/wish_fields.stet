@@ -40,8 +40,8 @@ pub view WishList(edit draft: Draft<Plan>, saved_count: Int) {
 view WishFields(edit draft: Draft<Plan>, stretch: Int) {
   live letter = words.stretch_letter(stretch)
   live creature_id = @draft.wishes[stretch].creature_id.value()
-  live shore = @creature_id.map(id => shore_for(@draft, id)) else none
-  live most = @shore.map(it => most_homes.in_stretch(it, it.creatures[0], stretch))
+  live design = @creature_id.map(id => design_for(@draft, id)) else none
+  live most = @design.map(it => most_homes.in_stretch(it, it.creatures[0], stretch))
 
   <div class="wish-fields">
     <label>
@@ -69,9 +69,9 @@ view WishFields(edit draft: Draft<Plan>, stretch: Int) {
   </div>
 }
 
-// The shore with just one of its creatures. This reads only the fields that a wish's most depends
+// The design with just one of its creatures. This reads only the fields that a wish's most depends
 // on, so the most stays there while its wish is half typed, and isn't worked out again needlessly.
-fn shore_for(draft: Draft<Plan>, creature_id: CreatureId) -> Design? {
+fn design_for(draft: Draft<Plan>, creature_id: CreatureId) -> Design? {
   creature = try draft.creatures.first_where(it => it.id.value() == creature_id)
   need = try draft.needs.first_where(it => it.creature_id.value() == creature_id)
   Design {

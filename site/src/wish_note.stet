@@ -7,8 +7,8 @@ import ../../share/words
 import ./picture { Sprite }
 
 // This draws nothing if the stretch has no wish.
-pub view WishNote(habitats: [Habitat], shore: Design, stretch: Int, label: Str = "Wish") {
-  if wishes.progress(habitats, shore, stretch) is some(wish) {
+pub view WishNote(habitats: [Habitat], design: Design, stretch: Int, label: Str = "Wish") {
+  if wishes.progress(habitats, design, stretch) is some(wish) {
     <p class="wish">
       <Sprite look={wish.creature.look}/>
       <span>"{label}: {words.homes(wish.wanted)} for {wish.creature.name} "</span>

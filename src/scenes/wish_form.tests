@@ -25,9 +25,9 @@ fn saving_errors(tab: BrowserTab) -> List<Text> {
 }
 
 fn saved_wishes(bay: TestShore) -> List<Text> {
-  shore = bay.now().board.design
-  shore.wishes.map(wish => {
-    (creature, homes) = shore.wish_of(wish.stretch) else panic("its creature is there")
+  design = bay.now().board.design
+  design.wishes.map(wish => {
+    (creature, homes) = design.wish_of(wish.stretch) else panic("its creature is there")
     "{words.stretch_letter(wish.stretch)} {homes} {creature.name}"
   })
 }
