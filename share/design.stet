@@ -6,9 +6,11 @@ pub const min_spots = 8
 pub const max_spots = 48
 pub const max_creatures = 10
 pub const max_stretches = 8
+pub const max_shore_name = 40  // characters
 
 pub type ShoreName = Text
-  where not it.is_blank() and it.char_count() <= 40, "Enter a name of up to 40 characters."
+  where not it.is_blank() and it.char_count() <= max_shore_name,
+    "Enter a name of up to 40 characters."
 
 pub type Ground = List<Height>
   where min_spots <= it.size <= max_spots and it.all(height => height <= max_level)

@@ -35,15 +35,6 @@ pub fn spot_ranges(spots: [Int]) -> Text {
   }
 }
 
-// Splits off the number that tells a child from another with their name.
-pub fn name_and_number(name: Str) -> (Text, Text) {
-  (own, some(last)) = name.cut_last(' ') else return (name, "")
-  if last.strip_prefix("(")?.strip_suffix(")")?.parse_digits(10) is none { return (name, "") }
-  (own, " {last}")
-}
-
-expect name_and_number("Mary Jo (12)") == ("Mary Jo", " (12)")
-expect ["Sam", "Mary Jo", "Sam (the tall)", "Sam (B)"].all(name => name_and_number(name).1 == "")
 expect [1, 4, 6, 11].map(depth) == ["¼ rock", "1 rock", "1½ rocks", "2¾ rocks"]
 expect spot_ranges([0, 1, 2, 6, 8, 9]) == "Spots 1–3, 7, 9–10"
 expect spot_ranges([4]) == "Spot 5"

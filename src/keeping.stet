@@ -6,6 +6,7 @@ import ../share/board { Board }
 import ../share/design { Creature, Design, ShoreName, max_creatures }
 import ../share/loss { Loss }
 import ../share/most_homes
+import ../share/numbering
 import ../share/plan { Plan }
 import ../share/samples { Sample }
 import ../share/words
@@ -55,7 +56,7 @@ pub NewCopy is backend.Change {
 fn name_for_copy(original: Shore, listed: Map<Text, Shore>) -> ShoreName {
   claim every _, saved in listed { unicode.name_key(saved.name) != unicode.name_key(result) }
 
-  names.for_copy(original.name, listed.values().map(saved => saved.name))
+  numbering.for_copy(original.name, listed.values().map(saved => saved.name))
 }
 
 fn check_can_copy(original: Shore) {

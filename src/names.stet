@@ -1,53 +1,7 @@
-// The names of people, shores and creatures. Others read them in sentences, as in the diary.
+// Which names are allowed for people, shores and creatures. Others read them in sentences, as in
+// the diary. share/numbering.stet makes them differ.
 import calls
 import unicode
-import ../share/design { ShoreName }
-
-const max_shore_name = 40  // characters, as in `ShoreName`
-
-// What someone goes by among these others, whose names are under their ids.
-pub fn unused(own: Str, others: Map<Text, Text>) -> Text {
-  claim every _, other in others { unicode.name_key(other) != unicode.name_key(result) }
-  claim if every _, other in others { unicode.name_key(other) != unicode.name_key(own) } {
-    result == own
-  }
-
-  taken = others.values().map(other => unicode.name_key(other))
-  var name = Text(own), number = 2
-  while taken.has(unicode.name_key(name)) {
-    name = "{unicode.trim(own)} ({number})"
-    number += 1
-  }
-
-  name
-}
-
-// The name for a shore's copy, among the shores that its maker already has.
-pub fn for_copy(original: Str, others: [ShoreName]) -> ShoreName {
-  claim every other in others { unicode.name_key(other) != unicode.name_key(result) }
-
-  taken = Set.of(others.map(other => unicode.name_key(other)))
-  words = without_number(unicode.trim(original))
-  var number = 2
-  while taken.has(unicode.name_key(with_number(words, number))) { number += 1 }
-
-  with_number(words, number)
-}
-
-// Unlike `words.name_and_number`, this takes off a number of any length.
-fn without_number(name: Str) -> Str {
-  (words, some(last)) = name.cut_last(' ') else return name
-  digits = last.strip_prefix("(")?.strip_suffix(")") else return name
-  if not digits.is_empty() and digits.bytes.all(byte => byte.is_digit()) { words } else { name }
-}
-
-// The words are cut short to fit, but not within an accented letter or an emoji.
-fn with_number(words: Str, number: Int) -> ShoreName {
-  ending = " ({number})"
-  room = words.first_chars(max_shore_name - ending.size).size
-  kept = words.first_bytes(unicode.grapheme_start(words, room))
-  ShoreName.of("{unicode.trim(kept)}{ending}") else panic("the words were cut to fit")
-}
 
 pub spec fn all_differ(by_id: Map<Text, Text>) -> Bool {
   every id, name in by_id {

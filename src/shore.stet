@@ -2,6 +2,7 @@
 import ../share/board { Board }
 import ../share/design { Design, ShoreName }
 import ../share/diary { Entry }
+import ../share/numbering
 import ./names
 
 pub const max_players = 40
@@ -64,7 +65,7 @@ pub fn Shore.add_name(edit self, user_id: Str, account_name: Str) {
   claim every id: Text { id == user_id or @names.get(id) == (old @names).get(id) }
   claim if names.all_differ(old @names) { names.all_differ(@names) }
 
-  @names[user_id] = names.unused(account_name, @names)
+  @names[user_id] = numbering.for_person(account_name, @names)
 }
 
 pub fn Shore.tender_of(self, stretch: Int) -> Text? {

@@ -1,12 +1,10 @@
 // The fields of a keeper's form, under a picture of the shore that they describe.
 import editing { Draft }
 import icons { Icon }
-import unicode
 import ../../share/board { Board }
-import ../../share/design {
-  Creature, CreatureId, CreatureName, DryHours, Look, Need, Weather, max_creatures,
-}
+import ../../share/design { Creature, CreatureId, DryHours, Look, Need, Weather, max_creatures }
 import ../../share/habitat
+import ../../share/numbering
 import ../../share/plan { Plan, read_ground, read_tides, write_levels }
 import ../../share/water { Height }
 import ./goals { Goals }
@@ -99,18 +97,6 @@ view TidesField(edit draft: Draft<Plan>) {
   </div>
 }
 
-// This compares names as the server does.
-fn unused_name(names: [Text]) -> CreatureName {
-  taken = names.map(name => unicode.name_key(name))
-  var name = Text("Starfish"), number = 2
-  while taken.has(unicode.name_key(name)) {
-    name = "Starfish {number}"
-    number += 1
-  }
-
-  CreatureName.of(name) else panic("that's short enough")
-}
-
 view CreatureList(edit draft: Draft<Plan>) {
   live ids = @draft.creatures.filter_map(creature => creature.id.value())
   live need_ids = @draft.needs.filter_map(need => need.creature_id.value())
@@ -142,7 +128,7 @@ view CreatureList(edit draft: Draft<Plan>) {
 
   fn add_creature() {
     id = Random.below(1 << 50)
-    name = unused_name(@draft.creatures.map(it => Text(it.name.text())))
+    name = numbering.for_new_creature(@draft.creatures.map(it => Text(it.name.text())))
     creature = Creature { id, name, look: :starfish, dry_hours: 2, homes_wanted: 3 }
     @draft.creatures.push(Draft.of(creature))
   }

@@ -3,6 +3,7 @@
 import icons { Icon }
 import ../../share/board { Board, Move }
 import ../../share/design { Creature }
+import ../../share/numbering
 import ../../share/water { Hour }
 import ../../share/words
 import ./picture { ShorePicture }
@@ -89,7 +90,7 @@ view StretchMarks(stretch: Int, spots: [Int], tender: Text?, is_own: Bool) {
     <div class="bounds" class.own={is_own} id={if is_own { "own-stretch" }}></div>
     <p class="tag">
       // A name that doesn't fit is cut short, but keeps its number.
-      (name, number) = words.name_and_number(tender else "Free")
+      (name, number) = numbering.name_and_number(tender else "Free")
       <span class="tender"><b>{words.stretch_letter(stretch)}</b>" {name}"</span>
       if number != "" { <span class="number">{number}</span> }
     </p>
