@@ -27,31 +27,25 @@ pub data Plan {
 }
 
 pub fn Plan.new(name: ShoreName, design: Design) -> Plan {
-  creatures = with_distinct_ids(design.creatures)
+  ids = design.creature_ids()
   Plan {
     name,
     ground: GroundText.of(write_levels(design.ground)) else panic("levels read back as written"),
     tides: TidesText.of(write_levels(design.tides)) else panic("levels read back as written"),
     weather: design.weather,
-    creatures,
+    creatures: List.filled_by(ids.size, row => Creature { ..design.creatures[row], id: ids[row] }),
     stretch_count: design.stretch_count,
     rocks_each: design.rocks_each,
-    needs: List.filled_by(creatures.size, row => Need {
-      creature_id: creatures[row].id,
+    needs: List.filled_by(ids.size, row => Need {
+      creature_id: ids[row],
       dry_hours: design.need_of(design.creatures[row]),
     }),
     wishes: List.filled_by(max_stretches, stretch => {
       (creature, homes) = design.wish_of(stretch) else return WishRow { stretch }
       row = design.creatures.find(creature) else panic("it's one of the shore's creatures")
-      WishRow { stretch, creature_id: creatures[row].id, homes }
+      WishRow { stretch, creature_id: ids[row], homes }
     }),
   }
-}
-
-// A shore that was saved before creatures had ids has 0 for each of them.
-pub fn with_distinct_ids(creatures: [Creature]) -> List<Creature> {
-  if Set.of(creatures.map(it => it.id)).size == creatures.size { return creatures }
-  List.filled_by(creatures.size, id => Creature { ..creatures[id], id })
 }
 
 // Returns none if the plan has no creatures, or too many.

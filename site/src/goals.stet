@@ -3,14 +3,14 @@
 import icons { Icon }
 import ../../share/design { Creature, CreatureId, Design }
 import ../../share/habitat { Habitat }
-import ../../share/plan { with_distinct_ids }
 import ../../share/wishes { Score }
 import ./picture { Sprite }
 
-// `pressed` is the creature that the picture is to draw by itself.
+// `pressed` is the creature that the picture is to draw by itself. It's an id and not a row, so that
+// it stays with that creature when the keeper removes another.
 pub view Goals(habitats: [Habitat], design: Design, edit pressed: CreatureId?) {
   live score = wishes.score(habitats, design)
-  live ids = with_distinct_ids(design.creatures).map(creature => creature.id)
+  live ids = design.creature_ids()
 
   <div class="goals" class.thriving={@score.is_thriving()}>
     <p class="score" role="status">
@@ -42,7 +42,7 @@ pub view Goals(habitats: [Habitat], design: Design, edit pressed: CreatureId?) {
 
 // It's none if the keeper has since removed that creature.
 pub fn pressed_creature(design: Design, pressed: CreatureId?) -> Creature? {
-  design.creatures[try with_distinct_ids(design.creatures).find_where(it => it.id == pressed)]
+  design.creatures[try design.creature_ids().find(try pressed)]
 }
 
 pub fn headline(score: Score) -> Text {
