@@ -69,8 +69,8 @@ pub data Design {
   wishes: List<Wish> = [],
 }
 
-// An id for each creature, by which the form and the score tell them apart. The earliest shores have
-// 0 for every id, so there each gets its row's number, which it keeps once the form is saved.
+// An id for each creature, by which the form and the score tell them apart. The earliest shores
+// have 0 for every id, so there each gets its row's number, which it keeps once the form is saved.
 pub fn Design.creature_ids(self) -> List<CreatureId> {
   ids = @creatures.map(creature => creature.id)
   if Set.of(ids).size == ids.size { ids } else { List.filled_by(ids.size, row => CreatureId(row)) }

@@ -8,6 +8,7 @@ import ../share/diary
 import ./access
 import ./codes
 import ./keeping { NewCopy }
+import ./plan_checks
 import ./playing
 import ./rocks
 import ./roles { Role }
@@ -95,7 +96,7 @@ pub fn copies_just_the_design(user: User, edit db: State, edit tx: Tx, wanted: N
   claim succeeds
     == (tx.role >= Role.keeper.rank()
       and before is some(original)
-      and not keeping.has_wrong_name(original))
+      and not plan_checks.has_wrong_name(original))
   claim if succeeds {
     before is some(original)
       and access.shore_for(db, tx.user_id, result) is some(made)

@@ -1,11 +1,9 @@
-// The names, needs and wishes that a new or changed shore is refused for.
 import random
 import sim
 import test_tabs { css }
 import server/scenarios
 import ../share/board { little_cove, put_on }
 import ../share/design { CreatureName }
-import ../share/plan { Plan }
 import ./rocks
 import ./shores
 import ./helpers/accounts { can_join_as, new_keeper }

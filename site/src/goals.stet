@@ -6,8 +6,8 @@ import ../../share/habitat { Habitat }
 import ../../share/wishes { Score }
 import ./picture { Sprite }
 
-// `pressed` is the creature that the picture is to draw by itself. It's an id and not a row, so that
-// it stays with that creature when the keeper removes another.
+// `pressed` is the creature that the picture is to draw by itself. It's an id and not a row, so
+// that it stays with that creature when the keeper removes another.
 pub view Goals(habitats: [Habitat], design: Design, edit pressed: CreatureId?) {
   live score = wishes.score(habitats, design)
   live ids = design.creature_ids()
