@@ -12,15 +12,18 @@ import server/earlier_pages
 import server/http
 import server/private_rows
 import server/saved_state
-import ./accepting
 import ./access
-import ./lasting
 import ./old_shores
 import ./people
 import ./playing
-import ./privacy
 import ./routes
 import ./state { database }
+
+// Nothing in proofs/ ever runs. It's imported so that `stet prove` proves its claims.
+import ./proofs/accepting
+import ./proofs/lasting
+import ./proofs/privacy
+import ./proofs/separation
 
 // Only these can look inside a saved shore.
 claim never uses private_rows.read_as except [

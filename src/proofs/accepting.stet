@@ -1,21 +1,21 @@
 // A server that refused everything would keep `State.rules`. These prove which calls it accepts,
-// and what they save. Nothing calls this code. The claims aren't on the mutations themselves, since
-// the proofs of the rules would then know only what those claims say.
+// and what they save. The claims aren't on the mutations themselves, since the proofs of the
+// rules would then know only what those claims say.
 import unicode
 import server/backend { Tx, User }
-import ../share/board { Move }
-import ../share/diary
-import ./access
-import ./codes
-import ./keeping { NewCopy }
-import ./plan_checks
-import ./playing
-import ./rocks
-import ./roles { Role }
-import ./shore { Shore }
-import ./shores { ShoreView }
-import ./state { State }
-import ./supervising { Removal, Renewal }
+import ../../share/board { Move }
+import ../../share/diary
+import ../access
+import ../codes
+import ../keeping { NewCopy }
+import ../plan_checks
+import ../playing
+import ../rocks
+import ../roles { Role }
+import ../shore { Shore }
+import ../shores { ShoreView }
+import ../state { State }
+import ../supervising { Removal, Renewal }
 
 pub fn accepts_fair_move(user: User, edit db: State, edit tx: Tx, id: Text, wanted: Move) {
   spec before = access.shore_for(old db, (old tx).user_id, id)

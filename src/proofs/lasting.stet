@@ -1,13 +1,13 @@
 // `State.rules` lets any of a keeper's calls put every rock back, or empty the diary. This proves
-// that only those that are meant to do so can. Nothing calls this code.
+// that only those that are meant to do so can.
 import server/backend { Tx, User }
-import ../share/design { Design }
-import ../share/loss { Loss }
+import ../../share/design { Design }
+import ../../share/loss { Loss }
+import ../shore { Shore }
+import ../state { State }
 import ./requests { Answer, Request, saved_shore, serve }
-import ./shore { Shore }
-import ./state { State }
 
-pub fn walls_stay_up(
+pub fn rocks_and_diary_last(
   user: User,
   edit db: State,
   edit tx: Tx,
@@ -19,16 +19,6 @@ pub fn walls_stay_up(
   spec may_change_diary = may_change_rocks or request is :change_plan(:diary, _)
   claim if succeeds and not may_change_rocks { has_same_rocks(old db, db, id) }
   claim if succeeds and not may_change_diary { has_same_work(old db, db, id) }
-  claim if succeeds and request is not :make_copy(_) {
-    db.shores.differs_only_at((old db).shores, id)
-  }
-
-  // Copying adds a shore, and changes none that was there.
-  claim if succeeds and request is :make_copy(_) {
-    result is :made(made_id)
-      and not (old db).shores.has(made_id)
-      and db.shores.differs_only_at((old db).shores, made_id)
-  }
 
   spec before = db
   answer = serve(user, edit db, edit tx, id, request)

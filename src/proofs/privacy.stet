@@ -1,10 +1,10 @@
-// Proves that a shore's secrets make no difference to what other people are sent. Nothing calls
-// this code. It doesn't use access.stet, or a mistake there would change the rules too.
+// Proves that a shore's secrets make no difference to what other people are sent. It doesn't use
+// access.stet, or a mistake there would change the rules too.
 import calls { CallError }
 import error
 import server/backend { Tx, User }
+import ../state { State, UserName }
 import ./requests { Answer, Request, saved_shore, serve }
-import ./state { State, UserName }
 
 // A refusal can give a secret away too, so it's kept and compared.
 fn reply_to(user: User, db: State, tx: Tx, id: Text, request: Request) -> Answer {

@@ -1,18 +1,18 @@
-// The calls about a shore as one type, so that a claim can cover them all. Only proofs use this.
+// The calls about a shore as one type, so that a claim can cover them all.
 import calls { CallError, Edit }
 import error
 import server/backend { Tx, User }
 import server/private_rows
-import ../share/board { Move }
-import ../share/loss { Loss }
-import ../share/plan { Plan }
-import ./keeping
-import ./playing
-import ./rocks
-import ./shore { Shore }
-import ./shores { ShoreView }
-import ./state { State }
-import ./supervising
+import ../../share/board { Move }
+import ../../share/loss { Loss }
+import ../../share/plan { Plan }
+import ../keeping
+import ../playing
+import ../rocks
+import ../shore { Shore }
+import ../shores { ShoreView }
+import ../state { State }
+import ../supervising
 
 // The exports that take a shore's id, with their other arguments. Add a case for each new one.
 // `make_copy`, `remove_player` and `renew_code` draw a random code first, so here they're given
