@@ -18,7 +18,7 @@ import ./welcome { Welcome }
 const config = site.Config {}
 
 // The server takes the page's word that the keeper has agreed to lose the children's work.
-claim before presses.result_of(press) {
+claim before presses.reply_to(press) {
   press is not (:change(_, :diary | :rocks_and_diary, _) | :start_over(_) | :delete(_))
     or dialog.confirm returned true
 }

@@ -41,12 +41,13 @@ view HomeScreen() at "/" in Shell {
 }
 
 view JoinForm() {
-  fn join(code: Text) {
-    id = await presses.result_of(:join(code))
-    router.push("/shores/{id}")
-  }
-
-  <form class="row" on.submit={await join(form)}>
+  <form
+    class="row"
+    on.submit={
+      id = await presses.join(form)
+      router.push("/shores/{id}")
+    }
+  >
     <div>
       <input
         name="code"

@@ -12,7 +12,7 @@ pub action replace_password(id: Text, name: Text) {
 
   detail = "Their old password stops working at once, and you get a code to give them."
   if await dialog.confirm("Replace {name}'s password?", detail, accept: "Make a code") {
-    code = await presses.result_of(:make_password_code(id))
+    code = await presses.make_password_code(id)
     @handouts.push(Handout { code, owner: name })
   }
 }

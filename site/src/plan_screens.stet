@@ -21,8 +21,6 @@ view NewShoreScreen(sample: Sample) at "/new-shore/{sample}" in Shell {
   // allow(unchecked-edit): A sample never changes, and this form only adds a shore.
   var draft = Draft.of(@start)
 
-  fn create(plan: Plan) -> Text { await presses.result_of(:create(plan)) }
-
   <title>"Make a shore"</title>
   <main class="flow">
     <header>
@@ -44,7 +42,7 @@ view NewShoreScreen(sample: Sample) at "/new-shore/{sample}" in Shell {
       edits={edit @draft}
       key={sample}
       on.submit={
-        id = await create(form)
+        id = await presses.create(form)
         form.reset()
         router.push("/shores/{id}")
       }

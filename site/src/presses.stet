@@ -34,16 +34,31 @@ pub type Press =
   | set_disabled(person_id: Text, is_disabled: Bool)
   | make_password_code(person_id: Text)
 
+type Reply = done | shore(id: Text) | password_code(Text)
+
 // A form's draft remembers its doubt through a reload, so the tab has to as well.
 const doubt_key = "a press is in doubt"
 var is_any_in_doubt = Storage.get(:session, doubt_key) is not none
 var on_their_way = 0
 
-// For a press whose export returns nothing.
-pub fn send(press: Press) { _ = await result_of(press) }
+// For a press that has no function below.
+pub fn send(press: Press) { _ = await reply_to(press) }
 
-// Returns the id or the code that the export does.
-pub fn result_of(press: Press) -> Text {
+// Each of these three returns the id of the shore to open.
+pub fn create(plan: Plan) -> Text { (await reply_to(:create(plan))).shore_id() }
+pub fn make_copy(id: Text) -> Text { (await reply_to(:make_copy(id))).shore_id() }
+pub fn join(code: Text) -> Text { (await reply_to(:join(code))).shore_id() }
+
+pub fn make_password_code(person_id: Text) -> Text {
+  reply = await reply_to(:make_password_code(person_id))
+  if reply is :password_code(code) { code } else { panic("that export returns a code") }
+}
+
+fn Reply.shore_id(self) -> Text {
+  if self is :shore(id) { id } else { panic("that export returns a shore's id") }
+}
+
+fn reply_to(press: Press) -> Reply {
   is_alone = @on_their_way == 0 and not @is_any_in_doubt
   @on_their_way += 1
   on_exit(() => { @on_their_way -= 1 })
@@ -57,20 +72,20 @@ pub fn result_of(press: Press) -> Text {
   }
 }
 
-type Reply = done(Text) | failed(CallError)
+type Outcome = answered(Reply) | failed(CallError)
 
 // Both maps go by the press's number.
 var last_number = 0
 var unsent = Map<Int, Press>()
-var replies = Map<Int, Reply>()
+var outcomes = Map<Int, Outcome>()
 
-fn call_by_task(press: Press) -> Text {
+fn call_by_task(press: Press) -> Reply {
   @last_number += 1
   number = @last_number
   @unsent[number] = apart_from_its_form(press)
-  await until @replies.has(number)
-  match @replies.swap_remove(number) else panic("it has just come") {
-    :done(text) => text
+  await until @outcomes.has(number)
+  match @outcomes.swap_remove(number) else panic("it has just come") {
+    :answered(reply) => reply
     :failed(error) => fail error
   }
 }
@@ -94,13 +109,13 @@ task start_unsent {
 action fetch_reply(number: Int, press: Press) {
   overlap if running
 
-  @replies[number] = Reply.done(await call(press)) catch error { :failed(error) }
+  @outcomes[number] = Outcome.answered(await call(press)) catch error { :failed(error) }
 }
 
-fn call(press: Press) -> Text {
+fn call(press: Press) -> Reply {
   match press {
-    :create(plan) => return await Server.keeping.create(plan)
-    :make_copy(id) => return await Server.keeping.make_copy(id)
+    :create(plan) => return :shore(await Server.keeping.create(plan))
+    :make_copy(id) => return :shore(await Server.keeping.make_copy(id))
     :change(id, agreed, edited) => await Server.keeping.change(id, agreed, edited)
     :set_paused(id, is_paused) => await Server.supervising.set_paused(id, is_paused)
     :start_over(id) => await Server.supervising.start_over(id)
@@ -108,15 +123,15 @@ fn call(press: Press) -> Text {
     :remove_player(id, player_id) => await Server.supervising.remove_player(id, player_id)
     :renew_code(id) => await Server.supervising.renew_code(id)
     :delete(id) => await Server.supervising.delete(id)
-    :join(code) => return await Server.playing.join(code)
+    :join(code) => return :shore(await Server.playing.join(code))
     :leave(id) => await Server.playing.leave(id)
     :take_stretch(id, stretch) => await Server.playing.take_stretch(id, stretch)
     :give_up_stretch(id) => await Server.playing.give_up_stretch(id)
     :set_role(person_id, role) => await Server.people.set_role(person_id, role)
     :set_disabled(person_id, is_disabled) =>
       await Server.people.set_disabled(person_id, is_disabled)
-    :make_password_code(person_id) => return await Server.reset.new_code(person_id)
+    :make_password_code(person_id) => return :password_code(await Server.reset.new_code(person_id))
   }
 
-  ""
+  :done
 }

@@ -37,7 +37,7 @@ pub view ShoreMenu(shore: ShoreView, may_copy: Bool) {
 }
 
 fn make_copy(id: Text) {
-  copy_id = await presses.result_of(:make_copy(id))
+  copy_id = await presses.make_copy(id)
   router.push("/shores/{copy_id}")
 }
 
