@@ -10,9 +10,32 @@ pub State is saved_state.Stored {
   // This runs after every change, whichever mutation, job or sign-up made it.
   fn rules(before: State, after: State, edit tx: saved_state.Tx) {
     // A new table won't compile until it's listed here. Give it a rule below.
-    State { names: _, shores: _, password_codes: _ } = after
+    State { names, password_codes, shores: _ } = after
 
-    rules_for_accounts(before, after, edit tx)
+    only_own_name_is_set = tx.keeps_rule(
+      "nobody can set someone else's name",
+      names.all_changes(before.names, (member_id, _, _) => member_id == tx.user_id),
+    )
+    proved require only_own_name_is_set
+
+    // A code that has no row counts as an old one, so losing its row would let it work.
+    codes_need_their_admin = tx.keeps_rule(
+      "a password code names its maker, and is used only while they're an enabled admin",
+      password_codes.all_changes(before.password_codes, (_, old_row, new_row) => {
+        if new_row is some(made) {
+          return made.maker_id == tx.user_id and tx.role >= Role.admin.rank()
+        }
+
+        old_row is some(used)
+          and tx.members.get(used.maker_id) is some(maker)
+          and maker.role >= Role.admin.rank()
+          and not maker.disabled
+      }),
+    )
+    proved require codes_need_their_admin
+
+    // The rules about shores. Stet only proves those of the mutations while this function has a
+    // `proved require` of its own.
     rules_for_keepers(before, after, edit tx)
     rules_for_players(before, after, edit tx)
     rules_for_rocks(before, after, edit tx)
@@ -57,35 +80,9 @@ pub State is saved_state.Stored {
   }
 }
 
-// ## Accounts
-
-inline fn rules_for_accounts(before: State, after: State, edit tx: saved_state.Tx) {
-  only_own_name_is_set = tx.keeps_rule(
-    "nobody can set someone else's name",
-    after.names.all_changes(before.names, (member_id, _, _) => member_id == tx.user_id),
-  )
-  proved require only_own_name_is_set
-
-  // A code that has no row counts as an old one, so losing its row would let it work.
-  codes_need_their_admin = tx.keeps_rule(
-    "a password code names its maker, and is used only while they're an enabled admin",
-    after.password_codes.all_changes(before.password_codes, (_, old_row, new_row) => {
-      if new_row is some(made) {
-        return made.maker_id == tx.user_id and tx.role >= Role.admin.rank()
-      }
-
-      old_row is some(used)
-        and tx.members.get(used.maker_id) is some(maker)
-        and maker.role >= Role.admin.rank()
-        and not maker.disabled
-    }),
-  )
-  proved require codes_need_their_admin
-}
-
 // ## Making, setting up and deleting a shore
 
-inline fn rules_for_keepers(before: State, after: State, edit tx: saved_state.Tx) {
+fn rules_for_keepers(before: State, after: State, edit tx: saved_state.Tx) {
   keeper_makes_and_deletes = tx.keeps_rule(
     "a shore has one keeper, who makes and deletes it",
     after.shores.all_changes(before.shores, (_, old_row, new_row) => {
@@ -130,7 +127,7 @@ fn is_set_up_alike(was: Shore, now: Shore) -> Bool {
 
 // ## Who is on a shore, and under what name
 
-inline fn rules_for_players(before: State, after: State, edit tx: saved_state.Tx) {
+fn rules_for_players(before: State, after: State, edit tx: saved_state.Tx) {
   people_place_themselves = tx.keeps_rule(
     "people take their own places, and only the keeper can take one away",
     all_edits(before, after, (was, now) => {
@@ -162,7 +159,7 @@ fn adds_nobody_else(first: Shore, second: Shore, user_id: Str) -> Bool {
 
 // ## Rocks and the diary
 
-inline fn rules_for_rocks(before: State, after: State, edit tx: saved_state.Tx) {
+fn rules_for_rocks(before: State, after: State, edit tx: saved_state.Tx) {
   only_own_rocks_move = tx.keeps_rule(
     "players move rocks only within their own stretch",
     all_edits(before, after, (was, now) => {
