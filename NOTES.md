@@ -20,7 +20,7 @@ None.
 - The diary has a shore's latest 20 moves, under the names that their players went by then, even if they've left. Nobody can rewrite it, and it's only emptied with every rock back in its bucket.
 
 ### Keeping
-- The rocks all go back, or a diary that has entries is emptied, only once the keeper has agreed to a question that said which. A save does both if it changes the ground or the number of stretches, or lowers the supply below what a stretch has out. A save that loses nothing asks nothing, and declining saves nothing and keeps what was typed. If the children's moves mean that a save would lose more than was agreed, nothing is saved, and the keeper is told why.
+- The rocks all go back, or a diary that has entries is emptied, only once the keeper has agreed to a question that said which. A save does both just when it changes the ground or the number of stretches, or lowers the supply below what a stretch has out. A save that loses nothing asks nothing, and declining saves nothing and keeps what was typed. If the children's moves mean that a save would lose more than was agreed, nothing is saved, and the keeper is told why.
 - A copy has its shore's whole set-up as it's saved then, so the same rocks give the same water, homes, wishes and score. It has its own code, and no players, rocks out, diary or pause. Making it changes nothing on the shore, nothing done to either one changes the other, and a copy that's refused makes nothing.
 - A press is carried out once, even if its reply is lost, or the person is told that it wasn't or may not have been. It's never taken for an earlier press.
 

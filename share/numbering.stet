@@ -2,7 +2,8 @@
 import unicode
 import ./design { CreatureName, ShoreName, max_shore_name }
 
-// What someone goes by among these others, whose names are under their ids.
+// What someone goes by among these others, whose names are under their ids. Here and in `for_copy`,
+// it's proved that the name differs from theirs. Which number it gets is only tested.
 pub fn for_person(own: Str, others: Map<Text, Text>) -> Text {
   claim every _, other in others { unicode.name_key(other) != unicode.name_key(result) }
   claim if every _, other in others { unicode.name_key(other) != unicode.name_key(own) } {

@@ -61,6 +61,7 @@ fn check_needs(plan: Plan, planned: Design) {
   }
 }
 
+// The words of this refusal are only tested, as are all the other checks here.
 fn check_wishes(plan: Plan, planned: Design) {
   claim succeeds == most_homes.are_all_possible(planned)
 

@@ -45,6 +45,8 @@ fn hash_of(typed: Str) -> [u8; 32] {
 }
 
 // This runs in the change that sets the password, so it stops a code that has only just lapsed.
+// It's only tested that every new code's maker is recorded, that failing here saves nothing, and
+// that the reply is a wrong code's.
 fn use_code(edit db: State, accounts: members.Members, user_id: Str) {
   claim succeeds
     == (if (old db).password_codes.row(user_id) is some(made) {

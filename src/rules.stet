@@ -138,6 +138,7 @@ fn rules_for_players(before: State, after: State, edit tx: saved_state.Tx) {
   proved require people_place_themselves
 
   // This isn't an invariant, since an old shore only gets its names once the store is open.
+  // That each old shore does get them is only tested.
   just_its_people_are_named = tx.keeps_rule(
     "a shore has a name for everyone on it, and for nobody else",
     stays_true(before, after, saved => saved.names_just_its_people()),

@@ -24,7 +24,8 @@ pub data ShoreView {
 }
 
 export query mine(user: User, db: State) -> List<ShoreView> {
-  // Each shore in this list is just as `one` gives it, so privacy.stet's proofs cover it too.
+  // Each shore in this list is just as `one` gives it, so proofs/privacy.stet covers it too.
+  // That it has all of someone's shores is only tested.
   claim if succeeds {
     every listed in result {
       access.shore_for(db, user.id, listed.id) is some(saved)

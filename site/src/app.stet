@@ -17,7 +17,9 @@ import ./welcome { Welcome }
 
 const config = site.Config {}
 
-// The server takes the page's word that the keeper has agreed to lose the children's work.
+// The server takes the page's word that the keeper has agreed to lose the children's work. What the
+// question says, that it's in sight, and that a save which loses nothing asks nothing, are only
+// tested.
 claim before presses.reply_to(press) {
   press is not (:change(_, :diary | :rocks_and_diary, _) | :start_over(_) | :delete(_))
     or dialog.confirm returned true

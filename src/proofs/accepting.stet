@@ -1,6 +1,10 @@
 // A server that refused everything would keep `State.rules`. These prove which calls it accepts,
 // and what they save. The claims aren't on the mutations themselves, since the proofs of the
 // rules would then know only what those claims say.
+//
+// They trust the sign-in to say who is calling, and say nothing of a call that panics. A new code
+// is whichever one the server has just drawn. That it's random, and so differs from the old one, is
+// only tested.
 import unicode
 import server/backend { Tx, User }
 import ../../share/board { Move }
@@ -51,6 +55,8 @@ pub fn gives_free_stretch(user: User, edit db: State, edit tx: Tx, id: Text, str
   playing.take_stretch(user, edit db, edit tx, id, stretch)
 }
 
+// How `index_key` compares codes is only tested, and so is that a disabled keeper's code gets the
+// reply of a wrong one.
 pub fn joins_only_by_code(user: User, edit db: State, edit tx: Tx, code: Text) -> Text {
   claim if succeeds {
     db.shores.differs_only_at((old db).shores, result)
@@ -90,7 +96,8 @@ pub fn renews_just_the_code(user: User, edit db: State, edit tx: Tx, renewal: Re
 }
 
 // Water, homes, wishes and the score are all worked out from a board, which is just a design and
-// its rocks. So a copy with the same design plays as its shore does.
+// its rocks. So a copy with the same design plays as its shore does. `has_wrong_name` is
+// only tested, and so are the words and the number of the copy's name.
 pub fn copies_just_the_design(user: User, edit db: State, edit tx: Tx, wanted: NewCopy) -> Text {
   spec before = access.shore_for(old db, (old tx).user_id, wanted.id)
   claim succeeds
@@ -125,6 +132,7 @@ pub fn copies_just_the_design(user: User, edit db: State, edit tx: Tx, wanted: N
   wanted.save(user, edit db, edit tx)
 }
 
+// Who is listed, and which stretches the others tend, is only tested.
 pub fn shows_what_is_saved(user: User, db: State, id: Text) -> ShoreView {
   claim if succeeds {
     access.shore_for(db, user.id, id) is some(saved)

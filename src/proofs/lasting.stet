@@ -1,5 +1,6 @@
 // `State.rules` lets any of a keeper's calls put every rock back, or empty the diary. This proves
-// that only those that are meant to do so can.
+// that only those that are meant to do so can. The server takes the page's word for what the keeper
+// has agreed to lose, and site/src/app.stet proves that the page has asked.
 import server/backend { Tx, User }
 import ../../share/design { Design }
 import ../../share/loss { Loss }

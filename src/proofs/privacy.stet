@@ -1,5 +1,9 @@
 // Proves that a shore's secrets make no difference to what other people are sent. It doesn't use
 // access.stet, or a mistake there would change the rules too.
+//
+// Each claim looks at one reply, so they'd miss a call that copied a secret to where a later reply
+// shows it. None covers how long a reply takes, or a call that panics. scenes/privacy.tests tests
+// whole scenes, and every route.
 import calls { CallError }
 import error
 import server/backend { Tx, User }
@@ -88,7 +92,8 @@ pub fn code_changes_no_reply(
   proof_only(identical(before, after))
 }
 
-// A child's name changes no reply about a shore, unless they and the caller are both on it.
+// The name on a child's account changes no reply about a shore, unless they and the caller are both
+// on it. Joining copies that name to the shore, and the diary keeps the names of those who've left.
 pub fn name_changes_no_reply(
   user: User,
   edit db: State,

@@ -1,4 +1,5 @@
-// The calls about a shore as one type, so that a claim can cover them all.
+// The calls about a shore as one type, so that a claim can cover them all. They're listed by hand,
+// and don't include joining, or making a shore from the form.
 import calls { CallError, Edit }
 import error
 import server/backend { Tx, User }
